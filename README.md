@@ -1,0 +1,2 @@
+# metering
+A script machine that bills every string, list, record and frame to a seller's memory quota.
