@@ -1,0 +1,48 @@
+test "a charge may fill the quota, but not pass it" {
+  var ledger = Ledger.new(100, 1)
+  ledger.charge(0, 60)
+  expect ledger.charge(0, 41) fails OverQuota { needed: 41, available: 40 }
+  expect ledger.charge(0, Int.max_value()) fails OverQuota { .. }
+  ledger.charge(0, 40)
+  expect ledger.bill == 100
+}
+
+test "a quota can be lowered as far as the bill" {
+  var ledger = Ledger.new(100, 1)
+  ledger.charge(0, 60)
+  expect ledger.set_quota(59) fails OverQuota { needed: 60, available: 59 }
+  ledger.set_quota(60)
+  expect ledger.available() == 0
+}
+
+test "when the bill ties with its peak, the first peak keeps the blame" {
+  var ledger = Ledger.new(100, 2)
+  ledger.charge(1, 50)
+  ledger.refund(1, 50)
+  ledger.charge(0, 50)
+  expect ledger.peak_site == 1 and ledger.held_at_peak() == [0, 50]
+}
+
+type SmallSite = Site where it < 3
+type Step = charge(SmallSite, u8) | refund(SmallSite, u8)
+
+test "the blame is what a copy made at each new peak would show" (steps: List<Step>) {
+  var ledger = Ledger.new(600, 3), held = [0, 0, 0], at_peak = [0, 0, 0], peak_site: Site = 0
+  for step in steps {
+    match step {
+      :charge(site, bytes) => {
+        ledger.charge(site, bytes) catch _ {}
+        if held.sum() + bytes <= 600 { held[site] += bytes }
+        if held.sum() > at_peak.sum() { (at_peak, peak_site) = (held, site) }
+      }
+      :refund(site, most) => {
+        bytes = min(Int(most), held[site])
+        ledger.refund(site, bytes)
+        held[site] -= bytes
+      }
+    }
+
+    expect ledger.bill == held.sum() and ledger.peak == at_peak.sum()
+    expect ledger.held_at_peak() == at_peak and ledger.peak_site == peak_site
+  }
+}
