@@ -4,11 +4,15 @@
 // cell, plus the number of times that the cell is an item of the other cells that it reaches. A
 // value can't contain itself, so the count is above zero exactly when the account can reach the
 // cell. The account is charged when the count leaves zero, and refunded when it gets back there.
+//
+// Most cells are only ever seen by the account that made them, so its count is kept in the cell.
+// Any other account is a guest, and keeps its counts in a map of its own. No account changes
+// another's counts, and a cell is freed once no account has one.
 
 import ./ledger { Ledger, OverQuota, Site }
 import ./values { CellId, Contents, Value }
 
-pub type Account { pub ledger: Ledger }
+pub type Account { id: u32, pub ledger: Ledger, guest_holdings: Map<CellId, Holding> = Map() }
 
 // Only `pay` makes a Payment and only `insert` uses one up, so no cell is stored without a charge.
 pub unique type Payment { site: Site, bytes: Int } must finish
@@ -16,7 +20,7 @@ pub unique type Payment { site: Site, bytes: Int } must finish
 // One account's hold on one cell. The site is the one that was charged, and will get the refund.
 type Holding { references: Int, site: Site }
 
-type Cell { contents: Contents, holding: Holding }
+type Cell { contents: Contents, maker: u32, maker_holding: Holding, guest_count: u32 = 0 }
 
 pub type Arena {
   cells: List<Cell> = [],
@@ -26,7 +30,8 @@ pub type Arena {
   pending: List<(CellId, Site)> = [],
 }
 
-pub fn Account.new(take ledger: Ledger) -> Account { Account { ledger } }
+// Each account that uses an arena needs a different id.
+pub fn Account.new(id: u32, take ledger: Ledger) -> Account { Account { id, ledger } }
 
 // Call this before you allocate a new cell's contents.
 pub fn Account.pay(edit self, site: Site, bytes: Int) -> Payment fails OverQuota {
@@ -52,7 +57,7 @@ pub fn Arena.insert(
   if bytes != contents.price() { panic("a payment is for its cell's exact price") }
   for child in contents.children() { @retain(edit account, child) }
 
-  cell = Cell { contents, holding: Holding { references: 1, site } }
+  cell = Cell { contents, maker: account.id, maker_holding: Holding { references: 1, site } }
   if @vacant.pop() is some(id) {
     @cells[u32(id)] = cell
     return :cell(id)
@@ -63,34 +68,139 @@ pub fn Arena.insert(
 }
 
 // Counts another reference to a value that the account already reaches, which costs it nothing.
-pub fn Arena.retain(edit self, edit _account: Account, value: Value) {
-  if value is :cell(id) { @cells[u32(id)].holding.references += 1 }
+pub fn Arena.retain(edit self, edit account: Account, value: Value) {
+  if value is :cell(id) and not @count_up(edit account, id) {
+    panic("a script only copies values that it reaches")
+  }
+}
+
+// Counts a reference to a value from outside, and charges for the parts that the account didn't
+// reach yet. `price_limit` is at least the price of all its parts. If that much fits in the quota,
+// the value needn't be measured first.
+pub fn Arena.acquire(edit self, edit account: Account, site: Site, value: Value, price_limit: Int)
+    fails OverQuota {
+  :cell(id) = value else return
+  if price_limit > account.ledger.available() { @check_room(account, id) }
+  if @count_up(edit account, id) { return }
+
+  bytes = @join_from(edit account, id, site)
+  account.ledger.charge(site, bytes) catch _ { panic("a value costs no more than was checked") }
 }
 
 // Gives up a reference, and refunds everything that the account could only reach through it.
 pub fn Arena.release(edit self, edit account: Account, value: Value) {
-  if value is :cell(id) and @count_down(id) is some(site) { @refund_from(edit account, id, site) }
+  if value is :cell(id) and @count_down(edit account, id) is some(site) {
+    @refund_from(edit account, id, site)
+  }
+}
+
+// A maker that lets go of its cell comes back to it as a guest.
+fn Cell.is_held_as_maker(self, account: Account) -> Bool {
+  @maker == account.id and @maker_holding.references > 0
+}
+
+fn Arena.is_reached(self, account: Account, id: CellId) -> Bool {
+  @cells[u32(id)].is_held_as_maker(account) or account.guest_holdings.has(id)
+}
+
+// Returns false, and does nothing, if the account doesn't reach the cell.
+fn Arena.count_up(edit self, edit account: Account, id: CellId) -> Bool {
+  edit cell = @cells[u32(id)]
+  if cell.is_held_as_maker(account) {
+    cell.maker_holding.references += 1
+    return true
+  }
+
+  edit holding = account.guest_holdings.get(id) else return false
+  holding.references += 1
+  true
 }
 
 // Returns the site to refund, if that was the account's last reference.
-fn Arena.count_down(edit self, id: CellId) -> Site? {
-  edit holding = @cells[u32(id)].holding
+fn Arena.count_down(edit self, edit account: Account, id: CellId) -> Site? {
+  edit cell = @cells[u32(id)]
+  if cell.is_held_as_maker(account) {
+    cell.maker_holding.references -= 1
+    return if cell.maker_holding.references == 0 { cell.maker_holding.site } else { none }
+  }
+
+  edit holding = account.guest_holdings.get(id) else panic("only a held reference is released")
   holding.references -= 1
-  if holding.references == 0 { holding.site } else { none }
+  if holding.references > 0 { return none }
+
+  site = holding.site
+  account.guest_holdings.swap_remove(id)
+  cell.guest_count -= 1
+  site
+}
+
+// Fails if the parts of a value that the account doesn't reach won't fit in its quota. It stops as
+// soon as it knows, so the work is limited by the quota, however large the value is.
+fn Arena.check_room(self, account: Account, root: CellId) fails OverQuota {
+  if @is_reached(account, root) { return }
+
+  var bytes = @contents(root).price(), seen = Set.of([root]), unvisited: List<CellId> = [root]
+  account.ledger.check(bytes)
+  while unvisited.pop() is some(id) {
+    for child in @contents(id).children() {
+      :cell(child_id) = child else continue
+      if seen.has(child_id) or @is_reached(account, child_id) { continue }
+      bytes += @contents(child_id).price()
+      account.ledger.check(bytes)
+      seen.add(child_id)
+      unvisited.push(child_id)
+    }
+  }
+}
+
+// Makes the account a guest of a cell and of each new cell below it, and returns their price.
+fn Arena.join_from(edit self, edit account: Account, first: CellId, site: Site) -> Int {
+  var bytes = 0
+  @join(edit account, first, site)
+  while @pending.pop() is some((id, _)) {
+    contents = @take_contents(id)
+    bytes += contents.price()
+    for child in contents.children() {
+      if child is :cell(child_id) and not @count_up(edit account, child_id) {
+        @join(edit account, child_id, site)
+      }
+    }
+
+    @cells[u32(id)].contents = contents
+  }
+
+  bytes
+}
+
+fn Arena.join(edit self, edit account: Account, id: CellId, site: Site) {
+  account.guest_holdings[id] = Holding { references: 1, site }
+  @cells[u32(id)].guest_count += 1
+  @pending.push((id, site))
 }
 
 fn Arena.refund_from(edit self, edit account: Account, first: CellId, first_site: Site) {
   var id = first, site = first_site
   loop {
-    contents = replace(edit @cells[u32(id)].contents, :list([]))
+    contents = @take_contents(id)
     account.ledger.refund(site, contents.price())
     for child in contents.children() {
-      if child is :cell(child_id) and @count_down(child_id) is some(child_site) {
+      if child is :cell(child_id) and @count_down(edit account, child_id) is some(child_site) {
         @pending.push((child_id, child_site))
       }
     }
 
-    @vacant.push(id)
+    edit cell = @cells[u32(id)]
+    if cell.maker_holding.references > 0 or cell.guest_count > 0 {
+      cell.contents = contents
+    } else {
+      @vacant.push(id)
+    }
+
     (id, site) = @pending.pop() else return
   }
+}
+
+// Moves a cell's contents out, so that a walk can read them while it edits other cells.
+fn Arena.take_contents(edit self, id: CellId) -> Contents {
+  replace(edit @cells[u32(id)].contents, :list([]))
 }
