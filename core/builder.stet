@@ -1,0 +1,224 @@
+// Builds a script's functions, one call for each instruction, and links them into a Script.
+
+import fnv
+import ./code { Code, Instruction, Local, Operator, Routine }
+
+// A variable of one function, which holds nil until it's written. `owner` is a hash of the
+// function's name, and catches a slot or a label that's used in the wrong function.
+pub type Slot { owner: u64, local: Local }
+
+// A place in one function that it can jump to.
+pub type Label { owner: u64, number: u32 }
+
+// A function that's being built. A method that computes a value returns a new slot that holds it,
+// unless you name a slot to write with `into`.
+pub type Function {
+  name: Text,
+  owner: u64,
+  parameter_count: u32,
+  slot_count: u32,
+  instructions: List<Instruction> = [],
+  label_positions: List<u32?> = [],
+  callees: List<Text> = [],
+}
+
+// A script that any number of sellers can run. Its copies share their code.
+pub type Script { internal code: Frozen<Code> }
+
+// Each case holds the name of a function.
+pub type LinkError =
+  | duplicate_function(Text)
+  | unknown_function(Text)
+  | wrong_argument_count(Text)
+  | unplaced_label(Text)
+
+LinkError is Shown {
+  fn text(self) -> Text {
+    match self {
+      :duplicate_function(name) => "two functions are named {name}"
+      :unknown_function(name) => "there's no function named {name}"
+      :wrong_argument_count(name) => "{name} is called with the wrong number of arguments"
+      :unplaced_label(name) => "{name} jumps to a label that was never placed"
+    }
+  }
+}
+
+pub fn Function.new(name: Str, parameter_count: u32 = 0) -> Function {
+  Function { name, owner: fnv.hash_64(name), parameter_count, slot_count: parameter_count }
+}
+
+pub fn Function.parameter(self, index: Int) -> Slot {
+  require 0 <= index < @parameter_count
+
+  Slot { owner: @owner, local: u32(index) }
+}
+
+// Adds a slot to the function's frame, with no instruction.
+pub fn Function.slot(edit self) -> Slot {
+  @slot_count += 1
+  Slot { owner: @owner, local: @slot_count - 1 }
+}
+
+pub fn Function.int(edit self, number: Int, into: Slot? = none) -> ignorable Slot {
+  @compute(into, to => :constant(to, :int(number)))
+}
+
+pub fn Function.bool(edit self, truth: Bool, into: Slot? = none) -> ignorable Slot {
+  @compute(into, to => :constant(to, :bool(truth)))
+}
+
+// Sets a slot to nil. A slot keeps its value on the bill until it's written or its function
+// returns.
+pub fn Function.clear(edit self, slot: Slot) { @instructions.push(:constant(@local(slot), :nil)) }
+
+// Makes another reference to a value, without copying it.
+pub fn Function.assign(edit self, from: Slot, into: Slot? = none) -> ignorable Slot {
+  source = @local(from)
+  @compute(into, to => :assign(to, source))
+}
+
+pub fn Function.add(edit self, a: Slot, b: Slot, into: Slot? = none) -> ignorable Slot {
+  @arithmetic(:add, a, b, into)
+}
+
+pub fn Function.subtract(edit self, a: Slot, b: Slot, into: Slot? = none) -> ignorable Slot {
+  @arithmetic(:subtract, a, b, into)
+}
+
+pub fn Function.multiply(edit self, a: Slot, b: Slot, into: Slot? = none) -> ignorable Slot {
+  @arithmetic(:multiply, a, b, into)
+}
+
+// Rounds toward zero.
+pub fn Function.divide(edit self, a: Slot, b: Slot, into: Slot? = none) -> ignorable Slot {
+  @arithmetic(:divide, a, b, into)
+}
+
+// The result has the sign of a.
+pub fn Function.remainder(edit self, a: Slot, b: Slot, into: Slot? = none) -> ignorable Slot {
+  @arithmetic(:remainder, a, b, into)
+}
+
+// Values of different types are unequal. Comparing two lists or two records is a fault, since one
+// that repeats its parts can be small on the bill and still take years to walk.
+pub fn Function.equal(edit self, a: Slot, b: Slot, into: Slot? = none) -> ignorable Slot {
+  (left, right) = (@local(a), @local(b))
+  @compute(into, to => :equal(to, left, right))
+}
+
+// Compares two numbers, or two strings by their bytes.
+pub fn Function.less(edit self, a: Slot, b: Slot, into: Slot? = none) -> ignorable Slot {
+  (left, right) = (@local(a), @local(b))
+  @compute(into, to => :less(to, left, right))
+}
+
+// Makes a label for a jump forward. Call `place` when you get there.
+pub fn Function.label(edit self) -> Label {
+  @label_positions.push(none)
+  Label { owner: @owner, number: u32(@label_positions.size - 1) }
+}
+
+// Puts a label at the next instruction.
+pub fn Function.place(edit self, label: Label) {
+  edit position = @label_positions[@number_of(label)]
+  if position is not none { panic("a label can only be placed once") }
+  position = u32(@instructions.size)
+}
+
+// Makes a label at the next instruction, for a jump back to it.
+pub fn Function.here(edit self) -> Label {
+  label = @label()
+  @place(label)
+  label
+}
+
+pub fn Function.jump(edit self, label: Label) { @instructions.push(:jump(@number_of(label))) }
+
+pub fn Function.jump_if(edit self, condition: Slot, label: Label) {
+  @instructions.push(:branch(@local(condition), true, @number_of(label)))
+}
+
+pub fn Function.jump_unless(edit self, condition: Slot, label: Label) {
+  @instructions.push(:branch(@local(condition), false, @number_of(label)))
+}
+
+// Calls a function of the same script, whose frame is billed until it returns.
+pub fn Function.call(
+  edit self,
+  name: Str,
+  arguments: [Slot],
+  into: Slot? = none,
+) -> ignorable Slot {
+  locals = arguments.map(slot => @local(slot))
+  callee = u32(@callees.size)
+  @callees.push(name)
+  @compute(into, to => :call(to, callee, locals))
+}
+
+// Returns from the function. One that runs past its last instruction returns nil.
+pub fn Function.give_back(edit self, value: Slot) { @instructions.push(:give_back(@local(value))) }
+
+fn Function.arithmetic(edit self, operator: Operator, a: Slot, b: Slot, into: Slot?) -> Slot {
+  (left, right) = (@local(a), @local(b))
+  @compute(into, to => :arithmetic(to, operator, left, right))
+}
+
+fn Function.compute(edit self, into: Slot?, instruction: fn(Local) -> Instruction) -> Slot {
+  slot = into else @slot()
+  @instructions.push(instruction(@local(slot)))
+  slot
+}
+
+fn Function.local(self, slot: Slot) -> Local {
+  if slot.owner != @owner or slot.local >= @slot_count { panic("that's another function's slot") }
+  slot.local
+}
+
+fn Function.number_of(self, label: Label) -> u32 {
+  if label.owner != @owner or label.number >= @label_positions.size {
+    panic("that's another function's label")
+  }
+
+  label.number
+}
+
+// Makes a script that starts in `main`, and can call it or any of the helpers.
+pub fn Script.link(take main: Function, take helpers: List<Function> = []) -> Script
+    fails LinkError {
+  var functions = helpers
+  functions.insert(0, main)
+
+  var routines = List<Routine>(), numbers = Map<Text, u32>(), entry: u32 = 0
+  for number, function in functions {
+    Function { name, parameter_count, slot_count, .. } = function
+    if numbers.put(name, u32(number)) is not none { fail :duplicate_function(name) }
+    routines.push(Routine { name, entry, parameter_count, slot_count })
+    entry += u32(function.instructions.size) + 1
+  }
+
+  var instructions = List<Instruction>()
+  for function in functions {
+    start = u32(instructions.size)
+    for instruction in function.instructions {
+      instructions.push(match instruction {
+        :jump(label) => :jump(start + function.position_of(label))
+        :branch(slot, truth, label) => :branch(slot, truth, start + function.position_of(label))
+        :call(to, callee, arguments) => {
+          name = function.callees[callee]
+          number = numbers.get(name) else fail :unknown_function(name)
+          if arguments.size != routines[number].parameter_count { fail :wrong_argument_count(name) }
+          :call(to, number, arguments)
+        }
+        else => instruction
+      })
+    }
+
+    instructions.push(:give_back(none))
+  }
+
+  Script { code: Frozen.of(Code { instructions, routines }) }
+}
+
+fn Function.position_of(self, label: u32) -> u32 fails LinkError {
+  @label_positions[label] else fail :unplaced_label(@name)
+}
