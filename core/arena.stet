@@ -39,6 +39,8 @@ pub fn Account.pay(edit self, site: Site, bytes: Int) -> Payment fails OverQuota
   Payment { site, bytes }
 }
 
+pub fn Account.shrink_to_fit(edit self) { @guest_holdings.shrink_to_fit() }
+
 pub fn Arena.new() -> Arena { Arena {} }
 
 pub fn Arena.cell_count(self) -> Int { @cells.size - @vacant.size }

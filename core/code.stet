@@ -1,5 +1,6 @@
 // A linked script, in the form that the interpreter runs.
 
+import ./ledger { Site }
 import ./values { Value }
 
 // A slot's position in its frame.
@@ -25,3 +26,47 @@ pub data Routine { name: Text, entry: u32, parameter_count: u32, slot_count: u32
 
 // The routines are in the order of their instructions, and the script starts in the first.
 pub data Code { instructions: List<Instruction>, routines: List<Routine> }
+
+// An instruction of a script. `index` counts from 0 in its function, and `operation` is the name of
+// the builder's method that made it. The first frame and the arguments are blamed on the operation
+// "start", which has no index.
+pub data Location { function: Text, index: Int?, operation: Text }
+
+Location is Shown {
+  fn text(self) -> Text {
+    if @index is some(index) {
+      "{@function}[{index}] {@operation}"
+    } else {
+      "{@function} {@operation}"
+    }
+  }
+}
+
+// Every other site is the position of an instruction.
+pub fn Code.start_site(self) -> Site { u32(@instructions.size) }
+
+pub fn Code.locate(self, site: Site) -> Location {
+  if site == @start_site() {
+    return Location { function: @routines[0].name, index: none, operation: "start" }
+  }
+
+  routine = @routines[@routines.partition_point(each => each.entry <= site) - 1]
+  operation = @instructions[site].operation()
+  Location { function: routine.name, index: Int(site - routine.entry), operation }
+}
+
+fn Instruction.operation(self) -> Str {
+  match self {
+    :constant(_, :int(_)) => "int"
+    :constant(_, :bool(_)) => "bool"
+    :constant(_, _) => "clear"
+    :assign(_, _) => "assign"
+    :arithmetic(_, operator, _, _) => operator.name
+    :equal(_, _, _) => "equal"
+    :less(_, _, _) => "less"
+    :jump(_) => "jump"
+    :branch(_, truth, _) => if truth { "jump_if" } else { "jump_unless" }
+    :call(_, _, _) => "call"
+    :give_back(_) => "give_back"
+  }
+}

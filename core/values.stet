@@ -13,9 +13,11 @@ pub type Contents = string(List<u8>) | list(List<Value>) | record(List<Value>)
 // same bill on every machine.
 pub const cell_price = 64
 pub const slot_price = 16
+const frame_header_price = 32
 
 pub fn string_price(size: Int) -> Int { cell_price + size }
 pub fn list_price(size: Int) -> Int { cell_price + slot_price * size }
+pub fn frame_price(slot_count: Int) -> Int { frame_header_price + slot_price * slot_count }
 
 // This leaves out the cells that it refers to, which are billed for themselves.
 pub fn Contents.price(self) -> Int {

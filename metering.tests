@@ -1,0 +1,65 @@
+fn fibonacci_script(n: Int) -> Script {
+  var main = Function("main")
+  main.give_back(main.call("fibonacci", [main.int(n)]))
+
+  var f = Function("fibonacci", 1)
+  number = f.parameter(0)
+  recurse = f.label()
+  f.jump_unless(f.less(number, f.int(2)), recurse)
+  f.give_back(number)
+  f.place(recurse)
+  first = f.call("fibonacci", [f.subtract(number, f.int(1))])
+  second = f.call("fibonacci", [f.subtract(number, f.int(2))])
+  f.give_back(f.add(first, second))
+  Script.link(main, [f])
+}
+
+test "a script can be run in slices, and its bill then returns to zero" {
+  var machine = Machine()
+  ann = machine.add_seller(10_000)
+  machine.start(ann, fibonacci_script(10))
+  expect machine.bill(ann) == 32 + 2 * 16
+  expect machine.run(ann, 2) == :paused and machine.bill(ann) == 64 + 32 + 10 * 16
+  expect machine.start(ann, fibonacci_script(1)) fails Misuse.already_running
+
+  expect machine.run(ann, 10_000) == :finished and machine.bill(ann) == 0
+  expect machine.sellers[0].returned == :int(55)
+  expect machine.run(ann, 1) fails :not_running
+}
+
+test "runaway recursion is stopped at the call that wouldn't fit" {
+  var main = Function("main"), machine = Machine()
+  main.call("main", [])
+  ann = machine.add_seller(1000)
+  machine.start(ann, Script.link(main))
+  call = Location { function: "main", index: 0, operation: "call" }
+  expect machine.run(ann, 1000) == :over_quota(call, OverQuota { needed: 48, available: 40 })
+  expect machine.bill(ann) == 960
+
+  machine.cancel(ann)
+  expect machine.bill(ann) == 0 and not machine.is_running(ann)
+}
+
+test "a refused script carries on once its quota is raised" {
+  var machine = Machine()
+  ann = machine.add_seller(63)
+  expect machine.start(ann, fibonacci_script(10)) fails OverQuota { needed: 64, available: 63 }
+  machine.set_quota(ann, 500)
+  machine.start(ann, fibonacci_script(10))
+  expect machine.run(ann, 10_000) is :over_quota(_, _)
+  expect machine.set_quota(ann, 100) fails OverQuota { .. }
+
+  machine.set_quota(ann, 10_000)
+  expect machine.run(ann, 10_000) == :finished and machine.sellers[0].returned == :int(55)
+}
+
+test "a fault ends the script, and says where it was" {
+  var main = Function("main"), helper = Function("helper"), machine = Machine()
+  main.call("helper", [])
+  helper.divide(helper.int(1), helper.int(0))
+  ann = machine.add_seller(1000)
+  machine.start(ann, Script.link(main, [helper]))
+  divide = Location { function: "helper", index: 2, operation: "divide" }
+  expect machine.run(ann, 100) == :faulted(divide, :divide_by_zero)
+  expect machine.bill(ann) == 0 and not machine.is_running(ann)
+}
