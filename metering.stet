@@ -6,11 +6,12 @@
 
 pub module
 
-import ./core/arena { Arena }
+import ./core/arena { Account, Arena }
 import ./core/builder
 import ./core/code
 import ./core/interpreter { Run }
-import ./core/ledger
+import ./core/ledger { Ledger }
+import ./core/transfer
 import ./core/values { Value }
 
 pub type Function = builder.Function
@@ -21,6 +22,8 @@ pub type LinkError = builder.LinkError
 pub type Location = code.Location
 pub type Fault = interpreter.Fault
 pub type OverQuota = ledger.OverQuota
+pub type Data = transfer.Data
+pub type CopyError = transfer.CopyError
 
 // Use a Seller only with the machine that it came from.
 pub type Seller { index: u32 }
@@ -30,20 +33,33 @@ pub type Seller { index: u32 }
 pub type Outcome = finished | paused | over_quota(Location, OverQuota) | faulted(Location, Fault)
 
 // A call that doesn't suit what the seller is doing.
-pub table Misuse  | message: Str {
-  already_running | "the seller's last script hasn't ended"
-  not_running     | "the seller has no script running"
+pub table Misuse       | message: Str {
+  already_running      | "the seller's last script hasn't ended"
+  not_running          | "the seller has no script running"
+  wrong_argument_count | "the script takes a different number of arguments"
+  no_result            | "the seller has no result"
 }
 
 Misuse is Shown {
   fn text(self) -> Text { @message }
 }
 
-type SellerState { run: Run, returned: Value? = none }
+// A value that the marketplace holds, and an upper limit on the price of all its parts.
+type Kept { value: Value, price_limit: Int }
 
-pub type Machine { arena: Arena, sellers: List<SellerState> = [] }
+type SellerState { run: Run, kept_result: Kept? = none }
 
-pub fn Machine.new() -> Machine { Machine { arena: Arena() } }
+// The marketplace has an account like a seller's, for the values that outlive scripts. It has one
+// site, and its quota is more than any computer's memory.
+const marketplace_id = u32.max_value()
+const marketplace_site = 0
+const marketplace_quota = 1 << 56
+
+pub type Machine { arena: Arena, marketplace: Account, sellers: List<SellerState> = [] }
+
+pub fn Machine.new() -> Machine {
+  Machine { arena: Arena(), marketplace: Account(marketplace_id, Ledger(marketplace_quota, 1)) }
+}
 
 // Adds a seller whose scripts may hold up to `quota` bytes.
 pub fn Machine.add_seller(edit self, quota: Size) -> Seller {
@@ -66,10 +82,19 @@ pub fn Machine.bill(self, seller: Seller) -> Int { @sellers[seller.index].run.ac
 
 pub fn Machine.is_running(self, seller: Seller) -> Bool { @sellers[seller.index].run.is_active() }
 
-// Bills the seller for the script's first frame, and leaves the script ready to run.
-pub fn Machine.start(edit self, seller: Seller, script: Script) fails Misuse | OverQuota {
+// The bytes that the marketplace holds, which are on no seller's bill.
+pub fn Machine.marketplace_bill(self) -> Int { @marketplace.ledger.bill }
+
+// Bills the seller for the script's first frame and its arguments, and leaves it ready to run. The
+// seller's last result is discarded, unless this fails.
+pub fn Machine.start(edit self, seller: Seller, script: Script, arguments: [Data] = [])
+    fails Misuse | OverQuota {
   if @is_running(seller) { fail Misuse.already_running }
-  @sellers[seller.index] = SellerState { run: Run.start(seller.index, @quota(seller), script) }
+  if arguments.size != script.parameter_count() { fail Misuse.wrong_argument_count }
+
+  quota = @quota(seller)
+  @sellers[seller.index].run = Run.start(edit @arena, seller.index, quota, script, arguments)
+  @discard_result(seller)
 }
 
 // Runs the seller's script for at most `max_steps` instructions.
@@ -87,11 +112,35 @@ pub fn Machine.run(edit self, seller: Seller, max_steps: Size) -> Outcome fails 
     }
   }
 
-  if returned is none { return :paused }
-  state.returned = returned
+  value = returned else return :paused
+  kept = Kept { value, price_limit: state.run.account.ledger.bill }
+  keep(edit @arena, edit @marketplace, kept)
+  state.kept_result = kept
   state.run.end(edit @arena)
   :finished
 }
 
 // Ends the seller's script, if it has one running.
 pub fn Machine.cancel(edit self, seller: Seller) { @sellers[seller.index].run.end(edit @arena) }
+
+// Copies out what the seller's last script returned. The copy repeats a part for each reference to
+// it, so it fails if its price would pass `max_bytes`, which is the seller's quota by default.
+// `max_depth` is how many lists and records a part may be inside, and has to suit your stack.
+pub fn Machine.result(self, seller: Seller, max_bytes: Int? = none, max_depth: Int = 100) -> Data
+    fails Misuse | CopyError {
+  kept = @sellers[seller.index].kept_result else fail Misuse.no_result
+  transfer.copy_out(@arena, kept.value, max_bytes else @quota(seller), max_depth)
+}
+
+// Frees the seller's last result now, and not when its next script starts.
+pub fn Machine.discard_result(edit self, seller: Seller) {
+  if @sellers[seller.index].kept_result.take() is some(kept) {
+    @arena.release(edit @marketplace, kept.value)
+  }
+}
+
+fn keep(edit arena: Arena, edit marketplace: Account, kept: Kept) {
+  arena.acquire(edit marketplace, marketplace_site, kept.value, kept.price_limit) catch _ {
+    panic("what's already in memory fits in the marketplace's quota")
+  }
+}

@@ -23,7 +23,7 @@ test "a script can be run in slices, and its bill then returns to zero" {
   expect machine.start(ann, fibonacci_script(1)) fails Misuse.already_running
 
   expect machine.run(ann, 10_000) == :finished and machine.bill(ann) == 0
-  expect machine.sellers[0].returned == :int(55)
+  expect machine.result(ann) == :int(55)
   expect machine.run(ann, 1) fails :not_running
 }
 
@@ -50,7 +50,7 @@ test "a refused script carries on once its quota is raised" {
   expect machine.set_quota(ann, 100) fails OverQuota { .. }
 
   machine.set_quota(ann, 10_000)
-  expect machine.run(ann, 10_000) == :finished and machine.sellers[0].returned == :int(55)
+  expect machine.run(ann, 10_000) == :finished and machine.result(ann) == :int(55)
 }
 
 test "a fault ends the script, and says where it was" {
@@ -62,4 +62,53 @@ test "a fault ends the script, and says where it was" {
   divide = Location { function: "helper", index: 2, operation: "divide" }
   expect machine.run(ann, 100) == :faulted(divide, :divide_by_zero)
   expect machine.bill(ann) == 0 and not machine.is_running(ann)
+}
+
+fn echo_script() -> Script {
+  var main = Function("main", 1)
+  main.give_back(main.parameter(0))
+  Script.link(main)
+}
+
+test "data comes back as it went in, and moves from the seller's bill to the marketplace's" (
+  data: Data,
+) {
+  var machine = Machine()
+  ann = machine.add_seller(48 + data.price())
+  machine.start(ann, echo_script(), [data])
+  expect machine.bill(ann) == machine.quota(ann)
+  expect machine.run(ann, 1) == :finished and machine.result(ann) == data
+  expect machine.bill(ann) == 0 and machine.marketplace_bill() == data.price()
+
+  machine.discard_result(ann)
+  expect machine.result(ann) fails Misuse.no_result
+  expect machine.marketplace_bill() == 0 and machine.arena.cell_count() == 0
+}
+
+test "a start that's refused stores nothing, and keeps the last result" {
+  var machine = Machine()
+  ann = machine.add_seller(200)
+  machine.start(ann, echo_script(), [:int(7)])
+  expect machine.run(ann, 1) == :finished
+
+  listing = Data.record(Map.of_pairs([("title", :string("mug"))]))
+  needed = 48 + 96 + 69 + 67
+  expect machine.start(ann, echo_script(), [listing]) fails OverQuota {
+    needed: needed,
+    available: 200,
+  }
+
+  expect machine.start(ann, echo_script()) fails Misuse.wrong_argument_count
+  expect machine.result(ann) == :int(7) and machine.arena.cell_count() == 0
+}
+
+test "a copy of a result keeps to its limits" {
+  var machine = Machine()
+  ann = machine.add_seller(1000)
+  nested = Data.list([:list([:int(1)])])
+  machine.start(ann, echo_script(), [nested])
+  expect machine.run(ann, 1) == :finished
+  expect machine.result(ann, max_bytes: 160, max_depth: 2) == nested
+  expect machine.result(ann, max_bytes: 159) fails CopyError.too_large(159)
+  expect machine.result(ann, max_depth: 1) fails CopyError.too_deep(1)
 }

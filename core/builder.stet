@@ -219,6 +219,9 @@ pub fn Script.link(take main: Function, take helpers: List<Function> = []) -> Sc
   Script { code: Frozen.of(Code { instructions, routines }) }
 }
 
+// The number of arguments that the script has to be started with.
+pub fn Script.parameter_count(self) -> Int { @code.routines[0].parameter_count }
+
 fn Function.position_of(self, label: u32) -> u32 fails LinkError {
   @label_positions[label] else fail :unplaced_label(@name)
 }

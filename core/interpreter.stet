@@ -5,6 +5,7 @@ import ./arena { Account, Arena }
 import ./builder { Script }
 import ./code { Code, Instruction, Local, Location, Operator }
 import ./ledger { Ledger, OverQuota, Site }
+import ./transfer { Data, copy_in }
 import ./values { Value, frame_price }
 
 // A mistake in a script, which ends it.
@@ -39,19 +40,25 @@ pub fn Run.idle(account_id: u32, quota: Size) -> Run {
   Run { account: Account(account_id, Ledger(quota, 0)), code }
 }
 
-pub fn Run.start(account_id: u32, quota: Size, script: Script) -> Run fails OverQuota {
+pub fn Run.start(
+  edit arena: Arena,
+  account_id: u32,
+  quota: Size,
+  script: Script,
+  arguments: [Data],
+) -> Run fails OverQuota {
+  require arguments.size == script.parameter_count()
+
   code = script.code
   slot_count = code.routines[0].slot_count
   site = code.start_site()
-  var ledger = Ledger(quota, site + 1)
-  ledger.charge(site, frame_price(slot_count))
+  var account = Account(account_id, Ledger(quota, site + 1))
+  account.ledger.check(frame_price(slot_count) + arguments.sum(data => data.price()))
+  account.ledger.charge(site, frame_price(slot_count))
 
-  Run {
-    account: Account(account_id, ledger),
-    code,
-    slots: List.filled(slot_count, Value.nil),
-    frames: [Frame { base: 0, site, result_slot: 0 }],
-  }
+  var slots = List.filled(slot_count, Value.nil)
+  for index, data in arguments { slots[index] = copy_in(edit arena, edit account, site, data) }
+  Run { account, code, slots, frames: [Frame { base: 0, site, result_slot: 0 }] }
 }
 
 pub fn Run.is_active(self) -> Bool { not @frames.is_empty() }
@@ -93,8 +100,8 @@ inline fn Run.step(edit self, edit arena: Arena, code: Code) -> Value? {
     :arithmetic(to, operator, a, b) => {
       @put(edit arena, to, :int(calculate(operator, @int(a), @int(b))))
     }
-    :equal(to, a, b) => @put(edit arena, to, :bool(@get(a) == @get(b)))
-    :less(to, a, b) => @put(edit arena, to, :bool(@int(a) < @int(b)))
+    :equal(to, a, b) => @put(edit arena, to, :bool(is_equal(arena, @get(a), @get(b))))
+    :less(to, a, b) => @put(edit arena, to, :bool(is_less(arena, @get(a), @get(b))))
     :jump(target) => next = target
     :branch(condition, truth, target) => if @bool(condition) == truth { next = target }
     :call(to, callee, arguments) => {
@@ -183,4 +190,24 @@ inline fn calculate(operator: Operator, a: Int, b: Int) -> Int fails Fault {
   }
 
   answer else fail :overflow
+}
+
+fn is_equal(arena: Arena, a: Value, b: Value) -> Bool fails Fault {
+  (:cell(left), :cell(right)) = (a, b) else return a == b
+  match (arena.contents(left), arena.contents(right)) {
+    (:string(left_bytes), :string(right_bytes)) => left_bytes == right_bytes
+    (:list(_), :list(_)) | (:record(_), :record(_)) => fail :wrong_type
+    else => false
+  }
+}
+
+inline fn is_less(arena: Arena, a: Value, b: Value) -> Bool fails Fault {
+  if (a, b) is (:int(left), :int(right)) { return left < right }
+  string_of(arena, a) < string_of(arena, b)
+}
+
+fn string_of(arena: Arena, value: Value) -> [u8] fails Fault {
+  :cell(id) = value else fail :wrong_type
+  :string(bytes) = arena.contents(id) else fail :wrong_type
+  bytes
 }
