@@ -9,6 +9,7 @@ pub module
 import ./core/arena { Account, Arena }
 import ./core/builder
 import ./core/code
+import ./core/fault
 import ./core/interpreter { Run }
 import ./core/ledger { Ledger }
 import ./core/transfer
@@ -20,7 +21,7 @@ pub type Label = builder.Label
 pub type Script = builder.Script
 pub type LinkError = builder.LinkError
 pub type Location = code.Location
-pub type Fault = interpreter.Fault
+pub type Fault = fault.Fault
 pub type OverQuota = ledger.OverQuota
 pub type Data = transfer.Data
 pub type CopyError = transfer.CopyError
@@ -105,9 +106,9 @@ pub fn Machine.run(edit self, seller: Seller, max_steps: Size) -> Outcome fails 
   returned = state.run.resume(edit @arena, max_steps) catch e {
     match e {
       OverQuota(refusal) => return :over_quota(state.run.location(), refusal)
-      Fault(fault) => {
+      Fault(mistake) => {
         state.run.end(edit @arena)
-        return :faulted(state.run.location(), fault)
+        return :faulted(state.run.location(), mistake)
       }
     }
   }

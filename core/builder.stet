@@ -112,6 +112,62 @@ pub fn Function.less(edit self, a: Slot, b: Slot, into: Slot? = none) -> ignorab
   @compute(into, to => :less(to, left, right))
 }
 
+// Makes a new string each time that it runs.
+pub fn Function.string(edit self, text: Str, into: Slot? = none) -> ignorable Slot {
+  @compute(into, to => :string(to, text))
+}
+
+// Writes a number in decimal.
+pub fn Function.to_string(edit self, number: Slot, into: Slot? = none) -> ignorable Slot {
+  source = @local(number)
+  @compute(into, to => :to_string(to, source))
+}
+
+pub fn Function.list(edit self, items: [Slot] = [], into: Slot? = none) -> ignorable Slot {
+  locals = items.map(slot => @local(slot))
+  @compute(into, to => :list(to, locals))
+}
+
+// Gives the slot `list` a list with one more item. Any other reference keeps the old list.
+pub fn Function.append(edit self, list: Slot, item: Slot) {
+  @instructions.push(:append(@local(list), @local(item)))
+}
+
+// Joins two strings or two lists, and puts the result in `target`.
+pub fn Function.extend(edit self, target: Slot, more: Slot) {
+  @instructions.push(:extend(@local(target), @local(more)))
+}
+
+// Repeats a string's text or a list's items.
+pub fn Function.repeat(edit self, value: Slot, count: Slot, into: Slot? = none) -> ignorable Slot {
+  (source, times) = (@local(value), @local(count))
+  @compute(into, to => :repeat(to, source, times))
+}
+
+// Copies a string's bytes or a list's items, from `start` up to but not including `end`.
+pub fn Function.slice(
+  edit self,
+  value: Slot,
+  start: Slot,
+  end: Slot,
+  into: Slot? = none,
+) -> ignorable Slot {
+  (source, low, high) = (@local(value), @local(start), @local(end))
+  @compute(into, to => :slice(to, source, low, high))
+}
+
+// Counts a string's bytes, a list's items or a record's fields.
+pub fn Function.size(edit self, value: Slot, into: Slot? = none) -> ignorable Slot {
+  source = @local(value)
+  @compute(into, to => :size(to, source))
+}
+
+// The first item's index is 0.
+pub fn Function.item(edit self, list: Slot, index: Slot, into: Slot? = none) -> ignorable Slot {
+  (source, position) = (@local(list), @local(index))
+  @compute(into, to => :item(to, source, position))
+}
+
 // Makes a label for a jump forward. Call `place` when you get there.
 pub fn Function.label(edit self) -> Label {
   @label_positions.push(none)

@@ -17,6 +17,15 @@ pub type Instruction =
   | arithmetic(Local, Operator, Local, Local)
   | equal(Local, Local, Local)
   | less(Local, Local, Local)
+  | string(Local, Text)
+  | to_string(Local, Local)
+  | list(Local, List<Local>)
+  | append(Local, Local)
+  | extend(Local, Local)
+  | repeat(Local, Local, Local)
+  | slice(Local, Local, Local, Local)
+  | size(Local, Local)
+  | item(Local, Local, Local)
   | jump(u32)
   | branch(Local, Bool, u32)  // Jumps if the slot holds that Bool.
   | call(Local, u32, List<Local>)
@@ -64,6 +73,15 @@ fn Instruction.operation(self) -> Str {
     :arithmetic(_, operator, _, _) => operator.name
     :equal(_, _, _) => "equal"
     :less(_, _, _) => "less"
+    :string(_, _) => "string"
+    :to_string(_, _) => "to_string"
+    :list(_, _) => "list"
+    :append(_, _) => "append"
+    :extend(_, _) => "extend"
+    :repeat(_, _, _) => "repeat"
+    :slice(_, _, _, _) => "slice"
+    :size(_, _) => "size"
+    :item(_, _, _) => "item"
     :jump(_) => "jump"
     :branch(_, truth, _) => if truth { "jump_if" } else { "jump_unless" }
     :call(_, _, _) => "call"

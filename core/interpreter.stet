@@ -4,20 +4,11 @@
 import ./arena { Account, Arena }
 import ./builder { Script }
 import ./code { Code, Instruction, Local, Location, Operator }
+import ./fault { Fault }
 import ./ledger { Ledger, OverQuota, Site }
+import ./operations
 import ./transfer { Data, copy_in }
 import ./values { Value, frame_price }
-
-// A mistake in a script, which ends it.
-pub table Fault  | message: Str {
-  wrong_type     | "an operand has the wrong type"
-  overflow       | "the result doesn't fit in 64 bits"
-  divide_by_zero | "division by zero"
-}
-
-Fault is Shown {
-  fn text(self) -> Text { @message }
-}
 
 // A frame's slots run from its base to the next frame's. `site` is the call that made it.
 type Frame { base: Int, site: Site, result_slot: Local }
@@ -93,15 +84,49 @@ pub fn Run.end(edit self, edit arena: Arena) {
 
 // Runs one instruction, and returns the script's result if that was its last.
 inline fn Run.step(edit self, edit arena: Arena, code: Code) -> Value? {
-  var next = @position + 1
-  match code.instructions[@position] {
+  site = @position
+  var next = site + 1
+  match code.instructions[site] {
     :constant(to, value) => @put(edit arena, to, value)
     :assign(to, from) => @put_reference(edit arena, to, @get(from))
     :arithmetic(to, operator, a, b) => {
       @put(edit arena, to, :int(calculate(operator, @int(a), @int(b))))
     }
-    :equal(to, a, b) => @put(edit arena, to, :bool(is_equal(arena, @get(a), @get(b))))
-    :less(to, a, b) => @put(edit arena, to, :bool(is_less(arena, @get(a), @get(b))))
+    :equal(to, a, b) => @put(edit arena, to, :bool(operations.is_equal(arena, @get(a), @get(b))))
+    :less(to, a, b) => @put(edit arena, to, :bool(operations.is_less(arena, @get(a), @get(b))))
+    :string(to, text) => {
+      made = operations.new_string(edit arena, edit @account, site, text)
+      @put(edit arena, to, made)
+    }
+    :to_string(to, number) => {
+      made = operations.to_string(edit arena, edit @account, site, @int(number))
+      @put(edit arena, to, made)
+    }
+    :list(to, items) => {
+      frame = @slots[@base..]
+      made = operations.new_list(edit arena, edit @account, site, items.size, i => frame[items[i]])
+      @put(edit arena, to, made)
+    }
+    :append(list, item) => {
+      made = operations.append(edit arena, edit @account, site, @get(list), @get(item))
+      @put(edit arena, list, made)
+    }
+    :extend(target, more) => {
+      made = operations.extend(edit arena, edit @account, site, @get(target), @get(more))
+      @put(edit arena, target, made)
+    }
+    :repeat(to, from, count) => {
+      made = operations.repeat(edit arena, edit @account, site, @get(from), @int(count))
+      @put(edit arena, to, made)
+    }
+    :slice(to, from, start, end) => {
+      made = operations.slice(edit arena, edit @account, site, @get(from), @int(start), @int(end))
+      @put(edit arena, to, made)
+    }
+    :size(to, from) => @put(edit arena, to, :int(operations.size(arena, @get(from))))
+    :item(to, list, index) => {
+      @put_reference(edit arena, to, operations.item(arena, @get(list), @int(index)))
+    }
     :jump(target) => next = target
     :branch(condition, truth, target) => if @bool(condition) == truth { next = target }
     :call(to, callee, arguments) => {
@@ -190,24 +215,4 @@ inline fn calculate(operator: Operator, a: Int, b: Int) -> Int fails Fault {
   }
 
   answer else fail :overflow
-}
-
-fn is_equal(arena: Arena, a: Value, b: Value) -> Bool fails Fault {
-  (:cell(left), :cell(right)) = (a, b) else return a == b
-  match (arena.contents(left), arena.contents(right)) {
-    (:string(left_bytes), :string(right_bytes)) => left_bytes == right_bytes
-    (:list(_), :list(_)) | (:record(_), :record(_)) => fail :wrong_type
-    else => false
-  }
-}
-
-inline fn is_less(arena: Arena, a: Value, b: Value) -> Bool fails Fault {
-  if (a, b) is (:int(left), :int(right)) { return left < right }
-  string_of(arena, a) < string_of(arena, b)
-}
-
-fn string_of(arena: Arena, value: Value) -> [u8] fails Fault {
-  :cell(id) = value else fail :wrong_type
-  :string(bytes) = arena.contents(id) else fail :wrong_type
-  bytes
 }

@@ -1,0 +1,183 @@
+// The instructions that work on strings, lists and records.
+//
+// One that makes a value works out its price from the sizes of its operands, pays, and only then
+// allocates. It returns the only reference to that value.
+
+import ./arena { Account, Arena }
+import ./fault { Fault }
+import ./ledger { Site }
+import ./values { Contents, Value, list_price, slot_price, string_price }
+
+pub fn new_string(edit arena: Arena, edit account: Account, site: Site, bytes: [u8]) -> Value {
+  payment = account.pay(site, string_price(bytes.size))
+  arena.insert(edit account, take payment, :string(copy bytes))
+}
+
+pub fn new_list(
+  edit arena: Arena,
+  edit account: Account,
+  site: Site,
+  size: Size,
+  item_at: fn(Int) -> Value,
+) -> Value {
+  payment = account.pay(site, list_price(size))
+  arena.insert(edit account, take payment, :list(List.filled_by(size, item_at)))
+}
+
+pub fn to_string(edit arena: Arena, edit account: Account, site: Site, number: Int) -> Value {
+  payment = account.pay(site, string_price(decimal_size(number)))
+  arena.insert(edit account, take payment, :string("{number}".into_bytes()))
+}
+
+pub fn append(
+  edit arena: Arena,
+  edit account: Account,
+  site: Site,
+  list: Value,
+  item: Value,
+) -> Value {
+  items = items_of(arena, list)
+  payment = account.pay(site, list_price(items.size + 1))
+  arena.insert(edit account, take payment, :list(joined(items, [item])))
+}
+
+pub fn extend(
+  edit arena: Arena,
+  edit account: Account,
+  site: Site,
+  target: Value,
+  more: Value,
+) -> Value {
+  match (contents_of(arena, target), contents_of(arena, more)) {
+    (:string(first), :string(second)) => {
+      payment = account.pay(site, string_price(first.size + second.size))
+      arena.insert(edit account, take payment, :string(joined(first, second)))
+    }
+    (:list(first), :list(second)) => {
+      payment = account.pay(site, list_price(first.size + second.size))
+      arena.insert(edit account, take payment, :list(joined(first, second)))
+    }
+    else => fail Fault.wrong_type
+  }
+}
+
+pub fn repeat(
+  edit arena: Arena,
+  edit account: Account,
+  site: Site,
+  value: Value,
+  count: Int,
+) -> Value {
+  match contents_of(arena, value) {
+    :string(bytes) => {
+      payment = account.pay(site, repeated_price(string_price(0), bytes.size, count))
+      arena.insert(edit account, take payment, :string(repeated(bytes, count)))
+    }
+    :list(items) => {
+      payment = account.pay(site, repeated_price(list_price(0), slot_price * items.size, count))
+      arena.insert(edit account, take payment, :list(repeated(items, count)))
+    }
+    :record(_) => fail Fault.wrong_type
+  }
+}
+
+// A slice is a copy, so that a small one can't keep a large value alive.
+pub fn slice(
+  edit arena: Arena,
+  edit account: Account,
+  site: Site,
+  value: Value,
+  start: Int,
+  end: Int,
+) -> Value {
+  match contents_of(arena, value) {
+    :string(bytes) => {
+      part = bytes.slice(start, end) else fail Fault.out_of_range
+      if is_inside_character(bytes, start) or is_inside_character(bytes, end) {
+        fail Fault.splits_character
+      }
+
+      payment = account.pay(site, string_price(part.size))
+      arena.insert(edit account, take payment, :string(copy part))
+    }
+    :list(items) => {
+      part = items.slice(start, end) else fail Fault.out_of_range
+      payment = account.pay(site, list_price(part.size))
+      arena.insert(edit account, take payment, :list(copy part))
+    }
+    :record(_) => fail Fault.wrong_type
+  }
+}
+
+pub fn size(arena: Arena, value: Value) -> Int fails Fault {
+  match contents_of(arena, value) {
+    :string(bytes) => bytes.size
+    :list(items) => items.size
+    :record(items) => items.size / 2
+  }
+}
+
+pub fn item(arena: Arena, list: Value, index: Int) -> Value fails Fault {
+  items_of(arena, list).get(index) else fail :out_of_range
+}
+
+pub fn is_equal(arena: Arena, a: Value, b: Value) -> Bool fails Fault {
+  (:cell(left), :cell(right)) = (a, b) else return a == b
+  match (arena.contents(left), arena.contents(right)) {
+    (:string(left_bytes), :string(right_bytes)) => left_bytes == right_bytes
+    (:list(_), :list(_)) | (:record(_), :record(_)) => fail :wrong_type
+    else => false
+  }
+}
+
+pub inline fn is_less(arena: Arena, a: Value, b: Value) -> Bool fails Fault {
+  if (a, b) is (:int(left), :int(right)) { return left < right }
+  bytes_of(arena, a) < bytes_of(arena, b)
+}
+
+fn contents_of(arena: Arena, value: Value) -> read Contents fails Fault {
+  :cell(id) = value else fail :wrong_type
+  arena.contents(id)
+}
+
+fn bytes_of(arena: Arena, value: Value) -> [u8] fails Fault {
+  :string(bytes) = contents_of(arena, value) else fail :wrong_type
+  bytes
+}
+
+fn items_of(arena: Arena, value: Value) -> [Value] fails Fault {
+  :list(items) = contents_of(arena, value) else fail :wrong_type
+  items
+}
+
+// A price that's too large for an Int is given as the largest one, which no quota allows either.
+fn repeated_price(empty_price: Int, part_price: Int, count: Int) -> Int fails Fault {
+  if count < 0 { fail :out_of_range }
+  Int.of(i128(part_price) * count + empty_price) else Int.max_value()
+}
+
+// Repeating nothing is cheap on the bill for any count, so it mustn't take time for each.
+fn repeated<T: Copy>(part: [T], count: Int) -> List<T> {
+  if part.is_empty() { [] } else { part.repeat(count) }
+}
+
+// Unlike `+`, this leaves no spare room, which wouldn't be on the bill.
+fn joined<T: Copy>(first: [T], second: [T]) -> List<T> {
+  var all = List<T>()
+  all.reserve_exact(first.size + second.size)
+  all.extend(first)
+  all.extend(second)
+  all
+}
+
+fn is_inside_character(bytes: [u8], at: Int) -> Bool { bytes.get(at) is some(0x80..=0xbf) }
+
+fn decimal_size(number: Int) -> Int {
+  var characters = if number < 0 { 2 } else { 1 }, rest = number / 10
+  while rest != 0 {
+    characters += 1
+    rest /= 10
+  }
+
+  characters
+}

@@ -1,0 +1,90 @@
+// What each instruction computes and costs, as a user of the package sees it.
+
+import metering { Data, Fault, Function, Machine, Outcome, Script, Slot }
+
+data Stopped { outcome: Outcome }
+
+// Returns the value of the slot that `build` returns, under a quota of 10,000 bytes.
+fn evaluate(build: fn(edit Function) -> Slot) -> Data {
+  var main = Function("main"), machine = Machine()
+  main.give_back(build(edit main))
+  ann = machine.add_seller(10_000)
+  machine.start(ann, Script.link(main))
+  outcome = machine.run(ann, 10_000)
+  if outcome is not :finished { fail Stopped { outcome } }
+  machine.result(ann)
+}
+
+fn fault_of(build: fn(edit Function) -> Slot) -> Fault? {
+  _ = evaluate(build) catch Stopped { outcome: :faulted(_, fault) } { return fault }
+  none
+}
+
+test "strings are joined, repeated, sliced and compared" {
+  expect evaluate((edit f) => {
+    title = f.string("café ")
+    f.extend(title, f.to_string(f.int(-12)))
+    word = f.slice(title, f.int(0), f.int(5))
+    f.list([
+      title,
+      f.repeat(word, f.int(2)),
+      f.size(word),
+      f.equal(word, f.string("café")),
+      f.less(title, word),
+      f.equal(word, f.list()),
+    ])
+  })
+    == :list([
+      :string("café -12"),
+      :string("cafécafé"),
+      :int(5),
+      :bool(true),
+      :bool(false),
+      :bool(false),
+    ])
+}
+
+test "any number can be written in decimal" (number: Int) {
+  expect evaluate((edit f) => f.to_string(f.int(number))) == :string("{number}")
+}
+
+test "appending to a list leaves its other references as they were" {
+  expect evaluate((edit f) => {
+    first = f.list([f.int(1)])
+    second = f.assign(first)
+    f.append(second, f.bool(true))
+    f.extend(second, first)
+    f.list([first, second, f.item(second, f.int(1))])
+  }) == :list([:list([:int(1)]), :list([:int(1), :bool(true), :int(1)]), :bool(true)])
+}
+
+test "an item can replace the only reference to its list" {
+  expect evaluate((edit f) => {
+    nest = f.string("mug")
+    f.list([nest], into: nest)
+    f.item(nest, f.int(0), into: nest)
+  }) == :string("mug")
+}
+
+test "an oversized repeat is refused before it allocates" {
+  count = each(10_000, 1 << 40, 1 << 60, Int.max_value())
+  expect evaluate((edit f) => f.repeat(f.string("ab"), f.int(count))) fails Stopped {
+    outcome: :over_quota(_, _),
+  }
+
+  expect evaluate((edit f) => f.repeat(f.list([f.int(0)]), f.int(count))) fails Stopped {
+    outcome: :over_quota(_, _),
+  }
+
+  expect evaluate((edit f) => f.repeat(f.list(), f.int(count))) == :list([])
+}
+
+test "a bad operand is a fault" {
+  expect fault_of((edit f) => f.repeat(f.string("a"), f.int(-1))) == :out_of_range
+  expect fault_of((edit f) => f.item(f.list([f.int(1)]), f.int(each(-1, 1)))) == :out_of_range
+  expect fault_of((edit f) => f.slice(f.string("ab"), f.int(2), f.int(1))) == :out_of_range
+  expect fault_of((edit f) => f.slice(f.string("é"), f.int(0), f.int(1))) == :splits_character
+  expect fault_of((edit f) => f.slice(f.string("é"), f.int(1), f.int(2))) == :splits_character
+  expect fault_of((edit f) => f.equal(f.list(), f.list())) == :wrong_type
+  expect fault_of((edit f) => f.size(f.int(1))) == :wrong_type
+}
