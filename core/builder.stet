@@ -168,6 +168,28 @@ pub fn Function.item(edit self, list: Slot, index: Slot, into: Slot? = none) -> 
   @compute(into, to => :item(to, source, position))
 }
 
+// Makes a record with no fields.
+pub fn Function.record(edit self, into: Slot? = none) -> ignorable Slot {
+  @compute(into, to => :record(to))
+}
+
+// Gives the slot `record` a record with that field added or replaced. The name is a string.
+pub fn Function.set_field(edit self, record: Slot, name: Slot, value: Slot) {
+  @instructions.push(:set_field(@local(record), @local(name), @local(value)))
+}
+
+// A field that's missing reads as nil.
+pub fn Function.field(edit self, record: Slot, name: Slot, into: Slot? = none) -> ignorable Slot {
+  (source, key) = (@local(record), @local(name))
+  @compute(into, to => :field(to, source, key))
+}
+
+// Lists a record's names, in the order of their bytes.
+pub fn Function.field_names(edit self, record: Slot, into: Slot? = none) -> ignorable Slot {
+  source = @local(record)
+  @compute(into, to => :field_names(to, source))
+}
+
 // Makes a label for a jump forward. Call `place` when you get there.
 pub fn Function.label(edit self) -> Label {
   @label_positions.push(none)

@@ -26,6 +26,10 @@ pub type Instruction =
   | slice(Local, Local, Local, Local)
   | size(Local, Local)
   | item(Local, Local, Local)
+  | record(Local)
+  | set_field(Local, Local, Local)
+  | field(Local, Local, Local)
+  | field_names(Local, Local)
   | jump(u32)
   | branch(Local, Bool, u32)  // Jumps if the slot holds that Bool.
   | call(Local, u32, List<Local>)
@@ -82,6 +86,10 @@ fn Instruction.operation(self) -> Str {
     :slice(_, _, _, _) => "slice"
     :size(_, _) => "size"
     :item(_, _, _) => "item"
+    :record(_) => "record"
+    :set_field(_, _, _) => "set_field"
+    :field(_, _, _) => "field"
+    :field_names(_, _) => "field_names"
     :jump(_) => "jump"
     :branch(_, truth, _) => if truth { "jump_if" } else { "jump_unless" }
     :call(_, _, _) => "call"

@@ -127,6 +127,22 @@ inline fn Run.step(edit self, edit arena: Arena, code: Code) -> Value? {
     :item(to, list, index) => {
       @put_reference(edit arena, to, operations.item(arena, @get(list), @int(index)))
     }
+    :record(to) => {
+      made = operations.new_record(edit arena, edit @account, site)
+      @put(edit arena, to, made)
+    }
+    :set_field(record, name, value) => {
+      made =
+        operations.set_field(edit arena, edit @account, site, @get(record), @get(name), @get(value))
+      @put(edit arena, record, made)
+    }
+    :field(to, record, name) => {
+      @put_reference(edit arena, to, operations.field(arena, @get(record), @get(name)))
+    }
+    :field_names(to, record) => {
+      made = operations.field_names(edit arena, edit @account, site, @get(record))
+      @put(edit arena, to, made)
+    }
     :jump(target) => next = target
     :branch(condition, truth, target) => if @bool(condition) == truth { next = target }
     :call(to, callee, arguments) => {

@@ -6,7 +6,7 @@
 import ./arena { Account, Arena }
 import ./fault { Fault }
 import ./ledger { Site }
-import ./values { Contents, Value, list_price, slot_price, string_price }
+import ./values { Contents, Value, list_price, record_price, slot_price, string_price }
 
 pub fn new_string(edit arena: Arena, edit account: Account, site: Site, bytes: [u8]) -> Value {
   payment = account.pay(site, string_price(bytes.size))
@@ -109,6 +109,45 @@ pub fn slice(
   }
 }
 
+pub fn new_record(edit arena: Arena, edit account: Account, site: Site) -> Value {
+  payment = account.pay(site, record_price(0))
+  arena.insert(edit account, take payment, :record([]))
+}
+
+// A field that's replaced keeps the string that it already had for its name.
+pub fn set_field(
+  edit arena: Arena,
+  edit account: Account,
+  site: Site,
+  record: Value,
+  name: Value,
+  value: Value,
+) -> Value {
+  items = fields_of(arena, record)
+  match find_field(arena, items, bytes_of(arena, name)) {
+    :found(at) => {
+      payment = account.pay(site, record_price(items.size / 2))
+      arena.insert(edit account, take payment, :record(spliced(items, at + 1, at + 2, [value])))
+    }
+    :belongs(at) => {
+      payment = account.pay(site, record_price(items.size / 2 + 1))
+      arena.insert(edit account, take payment, :record(spliced(items, at, at, [name, value])))
+    }
+  }
+}
+
+pub fn field_names(edit arena: Arena, edit account: Account, site: Site, record: Value) -> Value {
+  items = fields_of(arena, record)
+  count = items.size / 2
+  payment = account.pay(site, list_price(count))
+  arena.insert(edit account, take payment, :list(List.filled_by(count, i => items[2 * i])))
+}
+
+pub fn field(arena: Arena, record: Value, name: Value) -> Value fails Fault {
+  items = fields_of(arena, record)
+  if find_field(arena, items, bytes_of(arena, name)) is :found(at) { items[at + 1] } else { :nil }
+}
+
 pub fn size(arena: Arena, value: Value) -> Int fails Fault {
   match contents_of(arena, value) {
     :string(bytes) => bytes.size
@@ -150,6 +189,26 @@ fn items_of(arena: Arena, value: Value) -> [Value] fails Fault {
   items
 }
 
+fn fields_of(arena: Arena, value: Value) -> [Value] fails Fault {
+  :record(items) = contents_of(arena, value) else fail :wrong_type
+  items
+}
+
+// Where a name is among a record's items, or where it would go.
+type FieldPosition = found(Int) | belongs(Int)
+
+fn find_field(arena: Arena, items: [Value], name: [u8]) -> FieldPosition {
+  var low = 0, high = items.size / 2
+  while low < high {
+    middle = (low + high) / 2
+    other = bytes_of(arena, items[2 * middle]) catch _ { panic("a field's name is a string") }
+    if other == name { return :found(2 * middle) }
+    if other < name { low = middle + 1 } else { high = middle }
+  }
+
+  :belongs(2 * low)
+}
+
 // A price that's too large for an Int is given as the largest one, which no quota allows either.
 fn repeated_price(empty_price: Int, part_price: Int, count: Int) -> Int fails Fault {
   if count < 0 { fail :out_of_range }
@@ -161,12 +220,17 @@ fn repeated<T: Copy>(part: [T], count: Int) -> List<T> {
   if part.is_empty() { [] } else { part.repeat(count) }
 }
 
-// Unlike `+`, this leaves no spare room, which wouldn't be on the bill.
 fn joined<T: Copy>(first: [T], second: [T]) -> List<T> {
+  spliced(first, first.size, first.size, second)
+}
+
+// Copies `items` with `start..end` replaced. Unlike `+`, this leaves no unbilled room to spare.
+fn spliced<T: Copy>(items: [T], start: Int, end: Int, middle: [T]) -> List<T> {
   var all = List<T>()
-  all.reserve_exact(first.size + second.size)
-  all.extend(first)
-  all.extend(second)
+  all.reserve_exact(items.size - (end - start) + middle.size)
+  all.extend(items[..start])
+  all.extend(middle)
+  all.extend(items[end..])
   all
 }
 

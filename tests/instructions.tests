@@ -58,6 +58,34 @@ test "appending to a list leaves its other references as they were" {
   }) == :list([:list([:int(1)]), :list([:int(1), :bool(true), :int(1)]), :bool(true)])
 }
 
+test "a record's fields are added, replaced, read and listed" {
+  fields = Map<Text, Data>.of_pairs([("price", :int(4)), ("stock", :int(2)), ("title", :int(1))])
+  expect evaluate((edit f) => {
+    listing = f.record()
+    for index, name in ["title", "stock", "price"] {
+      f.set_field(listing, f.string(name), f.int(index + 1))
+    }
+
+    earlier = f.assign(listing)
+    price = f.string("price")
+    f.set_field(listing, price, f.int(4))
+    f.list([
+      listing,
+      f.field(earlier, price),
+      f.field(listing, f.string("tax")),
+      f.size(listing),
+      f.field_names(listing),
+    ])
+  })
+    == :list([
+      :record(fields),
+      :int(3),
+      :nil,
+      :int(3),
+      :list([:string("price"), :string("stock"), :string("title")]),
+    ])
+}
+
 test "an item can replace the only reference to its list" {
   expect evaluate((edit f) => {
     nest = f.string("mug")
@@ -86,5 +114,6 @@ test "a bad operand is a fault" {
   expect fault_of((edit f) => f.slice(f.string("é"), f.int(0), f.int(1))) == :splits_character
   expect fault_of((edit f) => f.slice(f.string("é"), f.int(1), f.int(2))) == :splits_character
   expect fault_of((edit f) => f.equal(f.list(), f.list())) == :wrong_type
+  expect fault_of((edit f) => f.field(f.record(), f.int(1))) == :wrong_type
   expect fault_of((edit f) => f.size(f.int(1))) == :wrong_type
 }
