@@ -13,7 +13,7 @@ import ./core/fault
 import ./core/interpreter { Run }
 import ./core/ledger { Ledger }
 import ./core/transfer
-import ./core/values { Value }
+import ./core/values { Kept }
 
 pub type Function = builder.Function
 pub type Slot = builder.Slot
@@ -45,9 +45,6 @@ Misuse is Shown {
   fn text(self) -> Text { @message }
 }
 
-// A value that the marketplace holds, and an upper limit on the price of all its parts.
-type Kept { value: Value, price_limit: Int }
-
 type SellerState { run: Run, kept_result: Kept? = none }
 
 // The marketplace has an account like a seller's, for the values that outlive scripts. It has one
@@ -56,7 +53,12 @@ const marketplace_id = u32.max_value()
 const marketplace_site = 0
 const marketplace_quota = 1 << 56
 
-pub type Machine { arena: Arena, marketplace: Account, sellers: List<SellerState> = [] }
+pub type Machine {
+  arena: Arena,
+  marketplace: Account,
+  published: Map<Text, Kept> = Map(),
+  sellers: List<SellerState> = [],
+}
 
 pub fn Machine.new() -> Machine {
   Machine { arena: Arena(), marketplace: Account(marketplace_id, Ledger(marketplace_quota, 1)) }
@@ -83,7 +85,7 @@ pub fn Machine.bill(self, seller: Seller) -> Int { @sellers[seller.index].run.ac
 
 pub fn Machine.is_running(self, seller: Seller) -> Bool { @sellers[seller.index].run.is_active() }
 
-// The bytes that the marketplace holds, which are on no seller's bill.
+// The bytes that the marketplace holds, in published values and sellers' results.
 pub fn Machine.marketplace_bill(self) -> Int { @marketplace.ledger.bill }
 
 // Bills the seller for the script's first frame and its arguments, and leaves it ready to run. The
@@ -103,7 +105,7 @@ pub fn Machine.run(edit self, seller: Seller, max_steps: Size) -> Outcome fails 
   edit state = @sellers[seller.index]
   if not state.run.is_active() { fail :not_running }
 
-  returned = state.run.resume(edit @arena, max_steps) catch e {
+  returned = state.run.resume(edit @arena, @published, max_steps) catch e {
     match e {
       OverQuota(refusal) => return :over_quota(state.run.location(), refusal)
       Fault(mistake) => {
@@ -138,6 +140,30 @@ pub fn Machine.discard_result(edit self, seller: Seller) {
   if @sellers[seller.index].kept_result.take() is some(kept) {
     @arena.release(edit @marketplace, kept.value)
   }
+}
+
+// Shares a value with every seller, in place of any that had that name. A script that has loaded
+// the old value keeps it, so this changes no seller's bill.
+pub fn Machine.publish(edit self, name: Str, data: Data) {
+  value = transfer.copy_in(edit @arena, edit @marketplace, marketplace_site, data)
+  @bind(name, Kept { value, price_limit: data.price() })
+}
+
+// Publishes what the seller's last script returned, without copying it.
+pub fn Machine.publish_result(edit self, name: Str, seller: Seller) fails Misuse {
+  kept = @sellers[seller.index].kept_result else fail :no_result
+  keep(edit @arena, edit @marketplace, kept)
+  @bind(name, kept)
+}
+
+// Stops sharing a value, if one has that name. It's freed once nobody reaches it.
+pub fn Machine.withdraw(edit self, name: Str) {
+  if @published.swap_remove(name) is some(kept) { @arena.release(edit @marketplace, kept.value) }
+}
+
+fn Machine.bind(edit self, name: Str, kept: Kept) {
+  @withdraw(name)
+  @published[name] = kept
 }
 
 fn keep(edit arena: Arena, edit marketplace: Account, kept: Kept) {

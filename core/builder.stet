@@ -190,6 +190,12 @@ pub fn Function.field_names(edit self, record: Slot, into: Slot? = none) -> igno
   @compute(into, to => :field_names(to, source))
 }
 
+// Refers to the value that's published under a name when this runs, without copying it. The seller
+// pays for every part of it that the script didn't already reach.
+pub fn Function.load_shared(edit self, name: Str, into: Slot? = none) -> ignorable Slot {
+  @compute(into, to => :load_shared(to, name))
+}
+
 // Makes a label for a jump forward. Call `place` when you get there.
 pub fn Function.label(edit self) -> Label {
   @label_positions.push(none)

@@ -30,6 +30,7 @@ pub type Instruction =
   | set_field(Local, Local, Local)
   | field(Local, Local, Local)
   | field_names(Local, Local)
+  | load_shared(Local, Text)
   | jump(u32)
   | branch(Local, Bool, u32)  // Jumps if the slot holds that Bool.
   | call(Local, u32, List<Local>)
@@ -90,6 +91,7 @@ fn Instruction.operation(self) -> Str {
     :set_field(_, _, _) => "set_field"
     :field(_, _, _) => "field"
     :field_names(_, _) => "field_names"
+    :load_shared(_, _) => "load_shared"
     :jump(_) => "jump"
     :branch(_, truth, _) => if truth { "jump_if" } else { "jump_unless" }
     :call(_, _, _) => "call"

@@ -5,6 +5,7 @@ pub table Fault    | message: Str {
   divide_by_zero   | "division by zero"
   out_of_range     | "a position or a count is out of range"
   splits_character | "a slice would split a character"
+  not_published    | "no shared value has that name"
 }
 
 Fault is Shown {

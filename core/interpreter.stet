@@ -8,7 +8,7 @@ import ./fault { Fault }
 import ./ledger { Ledger, OverQuota, Site }
 import ./operations
 import ./transfer { Data, copy_in }
-import ./values { Value, frame_price }
+import ./values { Kept, Value, frame_price }
 
 // A frame's slots run from its base to the next frame's. `site` is the call that made it.
 type Frame { base: Int, site: Site, result_slot: Local }
@@ -60,10 +60,15 @@ pub fn Run.set_quota(edit self, quota: Size) fails OverQuota { @account.ledger.s
 
 // Runs until the script returns a value or the steps run out. That value is still in the first
 // frame, so the caller can take a reference to it before it calls `end`.
-pub fn Run.resume(edit self, edit arena: Arena, max_steps: Size) -> Value? {
+pub fn Run.resume(
+  edit self,
+  edit arena: Arena,
+  published: Map<Text, Kept>,
+  max_steps: Size,
+) -> Value? {
   code = copy @code
   for _ in 0..max_steps {
-    if @step(edit arena, code) is some(value) { return value }
+    if @step(edit arena, published, code) is some(value) { return value }
   }
 
   none
@@ -83,7 +88,7 @@ pub fn Run.end(edit self, edit arena: Arena) {
 }
 
 // Runs one instruction, and returns the script's result if that was its last.
-inline fn Run.step(edit self, edit arena: Arena, code: Code) -> Value? {
+inline fn Run.step(edit self, edit arena: Arena, published: Map<Text, Kept>, code: Code) -> Value? {
   site = @position
   var next = site + 1
   match code.instructions[site] {
@@ -142,6 +147,11 @@ inline fn Run.step(edit self, edit arena: Arena, code: Code) -> Value? {
     :field_names(to, record) => {
       made = operations.field_names(edit arena, edit @account, site, @get(record))
       @put(edit arena, to, made)
+    }
+    :load_shared(to, name) => {
+      kept = published.get(name) else fail Fault.not_published
+      arena.acquire(edit @account, site, kept.value, kept.price_limit)
+      @put(edit arena, to, kept.value)
     }
     :jump(target) => next = target
     :branch(condition, truth, target) => if @bool(condition) == truth { next = target }

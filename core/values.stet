@@ -9,6 +9,9 @@ pub type Value = nil | bool(Bool) | int(Int) | cell(CellId)
 // the names. Each name is a string like any other, so a script can't keep unbilled text in them.
 pub type Contents = string(List<u8>) | list(List<Value>) | record(List<Value>)
 
+// A value that the marketplace holds, and an upper limit on the price of all its parts.
+pub data Kept { value: Value, price_limit: Int }
+
 // The prices are in bytes. They're close to the real sizes, but fixed, so that a script gets the
 // same bill on every machine.
 pub const cell_price = 64
