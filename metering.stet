@@ -12,6 +12,7 @@ import ./core/code
 import ./core/fault
 import ./core/interpreter { Run }
 import ./core/ledger { Ledger }
+import ./core/report
 import ./core/transfer
 import ./core/values { Kept }
 
@@ -23,6 +24,8 @@ pub type LinkError = builder.LinkError
 pub type Location = code.Location
 pub type Fault = fault.Fault
 pub type OverQuota = ledger.OverQuota
+pub type Peak = report.Peak
+pub type Blame = report.Blame
 pub type Data = transfer.Data
 pub type CopyError = transfer.CopyError
 
@@ -82,6 +85,9 @@ pub fn Machine.quota(self, seller: Seller) -> Size {
 
 // The bytes that the seller's script holds now.
 pub fn Machine.bill(self, seller: Seller) -> Int { @sellers[seller.index].run.account.ledger.bill }
+
+// Reports on the seller's current or latest script, or returns none if it has never started one.
+pub fn Machine.peak(self, seller: Seller) -> Peak? { @sellers[seller.index].run.peak() }
 
 pub fn Machine.is_running(self, seller: Seller) -> Bool { @sellers[seller.index].run.is_active() }
 

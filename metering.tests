@@ -112,3 +112,24 @@ test "a copy of a result keeps to its limits" {
   expect machine.result(ann, max_bytes: 159) fails CopyError.too_large(159)
   expect machine.result(ann, max_depth: 1) fails CopyError.too_deep(1)
 }
+
+test "the report blames what was held at the peak, and outlasts the script" {
+  var main = Function("main"), banner = Function("banner"), machine = Machine()
+  early = main.string("gone before the peak")
+  main.clear(early)
+  main.clear(main.call("banner", []))
+  main.string("made after the peak")
+  banner.give_back(banner.repeat(banner.string("=-"), banner.int(1000)))
+
+  ann = machine.add_seller(10_000)
+  expect machine.peak(ann) is none
+  machine.start(ann, Script.link(main, [banner]))
+  expect machine.run(ann, 100) == :finished
+  expect machine.peak(ann)?.text() == """
+    peak of 2,290 bytes, reached at banner[2] repeat
+             2,064  banner[2] repeat
+                80  main[2] call
+                80  main start
+                66  banner[0] string
+    """
+}

@@ -7,6 +7,7 @@ import ./code { Code, Instruction, Local, Location, Operator }
 import ./fault { Fault }
 import ./ledger { Ledger, OverQuota, Site }
 import ./operations
+import ./report { Peak }
 import ./transfer { Data, copy_in }
 import ./values { Kept, Value, frame_price }
 
@@ -55,6 +56,11 @@ pub fn Run.start(
 pub fn Run.is_active(self) -> Bool { not @frames.is_empty() }
 
 pub fn Run.location(self) -> Location { @code.locate(@position) }
+
+// An idle run has no code, and so nothing to report.
+pub fn Run.peak(self) -> Peak? {
+  if @code.routines.is_empty() { none } else { report.summarize(@account.ledger, @code) }
+}
 
 pub fn Run.set_quota(edit self, quota: Size) fails OverQuota { @account.ledger.set_quota(quota) }
 
