@@ -1,3 +1,7 @@
+import random { Rng }
+import ./tests/model { Model }
+import ./tests/programs
+
 fn fibonacci_script(n: Int) -> Script {
   var main = Function("main")
   main.give_back(main.call("fibonacci", [main.int(n)]))
@@ -132,4 +136,116 @@ test "the report blames what was held at the peak, and outlasts the script" {
                 80  main start
                 66  banner[0] string
     """
+}
+
+// The machine and the model, which are given the same calls.
+type Pair { machine: Machine, model: Model, sellers: List<Seller> }
+
+test "three sellers who take turns get the model's bills, results and reports" (seed: u32) {
+  set_time_limit(120s)
+  var rng = random.new(seed), machine = Machine()
+  quotas: List<Int> = [1500, 2500, 5000]
+  sellers = quotas.map(quota => machine.add_seller(quota))
+  var pair = Pair { machine, model: Model(quotas), sellers }
+  for name in programs.shared_names { pair.publish(name, programs.random_list(edit rng, 2)) }
+
+  for _ in 0..400 {
+    who = rng.below(3)
+    bills = sellers.map(seller => pair.machine.bill(seller))
+    pair.act(edit rng, who)
+    for each_one, seller in sellers {
+      expect pair.machine.bill(seller) == pair.model.bill(each_one)
+      expect each_one == who or pair.machine.bill(seller) == bills[each_one]
+    }
+
+    pair.expect_same_report(who)
+    expect pair.machine.marketplace_bill() == pair.model.marketplace_bill()
+    expect pair.machine.arena.cell_count() == pair.model.live_count()
+  }
+}
+
+fn Pair.act(edit self, edit rng: Rng, who: Int) {
+  seller = @sellers[who]
+  name = programs.shared_names[rng.below(2)]
+  match rng.below(100) {
+    0 => @publish(name, programs.random_list(edit rng, 2))
+    1 => {
+      @machine.withdraw(name)
+      @model.withdraw(name)
+    }
+    2 => {
+      @machine.cancel(seller)
+      @model.cancel(who)
+    }
+    3 => {
+      quota = 1000 + rng.below(4000)
+      expect is_accepted(() => @machine.set_quota(seller, quota)) == @model.set_quota(who, quota)
+    }
+    _ if @model.is_running(who) => @step(edit rng, who)
+    4..=44 => {
+      accepted = is_accepted(() => @machine.publish_result(name, seller))
+      expect accepted == @model.publish_result(name, who)
+    }
+    45..=54 => {
+      @machine.discard_result(seller)
+      @model.discard_result(who)
+    }
+    else => {
+      (program, arguments) =
+        (programs.random_program(edit rng), programs.random_arguments(edit rng))
+      accepted = is_accepted(() => @machine.start(seller, programs.build(program), arguments))
+      expect accepted == @model.start(who, program, arguments)
+    }
+  }
+}
+
+fn Pair.step(edit self, edit rng: Rng, who: Int) {
+  seller = @sellers[who]
+  before = copy @machine
+  outcome = @machine.run(seller, 1)
+  match @model.step(who) {
+    :paused => expect outcome == :paused
+    :faulted(location, mistake) => expect outcome == :faulted(location, mistake)
+    :finished => {
+      expect outcome == :finished
+      expect @machine.result(seller, max_bytes: Int.max_value()) == @model.result(who)
+    }
+    :over_quota(location, needed) => {
+      expect outcome is :over_quota(at, refusal)
+        and at == location
+        and refusal.available == @machine.quota(seller) - @machine.bill(seller)
+        and refusal.available < refusal.needed <= needed
+      expect @machine == before
+
+      // Half the time, the instruction is tried again with exactly enough room.
+      if rng.below(2) == 0 {
+        quota = @model.bill(who) + needed
+        @machine.set_quota(seller, quota)
+        expect @model.set_quota(who, quota)
+      } else {
+        @machine.cancel(seller)
+        @model.cancel(who)
+      }
+    }
+  }
+}
+
+fn Pair.publish(edit self, name: Str, data: Data) {
+  @machine.publish(name, data)
+  @model.publish(name, data)
+}
+
+fn Pair.expect_same_report(self, who: Int) {
+  tenant = @model.tenants[who]
+  peak = @machine.peak(@sellers[who])
+  expect peak?.reached_at == tenant.peak_at
+  if peak is some(found) {
+    expect found.bytes == tenant.peak
+    expect Map.of(found.blame, part => (part.location, part.bytes)) == tenant.peak_blame
+  }
+}
+
+fn is_accepted<E>(call: fn() fails E) -> Bool {
+  call() catch _ { return false }
+  true
 }

@@ -1,0 +1,273 @@
+// A slow machine that's plainly right. It keeps no counts and frees nothing: whenever it needs a
+// bill, it walks everything that the seller can reach. It uses the package's types, but not its
+// code.
+
+import metering { Data, Fault, Location }
+import ./programs { Op, Program, function_name, slot_count }
+
+// A node is a position in the list of every value that was ever made.
+type Term = nil | bool(Bool) | int(Int) | node(Int)
+
+// A record maps each name to the string that holds that name, and to the field's value.
+type Node = string(Text) | list(List<Term>) | record(Map<Text, (Term, Term)>)
+
+type Frame { function: Int, next: Int = 0, slots: List<Term>, made_at: Location }
+
+pub type Tenant {
+  pub quota: Int,
+  pub readonly peak: Int = 0,
+  pub readonly peak_at: Location? = none,
+  pub readonly peak_blame: Map<Location, Int> = Map(),
+  program: Program = [],
+  frames: List<Frame> = [],
+  blamed: Map<Int, Location> = Map(),
+  returned: Term? = none,
+}
+
+// `over_quota` holds all the bytes that the instruction needed.
+pub type Ending = finished | paused | over_quota(Location, Int) | faulted(Location, Fault)
+
+pub type Model {
+  pub readonly tenants: List<Tenant>,
+  nodes: List<Node> = [],
+  published: Map<Text, Term> = Map(),
+}
+
+data Refused { needed: Int }
+
+const frame_price = 32 + 16 * slot_count
+
+pub fn Model.new(quotas: [Int]) -> Model {
+  Model { tenants: quotas.map(quota => Tenant { quota }) }
+}
+
+pub fn Model.bill(self, who: Int) -> Int { @price_of_frames(@tenants[who].frames) }
+
+pub fn Model.marketplace_bill(self) -> Int { @price_of(@marketplace_roots()) }
+
+// The number of values that anyone can reach.
+pub fn Model.live_count(self) -> Int {
+  @reach(@marketplace_roots() + @tenants.flat_map(tenant => roots(tenant.frames))).size
+}
+
+pub fn Model.is_running(self, who: Int) -> Bool { not @tenants[who].frames.is_empty() }
+
+pub fn Model.result(self, who: Int) -> Data? { @tenants[who].returned.map(term => @data(term)) }
+
+pub fn Model.set_quota(edit self, who: Int, quota: Int) -> Bool {
+  if quota < @bill(who) { return false }
+  @tenants[who].quota = quota
+  true
+}
+
+pub fn Model.publish(edit self, name: Str, data: Data) {
+  term = @term(data)
+  @published[name] = term
+}
+
+pub fn Model.publish_result(edit self, name: Str, who: Int) -> Bool {
+  @published[name] = @tenants[who].returned else return false
+  true
+}
+
+pub fn Model.withdraw(edit self, name: Str) { @published.swap_remove(name) }
+pub fn Model.discard_result(edit self, who: Int) { @tenants[who].returned = none }
+pub fn Model.cancel(edit self, who: Int) { @tenants[who].frames = [] }
+
+pub fn Model.start(edit self, who: Int, program: Program, arguments: [Data]) -> Bool {
+  made_at = Location { function: function_name(0), index: none, operation: "start" }
+  frames = [Frame { function: 0, slots: arguments.map(data => @term(data)), made_at }]
+  if @is_running(who) or @price_of_frames(frames) > @tenants[who].quota { return false }
+
+  @tenants[who] = Tenant { quota: @tenants[who].quota, program }
+  @admit(who, frames, made_at) catch _ { panic("it fits") }
+  @tenants[who].frames = frames
+  true
+}
+
+// Runs one instruction on a copy of the frames, and keeps the copy only if it succeeds.
+pub fn Model.step(edit self, who: Int) -> Ending {
+  var frames = copy @tenants[who].frames
+  top = frames.size - 1
+  (function, index) = (frames[top].function, frames[top].next)
+  op = copy @tenants[who].program[function].get(index) else Op { kind: :give_back }
+  here = Location { function: function_name(function), index, operation: op.kind.name }
+  inputs = op.from.map(slot => frames[top].slots[slot])
+  frames[top].next += 1
+
+  {
+    match op.kind {
+      :jump_if => {
+        :bool(truth) = inputs[0] else fail Fault.wrong_type
+        if truth { frames[top].next = op.number }
+      }
+      :call => {
+        frames.push(Frame { function: op.number, slots: inputs, made_at: here })
+        @admit(who, frames, here)
+      }
+      :give_back => {
+        value = inputs.first() else Term.nil
+        frames.pop()
+        if edit frames.last() is some(caller) {
+          caller.slots[@tenants[who].program[caller.function][caller.next - 1].to] = value
+        } else {
+          @tenants[who].returned = value
+        }
+      }
+      else => {
+        // The new value has to fit beside the one that it's about to replace.
+        value = @evaluate(op, inputs)
+        frames[top].slots.push(value)
+        @admit(who, frames, here)
+        frames[top].slots.pop()
+        frames[top].slots[op.to] = value
+      }
+    }
+  } catch e {
+    match e {
+      Refused(refused) => return :over_quota(here, refused.needed)
+      Fault(fault) => {
+        @cancel(who)
+        return :faulted(here, fault)
+      }
+    }
+  }
+
+  @tenants[who].frames = frames
+  if frames.is_empty() { :finished } else { :paused }
+}
+
+// Refuses frames that pass the quota, or else blames their new values on `here` and notes a peak.
+fn Model.admit(edit self, who: Int, frames: [Frame], here: Location) {
+  total = @price_of_frames(frames)
+  if total > @tenants[who].quota { fail Refused { needed: total - @bill(who) } }
+
+  before = @reach(roots(@tenants[who].frames))
+  var blame = Map<Location, Int>()
+  for frame in frames { blame.get_or_insert(frame.made_at, 0) += frame_price }
+  for node in @reach(roots(frames)) {
+    if not before.has(node) { @tenants[who].blamed[node] = here }
+    blame.get_or_insert(@tenants[who].blamed[node], 0) += price(@nodes[node])
+  }
+
+  edit tenant = @tenants[who]
+  if total > tenant.peak {
+    (tenant.peak, tenant.peak_at, tenant.peak_blame) = (total, here, blame)
+  }
+}
+
+fn Model.evaluate(edit self, op: Op, inputs: [Term]) -> Term fails Fault {
+  seen = inputs.map(term => if term is :node(node) { some(@nodes[node]) } else { none })
+  match (op.kind, inputs, seen[..]) {
+    (:int, _, _) => :int(op.number)
+    (:clear, _, _) => :nil
+    (:assign, _, _) => inputs[0]
+    (:add, [:int(a), :int(b)], _) => :int(a.checked_add(b) else fail :overflow)
+    (:less, [:int(a), :int(b)], _) => :bool(a < b)
+    (:less, _, [some(:string(a)), some(:string(b))]) => :bool(a < b)
+    (:equal, _, [some(:string(a)), some(:string(b))]) => :bool(a == b)
+    (:equal, _, [some(:string(_)), _]) => :bool(false)
+    (:string, _, _) => @make(:string(op.text))
+    (:to_string, [:int(number)], _) => @make(:string("{number}"))
+    (:list, _, _) => @make(:list(copy inputs))
+    (:append, _, [some(:list(items)), _]) => @make(:list(items + [inputs[1]]))
+    (:extend, _, [some(:string(a)), some(:string(b))]) => @make(:string(a + b))
+    (:extend, _, [some(:list(a)), some(:list(b))]) => @make(:list(a + b))
+    (:repeat, [_, :int(count)], [some(:string(text)), _]) => @make(:string(text.repeat(count)))
+    (:repeat, [_, :int(count)], [some(:list(items)), _]) => @make(:list(items.repeat(count)))
+    (:slice, [_, :int(start), :int(end)], [some(:string(text)), _, _]) => {
+      if not 0 <= start <= end <= text.size { fail :out_of_range }
+      @make(:string(text.slice(start, end) else fail :splits_character))
+    }
+    (:slice, [_, :int(start), :int(end)], [some(:list(items)), _, _]) => {
+      @make(:list(copy (items.slice(start, end) else fail :out_of_range)))
+    }
+    (:size, _, [some(:string(text))]) => :int(text.size)
+    (:size, _, [some(:list(items))]) => :int(items.size)
+    (:size, _, [some(:record(fields))]) => :int(fields.size)
+    (:item, [_, :int(index)], [some(:list(items)), _]) => items.get(index) else fail :out_of_range
+    (:record, _, _) => @make(:record(Map()))
+    (:set_field, _, [some(:record(fields)), some(:string(name)), _]) => {
+      var changed = fields
+      changed.get_or_insert(name, (inputs[1], :nil)).1 = inputs[2]
+      @make(:record(changed))
+    }
+    (:field, _, [some(:record(fields)), some(:string(name))]) => fields.get(name)?.1 else :nil
+    (:field_names, _, [some(:record(fields))]) => {
+      @make(:list(fields.keys().sorted().map(name => fields[name].0)))
+    }
+    (:load_shared, _, _) => @published.get(op.text) else fail :not_published
+    else => fail :wrong_type
+  }
+}
+
+fn Model.make(edit self, take node: Node) -> Term {
+  @nodes.push(node)
+  :node(@nodes.size - 1)
+}
+
+fn Model.term(edit self, data: Data) -> Term {
+  match data {
+    :nil => :nil
+    :bool(truth) => :bool(truth)
+    :int(number) => :int(number)
+    :string(text) => @make(:string(text))
+    :list(items) => @make(:list(items.map(item => @term(item))))
+    :record(fields) => {
+      pairs = fields.map((name, value) => (name, (@make(:string(name)), @term(value))))
+      @make(:record(Map.of_pairs(pairs)))
+    }
+  }
+}
+
+fn Model.data(self, term: Term) -> Data {
+  match term {
+    :nil => :nil
+    :bool(truth) => :bool(truth)
+    :int(number) => :int(number)
+    :node(node) => match @nodes[node] {
+      :string(text) => :string(text)
+      :list(items) => :list(items.map(item => @data(item)))
+      :record(fields) => :record(Map.of_pairs(fields.map((name, pair) => (name, @data(pair.1)))))
+    }
+  }
+}
+
+fn Model.marketplace_roots(self) -> List<Term> {
+  @published.values() + @tenants.filter_map(tenant => tenant.returned)
+}
+
+fn Model.reach(self, starts: [Term]) -> Set<Int> {
+  var reached = Set<Int>(), unvisited = copy starts
+  while unvisited.pop() is some(term) {
+    if term is :node(node) and reached.add(node) { unvisited.append(parts(@nodes[node])) }
+  }
+
+  reached
+}
+
+fn Model.price_of(self, starts: [Term]) -> Int {
+  @reach(starts).keys().sum(node => price(@nodes[node]))
+}
+
+fn Model.price_of_frames(self, frames: [Frame]) -> Int {
+  frames.size * frame_price + @price_of(roots(frames))
+}
+
+fn roots(frames: [Frame]) -> List<Term> { frames.flat_map(frame => frame.slots) }
+
+fn parts(node: Node) -> List<Term> {
+  match node {
+    :string(_) => []
+    :list(items) => items
+    :record(fields) => fields.values().flat_map(pair => [pair.0, pair.1])
+  }
+}
+
+fn price(node: Node) -> Int {
+  match node {
+    :string(text) => 64 + text.size
+    :list(items) => 64 + 16 * items.size
+    :record(fields) => 64 + 32 * fields.size
+  }
+}
