@@ -10,7 +10,7 @@
 // another's counts, and a cell is freed once no account has one.
 
 import ./ledger { Ledger, OverQuota, Site }
-import ./values { CellId, Contents, Value }
+import ./values { CellId, Contents, Value, cell_price, slot_price }
 
 pub type Account { id: u32, pub ledger: Ledger, guest_holdings: Map<CellId, Holding> = Map() }
 
@@ -94,6 +94,88 @@ pub fn Arena.release(edit self, edit account: Account, value: Value) {
   if value is :cell(id) and @count_down(edit account, id) is some(site) {
     @refund_from(edit account, id, site)
   }
+}
+
+// Returns the cell, if the account made it and the caller has the only reference to it. Nobody can
+// tell if such a cell is edited, which the next three methods do in place of making a copy. A
+// shared value never counts, or what one seller needed would depend on what the others were
+// holding.
+pub fn Arena.sole_cell(self, account: Account, value: Value) -> CellId? {
+  :cell(id) = value else return none
+  cell = @cells[u32(id)]
+  is_sole =
+    cell.is_held_as_maker(account) and cell.maker_holding.references == 1 and cell.guest_count == 0
+  if is_sole { id } else { none }
+}
+
+pub fn Arena.insert_items(
+  edit self,
+  edit account: Account,
+  site: Site,
+  id: CellId,
+  at: Int,
+  more: [Value],
+) fails OverQuota {
+  @pay_for_edit(edit account, site, id, slot_price * more.size)
+  for value in more { @retain(edit account, value) }
+
+  edit items = @items(id)
+  add_to_end(edit items, more)
+  if at < items.size - more.size { items[at..].rotate_right(more.size) }
+}
+
+pub fn Arena.replace_item(
+  edit self,
+  edit account: Account,
+  site: Site,
+  id: CellId,
+  at: Int,
+  value: Value,
+) fails OverQuota {
+  @pay_for_edit(edit account, site, id, 0)
+  @retain(edit account, value)
+  previous = replace(edit @items(id)[at], value)
+  @release(edit account, previous)
+}
+
+// Adds the bytes or the items of `source`, which is another cell of the same type.
+pub fn Arena.extend(edit self, edit account: Account, site: Site, id: CellId, source: CellId)
+    fails OverQuota {
+  @pay_for_edit(edit account, site, id, @contents(source).price() - cell_price)
+
+  more = @take_contents(source)
+  for value in more.children() { @retain(edit account, value) }
+  if edit @cells[u32(id)].contents is :string(bytes) and more is :string(more_bytes) {
+    add_to_end(edit bytes, more_bytes)
+  } else {
+    add_to_end(edit @items(id), more.children())
+  }
+
+  @cells[u32(source)].contents = more
+}
+
+// The whole cell is blamed on the site that edits it, as a copy would have been.
+fn Arena.pay_for_edit(edit self, edit account: Account, site: Site, id: CellId, extra: Int)
+    fails OverQuota {
+  edit cell = @cells[u32(id)]
+  account.ledger.enlarge(cell.maker_holding.site, site, cell.contents.price(), extra)
+  cell.maker_holding.site = site
+}
+
+fn Arena.items(self, id: CellId) -> edit List<Value> {
+  match edit @cells[u32(id)].contents {
+    :list(items) | :record(items) => items
+    :string(_) => panic("only a list or a record is given items")
+  }
+}
+
+// Spare room isn't billed, so it's kept to an eighth of the size. That's still enough for growth to
+// take constant time on average.
+fn add_to_end<T: Plain>(edit items: List<T>, more: [T]) {
+  size = items.size + more.size
+  step = 1 << max(u64(size).bit_width() - 4, 0)
+  items.reserve_exact(((size + step - 1) & ~(step - 1)) - items.size)
+  items.extend(more)
 }
 
 // A maker that lets go of its cell comes back to it as a guest.

@@ -66,6 +66,18 @@ pub fn Ledger.refund(edit self, site: Site, bytes: Int) {
   @bill -= bytes
 }
 
+// Charges for `extra` more bytes of a value, and moves the blame for all of it to a new site.
+pub fn Ledger.enlarge(edit self, from: Site, to: Site, held: Int, extra: Int) fails OverQuota {
+  require extra >= 0
+  claim fails == (old @bill + extra > old @quota)
+  claim if fails { identical(self, old self) } else { @bill == old @bill + extra }
+  claim @peak == max(old @peak, @bill) and @quota == old @quota
+
+  @check(extra)
+  @refund(from, held)
+  @charge(to, held + extra)
+}
+
 // A quota can't go below what's already held, since nothing can be taken from a running script.
 pub fn Ledger.set_quota(edit self, quota: Size) fails OverQuota {
   claim fails == (quota < old @bill)

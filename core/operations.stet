@@ -1,12 +1,15 @@
 // The instructions that work on strings, lists and records.
 //
 // One that makes a value works out its price from the sizes of its operands, pays, and only then
-// allocates. It returns the only reference to that value.
+// allocates. It returns a new reference, for the caller to store.
+//
+// `append`, `extend` and `set_field` overwrite the slot that they read. If that slot has the only
+// reference, they reuse its cell, and need room only for what they add.
 
 import ./arena { Account, Arena }
 import ./fault { Fault }
 import ./ledger { Site }
-import ./values { Contents, Value, list_price, record_price, slot_price, string_price }
+import ./values { CellId, Contents, Value, list_price, record_price, slot_price, string_price }
 
 pub fn new_string(edit arena: Arena, edit account: Account, site: Site, bytes: [u8]) -> Value {
   payment = account.pay(site, string_price(bytes.size))
@@ -37,6 +40,11 @@ pub fn append(
   item: Value,
 ) -> Value {
   items = items_of(arena, list)
+  if reusable(arena, account, list, item) is some(id) {
+    arena.insert_items(edit account, site, id, items.size, [item])
+    return reused(edit arena, edit account, list)
+  }
+
   payment = account.pay(site, list_price(items.size + 1))
   arena.insert(edit account, take payment, :list(joined(items, [item])))
 }
@@ -48,6 +56,14 @@ pub fn extend(
   target: Value,
   more: Value,
 ) -> Value {
+  if reusable(arena, account, target, more) is some(id) and more is :cell(source) {
+    if (arena.contents(id), arena.contents(source)) is (:string(_), :string(_))
+        | (:list(_), :list(_)) {
+      arena.extend(edit account, site, id, source)
+      return reused(edit arena, edit account, target)
+    }
+  }
+
   match (contents_of(arena, target), contents_of(arena, more)) {
     (:string(first), :string(second)) => {
       payment = account.pay(site, string_price(first.size + second.size))
@@ -124,7 +140,17 @@ pub fn set_field(
   value: Value,
 ) -> Value {
   items = fields_of(arena, record)
-  match find_field(arena, items, bytes_of(arena, name)) {
+  position = find_field(arena, items, bytes_of(arena, name))
+  if reusable(arena, account, record, value) is some(id) {
+    match position {
+      :found(at) => arena.replace_item(edit account, site, id, at + 1, value)
+      :belongs(at) => arena.insert_items(edit account, site, id, at, [name, value])
+    }
+
+    return reused(edit arena, edit account, record)
+  }
+
+  match position {
     :found(at) => {
       payment = account.pay(site, record_price(items.size / 2))
       arena.insert(edit account, take payment, :record(spliced(items, at + 1, at + 2, [value])))
@@ -172,6 +198,16 @@ pub fn is_equal(arena: Arena, a: Value, b: Value) -> Bool fails Fault {
 pub inline fn is_less(arena: Arena, a: Value, b: Value) -> Bool fails Fault {
   if (a, b) is (:int(left), :int(right)) { return left < right }
   bytes_of(arena, a) < bytes_of(arena, b)
+}
+
+// A value that's added to itself is copied. Editing it would make a cycle, which no count can free.
+fn reusable(arena: Arena, account: Account, target: Value, addition: Value) -> CellId? {
+  if addition == target { none } else { arena.sole_cell(account, target) }
+}
+
+fn reused(edit arena: Arena, edit account: Account, value: Value) -> Value {
+  arena.retain(edit account, value)
+  value
 }
 
 fn contents_of(arena: Arena, value: Value) -> read Contents fails Fault {

@@ -22,6 +22,7 @@ pub type Tenant {
   frames: List<Frame> = [],
   blamed: Map<Int, Location> = Map(),
   returned: Term? = none,
+  own_nodes: Set<Term> = Set(),
 }
 
 // `over_quota` holds all the bytes that the instruction needed.
@@ -79,7 +80,8 @@ pub fn Model.start(edit self, who: Int, program: Program, arguments: [Data]) -> 
   frames = [Frame { function: 0, slots: arguments.map(data => @term(data)), made_at }]
   if @is_running(who) or @price_of_frames(frames) > @tenants[who].quota { return false }
 
-  @tenants[who] = Tenant { quota: @tenants[who].quota, program }
+  own_nodes = Set.of(@reach(roots(frames)).keys().map(node => Term.node(node)))
+  @tenants[who] = Tenant { quota: @tenants[who].quota, program, own_nodes }
   @admit(who, frames, made_at) catch _ { panic("it fits") }
   @tenants[who].frames = frames
   true
@@ -115,8 +117,12 @@ pub fn Model.step(edit self, who: Int) -> Ending {
         }
       }
       else => {
-        // The new value has to fit beside the one that it's about to replace.
+        // The new value has to fit beside the one that it's about to replace, unless it grows from
+        // it.
+        node_count = @nodes.size
         value = @evaluate(op, inputs)
+        if @nodes.size > node_count { @tenants[who].own_nodes.add(value) }
+        if @grows_in_place(who, op, inputs) { frames[top].slots[op.to] = :nil }
         frames[top].slots.push(value)
         @admit(who, frames, here)
         frames[top].slots.pop()
@@ -135,6 +141,16 @@ pub fn Model.step(edit self, who: Int) -> Ending {
 
   @tenants[who].frames = frames
   if frames.is_empty() { :finished } else { :paused }
+}
+
+// Whether the instruction changes a value that this script made, and refers to just once.
+fn Model.grows_in_place(self, who: Int, op: Op, inputs: [Term]) -> Bool {
+  if op.kind is not (:append | :extend | :set_field) { return false }
+  slots = roots(@tenants[who].frames)
+  references = slots + @reach(slots).keys().flat_map(node => parts(@nodes[node]))
+  @tenants[who].own_nodes.has(inputs[0])
+    and not inputs[1..].has(inputs[0])
+    and references.count(term => term == inputs[0]) == 1
 }
 
 // Refuses frames that pass the quota, or else blames their new values on `here` and notes a peak.
