@@ -1,0 +1,130 @@
+// Runs hostile and busy scripts at full size, checks their bills, and prints how long each took.
+
+import metering { Data, Function, Machine, Outcome, Script, Seller, Slot }
+
+const quota = 256 << 20
+
+data Unexpected { workload: Text, what: Text }
+
+fn main() {
+  runaway(
+    "a list that grows forever",
+    "append",
+    (edit f, value) => f.append(value, f.string("mug")),
+  )
+  runaway("a list that nests forever", "list", (edit f, value) => f.list([value], into: value))
+  runaway("a list that doubles forever", "extend", (edit f, value) => {
+    f.append(value, f.int(0))
+    f.extend(value, value)
+  })
+
+  runaway("endless recursion", "call", (edit f, _) => f.call("main", []))
+
+  busy("arithmetic", (edit f, i) => f.remainder(f.multiply(i, i), f.int(7)))
+  busy("a string made and freed", (edit f, i) => f.to_string(i))
+  busy("a call", (edit f, i) => f.call("identity", [i]))
+  busy("a small shared value loaded and dropped", (edit f, _) => f.clear(f.load_shared("product")))
+  crowd()
+}
+
+// Repeats `body` on a list until the quota stops it, and then frees it all.
+fn runaway(name: Str, culprit: Str, body: fn(edit Function, Slot)) {
+  var f = Function("main"), machine = Machine()
+  value = f.list()
+  again = f.here()
+  body(edit f, value)
+  f.jump(again)
+
+  seller = machine.add_seller(quota)
+  start = Clock.monotonic()
+  machine.start(seller, Script.link(f))
+  outcome = machine.run(seller, 1 << 40)
+  machine.cancel(seller)
+  took = Clock.monotonic() - start
+
+  peak = machine.peak(seller) else panic("it ran")
+  verify(name, "a refusal", outcome is :over_quota(_, _))
+  verify(name, "a peak near the quota", quota / 2 <= peak.bytes <= quota)
+  verify(
+    name,
+    "{culprit} to be blamed",
+    peak.blame.first_items(2).any(part => part.location.operation == culprit),
+  )
+  verify(name, "an empty bill", machine.bill(seller) == 0)
+  Console.print("{name}: stopped at {peak.bytes.with_commas()} bytes and freed in {took.ms()} ms")
+}
+
+// Times one pass of a loop that counts and runs `body`.
+fn busy(name: Str, body: fn(edit Function, Slot)) {
+  passes = 5_000_000
+  var f = Function("main"), identity = Function("identity", 1), machine = Machine()
+  identity.give_back(identity.parameter(0))
+  count_to(edit f, f.int(passes), body)
+  machine.publish("product", product(0))
+
+  seller = machine.add_seller(2000)
+  machine.start(seller, Script.link(f, [identity]))
+  start = Clock.monotonic()
+  finish(name, edit machine, seller)
+  Console.print("{name}: {nanoseconds_each(start, passes)} ns a pass")
+}
+
+// A hundred sellers hold one large catalog at once, and each adds up its prices.
+fn crowd() {
+  name = "100 sellers with a catalog of 10,000 products"
+  var f = Function("main"), machine = Machine()
+  catalog = Data.list(List.filled_by(10_000, product))
+  machine.publish("catalog", catalog)
+
+  products = f.load_shared("catalog")
+  (price, total) = (f.string("price"), f.int(0))
+  count_to(edit f, f.size(products), (edit g, i) => {
+    g.add(total, g.field(g.item(products, i), price), into: total)
+  })
+
+  f.give_back(total)
+  script = Script.link(f)
+
+  sellers = List.filled_by(100, _ => machine.add_seller(quota))
+  start = Clock.monotonic()
+  for seller in sellers {
+    machine.start(seller, script)
+    frame = machine.bill(seller)
+    verify(name, "a pause", machine.run(seller, 1) == :paused)
+    verify(name, "the whole catalog on each bill", machine.bill(seller) == frame + catalog.price())
+  }
+
+  Console.print("{name}: {nanoseconds_each(start, 100 * 40_001)} ns to bill each shared value")
+  for seller in sellers {
+    finish(name, edit machine, seller)
+    verify(name, "the right total", machine.result(seller) == :int(9999 * 10_000 / 2))
+  }
+
+  Console.print("{name}: all done in {(Clock.monotonic() - start).ms()} ms")
+}
+
+// A product is four values: its record, two names and a title.
+fn product(number: Int) -> Data {
+  :record(Map.of_pairs([("title", :string("Product {number}")), ("price", :int(number))]))
+}
+
+fn count_to(edit f: Function, end: Slot, body: fn(edit Function, Slot)) {
+  (i, one) = (f.int(0), f.int(1))
+  again = f.here()
+  body(edit f, i)
+  f.add(i, one, into: i)
+  f.jump_if(f.less(i, end), again)
+}
+
+fn finish(name: Str, edit machine: Machine, seller: Seller) {
+  verify(name, "a finish", machine.run(seller, 1 << 40) == Outcome.finished)
+  verify(name, "an empty bill", machine.bill(seller) == 0)
+}
+
+fn nanoseconds_each(start: MonotonicTime, count: Int) -> Int {
+  (Clock.monotonic() - start).micros() * 1000 / count
+}
+
+fn verify(workload: Str, what: Str, holds: Bool) {
+  if not holds { fail Unexpected { workload, what } }
+}
