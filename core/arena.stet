@@ -12,6 +12,9 @@
 import ./ledger { Ledger, OverQuota, Site }
 import ./values { CellId, Contents, Value, cell_price, slot_price }
 
+// A seller can choose which cells it holds, so `guest_holdings` has to stand up to chosen keys. A
+// table with a plain multiplying hash is twice as fast, but a short script can stall it for
+// seconds.
 pub type Account { id: u32, pub ledger: Ledger, guest_holdings: Map<CellId, Holding> = Map() }
 
 // Only `pay` makes a Payment and only `insert` uses one up, so no cell is stored without a charge.
@@ -70,9 +73,14 @@ pub fn Arena.insert(
 }
 
 // Counts another reference to a value that the account already reaches, which costs it nothing.
-pub fn Arena.retain(edit self, edit account: Account, value: Value) {
-  if value is :cell(id) and not @count_up(edit account, id) {
-    panic("a script only copies values that it reaches")
+pub inline fn Arena.retain(edit self, edit account: Account, value: Value) {
+  :cell(id) = value else return
+  edit cell = @cells[u32(id)]
+  if cell.is_held_as_maker(account) {
+    cell.maker_holding.references += 1
+  } else {
+    edit holding = account.guest_holdings.get(id) else panic("a script only copies what it reaches")
+    holding.references += 1
   }
 }
 
@@ -83,14 +91,13 @@ pub fn Arena.acquire(edit self, edit account: Account, site: Site, value: Value,
     fails OverQuota {
   :cell(id) = value else return
   if price_limit > account.ledger.available() { @check_room(account, id) }
-  if @count_up(edit account, id) { return }
 
   bytes = @join_from(edit account, id, site)
   account.ledger.charge(site, bytes) catch _ { panic("a value costs no more than was checked") }
 }
 
 // Gives up a reference, and refunds everything that the account could only reach through it.
-pub fn Arena.release(edit self, edit account: Account, value: Value) {
+pub inline fn Arena.release(edit self, edit account: Account, value: Value) {
   if value is :cell(id) and @count_down(edit account, id) is some(site) {
     @refund_from(edit account, id, site)
   }
@@ -187,34 +194,25 @@ fn Arena.is_reached(self, account: Account, id: CellId) -> Bool {
   @cells[u32(id)].is_held_as_maker(account) or account.guest_holdings.has(id)
 }
 
-// Returns false, and does nothing, if the account doesn't reach the cell.
-fn Arena.count_up(edit self, edit account: Account, id: CellId) -> Bool {
-  edit cell = @cells[u32(id)]
-  if cell.is_held_as_maker(account) {
-    cell.maker_holding.references += 1
-    return true
-  }
-
-  edit holding = account.guest_holdings.get(id) else return false
-  holding.references += 1
-  true
-}
-
 // Returns the site to refund, if that was the account's last reference.
-fn Arena.count_down(edit self, edit account: Account, id: CellId) -> Site? {
+inline fn Arena.count_down(edit self, edit account: Account, id: CellId) -> Site? {
   edit cell = @cells[u32(id)]
   if cell.is_held_as_maker(account) {
     cell.maker_holding.references -= 1
     return if cell.maker_holding.references == 0 { cell.maker_holding.site } else { none }
   }
 
+  cell.count_down_guest(edit account, id)
+}
+
+fn Cell.count_down_guest(edit self, edit account: Account, id: CellId) -> Site? {
   edit holding = account.guest_holdings.get(id) else panic("only a held reference is released")
   holding.references -= 1
   if holding.references > 0 { return none }
 
   site = holding.site
   account.guest_holdings.swap_remove(id)
-  cell.guest_count -= 1
+  @guest_count -= 1
   site
 }
 
@@ -237,7 +235,8 @@ fn Arena.check_room(self, account: Account, root: CellId) fails OverQuota {
   }
 }
 
-// Makes the account a guest of a cell and of each new cell below it, and returns their price.
+// Counts a reference to a cell. The account becomes a guest of each cell from there down that it
+// didn't reach yet, and the result is their price.
 fn Arena.join_from(edit self, edit account: Account, first: CellId, site: Site) -> Int {
   var bytes = 0
   @join(edit account, first, site)
@@ -245,9 +244,7 @@ fn Arena.join_from(edit self, edit account: Account, first: CellId, site: Site) 
     contents = @take_contents(id)
     bytes += contents.price()
     for child in contents.children() {
-      if child is :cell(child_id) and not @count_up(edit account, child_id) {
-        @join(edit account, child_id, site)
-      }
+      if child is :cell(child_id) { @join(edit account, child_id, site) }
     }
 
     @cells[u32(id)].contents = contents
@@ -256,10 +253,19 @@ fn Arena.join_from(edit self, edit account: Account, first: CellId, site: Site) 
   bytes
 }
 
-fn Arena.join(edit self, edit account: Account, id: CellId, site: Site) {
-  account.guest_holdings[id] = Holding { references: 1, site }
-  @cells[u32(id)].guest_count += 1
-  @pending.push((id, site))
+inline fn Arena.join(edit self, edit account: Account, id: CellId, site: Site) {
+  edit cell = @cells[u32(id)]
+  if cell.is_held_as_maker(account) {
+    cell.maker_holding.references += 1
+    return
+  }
+
+  edit holding = account.guest_holdings.get_or_insert(id, Holding { references: 0, site })
+  holding.references += 1
+  if holding.references == 1 {
+    cell.guest_count += 1
+    @pending.push((id, site))
+  }
 }
 
 fn Arena.refund_from(edit self, edit account: Account, first: CellId, first_site: Site) {

@@ -25,6 +25,7 @@ fn main() {
   busy("a call", (edit f, i) => f.call("identity", [i]))
   busy("a small shared value loaded and dropped", (edit f, _) => f.clear(f.load_shared("product")))
   crowd()
+  colliding_result()
 }
 
 // Repeats `body` on a list until the quota stops it, and then frees it all.
@@ -101,6 +102,31 @@ fn crowd() {
   }
 
   Console.print("{name}: all done in {(Clock.monotonic() - start).ms()} ms")
+}
+
+// Returns just the strings whose cells a golden-ratio hash would put in one quarter of a table.
+fn colliding_result() {
+  name = "a result whose parts are chosen to collide"
+  var f = Function("main"), machine = Machine()
+  (all, chosen) = (f.list(), f.list())
+  count_to(edit f, f.int(1_600_000), (edit g, i) => {
+    string = g.to_string(i)
+    g.append(all, string)
+    skip = g.label()
+    hash = g.remainder(g.multiply(i, g.int(102_334_155)), g.int(165_580_141))
+    g.jump_unless(g.less(hash, g.int(165_580_141 / 4)), skip)
+    g.append(chosen, string)
+    g.place(skip)
+  })
+
+  f.give_back(chosen)
+  seller = machine.add_seller(quota)
+  machine.start(seller, Script.link(f))
+  start = Clock.monotonic()
+  finish(name, edit machine, seller)
+  took = Clock.monotonic() - start
+  verify(name, "well under a minute", took < 30s)
+  Console.print("{name}: {took.ms()} ms")
 }
 
 // A product is four values: its record, two names and a title.
