@@ -69,6 +69,8 @@ pub fn Machine.new() -> Machine {
 
 // Adds a seller whose scripts may hold up to `quota` bytes.
 pub fn Machine.add_seller(edit self, quota: Size) -> Seller {
+  claim all_are_untouched(old self, self)
+
   index = u32(@sellers.size)
   @sellers.push(SellerState { run: Run.idle(index, quota) })
   Seller { index }
@@ -76,6 +78,8 @@ pub fn Machine.add_seller(edit self, quota: Size) -> Seller {
 
 // Fails if the seller's script already holds more than that.
 pub fn Machine.set_quota(edit self, seller: Seller, quota: Size) fails OverQuota {
+  claim others_are_untouched(old self, self, seller)
+
   @sellers[seller.index].run.set_quota(quota)
 }
 
@@ -84,7 +88,11 @@ pub fn Machine.quota(self, seller: Seller) -> Size {
 }
 
 // The bytes that the seller's script holds now.
-pub fn Machine.bill(self, seller: Seller) -> Int { @sellers[seller.index].run.account.ledger.bill }
+pub fn Machine.bill(self, seller: Seller) -> Int {
+  claim 0 <= result <= @quota(seller)
+
+  @sellers[seller.index].run.account.ledger.bill
+}
 
 // Reports on the seller's current or latest script, or returns none if it has never started one.
 pub fn Machine.peak(self, seller: Seller) -> Peak? { @sellers[seller.index].run.peak() }
@@ -98,6 +106,10 @@ pub fn Machine.marketplace_bill(self) -> Int { @marketplace.ledger.bill }
 // seller's last result is discarded, unless this fails.
 pub fn Machine.start(edit self, seller: Seller, script: Script, arguments: [Data] = [])
     fails Misuse | OverQuota {
+  claim others_are_untouched(old self, self, seller)
+  claim @quota(seller) == (old self).quota(seller)
+  claim if fails { identical(self, old self) }
+
   if @is_running(seller) { fail Misuse.already_running }
   if arguments.size != script.parameter_count() { fail Misuse.wrong_argument_count }
 
@@ -108,6 +120,10 @@ pub fn Machine.start(edit self, seller: Seller, script: Script, arguments: [Data
 
 // Runs the seller's script for at most `max_steps` instructions.
 pub fn Machine.run(edit self, seller: Seller, max_steps: Size) -> Outcome fails Misuse {
+  claim others_are_untouched(old self, self, seller)
+  claim @quota(seller) == (old self).quota(seller)
+  claim if succeeds and result is :finished | :faulted(_, _) { @bill(seller) == 0 }
+
   edit state = @sellers[seller.index]
   if not state.run.is_active() { fail :not_running }
 
@@ -130,7 +146,12 @@ pub fn Machine.run(edit self, seller: Seller, max_steps: Size) -> Outcome fails 
 }
 
 // Ends the seller's script, if it has one running.
-pub fn Machine.cancel(edit self, seller: Seller) { @sellers[seller.index].run.end(edit @arena) }
+pub fn Machine.cancel(edit self, seller: Seller) {
+  claim others_are_untouched(old self, self, seller)
+  claim @bill(seller) == 0
+
+  @sellers[seller.index].run.end(edit @arena)
+}
 
 // Copies out what the seller's last script returned. The copy repeats a part for each reference to
 // it, so it fails if its price would pass `max_bytes`, which is the seller's quota by default.
@@ -143,6 +164,8 @@ pub fn Machine.result(self, seller: Seller, max_bytes: Int? = none, max_depth: I
 
 // Frees the seller's last result now, and not when its next script starts.
 pub fn Machine.discard_result(edit self, seller: Seller) {
+  claim all_are_untouched(old self, self)
+
   if @sellers[seller.index].kept_result.take() is some(kept) {
     @arena.release(edit @marketplace, kept.value)
   }
@@ -151,12 +174,16 @@ pub fn Machine.discard_result(edit self, seller: Seller) {
 // Shares a value with every seller, in place of any that had that name. A script that has loaded
 // the old value keeps it, so this changes no seller's bill.
 pub fn Machine.publish(edit self, name: Str, data: Data) {
+  claim all_are_untouched(old self, self)
+
   value = transfer.copy_in(edit @arena, edit @marketplace, marketplace_site, data)
   @bind(name, Kept { value, price_limit: data.price() })
 }
 
 // Publishes what the seller's last script returned, without copying it.
 pub fn Machine.publish_result(edit self, name: Str, seller: Seller) fails Misuse {
+  claim all_are_untouched(old self, self)
+
   kept = @sellers[seller.index].kept_result else fail :no_result
   keep(edit @arena, edit @marketplace, kept)
   @bind(name, kept)
@@ -164,6 +191,8 @@ pub fn Machine.publish_result(edit self, name: Str, seller: Seller) fails Misuse
 
 // Stops sharing a value, if one has that name. It's freed once nobody reaches it.
 pub fn Machine.withdraw(edit self, name: Str) {
+  claim all_are_untouched(old self, self)
+
   if @published.swap_remove(name) is some(kept) { @arena.release(edit @marketplace, kept.value) }
 }
 
@@ -175,5 +204,17 @@ fn Machine.bind(edit self, name: Str, kept: Kept) {
 fn keep(edit arena: Arena, edit marketplace: Account, kept: Kept) {
   arena.acquire(edit marketplace, marketplace_site, kept.value, kept.price_limit) catch _ {
     panic("what's already in memory fits in the marketplace's quota")
+  }
+}
+
+// A seller's run has its bill, its quota, its report and its script's frames.
+spec fn all_are_untouched(before: Machine, after: Machine) -> Bool {
+  after.sellers.size >= before.sellers.size
+    and every index, state in before.sellers { identical(after.sellers[index].run, state.run) }
+}
+
+spec fn others_are_untouched(before: Machine, after: Machine, actor: Seller) -> Bool {
+  after.sellers.size == before.sellers.size and every index, state in before.sellers {
+    index == actor.index or identical(after.sellers[index], state)
   }
 }

@@ -95,6 +95,8 @@ pub fn Run.end(edit self, edit arena: Arena) {
 
 // Runs one instruction, and returns the script's result if that was its last.
 inline fn Run.step(edit self, edit arena: Arena, published: Map<Text, Kept>, code: Code) -> Value? {
+  claim if fails { identical(self, old self) and identical(arena, old arena) }
+
   site = @position
   var next = site + 1
   match code.instructions[site] {

@@ -40,6 +40,7 @@ pub fn Data.price(self) -> Int {
 }
 
 // Returns the only reference to a copy of the data. Check that its price fits first.
+// allow(may-not-terminate): it follows a finite tree, which the host built.
 pub fn copy_in(edit arena: Arena, edit account: Account, site: Site, data: Data) -> Value {
   contents: Contents = match data {
     :nil => return :nil
@@ -77,6 +78,7 @@ pub fn copy_out(arena: Arena, value: Value, max_bytes: Int, max_depth: Int) -> D
 type Copier { max_bytes: Int, max_depth: Int, bytes: Int = 0 }
 
 // `depth` counts the lists and records that the value is inside.
+// allow(may-not-terminate): `depth` rises with each call, and is refused past `max_depth`.
 fn Copier.data(edit self, arena: Arena, value: Value, depth: Int) -> Data fails CopyError {
   if depth > @max_depth { fail :too_deep(@max_depth) }
   contents = match value {
