@@ -118,10 +118,12 @@ pub fn Machine.start(edit self, seller: Seller, script: Script, arguments: [Data
   @discard_result(seller)
 }
 
-// Runs the seller's script for at most `max_steps` instructions.
+// Runs the seller's script for at most `max_steps` instructions. One instruction can take time in
+// proportion to the quota, so to limit time, run short slices and check a clock between them.
 pub fn Machine.run(edit self, seller: Seller, max_steps: Size) -> Outcome fails Misuse {
   claim others_are_untouched(old self, self, seller)
   claim @quota(seller) == (old self).quota(seller)
+  claim fails == not (old self).is_running(seller)
   claim if succeeds and result is :finished | :faulted(_, _) { @bill(seller) == 0 }
 
   edit state = @sellers[seller.index]

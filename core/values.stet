@@ -12,8 +12,8 @@ pub type Contents = string(List<u8>) | list(List<Value>) | record(List<Value>)
 // A value that the marketplace holds, and an upper limit on the price of all its parts.
 pub data Kept { value: Value, price_limit: Int }
 
-// The prices are in bytes. They're close to the real sizes, but fixed, so that a script gets the
-// same bill on every machine.
+// The prices are in bytes. They cover the real sizes, but are fixed, so that a script gets the same
+// bill on every computer.
 pub const cell_price = 64
 pub const slot_price = 16
 const frame_header_price = 32

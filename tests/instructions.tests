@@ -20,6 +20,13 @@ fn fault_of(build: fn(edit Function) -> Slot) -> Fault? {
   none
 }
 
+test "each arithmetic method gives its own answer" {
+  expect evaluate((edit f) => {
+    (a, b) = (f.int(-7), f.int(2))
+    f.list([f.add(a, b), f.subtract(a, b), f.multiply(a, b), f.divide(a, b), f.remainder(a, b)])
+  }) == :list([:int(-5), :int(-9), :int(-14), :int(-3), :int(-1)])
+}
+
 test "strings are joined, repeated, sliced and compared" {
   expect evaluate((edit f) => {
     title = f.string("café ")
