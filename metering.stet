@@ -32,9 +32,22 @@ pub type CopyError = transfer.CopyError
 // Use a Seller only with the machine that it came from.
 pub type Seller { index: u32 }
 
+Seller is Equal
+
 // Why `run` returned. After `paused` and `over_quota` the script still holds its memory, and you
 // can run it again or cancel it. After the others it has ended, and its bill is zero.
 pub type Outcome = finished | paused | over_quota(Location, OverQuota) | faulted(Location, Fault)
+
+Outcome is Shown {
+  fn text(self) -> Text {
+    match self {
+      :finished => "finished"
+      :paused => "paused"
+      :over_quota(location, refusal) => "{location} {refusal}"
+      :faulted(location, mistake) => "{location} failed: {mistake}"
+    }
+  }
+}
 
 // A call that doesn't suit what the seller is doing.
 pub table Misuse       | message: Str {

@@ -65,6 +65,7 @@ test "a fault ends the script, and says where it was" {
   machine.start(ann, Script.link(main, [helper]))
   divide = Location { function: "helper", index: 2, operation: "divide" }
   expect machine.run(ann, 100) == :faulted(divide, :divide_by_zero)
+  expect "{Outcome.faulted(divide, :divide_by_zero)}" == "helper[2] divide failed: division by zero"
   expect machine.bill(ann) == 0 and not machine.is_running(ann)
 }
 

@@ -1,5 +1,6 @@
 // Copies values between the host and the arena.
 
+import json
 import ./arena { Account, Arena }
 import ./ledger { OverQuota, Site }
 import ./values { Contents, Value, list_price, record_price, string_price }
@@ -12,6 +13,26 @@ pub type Data =
   | string(Text)
   | list(List<Data>)
   | record(Map<Text, Data>)
+
+// Shows the data as JSON.
+Data is Shown {
+  fn text(self) -> Text {
+    match self {
+      :nil => "null"
+      :bool(truth) => "{truth}"
+      :int(number) => "{number}"
+      :string(text) => json.encode(text)
+      :list(items) => "[{items.map(item => item.text()).join(", ")}]"
+      :record(fields) => {
+        members = fields.map((name, value) => "{json.encode(name)}: {value.text()}")
+        "\{{members.join(", ")}}"
+      }
+    }
+  }
+}
+
+expect Data.record(Map.of_pairs([("a", :list([:nil, :bool(true), :int(-1), :string(`"`)]))])).text()
+  == `{"a": [null, true, -1, "\""]}`
 
 // Each case holds the limit that was passed.
 pub type CopyError = too_large(Int) | too_deep(Int)
