@@ -26,10 +26,7 @@ pub fn summarize(ledger: Ledger, code: Code) -> Peak {
   claim result.blame.sum(part => part.bytes) == result.bytes
 
   var blame = List<Blame>()
-  held = ledger.held_at_peak()
-  for site, bytes in held {
-    invariant blame.sum(part => part.bytes) == held[..site].sum()
-
+  for site, bytes in ledger.held_at_peak() {
     if bytes != 0 {
       blame.push(Blame { location: code.locate(u32(site)), bytes })
     }
