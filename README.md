@@ -102,5 +102,6 @@ These times are from test/full_size.stet, on one core of a noisy machine.
 
 **Only tested:**
 - That the bill is exactly what the seller can reach, that the right instructions are blamed, that shared values stay intact, that nothing leaks, and what each instruction computes. Three sellers take turns at random programs, and after each step they're compared with a model that walks the whole heap.
-- That an oversized operation allocates nothing for its value, and that operations which fit are accepted.
+- That an operation which fits is accepted.
+- That a refusal comes before the allocation. Every instruction is written to pay first, and `repeat` is tried with sizes that no computer could allocate.
 - That deep nesting and runaway scripts are handled at a quota of 256 MB.
