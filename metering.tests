@@ -144,6 +144,20 @@ type Pair { machine: Machine, model: Model, sellers: List<Seller> }
 
 test "three sellers who take turns get the model's bills, results and reports" (seed: u32) {
   set_time_limit(120s)
+  compare_with_model(seed)
+}
+
+test "the model agrees about a script that asks for 36 GB" {
+  set_time_limit(120s)
+  compare_with_model(59424)
+}
+
+test "the model agrees about comparing values that aren't strings" {
+  set_time_limit(120s)
+  compare_with_model(544242550)
+}
+
+fn compare_with_model(seed: u32) {
   var rng = random.new(seed), machine = Machine()
   quotas: List<Int> = [1500, 2500, 5000]
   sellers = quotas.map(quota => machine.add_seller(quota))
@@ -218,8 +232,9 @@ fn Pair.step(edit self, edit rng: Rng, who: Int) {
         and refusal.available < refusal.needed <= needed
       expect @machine == before
 
-      // Half the time, the instruction is tried again with exactly enough room.
-      if rng.below(2) == 0 {
+      // Half the time, the instruction is tried again with exactly enough room, if a test can spare
+      // it.
+      if rng.below(2) == 0 and needed < 1_000_000 {
         quota = @model.bill(who) + needed
         @machine.set_quota(seller, quota)
         expect @model.set_quota(who, quota)

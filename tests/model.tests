@@ -120,7 +120,7 @@ pub fn Model.step(edit self, who: Int) -> Ending {
         // The new value has to fit beside the one that it's about to replace, unless it grows from
         // it.
         node_count = @nodes.size
-        value = @evaluate(op, inputs)
+        value = @evaluate(who, op, inputs)
         if @nodes.size > node_count { @tenants[who].own_nodes.add(value) }
         if @grows_in_place(who, op, inputs) { frames[top].slots[op.to] = :nil }
         frames[top].slots.push(value)
@@ -172,36 +172,45 @@ fn Model.admit(edit self, who: Int, frames: [Frame], here: Location) {
   }
 }
 
-fn Model.evaluate(edit self, op: Op, inputs: [Term]) -> Term fails Fault {
+fn Model.evaluate(edit self, who: Int, op: Op, inputs: [Term]) -> Term {
   seen = inputs.map(term => if term is :node(node) { some(@nodes[node]) } else { none })
   match (op.kind, inputs, seen[..]) {
     (:int, _, _) => :int(op.number)
     (:clear, _, _) => :nil
     (:assign, _, _) => inputs[0]
-    (:add, [:int(a), :int(b)], _) => :int(a.checked_add(b) else fail :overflow)
+    (:add, [:int(a), :int(b)], _) => :int(a.checked_add(b) else fail Fault.overflow)
     (:less, [:int(a), :int(b)], _) => :bool(a < b)
     (:less, _, [some(:string(a)), some(:string(b))]) => :bool(a < b)
     (:equal, _, [some(:string(a)), some(:string(b))]) => :bool(a == b)
-    (:equal, _, [some(:string(_)), _]) => :bool(false)
+    (:equal, _, [some(:list(_)), some(:list(_))]) => fail Fault.wrong_type
+    (:equal, _, [some(:record(_)), some(:record(_))]) => fail Fault.wrong_type
+    (:equal, _, _) => :bool(inputs[0] == inputs[1])
     (:string, _, _) => @make(:string(op.text))
     (:to_string, [:int(number)], _) => @make(:string("{number}"))
     (:list, _, _) => @make(:list(copy inputs))
     (:append, _, [some(:list(items)), _]) => @make(:list(items + [inputs[1]]))
     (:extend, _, [some(:string(a)), some(:string(b))]) => @make(:string(a + b))
     (:extend, _, [some(:list(a)), some(:list(b))]) => @make(:list(a + b))
-    (:repeat, [_, :int(count)], [some(:string(text)), _]) => @make(:string(text.repeat(count)))
-    (:repeat, [_, :int(count)], [some(:list(items)), _]) => @make(:list(items.repeat(count)))
+    (:repeat, [_, :int(count)], [some(:string(text)), _]) => {
+      @refuse_if_huge(who, 64 + text.size * count)
+      @make(:string(text.repeat(count)))
+    }
+    (:repeat, [_, :int(count)], [some(:list(items)), _]) => {
+      @refuse_if_huge(who, 64 + 16 * items.size * count)
+      @make(:list(items.repeat(count)))
+    }
     (:slice, [_, :int(start), :int(end)], [some(:string(text)), _, _]) => {
-      if not 0 <= start <= end <= text.size { fail :out_of_range }
-      @make(:string(text.slice(start, end) else fail :splits_character))
+      if not 0 <= start <= end <= text.size { fail Fault.out_of_range }
+      @make(:string(text.slice(start, end) else fail Fault.splits_character))
     }
     (:slice, [_, :int(start), :int(end)], [some(:list(items)), _, _]) => {
-      @make(:list(copy (items.slice(start, end) else fail :out_of_range)))
+      @make(:list(copy (items.slice(start, end) else fail Fault.out_of_range)))
     }
     (:size, _, [some(:string(text))]) => :int(text.size)
     (:size, _, [some(:list(items))]) => :int(items.size)
     (:size, _, [some(:record(fields))]) => :int(fields.size)
-    (:item, [_, :int(index)], [some(:list(items)), _]) => items.get(index) else fail :out_of_range
+    (:item, [_, :int(index)], [some(:list(items)), _]) =>
+      items.get(index) else fail Fault.out_of_range
     (:record, _, _) => @make(:record(Map()))
     (:set_field, _, [some(:record(fields)), some(:string(name)), _]) => {
       var changed = fields
@@ -212,9 +221,14 @@ fn Model.evaluate(edit self, op: Op, inputs: [Term]) -> Term fails Fault {
     (:field_names, _, [some(:record(fields))]) => {
       @make(:list(fields.keys().sorted().map(name => fields[name].0)))
     }
-    (:load_shared, _, _) => @published.get(op.text) else fail :not_published
-    else => fail :wrong_type
+    (:load_shared, _, _) => @published.get(op.text) else fail Fault.not_published
+    else => fail Fault.wrong_type
   }
+}
+
+// The model usually builds a value and then prices it, but a repeat can be too large to build.
+fn Model.refuse_if_huge(self, who: Int, needed: Int) {
+  if needed > @tenants[who].quota { fail Refused { needed } }
 }
 
 fn Model.make(edit self, take node: Node) -> Term {
