@@ -1,6 +1,10 @@
 import random { Rng }
+import ./tests/comparison { Twins }
 import ./tests/model { Model }
 import ./tests/programs
+import ./tests/typed_programs
+
+fn Machine.cell_count(self) -> Int { @arena.cell_count() }
 
 fn fibonacci_script(n: Int) -> Script {
   var main = Function("main")
@@ -87,7 +91,7 @@ test "data comes back as it went in, and moves from the seller's bill to the mar
 
   machine.discard_result(ann)
   expect machine.result(ann) fails Misuse.no_result
-  expect machine.marketplace_bill() == 0 and machine.arena.cell_count() == 0
+  expect machine.marketplace_bill() == 0 and machine.cell_count() == 0
 }
 
 test "a start that's refused stores nothing, and keeps the last result" {
@@ -104,7 +108,7 @@ test "a start that's refused stores nothing, and keeps the last result" {
   }
 
   expect machine.start(ann, echo_script()) fails Misuse.wrong_argument_count
-  expect machine.result(ann) == :int(7) and machine.arena.cell_count() == 0
+  expect machine.result(ann) == :int(7) and machine.cell_count() == 0
 }
 
 test "a copy of a result keeps to its limits" {
@@ -175,7 +179,7 @@ fn compare_with_model(seed: u32) {
 
     pair.expect_same_report(who)
     expect pair.machine.marketplace_bill() == pair.model.marketplace_bill()
-    expect pair.machine.arena.cell_count() == pair.model.live_count()
+    expect pair.machine.cell_count() == pair.model.live_count()
   }
 }
 
@@ -264,4 +268,14 @@ fn Pair.expect_same_report(self, who: Int) {
 fn is_accepted<E>(call: fn() fails E) -> Bool {
   call() catch _ { return false }
   true
+}
+
+test "random calls get the plain machine's answers, and leave the same values stored" (seed: u32) {
+  set_time_limit(120s)
+  var rng = random.new(seed), twins = Twins([300_000; 3])
+  for name in typed_programs.shared_names { twins.publish(name, typed_programs.any_rows(edit rng)) }
+  for _ in 0..300 {
+    twins.act(edit rng)
+    expect twins.fast.cell_count() == twins.slow.cell_count()
+  }
 }

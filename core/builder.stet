@@ -60,16 +60,16 @@ pub fn Function.slot(edit self) -> Slot {
 }
 
 pub fn Function.int(edit self, number: Int, into: Slot? = none) -> ignorable Slot {
-  @compute(into, to => :constant(to, :int(number)))
+  @compute(into, to => :int(to, number))
 }
 
 pub fn Function.bool(edit self, truth: Bool, into: Slot? = none) -> ignorable Slot {
-  @compute(into, to => :constant(to, :bool(truth)))
+  @compute(into, to => :bool(to, truth))
 }
 
 // Sets a slot to nil. A slot keeps its value on the bill until it's written or its function
 // returns.
-pub fn Function.clear(edit self, slot: Slot) { @instructions.push(:constant(@local(slot), :nil)) }
+pub fn Function.clear(edit self, slot: Slot) { @instructions.push(:clear(@local(slot))) }
 
 // Makes another reference to a value, without copying it.
 pub fn Function.assign(edit self, from: Slot, into: Slot? = none) -> ignorable Slot {
@@ -269,6 +269,11 @@ fn Function.number_of(self, label: Label) -> u32 {
 // Makes a script that starts in `main`, and can call it or any of the helpers.
 pub fn Script.link(take main: Function, take helpers: List<Function> = []) -> Script
     fails LinkError {
+  Script { code: Frozen.of(assemble(main, helpers)) }
+}
+
+// Puts the functions' instructions in one list, and resolves their jumps and calls.
+pub fn assemble(take main: Function, take helpers: List<Function>) -> Code fails LinkError {
   var functions = helpers
   functions.insert(0, main)
 
@@ -300,7 +305,7 @@ pub fn Script.link(take main: Function, take helpers: List<Function> = []) -> Sc
     instructions.push(:give_back(none))
   }
 
-  Script { code: Frozen.of(Code { instructions, routines }) }
+  Code { instructions, routines }
 }
 
 // The number of arguments that the script has to be started with.

@@ -5,14 +5,9 @@ test "linking resolves calls and jumps, and ends each function with a return" {
   again = spin.here()
   spin.jump_if(spin.parameter(0), again)
 
-  code = Script.link(main, [spin]).code
-  expect code.instructions == [
-    :constant(0, :int(1)),
-    :call(0, 1, [0]),
-    :give_back(none),
-    :branch(0, true, 3),
-    :give_back(none),
-  ]
+  code = assemble(main, [spin])
+  expect code.instructions
+    == [:int(0, 1), :call(0, 1, [0]), :give_back(none), :branch(0, true, 3), :give_back(none)]
 
   expect code.routines.map(routine => (routine.entry, routine.slot_count)) == [(0, 1), (3, 1)]
 }

@@ -1,7 +1,6 @@
 // A linked script, in the form that the interpreter runs.
 
 import ./ledger { Site }
-import ./values { Value }
 
 // A slot's position in its frame.
 pub type Local = u32
@@ -12,7 +11,9 @@ pub type Operator = add | subtract | multiply | divide | remainder
 // writes comes first. Until a script is linked, a jump holds a label's number, and a call holds the
 // position of a name in its function's list of callees.
 pub type Instruction =
-  | constant(Local, Value)
+  | int(Local, Int)
+  | bool(Local, Bool)
+  | clear(Local)
   | assign(Local, Local)
   | arithmetic(Local, Operator, Local, Local)
   | equal(Local, Local, Local)
@@ -71,9 +72,9 @@ pub fn Code.locate(self, site: Site) -> Location {
 
 fn Instruction.operation(self) -> Str {
   match self {
-    :constant(_, :int(_)) => "int"
-    :constant(_, :bool(_)) => "bool"
-    :constant(_, _) => "clear"
+    :int(_, _) => "int"
+    :bool(_, _) => "bool"
+    :clear(_) => "clear"
     :assign(_, _) => "assign"
     :arithmetic(_, operator, _, _) => operator.name
     :equal(_, _, _) => "equal"

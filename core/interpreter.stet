@@ -100,7 +100,9 @@ inline fn Run.step(edit self, edit arena: Arena, published: Map<Text, Kept>, cod
   site = @position
   var next = site + 1
   match code.instructions[site] {
-    :constant(to, value) => @put(edit arena, to, value)
+    :int(to, number) => @put(edit arena, to, :int(number))
+    :bool(to, truth) => @put(edit arena, to, :bool(truth))
+    :clear(to) => @put(edit arena, to, :nil)
     :assign(to, from) => @put_reference(edit arena, to, @get(from))
     :arithmetic(to, operator, a, b) => {
       @put(edit arena, to, :int(calculate(operator, @int(a), @int(b))))

@@ -131,6 +131,10 @@ pub fn build(program: Program) -> Script {
   Script.link(build_function(0, program[0]), [build_function(1, program[1])])
 }
 
+pub fn functions(program: Program) -> List<Function> {
+  List.filled_by(program.size, number => build_function(number, program[number]))
+}
+
 fn build_function(number: Int, ops: [Op]) -> Function {
   var f = Function(function_name(number), slot_count)
   labels = List.filled_by(ops.size + 1, _ => f.label())

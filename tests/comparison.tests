@@ -1,0 +1,143 @@
+// Gives the machine and the plain one the same calls, and compares all their answers.
+
+import metering { Data, Function, Machine, Script, Seller }
+import random { Rng }
+import /bench/scripts
+import /core/builder
+import ./plain/machine as plain
+import ./programs
+import ./typed_programs { any_arguments, any_rows, any_script, shared_names }
+
+pub type Twins {
+  pub readonly fast: Machine = Machine(),
+  pub readonly slow: plain.Machine = plain.Machine(),
+  sellers: List<(Seller, plain.Seller)> = [],
+}
+
+pub fn Twins.new(quotas: [Int]) -> Twins {
+  var twins = Twins {}
+  for quota in quotas {
+    twins.sellers.push((twins.fast.add_seller(quota), twins.slow.add_seller(quota)))
+  }
+
+  twins
+}
+
+pub fn Twins.publish(edit self, name: Str, data: Data) {
+  @fast.publish(name, data)
+  @slow.publish(name, data)
+}
+
+pub fn Twins.start(edit self, who: Int, functions: [Function], arguments: [Data]) {
+  (seller, twin) = @sellers[who]
+  script = Script.link(functions[0], functions[1..])
+  code = Frozen.of(builder.assemble(functions[0], functions[1..]))
+  expect failure_of(() => @fast.start(seller, script, arguments))
+    == failure_of(() => @slow.start(twin, code, arguments))
+}
+
+pub fn Twins.is_running(self, who: Int) -> Bool { @slow.is_running(@sellers[who].1) }
+
+// Returns whether the script was refused.
+pub fn Twins.run(edit self, who: Int, max_steps: Size) -> ignorable Bool {
+  (seller, twin) = @sellers[who]
+  outcome = @fast.run(seller, max_steps)
+  expect outcome == @slow.run(twin, max_steps)
+  if outcome is :finished { @compare_results(who, 100_000, 100) }
+  @compare(who)
+  outcome is :over_quota(_, _)
+}
+
+pub fn Twins.cancel(edit self, who: Int) {
+  @fast.cancel(@sellers[who].0)
+  @slow.cancel(@sellers[who].1)
+}
+
+// Makes one random call for a seller or the marketplace.
+pub fn Twins.act(edit self, edit rng: Rng) {
+  who = rng.below(@sellers.size)
+  (seller, twin) = @sellers[who]
+  name = shared_names[rng.below(shared_names.size)]
+  match rng.below(100) {
+    0..=2 => @publish(name, any_rows(edit rng))
+    3 if rng.below(4) == 0 => {
+      @fast.withdraw(name)
+      @slow.withdraw(name)
+    }
+    4 => @cancel(who)
+    5..=7 => {
+      quota = max(@slow.bill(twin) - 100, 0) + rng.below(1 << (10 + rng.below(9)))
+      expect failure_of(() => @fast.set_quota(seller, quota))
+        == failure_of(() => @slow.set_quota(twin, quota))
+    }
+    8 => @start(who, any_script(edit rng), any_arguments(edit rng))
+    _ if @is_running(who) => {
+      if @run(who, rng.below(1 << rng.below(8))) and rng.below(4) == 0 { @cancel(who) }
+    }
+    9..=44 => {
+      expect failure_of(() => @fast.publish_result(name, seller))
+        == failure_of(() => @slow.publish_result(name, twin))
+    }
+    45..=49 => {
+      @fast.discard_result(seller)
+      @slow.discard_result(twin)
+    }
+    50..=59 => @compare_results(who, rng.below(20_000), rng.below(6) - 1)
+    60..=64 => {
+      functions = programs.functions(programs.random_program(edit rng))
+      @start(who, functions, programs.random_arguments(edit rng))
+    }
+    else => {
+      @fast.set_quota(seller, 300_000)
+      @slow.set_quota(twin, 300_000)
+      @start(who, any_script(edit rng), any_arguments(edit rng))
+    }
+  }
+
+  @compare(who)
+}
+
+fn Twins.compare(self, who: Int) {
+  for (seller, twin) in @sellers {
+    expect @fast.bill(seller) == @slow.bill(twin) and @fast.quota(seller) == @slow.quota(twin)
+    expect @fast.is_running(seller) == @slow.is_running(twin)
+  }
+
+  expect @fast.peak(@sellers[who].0) == @slow.peak(@sellers[who].1)
+  expect @fast.marketplace_bill() == @slow.marketplace_bill()
+}
+
+// The text shows the order of a record's fields, which == ignores.
+fn Twins.compare_results(self, who: Int, max_bytes: Int, max_depth: Int) {
+  (seller, twin) = @sellers[who]
+  fast = @fast.result(seller, max_bytes, max_depth).text() catch e { "{e}" }
+  slow = @slow.result(twin, max_bytes, max_depth).text() catch e { "{e}" }
+  expect fast == slow
+}
+
+fn failure_of<E: Shown>(call: fn() fails E) -> Text? {
+  call() catch e { return "{e}" }
+  none
+}
+
+test "a small day gets the plain machine's answers" {
+  set_time_limit(120s)
+  var rng = random.new(1), twins = Twins([100_000; 4])
+  for number in 0..60 {
+    if number % 25 == 0 {
+      twins.publish("table", scripts.products(10, number))
+      twins.publish("catalog", scripts.products(100, number))
+    }
+
+    functions = match number % 20 {
+      1 | 10 => scripts.catalog_search()
+      2 => scripts.runaway(number % 40 == 2)
+      else => scripts.listing(edit rng, 50 + 5 * number)
+    }
+
+    twins.start(number % 4, functions, [scripts.product(5 * number)])
+    for who in 0..4 {
+      if twins.is_running(who) and twins.run(who, 1000) { twins.cancel(who) }
+    }
+  }
+}
