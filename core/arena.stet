@@ -9,7 +9,7 @@
 // Any other account is a guest, and keeps its counts in a map of its own. No account changes
 // another's counts, and a cell is freed once no account has one.
 
-import ./ledger { Ledger, OverQuota, Site }
+import ./ledger { Ledger, LineId, OverQuota, Site }
 import ./values { CellId, Contents, Value, cell_price, slot_price }
 
 // A seller can choose which cells it holds, so `guest_holdings` has to stand up to chosen keys. A
@@ -18,10 +18,10 @@ import ./values { CellId, Contents, Value, cell_price, slot_price }
 pub type Account { id: u32, pub ledger: Ledger, guest_holdings: Map<CellId, Holding> = Map() }
 
 // Only `pay` makes a Payment and only `insert` uses one up, so no cell is stored without a charge.
-pub unique type Payment { site: Site, bytes: Int } must finish
+pub unique type Payment { line: LineId, bytes: Int } must finish
 
-// One account's hold on one cell. The site is the one that was charged, and will get the refund.
-type Holding { references: Int, site: Site }
+// One account's hold on one cell. The line is the one that was charged, and will get the refund.
+type Holding { references: Int, line: LineId }
 
 type Cell { contents: Contents, maker: u32, maker_holding: Holding, guest_count: u32 = 0 }
 
@@ -30,7 +30,7 @@ pub type Arena {
   vacant: List<CellId> = [],
 
   // The cells that a walk has yet to visit. A script can nest values too deeply for recursion.
-  pending: List<(CellId, Site)> = [],
+  pending: List<(CellId, LineId)> = [],
 }
 
 // Each account that uses an arena needs a different id.
@@ -38,8 +38,7 @@ pub fn Account.new(id: u32, take ledger: Ledger) -> Account { Account { id, ledg
 
 // Call this before you allocate a new cell's contents.
 pub fn Account.pay(edit self, site: Site, bytes: Int) -> Payment fails OverQuota {
-  @ledger.charge(site, bytes)
-  Payment { site, bytes }
+  Payment { line: @ledger.charge(site, bytes), bytes }
 }
 
 pub fn Account.shrink_to_fit(edit self) { @guest_holdings.shrink_to_fit() }
@@ -58,11 +57,11 @@ pub fn Arena.insert(
   take payment: Payment,
   take contents: Contents,
 ) -> Value {
-  Payment { site, bytes } = take payment
+  Payment { line, bytes } = take payment
   if bytes != contents.price() { panic("a payment is for its cell's exact price") }
   for child in contents.children() { @retain(edit account, child) }
 
-  cell = Cell { contents, maker: account.id, maker_holding: Holding { references: 1, site } }
+  cell = Cell { contents, maker: account.id, maker_holding: Holding { references: 1, line } }
   if @vacant.pop() is some(id) {
     @cells[u32(id)] = cell
     return :cell(id)
@@ -92,14 +91,15 @@ pub fn Arena.acquire(edit self, edit account: Account, site: Site, value: Value,
   :cell(id) = value else return
   if price_limit > account.ledger.available() { @check_room(account, id) }
 
-  bytes = @join_from(edit account, id, site)
+  line = account.ledger.charge(site, 0) catch _ { panic("nothing always fits") }
+  bytes = @join_from(edit account, id, line)
   account.ledger.charge(site, bytes) catch _ { panic("a value costs no more than was checked") }
 }
 
 // Gives up a reference, and refunds everything that the account could only reach through it.
 pub inline fn Arena.release(edit self, edit account: Account, value: Value) {
-  if value is :cell(id) and @count_down(edit account, id) is some(site) {
-    @refund_from(edit account, id, site)
+  if value is :cell(id) and @count_down(edit account, id) is some(line) {
+    @refund_from(edit account, id, line)
   }
 }
 
@@ -165,8 +165,8 @@ pub fn Arena.extend(edit self, edit account: Account, site: Site, id: CellId, so
 fn Arena.pay_for_edit(edit self, edit account: Account, site: Site, id: CellId, extra: Int)
     fails OverQuota {
   edit cell = @cells[u32(id)]
-  account.ledger.enlarge(cell.maker_holding.site, site, cell.contents.price(), extra)
-  cell.maker_holding.site = site
+  cell.maker_holding.line =
+    account.ledger.enlarge(cell.maker_holding.line, site, cell.contents.price(), extra)
 }
 
 fn Arena.items(self, id: CellId) -> edit List<Value> {
@@ -194,26 +194,26 @@ fn Arena.is_reached(self, account: Account, id: CellId) -> Bool {
   @cells[u32(id)].is_held_as_maker(account) or account.guest_holdings.has(id)
 }
 
-// Returns the site to refund, if that was the account's last reference.
-inline fn Arena.count_down(edit self, edit account: Account, id: CellId) -> Site? {
+// Returns the line to refund, if that was the account's last reference.
+inline fn Arena.count_down(edit self, edit account: Account, id: CellId) -> LineId? {
   edit cell = @cells[u32(id)]
   if cell.is_held_as_maker(account) {
     cell.maker_holding.references -= 1
-    return if cell.maker_holding.references == 0 { cell.maker_holding.site } else { none }
+    return if cell.maker_holding.references == 0 { cell.maker_holding.line } else { none }
   }
 
   cell.count_down_guest(edit account, id)
 }
 
-fn Cell.count_down_guest(edit self, edit account: Account, id: CellId) -> Site? {
+fn Cell.count_down_guest(edit self, edit account: Account, id: CellId) -> LineId? {
   edit holding = account.guest_holdings.get(id) else panic("only a held reference is released")
   holding.references -= 1
   if holding.references > 0 { return none }
 
-  site = holding.site
+  line = holding.line
   account.guest_holdings.swap_remove(id)
   @guest_count -= 1
-  site
+  line
 }
 
 // Fails if the parts of a value that the account doesn't reach won't fit in its quota. It stops as
@@ -221,30 +221,30 @@ fn Cell.count_down_guest(edit self, edit account: Account, id: CellId) -> Site? 
 fn Arena.check_room(self, account: Account, root: CellId) fails OverQuota {
   if @is_reached(account, root) { return }
 
-  var bytes = @contents(root).price(), seen = Set.of([root]), unvisited: List<CellId> = [root]
+  var bytes = @contents(root).price(), seen = Set.of([root]), unvilined: List<CellId> = [root]
   account.ledger.check(bytes)
-  while unvisited.pop() is some(id) {
+  while unvilined.pop() is some(id) {
     for child in @contents(id).children() {
       :cell(child_id) = child else continue
       if seen.has(child_id) or @is_reached(account, child_id) { continue }
       bytes += @contents(child_id).price()
       account.ledger.check(bytes)
       seen.add(child_id)
-      unvisited.push(child_id)
+      unvilined.push(child_id)
     }
   }
 }
 
 // Counts a reference to a cell. The account becomes a guest of each cell from there down that it
 // didn't reach yet, and the result is their price.
-fn Arena.join_from(edit self, edit account: Account, first: CellId, site: Site) -> Int {
+fn Arena.join_from(edit self, edit account: Account, first: CellId, line: LineId) -> Int {
   var bytes = 0
-  @join(edit account, first, site)
+  @join(edit account, first, line)
   while @pending.pop() is some((id, _)) {
     contents = @take_contents(id)
     bytes += contents.price()
     for child in contents.children() {
-      if child is :cell(child_id) { @join(edit account, child_id, site) }
+      if child is :cell(child_id) { @join(edit account, child_id, line) }
     }
 
     @cells[u32(id)].contents = contents
@@ -253,29 +253,29 @@ fn Arena.join_from(edit self, edit account: Account, first: CellId, site: Site) 
   bytes
 }
 
-inline fn Arena.join(edit self, edit account: Account, id: CellId, site: Site) {
+inline fn Arena.join(edit self, edit account: Account, id: CellId, line: LineId) {
   edit cell = @cells[u32(id)]
   if cell.is_held_as_maker(account) {
     cell.maker_holding.references += 1
     return
   }
 
-  edit holding = account.guest_holdings.get_or_insert(id, Holding { references: 0, site })
+  edit holding = account.guest_holdings.get_or_insert(id, Holding { references: 0, line })
   holding.references += 1
   if holding.references == 1 {
     cell.guest_count += 1
-    @pending.push((id, site))
+    @pending.push((id, line))
   }
 }
 
-fn Arena.refund_from(edit self, edit account: Account, first: CellId, first_site: Site) {
-  var id = first, site = first_site
+fn Arena.refund_from(edit self, edit account: Account, first: CellId, first_line: LineId) {
+  var id = first, line = first_line
   loop {
     contents = @take_contents(id)
-    account.ledger.refund(site, contents.price())
+    account.ledger.refund(line, contents.price())
     for child in contents.children() {
-      if child is :cell(child_id) and @count_down(edit account, child_id) is some(child_site) {
-        @pending.push((child_id, child_site))
+      if child is :cell(child_id) and @count_down(edit account, child_id) is some(child_line) {
+        @pending.push((child_id, child_line))
       }
     }
 
@@ -286,7 +286,7 @@ fn Arena.refund_from(edit self, edit account: Account, first: CellId, first_site
       @vacant.push(id)
     }
 
-    (id, site) = @pending.pop() else return
+    (id, line) = @pending.pop() else return
   }
 }
 

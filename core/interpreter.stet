@@ -5,14 +5,14 @@ import ./arena { Account, Arena }
 import ./builder { Script }
 import ./code { Code, Instruction, Local, Location, Operator }
 import ./fault { Fault }
-import ./ledger { Ledger, OverQuota, Site }
+import ./ledger { Ledger, LineId, OverQuota, Site, Summary }
 import ./operations
 import ./report { Peak }
 import ./transfer { Data, copy_in }
 import ./values { Kept, Value, frame_price }
 
 // A frame's slots run from its base to the next frame's. `site` is the call that made it.
-type Frame { base: Int, site: Site, result_slot: Local }
+type Frame { base: Int, site: Site, line: LineId, result_slot: Local }
 
 // A seller's current or latest script. Its slots are the account's only roots.
 pub type Run {
@@ -46,11 +46,11 @@ pub fn Run.start(
   site = code.start_site()
   var account = Account(account_id, Ledger(quota, site + 1))
   account.ledger.check(frame_price(slot_count) + arguments.sum(data => data.price()))
-  account.ledger.charge(site, frame_price(slot_count))
+  line = account.ledger.charge(site, frame_price(slot_count))
 
   var slots = List.filled(slot_count, Value.nil)
   for index, data in arguments { slots[index] = copy_in(edit arena, edit account, site, data) }
-  Run { account, code, slots, frames: [Frame { base: 0, site, result_slot: 0 }] }
+  Run { account, code, slots, frames: [Frame { base: 0, site, line, result_slot: 0 }] }
 }
 
 pub fn Run.is_active(self) -> Bool { not @frames.is_empty() }
@@ -59,7 +59,10 @@ pub fn Run.location(self) -> Location { @code.locate(@position) }
 
 // An idle run has no code, and so nothing to report.
 pub fn Run.peak(self) -> Peak? {
-  if @code.routines.is_empty() { none } else { report.summarize(@account.ledger, @code) }
+  if @code.routines.is_empty() { return none }
+  var summary = Summary()
+  @account.ledger.summarize(edit summary)
+  report.describe(summary, @code)
 }
 
 pub fn Run.set_quota(edit self, quota: Size) fails OverQuota { @account.ledger.set_quota(quota) }
@@ -193,7 +196,7 @@ fn Run.push_frame(
   slot_count: u32,
   arguments: [Local],
 ) {
-  @account.ledger.charge(@position, frame_price(slot_count))
+  line = @account.ledger.charge(@position, frame_price(slot_count))
 
   base = @slots.size
   @slots.grow_by(slot_count, :nil)
@@ -203,14 +206,14 @@ fn Run.push_frame(
     @slots[base + index] = value
   }
 
-  @frames.push(Frame { base, site: @position, result_slot })
+  @frames.push(Frame { base, site: @position, line, result_slot })
   @base = base
 }
 
 fn Run.pop_frame(edit self, edit arena: Arena) -> ignorable Frame {
   frame = @frames.pop() else panic("an active run has a frame")
   for value in @slots[frame.base..] { arena.release(edit @account, value) }
-  @account.ledger.refund(frame.site, frame_price(@slots.size - frame.base))
+  @account.ledger.refund(frame.line, frame_price(@slots.size - frame.base))
   @slots.truncate(frame.base)
   if @frames.last() is some(caller) { @base = caller.base }
   frame

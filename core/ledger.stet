@@ -4,6 +4,9 @@
 // What a charge is blamed on. For a seller, that's the position of an instruction in its script.
 pub type Site = u32
 
+// The position of a site's line in a ledger. A charge returns it, and a refund needs it.
+pub type LineId = distinct u32
+
 // `needed` is a lower bound, since a huge operation isn't measured to its end.
 pub data OverQuota { needed: Int, available: Int }
 
@@ -15,14 +18,30 @@ OverQuota is Shown {
 
 // One site's part of the bill. Copying every line at each new peak would be slow, so a line saves
 // its own value the first time that it changes after a peak.
-type Line { held: Int = 0, saved: Int = 0, saved_for_peak: Int = 0 }
+type Line { site: Site, held: Int, saved: Int, saved_for_peak: Int }
+
+// The bytes that one site held at the peak.
+pub data Part { site: Site, bytes: Int }
+
+// All that a report needs, and so all that's kept of a ledger when its script ends.
+pub type Summary {
+  pub readonly peak: Int = 0,
+  pub readonly peak_site: Site = 0,
+  pub readonly parts: List<Part> = [],
+}
+  claim @peak == @parts.sum(part => part.bytes)
 
 pub type Ledger {
   pub readonly quota: Size,
   pub readonly bill: Int,
   pub readonly peak: Int,
   pub readonly peak_site: Site,
+
+  // A site gets a line when it's first charged, since a run skips most of a long script.
   lines: List<Line>,
+
+  // An entry is right only if its line names that site. So a new run needn't clear them.
+  line_of_site: List<u32>,
 }
   claim @bill <= @quota and @bill <= @peak
   claim @bill == @lines.sum(line => line.held)
@@ -32,7 +51,17 @@ pub type Ledger {
 pub fn Ledger.new(quota: Size, site_count: Size) -> Ledger {
   claim result.quota == quota and result.bill == 0 and result.peak == 0
 
-  Ledger { quota, bill: 0, peak: 0, peak_site: 0, lines: List.filled(site_count, Line {}) }
+  line_of_site = List.filled(site_count, u32(0))
+  Ledger { quota, bill: 0, peak: 0, peak_site: 0, lines: [], line_of_site }
+}
+
+// Makes the ledger like a new one, and keeps its room.
+pub fn Ledger.restart(edit self, quota: Size, site_count: Size) {
+  claim @quota == quota and @bill == 0 and @peak == 0
+
+  @lines.clear()
+  @line_of_site.grow_to(site_count, 0)
+  (@quota, @bill, @peak, @peak_site) = (quota, 0, 0, 0)
 }
 
 pub fn Ledger.available(self) -> Int { @quota - @bill }
@@ -42,32 +71,43 @@ pub fn Ledger.check(self, bytes: Int) fails OverQuota {
   if bytes > @available() { fail OverQuota { needed: bytes, available: @available() } }
 }
 
-pub fn Ledger.charge(edit self, site: Site, bytes: Int) fails OverQuota {
+pub inline fn Ledger.charge(edit self, site: Site, bytes: Int) -> ignorable LineId fails OverQuota {
   require bytes >= 0
   claim fails == (old @bill + bytes > old @quota)
   claim if fails { identical(self, old self) } else { @bill == old @bill + bytes }
   claim @peak == max(old @peak, @bill) and @quota == old @quota
 
   @check(bytes)
-  @lines[site].add(bytes, @peak)
+  var line = @line_of_site[site]
+  if line < @lines.size and @lines[line].site == site {
+    @lines[line].add(bytes, @peak)
+  } else {
+    line = u32(@lines.size)
+    @line_of_site[site] = line
+    @lines.push(Line { site, held: bytes, saved: 0, saved_for_peak: @peak })
+  }
+
   @bill += bytes
   if @bill > @peak {
     @peak = @bill
     @peak_site = site
   }
+
+  LineId(line)
 }
 
-pub fn Ledger.refund(edit self, site: Site, bytes: Int) {
-  require 0 <= bytes <= @lines[site].held
+pub inline fn Ledger.refund(edit self, line: LineId, bytes: Int) {
+  require 0 <= bytes <= @lines[u32(line)].held
   claim @bill == old @bill - bytes
   claim @peak == old @peak and @quota == old @quota
 
-  @lines[site].add(-bytes, @peak)
+  @lines[u32(line)].add(-bytes, @peak)
   @bill -= bytes
 }
 
 // Charges for `extra` more bytes of a value, and moves the blame for all of it to a new site.
-pub fn Ledger.enlarge(edit self, from: Site, to: Site, held: Int, extra: Int) fails OverQuota {
+pub inline fn Ledger.enlarge(edit self, from: LineId, to: Site, held: Int, extra: Int) -> LineId
+    fails OverQuota {
   require extra >= 0
   claim fails == (old @bill + extra > old @quota)
   claim if fails { identical(self, old self) } else { @bill == old @bill + extra }
@@ -88,12 +128,20 @@ pub fn Ledger.set_quota(edit self, quota: Size) fails OverQuota {
   @quota = quota
 }
 
-// What each site held when the bill first reached its peak.
-pub fn Ledger.held_at_peak(self) -> List<Int> {
-  claim result.sum() == @peak
+// Writes what each site held when the bill first reached its peak.
+pub fn Ledger.summarize(self, edit summary: Summary) {
+  claim summary.peak == @peak and summary.peak_site == @peak_site
 
-  @lines.map(line => line.at_peak(@peak))
+  summary.parts.clear()
+  for line in @lines {
+    bytes = line.at_peak(@peak)
+    if bytes != 0 { summary.parts.push(Part { site: line.site, bytes }) }
+  }
+
+  (summary.peak, summary.peak_site) = (@peak, @peak_site)
 }
+
+pub fn Summary.new() -> Summary { Summary {} }
 
 // A peak only rises, so its size is enough to tell it from the earlier ones.
 fn Line.at_peak(self, peak: Int) -> Int {

@@ -1,3 +1,11 @@
+// What each site held at the peak.
+fn Ledger.held_at_peak(self) -> List<Int> {
+  var summary = Summary(), held = List.filled(@line_of_site.size, 0)
+  @summarize(edit summary)
+  for part in summary.parts { held[part.site] += part.bytes }
+  held
+}
+
 test "a charge may fill the quota, but not pass it" {
   var ledger = Ledger.new(100, 1)
   ledger.charge(0, 60)
@@ -17,28 +25,33 @@ test "a quota can be lowered as far as the bill" {
 
 test "when the bill ties with its peak, the first peak keeps the blame" {
   var ledger = Ledger.new(100, 2)
-  ledger.charge(1, 50)
-  ledger.refund(1, 50)
+  line = ledger.charge(1, 50)
+  ledger.refund(line, 50)
   ledger.charge(0, 50)
   expect ledger.peak_site == 1 and ledger.held_at_peak() == [0, 50]
 }
 
 type SmallSite = Site where it < 3
-type Step = charge(SmallSite, u8) | refund(SmallSite, u8)
+type Step = charge(SmallSite, u8) | refund(SmallSite, u8) | restart
 
 test "the blame is what a copy made at each new peak would show" (steps: List<Step>) {
   var ledger = Ledger.new(600, 3), held = [0, 0, 0], at_peak = [0, 0, 0], peak_site: Site = 0
   for step in steps {
     match step {
       :charge(site, bytes) => {
-        ledger.charge(site, bytes) catch _ {}
+        _ = ledger.charge(site, bytes) catch _ {}
         if held.sum() + bytes <= 600 { held[site] += bytes }
         if held.sum() > at_peak.sum() { (at_peak, peak_site) = (held, site) }
       }
       :refund(site, most) => {
         bytes = min(Int(most), held[site])
-        ledger.refund(site, bytes)
+        line = ledger.charge(site, 0)
+        ledger.refund(line, bytes)
         held[site] -= bytes
+      }
+      :restart => {
+        ledger.restart(600, 3)
+        (held, at_peak, peak_site) = ([0, 0, 0], [0, 0, 0], 0)
       }
     }
 

@@ -1,7 +1,7 @@
 // Turns a ledger's numbers into a report that a seller can act on.
 
 import ./code { Code, Location }
-import ./ledger { Ledger }
+import ./ledger { Summary }
 
 // The bytes that one instruction had made or loaded, and that were still held at the peak.
 pub data Blame { location: Location, bytes: Int }
@@ -21,17 +21,11 @@ Peak is Shown {
   }
 }
 
-pub fn summarize(ledger: Ledger, code: Code) -> Peak {
-  claim result.bytes == ledger.peak
+pub fn describe(summary: Summary, code: Code) -> Peak {
+  claim result.bytes == summary.peak
   claim result.blame.sum(part => part.bytes) == result.bytes
 
-  var blame = List<Blame>()
-  for site, bytes in ledger.held_at_peak() {
-    if bytes != 0 {
-      blame.push(Blame { location: code.locate(u32(site)), bytes })
-    }
-  }
-
-  blame.sort_by(part => -part.bytes)
-  Peak { bytes: ledger.peak, reached_at: code.locate(ledger.peak_site), blame }
+  parts = summary.parts.sorted_by(part => (-part.bytes, part.site))
+  blame = parts.map(part => Blame { location: code.locate(part.site), bytes: part.bytes })
+  Peak { bytes: summary.peak, reached_at: code.locate(summary.peak_site), blame }
 }
