@@ -1,0 +1,94 @@
+// The items of a large list or record. Each takes only as many bytes as the widest of them needs.
+
+import hint
+import ./word { Value }
+
+type Width = Int where 1 <= it <= 8
+
+// An item is read and written as a whole word, so `bytes` goes on past the last one.
+pub type Packed {
+  bytes: List<u8> = [],
+  width: Width = 1,
+  pub readonly size: Size = 0,
+  expected_size: Size,
+}
+
+// Room is made for exactly `expected_size` items, and after that in steps.
+pub fn Packed.new(expected_size: Size) -> Packed { Packed { expected_size } }
+
+pub inline fn Packed.get(self, index: Int) -> Value {
+  Value { bits: narrowed(Int.wrap(@bytes.load_le64(index * @width)), @width) }
+}
+
+pub inline fn Packed.push(edit self, value: Value) {
+  if narrowed(value.bits, @width) != value.bits { @widen_for(value) }
+  at = @size * @width
+  if at + 8 > @bytes.size { @make_room() }
+  @bytes.store_le64(at, u64.wrap(value.bits))
+  @size += 1
+}
+
+pub fn Packed.set(edit self, index: Int, value: Value) {
+  require 0 <= index < @size
+
+  if narrowed(value.bits, @width) != value.bits { @widen_for(value) }
+  at = index * @width
+  mask = u64.max_value() >> (64 - 8 * @width)
+  @bytes.store_le64(at, (@bytes.load_le64(at) & ~mask) | (u64.wrap(value.bits) & mask))
+}
+
+// Moves the last `count` items to `index`, and those that were there up.
+pub fn Packed.move_last(edit self, count: Int, index: Int) {
+  @bytes[index * @width..@size * @width].rotate_right(count * @width)
+}
+
+// Keeps the low bytes of a word, and extends their sign.
+inline fn narrowed(bits: Int, width: Width) -> Int {
+  spare = 64 - 8 * width
+  (bits <<% spare) >> spare
+}
+
+fn Packed.make_room(edit self) {
+  hint.no_inline()
+  if @size < @expected_size {
+    grow_exactly(edit @bytes, @expected_size * @width + 8)
+  } else {
+    grow(edit @bytes, @size * @width + 8)
+  }
+}
+
+// The items move in place, so the last has to go first.
+fn Packed.widen_for(edit self, value: Value) {
+  hint.no_inline()
+  old_width = @width
+  while narrowed(value.bits, @width) != value.bits { @width += 1 }
+  @make_room()
+  for index in reverse 0..@size {
+    bits = narrowed(Int.wrap(@bytes.load_le64(index * old_width)), old_width)
+    @set(index, Value { bits })
+  }
+}
+
+// The most that `grow` adds beyond what it's asked for. The rest of a list's room isn't touched, so
+// the system needn't provide it yet.
+const page_size = 4096
+
+// Makes `bytes` at least that long.
+pub fn grow(edit bytes: List<u8>, size: Int) {
+  room = reserve(edit bytes, size)
+  bytes.grow_to(min(room, size + page_size), 0)
+}
+
+// Makes room for that many bytes in all, and returns how many will fit. Spare room isn't billed, so
+// it's kept to an eighth of the size. That's still enough for growth to take constant time on
+// average.
+pub fn reserve(edit bytes: List<u8>, size: Int) -> ignorable Int {
+  room = size.round_up(1 << max(size.bit_width() - 4, 6))
+  bytes.reserve_exact(max(room - bytes.size, 0))
+  room
+}
+
+fn grow_exactly(edit bytes: List<u8>, size: Int) {
+  bytes.reserve_exact(max(size - bytes.size, 0))
+  bytes.grow_to(size, 0)
+}

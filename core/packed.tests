@@ -1,0 +1,34 @@
+// A word is shifted right, so that every width comes up.
+type Shift = Int where 0 <= it < 64
+type Step = push(Int, Shift) | set(u8, Int, Shift) | move_last(u8)
+
+test "packed items behave as a list does" (expected_size: u8, steps: List<Step>) {
+  var packed = Packed(expected_size), plain = List<Value>()
+  for step in steps {
+    match step {
+      :push(bits, shift) => {
+        packed.push(Value { bits: bits >> shift })
+        plain.push(Value { bits: bits >> shift })
+      }
+      _ if plain.size < 2 => {}
+      :set(index, bits, shift) => {
+        packed.set(index % plain.size, Value { bits: bits >> shift })
+        plain[index % plain.size] = Value { bits: bits >> shift }
+      }
+      :move_last(index) => {
+        at = index % (plain.size - 1)
+        packed.move_last(2, at)
+        plain[at..].rotate_right(2)
+      }
+    }
+
+    expect List.filled_by(packed.size, index => packed.get(index)) == plain
+  }
+}
+
+test "a long list of small numbers takes three bytes for each" {
+  var packed = Packed(0)
+  for number in 0..40_000 { packed.push(Value { bits: number }) }
+  expect packed.bytes.size <= 3 * 40_000 + page_size + 8
+  expect 40_000.all_below(number => packed.get(number).bits == number)
+}
