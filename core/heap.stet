@@ -1,0 +1,371 @@
+// Stores strings, lists, records and large numbers as cells in one block of bytes.
+//
+//   bytes 0..8    a count of references, or for a vacant cell the address of the next one
+//   bytes 8..12   a note for the heap's owner
+//   byte  12      the cell's kind
+//   byte  13      its class, which gives it room for 8, 16, 32, 64 or 128 bytes of contents
+//   bytes 14..16  the size of its contents in bytes
+//
+// The contents follow. If they're too large for that, they're in a list of their own, and the
+// cell's second word of contents is its position. Either way, the first word of a string's contents
+// has its first eight bytes, padded with zeros, which settle most comparisons.
+//
+// A record's items are a name and then its value for each field, in the order of the names.
+
+import hint
+import ./packed { Packed }
+import ./values { cell_price, list_price, string_price }
+import ./word { Address, Reach, Value }
+
+pub type Kind = distinct u8
+
+pub const string_kind = Kind(0)
+pub const list_kind = Kind(1)
+pub const record_kind = Kind(2)
+const number_kind = Kind(3)
+const vacant_kind = Kind(4)
+const moved_kind = Kind(5)
+
+const header_size = 16
+const class_count = 5
+const large_class = 1
+const large_mark = 0xffff
+const no_cell = -1
+
+pub const max_small_bytes = 128
+pub const max_small_items = max_small_bytes / 8
+
+// A cell's second word.
+pub type Header { bits: u64 }
+
+inline fn Header.new(note: u32, kind: Kind, class: Int, size: Int) -> Header {
+  Header {
+    bits: u64(note) | (u64(u8(kind)) << 32) | (u64(u8(class)) << 40) | (u64(u16(size)) << 48),
+  }
+}
+
+pub inline fn Header.note(self) -> u32 { u32.wrap(@bits) }
+pub inline fn Header.kind(self) -> Kind { Kind(u8.wrap(@bits >> 32)) }
+pub inline fn Header.is_string(self) -> Bool { @kind() == string_kind }
+pub inline fn Header.is_number(self) -> Bool { @kind() == number_kind }
+pub inline fn Header.is_vacant(self) -> Bool { @kind() == vacant_kind }
+pub inline fn Header.has_items(self) -> Bool { @kind() == list_kind or @kind() == record_kind }
+pub inline fn Header.is_large(self) -> Bool { @used() == large_mark }
+inline fn Header.class(self) -> Int { Int((@bits >> 40) & 7) }
+inline fn Header.room(self) -> Int { 8 << @class() }
+inline fn Header.used(self) -> Int { Int(@bits >> 48) }
+
+// The smallest class that has room for that many bytes.
+inline fn class_for(size: Int) -> Int { (u64(max(size, 1) - 1) >> 3).bit_width() }
+
+// The contents of the large cells of one type.
+type Shelf<T> { rows: List<T> = [], vacant: List<u32> = [] }
+
+fn Shelf.add(edit self, take row: T) -> Int {
+  if @vacant.pop() is some(index) {
+    @rows[index] = row
+    return index
+  }
+
+  @rows.push(row)
+  @rows.size - 1
+}
+
+fn Shelf.remove(edit self, index: Int, take empty: T) -> ignorable T {
+  @vacant.push(u32(index))
+  replace(edit @rows[index], empty)
+}
+
+// A variant would cost a test on every read.
+type Large { bytes: List<u8> = [], items: Packed = Packed(0) }
+
+pub type Heap {
+  memory: List<u8> = [],
+  top: Address = 0,
+  first_vacant: [Int; class_count] = [no_cell; class_count],
+  large: Shelf<Large> = Shelf {},
+}
+
+pub fn Heap.new() -> Heap { Heap {} }
+
+// Frees every cell at once, and keeps the memory if it's no more than `max_kept` bytes.
+pub inline fn Heap.clear(edit self, max_kept: Int) {
+  (@top, @first_vacant) = (0, [no_cell; class_count])
+  if @memory.size > max_kept { @memory = [] }
+  if not @large.rows.is_empty() { @large = Shelf {} }
+}
+
+// The next cell's address, vacant or not. The first is at 0.
+pub inline fn Heap.after(self, at: Address) -> Address { at + header_size + @header(at).room() }
+pub inline fn Heap.end(self) -> Address { @top }
+
+// The number of strings, lists and records. It visits every cell, so it's meant for tests.
+pub fn Heap.cell_count(self) -> Int {
+  var count = 0, at: Address = 0
+  while at < @top {
+    count += Int(@header(at).is_string() or @header(at).has_items())
+    at = @after(at)
+  }
+
+  count
+}
+
+inline fn Heap.word(self, at: Int) -> Int { Int.wrap(@memory.load_le64(at)) }
+inline fn Heap.set_word(edit self, at: Int, bits: Int) { @memory.store_le64(at, u64.wrap(bits)) }
+
+pub inline fn Heap.count(self, at: Address) -> Int { @word(at) }
+pub inline fn Heap.set_count(edit self, at: Address, count: Int) { @set_word(at, count) }
+
+pub inline fn Heap.header(self, at: Address) -> Header {
+  Header { bits: @memory.load_le64(at + 8) }
+}
+
+// A header is always written whole, since a read that spans two recent writes is slow.
+inline fn Heap.set_header(edit self, at: Address, header: Header) {
+  @memory.store_le64(at + 8, header.bits)
+}
+
+pub inline fn Heap.set_note(edit self, at: Address, note: u32) {
+  @set_header(at, Header { bits: ((@header(at).bits >> 32) << 32) | u64(note) })
+}
+
+inline fn Heap.set_used(edit self, at: Address, size: Int) {
+  @set_header(at, Header { bits: (@header(at).bits & ((1 << 48) - 1)) | (u64(u16(size)) << 48) })
+}
+
+inline fn Heap.large_at(self, at: Address) -> edit Large {
+  @large.rows[@word(at + header_size + 8)]
+}
+
+pub inline fn Heap.number(self, at: Address) -> Int { @word(at + header_size) }
+
+pub inline fn Heap.bytes(self, at: Address) -> [u8] {
+  header = @header(at)
+  if header.is_large() { return @large_at(at).bytes }
+  @memory[at + header_size..at + header_size + header.used()]
+}
+
+// If two strings' prefixes differ, they're in the same order as the strings.
+pub inline fn Heap.prefix(self, at: Address) -> u64 { @memory.load_be64(at + header_size) }
+
+pub inline fn Heap.item_count(self, at: Address) -> Int {
+  header = @header(at)
+  if header.is_large() { @large_at(at).items.size } else { header.used() >> 3 }
+}
+
+pub inline fn Heap.item(self, at: Address, index: Int) -> Value {
+  if @header(at).is_large() { return @large_at(at).items.get(index) }
+  Value { bits: @word(at + header_size + 8 * index) }
+}
+
+pub inline fn Heap.set_item(edit self, at: Address, index: Int, value: Value) {
+  if @header(at).is_large() {
+    @large_at(at).items.set(index, value)
+  } else {
+    @set_word(at + header_size + 8 * index, value.bits)
+  }
+}
+
+// This leaves out the cells that it refers to. A number costs only the slot or item that holds it.
+pub inline fn Heap.price(self, at: Address) -> Int {
+  header = @header(at)
+  if header.is_string() {
+    string_price(if header.is_large() { @large_at(at).bytes.size } else { header.used() })
+  } else if header.has_items() {
+    list_price(@item_count(at))
+  } else {
+    0
+  }
+}
+
+// Each way to make a cell gives it a count of 1.
+inline fn Heap.allocate(edit self, header: Header) -> Address {
+  var at = @first_vacant[header.class()]
+  if at == no_cell {
+    at = @top
+    @top += header_size + header.room()
+    if @top > @memory.size { @grow() }
+  } else {
+    @first_vacant[header.class()] = @word(at)
+  }
+
+  @set_count(at, 1)
+  @set_header(at, header)
+  at
+}
+
+fn Heap.grow(edit self) {
+  hint.no_inline()
+  packed.grow(edit @memory, @top)
+}
+
+// Frees one cell, and not the cells that it refers to.
+pub inline fn Heap.free(edit self, at: Address) {
+  header = @header(at)
+  if header.is_large() { _ = @take_large(at) }
+  @set_header(at, Header(0, vacant_kind, header.class(), 0))
+  @set_word(at, @first_vacant[header.class()])
+  @first_vacant[header.class()] = at
+}
+
+fn Heap.take_large(edit self, at: Address) -> Large {
+  hint.no_inline()
+  @large.remove(@word(at + header_size + 8), Large {})
+}
+
+fn Heap.new_large(edit self, note: u32, kind: Kind, take large: Large) -> Address {
+  at = @allocate(Header(note, kind, large_class, large_mark))
+  if kind == string_kind {
+    @memory.store_le64(at + header_size, large.bytes.load_le64(0))
+  }
+
+  @set_word(at + header_size + 8, @large.add(large))
+  at
+}
+
+pub fn Heap.new_number(edit self, number: Int) -> Address {
+  at = @allocate(Header(0, number_kind, 0, 8))
+  @set_word(at + header_size, number)
+  at
+}
+
+pub inline fn Heap.new_string(edit self, note: u32, bytes: [u8]) -> Address {
+  if bytes.size > max_small_bytes {
+    return @new_large(note, string_kind, Large { bytes: copy bytes })
+  }
+
+  at = @allocate(Header(note, string_kind, class_for(bytes.size), bytes.size))
+  if bytes.size <= 8 {
+    @memory.store_le64(at + header_size, bytes.load_le64_padded())
+  } else {
+    @memory[at + header_size..at + header_size + bytes.size].copy_from(bytes)
+  }
+
+  at
+}
+
+// Like `new_string`, but a large string isn't copied.
+pub fn Heap.keep_string(edit self, note: u32, take bytes: List<u8>) -> Address {
+  if bytes.size <= max_small_bytes { return @new_string(note, bytes) }
+  @new_large(note, string_kind, Large { bytes })
+}
+
+// Makes a list or a record with no items, and room to push that many.
+pub inline fn Heap.new_items(edit self, note: u32, kind: Kind, room: Int) -> Address {
+  if room > max_small_items { return @new_large(note, kind, Large { items: Packed(room) }) }
+  @allocate(Header(note, kind, class_for(8 * room), 0))
+}
+
+pub inline fn Heap.push(edit self, at: Address, value: Value) {
+  header = @header(at)
+  if header.is_large() { return @large_at(at).items.push(value) }
+  if header.used() == header.room() { panic("room is made for an item before it's pushed") }
+  @set_word(at + header_size + header.used(), value.bits)
+  @set_used(at, header.used() + 8)
+}
+
+// Makes room to push that many more items. The cell may move, so it must have just one reference.
+pub inline fn Heap.reserve_items(edit self, at: Address, count: Int) -> Address {
+  header = @header(at)
+  if header.is_large() or header.used() + 8 * count <= header.room() { return at }
+  @move_items(at, count)
+}
+
+fn Heap.move_items(edit self, at: Address, extra: Int) -> Address {
+  hint.no_inline()
+  (header, size) = (@header(at), @item_count(at))
+  moved = @new_items(header.note(), header.kind(), size + extra)
+  for index in 0..size { @push(moved, @item(at, index)) }
+  @free(at)
+  moved
+}
+
+// Adds a field to a record that has room for it. `index` counts items, and not fields.
+pub inline fn Heap.insert_field(edit self, at: Address, index: Int, name: Value, value: Value) {
+  size = @item_count(at)
+  @push(at, name)
+  @push(at, value)
+  if @header(at).is_large() { return @large_at(at).items.move_last(2, index) }
+
+  start = at + header_size + 8 * index
+  for field in reverse 0..(size - index) >> 1 {
+    @memory.copy16(start + 16 * field, start + 16 * field + 16)
+  }
+
+  @set_word(start, name.bits)
+  @set_word(start + 8, value.bits)
+}
+
+// Makes a string of two others. Each is in this heap or, if it's shared, in `shared`.
+pub inline fn Heap.join(
+  edit self,
+  note: u32,
+  shared: Heap,
+  first: Value,
+  second: Value,
+) -> Address {
+  first_size = @holder(shared, first).bytes(first.address()).size
+  size = first_size + @holder(shared, second).bytes(second.address()).size
+  if size > max_small_bytes { return @join_large(note, shared, first, second) }
+
+  at = @allocate(Header(note, string_kind, class_for(size), size))
+  @set_word(at + header_size, 0)
+  @write(at + header_size, shared, first)
+  @write(at + header_size + first_size, shared, second)
+  at
+}
+
+fn Heap.join_large(edit self, note: u32, shared: Heap, first: Value, second: Value) -> Address {
+  hint.no_inline()
+  start = @holder(shared, first).bytes(first.address())
+  end = @holder(shared, second).bytes(second.address())
+  var bytes = List<u8>()
+  bytes.reserve_exact(start.size + end.size)
+  bytes.extend(start)
+  bytes.extend(end)
+  @new_large(note, string_kind, Large { bytes })
+}
+
+// Adds another string to the end of one. The cell may move, so it must have just one reference.
+pub inline fn Heap.extend_string(edit self, at: Address, shared: Heap, more: Value) -> Address {
+  header = @header(at)
+  if header.is_large() {
+    @extend_large(at, shared, more)
+    return at
+  }
+
+  size = header.used() + @holder(shared, more).bytes(more.address()).size
+  if size <= header.room() {
+    @write(at + header_size + header.used(), shared, more)
+    @set_used(at, size)
+    return at
+  }
+
+  moved = @join(header.note(), shared, Value.of_cell(at, :own), more)
+  @free(at)
+  moved
+}
+
+fn Heap.extend_large(edit self, at: Address, shared: Heap, more: Value) {
+  hint.no_inline()
+  var bytes = @large_at(at).bytes.take()
+  addition = @holder(shared, more).bytes(more.address())
+  packed.reserve(edit bytes, bytes.size + addition.size)
+  bytes.extend(addition)
+  @large_at(at).bytes = bytes
+}
+
+// Copies a small string's bytes into this heap.
+inline fn Heap.write(edit self, to: Int, shared: Heap, string: Value) {
+  if string.is_shared() {
+    bytes = shared.bytes(string.address())
+    @memory[to..to + bytes.size].copy_from(bytes)
+  } else {
+    @memory.copy_items(string.address() + header_size, to, @header(string.address()).used())
+  }
+}
+
+// The heap that a value's cell is in.
+pub inline fn Heap.holder(self, shared: Heap, value: Value) -> read Heap {
+  if value.is_shared() { shared } else { self }
+}

@@ -1,0 +1,56 @@
+import ./word { nil }
+
+fn own(at: Address) -> Value { Value.of_cell(at, :own) }
+
+fn Heap.items(self, at: Address) -> List<Value> {
+  List.filled_by(@item_count(at), i => @item(at, i))
+}
+
+test "a string that's extended has the bytes and the prefix of a new one" (parts: List<List<u8>>) {
+  var heap = Heap(), shared = Heap(), whole = List<u8>()
+  var at = heap.new_string(7, "")
+  for index, part in parts {
+    more = if index % 2 == 0 {
+      own(heap.new_string(0, part))
+    } else {
+      Value.of_cell(shared.keep_string(0, part), :part)
+    }
+
+    joined = heap.join(0, shared, own(at), more)
+    at = heap.extend_string(at, shared, more)
+    whole.extend(part)
+    expect heap.bytes(at) == whole and heap.bytes(joined) == whole
+    expect heap.prefix(at) == whole.first_items(8).load_le64_padded().swap_bytes()
+    expect heap.prefix(joined) == heap.prefix(at)
+    expect heap.price(at) == cell_price + whole.size and heap.header(at).note() == 7
+    heap.free(joined)
+  }
+
+  expect heap.cell_count() == 1 + (parts.size + 1) / 2
+}
+
+test "a record keeps its items as it outgrows each class" (positions: List<u8>) {
+  var heap = Heap(), plain = List<Value>()
+  var at = heap.new_items(0, record_kind, 0)
+  for position in positions {
+    index = 2 * (position % (plain.size / 2 + 1))
+    name = own(position)
+    at = heap.reserve_items(at, 2)
+    heap.insert_field(at, index, name, nil)
+    heap.set_item(at, index + 1, own(plain.size))
+    plain.replace_range(index, index, [name, own(plain.size)])
+    expect heap.items(at) == plain and heap.price(at) == list_price(plain.size)
+  }
+
+  expect heap.cell_count() == 1
+}
+
+test "a steady turnover of values needs no more room" {
+  var heap = Heap()
+  for _ in 0..100 {
+    cells = [heap.new_string(0, "mug"), heap.new_string(0, "mug".repeat(100)), heap.new_number(1)]
+    for at in cells { heap.free(at) }
+  }
+
+  expect heap.end() == 24 + 32 + 24 and heap.large.rows.size == 1 and heap.cell_count() == 0
+}
