@@ -304,8 +304,8 @@ pub inline fn Heap.join(
   first: Value,
   second: Value,
 ) -> Address {
-  first_size = @holder(shared, first).bytes(first.address()).size
-  size = first_size + @holder(shared, second).bytes(second.address()).size
+  first_size = @bytes_of(shared, first).size
+  size = first_size + @bytes_of(shared, second).size
   if size > max_small_bytes { return @join_large(note, shared, first, second) }
 
   at = @allocate(Header(note, string_kind, class_for(size), size))
@@ -317,8 +317,8 @@ pub inline fn Heap.join(
 
 fn Heap.join_large(edit self, note: u32, shared: Heap, first: Value, second: Value) -> Address {
   hint.no_inline()
-  start = @holder(shared, first).bytes(first.address())
-  end = @holder(shared, second).bytes(second.address())
+  start = @bytes_of(shared, first)
+  end = @bytes_of(shared, second)
   var bytes = List<u8>()
   bytes.reserve_exact(start.size + end.size)
   bytes.extend(start)
@@ -334,7 +334,7 @@ pub inline fn Heap.extend_string(edit self, at: Address, shared: Heap, more: Val
     return at
   }
 
-  size = header.used() + @holder(shared, more).bytes(more.address()).size
+  size = header.used() + @bytes_of(shared, more).size
   if size <= header.room() {
     @write(at + header_size + header.used(), shared, more)
     @set_used(at, size)
@@ -349,7 +349,7 @@ pub inline fn Heap.extend_string(edit self, at: Address, shared: Heap, more: Val
 fn Heap.extend_large(edit self, at: Address, shared: Heap, more: Value) {
   hint.no_inline()
   var bytes = @large_at(at).bytes.take()
-  addition = @holder(shared, more).bytes(more.address())
+  addition = @bytes_of(shared, more)
   packed.reserve(edit bytes, bytes.size + addition.size)
   bytes.extend(addition)
   @large_at(at).bytes = bytes
@@ -368,4 +368,100 @@ inline fn Heap.write(edit self, to: Int, shared: Heap, string: Value) {
 // The heap that a value's cell is in.
 pub inline fn Heap.holder(self, shared: Heap, value: Value) -> read Heap {
   if value.is_shared() { shared } else { self }
+}
+
+// Where a name is among a record's items, or where it would go.
+pub type FieldPosition = found(Int) | belongs(Int)
+
+pub inline fn Heap.find_field(self, shared: Heap, record: Value, name: Value) -> FieldPosition {
+  fields = @holder(shared, record)
+  prefix = @holder(shared, name).prefix(name.address())
+  var low = 0, high = fields.item_count(record.address()) >> 1
+  while low < high {
+    middle = (low + high) >> 1
+    other = fields.item(record.address(), 2 * middle)
+    other_prefix = @holder(shared, other).prefix(other.address())
+    var is_before = other_prefix < prefix
+    if other_prefix == prefix {
+      (other_bytes, bytes) = (@bytes_of(shared, other), @bytes_of(shared, name))
+      if other_bytes.size == bytes.size and (bytes.size <= 8 or other_bytes == bytes) {
+        return :found(2 * middle)
+      }
+
+      is_before = other_bytes < bytes
+    }
+
+    if is_before { low = middle + 1 } else { high = middle }
+  }
+
+  :belongs(2 * low)
+}
+
+pub inline fn Heap.bytes_of(self, shared: Heap, string: Value) -> [u8] {
+  @holder(shared, string).bytes(string.address())
+}
+
+// Moves the cells that `root` reaches out of another heap, which is then only fit to be cleared.
+// Returns the new root and their price. A shared cell stays where it is, and `on_shared` is told of
+// each reference to one.
+pub inline fn Heap.move_in(
+  edit self,
+  edit from: Heap,
+  root: Value,
+  reach: Reach,
+  edit pending: List<Address>,
+  on_shared: fn(Value),
+) -> (Value, Int) {
+  var price = 0
+  moved = @forward(edit from, root, reach, edit pending, edit price)
+  if root.is_shared() { on_shared(moved) }
+  while pending.pop() is some(at) {
+    for index in 0..@item_count(at) {
+      item = @item(at, index)
+      if not item.is_cell() { continue }
+      forwarded = @forward(edit from, item, reach, edit pending, edit price)
+      @set_item(at, index, forwarded)
+      if item.is_shared() { on_shared(forwarded) }
+    }
+  }
+
+  (moved, price)
+}
+
+// A cell that has moved leaves its new address in place of its count.
+inline fn Heap.forward(
+  edit self,
+  edit from: Heap,
+  value: Value,
+  reach: Reach,
+  edit pending: List<Address>,
+  edit price: Int,
+) -> Value {
+  if not value.has_reach(:own) {
+    return if value.is_shared() { Value.of_cell(value.address(), :part) } else { value }
+  }
+
+  source = value.address()
+  header = from.header(source)
+  if header.kind() == moved_kind {
+    at = from.word(source)
+    @set_count(at, @count(at) + 1)
+    return Value.of_cell(at, reach)
+  }
+
+  price += from.price(source)
+  var at: Address = 0
+  if header.is_large() {
+    at = @new_large(0, header.kind(), from.take_large(source))
+  } else {
+    at = @allocate(Header(0, header.kind(), class_for(header.used()), header.used()))
+    for index in 0..max((header.used() + 7) >> 3, 1) {
+      @set_word(at + header_size + 8 * index, from.word(source + header_size + 8 * index))
+    }
+  }
+
+  if header.has_items() { pending.push(at) }
+  from.set_header(source, Header(0, moved_kind, header.class(), 0))
+  from.set_word(source, at)
+  Value.of_cell(at, reach)
 }

@@ -54,3 +54,39 @@ test "a steady turnover of values needs no more room" {
 
   expect heap.end() == 24 + 32 + 24 and heap.large.rows.size == 1 and heap.cell_count() == 0
 }
+
+test "a value that's moved keeps the parts that it repeats, and leaves the rest behind" {
+  var from = Heap(), to = Heap(), pending = List<Address>(), shared = List<Value>()
+  _ = from.new_string(0, "left behind")
+  text = "mug".repeat(each(1, 100))
+  mug = own(from.new_string(0, text))
+  list = from.new_items(0, list_kind, each(3, 100))
+  for item in [mug, Value.of_cell(800, :guest), mug] { from.push(list, item) }
+
+  (moved, price) = to.move_in(edit from, own(list), :own, edit pending, item => shared.push(item))
+  [first, second, third] = to.items(moved.address()) else panic("it has three items")
+  expect first == third
+    and to.bytes(first.address()) == text.bytes
+    and to.count(first.address()) == 2
+  expect shared == [Value.of_cell(800, :part)] and shared == [second]
+  expect price == list_price(3) + string_price(text.size) and to.cell_count() == 2
+}
+
+test "a field is found among names that start alike" {
+  names = ["", "a", "a\0", "eight by", "eight bytes", "eight bytez"]
+  var heap = Heap()
+  record = heap.new_items(0, record_kind, 2 * names.size)
+  missing = each(0..names.size)
+  for index, name in names {
+    if index == missing { continue }
+    heap.push(record, own(heap.new_string(0, name)))
+    heap.push(record, nil)
+  }
+
+  for index, name in names {
+    key = own(heap.new_string(0, name))
+    at = 2 * (index - Int(index > missing))
+    expect heap.find_field(Heap(), own(record), key)
+      == if index == missing { :belongs(at) } else { :found(at) }
+  }
+}

@@ -1,0 +1,197 @@
+// Stores the values that any seller can reach, and counts each account's references to them.
+//
+// An account's count for a cell is the number of its own references to the cell, plus the number of
+// times that the cell is an item of the other shared cells that it reaches. A value can't contain
+// itself, so the count is above zero exactly when the account can reach the cell. The account is
+// charged when the count leaves zero, and refunded when it gets back there.
+//
+// The marketplace's count is in the cell. A seller is a guest, and keeps its counts in a map of its
+// own, and a cell's note is the number of its guests. No account changes another's counts, and a
+// cell is freed once no account has one.
+
+import ./heap { Heap }
+import ./ledger { Ledger, LineId, OverQuota, Site }
+import ./word { Address, Value }
+
+pub type Store {
+  pub heap: Heap = Heap(),
+  pub readonly marketplace_bill: Int = 0,
+
+  // The cells that a walk has yet to visit. A script can nest values too deeply for recursion.
+  pending: List<Address> = [],
+}
+
+// A seller can choose which cells it holds, so `holdings` has to stand up to chosen keys. A table
+// with a plain multiplying hash is twice as fast, but a short script can stall it for seconds.
+pub type Guest { holdings: Map<Address, Holding> = Map() }
+
+// One guest's hold on one cell. The line is the one that was charged, and will get the refund.
+type Holding { references: Int, line: LineId }
+
+pub fn Store.new() -> Store { Store {} }
+pub fn Guest.new() -> Guest { Guest {} }
+
+// Bills the marketplace for cells that were put in the heap with its counts. A refund is negative.
+pub fn Store.charge(edit self, bytes: Int) { @marketplace_bill += bytes }
+
+// Counts a reference of the marketplace's to a shared value.
+pub fn Store.keep(edit self, value: Value) {
+  if not value.is_cell() { return }
+  @count_up(value.address())
+  while @pending.pop() is some(at) {
+    @marketplace_bill += @heap.price(at)
+    for index in 0..@part_count(at) {
+      item = @heap.item(at, index)
+      if item.is_cell() { @count_up(item.address()) }
+    }
+  }
+}
+
+// Gives up a reference of the marketplace's.
+pub fn Store.discard(edit self, value: Value) {
+  if not value.is_cell() { return }
+  @count_down(value.address())
+  while @pending.pop() is some(at) {
+    @marketplace_bill -= @heap.price(at)
+    for index in 0..@part_count(at) {
+      item = @heap.item(at, index)
+      if item.is_cell() { @count_down(item.address()) }
+    }
+
+    @free_if_unheld(at)
+  }
+}
+
+inline fn Store.count_up(edit self, at: Address) {
+  if not @is_kept(at) { @pending.push(at) }
+  @heap.set_count(at, @heap.count(at) + 1)
+}
+
+inline fn Store.count_down(edit self, at: Address) {
+  @heap.set_count(at, @heap.count(at) - 1)
+  if not @is_kept(at) { @pending.push(at) }
+}
+
+inline fn Store.is_kept(self, at: Address) -> Bool { @heap.count(at) > 0 }
+
+inline fn Store.part_count(self, at: Address) -> Int {
+  if @heap.header(at).has_items() { @heap.item_count(at) } else { 0 }
+}
+
+inline fn Store.free_if_unheld(edit self, at: Address) {
+  if not @is_kept(at) and @heap.header(at).note() == 0 { @heap.free(at) }
+}
+
+// Returns a reference to a shared value, and charges for the parts that the guest didn't reach yet.
+// `price_limit` is at least the price of all its parts. If that much fits in the quota, the value
+// needn't be measured first.
+pub fn Guest.load(
+  edit self,
+  edit store: Store,
+  edit ledger: Ledger,
+  site: Site,
+  value: Value,
+  price_limit: Int,
+) -> Value fails OverQuota {
+  claim if fails {
+    identical(self, old self) and identical(store, old store) and identical(ledger, old ledger)
+  }
+
+  if not value.is_cell() { return value }
+  if price_limit > ledger.available() { @check_room(store, ledger, value.address()) }
+
+  line = charge_checked(edit ledger, site, 0)
+  charge_checked(edit ledger, site, @join_from(edit store, value.address(), line))
+  Value.of_cell(value.address(), :guest)
+}
+
+fn charge_checked(edit ledger: Ledger, site: Site, bytes: Int) -> ignorable LineId {
+  ledger.charge(site, bytes) catch _ { panic("a value costs no more than was checked") }
+}
+
+// Counts another reference to a value that the guest already reaches, which costs it nothing.
+pub fn Guest.retain(edit self, value: Value) {
+  edit holding = @holdings.get(value.address()) else panic("a script only copies what it reaches")
+  holding.references += 1
+}
+
+// Gives up a reference, and refunds everything that the guest could only reach through it.
+pub fn Guest.release(edit self, edit store: Store, edit ledger: Ledger, value: Value) {
+  @count_down(edit store, edit ledger, value.address())
+  while store.pending.pop() is some(at) {
+    for index in 0..store.part_count(at) {
+      item = store.heap.item(at, index)
+      if item.is_cell() { @count_down(edit store, edit ledger, item.address()) }
+    }
+
+    store.lose_guest(at)
+  }
+}
+
+// Gives up every reference, with no refunds.
+pub inline fn Guest.leave(edit self, edit store: Store) {
+  if @holdings.is_empty() { return }
+  for at, _ in @holdings { store.lose_guest(at) }
+  @holdings.clear()
+}
+
+inline fn Store.lose_guest(edit self, at: Address) {
+  @heap.set_note(at, @heap.header(at).note() - 1)
+  @free_if_unheld(at)
+}
+
+inline fn Guest.count_down(edit self, edit store: Store, edit ledger: Ledger, at: Address) {
+  edit holding = @holdings.get(at) else panic("only a held reference is released")
+  holding.references -= 1
+  if holding.references > 0 { return }
+
+  ledger.refund(holding.line, store.heap.price(at))
+  @holdings.swap_remove(at)
+  store.pending.push(at)
+}
+
+// Fails if the parts of a value that the guest doesn't reach won't fit in its quota. It stops as
+// soon as it knows, so the work is limited by the quota, however large the value is.
+fn Guest.check_room(self, store: Store, ledger: Ledger, root: Address) fails OverQuota {
+  if @reaches(root) { return }
+
+  var bytes = store.heap.price(root), seen = Set.of([root]), unvisited: List<Address> = [root]
+  ledger.check(bytes)
+  while unvisited.pop() is some(at) {
+    for index in 0..store.part_count(at) {
+      item = store.heap.item(at, index)
+      if not item.is_cell() or seen.has(item.address()) or @reaches(item.address()) { continue }
+      bytes += store.heap.price(item.address())
+      ledger.check(bytes)
+      seen.add(item.address())
+      unvisited.push(item.address())
+    }
+  }
+}
+
+fn Guest.reaches(self, at: Address) -> Bool { @holdings.has(at) }
+
+// Counts a reference to a cell. The seller becomes a guest of each cell from there down that it
+// didn't reach yet, and the result is their price.
+fn Guest.join_from(edit self, edit store: Store, first: Address, line: LineId) -> Int {
+  var bytes = @join(edit store, first, line)
+  while store.pending.pop() is some(at) {
+    for index in 0..store.heap.item_count(at) {
+      item = store.heap.item(at, index)
+      if item.is_cell() { bytes += @join(edit store, item.address(), line) }
+    }
+  }
+
+  bytes
+}
+
+inline fn Guest.join(edit self, edit store: Store, at: Address, line: LineId) -> Int {
+  edit holding = @holdings.get_or_insert(at, Holding { references: 0, line })
+  holding.references += 1
+  if holding.references > 1 { return 0 }
+
+  header = store.heap.header(at)
+  store.heap.set_note(at, header.note() + 1)
+  if header.has_items() { store.pending.push(at) }
+  store.heap.price(at)
+}
