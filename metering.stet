@@ -6,15 +6,16 @@
 
 pub module
 
-import ./core/arena { Account, Arena }
 import ./core/builder
 import ./core/code
 import ./core/fault
 import ./core/interpreter { Run }
-import ./core/ledger { Ledger }
+import ./core/job { Job }
+import ./core/ledger
+import ./core/parcel { Parcel }
 import ./core/report
+import ./core/store { Kept, Store }
 import ./core/transfer
-import ./core/values { Kept }
 
 pub type Function = builder.Function
 pub type Slot = builder.Slot
@@ -61,31 +62,25 @@ Misuse is Shown {
   fn text(self) -> Text { @message }
 }
 
-type SellerState { run: Run, kept_result: Kept? = none }
-
-// The marketplace has an account like a seller's, for the values that outlive scripts. It has one
-// site, and its quota is more than any computer's memory.
-const marketplace_id = u32.max_value()
-const marketplace_site = 0
-const marketplace_quota = 1 << 56
+type SellerState { job: Job, parcel: Parcel = Parcel() }
 
 pub type Machine {
-  arena: Arena,
-  marketplace: Account,
+  store: Store = Store(),
   published: Map<Text, Kept> = Map(),
   sellers: List<SellerState> = [],
+
+  // Most scripts end in their first slice, so they take turns in the same room while it's cached.
+  spare_runs: List<Box<Run>> = [],
 }
 
-pub fn Machine.new() -> Machine {
-  Machine { arena: Arena(), marketplace: Account(marketplace_id, Ledger(marketplace_quota, 1)) }
-}
+pub fn Machine.new() -> Machine { Machine {} }
 
 // Adds a seller whose scripts may hold up to `quota` bytes.
 pub fn Machine.add_seller(edit self, quota: Size) -> Seller {
   claim all_are_untouched(old self, self)
 
   index = u32(@sellers.size)
-  @sellers.push(SellerState { run: Run.idle(index, quota) })
+  @sellers.push(SellerState { job: Job(quota) })
   Seller { index }
 }
 
@@ -93,27 +88,25 @@ pub fn Machine.add_seller(edit self, quota: Size) -> Seller {
 pub fn Machine.set_quota(edit self, seller: Seller, quota: Size) fails OverQuota {
   claim others_are_untouched(old self, self, seller)
 
-  @sellers[seller.index].run.set_quota(quota)
+  @sellers[seller.index].job.set_quota(quota)
 }
 
-pub fn Machine.quota(self, seller: Seller) -> Size {
-  @sellers[seller.index].run.account.ledger.quota
-}
+pub fn Machine.quota(self, seller: Seller) -> Size { @sellers[seller.index].job.quota() }
 
 // The bytes that the seller's script holds now.
 pub fn Machine.bill(self, seller: Seller) -> Int {
   claim 0 <= result <= @quota(seller)
 
-  @sellers[seller.index].run.account.ledger.bill
+  @sellers[seller.index].job.bill()
 }
 
 // Reports on the seller's current or latest script, or returns none if it has never started one.
-pub fn Machine.peak(self, seller: Seller) -> Peak? { @sellers[seller.index].run.peak() }
+pub fn Machine.peak(self, seller: Seller) -> Peak? { @sellers[seller.index].job.peak() }
 
-pub fn Machine.is_running(self, seller: Seller) -> Bool { @sellers[seller.index].run.is_active() }
+pub fn Machine.is_running(self, seller: Seller) -> Bool { @sellers[seller.index].job.is_active() }
 
 // The bytes that the marketplace holds, in published values and sellers' results.
-pub fn Machine.marketplace_bill(self) -> Int { @marketplace.ledger.bill }
+pub fn Machine.marketplace_bill(self) -> Int { @store.marketplace_bill }
 
 // Bills the seller for the script's first frame and its arguments, and leaves it ready to run. The
 // seller's last result is discarded, unless this fails.
@@ -126,9 +119,10 @@ pub fn Machine.start(edit self, seller: Seller, script: Script, arguments: [Data
   if @is_running(seller) { fail Misuse.already_running }
   if arguments.size != script.parameter_count() { fail Misuse.wrong_argument_count }
 
-  quota = @quota(seller)
-  @sellers[seller.index].run = Run.start(edit @arena, seller.index, quota, script, arguments)
-  @discard_result(seller)
+  edit state = @sellers[seller.index]
+  state.job.start(script, arguments.sum(data => data.price()))
+  state.parcel.discard_result(edit @store)
+  state.parcel.put_arguments(arguments)
 }
 
 // Runs the seller's script for at most `max_steps` instructions. One instruction can take time in
@@ -140,23 +134,22 @@ pub fn Machine.run(edit self, seller: Seller, max_steps: Size) -> Outcome fails 
   claim if succeeds and result is :finished | :faulted(_, _) { @bill(seller) == 0 }
 
   edit state = @sellers[seller.index]
-  if not state.run.is_active() { fail :not_running }
+  if not state.job.is_active() { fail :not_running }
 
-  returned = state.run.resume(edit @arena, @published, max_steps) catch e {
+  state.job.admit(edit state.parcel, edit @spare_runs)
+  has_returned = state.job.resume(edit @store, @published, edit state.parcel, max_steps) catch e {
+    location = state.job.location()
     match e {
-      OverQuota(refusal) => return :over_quota(state.run.location(), refusal)
+      OverQuota(refusal) => return :over_quota(location, refusal)
       Fault(mistake) => {
-        state.run.end(edit @arena)
-        return :faulted(state.run.location(), mistake)
+        state.job.end(edit @store, edit @spare_runs)
+        return :faulted(location, mistake)
       }
     }
   }
 
-  value = returned else return :paused
-  kept = Kept { value, price_limit: state.run.account.ledger.bill }
-  keep(edit @arena, edit @marketplace, kept)
-  state.kept_result = kept
-  state.run.end(edit @arena)
+  if not has_returned { return :paused }
+  state.job.end(edit @store, edit @spare_runs)
   :finished
 }
 
@@ -165,7 +158,9 @@ pub fn Machine.cancel(edit self, seller: Seller) {
   claim others_are_untouched(old self, self, seller)
   claim @bill(seller) == 0
 
-  @sellers[seller.index].run.end(edit @arena)
+  edit state = @sellers[seller.index]
+  if state.job.is_active() { state.parcel.discard_arguments() }
+  state.job.end(edit @store, edit @spare_runs)
 }
 
 // Copies out what the seller's last script returned. The copy repeats a part for each reference to
@@ -173,17 +168,16 @@ pub fn Machine.cancel(edit self, seller: Seller) {
 // `max_depth` is how many lists and records a part may be inside, and has to suit your stack.
 pub fn Machine.result(self, seller: Seller, max_bytes: Int? = none, max_depth: Int = 100) -> Data
     fails Misuse | CopyError {
-  kept = @sellers[seller.index].kept_result else fail Misuse.no_result
-  transfer.copy_out(@arena, kept.value, max_bytes else @quota(seller), max_depth)
+  parcel = @sellers[seller.index].parcel
+  if not parcel.has_result() { fail Misuse.no_result }
+  parcel.copy_result(@store, max_bytes else @quota(seller), max_depth)
 }
 
 // Frees the seller's last result now, and not when its next script starts.
 pub fn Machine.discard_result(edit self, seller: Seller) {
   claim all_are_untouched(old self, self)
 
-  if @sellers[seller.index].kept_result.take() is some(kept) {
-    @arena.release(edit @marketplace, kept.value)
-  }
+  @sellers[seller.index].parcel.discard_result(edit @store)
 }
 
 // Shares a value with every seller, in place of any that had that name. A script that has loaded
@@ -191,41 +185,38 @@ pub fn Machine.discard_result(edit self, seller: Seller) {
 pub fn Machine.publish(edit self, name: Str, data: Data) {
   claim all_are_untouched(old self, self)
 
-  value = transfer.copy_in(edit @arena, edit @marketplace, marketplace_site, data)
-  @bind(name, Kept { value, price_limit: data.price() })
+  // The old value goes first, so that the new one can have its room.
+  @withdraw(name)
+  price = data.price()
+  @store.charge(price)
+  @published[name] = Kept {
+    value: transfer.copy_in(edit @store.heap, :part, data),
+    price_limit: price,
+  }
 }
 
-// Publishes what the seller's last script returned, without copying it.
+// Publishes what the seller's last script returned. The result and the published value are one
+// value.
 pub fn Machine.publish_result(edit self, name: Str, seller: Seller) fails Misuse {
   claim all_are_untouched(old self, self)
 
-  kept = @sellers[seller.index].kept_result else fail :no_result
-  keep(edit @arena, edit @marketplace, kept)
-  @bind(name, kept)
+  if not @sellers[seller.index].parcel.has_result() { fail :no_result }
+  kept = @sellers[seller.index].parcel.share_result(edit @store)
+  @withdraw(name)
+  @published[name] = kept
 }
 
 // Stops sharing a value, if one has that name. It's freed once nobody reaches it.
 pub fn Machine.withdraw(edit self, name: Str) {
   claim all_are_untouched(old self, self)
 
-  if @published.swap_remove(name) is some(kept) { @arena.release(edit @marketplace, kept.value) }
+  if @published.swap_remove(name) is some(kept) { @store.discard(kept.value) }
 }
 
-fn Machine.bind(edit self, name: Str, kept: Kept) {
-  @withdraw(name)
-  @published[name] = kept
-}
-
-fn keep(edit arena: Arena, edit marketplace: Account, kept: Kept) {
-  arena.acquire(edit marketplace, marketplace_site, kept.value, kept.price_limit) catch _ {
-    panic("what's already in memory fits in the marketplace's quota")
-  }
-}
-
-// A seller's run has its bill, its quota, its report and its script's frames.
+// A seller's job has its bill, its quota, its report and its script's frames.
 spec fn all_are_untouched(before: Machine, after: Machine) -> Bool {
   after.sellers.size >= before.sellers.size
-    and every index, state in before.sellers { identical(after.sellers[index].run, state.run) }
+    and every index, state in before.sellers { identical(after.sellers[index].job, state.job) }
 }
 
 spec fn others_are_untouched(before: Machine, after: Machine, actor: Seller) -> Bool {

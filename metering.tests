@@ -4,7 +4,10 @@ import ./tests/model { Model }
 import ./tests/programs
 import ./tests/typed_programs
 
-fn Machine.cell_count(self) -> Int { @arena.cell_count() }
+fn Machine.cell_count(self) -> Int {
+  @store.heap.cell_count()
+    + @sellers.sum(state => state.job.cell_count() + state.parcel.cell_count())
+}
 
 fn fibonacci_script(n: Int) -> Script {
   var main = Function("main")
@@ -220,6 +223,7 @@ fn Pair.act(edit self, edit rng: Rng, who: Int) {
 
 fn Pair.step(edit self, edit rng: Rng, who: Int) {
   seller = @sellers[who]
+  expect @machine.run(seller, 0) == :paused  // This moves a new script to where it runs.
   before = copy @machine
   outcome = @machine.run(seller, 1)
   match @model.step(who) {

@@ -95,6 +95,18 @@ pub inline fn Heap.clear(edit self, max_kept: Int) {
   if not @large.rows.is_empty() { @large = Shelf {} }
 }
 
+// Gives an empty heap the cells of one that has none vacant, which is then only fit to be cleared.
+pub inline fn Heap.take_cells(edit self, edit from: Heap) {
+  @top = from.top
+  if @top > @memory.size {
+    swap(edit @memory, edit from.memory)
+  } else {
+    @memory[..@top].copy_from(from.memory[..@top])
+  }
+
+  if not from.large.rows.is_empty() { swap(edit @large, edit from.large) }
+}
+
 // The next cell's address, vacant or not. The first is at 0.
 pub inline fn Heap.after(self, at: Address) -> Address { at + header_size + @header(at).room() }
 pub inline fn Heap.end(self) -> Address { @top }

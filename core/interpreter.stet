@@ -1,186 +1,184 @@
 // Runs one seller's script. Each instruction checks its operands and pays for what it will make
 // before it changes anything, so one that fails leaves the run as it was.
 
-import ./arena { Account, Arena }
-import ./builder { Script }
-import ./code { Code, Instruction, Local, Location, Operator }
+import ./account { Account }
+import ./code { Code, Local, Operator }
 import ./fault { Fault }
-import ./ledger { Ledger, LineId, OverQuota, Site, Summary }
-import ./operations
-import ./report { Peak }
-import ./transfer { Data, copy_in }
-import ./values { Kept, Value, frame_price }
+import ./ledger { LineId, OverQuota, Site }
+import ./operations { Change }
+import ./parcel { Parcel }
+import ./store { Kept, Store }
+import ./values { frame_price }
+import ./word { Value, false_value, nil, true_value }
 
 // A frame's slots run from its base to the next frame's. `site` is the call that made it.
 type Frame { base: Int, site: Site, line: LineId, result_slot: Local }
 
-// A seller's current or latest script. Its slots are the account's only roots.
+// A script at work. Its slots are the account's only roots. When it ends, another script can use
+// the same Run.
 pub type Run {
-  pub readonly account: Account,
-  code: Frozen<Code>,
+  pub readonly account: Account = Account(),
   slots: List<Value> = [],
   frames: List<Frame> = [],
 
   // The top frame's base, and the instruction that runs next.
   base: Int = 0,
-  position: Site = 0,
+  pub readonly position: Site = 0,
 }
 
-// The run of a seller who hasn't started a script yet.
-pub fn Run.idle(account_id: u32, quota: Size) -> Run {
-  code = Frozen.of(Code { instructions: [], routines: [] })
-  Run { account: Account(account_id, Ledger(quota, 0)), code }
-}
+// A Run that has held more than this isn't kept for another script, since nobody pays for it.
+const max_kept_bytes = 256 << 10
 
-pub fn Run.start(
-  edit arena: Arena,
-  account_id: u32,
-  quota: Size,
-  script: Script,
-  arguments: [Data],
-) -> Run fails OverQuota {
-  require arguments.size == script.parameter_count()
+pub fn Run.new() -> Run { Run {} }
 
-  code = script.code
-  slot_count = code.routines[0].slot_count
+// `bill` is the price of the first frame and the arguments.
+pub fn Run.start(edit self, quota: Size, code: Code, bill: Int, edit parcel: Parcel) {
+  claim @account.ledger.quota == quota
+
+  // This is the ledger's first line, which is what the arguments' notes say.
   site = code.start_site()
-  var account = Account(account_id, Ledger(quota, site + 1))
-  account.ledger.check(frame_price(slot_count) + arguments.sum(data => data.price()))
-  line = account.ledger.charge(site, frame_price(slot_count))
+  @account.ledger.restart(quota, site + 1)
+  line = @account.ledger.charge(site, bill) catch _ { panic("a bill is within its quota") }
 
-  var slots = List.filled(slot_count, Value.nil)
-  for index, data in arguments { slots[index] = copy_in(edit arena, edit account, site, data) }
-  Run { account, code, slots, frames: [Frame { base: 0, site, line, result_slot: 0 }] }
-}
-
-pub fn Run.is_active(self) -> Bool { not @frames.is_empty() }
-
-pub fn Run.location(self) -> Location { @code.locate(@position) }
-
-// An idle run has no code, and so nothing to report.
-pub fn Run.peak(self) -> Peak? {
-  if @code.routines.is_empty() { return none }
-  var summary = Summary()
-  @account.ledger.summarize(edit summary)
-  report.describe(summary, @code)
+  @slots.grow_by(code.routines[0].slot_count, nil)
+  parcel.take_arguments(edit @account.heap, edit @slots)
+  @frames.push(Frame { base: 0, site, line, result_slot: 0 })
+  (@base, @position) = (0, 0)
 }
 
 pub fn Run.set_quota(edit self, quota: Size) fails OverQuota { @account.ledger.set_quota(quota) }
 
 // Runs until the script returns a value or the steps run out. That value is still in the first
-// frame, so the caller can take a reference to it before it calls `end`.
+// frame, for `hand_over`.
 pub fn Run.resume(
   edit self,
-  edit arena: Arena,
+  edit store: Store,
   published: Map<Text, Kept>,
+  code: Code,
   max_steps: Size,
 ) -> Value? {
-  code = copy @code
+  claim @account.ledger.quota == old @account.ledger.quota
+
   for _ in 0..max_steps {
-    if @step(edit arena, published, code) is some(value) { return value }
+    if @step(edit store, published, code) is some(value) { return value }
   }
 
   none
 }
 
-// Lets go of everything that the script holds.
-pub fn Run.end(edit self, edit arena: Arena) {
-  claim @account.ledger.bill == 0
+// Moves the script's result out. All that's left to do is `end`.
+pub fn Run.hand_over(edit self, edit store: Store, edit parcel: Parcel, value: Value) {
+  claim identical(@account.ledger, old @account.ledger)
 
-  while @is_active() { @pop_frame(edit arena) }
-  if @account.ledger.bill != 0 { panic("a script's frames hold all that it's billed for") }
-
-  // An idle seller pays nothing, so it mustn't keep the room that its script used.
-  @slots.shrink_to_fit()
-  @frames.shrink_to_fit()
-  @account.shrink_to_fit()
+  kept = Kept { value, price_limit: @account.ledger.bill }
+  parcel.put_result(edit store, edit @account.heap, edit @account.pending, kept)
 }
 
+// Lets go of everything that the script holds. Its own cells go all at once.
+pub fn Run.end(edit self, edit store: Store) {
+  @account.guest.leave(edit store)
+  @account.heap.clear(max_kept_bytes)
+  @slots.clear()
+  @frames.clear()
+}
+
+pub fn Run.is_compact(self) -> Bool { @account.ledger.peak <= max_kept_bytes }
+
 // Runs one instruction, and returns the script's result if that was its last.
-inline fn Run.step(edit self, edit arena: Arena, published: Map<Text, Kept>, code: Code) -> Value? {
-  claim if fails { identical(self, old self) and identical(arena, old arena) }
+inline fn Run.step(edit self, edit store: Store, published: Map<Text, Kept>, code: Code) -> Value? {
+  tested claim if fails { identical(self, old self) and identical(store, old store) }
 
   site = @position
   var next = site + 1
   match code.instructions[site] {
-    :int(to, number) => @put(edit arena, to, :int(number))
-    :bool(to, truth) => @put(edit arena, to, :bool(truth))
-    :clear(to) => @put(edit arena, to, :nil)
-    :assign(to, from) => @put_reference(edit arena, to, @get(from))
-    :arithmetic(to, operator, a, b) => {
-      @put(edit arena, to, :int(calculate(operator, @int(a), @int(b))))
+    :int(to, number) => @put_int(edit store, to, number)
+    :bool(to, truth) => @put(edit store, to, Value.of_bool(truth))
+    :clear(to) => @put(edit store, to, nil)
+    :assign(to, from) => {
+      @account.retain(@get(from))
+      @put(edit store, to, @get(from))
     }
-    :equal(to, a, b) => @put(edit arena, to, :bool(operations.is_equal(arena, @get(a), @get(b))))
-    :less(to, a, b) => @put(edit arena, to, :bool(operations.is_less(arena, @get(a), @get(b))))
+    :arithmetic(to, operator, a, b) => {
+      @put_int(edit store, to, calculate(operator, @int(store, a), @int(store, b)))
+    }
+    :equal(to, a, b) => {
+      @put(edit store, to, Value.of_bool(operations.is_equal(@account, store, @get(a), @get(b))))
+    }
+    :less(to, a, b) => {
+      @put(edit store, to, Value.of_bool(operations.is_less(@account, store, @get(a), @get(b))))
+    }
     :string(to, text) => {
-      made = operations.new_string(edit arena, edit @account, site, text)
-      @put(edit arena, to, made)
+      made = operations.new_string(edit @account, site, text)
+      @put(edit store, to, made)
     }
     :to_string(to, number) => {
-      made = operations.to_string(edit arena, edit @account, site, @int(number))
-      @put(edit arena, to, made)
+      made = operations.to_string(edit @account, site, @int(store, number))
+      @put(edit store, to, made)
     }
     :list(to, items) => {
       frame = @slots[@base..]
-      made = operations.new_list(edit arena, edit @account, site, items.size, i => frame[items[i]])
-      @put(edit arena, to, made)
+      made = operations.new_list(edit @account, site, items.size, i => frame[items[i]])
+      @put(edit store, to, made)
     }
     :append(list, item) => {
-      made = operations.append(edit arena, edit @account, site, @get(list), @get(item))
-      @put(edit arena, list, made)
+      change = operations.append(edit @account, store, site, @get(list), @get(item))
+      @apply(edit store, list, change)
     }
     :extend(target, more) => {
-      made = operations.extend(edit arena, edit @account, site, @get(target), @get(more))
-      @put(edit arena, target, made)
+      change = operations.extend(edit @account, store, site, @get(target), @get(more))
+      @apply(edit store, target, change)
     }
     :repeat(to, from, count) => {
-      made = operations.repeat(edit arena, edit @account, site, @get(from), @int(count))
-      @put(edit arena, to, made)
+      made = operations.repeat(edit @account, store, site, @get(from), @int(store, count))
+      @put(edit store, to, made)
     }
     :slice(to, from, start, end) => {
-      made = operations.slice(edit arena, edit @account, site, @get(from), @int(start), @int(end))
-      @put(edit arena, to, made)
+      (low, high) = (@int(store, start), @int(store, end))
+      made = operations.slice(edit @account, store, site, @get(from), low, high)
+      @put(edit store, to, made)
     }
-    :size(to, from) => @put(edit arena, to, :int(operations.size(arena, @get(from))))
+    :size(to, from) => @put_int(edit store, to, operations.size(@account, store, @get(from)))
     :item(to, list, index) => {
-      @put_reference(edit arena, to, operations.item(arena, @get(list), @int(index)))
+      item = operations.item(edit @account, store, @get(list), @int(store, index))
+      @put(edit store, to, item)
     }
     :record(to) => {
-      made = operations.new_record(edit arena, edit @account, site)
-      @put(edit arena, to, made)
+      made = operations.new_record(edit @account, site)
+      @put(edit store, to, made)
     }
     :set_field(record, name, value) => {
-      made =
-        operations.set_field(edit arena, edit @account, site, @get(record), @get(name), @get(value))
-      @put(edit arena, record, made)
+      change =
+        operations.set_field(edit @account, store, site, @get(record), @get(name), @get(value))
+      @apply(edit store, record, change)
     }
     :field(to, record, name) => {
-      @put_reference(edit arena, to, operations.field(arena, @get(record), @get(name)))
+      value = operations.field(edit @account, store, @get(record), @get(name))
+      @put(edit store, to, value)
     }
     :field_names(to, record) => {
-      made = operations.field_names(edit arena, edit @account, site, @get(record))
-      @put(edit arena, to, made)
+      made = operations.field_names(edit @account, store, site, @get(record))
+      @put(edit store, to, made)
     }
     :load_shared(to, name) => {
-      kept = published.get(name) else fail Fault.not_published
-      arena.acquire(edit @account, site, kept.value, kept.price_limit)
-      @put(edit arena, to, kept.value)
+      Kept { value, price_limit } = published.get(name) else fail Fault.not_published
+      loaded = @account.guest.load(edit store, edit @account.ledger, site, value, price_limit)
+      @put(edit store, to, loaded)
     }
     :jump(target) => next = target
     :branch(condition, truth, target) => if @bool(condition) == truth { next = target }
     :call(to, callee, arguments) => {
       routine = code.routines[callee]
-      @push_frame(edit arena, to, routine.slot_count, arguments)
+      @push_frame(to, routine.slot_count, arguments)
       next = routine.entry
     }
     :give_back(from) => {
-      value = if from is some(slot) { @get(slot) } else { Value.nil }
+      value = if from is some(slot) { @get(slot) } else { nil }
       if @frames.size == 1 { return value }
 
       // The value needs a reference of its own, to outlive the frame.
-      arena.retain(edit @account, value)
-      frame = @pop_frame(edit arena)
-      @put(edit arena, frame.result_slot, value)
+      @account.retain(value)
+      frame = @pop_frame(edit store)
+      @put(edit store, frame.result_slot, value)
       next = frame.site + 1
     }
   }
@@ -189,20 +187,14 @@ inline fn Run.step(edit self, edit arena: Arena, published: Map<Text, Kept>, cod
   none
 }
 
-fn Run.push_frame(
-  edit self,
-  edit arena: Arena,
-  result_slot: Local,
-  slot_count: u32,
-  arguments: [Local],
-) {
+fn Run.push_frame(edit self, result_slot: Local, slot_count: u32, arguments: [Local]) {
   line = @account.ledger.charge(@position, frame_price(slot_count))
 
   base = @slots.size
-  @slots.grow_by(slot_count, :nil)
+  @slots.grow_by(slot_count, nil)
   for index, argument in arguments {
     value = @get(argument)
-    arena.retain(edit @account, value)
+    @account.retain(value)
     @slots[base + index] = value
   }
 
@@ -210,37 +202,40 @@ fn Run.push_frame(
   @base = base
 }
 
-fn Run.pop_frame(edit self, edit arena: Arena) -> ignorable Frame {
+fn Run.pop_frame(edit self, edit store: Store) -> Frame {
   frame = @frames.pop() else panic("an active run has a frame")
-  for value in @slots[frame.base..] { arena.release(edit @account, value) }
+  for value in @slots[frame.base..] { @account.release(edit store, value) }
   @account.ledger.refund(frame.line, frame_price(@slots.size - frame.base))
   @slots.truncate(frame.base)
   if @frames.last() is some(caller) { @base = caller.base }
   frame
 }
 
-fn Run.get(self, slot: Local) -> Value { @slots[@base + slot] }
+inline fn Run.get(self, slot: Local) -> Value { @slots[@base + slot] }
 
-fn Run.int(self, slot: Local) -> Int {
-  :int(number) = @get(slot) else fail Fault.wrong_type
-  number
+inline fn Run.int(self, store: Store, slot: Local) -> Int {
+  operations.int_of(@account, store, @get(slot))
 }
 
-fn Run.bool(self, slot: Local) -> Bool {
-  :bool(truth) = @get(slot) else fail Fault.wrong_type
-  truth
+inline fn Run.bool(self, slot: Local) -> Bool {
+  value = @get(slot)
+  if value != true_value and value != false_value { fail Fault.wrong_type }
+  value == true_value
 }
 
 // Moves a reference that has already been counted into a slot, and releases the slot's old value.
-inline fn Run.put(edit self, edit arena: Arena, slot: Local, value: Value) {
-  previous = replace(edit @slots[@base + slot], value)
-  arena.release(edit @account, previous)
+inline fn Run.put(edit self, edit store: Store, slot: Local, value: Value) {
+  @apply(edit store, slot, Change { value, dropped: @get(slot) })
 }
 
-// The new reference is counted first, since the slot's old value may be all that keeps it alive.
-inline fn Run.put_reference(edit self, edit arena: Arena, slot: Local, value: Value) {
-  arena.retain(edit @account, value)
-  @put(edit arena, slot, value)
+inline fn Run.put_int(edit self, edit store: Store, slot: Local, number: Int) {
+  value = operations.new_int(edit @account, number)
+  @put(edit store, slot, value)
+}
+
+inline fn Run.apply(edit self, edit store: Store, slot: Local, change: Change) {
+  @slots[@base + slot] = change.value
+  @account.release(edit store, change.dropped)
 }
 
 inline fn calculate(operator: Operator, a: Int, b: Int) -> Int fails Fault {

@@ -143,6 +143,15 @@ pub fn Ledger.summarize(self, edit summary: Summary) {
 
 pub fn Summary.new() -> Summary { Summary {} }
 
+// Makes it the summary of a ledger that has had just one charge.
+pub fn Summary.restart(edit self, site: Site, bytes: Int) {
+  claim @peak == bytes
+
+  @parts.clear()
+  @parts.push(Part { site, bytes })
+  (@peak, @peak_site) = (bytes, site)
+}
+
 // A peak only rises, so its size is enough to tell it from the earlier ones.
 fn Line.at_peak(self, peak: Int) -> Int {
   if @saved_for_peak == peak { @saved } else { @held }

@@ -6,243 +6,358 @@
 // `append`, `extend` and `set_field` overwrite the slot that they read. If that slot has the only
 // reference, they reuse its cell, and need room only for what they add.
 
-import ./arena { Account, Arena }
+import hint
+import ./account { Account }
 import ./fault { Fault }
-import ./ledger { Site }
-import ./values { CellId, Contents, Value, list_price, record_price, slot_price, string_price }
+import ./heap { Kind, list_kind, record_kind, string_kind }
+import ./ledger { LineId, Site }
+import ./store { Store }
+import ./values { list_price, record_price, slot_price, string_price }
+import ./word { Address, Value, nil }
 
-pub fn new_string(edit arena: Arena, edit account: Account, site: Site, bytes: [u8]) -> Value {
-  payment = account.pay(site, string_price(bytes.size))
-  arena.insert(edit account, take payment, :string(copy bytes))
+// What to store in the slot that was read, and the reference to release after that.
+pub data Change { value: Value, dropped: Value }
+
+pub inline fn new_int(edit account: Account, number: Int) -> Value {
+  Value.of_small(number) else own(account.heap.new_number(number))
 }
 
-pub fn new_list(
-  edit arena: Arena,
+pub inline fn int_of(account: Account, store: Store, value: Value) -> Int fails Fault {
+  if value.is_small() { value.small() } else { large_int_of(account, store, value) }
+}
+
+fn large_int_of(account: Account, store: Store, value: Value) -> Int fails Fault {
+  hint.no_inline()
+  if not is_large_int(account, store, value) { fail :wrong_type }
+  account.holder(store, value).number(value.address())
+}
+
+pub inline fn new_string(edit account: Account, site: Site, bytes: [u8]) -> Value {
+  note = pay(edit account, site, string_price(bytes.size))
+  own(account.heap.new_string(note, bytes))
+}
+
+pub fn to_string(edit account: Account, site: Site, number: Int) -> Value {
+  var digits = [u8(0); 20], start = digits.size, rest = number
+  loop {
+    start -= 1
+    digits[start] = u8('0' + (rest % 10).abs())
+    rest /= 10
+    if rest == 0 { break }
+  }
+
+  if number < 0 {
+    start -= 1
+    digits[start] = '-'
+  }
+
+  new_string(edit account, site, digits[start..])
+}
+
+pub inline fn new_list(
   edit account: Account,
   site: Site,
   size: Size,
   item_at: fn(Int) -> Value,
 ) -> Value {
-  payment = account.pay(site, list_price(size))
-  arena.insert(edit account, take payment, :list(List.filled_by(size, item_at)))
+  at = new_items(edit account, site, list_kind, size, usual_list_size)
+  for index in 0..size { push(edit account, at, item_at(index)) }
+  own(at)
 }
 
-pub fn to_string(edit arena: Arena, edit account: Account, site: Site, number: Int) -> Value {
-  payment = account.pay(site, string_price(decimal_size(number)))
-  arena.insert(edit account, take payment, :string("{number}".into_bytes()))
+// A new list or record gets room for this many items, since it's usually about to be filled.
+const usual_list_size = 4
+const usual_record_size = 8
+
+pub inline fn new_record(edit account: Account, site: Site) -> Value {
+  own(new_items(edit account, site, record_kind, 0, usual_record_size))
 }
 
-pub fn append(
-  edit arena: Arena,
+pub inline fn append(
   edit account: Account,
+  store: Store,
   site: Site,
   list: Value,
   item: Value,
-) -> Value {
-  items = items_of(arena, list)
-  if reusable(arena, account, list, item) is some(id) {
-    arena.insert_items(edit account, site, id, items.size, [item])
-    return reused(edit arena, edit account, list)
+) -> Change {
+  size = item_count(account, store, list, list_kind)
+  if is_reusable(account, list, item) {
+    pay_for_edit(edit account, site, list, list_price(size), slot_price)
+    at = account.heap.reserve_items(list.address(), 1)
+    push(edit account, at, item)
+    return Change { value: own(at), dropped: nil }
   }
 
-  payment = account.pay(site, list_price(items.size + 1))
-  arena.insert(edit account, take payment, :list(joined(items, [item])))
+  at = new_items(edit account, site, list_kind, size + 1)
+  push_items(edit account, store, at, list, 0, size)
+  push(edit account, at, item)
+  Change { value: own(at), dropped: list }
 }
 
-pub fn extend(
-  edit arena: Arena,
+pub inline fn extend(
   edit account: Account,
+  store: Store,
   site: Site,
   target: Value,
   more: Value,
-) -> Value {
-  if reusable(arena, account, target, more) is some(id) and more is :cell(source) {
-    if (arena.contents(id), arena.contents(source)) is (:string(_), :string(_))
-        | (:list(_), :list(_)) {
-      arena.extend(edit account, site, id, source)
-      return reused(edit arena, edit account, target)
+) -> Change {
+  if not has_kind(account, store, target, string_kind) {
+    return extend_list(edit account, store, site, target, more)
+  }
+
+  price = string_price(account.heap.bytes_of(store.heap, target).size)
+  extra = bytes_of(account, store, more).size
+  if is_reusable(account, target, more) {
+    pay_for_edit(edit account, site, target, price, extra)
+    return Change {
+      value: own(account.heap.extend_string(target.address(), store.heap, more)),
+      dropped: nil,
     }
   }
 
-  match (contents_of(arena, target), contents_of(arena, more)) {
-    (:string(first), :string(second)) => {
-      payment = account.pay(site, string_price(first.size + second.size))
-      arena.insert(edit account, take payment, :string(joined(first, second)))
-    }
-    (:list(first), :list(second)) => {
-      payment = account.pay(site, list_price(first.size + second.size))
-      arena.insert(edit account, take payment, :list(joined(first, second)))
-    }
-    else => fail Fault.wrong_type
-  }
+  note = pay(edit account, site, price + extra)
+  Change { value: own(account.heap.join(note, store.heap, target, more)), dropped: target }
 }
 
-pub fn repeat(
-  edit arena: Arena,
+fn extend_list(
   edit account: Account,
+  store: Store,
   site: Site,
-  value: Value,
-  count: Int,
-) -> Value {
-  match contents_of(arena, value) {
-    :string(bytes) => {
-      payment = account.pay(site, repeated_price(string_price(0), bytes.size, count))
-      arena.insert(edit account, take payment, :string(repeated(bytes, count)))
-    }
-    :list(items) => {
-      payment = account.pay(site, repeated_price(list_price(0), slot_price * items.size, count))
-      arena.insert(edit account, take payment, :list(repeated(items, count)))
-    }
-    :record(_) => fail Fault.wrong_type
+  target: Value,
+  more: Value,
+) -> Change {
+  hint.no_inline()
+  size = item_count(account, store, target, list_kind)
+  extra = item_count(account, store, more, list_kind)
+  if is_reusable(account, target, more) {
+    pay_for_edit(edit account, site, target, list_price(size), slot_price * extra)
+    at = account.heap.reserve_items(target.address(), extra)
+    push_items(edit account, store, at, more, 0, extra)
+    return Change { value: own(at), dropped: nil }
   }
+
+  at = new_items(edit account, site, list_kind, size + extra)
+  push_items(edit account, store, at, target, 0, size)
+  push_items(edit account, store, at, more, 0, extra)
+  Change { value: own(at), dropped: target }
+}
+
+// Repeating nothing is cheap on the bill for any count, so it mustn't take time for each.
+pub fn repeat(edit account: Account, store: Store, site: Site, value: Value, count: Int) -> Value {
+  hint.no_inline()
+  if has_kind(account, store, value, string_kind) {
+    size = account.heap.bytes_of(store.heap, value).size
+    note = pay(edit account, site, repeated_price(string_price(0), size, count))
+    bytes = account.heap.bytes_of(store.heap, value).repeat(if size == 0 { 0 } else { count })
+    return own(account.heap.keep_string(note, bytes))
+  }
+
+  size = item_count(account, store, value, list_kind)
+  note = pay(edit account, site, repeated_price(list_price(0), slot_price * size, count))
+  at = account.heap.new_items(note, list_kind, size * count)
+  if size > 0 {
+    for _ in 0..count { push_items(edit account, store, at, value, 0, size) }
+  }
+
+  own(at)
 }
 
 // A slice is a copy, so that a small one can't keep a large value alive.
 pub fn slice(
-  edit arena: Arena,
   edit account: Account,
+  store: Store,
   site: Site,
   value: Value,
   start: Int,
   end: Int,
 ) -> Value {
-  match contents_of(arena, value) {
-    :string(bytes) => {
-      part = bytes.slice(start, end) else fail Fault.out_of_range
-      if is_inside_character(bytes, start) or is_inside_character(bytes, end) {
-        fail Fault.splits_character
-      }
+  hint.no_inline()
+  if has_kind(account, store, value, string_kind) {
+    bytes = account.heap.bytes_of(store.heap, value)
+    if not 0 <= start <= end <= bytes.size { fail Fault.out_of_range }
+    if is_inside_character(bytes, start) or is_inside_character(bytes, end) {
+      fail Fault.splits_character
+    }
 
-      payment = account.pay(site, string_price(part.size))
-      arena.insert(edit account, take payment, :string(copy part))
-    }
-    :list(items) => {
-      part = items.slice(start, end) else fail Fault.out_of_range
-      payment = account.pay(site, list_price(part.size))
-      arena.insert(edit account, take payment, :list(copy part))
-    }
-    :record(_) => fail Fault.wrong_type
+    note = pay(edit account, site, string_price(end - start))
+    part = copy account.heap.bytes_of(store.heap, value)[start..end]
+    return own(account.heap.keep_string(note, part))
   }
-}
 
-pub fn new_record(edit arena: Arena, edit account: Account, site: Site) -> Value {
-  payment = account.pay(site, record_price(0))
-  arena.insert(edit account, take payment, :record([]))
+  size = item_count(account, store, value, list_kind)
+  if not 0 <= start <= end <= size { fail Fault.out_of_range }
+  at = new_items(edit account, site, list_kind, end - start)
+  push_items(edit account, store, at, value, start, end)
+  own(at)
 }
 
 // A field that's replaced keeps the string that it already had for its name.
-pub fn set_field(
-  edit arena: Arena,
+pub inline fn set_field(
   edit account: Account,
+  store: Store,
   site: Site,
   record: Value,
   name: Value,
   value: Value,
-) -> Value {
-  items = fields_of(arena, record)
-  position = find_field(arena, items, bytes_of(arena, name))
-  if reusable(arena, account, record, value) is some(id) {
-    match position {
-      :found(at) => arena.replace_item(edit account, site, id, at + 1, value)
-      :belongs(at) => arena.insert_items(edit account, site, id, at, [name, value])
+) -> Change {
+  size = item_count(account, store, record, record_kind)
+  if not has_kind(account, store, name, string_kind) { fail Fault.wrong_type }
+  position = account.heap.find_field(store.heap, record, name)
+  if not is_reusable(account, record, value) {
+    (index, is_new) = match position {
+      :found(index) => (index, false)
+      :belongs(index) => (index, true)
     }
 
-    return reused(edit arena, edit account, record)
+    at = new_items(edit account, site, record_kind, if is_new { size + 2 } else { size })
+    push_items(edit account, store, at, record, 0, if is_new { index } else { index + 1 })
+    if is_new { push(edit account, at, name) }
+    push(edit account, at, value)
+    push_items(edit account, store, at, record, if is_new { index } else { index + 2 }, size)
+    return Change { value: own(at), dropped: record }
   }
 
   match position {
-    :found(at) => {
-      payment = account.pay(site, record_price(items.size / 2))
-      arena.insert(edit account, take payment, :record(spliced(items, at + 1, at + 2, [value])))
+    :found(index) => {
+      pay_for_edit(edit account, site, record, list_price(size), 0)
+      dropped = account.heap.item(record.address(), index + 1)
+      account.retain(value)
+      account.heap.set_item(record.address(), index + 1, value)
+      Change { value: record, dropped }
     }
-    :belongs(at) => {
-      payment = account.pay(site, record_price(items.size / 2 + 1))
-      arena.insert(edit account, take payment, :record(spliced(items, at, at, [name, value])))
+    :belongs(index) => {
+      pay_for_edit(edit account, site, record, list_price(size), 2 * slot_price)
+      at = account.heap.reserve_items(record.address(), 2)
+      account.retain(name)
+      account.retain(value)
+      account.heap.insert_field(at, index, name, value)
+      Change { value: own(at), dropped: nil }
     }
   }
 }
 
-pub fn field_names(edit arena: Arena, edit account: Account, site: Site, record: Value) -> Value {
-  items = fields_of(arena, record)
-  count = items.size / 2
-  payment = account.pay(site, list_price(count))
-  arena.insert(edit account, take payment, :list(List.filled_by(count, i => items[2 * i])))
+pub fn field_names(edit account: Account, store: Store, site: Site, record: Value) -> Value {
+  hint.no_inline()
+  count = item_count(account, store, record, record_kind) / 2
+  at = new_items(edit account, site, list_kind, count)
+  for index in 0..count {
+    push_items(edit account, store, at, record, 2 * index, 2 * index + 1)
+  }
+
+  own(at)
 }
 
-pub fn field(arena: Arena, record: Value, name: Value) -> Value fails Fault {
-  items = fields_of(arena, record)
-  if find_field(arena, items, bytes_of(arena, name)) is :found(at) { items[at + 1] } else { :nil }
+pub inline fn field(edit account: Account, store: Store, record: Value, name: Value) -> Value
+    fails Fault {
+  if not has_kind(account, store, record, record_kind) { fail :wrong_type }
+  if not has_kind(account, store, name, string_kind) { fail :wrong_type }
+  :found(index) = account.heap.find_field(store.heap, record, name) else return nil
+  account.retain_item(store, record, index + 1)
 }
 
-pub fn size(arena: Arena, value: Value) -> Int fails Fault {
-  match contents_of(arena, value) {
-    :string(bytes) => bytes.size
-    :list(items) => items.size
-    :record(items) => items.size / 2
+pub inline fn item(edit account: Account, store: Store, list: Value, index: Int) -> Value
+    fails Fault {
+  size = item_count(account, store, list, list_kind)
+  if not 0 <= index < size { fail :out_of_range }
+  account.retain_item(store, list, index)
+}
+
+pub inline fn size(account: Account, store: Store, value: Value) -> Int fails Fault {
+  if not value.is_cell() { fail :wrong_type }
+  (heap, at) = (account.holder(store, value), value.address())
+  header = heap.header(at)
+  if header.is_string() { return heap.bytes(at).size }
+  if not header.has_items() { fail :wrong_type }
+  if header.kind() == list_kind { heap.item_count(at) } else { heap.item_count(at) >> 1 }
+}
+
+pub inline fn is_equal(account: Account, store: Store, a: Value, b: Value) -> Bool fails Fault {
+  if a.is_cell() and b.is_cell() { cells_are_equal(account, store, a, b) } else { a == b }
+}
+
+fn cells_are_equal(account: Account, store: Store, a: Value, b: Value) -> Bool fails Fault {
+  hint.no_inline()
+  header = account.header(store, a)
+  if header.kind() != account.header(store, b).kind() { return false }
+  if header.is_number() {
+    return int_of(account, store, a) == int_of(account, store, b)
+  }
+
+  bytes_of(account, store, a) == bytes_of(account, store, b)
+}
+
+pub inline fn is_less(account: Account, store: Store, a: Value, b: Value) -> Bool fails Fault {
+  if a.is_small() and b.is_small() { a.bits < b.bits } else { is_cell_less(account, store, a, b) }
+}
+
+fn is_cell_less(account: Account, store: Store, a: Value, b: Value) -> Bool fails Fault {
+  hint.no_inline()
+  if has_kind(account, store, a, string_kind) {
+    bytes_of(account, store, a) < bytes_of(account, store, b)
+  } else {
+    int_of(account, store, a) < int_of(account, store, b)
   }
 }
 
-pub fn item(arena: Arena, list: Value, index: Int) -> Value fails Fault {
-  items_of(arena, list).get(index) else fail :out_of_range
+inline fn own(at: Address) -> Value { Value.of_cell(at, :own) }
+
+// Returns the note for the new cell.
+inline fn pay(edit account: Account, site: Site, bytes: Int) -> u32 {
+  u32(account.ledger.charge(site, bytes))
 }
 
-pub fn is_equal(arena: Arena, a: Value, b: Value) -> Bool fails Fault {
-  (:cell(left), :cell(right)) = (a, b) else return a == b
-  match (arena.contents(left), arena.contents(right)) {
-    (:string(left_bytes), :string(right_bytes)) => left_bytes == right_bytes
-    (:list(_), :list(_)) | (:record(_), :record(_)) => fail :wrong_type
-    else => false
+// The whole cell is blamed on the site that edits it, as a copy would have been.
+inline fn pay_for_edit(edit account: Account, site: Site, value: Value, price: Int, extra: Int) {
+  line = LineId(account.heap.header(value.address()).note())
+  account.heap.set_note(value.address(), u32(account.ledger.enlarge(line, site, price, extra)))
+}
+
+// Pays for a list or a record of `size` items, which the caller then has to push.
+inline fn new_items(
+  edit account: Account,
+  site: Site,
+  kind: Kind,
+  size: Int,
+  min_room: Int = 0,
+) -> Address {
+  note = pay(edit account, site, list_price(size))
+  account.heap.new_items(note, kind, max(size, min_room))
+}
+
+inline fn push(edit account: Account, at: Address, value: Value) {
+  account.retain(value)
+  account.heap.push(at, value)
+}
+
+fn push_items(edit account: Account, store: Store, at: Address, from: Value, start: Int, end: Int) {
+  hint.no_inline()
+  for index in start..end {
+    item = account.retain_item(store, from, index)
+    account.heap.push(at, item)
   }
-}
-
-pub inline fn is_less(arena: Arena, a: Value, b: Value) -> Bool fails Fault {
-  if (a, b) is (:int(left), :int(right)) { return left < right }
-  bytes_of(arena, a) < bytes_of(arena, b)
 }
 
 // A value that's added to itself is copied. Editing it would make a cycle, which no count can free.
-fn reusable(arena: Arena, account: Account, target: Value, addition: Value) -> CellId? {
-  if addition == target { none } else { arena.sole_cell(account, target) }
+inline fn is_reusable(account: Account, target: Value, addition: Value) -> Bool {
+  addition != target and account.is_sole(target)
 }
 
-fn reused(edit arena: Arena, edit account: Account, value: Value) -> Value {
-  arena.retain(edit account, value)
-  value
+inline fn has_kind(account: Account, store: Store, value: Value, kind: Kind) -> Bool {
+  value.is_cell() and account.header(store, value).kind() == kind
 }
 
-fn contents_of(arena: Arena, value: Value) -> read Contents fails Fault {
-  :cell(id) = value else fail :wrong_type
-  arena.contents(id)
+fn is_large_int(account: Account, store: Store, value: Value) -> Bool {
+  value.is_cell() and account.header(store, value).is_number()
 }
 
-fn bytes_of(arena: Arena, value: Value) -> [u8] fails Fault {
-  :string(bytes) = contents_of(arena, value) else fail :wrong_type
-  bytes
+inline fn bytes_of(account: Account, store: Store, value: Value) -> [u8] fails Fault {
+  if not has_kind(account, store, value, string_kind) { fail :wrong_type }
+  account.heap.bytes_of(store.heap, value)
 }
 
-fn items_of(arena: Arena, value: Value) -> [Value] fails Fault {
-  :list(items) = contents_of(arena, value) else fail :wrong_type
-  items
-}
-
-fn fields_of(arena: Arena, value: Value) -> [Value] fails Fault {
-  :record(items) = contents_of(arena, value) else fail :wrong_type
-  items
-}
-
-// Where a name is among a record's items, or where it would go.
-type FieldPosition = found(Int) | belongs(Int)
-
-fn find_field(arena: Arena, items: [Value], name: [u8]) -> FieldPosition {
-  var low = 0, high = items.size / 2
-  while low < high {
-    middle = (low + high) / 2
-    other = bytes_of(arena, items[2 * middle]) catch _ { panic("a field's name is a string") }
-    if other == name { return :found(2 * middle) }
-    if other < name { low = middle + 1 } else { high = middle }
-  }
-
-  :belongs(2 * low)
+inline fn item_count(account: Account, store: Store, value: Value, kind: Kind) -> Int fails Fault {
+  if not has_kind(account, store, value, kind) { fail :wrong_type }
+  account.holder(store, value).item_count(value.address())
 }
 
 // A price that's too large for an Int is given as the largest one, which no quota allows either.
@@ -251,33 +366,4 @@ fn repeated_price(empty_price: Int, part_price: Int, count: Int) -> Int fails Fa
   Int.of(i128(part_price) * count + empty_price) else Int.max_value()
 }
 
-// Repeating nothing is cheap on the bill for any count, so it mustn't take time for each.
-fn repeated<T: Copy>(part: [T], count: Int) -> List<T> {
-  if part.is_empty() { [] } else { part.repeat(count) }
-}
-
-fn joined<T: Copy>(first: [T], second: [T]) -> List<T> {
-  spliced(first, first.size, first.size, second)
-}
-
-// Copies `items` with `start..end` replaced. Unlike `+`, this leaves no unbilled room to spare.
-fn spliced<T: Copy>(items: [T], start: Int, end: Int, middle: [T]) -> List<T> {
-  var all = List<T>()
-  all.reserve_exact(items.size - (end - start) + middle.size)
-  all.extend(items[..start])
-  all.extend(middle)
-  all.extend(items[end..])
-  all
-}
-
 fn is_inside_character(bytes: [u8], at: Int) -> Bool { bytes.get(at) is some(0x80..=0xbf) }
-
-fn decimal_size(number: Int) -> Int {
-  var characters = if number < 0 { 2 } else { 1 }, rest = number / 10
-  while rest != 0 {
-    characters += 1
-    rest /= 10
-  }
-
-  characters
-}

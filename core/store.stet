@@ -13,6 +13,9 @@ import ./heap { Heap }
 import ./ledger { Ledger, LineId, OverQuota, Site }
 import ./word { Address, Value }
 
+// A value that the marketplace holds, and an upper limit on the price of all its parts.
+pub data Kept { value: Value, price_limit: Int }
+
 pub type Store {
   pub heap: Heap = Heap(),
   pub readonly marketplace_bill: Int = 0,
@@ -60,6 +63,12 @@ pub fn Store.discard(edit self, value: Value) {
 
     @free_if_unheld(at)
   }
+}
+
+// Moves a value in from a heap that the marketplace is billed for already. Its references to shared
+// cells must have been counted, and the result is a reference in place of the caller's.
+pub fn Store.move_in(edit self, edit from: Heap, root: Value) -> Value {
+  @heap.move_in(edit from, root, :part, edit @pending, _ => {}).0
 }
 
 inline fn Store.count_up(edit self, at: Address) {

@@ -1,9 +1,9 @@
-// Copies values between the host and the arena.
+// Copies values between the host and a heap.
 
 import json
-import ./arena { Account, Arena }
-import ./ledger { OverQuota, Site }
-import ./values { Contents, Value, list_price, record_price, string_price }
+import ./heap { Heap, list_kind, max_small_items, record_kind }
+import ./values { list_price, record_price, string_price }
+import ./word { Reach, Value, false_value, nil, true_value }
 
 // A value as the host sees it: a plain tree, with no parts in common.
 pub type Data =
@@ -60,69 +60,111 @@ pub fn Data.price(self) -> Int {
   }
 }
 
-// Returns the only reference to a copy of the data. Check that its price fits first.
-// allow(may-not-terminate): it follows a finite tree, which the host built.
-pub fn copy_in(edit arena: Arena, edit account: Account, site: Site, data: Data) -> Value {
-  contents: Contents = match data {
-    :nil => return :nil
-    :bool(truth) => return :bool(truth)
-    :int(number) => return :int(number)
-    :string(text) => :string(copy text.bytes)
-    :list(items) => :list(items.map(item => copy_in(edit arena, edit account, site, item)))
-    :record(fields) => {
-      var items = List<Value>()
-      items.reserve_exact(2 * fields.size)
-      for name in fields.keys().sorted() {
-        items.push(copy_in(edit arena, edit account, site, :string(name)))
-        items.push(copy_in(edit arena, edit account, site, fields[name]))
-      }
+// Returns the only reference to a copy of the data. Each of its cells has a note of 0.
+pub inline fn copy_in(edit heap: Heap, reach: Reach, data: Data) -> Value {
+  match data {
+    :nil => nil
+    :bool(truth) => Value.of_bool(truth)
+    :int(number) => Value.of_small(number) else Value.of_cell(heap.new_number(number), reach)
+    :string(text) => Value.of_cell(heap.new_string(0, text), reach)
+    :list(items) => copy_list_in(edit heap, reach, items)
+    :record(fields) => copy_record_in(edit heap, reach, fields)
+  }
+}
 
-      :record(items)
-    }
+// allow(may-not-terminate): it follows a finite tree, which the host built.
+pub fn copy_list_in(edit heap: Heap, reach: Reach, items: [Data]) -> Value {
+  at = heap.new_items(0, list_kind, items.size)
+  for item in items {
+    value = copy_in(edit heap, reach, item)
+    heap.push(at, value)
   }
 
-  children = copy contents.children()
-  payment = account.pay(site, contents.price()) catch _ { panic("the data's price was checked") }
-  value = arena.insert(edit account, take payment, contents)
-  for child in children { arena.release(edit account, child) }
-  value
+  Value.of_cell(at, reach)
+}
+
+// allow(may-not-terminate): it follows a finite tree, which the host built.
+fn copy_record_in(edit heap: Heap, reach: Reach, fields: Map<Text, Data>) -> Value {
+  at = heap.new_items(0, record_kind, 2 * fields.size)
+  record = Value.of_cell(at, reach)
+  if 2 * fields.size > max_small_items {
+    positions = List.filled_by(fields.size, position => position)
+    for position in positions.sorted_by(position => fields.key_at(position)[..]) {
+      name = Value.of_cell(heap.new_string(0, fields.key_at(position)), reach)
+      value = copy_in(edit heap, reach, fields.value_at(position))
+      heap.push(at, name)
+      heap.push(at, value)
+    }
+
+    return record
+  }
+
+  // A few fields are quicker to put in order as they come.
+  for text, data in fields {
+    name = Value.of_cell(heap.new_string(0, text), reach)
+    :belongs(index) = heap.find_field(heap, record, name) else panic("a map's keys differ")
+    value = copy_in(edit heap, reach, data)
+    heap.insert_field(at, index, name, value)
+  }
+
+  record
 }
 
 // Copies a value out, with a separate copy of a part for each reference to it. A script can make
 // that exponentially larger than its bill, or too deep for the host's stack, so both are limited.
-pub fn copy_out(arena: Arena, value: Value, max_bytes: Int, max_depth: Int) -> Data
+pub fn copy_out(own: Heap, shared: Heap, value: Value, max_bytes: Int, max_depth: Int) -> Data
     fails CopyError {
-  var copier = Copier { max_bytes, max_depth }
-  copier.data(arena, value, 0)
+  var copier = Copier { own, shared, max_bytes, max_depth }
+  copier.data(value, 0)
 }
 
-type Copier { max_bytes: Int, max_depth: Int, bytes: Int = 0 }
+type Copier { own: read Heap, shared: read Heap, max_bytes: Int, max_depth: Int, bytes: Int = 0 }
 
 // `depth` counts the lists and records that the value is inside.
-// allow(may-not-terminate): `depth` rises with each call, and is refused past `max_depth`.
-fn Copier.data(edit self, arena: Arena, value: Value, depth: Int) -> Data fails CopyError {
+inline fn Copier.data(edit self, value: Value, depth: Int) -> Data fails CopyError {
   if depth > @max_depth { fail :too_deep(@max_depth) }
-  contents = match value {
-    :nil => return :nil
-    :bool(truth) => return :bool(truth)
-    :int(number) => return :int(number)
-    :cell(id) => arena.contents(id)
+  if value.is_small() { return :int(value.small()) }
+  if not value.is_cell() {
+    return if value == nil { :nil } else { :bool(value == true_value) }
   }
 
-  @bytes += contents.price()
+  heap = @own.holder(@shared, value)
+  header = heap.header(value.address())
+  if header.is_string() { return :string(@text(value)) }
+  if header.is_number() { return :int(heap.number(value.address())) }
+  @list_or_record(value, depth)
+}
+
+inline fn Copier.text(edit self, string: Value) -> Text fails CopyError {
+  @count(string_price(@own.bytes_of(@shared, string).size))
+  @own.bytes_of(@shared, string).utf8() else panic("a script's strings are UTF-8")
+}
+
+inline fn Copier.count(edit self, bytes: Int) fails CopyError {
+  @bytes += bytes
   if @bytes > @max_bytes { fail :too_large(@max_bytes) }
+}
 
-  match contents {
-    :string(bytes) => :string(bytes.utf8() else panic("a script's strings are UTF-8"))
-    :list(items) => :list(items.map(item => @data(arena, item, depth + 1)))
-    :record(items) => {
-      var fields = Map<Text, Data>()
-      for field in items.chunks(2) {
-        :string(name) = @data(arena, field[0], depth + 1) else panic("a field's name is a string")
-        fields[name] = @data(arena, field[1], depth + 1)
-      }
-
-      :record(fields)
-    }
+// allow(may-not-terminate): `depth` rises with each call, and is refused past `max_depth`.
+fn Copier.list_or_record(edit self, value: Value, depth: Int) -> Data fails CopyError {
+  at = value.address()
+  size = @own.holder(@shared, value).item_count(at)
+  @count(list_price(size))
+  if @own.holder(@shared, value).header(at).kind() == list_kind {
+    return :list(List.filled_by(size, index => @data(@item(value, index), depth + 1)))
   }
+
+  if size > 0 and depth + 1 > @max_depth { fail :too_deep(@max_depth) }
+  var fields = Map<Text, Data>()
+  fields.reserve(size / 2)
+  for index in 0..size by 2 {
+    name = @text(@item(value, index))
+    fields.put(name, @data(@item(value, index + 1), depth + 1))
+  }
+
+  :record(fields)
+}
+
+inline fn Copier.item(self, value: Value, index: Int) -> Value {
+  @own.holder(@shared, value).item(value.address(), index)
 }

@@ -1,0 +1,89 @@
+// All that one running script reaches, and its bill for it.
+//
+// The cells that the script made are in a heap of its own. A cell's count is the number of slots
+// and items that hold it, and its note is the ledger's line that was charged for it.
+
+import hint
+import ./heap { Header, Heap }
+import ./ledger { Ledger, LineId }
+import ./store { Guest, Store }
+import ./word { Address, Value }
+
+pub type Account {
+  pub ledger: Ledger = Ledger(0, 0),
+  pub heap: Heap = Heap(),
+  pub guest: Guest = Guest(),
+
+  // The cells that a walk has yet to visit. A script can nest values too deeply for recursion.
+  pub pending: List<Address> = [],
+}
+
+pub fn Account.new() -> Account { Account {} }
+
+// The heap that a value's cell is in.
+pub inline fn Account.holder(self, store: Store, value: Value) -> read Heap {
+  @heap.holder(store.heap, value)
+}
+
+pub inline fn Account.header(self, store: Store, value: Value) -> Header {
+  @holder(store, value).header(value.address())
+}
+
+// Counts another reference to a value that the account already reaches, which costs it nothing.
+pub inline fn Account.retain(edit self, value: Value) {
+  if value.has_reach(:own) {
+    @heap.set_count(value.address(), @heap.count(value.address()) + 1)
+  } else if value.is_counted() {
+    @guest.retain(value)
+  }
+}
+
+// Returns a new reference to an item of a list or a record.
+pub inline fn Account.retain_item(edit self, store: Store, parent: Value, index: Int) -> Value {
+  var item = @holder(store, parent).item(parent.address(), index)
+  if parent.has_reach(:guest) and item.is_cell() { item = Value.of_cell(item.address(), :guest) }
+  @retain(item)
+  item
+}
+
+// Whether the script made the value, and the caller has the only reference to it. Nobody can tell
+// if such a cell is edited. A shared value never counts, or what one seller needed would depend on
+// what the others were holding.
+pub inline fn Account.is_sole(self, value: Value) -> Bool {
+  value.has_reach(:own) and @heap.count(value.address()) == 1
+}
+
+// Gives up a reference, and refunds everything that the account could only reach through it.
+pub inline fn Account.release(edit self, edit store: Store, value: Value) {
+  if value.is_counted() { @release_counted(edit store, value) }
+}
+
+fn Account.release_counted(edit self, edit store: Store, value: Value) {
+  hint.no_inline()
+  @count_down(edit store, value)
+  if not @pending.is_empty() { @free_pending(edit store) }
+}
+
+inline fn Account.count_down(edit self, edit store: Store, value: Value) {
+  if value.is_shared() { return @guest.release(edit store, edit @ledger, value) }
+
+  at = value.address()
+  count = @heap.count(at)
+  if count > 1 { return @heap.set_count(at, count - 1) }
+
+  header = @heap.header(at)
+  if not header.is_number() { @ledger.refund(LineId(header.note()), @heap.price(at)) }
+  if header.has_items() { @pending.push(at) } else { @heap.free(at) }
+}
+
+fn Account.free_pending(edit self, edit store: Store) {
+  hint.no_inline()
+  while @pending.pop() is some(at) {
+    for index in 0..@heap.item_count(at) {
+      item = @heap.item(at, index)
+      if item.is_counted() { @count_down(edit store, item) }
+    }
+
+    @heap.free(at)
+  }
+}

@@ -1,0 +1,117 @@
+// A seller's quota, and its current or latest script.
+
+import ./builder { Script }
+import ./code { Code, Location }
+import ./interpreter { Run }
+import ./ledger { OverQuota, Summary }
+import ./parcel { Parcel }
+import ./report { Peak }
+import ./store { Kept, Store }
+import ./values { frame_price }
+
+const max_spare_runs = 8
+
+// A script is billed when it starts, but gets a Run only for its first slice. While it has none,
+// the job's own quota and summary are the ones that count.
+pub type Job {
+  quota: Size,
+  code: Frozen<Code>? = none,
+  summary: Summary = Summary(),
+  is_waiting: Bool = false,
+  run: Box<Run>? = none,
+}
+  claim not @is_waiting or 0 <= @summary.peak <= @quota
+
+pub fn Job.new(quota: Size) -> Job { Job { quota } }
+
+pub fn Job.is_active(self) -> Bool { @is_waiting or @run is not none }
+
+pub fn Job.quota(self) -> Size {
+  if @run is some(run) { run.account.ledger.quota } else { @quota }
+}
+
+pub fn Job.bill(self) -> Int {
+  claim 0 <= result <= @quota()
+
+  if @run is some(run) { return run.account.ledger.bill }
+  if @is_waiting { @summary.peak } else { 0 }
+}
+
+// The number of strings, lists and records, for tests.
+pub fn Job.cell_count(self) -> Int { @run?.account.heap.cell_count() else 0 }
+
+pub fn Job.set_quota(edit self, quota: Size) fails OverQuota {
+  if edit @run is some(run) { return run.set_quota(quota) }
+  if quota < @bill() { fail OverQuota { needed: @bill(), available: quota } }
+  @quota = quota
+}
+
+pub fn Job.peak(self) -> Peak? {
+  code = try @code
+  run = @run else return report.describe(@summary, code)
+  var summary = Summary()
+  run.account.ledger.summarize(edit summary)
+  report.describe(summary, code)
+}
+
+// Bills the script's first frame and its arguments.
+pub fn Job.start(edit self, script: Script, arguments_price: Int) fails OverQuota {
+  require not @is_active(), arguments_price >= 0
+  claim @quota() == (old self).quota()
+  claim if fails { identical(self, old self) }
+
+  code = script.code
+  bytes = frame_price(code.routines[0].slot_count) + arguments_price
+  if bytes > @quota { fail OverQuota { needed: bytes, available: @quota } }
+  @summary.restart(code.start_site(), bytes)
+  @code = code
+  @is_waiting = true
+}
+
+// Gives a script that's waiting a Run, and its arguments.
+pub fn Job.admit(edit self, edit parcel: Parcel, edit spare_runs: List<Box<Run>>) {
+  claim @quota() == (old self).quota()
+
+  if not @is_waiting or @run is not none { return }
+  var run = spare_runs.pop() else Box.of(Run())
+  run.start(@quota, @script(), @summary.peak, edit parcel)
+  @run = run
+  @is_waiting = false
+}
+
+// Runs until the script returns or the steps run out. If it returns, its result is put in the
+// parcel, and all that's left to do is `end`.
+pub fn Job.resume(
+  edit self,
+  edit store: Store,
+  published: Map<Text, Kept>,
+  edit parcel: Parcel,
+  max_steps: Size,
+) -> Bool {
+  claim @quota() == (old self).quota()
+
+  code = @code else panic("an active job has a script")
+  edit run = @run else panic("an active job has been admitted")
+  value = run.resume(edit store, published, code, max_steps) else return false
+  run.hand_over(edit store, edit parcel, value)
+  true
+}
+
+// The instruction that runs next.
+pub fn Job.location(self) -> Location {
+  @script().locate(@run?.position else panic("only a script that has run can stop"))
+}
+
+// Lets go of everything that the script holds.
+pub fn Job.end(edit self, edit store: Store, edit spare_runs: List<Box<Run>>) {
+  claim @bill() == 0 and @quota() == (old self).quota()
+
+  @is_waiting = false
+  var run = @run.take() else return
+  @quota = run.account.ledger.quota
+  run.account.ledger.summarize(edit @summary)
+  run.end(edit store)
+  if spare_runs.size < max_spare_runs and run.is_compact() { spare_runs.push(run) }
+}
+
+fn Job.script(self) -> read Code { @code else panic("an active job has a script") }
