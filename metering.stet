@@ -187,12 +187,10 @@ pub fn Machine.publish(edit self, name: Str, data: Data) {
 
   // The old value goes first, so that the new one can have its room.
   @withdraw(name)
-  price = data.price()
-  @store.charge(price)
-  @published[name] = Kept {
-    value: transfer.copy_in(edit @store.heap, :part, data),
-    price_limit: price,
-  }
+  kept = Kept { value: transfer.copy_in(edit @store.heap, :part, data), price_limit: data.price() }
+  @store.charge(kept.price_limit)
+  @store.bundle(kept.value, kept.price_limit)
+  @published[name] = kept
 }
 
 // Publishes what the seller's last script returned. The result and the published value are one

@@ -55,11 +55,7 @@ pub inline fn Account.is_sole(self, value: Value) -> Bool {
 
 // Gives up a reference, and refunds everything that the account could only reach through it.
 pub inline fn Account.release(edit self, edit store: Store, value: Value) {
-  if value.is_counted() { @release_counted(edit store, value) }
-}
-
-fn Account.release_counted(edit self, edit store: Store, value: Value) {
-  hint.no_inline()
+  if not value.is_counted() { return }
   @count_down(edit store, value)
   if not @pending.is_empty() { @free_pending(edit store) }
 }

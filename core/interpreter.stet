@@ -1,6 +1,7 @@
 // Runs one seller's script. Each instruction checks its operands and pays for what it will make
 // before it changes anything, so one that fails leaves the run as it was.
 
+import hint
 import ./account { Account }
 import ./code { Code, Local, Operator }
 import ./fault { Fault }
@@ -161,7 +162,14 @@ inline fn Run.step(edit self, edit store: Store, published: Map<Text, Kept>, cod
     }
     :load_shared(to, name) => {
       Kept { value, price_limit } = published.get(name) else fail Fault.not_published
-      loaded = @account.guest.load(edit store, edit @account.ledger, site, value, price_limit)
+      loaded = @account.guest.load(
+        edit store,
+        edit @account.ledger,
+        @account.heap,
+        site,
+        value,
+        price_limit,
+      )
       @put(edit store, to, loaded)
     }
     :jump(target) => next = target
@@ -179,6 +187,7 @@ inline fn Run.step(edit self, edit store: Store, published: Map<Text, Kept>, cod
       @account.retain(value)
       frame = @pop_frame(edit store)
       @put(edit store, frame.result_slot, value)
+      @settle_loans(edit store)
       next = frame.site + 1
     }
   }
@@ -235,7 +244,20 @@ inline fn Run.put_int(edit self, edit store: Store, slot: Local, number: Int) {
 
 inline fn Run.apply(edit self, edit store: Store, slot: Local, change: Change) {
   @slots[@base + slot] = change.value
-  @account.release(edit store, change.dropped)
+  if change.dropped.is_counted() { @release(edit store, change.dropped) }
+}
+
+fn Run.release(edit self, edit store: Store, value: Value) {
+  hint.no_inline()
+  @account.release(edit store, value)
+  @settle_loans(edit store)
+}
+
+// This has to wait until every reference that's left is in a slot or a cell.
+inline fn Run.settle_loans(edit self, edit store: Store) {
+  if @account.guest.has_due_loan {
+    @account.guest.settle(edit store, edit @account.ledger, edit @account.heap, edit @slots)
+  }
 }
 
 inline fn calculate(operator: Operator, a: Int, b: Int) -> Int fails Fault {

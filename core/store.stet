@@ -7,8 +7,11 @@
 //
 // The marketplace's count is in the cell. A seller is a guest, and keeps its counts in a map of its
 // own, and a cell's note is the number of its guests. No account changes another's counts, and a
-// cell is freed once no account has one.
+// cell is freed once no account has one, unless it's on loan (loans.stet).
 
+part loans
+
+import hint
 import ./heap { Heap }
 import ./ledger { Ledger, LineId, OverQuota, Site }
 import ./word { Address, Value }
@@ -20,13 +23,21 @@ pub type Store {
   pub heap: Heap = Heap(),
   pub readonly marketplace_bill: Int = 0,
 
+  bundles: List<Bundle> = [Bundle {}],
+  vacant_bundles: List<BundleId> = [],
+
   // The cells that a walk has yet to visit. A script can nest values too deeply for recursion.
   pending: List<Address> = [],
 }
 
 // A seller can choose which cells it holds, so `holdings` has to stand up to chosen keys. A table
 // with a plain multiplying hash is twice as fast, but a short script can stall it for seconds.
-pub type Guest { holdings: Map<Address, Holding> = Map() }
+pub type Guest {
+  holdings: Map<Address, Holding> = Map(),
+  holdings_price: Int = 0,
+  loans: List<Loan> = [],
+  pub readonly has_due_loan: Bool = false,
+}
 
 // One guest's hold on one cell. The line is the one that was charged, and will get the refund.
 type Holding { references: Int, line: LineId }
@@ -81,14 +92,20 @@ inline fn Store.count_down(edit self, at: Address) {
   if not @is_kept(at) { @pending.push(at) }
 }
 
-inline fn Store.is_kept(self, at: Address) -> Bool { @heap.count(at) > 0 }
+inline fn Store.is_kept(self, at: Address) -> Bool { (@heap.count(at) & count_mask) != 0 }
 
 inline fn Store.part_count(self, at: Address) -> Int {
   if @heap.header(at).has_items() { @heap.item_count(at) } else { 0 }
 }
 
+inline fn Store.is_held(self, at: Address) -> Bool {
+  @is_kept(at) or @heap.header(at).note() > 0 or @bundles[@bundle_of(at)].loan_count > 0
+}
+
 inline fn Store.free_if_unheld(edit self, at: Address) {
-  if not @is_kept(at) and @heap.header(at).note() == 0 { @heap.free(at) }
+  if @is_held(at) { return }
+  @shrink_bundle(@bundle_of(at))
+  @heap.free(at)
 }
 
 // Returns a reference to a shared value, and charges for the parts that the guest didn't reach yet.
@@ -98,6 +115,7 @@ pub fn Guest.load(
   edit self,
   edit store: Store,
   edit ledger: Ledger,
+  own: Heap,
   site: Site,
   value: Value,
   price_limit: Int,
@@ -107,11 +125,13 @@ pub fn Guest.load(
   }
 
   if not value.is_cell() { return value }
-  if price_limit > ledger.available() { @check_room(store, ledger, value.address()) }
+  at = value.address()
+  if price_limit > ledger.available() { @check_room(store, ledger, at) }
+  if @borrow(edit store, edit ledger, own, site, at) { return Value.of_cell(at, :loan) }
 
   line = charge_checked(edit ledger, site, 0)
-  charge_checked(edit ledger, site, @join_from(edit store, value.address(), line))
-  Value.of_cell(value.address(), :guest)
+  charge_checked(edit ledger, site, @join_from(edit store, at, line))
+  Value.of_cell(at, :guest)
 }
 
 fn charge_checked(edit ledger: Ledger, site: Site, bytes: Int) -> ignorable LineId {
@@ -120,12 +140,27 @@ fn charge_checked(edit ledger: Ledger, site: Site, bytes: Int) -> ignorable Line
 
 // Counts another reference to a value that the guest already reaches, which costs it nothing.
 pub fn Guest.retain(edit self, value: Value) {
+  hint.no_inline()
+  if value.has_reach(:loan) {
+    @loan_of(value).references += 1
+    return
+  }
+
   edit holding = @holdings.get(value.address()) else panic("a script only copies what it reaches")
   holding.references += 1
 }
 
-// Gives up a reference, and refunds everything that the guest could only reach through it.
+// Gives up a reference, and refunds everything that the guest could only reach through it. If that
+// makes a loan due, the refund waits for `settle`.
 pub fn Guest.release(edit self, edit store: Store, edit ledger: Ledger, value: Value) {
+  hint.no_inline()
+  if value.has_reach(:loan) {
+    edit loan = @loan_of(value)
+    loan.references -= 1
+    if loan.references == 0 { @has_due_loan = true }
+    return
+  }
+
   @count_down(edit store, edit ledger, value.address())
   while store.pending.pop() is some(at) {
     for index in 0..store.part_count(at) {
@@ -139,9 +174,13 @@ pub fn Guest.release(edit self, edit store: Store, edit ledger: Ledger, value: V
 
 // Gives up every reference, with no refunds.
 pub inline fn Guest.leave(edit self, edit store: Store) {
-  if @holdings.is_empty() { return }
-  for at, _ in @holdings { store.lose_guest(at) }
-  @holdings.clear()
+  if not @holdings.is_empty() {
+    for at, _ in @holdings { store.lose_guest(at) }
+    @holdings.clear()
+    @holdings_price = 0
+  }
+
+  while @loans.pop() is some(loan) { store.take_back(loan.bundle) }
 }
 
 inline fn Store.lose_guest(edit self, at: Address) {
@@ -156,20 +195,24 @@ inline fn Guest.count_down(edit self, edit store: Store, edit ledger: Ledger, at
 
   ledger.refund(holding.line, store.heap.price(at))
   @holdings.swap_remove(at)
+  @holdings_price -= store.heap.price(at)
   store.pending.push(at)
 }
 
 // Fails if the parts of a value that the guest doesn't reach won't fit in its quota. It stops as
 // soon as it knows, so the work is limited by the quota, however large the value is.
 fn Guest.check_room(self, store: Store, ledger: Ledger, root: Address) fails OverQuota {
-  if @reaches(root) { return }
+  if @reaches(store, root) { return }
 
   var bytes = store.heap.price(root), seen = Set.of([root]), unvisited: List<Address> = [root]
   ledger.check(bytes)
   while unvisited.pop() is some(at) {
     for index in 0..store.part_count(at) {
       item = store.heap.item(at, index)
-      if not item.is_cell() or seen.has(item.address()) or @reaches(item.address()) { continue }
+      if not item.is_cell() or seen.has(item.address()) or @reaches(store, item.address()) {
+        continue
+      }
+
       bytes += store.heap.price(item.address())
       ledger.check(bytes)
       seen.add(item.address())
@@ -178,10 +221,12 @@ fn Guest.check_room(self, store: Store, ledger: Ledger, root: Address) fails Ove
   }
 }
 
-fn Guest.reaches(self, at: Address) -> Bool { @holdings.has(at) }
+fn Guest.reaches(self, store: Store, at: Address) -> Bool {
+  @holdings.has(at) or @loans.any(loan => loan.bundle == store.bundle_of(at))
+}
 
 // Counts a reference to a cell. The seller becomes a guest of each cell from there down that it
-// didn't reach yet, and the result is their price.
+// had no count for, and the result is the price of those that it didn't reach.
 fn Guest.join_from(edit self, edit store: Store, first: Address, line: LineId) -> Int {
   var bytes = @join(edit store, first, line)
   while store.pending.pop() is some(at) {
@@ -202,5 +247,12 @@ inline fn Guest.join(edit self, edit store: Store, at: Address, line: LineId) ->
   header = store.heap.header(at)
   store.heap.set_note(at, header.note() + 1)
   if header.has_items() { store.pending.push(at) }
-  store.heap.price(at)
+  price = store.heap.price(at)
+  @holdings_price += price
+  edit loan = @loans.first_where(each => each.bundle == store.bundle_of(at)) else return price
+
+  // The cell is already paid for, as part of the loan.
+  holding = Holding { references: 2, line: loan.line }
+  loan.price -= price
+  0
 }

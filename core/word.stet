@@ -17,7 +17,10 @@ pub table Reach | tag: Int {
   // A shared cell that the seller has a count for.
   guest         | 0b0110
 
-  // A shared cell that something else keeps alive, as when it's an item of another shared cell.
+  // The root of a shared value that the seller has on loan.
+  loan          | 0b1110
+
+  // A shared cell that something else keeps alive, such as a loan or another shared cell.
   part          | 0b1100
 }
 

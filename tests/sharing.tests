@@ -96,3 +96,19 @@ test "a result that doubles 80 times is cheap to share, and is never copied in f
   machine.start(bo, first_color_script())
   expect machine.run(bo, 2) == :paused and machine.bill(bo) == machine.quota(bo)
 }
+
+test "a seller can load many values, and pays for just the parts that it keeps" {
+  var machine = Machine(), f = Function("main")
+  (kept, zero) = (f.list(), f.int(0))
+  loaded = List.filled_by(12, number => {
+    machine.publish("{number}", :list([:string("mug"), :string("x".repeat(10_000))]))
+    f.load_shared("{number}")
+  })
+
+  for slot in loaded { f.append(kept, f.item(slot, zero, into: slot)) }
+  ann = machine.add_seller(1_000_000)
+  machine.start(ann, Script.link(f))
+  empty = machine.bill(ann) + 64
+  expect machine.run(ann, 14) == :paused and machine.bill(ann) == empty + 12 * (96 + 67 + 10_064)
+  expect machine.run(ann, 24) == :paused and machine.bill(ann) == empty + 12 * (16 + 67)
+}

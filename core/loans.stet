@@ -1,0 +1,191 @@
+// Bills a seller for a whole shared value without walking it.
+//
+// A *bundle* is a value that came into the store in one piece, with no part that was there before,
+// so its price is known. A seller that loads its root gets it on *loan*: it pays that price, and
+// only its references to the root are counted. Those to the other cells needn't be, since it
+// reaches them all anyway.
+//
+// When the last reference to the root goes, the loan is *due*. The script's slots and cells are
+// then searched for the parts that it has kept, and it becomes an ordinary guest of those. Most
+// scripts end before that, and never count a part.
+//
+// A seller may also be a guest of some cells of a bundle that it has on loan. Those keep their own
+// lines and are left out of the loan's price, and the loan counts as one more reference to each.
+
+part of store
+
+// A shared cell's bundle is in the top of its count. The rest of the word is enough to count more
+// references than any computer's memory could hold.
+const count_bits = 44
+const count_mask = (1 << count_bits) - 1
+const max_bundles = 1 << (63 - count_bits)
+
+// Bundle 0 stands for none.
+type BundleId = u32
+
+// An id is free again once all its cells are.
+type Bundle { root: Address? = none, price: Int = 0, cell_count: Int = 0, loan_count: Int = 0 }
+
+type Loan { bundle: BundleId, root: Address, references: Int, line: LineId, price: Int }
+
+// Beyond these, a value is walked instead. Loans are searched in order, and settling one searches
+// all of a script's memory, which is about this many times faster for each byte than a walk.
+const max_loans = 8
+const search_speedup = 8
+
+// Makes a bundle of a value whose cells are all new to the store, if there's an id to spare.
+pub fn Store.bundle(edit self, value: Value, price: Int) {
+  if not value.is_cell() { return }
+  if @vacant_bundles.is_empty() and @bundles.size < max_bundles {
+    @vacant_bundles.push(u32(@bundles.size))
+    @bundles.push(Bundle {})
+  }
+
+  id = @vacant_bundles.pop() else return
+  var cell_count = @add_to_bundle(value.address(), id)
+  while @pending.pop() is some(at) {
+    for index in 0..@heap.item_count(at) {
+      item = @heap.item(at, index)
+      if item.is_cell() { cell_count += @add_to_bundle(item.address(), id) }
+    }
+  }
+
+  @bundles[id] = Bundle { root: value.address(), price, cell_count }
+}
+
+// Returns 1 if the cell wasn't in it yet.
+inline fn Store.add_to_bundle(edit self, at: Address, id: BundleId) -> Int {
+  if @bundle_of(at) == id { return 0 }
+  @heap.set_count(at, @heap.count(at) | (Int(id) << count_bits))
+  if @heap.header(at).has_items() { @pending.push(at) }
+  1
+}
+
+inline fn Store.bundle_of(self, at: Address) -> BundleId { u32(@heap.count(at) >> count_bits) }
+
+inline fn Store.shrink_bundle(edit self, id: BundleId) {
+  if id == 0 { return }
+  @bundles[id].cell_count -= 1
+  if @bundles[id].cell_count == 0 { @vacant_bundles.push(id) }
+}
+
+// Ends a loan, and frees the cells that only it was keeping.
+fn Store.take_back(edit self, id: BundleId) {
+  @bundles[id].loan_count -= 1
+  @pending.push(@bundles[id].root else panic("only a bundle is lent"))
+  while @pending.pop() is some(at) {
+    if @heap.header(at).is_vacant() or @is_held(at) { continue }
+    for index in 0..@part_count(at) {
+      item = @heap.item(at, index)
+      if item.is_cell() { @pending.push(item.address()) }
+    }
+
+    @free_if_unheld(at)
+  }
+}
+
+// Counts a reference to a cell as a loan, if it's a bundle's root and that's worth doing. The parts
+// that the guest doesn't reach have to fit in its quota.
+fn Guest.borrow(
+  edit self,
+  edit store: Store,
+  edit ledger: Ledger,
+  own: Heap,
+  site: Site,
+  root: Address,
+) -> Bool {
+  bundle = store.bundle_of(root)
+  if store.bundles[bundle].root != root { return false }
+  if edit @loans.first_where(each => each.bundle == bundle) is some(loan) {
+    loan.references += 1
+    return true
+  }
+
+  var price = store.bundles[bundle].price
+  if @loans.size == max_loans or @settling_cost(ledger, own) > price { return false }
+
+  for at, edit holding in @holdings {
+    if store.bundle_of(at) != bundle { continue }
+    holding.references += 1
+    price -= store.heap.price(at)
+  }
+
+  store.bundles[bundle].loan_count += 1
+  line = charge_checked(edit ledger, site, price)
+  @loans.push(Loan { bundle, root, references: 1, line, price })
+  true
+}
+
+// The price of a value that would take about as long to walk as a loan would to make and settle. A
+// holding counts twice, since a loan visits it, and a walk might have stopped there.
+fn Guest.settling_cost(self, ledger: Ledger, own: Heap) -> Int {
+  searched = ledger.bill - @loans.sum(loan => loan.price) + own.end()
+  searched / search_speedup + 2 * @holdings_price
+}
+
+fn Guest.loan_of(self, root: Value) -> edit Loan {
+  @loans.first_where(loan => loan.root == root.address())
+    else panic("a loan outlasts its root's references")
+}
+
+// Ends the loans that are due. `own` and `slots` have to hold all of the script's references.
+pub fn Guest.settle(
+  edit self,
+  edit store: Store,
+  edit ledger: Ledger,
+  edit own: Heap,
+  edit slots: [Value],
+) {
+  hint.no_inline()
+  while @loans.find_where(loan => loan.references == 0) is some(position) {
+    @count_kept_parts(edit store, @loans[position], edit own, edit slots)
+    loan = @loans.swap_remove(position)
+    ledger.refund(loan.line, loan.price)
+    for at in @holdings.filter_map((at, _) => if store.bundle_of(at) == loan.bundle {
+      at
+    } else {
+      none
+    }) {
+      @release(edit store, edit ledger, Value.of_cell(at, :guest))
+    }
+
+    store.take_back(loan.bundle)
+  }
+
+  @has_due_loan = false
+}
+
+fn Guest.count_kept_parts(
+  edit self,
+  edit store: Store,
+  loan: Loan,
+  edit own: Heap,
+  edit slots: [Value],
+) {
+  for edit slot in slots {
+    if store.is_lent_part(slot, loan) { slot = @count_part(edit store, slot, loan) }
+  }
+
+  var at: Address = 0
+  while at < own.end() {
+    if own.header(at).has_items() {
+      for index in 0..own.item_count(at) {
+        item = own.item(at, index)
+        if store.is_lent_part(item, loan) {
+          own.set_item(at, index, @count_part(edit store, item, loan))
+        }
+      }
+    }
+
+    at = own.after(at)
+  }
+}
+
+inline fn Store.is_lent_part(self, value: Value, loan: Loan) -> Bool {
+  value.has_reach(:part) and @bundle_of(value.address()) == loan.bundle
+}
+
+fn Guest.count_part(edit self, edit store: Store, value: Value, loan: Loan) -> Value {
+  _ = @join_from(edit store, value.address(), loan.line)
+  Value.of_cell(value.address(), :guest)
+}
