@@ -2,6 +2,7 @@
 
 import fnv
 import ./code { Code, Instruction, Local, Operator, Routine }
+import ./program { Program }
 
 // A variable of one function, which holds nil until it's written. `owner` is a hash of the
 // function's name, and catches a slot or a label that's used in the wrong function.
@@ -23,7 +24,7 @@ pub type Function {
 }
 
 // A script that any number of sellers can run. Its copies share their code.
-pub type Script { internal code: Frozen<Code> }
+pub type Script { internal program: Frozen<Program> }
 
 // Each case holds the name of a function.
 pub type LinkError =
@@ -269,7 +270,7 @@ fn Function.number_of(self, label: Label) -> u32 {
 // Makes a script that starts in `main`, and can call it or any of the helpers.
 pub fn Script.link(take main: Function, take helpers: List<Function> = []) -> Script
     fails LinkError {
-  Script { code: Frozen.of(assemble(main, helpers)) }
+  Script { program: Frozen.of(Program(assemble(main, helpers))) }
 }
 
 // Puts the functions' instructions in one list, and resolves their jumps and calls.
@@ -309,7 +310,7 @@ pub fn assemble(take main: Function, take helpers: List<Function>) -> Code fails
 }
 
 // The number of arguments that the script has to be started with.
-pub fn Script.parameter_count(self) -> Int { @code.routines[0].parameter_count }
+pub fn Script.parameter_count(self) -> Int { @program.routines[0].parameter_count }
 
 fn Function.position_of(self, label: u32) -> u32 fails LinkError {
   @label_positions[label] else fail :unplaced_label(@name)

@@ -1,6 +1,4 @@
-// A linked script, in the form that the interpreter runs.
-
-import ./ledger { Site }
+// A script's instructions, as the builder makes them.
 
 // A slot's position in its frame.
 pub type Local = u32
@@ -54,48 +52,5 @@ Location is Shown {
     } else {
       "{@function} {@operation}"
     }
-  }
-}
-
-// Every other site is the position of an instruction.
-pub fn Code.start_site(self) -> Site { u32(@instructions.size) }
-
-pub fn Code.locate(self, site: Site) -> Location {
-  if site == @start_site() {
-    return Location { function: @routines[0].name, index: none, operation: "start" }
-  }
-
-  routine = @routines[@routines.partition_point(each => each.entry <= site) - 1]
-  operation = @instructions[site].operation()
-  Location { function: routine.name, index: Int(site - routine.entry), operation }
-}
-
-fn Instruction.operation(self) -> Str {
-  match self {
-    :int(_, _) => "int"
-    :bool(_, _) => "bool"
-    :clear(_) => "clear"
-    :assign(_, _) => "assign"
-    :arithmetic(_, operator, _, _) => operator.name
-    :equal(_, _, _) => "equal"
-    :less(_, _, _) => "less"
-    :string(_, _) => "string"
-    :to_string(_, _) => "to_string"
-    :list(_, _) => "list"
-    :append(_, _) => "append"
-    :extend(_, _) => "extend"
-    :repeat(_, _, _) => "repeat"
-    :slice(_, _, _, _) => "slice"
-    :size(_, _) => "size"
-    :item(_, _, _) => "item"
-    :record(_) => "record"
-    :set_field(_, _, _) => "set_field"
-    :field(_, _, _) => "field"
-    :field_names(_, _) => "field_names"
-    :load_shared(_, _) => "load_shared"
-    :jump(_) => "jump"
-    :branch(_, truth, _) => if truth { "jump_if" } else { "jump_unless" }
-    :call(_, _, _) => "call"
-    :give_back(_) => "give_back"
   }
 }

@@ -256,6 +256,13 @@ pub inline fn Heap.new_string(edit self, note: u32, bytes: [u8]) -> Address {
   at
 }
 
+// Makes a string of up to eight bytes, which are padded with zeros.
+pub inline fn Heap.new_short_string(edit self, note: u32, size: u8, bytes: u64) -> Address {
+  at = @allocate(Header(note, string_kind, 0, size))
+  @memory.store_le64(at + header_size, bytes)
+  at
+}
+
 // Like `new_string`, but a large string isn't copied.
 pub fn Heap.keep_string(edit self, note: u32, take bytes: List<u8>) -> Address {
   if bytes.size <= max_small_bytes { return @new_string(note, bytes) }

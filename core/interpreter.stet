@@ -3,11 +3,12 @@
 
 import hint
 import ./account { Account }
-import ./code { Code, Local, Operator }
+import ./code { Local, Operator }
 import ./fault { Fault }
 import ./ledger { LineId, OverQuota, Site }
 import ./operations { Change }
 import ./parcel { Parcel }
+import ./program { Program }
 import ./store { Kept, Store }
 import ./values { frame_price }
 import ./word { Value, false_value, nil, true_value }
@@ -33,15 +34,15 @@ const max_kept_bytes = 256 << 10
 pub fn Run.new() -> Run { Run {} }
 
 // `bill` is the price of the first frame and the arguments.
-pub fn Run.start(edit self, quota: Size, code: Code, bill: Int, edit parcel: Parcel) {
+pub fn Run.start(edit self, quota: Size, program: Program, bill: Int, edit parcel: Parcel) {
   claim @account.ledger.quota == quota
 
   // This is the ledger's first line, which is what the arguments' notes say.
-  site = code.start_site()
+  site = program.start_site()
   @account.ledger.restart(quota, site + 1)
   line = @account.ledger.charge(site, bill) catch _ { panic("a bill is within its quota") }
 
-  @slots.grow_by(code.routines[0].slot_count, nil)
+  @slots.grow_by(program.routines[0].slot_count, nil)
   parcel.take_arguments(edit @account.heap, edit @slots)
   @frames.push(Frame { base: 0, site, line, result_slot: 0 })
   (@base, @position) = (0, 0)
@@ -55,13 +56,13 @@ pub fn Run.resume(
   edit self,
   edit store: Store,
   published: Map<Text, Kept>,
-  code: Code,
+  program: Program,
   max_steps: Size,
 ) -> Value? {
   claim @account.ledger.quota == old @account.ledger.quota
 
   for _ in 0..max_steps {
-    if @step(edit store, published, code) is some(value) { return value }
+    if @step(edit store, published, program) is some(value) { return value }
   }
 
   none
@@ -86,38 +87,48 @@ pub fn Run.end(edit self, edit store: Store) {
 pub fn Run.is_compact(self) -> Bool { @account.ledger.peak <= max_kept_bytes }
 
 // Runs one instruction, and returns the script's result if that was its last.
-inline fn Run.step(edit self, edit store: Store, published: Map<Text, Kept>, code: Code) -> Value? {
+inline fn Run.step(
+  edit self,
+  edit store: Store,
+  published: Map<Text, Kept>,
+  program: Program,
+) -> Value? {
   tested claim if fails { identical(self, old self) and identical(store, old store) }
 
   site = @position
   var next = site + 1
-  match code.instructions[site] {
-    :int(to, number) => @put_int(edit store, to, number)
-    :bool(to, truth) => @put(edit store, to, Value.of_bool(truth))
-    :clear(to) => @put(edit store, to, nil)
+  match program.ops[site] {
+    :constant(to, value) => @put(edit store, to, value)
+    :large_int(to, number) => @put_int(edit store, to, number)
     :assign(to, from) => {
       @account.retain(@get(from))
       @put(edit store, to, @get(from))
     }
-    :arithmetic(to, operator, a, b) => {
-      @put_int(edit store, to, calculate(operator, @int(store, a), @int(store, b)))
-    }
+    :add(to, a, b) => @arithmetic(edit store, to, :add, a, b)
+    :subtract(to, a, b) => @arithmetic(edit store, to, :subtract, a, b)
+    :multiply(to, a, b) => @arithmetic(edit store, to, :multiply, a, b)
+    :divide(to, a, b) => @arithmetic(edit store, to, :divide, a, b)
+    :remainder(to, a, b) => @arithmetic(edit store, to, :remainder, a, b)
     :equal(to, a, b) => {
       @put(edit store, to, Value.of_bool(operations.is_equal(@account, store, @get(a), @get(b))))
     }
     :less(to, a, b) => {
       @put(edit store, to, Value.of_bool(operations.is_less(@account, store, @get(a), @get(b))))
     }
-    :string(to, text) => {
-      made = operations.new_string(edit @account, site, text)
+    :short_string(size, to, bytes) => {
+      made = operations.new_short_string(edit @account, site, size, bytes)
+      @put(edit store, to, made)
+    }
+    :string(to, at) => {
+      made = operations.new_string(edit @account, site, program.string_at(at))
       @put(edit store, to, made)
     }
     :to_string(to, number) => {
       made = operations.to_string(edit @account, site, @int(store, number))
       @put(edit store, to, made)
     }
-    :list(to, items) => {
-      frame = @slots[@base..]
+    :list(to, at) => {
+      (frame, items) = (@slots[@base..], program.operands_at(at))
       made = operations.new_list(edit @account, site, items.size, i => frame[items[i]])
       @put(edit store, to, made)
     }
@@ -133,7 +144,8 @@ inline fn Run.step(edit self, edit store: Store, published: Map<Text, Kept>, cod
       made = operations.repeat(edit @account, store, site, @get(from), @int(store, count))
       @put(edit store, to, made)
     }
-    :slice(to, from, start, end) => {
+    :slice(to, at) => {
+      [from, start, end] = program.operands_at(at) else panic("a slice has three operands")
       (low, high) = (@int(store, start), @int(store, end))
       made = operations.slice(edit @account, store, site, @get(from), low, high)
       @put(edit store, to, made)
@@ -160,7 +172,8 @@ inline fn Run.step(edit self, edit store: Store, published: Map<Text, Kept>, cod
       made = operations.field_names(edit @account, store, site, @get(record))
       @put(edit store, to, made)
     }
-    :load_shared(to, name) => {
+    :load_shared(to, at) => {
+      name = program.string_at(at).utf8() else panic("a name was a Str")
       Kept { value, price_limit } = published.get(name) else fail Fault.not_published
       loaded = @account.guest.load(
         edit store,
@@ -173,27 +186,47 @@ inline fn Run.step(edit self, edit store: Store, published: Map<Text, Kept>, cod
       @put(edit store, to, loaded)
     }
     :jump(target) => next = target
-    :branch(condition, truth, target) => if @bool(condition) == truth { next = target }
-    :call(to, callee, arguments) => {
-      routine = code.routines[callee]
-      @push_frame(to, routine.slot_count, arguments)
+    :jump_if(condition, target) => if @bool(condition) { next = target }
+    :jump_unless(condition, target) => if not @bool(condition) { next = target }
+    :call(to, at) => {
+      operands = program.operands_at(at)
+      routine = program.routines[operands[0]]
+      @push_frame(to, routine.slot_count, operands[1..])
       next = routine.entry
     }
     :give_back(from) => {
-      value = if from is some(slot) { @get(slot) } else { nil }
-      if @frames.size == 1 { return value }
-
-      // The value needs a reference of its own, to outlive the frame.
-      @account.retain(value)
-      frame = @pop_frame(edit store)
-      @put(edit store, frame.result_slot, value)
-      @settle_loans(edit store)
-      next = frame.site + 1
+      if @frames.size == 1 { return @get(from) }
+      next = @return_to_caller(edit store, @get(from))
+    }
+    :give_back_nil => {
+      if @frames.size == 1 { return nil }
+      next = @return_to_caller(edit store, nil)
     }
   }
 
   @position = next
   none
+}
+
+inline fn Run.arithmetic(
+  edit self,
+  edit store: Store,
+  to: Local,
+  operator: Operator,
+  a: Local,
+  b: Local,
+) {
+  @put_int(edit store, to, calculate(operator, @int(store, a), @int(store, b)))
+}
+
+// Returns the instruction after the call.
+fn Run.return_to_caller(edit self, edit store: Store, value: Value) -> Site {
+  // The value needs a reference of its own, to outlive the frame.
+  @account.retain(value)
+  frame = @pop_frame(edit store)
+  @put(edit store, frame.result_slot, value)
+  @settle_loans(edit store)
+  frame.site + 1
 }
 
 fn Run.push_frame(edit self, result_slot: Local, slot_count: u32, arguments: [Local]) {

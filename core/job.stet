@@ -1,10 +1,11 @@
 // A seller's quota, and its current or latest script.
 
 import ./builder { Script }
-import ./code { Code, Location }
+import ./code { Location }
 import ./interpreter { Run }
 import ./ledger { OverQuota, Summary }
 import ./parcel { Parcel }
+import ./program { Program }
 import ./report { Peak }
 import ./store { Kept, Store }
 import ./values { frame_price }
@@ -15,7 +16,7 @@ const max_spare_runs = 8
 // the job's own quota and summary are the ones that count.
 pub type Job {
   quota: Size,
-  code: Frozen<Code>? = none,
+  program: Frozen<Program>? = none,
   summary: Summary = Summary(),
   is_waiting: Bool = false,
   run: Box<Run>? = none,
@@ -47,11 +48,11 @@ pub fn Job.set_quota(edit self, quota: Size) fails OverQuota {
 }
 
 pub fn Job.peak(self) -> Peak? {
-  code = try @code
-  run = @run else return report.describe(@summary, code)
+  program = try @program
+  run = @run else return report.describe(@summary, program)
   var summary = Summary()
   run.account.ledger.summarize(edit summary)
-  report.describe(summary, code)
+  report.describe(summary, program)
 }
 
 // Bills the script's first frame and its arguments.
@@ -60,11 +61,11 @@ pub fn Job.start(edit self, script: Script, arguments_price: Int) fails OverQuot
   claim @quota() == (old self).quota()
   claim if fails { identical(self, old self) }
 
-  code = script.code
-  bytes = frame_price(code.routines[0].slot_count) + arguments_price
+  program = script.program
+  bytes = frame_price(program.routines[0].slot_count) + arguments_price
   if bytes > @quota { fail OverQuota { needed: bytes, available: @quota } }
-  @summary.restart(code.start_site(), bytes)
-  @code = code
+  @summary.restart(program.start_site(), bytes)
+  @program = program
   @is_waiting = true
 }
 
@@ -90,9 +91,9 @@ pub fn Job.resume(
 ) -> Bool {
   claim @quota() == (old self).quota()
 
-  code = @code else panic("an active job has a script")
+  program = @program else panic("an active job has a script")
   edit run = @run else panic("an active job has been admitted")
-  value = run.resume(edit store, published, code, max_steps) else return false
+  value = run.resume(edit store, published, program, max_steps) else return false
   run.hand_over(edit store, edit parcel, value)
   true
 }
@@ -114,4 +115,4 @@ pub fn Job.end(edit self, edit store: Store, edit spare_runs: List<Box<Run>>) {
   if spare_runs.size < max_spare_runs and run.is_compact() { spare_runs.push(run) }
 }
 
-fn Job.script(self) -> read Code { @code else panic("an active job has a script") }
+fn Job.script(self) -> read Program { @program else panic("an active job has a script") }

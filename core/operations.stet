@@ -37,6 +37,11 @@ pub inline fn new_string(edit account: Account, site: Site, bytes: [u8]) -> Valu
   own(account.heap.new_string(note, bytes))
 }
 
+pub inline fn new_short_string(edit account: Account, site: Site, size: u8, bytes: u64) -> Value {
+  note = pay(edit account, site, string_price(size))
+  own(account.heap.new_short_string(note, size, bytes))
+}
+
 pub fn to_string(edit account: Account, site: Site, number: Int) -> Value {
   var digits = [u8(0); 20], start = digits.size, rest = number
   loop {

@@ -1,7 +1,8 @@
 // Turns a ledger's numbers into a report that a seller can act on.
 
-import ./code { Code, Location }
+import ./code { Location }
 import ./ledger { Summary }
+import ./program { Program }
 
 // The bytes that one instruction had made or loaded, and that were still held at the peak.
 pub data Blame { location: Location, bytes: Int }
@@ -21,11 +22,11 @@ Peak is Shown {
   }
 }
 
-pub fn describe(summary: Summary, code: Code) -> Peak {
+pub fn describe(summary: Summary, program: Program) -> Peak {
   claim result.bytes == summary.peak
   claim result.blame.sum(part => part.bytes) == result.bytes
 
   parts = summary.parts.sorted_by(part => (-part.bytes, part.site))
-  blame = parts.map(part => Blame { location: code.locate(part.site), bytes: part.bytes })
-  Peak { bytes: summary.peak, reached_at: code.locate(summary.peak_site), blame }
+  blame = parts.map(part => Blame { location: program.locate(part.site), bytes: part.bytes })
+  Peak { bytes: summary.peak, reached_at: program.locate(summary.peak_site), blame }
 }

@@ -40,7 +40,7 @@ pub fn Run.start(
   arguments: [Data],
 ) -> Run fails OverQuota {
   slot_count = code.routines[0].slot_count
-  site = code.start_site()
+  site = report.start_site(code)
   var account = Account(account_id, Ledger(quota, site + 1))
   account.ledger.check(frame_price(slot_count) + arguments.sum(data => price_of(data)))
   account.ledger.charge(site, frame_price(slot_count))
@@ -52,7 +52,7 @@ pub fn Run.start(
 
 pub fn Run.is_active(self) -> Bool { not @frames.is_empty() }
 
-pub fn Run.location(self) -> Location { @code.locate(@position) }
+pub fn Run.location(self) -> Location { report.locate(@code, @position) }
 
 // An idle run has no code, and so nothing to report.
 pub fn Run.peak(self) -> Peak? {
