@@ -4,9 +4,10 @@
 // and items that hold it, and its note is the ledger's line that was charged for it.
 
 import hint
-import ./heap { Header, Heap }
+import ./heap { Header, Heap, string_kind }
 import ./ledger { Ledger, LineId }
 import ./store { Guest, Store }
+import ./values { string_price }
 import ./word { Address, Value }
 
 pub type Account {
@@ -58,6 +59,22 @@ pub inline fn Account.release(edit self, edit store: Store, value: Value) {
   if not value.is_counted() { return }
   @count_down(edit store, value)
   if not @pending.is_empty() { @free_pending(edit store) }
+}
+
+// Releases a counted reference and returns true, if that frees no more than a small string.
+pub inline fn Account.release_quickly(edit self, value: Value) -> Bool {
+  if value.is_shared() { return false }
+  at = value.address()
+  (count, header) = (@heap.count(at), @heap.header(at))
+  if count > 1 {
+    @heap.set_count(at, count - 1)
+    return true
+  }
+
+  if not header.is_small(string_kind) { return false }
+  @heap.free_small(at, header)
+  @ledger.refund(LineId(header.note()), string_price(header.used()))
+  true
 }
 
 inline fn Account.count_down(edit self, edit store: Store, value: Value) {

@@ -2,7 +2,7 @@
 //
 //   bytes 0..8    a count of references, or for a vacant cell the address of the next one
 //   bytes 8..12   a note for the heap's owner
-//   byte  12      the cell's kind
+//   byte  12      the cell's kind, and a flag that says if it's large
 //   byte  13      its class, which gives it room for 8, 16, 32, 64 or 128 bytes of contents
 //   bytes 14..16  the size of its contents in bytes
 //
@@ -27,36 +27,46 @@ const vacant_kind = Kind(4)
 const moved_kind = Kind(5)
 
 const header_size = 16
-const class_count = 5
 const large_class = 1
-const large_mark = 0xffff
+const large_flag: u8 = 8
 const no_cell = -1
 
 pub const max_small_bytes = 128
 pub const max_small_items = max_small_bytes / 8
 
+type Class = Int where 0 <= it < 8
+
 // A cell's second word.
 pub type Header { bits: u64 }
 
-inline fn Header.new(note: u32, kind: Kind, class: Int, size: Int) -> Header {
+inline fn Header.new(note: u32, kind: Kind, class: Class, size: Int) -> Header {
   Header {
     bits: u64(note) | (u64(u8(kind)) << 32) | (u64(u8(class)) << 40) | (u64(u16(size)) << 48),
   }
 }
 
 pub inline fn Header.note(self) -> u32 { u32.wrap(@bits) }
-pub inline fn Header.kind(self) -> Kind { Kind(u8.wrap(@bits >> 32)) }
+pub inline fn Header.kind(self) -> Kind { Kind(@form() & ~large_flag) }
+inline fn Header.form(self) -> u8 { u8.wrap(@bits >> 32) }
+pub inline fn Header.is_small(self, kind: Kind) -> Bool { @form() == u8(kind) }
+pub inline fn Header.is_large_list(self) -> Bool { @form() == (u8(list_kind) | large_flag) }
 pub inline fn Header.is_string(self) -> Bool { @kind() == string_kind }
 pub inline fn Header.is_number(self) -> Bool { @kind() == number_kind }
 pub inline fn Header.is_vacant(self) -> Bool { @kind() == vacant_kind }
 pub inline fn Header.has_items(self) -> Bool { @kind() == list_kind or @kind() == record_kind }
-pub inline fn Header.is_large(self) -> Bool { @used() == large_mark }
-inline fn Header.class(self) -> Int { Int((@bits >> 40) & 7) }
-inline fn Header.room(self) -> Int { 8 << @class() }
-inline fn Header.used(self) -> Int { Int(@bits >> 48) }
+pub inline fn Header.is_large(self) -> Bool { @form() >= large_flag }
+inline fn Header.class(self) -> Class { Int((@bits >> 40) & 7) }
+pub inline fn Header.room(self) -> Int { 8 << @class() }
+pub inline fn Header.used(self) -> Int { Int(@bits >> 48) }
+
+// The header of a small cell that has grown by that many bytes, and has room for them.
+pub inline fn Header.grown(self, note: u32, bytes: Int) -> Header {
+  Header { bits: (((@bits >> 32) + (u64(u8(bytes)) << 16)) << 32) | u64(note) }
+}
 
 // The smallest class that has room for that many bytes.
-inline fn class_for(size: Int) -> Int { (u64(max(size, 1) - 1) >> 3).bit_width() }
+inline fn class_for(size: Int) -> Class { Int(classes[size] & 7) }
+const classes = List.filled_by(max_small_bytes + 1, size => u8((max(size - 1, 0) >> 3).bit_width()))
 
 // The contents of the large cells of one type.
 type Shelf<T> { rows: List<T> = [], vacant: List<u32> = [] }
@@ -82,7 +92,7 @@ type Large { bytes: List<u8> = [], items: Packed = Packed(0) }
 pub type Heap {
   memory: List<u8> = [],
   top: Address = 0,
-  first_vacant: [Int; class_count] = [no_cell; class_count],
+  first_vacant: [Int; 8] = [no_cell; 8],
   large: Shelf<Large> = Shelf {},
 }
 
@@ -90,7 +100,7 @@ pub fn Heap.new() -> Heap { Heap {} }
 
 // Frees every cell at once, and keeps the memory if it's no more than `max_kept` bytes.
 pub inline fn Heap.clear(edit self, max_kept: Int) {
-  (@top, @first_vacant) = (0, [no_cell; class_count])
+  (@top, @first_vacant) = (0, [no_cell; 8])
   if @memory.size > max_kept { @memory = [] }
   if not @large.rows.is_empty() { @large = Shelf {} }
 }
@@ -133,7 +143,7 @@ pub inline fn Heap.header(self, at: Address) -> Header {
 }
 
 // A header is always written whole, since a read that spans two recent writes is slow.
-inline fn Heap.set_header(edit self, at: Address, header: Header) {
+pub inline fn Heap.set_header(edit self, at: Address, header: Header) {
   @memory.store_le64(at + 8, header.bits)
 }
 
@@ -167,14 +177,25 @@ pub inline fn Heap.item_count(self, at: Address) -> Int {
 
 pub inline fn Heap.item(self, at: Address, index: Int) -> Value {
   if @header(at).is_large() { return @large_at(at).items.get(index) }
+  @small_item(at, index)
+}
+
+// These three are for a caller that has looked at the header.
+pub inline fn Heap.small_item(self, at: Address, index: Int) -> Value {
   Value { bits: @word(at + header_size + 8 * index) }
 }
+
+pub inline fn Heap.set_small_item(edit self, at: Address, index: Int, value: Value) {
+  @set_word(at + header_size + 8 * index, value.bits)
+}
+
+pub inline fn Heap.large_items(self, at: Address) -> edit Packed { @large_at(at).items }
 
 pub inline fn Heap.set_item(edit self, at: Address, index: Int, value: Value) {
   if @header(at).is_large() {
     @large_at(at).items.set(index, value)
   } else {
-    @set_word(at + header_size + 8 * index, value.bits)
+    @set_small_item(at, index, value)
   }
 }
 
@@ -191,18 +212,22 @@ pub inline fn Heap.price(self, at: Address) -> Int {
 }
 
 // Each way to make a cell gives it a count of 1.
-inline fn Heap.allocate(edit self, header: Header) -> Address {
-  var at = @first_vacant[header.class()]
-  if at == no_cell {
-    at = @top
-    @top += header_size + header.room()
-    if @top > @memory.size { @grow() }
+inline fn Heap.allocate(edit self, note: u32, kind: Kind, class: Class, size: Int) -> Address {
+  var at = @top
+  vacant = @first_vacant[class]
+  if vacant >= 0 {
+    at = vacant
+    @first_vacant[class] = @word(at)
   } else {
-    @first_vacant[header.class()] = @word(at)
+    @top = at + header_size + (8 << class)
+    if @top > @memory.size {
+      hint.cold_path()
+      @grow()
+    }
   }
 
   @set_count(at, 1)
-  @set_header(at, header)
+  @set_header(at, Header(note, kind, class, size))
   at
 }
 
@@ -215,6 +240,10 @@ fn Heap.grow(edit self) {
 pub inline fn Heap.free(edit self, at: Address) {
   header = @header(at)
   if header.is_large() { _ = @take_large(at) }
+  @free_small(at, header)
+}
+
+pub inline fn Heap.free_small(edit self, at: Address, header: Header) {
   @set_header(at, Header(0, vacant_kind, header.class(), 0))
   @set_word(at, @first_vacant[header.class()])
   @first_vacant[header.class()] = at
@@ -226,7 +255,7 @@ fn Heap.take_large(edit self, at: Address) -> Large {
 }
 
 fn Heap.new_large(edit self, note: u32, kind: Kind, take large: Large) -> Address {
-  at = @allocate(Header(note, kind, large_class, large_mark))
+  at = @allocate(note, Kind(u8(kind) | large_flag), large_class, 0)
   if kind == string_kind {
     @memory.store_le64(at + header_size, large.bytes.load_le64(0))
   }
@@ -236,7 +265,7 @@ fn Heap.new_large(edit self, note: u32, kind: Kind, take large: Large) -> Addres
 }
 
 pub fn Heap.new_number(edit self, number: Int) -> Address {
-  at = @allocate(Header(0, number_kind, 0, 8))
+  at = @allocate(0, number_kind, 0, 8)
   @set_word(at + header_size, number)
   at
 }
@@ -246,7 +275,7 @@ pub inline fn Heap.new_string(edit self, note: u32, bytes: [u8]) -> Address {
     return @new_large(note, string_kind, Large { bytes: copy bytes })
   }
 
-  at = @allocate(Header(note, string_kind, class_for(bytes.size), bytes.size))
+  at = @allocate(note, string_kind, class_for(bytes.size), bytes.size)
   if bytes.size <= 8 {
     @memory.store_le64(at + header_size, bytes.load_le64_padded())
   } else {
@@ -258,8 +287,15 @@ pub inline fn Heap.new_string(edit self, note: u32, bytes: [u8]) -> Address {
 
 // Makes a string of up to eight bytes, which are padded with zeros.
 pub inline fn Heap.new_short_string(edit self, note: u32, size: u8, bytes: u64) -> Address {
-  at = @allocate(Header(note, string_kind, 0, size))
+  at = @allocate(note, string_kind, 0, size)
   @memory.store_le64(at + header_size, bytes)
+  at
+}
+
+// Makes a small string, whose bytes the caller has to `write`.
+pub inline fn Heap.new_blank_string(edit self, note: u32, size: Int) -> Address {
+  at = @allocate(note, string_kind, class_for(size), size)
+  @set_word(at + header_size, 0)
   at
 }
 
@@ -272,7 +308,7 @@ pub fn Heap.keep_string(edit self, note: u32, take bytes: List<u8>) -> Address {
 // Makes a list or a record with no items, and room to push that many.
 pub inline fn Heap.new_items(edit self, note: u32, kind: Kind, room: Int) -> Address {
   if room > max_small_items { return @new_large(note, kind, Large { items: Packed(room) }) }
-  @allocate(Header(note, kind, class_for(8 * room), 0))
+  @allocate(note, kind, class_for(8 * room), 0)
 }
 
 pub inline fn Heap.push(edit self, at: Address, value: Value) {
@@ -305,7 +341,18 @@ pub inline fn Heap.insert_field(edit self, at: Address, index: Int, name: Value,
   @push(at, name)
   @push(at, value)
   if @header(at).is_large() { return @large_at(at).items.move_last(2, index) }
+  @insert_small_field(at, size, index, name, value)
+}
 
+// The caller has to update the header. `size` is the number of items that the record had.
+pub inline fn Heap.insert_small_field(
+  edit self,
+  at: Address,
+  size: Int,
+  index: Int,
+  name: Value,
+  value: Value,
+) {
   start = at + header_size + 8 * index
   for field in reverse 0..(size - index) >> 1 {
     @memory.copy16(start + 16 * field, start + 16 * field + 16)
@@ -327,10 +374,9 @@ pub inline fn Heap.join(
   size = first_size + @bytes_of(shared, second).size
   if size > max_small_bytes { return @join_large(note, shared, first, second) }
 
-  at = @allocate(Header(note, string_kind, class_for(size), size))
-  @set_word(at + header_size, 0)
-  @write(at + header_size, shared, first)
-  @write(at + header_size + first_size, shared, second)
+  at = @new_blank_string(note, size)
+  @write(at, 0, shared, first, first_size)
+  @write(at, first_size, shared, second, size - first_size)
   at
 }
 
@@ -355,7 +401,7 @@ pub inline fn Heap.extend_string(edit self, at: Address, shared: Heap, more: Val
 
   size = header.used() + @bytes_of(shared, more).size
   if size <= header.room() {
-    @write(at + header_size + header.used(), shared, more)
+    @write(at, header.used(), shared, more, size - header.used())
     @set_used(at, size)
     return at
   }
@@ -374,13 +420,20 @@ fn Heap.extend_large(edit self, at: Address, shared: Heap, more: Value) {
   @large_at(at).bytes = bytes
 }
 
-// Copies a small string's bytes into this heap.
-inline fn Heap.write(edit self, to: Int, shared: Heap, string: Value) {
+// Copies a small string of that size into another, from `offset` on.
+pub inline fn Heap.write(
+  edit self,
+  at: Address,
+  offset: Int,
+  shared: Heap,
+  string: Value,
+  size: Int,
+) {
+  (from, to) = (string.address() + header_size, at + header_size + offset)
   if string.is_shared() {
-    bytes = shared.bytes(string.address())
-    @memory[to..to + bytes.size].copy_from(bytes)
+    @memory[to..to + size].copy_from(shared.memory[from..from + size])
   } else {
-    @memory.copy_items(string.address() + header_size, to, @header(string.address()).used())
+    @memory.copy_items(from, to, size)
   }
 }
 
@@ -473,7 +526,7 @@ inline fn Heap.forward(
   if header.is_large() {
     at = @new_large(0, header.kind(), from.take_large(source))
   } else {
-    at = @allocate(Header(0, header.kind(), class_for(header.used()), header.used()))
+    at = @allocate(0, header.kind(), class_for(header.used()), header.used())
     for index in 0..max((header.used() + 7) >> 3, 1) {
       @set_word(at + header_size + 8 * index, from.word(source + header_size + 8 * index))
     }

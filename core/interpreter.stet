@@ -9,6 +9,7 @@ import ./ledger { LineId, OverQuota, Site }
 import ./operations { Change }
 import ./parcel { Parcel }
 import ./program { Program }
+import ./sprint
 import ./store { Kept, Store }
 import ./values { frame_price }
 import ./word { Value, false_value, nil, true_value }
@@ -61,8 +62,17 @@ pub fn Run.resume(
 ) -> Value? {
   claim @account.ledger.quota == old @account.ledger.quota
 
-  for _ in 0..max_steps {
-    if @step(edit store, published, program) is some(value) { return value }
+  var steps_left: Int = max_steps
+  while steps_left > 0 {
+    stop =
+      sprint.run(edit @account, store.heap, program, edit @slots[@base..], @position, steps_left)
+    (@position, steps_left) = (stop.position, stop.steps_left)
+    if stop.dropped != nil {
+      @release(edit store, stop.dropped)
+    } else if steps_left > 0 {
+      if @step(edit store, published, program) is some(value) { return value }
+      steps_left -= 1
+    }
   }
 
   none

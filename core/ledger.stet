@@ -18,7 +18,7 @@ OverQuota is Shown {
 
 // One site's part of the bill. Copying every line at each new peak would be slow, so a line saves
 // its own value the first time that it changes after a peak.
-type Line { site: Site, held: Int, saved: Int, saved_for_peak: Int }
+type Line { site: Site, held: Int = 0, saved: Int = 0, saved_for_peak: Int = 0 }
 
 // The bytes that one site held at the peak.
 pub data Part { site: Site, bytes: Int }
@@ -66,9 +66,11 @@ pub fn Ledger.restart(edit self, quota: Size, site_count: Size) {
 
 pub fn Ledger.available(self) -> Int { @quota - @bill }
 
+pub inline fn Ledger.fits(self, bytes: Int) -> Bool { bytes <= @available() }
+
 // Fails if a charge of this size would.
-pub fn Ledger.check(self, bytes: Int) fails OverQuota {
-  if bytes > @available() { fail OverQuota { needed: bytes, available: @available() } }
+pub inline fn Ledger.check(self, bytes: Int) fails OverQuota {
+  if not @fits(bytes) { fail OverQuota { needed: bytes, available: @available() } }
 }
 
 pub inline fn Ledger.charge(edit self, site: Site, bytes: Int) -> ignorable LineId fails OverQuota {
@@ -78,21 +80,17 @@ pub inline fn Ledger.charge(edit self, site: Site, bytes: Int) -> ignorable Line
   claim @peak == max(old @peak, @bill) and @quota == old @quota
 
   @check(bytes)
-  var line = @line_of_site[site]
-  if line < @lines.size and @lines[line].site == site {
-    @lines[line].add(bytes, @peak)
+  line = @line_for(site)
+  bill = @bill + bytes
+  if bill > @peak {
+    // A new peak makes every saved value stale, so there's no need to save this one.
+    @lines[line].held += bytes
+    (@peak, @peak_site) = (bill, site)
   } else {
-    line = u32(@lines.size)
-    @line_of_site[site] = line
-    @lines.push(Line { site, held: bytes, saved: 0, saved_for_peak: @peak })
+    @lines[line].add(bytes, @peak)
   }
 
-  @bill += bytes
-  if @bill > @peak {
-    @peak = @bill
-    @peak_site = site
-  }
-
+  @bill = bill
   LineId(line)
 }
 
@@ -108,14 +106,38 @@ pub inline fn Ledger.refund(edit self, line: LineId, bytes: Int) {
 // Charges for `extra` more bytes of a value, and moves the blame for all of it to a new site.
 pub inline fn Ledger.enlarge(edit self, from: LineId, to: Site, held: Int, extra: Int) -> LineId
     fails OverQuota {
-  require extra >= 0
+  require extra >= 0, 0 <= held <= @lines[u32(from)].held
   claim fails == (old @bill + extra > old @quota)
   claim if fails { identical(self, old self) } else { @bill == old @bill + extra }
   claim @peak == max(old @peak, @bill) and @quota == old @quota
 
   @check(extra)
-  @refund(from, held)
-  @charge(to, held + extra)
+  bill = @bill + extra
+  if bill <= @peak {
+    @refund(from, held)
+    return @charge(to, held + extra)
+  }
+
+  (@bill, @peak, @peak_site) = (bill, bill, to)
+  if @lines[u32(from)].site == to {
+    @lines[u32(from)].held += extra
+    return from
+  }
+
+  @lines[u32(from)].held -= held
+  line = @line_for(to)
+  @lines[line].held += held + extra
+  LineId(line)
+}
+
+inline fn Ledger.line_for(edit self, site: Site) -> u32 {
+  line = @line_of_site[site]
+  if line < @lines.size and @lines[line].site == site { return line }
+
+  added = u32(@lines.size)
+  @line_of_site[site] = added
+  @lines.push(Line { site })
+  added
 }
 
 // A quota can't go below what's already held, since nothing can be taken from a running script.
@@ -157,8 +179,7 @@ fn Line.at_peak(self, peak: Int) -> Int {
   if @saved_for_peak == peak { @saved } else { @held }
 }
 
-fn Line.add(edit self, bytes: Int, peak: Int) {
-  @saved = @at_peak(peak)
-  @saved_for_peak = peak
+inline fn Line.add(edit self, bytes: Int, peak: Int) {
+  if @saved_for_peak != peak { (@saved, @saved_for_peak) = (@held, peak) }
   @held += bytes
 }

@@ -22,9 +22,17 @@ pub inline fn Packed.get(self, index: Int) -> Value {
 
 pub inline fn Packed.push(edit self, value: Value) {
   if narrowed(value.bits, @width) != value.bits { @widen_for(value) }
-  at = @size * @width
-  if at + 8 > @bytes.size { @make_room() }
-  @bytes.store_le64(at, u64.wrap(value.bits))
+  if @size * @width + 8 > @bytes.size { @make_room() }
+  @push_in_room(value)
+}
+
+pub inline fn Packed.has_room_for(self, value: Value) -> Bool {
+  narrowed(value.bits, @width) == value.bits and @size * @width + 8 <= @bytes.size
+}
+
+// The caller has to ask `has_room_for` first.
+pub inline fn Packed.push_in_room(edit self, value: Value) {
+  @bytes.store_le64(@size * @width, u64.wrap(value.bits))
   @size += 1
 }
 

@@ -27,6 +27,7 @@ pub table Reach | tag: Int {
 const tag_mask = 0b1111
 const counted_bit = 0b0010
 const shared_bit = 0b0100
+const lent_bits = 0b1100
 
 pub const nil = Value { bits: 0 }
 pub const false_value = Value { bits: 1 << 4 }
@@ -52,4 +53,10 @@ pub inline fn Value.is_cell(self) -> Bool { not @is_small() and (@bits & tag_mas
 pub inline fn Value.has_reach(self, reach: Reach) -> Bool { (@bits & tag_mask) == reach.tag }
 pub inline fn Value.is_counted(self) -> Bool { (@bits & (counted_bit | 1)) == counted_bit }
 pub inline fn Value.is_shared(self) -> Bool { (@bits & (shared_bit | 1)) == shared_bit }
+pub inline fn Value.is_lent(self) -> Bool { (@bits & (lent_bits | 1)) == lent_bits }
+
+pub inline fn Value.is_counted_by_guest(self) -> Bool {
+  (@bits & 0b0111) == (shared_bit | counted_bit)
+}
+
 pub inline fn Value.address(self) -> Address { Int(u64.wrap(@bits) >> 4) }

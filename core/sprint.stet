@@ -1,0 +1,343 @@
+// Runs the common cases of the common instructions, in a loop that's small enough to keep its state
+// in registers. At any other case, including every fault and refusal, it stops without changing
+// anything, and the interpreter runs that instruction.
+//
+// So a function here returns none to say "not this case". One that gives a slot a new value returns
+// the reference that has to be released.
+
+import hint
+import ./account { Account }
+import ./heap { Header, Heap, list_kind, max_small_bytes, record_kind, string_kind }
+import ./ledger { LineId, Site }
+import ./program { Program }
+import ./values { list_price, slot_price, string_price }
+import ./word { Address, Value, false_value, nil, true_value }
+
+// If `dropped` isn't nil, the last instruction has run, but that reference has yet to be released.
+pub data Stop { position: Site, steps_left: Int, dropped: Value }
+
+pub fn run(
+  edit account: Account,
+  shared: Heap,
+  program: Program,
+  edit frame: [Value],
+  start: Site,
+  max_steps: Int,
+) -> Stop {
+  hint.no_inline()
+  ops = program.ops[..]
+  var position = start, steps_left = max_steps
+  while steps_left > 0 {
+    dropped = match ops[position] {
+      :constant(to, value) => replace(edit frame[to], value)
+      :assign(to, from) => {
+        value = frame[from]
+        if value.is_counted_by_guest() { break }
+        retain(edit account, value)
+        replace(edit frame[to], value)
+      }
+      :add(to, a, b) => {
+        value = add(frame[a], frame[b]) else break
+        replace(edit frame[to], value)
+      }
+      :subtract(to, a, b) => {
+        value = subtract(frame[a], frame[b]) else break
+        replace(edit frame[to], value)
+      }
+      :multiply(to, a, b) => {
+        value = multiply(frame[a], frame[b]) else break
+        replace(edit frame[to], value)
+      }
+      :divide(to, a, b) => {
+        (x, y) = (frame[a], frame[b])
+        if not are_small(x, y) or y.small() <= 0 { break }
+        replace(edit frame[to], small(x.small() / y.small()))
+      }
+      :remainder(to, a, b) => {
+        (x, y) = (frame[a], frame[b])
+        if not are_small(x, y) or y.small() <= 0 { break }
+        replace(edit frame[to], small(x.small() % y.small()))
+      }
+      :equal(to, a, b) => {
+        (x, y) = (frame[a], frame[b])
+        if x.is_cell() and y.is_cell() { break }
+        replace(edit frame[to], Value.of_bool(x == y))
+      }
+      :less(to, a, b) => {
+        (x, y) = (frame[a], frame[b])
+        if not are_small(x, y) { break }
+        replace(edit frame[to], Value.of_bool(x.bits < y.bits))
+      }
+      :short_string(size, to, bytes) => {
+        line = account.ledger.charge(position, string_price(size)) catch _ { break }
+        replace(edit frame[to], own(account.heap.new_short_string(u32(line), size, bytes)))
+      }
+      :string(to, at) => {
+        bytes = program.string_at(at)
+        if bytes.size > max_small_bytes { break }
+        line = account.ledger.charge(position, string_price(bytes.size)) catch _ { break }
+        replace(edit frame[to], own(account.heap.new_string(u32(line), bytes)))
+      }
+      :append(list, item) => {
+        if not append(edit account, position, frame[list], frame[item]) { break }
+        nil
+      }
+      :extend(target, more) => {
+        addition = frame[more]
+        extend(edit account, shared, position, edit frame[target], addition) else break
+      }
+      :size(to, from) => {
+        value = frame[from]
+        if not value.is_cell() { break }
+        size = size_of(account.heap.holder(shared, value), value.address()) else break
+        replace(edit frame[to], small(size))
+      }
+      :item(to, list, index) => {
+        value = item(edit account, shared, frame[list], frame[index]) else break
+        replace(edit frame[to], value)
+      }
+      :set_field(record, name, value) => {
+        set_field(edit account, position, frame[record], frame[name], frame[value]) else break
+      }
+      :field(to, record, name) => {
+        value = field(edit account, shared, frame[record], frame[name]) else break
+        replace(edit frame[to], value)
+      }
+      :jump(target) => {
+        (position, steps_left) = (target, steps_left - 1)
+        continue
+      }
+      :jump_if(condition, target) => {
+        if frame[condition] == true_value {
+          (position, steps_left) = (target, steps_left - 1)
+          continue
+        }
+
+        if frame[condition] != false_value { break }
+        nil
+      }
+      :jump_unless(condition, target) => {
+        if frame[condition] == false_value {
+          (position, steps_left) = (target, steps_left - 1)
+          continue
+        }
+
+        if frame[condition] != true_value { break }
+        nil
+      }
+      else => break
+    }
+
+    (position, steps_left) = (position + 1, steps_left - 1)
+    if dropped.is_counted() and not account.release_quickly(dropped) {
+      return Stop { position, steps_left, dropped }
+    }
+  }
+
+  Stop { position, steps_left, dropped: nil }
+}
+
+inline fn own(at: Address) -> Value { Value.of_cell(at, :own) }
+inline fn small(number: Int) -> Value { Value { bits: 2 * number + 1 } }
+inline fn are_small(a: Value, b: Value) -> Bool { (a.bits & b.bits & 1) == 1 }
+
+// A small number n is the word 2n + 1, so these needn't take their operands apart.
+inline fn add(a: Value, b: Value) -> Value? {
+  if not are_small(a, b) { return none }
+  Value { bits: try a.bits.checked_add(b.bits ^ 1) }
+}
+
+inline fn subtract(a: Value, b: Value) -> Value? {
+  if not are_small(a, b) { return none }
+  Value { bits: try a.bits.checked_sub(b.bits ^ 1) }
+}
+
+inline fn multiply(a: Value, b: Value) -> Value? {
+  if not are_small(a, b) { return none }
+  Value { bits: (try a.small().checked_mul(b.bits ^ 1)) | 1 }
+}
+
+// The value mustn't be one that a guest counts.
+inline fn retain(edit account: Account, value: Value) {
+  if value.is_counted() {
+    account.heap.set_count(value.address(), account.heap.count(value.address()) + 1)
+  }
+}
+
+inline fn size_of(heap: Heap, at: Address) -> Int? {
+  header = heap.header(at)
+  if header.is_small(string_kind) { return header.used() }
+  if header.is_small(list_kind) { return header.used() >> 3 }
+  if header.is_large_list() { heap.large_items(at).size } else { none }
+}
+
+inline fn item(edit account: Account, shared: Heap, list: Value, index: Value) -> Value? {
+  if not index.is_small() { return none }
+  if list.is_lent() { return item_in(shared, list.address(), index.small()) }
+  if not list.has_reach(:own) { return none }
+  retained(edit account, try item_in(account.heap, list.address(), index.small()))
+}
+
+inline fn item_in(heap: Heap, at: Address, index: Int) -> Value? {
+  header = heap.header(at)
+  if header.is_small(list_kind) and 0 <= index < header.used() >> 3 {
+    return heap.small_item(at, index)
+  }
+
+  if not header.is_large_list() { return none }
+  items = heap.large_items(at)
+  if 0 <= index < items.size { items.get(index) } else { none }
+}
+
+inline fn retained(edit account: Account, value: Value) -> Value? {
+  if value.is_counted_by_guest() { return none }
+  retain(edit account, value)
+  value
+}
+
+inline fn field(edit account: Account, shared: Heap, record: Value, name: Value) -> Value? {
+  if not name.has_reach(:own) { return none }
+  header = account.heap.header(name.address())
+  if not header.is_small(string_kind) { return none }
+  key = Key { heap: account.heap, at: name.address(), size: header.used() }
+  if record.is_lent() { return field_in(shared, record.address(), key, false) }
+  if not record.has_reach(:own) { return none }
+  retained(edit account, try field_in(account.heap, record.address(), key, true))
+}
+
+// A small string that's being looked for.
+data Key { heap: read Heap, at: Address, size: Int }
+
+// The caller has compared the prefixes.
+inline fn Key.matches(self, heap: Heap, at: Address) -> Bool {
+  header = heap.header(at)
+  header.is_small(string_kind)
+    and header.used() == @size
+    and (@size <= 8 or heap.bytes(at) == @heap.bytes(@at))
+}
+
+inline fn field_in(heap: Heap, at: Address, key: Key, is_own: Bool) -> Value? {
+  header = heap.header(at)
+  if not header.is_small(record_kind) { return none }
+  prefix = key.heap.prefix(key.at)
+  for number in 0..header.used() >> 4 {
+    name = heap.small_item(at, 2 * number)
+    if is_own and name.is_shared() { return none }
+    if heap.prefix(name.address()) == prefix and key.matches(heap, name.address()) {
+      return heap.small_item(at, 2 * number + 1)
+    }
+  }
+
+  nil
+}
+
+// Returns whether it ran.
+inline fn append(edit account: Account, site: Site, list: Value, item: Value) -> Bool {
+  if not account.is_sole(list) or item == list or item.is_counted_by_guest() { return false }
+  at = list.address()
+  header = account.heap.header(at)
+  if header.is_large_list() {
+    edit items = account.heap.large_items(at)
+    if not items.has_room_for(item) { return false }
+    line = account.ledger.enlarge(
+      line_of(header),
+      site,
+      list_price(items.size),
+      slot_price,
+    ) catch _ {
+      return false
+    }
+
+    items.push_in_room(item)
+    if line != line_of(header) { account.heap.set_note(at, u32(line)) }
+  } else {
+    if not header.is_small(list_kind) or header.used() == header.room() { return false }
+    size = header.used() >> 3
+    line = account.ledger.enlarge(line_of(header), site, list_price(size), slot_price) catch _ {
+      return false
+    }
+
+    account.heap.set_small_item(at, size, item)
+    account.heap.set_header(at, header.grown(u32(line), 8))
+  }
+
+  retain(edit account, item)
+  true
+}
+
+inline fn extend(
+  edit account: Account,
+  shared: Heap,
+  site: Site,
+  edit slot: Value,
+  more: Value,
+) -> Value? {
+  target = slot
+  if not target.is_cell() or not more.is_cell() { return none }
+  header = account.heap.holder(shared, target).header(target.address())
+  more_header = account.heap.holder(shared, more).header(more.address())
+  if not header.is_small(string_kind) or not more_header.is_small(string_kind) { return none }
+  (size, extra) = (header.used(), more_header.used())
+  if size + extra > max_small_bytes { return none }
+
+  is_sole = account.is_sole(target) and more != target
+  var line = line_of(header)
+  if is_sole {
+    line = account.ledger.enlarge(line, site, string_price(size), extra) catch _ { return none }
+    if size + extra <= header.room() {
+      account.heap.set_header(target.address(), header.grown(u32(line), extra))
+      account.heap.write(target.address(), size, shared, more, extra)
+      return nil
+    }
+  } else {
+    line = account.ledger.charge(site, string_price(size + extra)) catch _ { return none }
+  }
+
+  at = account.heap.new_blank_string(u32(line), size + extra)
+  account.heap.write(at, 0, shared, target, size)
+  account.heap.write(at, size, shared, more, extra)
+  slot = own(at)
+  if not is_sole { return target }
+  account.heap.free_small(target.address(), header)
+  nil
+}
+
+// This only adds a field, to a record that has room for it.
+inline fn set_field(
+  edit account: Account,
+  site: Site,
+  record: Value,
+  name: Value,
+  value: Value,
+) -> Value? {
+  if not account.is_sole(record) or not name.has_reach(:own) { return none }
+  if value == record or value.is_counted_by_guest() { return none }
+  at = record.address()
+  header = account.heap.header(at)
+  if not header.is_small(record_kind) or header.used() + 16 > header.room() { return none }
+  if not account.heap.header(name.address()).is_string() { return none }
+
+  prefix = account.heap.prefix(name.address())
+  size = header.used() >> 3
+  var index = size
+  while index >= 2 {
+    other = account.heap.small_item(at, index - 2)
+    if other.is_shared() { return none }
+    other_prefix = account.heap.prefix(other.address())
+    if other_prefix < prefix { break }
+    if other_prefix == prefix { return none }
+    index -= 2
+  }
+
+  line = account.ledger.enlarge(line_of(header), site, list_price(size), 2 * slot_price) catch _ {
+    return none
+  }
+
+  account.heap.set_header(at, header.grown(u32(line), 16))
+  account.heap.insert_small_field(at, size, index, name, value)
+  retain(edit account, name)
+  retain(edit account, value)
+  nil
+}
+
+inline fn line_of(header: Header) -> LineId { LineId(header.note()) }
