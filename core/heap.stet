@@ -415,7 +415,11 @@ fn Heap.extend_large(edit self, at: Address, shared: Heap, more: Value) {
   hint.no_inline()
   var bytes = @large_at(at).bytes.take()
   addition = @bytes_of(shared, more)
-  packed.reserve(edit bytes, bytes.size + addition.size)
+
+  // Spare room isn't billed, so it's kept to an eighth of the size. That's still enough for growth
+  // to take constant time on average.
+  size = bytes.size + addition.size
+  bytes.reserve_exact(size.round_up(1 << max(size.bit_width() - 4, 6)) - bytes.size)
   bytes.extend(addition)
   @large_at(at).bytes = bytes
 }

@@ -81,19 +81,11 @@ fn Packed.widen_for(edit self, value: Value) {
 // the system needn't provide it yet.
 const page_size = 4096
 
-// Makes `bytes` at least that long.
+// Makes `bytes` at least that long. Its room doubles, which an item's price covers.
 pub fn grow(edit bytes: List<u8>, size: Int) {
-  room = reserve(edit bytes, size)
-  bytes.grow_to(min(room, size + page_size), 0)
-}
-
-// Makes room for that many bytes in all, and returns how many will fit. Spare room isn't billed, so
-// it's kept to an eighth of the size. That's still enough for growth to take constant time on
-// average.
-pub fn reserve(edit bytes: List<u8>, size: Int) -> ignorable Int {
-  room = size.round_up(1 << max(size.bit_width() - 4, 6))
+  room = 1 << max((size - 1).bit_width(), 8)
   bytes.reserve_exact(max(room - bytes.size, 0))
-  room
+  bytes.grow_to(min(room, size + page_size), 0)
 }
 
 fn grow_exactly(edit bytes: List<u8>, size: Int) {

@@ -137,9 +137,15 @@ pub inline fn Program.locate(self, site: Site) -> Location {
     return Location { function: @routines[0].name, index: none, operation: "start" }
   }
 
-  routine = @routines[@routines.partition_point(each => each.entry <= site) - 1]
+  routine = @routine_at(site)
   operation = @ops[site].operation()
   Location { function: routine.name, index: Int(site - routine.entry), operation }
+}
+
+// Most of a script is usually its first routine.
+inline fn Program.routine_at(self, site: Site) -> read Routine {
+  if @routines.size == 1 or site < @routines[1].entry { return @routines[0] }
+  @routines[@routines.partition_point(each => each.entry <= site) - 1]
 }
 
 inline fn Op.operation(self) -> Str {

@@ -1,7 +1,7 @@
 // Turns a ledger's numbers into a report that a seller can act on.
 
 import ./code { Location }
-import ./ledger { Summary }
+import ./ledger { Part, Summary }
 import ./program { Program }
 
 // The bytes that one instruction had made or loaded, and that were still held at the peak.
@@ -26,7 +26,42 @@ pub fn describe(summary: Summary, program: Program) -> Peak {
   claim result.bytes == summary.peak
   claim result.blame.sum(part => part.bytes) == result.bytes
 
-  parts = summary.parts.sorted_by(part => (-part.bytes, part.site))
-  blame = parts.map(part => Blame { location: program.locate(part.site), bytes: part.bytes })
+  parts = summary.parts[..]
+  site_bits = u64(program.start_site()).bit_width()
+  blame = if parts.size <= max_ranked and summary.peak >> max(31 - site_bits, 0) == 0 {
+    var order = [u8(0); max_ranked]
+    rank(parts, site_bits, edit order)
+    List.filled_by(parts.size, index => blame_for(parts[order[index]], program))
+  } else {
+    parts.sorted_by(part => (-part.bytes, part.site)).map(part => blame_for(part, program))
+  }
+
   Peak { bytes: summary.peak, reached_at: program.locate(summary.peak_site), blame }
+}
+
+inline fn blame_for(part: Part, program: Program) -> Blame {
+  Blame { location: program.locate(part.site), bytes: part.bytes }
+}
+
+const max_ranked = 128
+const lanes = 16
+
+// Writes the positions of a few parts, the largest first and then by site. Counting the parts that
+// come before each is faster than sorting them, since it has no branch to guess. A part's bytes and
+// its site have to fit in 31 bits together.
+simd fn rank(parts: [Part], site_bits: Int, edit order: [u8; max_ranked]) {
+  require parts.size <= max_ranked, 0 <= site_bits <= 32
+
+  var keys = [i32(0); max_ranked]
+  for index, part in parts { keys[index] = i32((part.bytes << site_bits) - part.site) }
+
+  for start in 0..parts.size by lanes {
+    var group = [i32(0); lanes], ranks = [i32(0); lanes]
+    for lane in 0..lanes { group[lane] = keys[start + lane] }
+    for key in keys[..parts.size] {
+      for lane in 0..lanes { ranks[lane] += i32(key > group[lane]) }
+    }
+
+    for lane in 0..min(lanes, parts.size - start) { order[ranks[lane]] = u8(start + lane) }
+  }
 }
