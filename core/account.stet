@@ -54,9 +54,10 @@ pub inline fn Account.is_sole(self, value: Value) -> Bool {
   value.has_reach(:own) and @heap.count(value.address()) == 1
 }
 
-// Gives up a reference, and refunds everything that the account could only reach through it.
-pub inline fn Account.release(edit self, edit store: Store, value: Value) {
-  if not value.is_counted() { return }
+// Gives up a counted reference, and refunds everything that the account could only reach through
+// it.
+pub fn Account.release(edit self, edit store: Store, value: Value) {
+  hint.no_inline()
   @count_down(edit store, value)
   if not @pending.is_empty() { @free_pending(edit store) }
 }

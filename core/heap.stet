@@ -91,7 +91,7 @@ type Large { bytes: List<u8> = [], items: Packed = Packed(0) }
 
 pub type Heap {
   memory: List<u8> = [],
-  top: Address = 0,
+  top: Int = 0,
   first_vacant: [Int; 8] = [no_cell; 8],
   large: Shelf<Large> = Shelf {},
 }
@@ -182,11 +182,11 @@ pub inline fn Heap.item(self, at: Address, index: Int) -> Value {
 
 // These three are for a caller that has looked at the header.
 pub inline fn Heap.small_item(self, at: Address, index: Int) -> Value {
-  Value { bits: @word(at + header_size + 8 * index) }
+  Value(@word(at + header_size + 8 * index))
 }
 
 pub inline fn Heap.set_small_item(edit self, at: Address, index: Int, value: Value) {
-  @set_word(at + header_size + 8 * index, value.bits)
+  @set_word(at + header_size + 8 * index, Int(value))
 }
 
 pub inline fn Heap.large_items(self, at: Address) -> edit Packed { @large_at(at).items }
@@ -315,7 +315,7 @@ pub inline fn Heap.push(edit self, at: Address, value: Value) {
   header = @header(at)
   if header.is_large() { return @large_at(at).items.push(value) }
   if header.used() == header.room() { panic("room is made for an item before it's pushed") }
-  @set_word(at + header_size + header.used(), value.bits)
+  @set_word(at + header_size + header.used(), Int(value))
   @set_used(at, header.used() + 8)
 }
 
@@ -358,8 +358,8 @@ pub inline fn Heap.insert_small_field(
     @memory.copy16(start + 16 * field, start + 16 * field + 16)
   }
 
-  @set_word(start, name.bits)
-  @set_word(start + 8, value.bits)
+  @set_word(start, Int(name))
+  @set_word(start + 8, Int(value))
 }
 
 // Makes a string of two others. Each is in this heap or, if it's shared, in `shared`.

@@ -14,14 +14,17 @@ import ./store { Kept, Store }
 import ./values { frame_price }
 import ./word { Value, false_value, nil, true_value }
 
-// A frame's slots run from its base to the next frame's. `site` is the call that made it.
-type Frame { base: Int, site: Site, line: LineId, result_slot: Local }
+// Every frame but the first has one of these. `site` is the call that made it.
+type Frame { caller_base: Int, site: Site, line: LineId, result_slot: Local }
 
 // A script at work. Its slots are the account's only roots. When it ends, another script can use
 // the same Run.
 pub type Run {
   pub readonly account: Account = Account(),
+
+  // The slots from `top` on are nil, and ready for the next frame.
   slots: List<Value> = [],
+  top: Int = 0,
   frames: List<Frame> = [],
 
   // The top frame's base, and the instruction that runs next.
@@ -41,11 +44,11 @@ pub fn Run.start(edit self, quota: Size, program: Program, bill: Int, edit parce
   // This is the ledger's first line, which is what the arguments' notes say.
   site = program.start_site()
   @account.ledger.restart(quota, site + 1)
-  line = @account.ledger.charge(site, bill) catch _ { panic("a bill is within its quota") }
+  _ = @account.ledger.charge(site, bill) catch _ { panic("a bill is within its quota") }
 
-  @slots.grow_by(program.routines[0].slot_count, nil)
+  @top = program.routines[0].slot_count
+  @slots.grow_to(@top, nil)
   parcel.take_arguments(edit @account.heap, edit @slots)
-  @frames.push(Frame { base: 0, site, line, result_slot: 0 })
   (@base, @position) = (0, 0)
 }
 
@@ -64,8 +67,14 @@ pub fn Run.resume(
 
   var steps_left: Int = max_steps
   while steps_left > 0 {
-    stop =
-      sprint.run(edit @account, store.heap, program, edit @slots[@base..], @position, steps_left)
+    stop = sprint.run(
+      edit @account,
+      store.heap,
+      program,
+      edit @slots[@base..@top],
+      @position,
+      steps_left,
+    )
     (@position, steps_left) = (stop.position, stop.steps_left)
     if stop.dropped != nil {
       @release(edit store, stop.dropped)
@@ -90,7 +99,7 @@ pub fn Run.hand_over(edit self, edit store: Store, edit parcel: Parcel, value: V
 pub fn Run.end(edit self, edit store: Store) {
   @account.guest.leave(edit store)
   @account.heap.clear(max_kept_bytes)
-  @slots.clear()
+  @slots[..@top].fill(nil)
   @frames.clear()
 }
 
@@ -205,12 +214,12 @@ inline fn Run.step(
       next = routine.entry
     }
     :give_back(from) => {
-      if @frames.size == 1 { return @get(from) }
-      next = @return_to_caller(edit store, @get(from))
+      if @frames.is_empty() { return @get(from) }
+      next = @return_to_caller(edit store, from)
     }
     :give_back_nil => {
-      if @frames.size == 1 { return nil }
-      next = @return_to_caller(edit store, nil)
+      if @frames.is_empty() { return nil }
+      next = @return_to_caller(edit store, none)
     }
   }
 
@@ -229,38 +238,61 @@ inline fn Run.arithmetic(
   @put_int(edit store, to, calculate(operator, @int(store, a), @int(store, b)))
 }
 
-// Returns the instruction after the call.
-fn Run.return_to_caller(edit self, edit store: Store, value: Value) -> Site {
-  // The value needs a reference of its own, to outlive the frame.
-  @account.retain(value)
-  frame = @pop_frame(edit store)
-  @put(edit store, frame.result_slot, value)
-  @settle_loans(edit store)
-  frame.site + 1
-}
-
-fn Run.push_frame(edit self, result_slot: Local, slot_count: u32, arguments: [Local]) {
+inline fn Run.push_frame(edit self, result_slot: Local, slot_count: u32, arguments: [Local]) {
   line = @account.ledger.charge(@position, frame_price(slot_count))
 
-  base = @slots.size
-  @slots.grow_by(slot_count, nil)
+  base = @top
+  @top += slot_count
+  if @top > @slots.size { @slots.grow_to(@top, nil) }
   for index, argument in arguments {
     value = @get(argument)
     @account.retain(value)
     @slots[base + index] = value
   }
 
-  @frames.push(Frame { base, site: @position, line, result_slot })
+  @frames.push(Frame { caller_base: @base, site: @position, line, result_slot })
   @base = base
 }
 
-fn Run.pop_frame(edit self, edit store: Store) -> Frame {
-  frame = @frames.pop() else panic("an active run has a frame")
-  for value in @slots[frame.base..] { @account.release(edit store, value) }
-  @account.ledger.refund(frame.line, frame_price(@slots.size - frame.base))
-  @slots.truncate(frame.base)
-  if @frames.last() is some(caller) { @base = caller.base }
-  frame
+// Takes the value of a slot that's about to go, and returns the instruction after the call.
+inline fn Run.return_to_caller(edit self, edit store: Store, from: Local?) -> Site {
+  value = if from is some(slot) { replace(edit @slots[@base + slot], nil) } else { nil }
+  frame = @frames.pop() else panic("only a function that was called has a caller")
+  var at = @base
+  while at < @top {
+    if @top - at > group_size { at += unwritten_start(@slots[at..@top]) }
+    end = min(at + group_size, @top)
+    for edit slot in @slots[at..end] {
+      dropped = replace(edit slot, nil)
+      if dropped.is_counted() and not @account.release_quickly(dropped) {
+        @account.release(edit store, dropped)
+      }
+    }
+
+    at = end
+  }
+
+  @account.ledger.refund(frame.line, frame_price(@top - @base))
+  (@base, @top) = (frame.caller_base, @base)
+  @put(edit store, frame.result_slot, value)
+  @settle_loans(edit store)
+  frame.site + 1
+}
+
+const group_size = 16
+
+// Most of a large frame is usually never written. This counts the slots before the first group that
+// has been, and always leaves some.
+simd fn unwritten_start(slots: [Value]) -> Int {
+  var at: Size = 0
+  while at + group_size < slots.size {
+    var bits = 0
+    for lane in 0..group_size { bits |= Int(slots[at + lane]) }
+    if bits != Int(nil) { break }
+    at += group_size
+  }
+
+  at
 }
 
 inline fn Run.get(self, slot: Local) -> Value { @slots[@base + slot] }
@@ -292,6 +324,7 @@ inline fn Run.apply(edit self, edit store: Store, slot: Local, change: Change) {
 
 fn Run.release(edit self, edit store: Store, value: Value) {
   hint.no_inline()
+  if @account.release_quickly(value) { return }
   @account.release(edit store, value)
   @settle_loans(edit store)
 }
@@ -299,7 +332,7 @@ fn Run.release(edit self, edit store: Store, value: Value) {
 // This has to wait until every reference that's left is in a slot or a cell.
 inline fn Run.settle_loans(edit self, edit store: Store) {
   if @account.guest.has_due_loan {
-    @account.guest.settle(edit store, edit @account.ledger, edit @account.heap, edit @slots)
+    @account.guest.settle(edit store, edit @account.ledger, edit @account.heap, edit @slots[..@top])
   }
 }
 

@@ -18,7 +18,7 @@ OverQuota is Shown {
 
 // One site's part of the bill. Copying every line at each new peak would be slow, so a line saves
 // its own value the first time that it changes after a peak.
-type Line { site: Site, held: Int = 0, saved: Int = 0, saved_for_peak: Int = 0 }
+type Line { site: Site, held: Int, saved: Int, saved_for_peak: Int }
 
 // The bytes that one site held at the peak.
 pub data Part { site: Site, bytes: Int }
@@ -80,18 +80,16 @@ pub inline fn Ledger.charge(edit self, site: Site, bytes: Int) -> ignorable Line
   claim @peak == max(old @peak, @bill) and @quota == old @quota
 
   @check(bytes)
-  line = @line_for(site)
-  bill = @bill + bytes
-  if bill > @peak {
-    // A new peak makes every saved value stale, so there's no need to save this one.
-    @lines[line].held += bytes
-    (@peak, @peak_site) = (bill, site)
-  } else {
+  @bill += bytes
+  if @bill <= @peak {
+    line = @line_of(site) else return @open_line(site, bytes, @peak)
     @lines[line].add(bytes, @peak)
+    return LineId(line)
   }
 
-  @bill = bill
-  LineId(line)
+  earlier_peak = @peak
+  (@peak, @peak_site) = (@bill, site)
+  @add_at_peak(site, bytes, earlier_peak)
 }
 
 pub inline fn Ledger.refund(edit self, line: LineId, bytes: Int) {
@@ -118,6 +116,7 @@ pub inline fn Ledger.enlarge(edit self, from: LineId, to: Site, held: Int, extra
     return @charge(to, held + extra)
   }
 
+  earlier_peak = @peak
   (@bill, @peak, @peak_site) = (bill, bill, to)
   if @lines[u32(from)].site == to {
     @lines[u32(from)].held += extra
@@ -125,19 +124,27 @@ pub inline fn Ledger.enlarge(edit self, from: LineId, to: Site, held: Int, extra
   }
 
   @lines[u32(from)].held -= held
-  line = @line_for(to)
-  @lines[line].held += held + extra
+  @add_at_peak(to, held + extra, earlier_peak)
+}
+
+// A new peak makes every saved value stale, so there's no need to save this one.
+inline fn Ledger.add_at_peak(edit self, site: Site, bytes: Int, earlier_peak: Int) -> LineId {
+  line = @line_of(site) else return @open_line(site, bytes, earlier_peak)
+  @lines[line].held += bytes
   LineId(line)
 }
 
-inline fn Ledger.line_for(edit self, site: Site) -> u32 {
+inline fn Ledger.line_of(self, site: Site) -> u32? {
   line = @line_of_site[site]
-  if line < @lines.size and @lines[line].site == site { return line }
+  if line < @lines.size and @lines[line].site == site { line } else { none }
+}
 
-  added = u32(@lines.size)
-  @line_of_site[site] = added
-  @lines.push(Line { site })
-  added
+// The site held nothing at `peak`.
+inline fn Ledger.open_line(edit self, site: Site, bytes: Int, peak: Int) -> LineId {
+  line = u32(@lines.size)
+  @line_of_site[site] = line
+  @lines.push(Line { site, held: bytes, saved: 0, saved_for_peak: peak })
+  LineId(line)
 }
 
 // A quota can't go below what's already held, since nothing can be taken from a running script.

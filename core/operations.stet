@@ -42,13 +42,25 @@ pub inline fn new_short_string(edit account: Account, site: Site, size: u8, byte
   own(account.heap.new_short_string(note, size, bytes))
 }
 
-pub fn to_string(edit account: Account, site: Site, number: Int) -> Value {
-  var digits = [u8(0); 20], start = digits.size, rest = number
+pub inline fn to_string(edit account: Account, site: Site, number: Int) -> Value {
+  if not 0 <= number < 100_000_000 { return to_long_string(edit account, site, number) }
+
+  var digits: u64 = 0, size: u8 = 0, rest = u32(number)
   loop {
+    digits = (digits << 8) | u64('0' + rest % 10)
+    size += 1
+    rest /= 10
+    if rest == 0 { return new_short_string(edit account, site, size, digits) }
+  }
+}
+
+fn to_long_string(edit account: Account, site: Site, number: Int) -> Value {
+  hint.no_inline()
+  var digits = [u8(0); 20], start = digits.size, rest = number
+  while rest != 0 {
     start -= 1
     digits[start] = u8('0' + (rest % 10).abs())
     rest /= 10
-    if rest == 0 { break }
   }
 
   if number < 0 {
@@ -292,7 +304,7 @@ fn cells_are_equal(account: Account, store: Store, a: Value, b: Value) -> Bool f
 }
 
 pub inline fn is_less(account: Account, store: Store, a: Value, b: Value) -> Bool fails Fault {
-  if a.is_small() and b.is_small() { a.bits < b.bits } else { is_cell_less(account, store, a, b) }
+  if a.is_small() and b.is_small() { Int(a) < Int(b) } else { is_cell_less(account, store, a, b) }
 }
 
 fn is_cell_less(account: Account, store: Store, a: Value, b: Value) -> Bool fails Fault {

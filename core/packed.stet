@@ -9,7 +9,7 @@ type Width = Int where 1 <= it <= 8
 pub type Packed {
   bytes: List<u8> = [],
   width: Width = 1,
-  pub readonly size: Size = 0,
+  pub readonly size: Int = 0,
   expected_size: Size,
 }
 
@@ -17,32 +17,32 @@ pub type Packed {
 pub fn Packed.new(expected_size: Size) -> Packed { Packed { expected_size } }
 
 pub inline fn Packed.get(self, index: Int) -> Value {
-  Value { bits: narrowed(Int.wrap(@bytes.load_le64(index * @width)), @width) }
+  Value(narrowed(Int.wrap(@bytes.load_le64(index * @width)), @width))
 }
 
 pub inline fn Packed.push(edit self, value: Value) {
-  if narrowed(value.bits, @width) != value.bits { @widen_for(value) }
+  if narrowed(Int(value), @width) != Int(value) { @widen_for(value) }
   if @size * @width + 8 > @bytes.size { @make_room() }
   @push_in_room(value)
 }
 
 pub inline fn Packed.has_room_for(self, value: Value) -> Bool {
-  narrowed(value.bits, @width) == value.bits and @size * @width + 8 <= @bytes.size
+  narrowed(Int(value), @width) == Int(value) and @size * @width + 8 <= @bytes.size
 }
 
 // The caller has to ask `has_room_for` first.
 pub inline fn Packed.push_in_room(edit self, value: Value) {
-  @bytes.store_le64(@size * @width, u64.wrap(value.bits))
+  @bytes.store_le64(@size * @width, u64.wrap(Int(value)))
   @size += 1
 }
 
 pub fn Packed.set(edit self, index: Int, value: Value) {
   require 0 <= index < @size
 
-  if narrowed(value.bits, @width) != value.bits { @widen_for(value) }
+  if narrowed(Int(value), @width) != Int(value) { @widen_for(value) }
   at = index * @width
   mask = u64.max_value() >> (64 - 8 * @width)
-  @bytes.store_le64(at, (@bytes.load_le64(at) & ~mask) | (u64.wrap(value.bits) & mask))
+  @bytes.store_le64(at, (@bytes.load_le64(at) & ~mask) | (u64.wrap(Int(value)) & mask))
 }
 
 // Moves the last `count` items to `index`, and those that were there up.
@@ -69,11 +69,11 @@ fn Packed.make_room(edit self) {
 fn Packed.widen_for(edit self, value: Value) {
   hint.no_inline()
   old_width = @width
-  while narrowed(value.bits, @width) != value.bits { @width += 1 }
+  while narrowed(Int(value), @width) != Int(value) { @width += 1 }
   @make_room()
   for index in reverse 0..@size {
     bits = narrowed(Int.wrap(@bytes.load_le64(index * old_width)), old_width)
-    @set(index, Value { bits })
+    @set(index, Value(bits))
   }
 }
 

@@ -7,13 +7,13 @@ test "packed items behave as a list does" (expected_size: u8, steps: List<Step>)
   for step in steps {
     match step {
       :push(bits, shift) => {
-        packed.push(Value { bits: bits >> shift })
-        plain.push(Value { bits: bits >> shift })
+        packed.push(Value(bits >> shift))
+        plain.push(Value(bits >> shift))
       }
       _ if plain.size < 2 => {}
       :set(index, bits, shift) => {
-        packed.set(index % plain.size, Value { bits: bits >> shift })
-        plain[index % plain.size] = Value { bits: bits >> shift }
+        packed.set(index % plain.size, Value(bits >> shift))
+        plain[index % plain.size] = Value(bits >> shift)
       }
       :move_last(index) => {
         at = index % (plain.size - 1)
@@ -28,7 +28,7 @@ test "packed items behave as a list does" (expected_size: u8, steps: List<Step>)
 
 test "a long list of small numbers takes three bytes for each" {
   var packed = Packed(0)
-  for number in 0..40_000 { packed.push(Value { bits: number }) }
+  for number in 0..40_000 { packed.push(Value(number)) }
   expect packed.bytes.size <= 3 * 40_000 + page_size + 8
-  expect 40_000.all_below(number => packed.get(number).bits == number)
+  expect 40_000.all_below(number => Int(packed.get(number)) == number)
 }

@@ -22,12 +22,16 @@ pub fn run(
   program: Program,
   edit frame: [Value],
   start: Site,
-  max_steps: Int,
+  max_steps: Size,
 ) -> Stop {
   hint.no_inline()
   ops = program.ops[..]
-  var position = start, steps_left = max_steps
-  while steps_left > 0 {
+  if ops.size > u32.max_value() { panic("every instruction has a site") }
+
+  // The steps run out at `limit`, if there's no jump before it. That saves counting each one.
+  var position: Size = start, limit = position + max_steps, end = min(limit, ops.size)
+  while position < end {
+    site = u32(position)
     dropped = match ops[position] {
       :constant(to, value) => replace(edit frame[to], value)
       :assign(to, from) => {
@@ -66,25 +70,25 @@ pub fn run(
       :less(to, a, b) => {
         (x, y) = (frame[a], frame[b])
         if not are_small(x, y) { break }
-        replace(edit frame[to], Value.of_bool(x.bits < y.bits))
+        replace(edit frame[to], Value.of_bool(Int(x) < Int(y)))
       }
       :short_string(size, to, bytes) => {
-        line = account.ledger.charge(position, string_price(size)) catch _ { break }
+        line = account.ledger.charge(site, string_price(size)) catch _ { break }
         replace(edit frame[to], own(account.heap.new_short_string(u32(line), size, bytes)))
       }
       :string(to, at) => {
         bytes = program.string_at(at)
         if bytes.size > max_small_bytes { break }
-        line = account.ledger.charge(position, string_price(bytes.size)) catch _ { break }
+        line = account.ledger.charge(site, string_price(bytes.size)) catch _ { break }
         replace(edit frame[to], own(account.heap.new_string(u32(line), bytes)))
       }
       :append(list, item) => {
-        if not append(edit account, position, frame[list], frame[item]) { break }
+        if not append(edit account, site, frame[list], frame[item]) { break }
         nil
       }
       :extend(target, more) => {
         addition = frame[more]
-        extend(edit account, shared, position, edit frame[target], addition) else break
+        extend(edit account, shared, site, edit frame[target], addition) else break
       }
       :size(to, from) => {
         value = frame[from]
@@ -97,19 +101,21 @@ pub fn run(
         replace(edit frame[to], value)
       }
       :set_field(record, name, value) => {
-        set_field(edit account, position, frame[record], frame[name], frame[value]) else break
+        set_field(edit account, site, frame[record], frame[name], frame[value]) else break
       }
       :field(to, record, name) => {
         value = field(edit account, shared, frame[record], frame[name]) else break
         replace(edit frame[to], value)
       }
       :jump(target) => {
-        (position, steps_left) = (target, steps_left - 1)
+        (position, limit) = (target, limit - position - 1 + target)
+        end = min(limit, ops.size)
         continue
       }
       :jump_if(condition, target) => {
         if frame[condition] == true_value {
-          (position, steps_left) = (target, steps_left - 1)
+          (position, limit) = (target, limit - position - 1 + target)
+          end = min(limit, ops.size)
           continue
         }
 
@@ -118,43 +124,46 @@ pub fn run(
       }
       :jump_unless(condition, target) => {
         if frame[condition] == false_value {
-          (position, steps_left) = (target, steps_left - 1)
+          (position, limit) = (target, limit - position - 1 + target)
+          end = min(limit, ops.size)
           continue
         }
 
         if frame[condition] != true_value { break }
         nil
       }
-      else => break
+      :large_int(_, _) | :to_string(_, _) | :list(_, _) | :repeat(_, _, _) | :slice(_, _) => break
+      :record(_) | :field_names(_, _) | :load_shared(_, _) => break
+      :call(_, _) | :give_back(_) | :give_back_nil => break
     }
 
-    (position, steps_left) = (position + 1, steps_left - 1)
+    position += 1
     if dropped.is_counted() and not account.release_quickly(dropped) {
-      return Stop { position, steps_left, dropped }
+      return Stop { position: u32(position), steps_left: limit - position, dropped }
     }
   }
 
-  Stop { position, steps_left, dropped: nil }
+  Stop { position: u32(position), steps_left: limit - position, dropped: nil }
 }
 
 inline fn own(at: Address) -> Value { Value.of_cell(at, :own) }
-inline fn small(number: Int) -> Value { Value { bits: 2 * number + 1 } }
-inline fn are_small(a: Value, b: Value) -> Bool { (a.bits & b.bits & 1) == 1 }
+inline fn small(number: Int) -> Value { Value(2 * number + 1) }
+inline fn are_small(a: Value, b: Value) -> Bool { (Int(a) & Int(b) & 1) == 1 }
 
 // A small number n is the word 2n + 1, so these needn't take their operands apart.
 inline fn add(a: Value, b: Value) -> Value? {
   if not are_small(a, b) { return none }
-  Value { bits: try a.bits.checked_add(b.bits ^ 1) }
+  Value(try Int(a).checked_add(Int(b) ^ 1))
 }
 
 inline fn subtract(a: Value, b: Value) -> Value? {
   if not are_small(a, b) { return none }
-  Value { bits: try a.bits.checked_sub(b.bits ^ 1) }
+  Value(try Int(a).checked_sub(Int(b) ^ 1))
 }
 
 inline fn multiply(a: Value, b: Value) -> Value? {
   if not are_small(a, b) { return none }
-  Value { bits: (try a.small().checked_mul(b.bits ^ 1)) | 1 }
+  Value((try a.small().checked_mul(Int(b) ^ 1)) | 1)
 }
 
 // The value mustn't be one that a guest counts.

@@ -3,7 +3,7 @@
 // An odd word is a number, in its upper 63 bits. A larger number is kept in a cell, like a string.
 // An even word has a tag in its low four bits, and above that a constant or a cell's address.
 
-pub type Value { pub bits: Int }
+pub type Value = distinct Int
 
 // The position of a cell in its heap, in bytes.
 pub type Address = Int where 0 <= it < 1 << 60
@@ -29,34 +29,30 @@ const counted_bit = 0b0010
 const shared_bit = 0b0100
 const lent_bits = 0b1100
 
-pub const nil = Value { bits: 0 }
-pub const false_value = Value { bits: 1 << 4 }
-pub const true_value = Value { bits: 2 << 4 }
+pub const nil = Value(0)
+pub const false_value = Value(1 << 4)
+pub const true_value = Value(2 << 4)
 
 pub inline fn Value.of_bool(truth: Bool) -> Value {
   if truth { true_value } else { false_value }
 }
 
 // Returns none for a number that needs a cell.
-pub inline fn Value.of_small(number: Int) -> Value? {
-  Value { bits: (try number.checked_add(number)) | 1 }
-}
+pub inline fn Value.of_small(number: Int) -> Value? { Value((try number.checked_add(number)) | 1) }
 
-pub inline fn Value.of_cell(at: Address, reach: Reach) -> Value {
-  Value { bits: (at << 4) | reach.tag }
-}
+pub inline fn Value.of_cell(at: Address, reach: Reach) -> Value { Value((at << 4) | reach.tag) }
 
-pub inline fn Value.is_small(self) -> Bool { (@bits & 1) == 1 }
-pub inline fn Value.small(self) -> Int { @bits >> 1 }
+pub inline fn Value.is_small(self) -> Bool { (Int(self) & 1) == 1 }
+pub inline fn Value.small(self) -> Int { Int(self) >> 1 }
 
-pub inline fn Value.is_cell(self) -> Bool { not @is_small() and (@bits & tag_mask) != 0 }
-pub inline fn Value.has_reach(self, reach: Reach) -> Bool { (@bits & tag_mask) == reach.tag }
-pub inline fn Value.is_counted(self) -> Bool { (@bits & (counted_bit | 1)) == counted_bit }
-pub inline fn Value.is_shared(self) -> Bool { (@bits & (shared_bit | 1)) == shared_bit }
-pub inline fn Value.is_lent(self) -> Bool { (@bits & (lent_bits | 1)) == lent_bits }
+pub inline fn Value.is_cell(self) -> Bool { not @is_small() and (Int(self) & tag_mask) != 0 }
+pub inline fn Value.has_reach(self, reach: Reach) -> Bool { (Int(self) & tag_mask) == reach.tag }
+pub inline fn Value.is_counted(self) -> Bool { (Int(self) & (counted_bit | 1)) == counted_bit }
+pub inline fn Value.is_shared(self) -> Bool { (Int(self) & (shared_bit | 1)) == shared_bit }
+pub inline fn Value.is_lent(self) -> Bool { (Int(self) & (lent_bits | 1)) == lent_bits }
 
 pub inline fn Value.is_counted_by_guest(self) -> Bool {
-  (@bits & 0b0111) == (shared_bit | counted_bit)
+  (Int(self) & 0b0111) == (shared_bit | counted_bit)
 }
 
-pub inline fn Value.address(self) -> Address { Int(u64.wrap(@bits) >> 4) }
+pub inline fn Value.address(self) -> Address { Int(u64.wrap(Int(self)) >> 4) }

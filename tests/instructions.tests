@@ -124,3 +124,19 @@ test "a bad operand is a fault" {
   expect fault_of((edit f) => f.field(f.record(), f.int(1))) == :wrong_type
   expect fault_of((edit f) => f.size(f.int(1))) == :wrong_type
 }
+
+test "a return frees and clears every slot of a large frame" {
+  var main = Function("main"), helper = Function("helper"), machine = Machine()
+  slots = List.filled_by(70, _ => helper.slot())
+  written = slots[each(0, 15, 16, 47, 48, 63, 64, 69)]
+  found = helper.assign(written)
+  helper.string("mug", into: written)
+  helper.give_back(found)
+  main.call("helper", [])
+  main.give_back(main.call("helper", []))
+
+  ann = machine.add_seller(10_000)
+  machine.start(ann, Script.link(main, [helper]))
+  expect machine.run(ann, 4) == :paused and machine.bill(ann) == 32 + 2 * 16
+  expect machine.run(ann, 100) == :finished and machine.result(ann) == :nil
+}
