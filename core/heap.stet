@@ -24,7 +24,6 @@ pub const list_kind = Kind(1)
 pub const record_kind = Kind(2)
 const number_kind = Kind(3)
 const vacant_kind = Kind(4)
-const moved_kind = Kind(5)
 
 const header_size = 16
 const large_class = 1
@@ -161,8 +160,10 @@ inline fn Heap.large_at(self, at: Address) -> edit Large {
 
 pub inline fn Heap.number(self, at: Address) -> Int { @word(at + header_size) }
 
-pub inline fn Heap.bytes(self, at: Address) -> [u8] {
-  header = @header(at)
+pub inline fn Heap.bytes(self, at: Address) -> [u8] { @contents(at, @header(at)) }
+
+// The bytes of a string, or of a small cell of any kind.
+pub inline fn Heap.contents(self, at: Address, header: Header) -> [u8] {
   if header.is_large() { return @large_at(at).bytes }
   @memory[at + header_size..at + header_size + header.used()]
 }
@@ -303,6 +304,11 @@ pub inline fn Heap.new_blank_string(edit self, note: u32, size: Int) -> Address 
 pub fn Heap.keep_string(edit self, note: u32, take bytes: List<u8>) -> Address {
   if bytes.size <= max_small_bytes { return @new_string(note, bytes) }
   @new_large(note, string_kind, Large { bytes })
+}
+
+// Makes a small list or record, whose items the caller has to set.
+pub inline fn Heap.new_blank_items(edit self, kind: Kind, size: Int) -> Address {
+  @allocate(0, kind, class_for(8 * size), 8 * size)
 }
 
 // Makes a list or a record with no items, and room to push that many.
@@ -446,6 +452,22 @@ pub inline fn Heap.holder(self, shared: Heap, value: Value) -> read Heap {
   if value.is_shared() { shared } else { self }
 }
 
+// Where a name with that prefix would go among a small record's first `size` items. Returns none if
+// it takes more than prefixes to tell, or a name doesn't have the reach of this heap's cells.
+pub inline fn Heap.place_for(self, record: Address, size: Int, prefix: u64, reach: Reach) -> Int? {
+  var index = size
+  while index >= 2 {
+    other = @small_item(record, index - 2)
+    if not other.has_reach(reach) { return none }
+    other_prefix = @prefix(other.address())
+    if other_prefix < prefix { break }
+    if other_prefix == prefix { return none }
+    index -= 2
+  }
+
+  index
+}
+
 // Where a name is among a record's items, or where it would go.
 pub type FieldPosition = found(Int) | belongs(Int)
 
@@ -488,56 +510,66 @@ pub inline fn Heap.move_in(
   edit pending: List<Address>,
   on_shared: fn(Value),
 ) -> (Value, Int) {
+  if not root.has_reach(:own) {
+    if not root.is_shared() { return (root, 0) }
+    on_shared(root.as_part())
+    return (root.as_part(), 0)
+  }
+
   var price = 0
-  moved = @forward(edit from, root, reach, edit pending, edit price)
-  if root.is_shared() { on_shared(moved) }
+  moved = @forward(edit from, root.address(), edit pending, edit price)
   while pending.pop() is some(at) {
+    is_large = @header(at).is_large()
     for index in 0..@item_count(at) {
-      item = @item(at, index)
-      if not item.is_cell() { continue }
-      forwarded = @forward(edit from, item, reach, edit pending, edit price)
-      @set_item(at, index, forwarded)
-      if item.is_shared() { on_shared(forwarded) }
+      var item = if is_large { @large_items(at).get(index) } else { @small_item(at, index) }
+      if item.has_reach(:own) {
+        item = Value.of_cell(@forward(edit from, item.address(), edit pending, edit price), reach)
+      } else if item.is_shared() {
+        item = item.as_part()
+        on_shared(item)
+      } else {
+        continue
+      }
+
+      if is_large { @large_items(at).set(index, item) } else { @set_small_item(at, index, item) }
     }
   }
 
-  (moved, price)
+  (Value.of_cell(moved, reach), price)
 }
 
-// A cell that has moved leaves its new address in place of its count.
+// Moves one cell, which leaves its new address in place of its count, with the bits flipped.
 inline fn Heap.forward(
   edit self,
   edit from: Heap,
-  value: Value,
-  reach: Reach,
+  source: Address,
   edit pending: List<Address>,
   edit price: Int,
-) -> Value {
-  if not value.has_reach(:own) {
-    return if value.is_shared() { Value.of_cell(value.address(), :part) } else { value }
+) -> Address {
+  (count, header) = (from.count(source), from.header(source))
+  if count < 0 {
+    @set_count(~count, @count(~count) + 1)
+    return ~count
   }
 
-  source = value.address()
-  header = from.header(source)
-  if header.kind() == moved_kind {
-    at = from.word(source)
-    @set_count(at, @count(at) + 1)
-    return Value.of_cell(at, reach)
-  }
-
-  price += from.price(source)
   var at: Address = 0
   if header.is_large() {
+    price += from.price(source)
     at = @new_large(0, header.kind(), from.take_large(source))
+    if header.has_items() { pending.push(at) }
   } else {
-    at = @allocate(0, header.kind(), class_for(header.used()), header.used())
-    for index in 0..max((header.used() + 7) >> 3, 1) {
-      @set_word(at + header_size + 8 * index, from.word(source + header_size + 8 * index))
+    class = class_for(header.used())
+    at = @allocate(0, header.kind(), class, header.used())
+    (start, end) = (header_size, header_size + (8 << class))
+    @memory[at + start..at + end].copy_from(from.memory[source + start..source + end])
+    if header.is_small(string_kind) {
+      price += string_price(header.used())
+    } else if not header.is_small(number_kind) {
+      price += list_price(header.used() >> 3)
+      pending.push(at)
     }
   }
 
-  if header.has_items() { pending.push(at) }
-  from.set_header(source, Header(0, moved_kind, header.class(), 0))
-  from.set_word(source, at)
-  Value.of_cell(at, reach)
+  from.set_count(source, ~at)
+  at
 }

@@ -118,13 +118,27 @@ pub inline fn Ledger.enlarge(edit self, from: LineId, to: Site, held: Int, extra
 
   earlier_peak = @peak
   (@bill, @peak, @peak_site) = (bill, bill, to)
-  if @lines[u32(from)].site == to {
-    @lines[u32(from)].held += extra
-    return from
-  }
-
   @lines[u32(from)].held -= held
   @add_at_peak(to, held + extra, earlier_peak)
+}
+
+// Does what `enlarge` would and returns true, if the value's line is already the site's, and the
+// charge fits. That's the usual case in a loop.
+pub inline fn Ledger.enlarge_again(edit self, line: LineId, site: Site, extra: Size) -> Bool {
+  claim if result { @bill == old @bill + extra } else { identical(self, old self) }
+  claim @peak == max(old @peak, @bill) and @quota == old @quota
+
+  bill = @bill + extra
+  if bill > @quota or @lines[u32(line)].site != site { return false }
+  if bill > @peak {
+    @lines[u32(line)].held += extra
+    (@peak, @peak_site) = (bill, site)
+  } else {
+    @lines[u32(line)].add(extra, @peak)
+  }
+
+  @bill = bill
+  true
 }
 
 // A new peak makes every saved value stale, so there's no need to save this one.

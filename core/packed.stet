@@ -4,12 +4,18 @@ import hint
 import ./word { Value }
 
 type Width = Int where 1 <= it <= 8
+type SpareBits = Int where 0 <= it < 64
 
 // An item is read and written as a whole word, so `bytes` goes on past the last one.
 pub type Packed {
   bytes: List<u8> = [],
   width: Width = 1,
   pub readonly size: Int = 0,
+
+  // These follow from the others: the bits that an item leaves of a word, and the next item's
+  // place.
+  spare_bits: SpareBits = 56,
+  end: Int = 0,
   expected_size: Size,
 }
 
@@ -17,62 +23,64 @@ pub type Packed {
 pub fn Packed.new(expected_size: Size) -> Packed { Packed { expected_size } }
 
 pub inline fn Packed.get(self, index: Int) -> Value {
-  Value(narrowed(Int.wrap(@bytes.load_le64(index * @width)), @width))
+  Value(narrowed(Int.wrap(@bytes.load_le64(index * @width)), @spare_bits))
 }
 
 pub inline fn Packed.push(edit self, value: Value) {
-  if narrowed(Int(value), @width) != Int(value) { @widen_for(value) }
-  if @size * @width + 8 > @bytes.size { @make_room() }
+  if narrowed(Int(value), @spare_bits) != Int(value) { @widen_for(value) }
+  if @end + 8 > @bytes.size { @make_room() }
   @push_in_room(value)
 }
 
 pub inline fn Packed.has_room_for(self, value: Value) -> Bool {
-  narrowed(Int(value), @width) == Int(value) and @size * @width + 8 <= @bytes.size
+  narrowed(Int(value), @spare_bits) == Int(value) and @end + 8 <= @bytes.size
 }
 
 // The caller has to ask `has_room_for` first.
 pub inline fn Packed.push_in_room(edit self, value: Value) {
-  @bytes.store_le64(@size * @width, u64.wrap(Int(value)))
+  @bytes.store_le64(@end, u64.wrap(Int(value)))
   @size += 1
+  @end += @width
 }
 
 pub fn Packed.set(edit self, index: Int, value: Value) {
   require 0 <= index < @size
 
-  if narrowed(Int(value), @width) != Int(value) { @widen_for(value) }
+  if narrowed(Int(value), @spare_bits) != Int(value) { @widen_for(value) }
   at = index * @width
-  mask = u64.max_value() >> (64 - 8 * @width)
+  mask = u64.max_value() >> @spare_bits
   @bytes.store_le64(at, (@bytes.load_le64(at) & ~mask) | (u64.wrap(Int(value)) & mask))
 }
 
 // Moves the last `count` items to `index`, and those that were there up.
 pub fn Packed.move_last(edit self, count: Int, index: Int) {
-  @bytes[index * @width..@size * @width].rotate_right(count * @width)
+  @bytes[index * @width..@end].rotate_right(count * @width)
 }
 
 // Keeps the low bytes of a word, and extends their sign.
-inline fn narrowed(bits: Int, width: Width) -> Int {
-  spare = 64 - 8 * width
-  (bits <<% spare) >> spare
-}
+inline fn narrowed(bits: Int, spare_bits: SpareBits) -> Int { (bits <<% spare_bits) >> spare_bits }
 
 fn Packed.make_room(edit self) {
   hint.no_inline()
   if @size < @expected_size {
     grow_exactly(edit @bytes, @expected_size * @width + 8)
   } else {
-    grow(edit @bytes, @size * @width + 8)
+    grow(edit @bytes, @end + 8)
   }
 }
 
 // The items move in place, so the last has to go first.
 fn Packed.widen_for(edit self, value: Value) {
   hint.no_inline()
-  old_width = @width
-  while narrowed(Int(value), @width) != Int(value) { @width += 1 }
+  (old_width, old_spare_bits) = (@width, @spare_bits)
+  while narrowed(Int(value), @spare_bits) != Int(value) {
+    (@width, @spare_bits) = (@width + 1, @spare_bits - 8)
+  }
+
+  @end = @size * @width
   @make_room()
   for index in reverse 0..@size {
-    bits = narrowed(Int.wrap(@bytes.load_le64(index * old_width)), old_width)
+    bits = narrowed(Int.wrap(@bytes.load_le64(index * old_width)), old_spare_bits)
     @set(index, Value(bits))
   }
 }

@@ -248,17 +248,21 @@ inline fn append(edit account: Account, site: Site, list: Value, item: Value) ->
   if header.is_large_list() {
     edit items = account.heap.large_items(at)
     if not items.has_room_for(item) { return false }
-    line = account.ledger.enlarge(
-      line_of(header),
-      site,
-      list_price(items.size),
-      slot_price,
-    ) catch _ {
-      return false
-    }
+    if account.ledger.enlarge_again(line_of(header), site, slot_price) {
+      items.push_in_room(item)
+    } else {
+      line = account.ledger.enlarge(
+        line_of(header),
+        site,
+        list_price(items.size),
+        slot_price,
+      ) catch _ {
+        return false
+      }
 
-    items.push_in_room(item)
-    if line != line_of(header) { account.heap.set_note(at, u32(line)) }
+      items.push_in_room(item)
+      account.heap.set_note(at, u32(line))
+    }
   } else {
     if not header.is_small(list_kind) or header.used() == header.room() { return false }
     size = header.used() >> 3
@@ -326,18 +330,8 @@ inline fn set_field(
   if not header.is_small(record_kind) or header.used() + 16 > header.room() { return none }
   if not account.heap.header(name.address()).is_string() { return none }
 
-  prefix = account.heap.prefix(name.address())
   size = header.used() >> 3
-  var index = size
-  while index >= 2 {
-    other = account.heap.small_item(at, index - 2)
-    if other.is_shared() { return none }
-    other_prefix = account.heap.prefix(other.address())
-    if other_prefix < prefix { break }
-    if other_prefix == prefix { return none }
-    index -= 2
-  }
-
+  index = try account.heap.place_for(at, size, account.heap.prefix(name.address()), :own)
   line = account.ledger.enlarge(line_of(header), site, list_price(size), 2 * slot_price) catch _ {
     return none
   }

@@ -1,5 +1,6 @@
 // Copies values between the host and a heap.
 
+import hint
 import json
 import ./heap { Heap, list_kind, max_small_items, record_kind }
 import ./values { list_price, record_price, string_price }
@@ -74,6 +75,19 @@ pub inline fn copy_in(edit heap: Heap, reach: Reach, data: Data) -> Value {
 
 // allow(may-not-terminate): it follows a finite tree, which the host built.
 pub fn copy_list_in(edit heap: Heap, reach: Reach, items: [Data]) -> Value {
+  if items.size > max_small_items { return copy_large_list_in(edit heap, reach, items) }
+  at = heap.new_blank_items(list_kind, items.size)
+  for index, item in items {
+    value = copy_in(edit heap, reach, item)
+    heap.set_small_item(at, index, value)
+  }
+
+  Value.of_cell(at, reach)
+}
+
+// allow(may-not-terminate): it follows a finite tree, which the host built.
+fn copy_large_list_in(edit heap: Heap, reach: Reach, items: [Data]) -> Value {
+  hint.no_inline()
   at = heap.new_items(0, list_kind, items.size)
   for item in items {
     value = copy_in(edit heap, reach, item)
@@ -83,37 +97,55 @@ pub fn copy_list_in(edit heap: Heap, reach: Reach, items: [Data]) -> Value {
   Value.of_cell(at, reach)
 }
 
+// A few fields are quicker to put in order as they come.
 // allow(may-not-terminate): it follows a finite tree, which the host built.
 fn copy_record_in(edit heap: Heap, reach: Reach, fields: Map<Text, Data>) -> Value {
-  at = heap.new_items(0, record_kind, 2 * fields.size)
-  record = Value.of_cell(at, reach)
-  if 2 * fields.size > max_small_items {
-    positions = List.filled_by(fields.size, position => position)
-    for position in positions.sorted_by(position => fields.key_at(position)[..]) {
-      name = Value.of_cell(heap.new_string(0, fields.key_at(position)), reach)
-      value = copy_in(edit heap, reach, fields.value_at(position))
-      heap.push(at, name)
-      heap.push(at, value)
-    }
-
-    return record
-  }
-
-  // A few fields are quicker to put in order as they come.
+  if 2 * fields.size > max_small_items { return copy_large_record_in(edit heap, reach, fields) }
+  at = heap.new_blank_items(record_kind, 2 * fields.size)
+  var size = 0
   for text, data in fields {
-    name = Value.of_cell(heap.new_string(0, text), reach)
-    :belongs(index) = heap.find_field(heap, record, name) else panic("a map's keys differ")
+    name = heap.new_string(0, text)
+    index =
+      heap.place_for(at, size, heap.prefix(name), reach) else count_before(fields, size / 2, text)
     value = copy_in(edit heap, reach, data)
-    heap.insert_field(at, index, name, value)
+    heap.insert_small_field(at, size, index, Value.of_cell(name, reach), value)
+    size += 2
   }
 
-  record
+  Value.of_cell(at, reach)
+}
+
+// The number of items that the first `count` fields put before a name.
+fn count_before(fields: Map<Text, Data>, count: Int, name: Str) -> Int {
+  hint.no_inline()
+  var items = 0
+  for position in 0..count {
+    if fields.key_at(position) < name { items += 2 }
+  }
+
+  items
+}
+
+// allow(may-not-terminate): it follows a finite tree, which the host built.
+fn copy_large_record_in(edit heap: Heap, reach: Reach, fields: Map<Text, Data>) -> Value {
+  hint.no_inline()
+  at = heap.new_items(0, record_kind, 2 * fields.size)
+  positions = List.filled_by(fields.size, position => position)
+  for position in positions.sorted_by(position => fields.key_at(position)[..]) {
+    name = Value.of_cell(heap.new_string(0, fields.key_at(position)), reach)
+    value = copy_in(edit heap, reach, fields.value_at(position))
+    heap.push(at, name)
+    heap.push(at, value)
+  }
+
+  Value.of_cell(at, reach)
 }
 
 // Copies a value out, with a separate copy of a part for each reference to it. A script can make
 // that exponentially larger than its bill, or too deep for the host's stack, so both are limited.
 pub fn copy_out(own: Heap, shared: Heap, value: Value, max_bytes: Int, max_depth: Int) -> Data
     fails CopyError {
+  if max_depth < 0 { fail :too_deep(max_depth) }
   var copier = Copier { own, shared, max_bytes, max_depth }
   copier.data(value, 0)
 }
@@ -122,44 +154,53 @@ type Copier { own: read Heap, shared: read Heap, max_bytes: Int, max_depth: Int,
 
 // `depth` counts the lists and records that the value is inside.
 inline fn Copier.data(edit self, value: Value, depth: Int) -> Data fails CopyError {
-  if depth > @max_depth { fail :too_deep(@max_depth) }
   if value.is_small() { return :int(value.small()) }
   if not value.is_cell() {
     return if value == nil { :nil } else { :bool(value == true_value) }
   }
 
-  heap = @own.holder(@shared, value)
-  header = heap.header(value.address())
-  if header.is_string() { return :string(@text(value)) }
-  if header.is_number() { return :int(heap.number(value.address())) }
-  @list_or_record(value, depth)
+  (heap, at) = (@own.holder(@shared, value), value.address())
+  header = heap.header(at)
+  if header.is_string() {
+    return :string(text_of(edit @bytes, @max_bytes, heap.contents(at, header)))
+  }
+
+  if header.is_number() { return :int(heap.number(at)) }
+  if header.kind() == list_kind { @list(value, depth) } else { @record(value, depth) }
 }
 
-inline fn Copier.text(edit self, string: Value) -> Text fails CopyError {
-  @count(string_price(@own.bytes_of(@shared, string).size))
-  @own.bytes_of(@shared, string).utf8() else panic("a script's strings are UTF-8")
+inline fn text_of(edit total: Int, max_bytes: Int, bytes: [u8]) -> Text fails CopyError {
+  total += string_price(bytes.size)
+  if total > max_bytes { fail :too_large(max_bytes) }
+  bytes.utf8() else panic("a script's strings are UTF-8")
 }
 
-inline fn Copier.count(edit self, bytes: Int) fails CopyError {
-  @bytes += bytes
+// Counts a list or a record against both limits, and returns its number of items.
+inline fn Copier.enter(edit self, value: Value, depth: Int) -> Int fails CopyError {
+  size = @own.holder(@shared, value).item_count(value.address())
+  @bytes += list_price(size)
   if @bytes > @max_bytes { fail :too_large(@max_bytes) }
+  if size > 0 and depth >= @max_depth { fail :too_deep(@max_depth) }
+  size
 }
 
 // allow(may-not-terminate): `depth` rises with each call, and is refused past `max_depth`.
-fn Copier.list_or_record(edit self, value: Value, depth: Int) -> Data fails CopyError {
-  at = value.address()
-  size = @own.holder(@shared, value).item_count(at)
-  @count(list_price(size))
-  if @own.holder(@shared, value).header(at).kind() == list_kind {
-    return :list(List.filled_by(size, index => @data(@item(value, index), depth + 1)))
-  }
+fn Copier.list(edit self, list: Value, depth: Int) -> Data fails CopyError {
+  size = @enter(list, depth)
+  var items = List<Data>()
+  items.reserve_exact(size)
+  for index in 0..size { items.push(@data(@item(list, index), depth + 1)) }
+  :list(items)
+}
 
-  if size > 0 and depth + 1 > @max_depth { fail :too_deep(@max_depth) }
+// allow(may-not-terminate): `depth` rises with each call, and is refused past `max_depth`.
+fn Copier.record(edit self, record: Value, depth: Int) -> Data fails CopyError {
+  size = @enter(record, depth)
   var fields = Map<Text, Data>()
   fields.reserve(size / 2)
   for index in 0..size by 2 {
-    name = @text(@item(value, index))
-    fields.put(name, @data(@item(value, index + 1), depth + 1))
+    name = text_of(edit @bytes, @max_bytes, @own.bytes_of(@shared, @item(record, index)))
+    fields.put(name, @data(@item(record, index + 1), depth + 1))
   }
 
   :record(fields)

@@ -55,4 +55,5 @@ pub inline fn Value.is_counted_by_guest(self) -> Bool {
   (Int(self) & 0b0111) == (shared_bit | counted_bit)
 }
 
+pub inline fn Value.as_part(self) -> Value { Value((Int(self) & ~tag_mask) | Reach.part.tag) }
 pub inline fn Value.address(self) -> Address { Int(u64.wrap(Int(self)) >> 4) }
