@@ -93,8 +93,9 @@ inline fn Account.count_down(edit self, edit store: Store, value: Value) {
 fn Account.free_pending(edit self, edit store: Store) {
   hint.no_inline()
   while @pending.pop() is some(at) {
-    for index in 0..@heap.item_count(at) {
-      item = @heap.item(at, index)
+    is_large = @heap.header(at).is_large()
+    for index in 0..@heap.part_count(at) {
+      item = if is_large { @heap.large_items(at).get(index) } else { @heap.small_item(at, index) }
       if item.is_counted() { @count_down(edit store, item) }
     }
 

@@ -176,6 +176,15 @@ pub inline fn Heap.item_count(self, at: Address) -> Int {
   if header.is_large() { @large_at(at).items.size } else { header.used() >> 3 }
 }
 
+// The number of items that a walk has to look at, which is 0 if none of them can be a cell.
+pub inline fn Heap.part_count(self, at: Address) -> Int {
+  header = @header(at)
+  if not header.has_items() { return 0 }
+  if not header.is_large() { return header.used() >> 3 }
+  items = @large_at(at).items
+  if items.has_only_small_numbers() { 0 } else { items.size }
+}
+
 pub inline fn Heap.item(self, at: Address, index: Int) -> Value {
   if @header(at).is_large() { return @large_at(at).items.get(index) }
   @small_item(at, index)
@@ -520,7 +529,7 @@ pub inline fn Heap.move_in(
   moved = @forward(edit from, root.address(), edit pending, edit price)
   while pending.pop() is some(at) {
     is_large = @header(at).is_large()
-    for index in 0..@item_count(at) {
+    for index in 0..@part_count(at) {
       var item = if is_large { @large_items(at).get(index) } else { @small_item(at, index) }
       if item.has_reach(:own) {
         item = Value.of_cell(@forward(edit from, item.address(), edit pending, edit price), reach)

@@ -44,7 +44,7 @@ pub fn Store.bundle(edit self, value: Value, price: Int) {
   id = @vacant_bundles.pop() else return
   var cell_count = @add_to_bundle(value.address(), id)
   while @pending.pop() is some(at) {
-    for index in 0..@heap.item_count(at) {
+    for index in 0..@heap.part_count(at) {
       item = @heap.item(at, index)
       if item.is_cell() { cell_count += @add_to_bundle(item.address(), id) }
     }
@@ -75,7 +75,7 @@ fn Store.take_back(edit self, id: BundleId) {
   @pending.push(@bundles[id].root else panic("only a bundle is lent"))
   while @pending.pop() is some(at) {
     if @heap.header(at).is_vacant() or @is_held(at) { continue }
-    for index in 0..@part_count(at) {
+    for index in 0..@heap.part_count(at) {
       item = @heap.item(at, index)
       if item.is_cell() { @pending.push(item.address()) }
     }
@@ -168,12 +168,10 @@ fn Guest.count_kept_parts(
 
   var at: Address = 0
   while at < own.end() {
-    if own.header(at).has_items() {
-      for index in 0..own.item_count(at) {
-        item = own.item(at, index)
-        if store.is_lent_part(item, loan) {
-          own.set_item(at, index, @count_part(edit store, item, loan))
-        }
+    for index in 0..own.part_count(at) {
+      item = own.item(at, index)
+      if store.is_lent_part(item, loan) {
+        own.set_item(at, index, @count_part(edit store, item, loan))
       }
     }
 

@@ -11,6 +11,7 @@ import ./account { Account }
 import ./fault { Fault }
 import ./heap { Kind, list_kind, record_kind, string_kind }
 import ./ledger { LineId, Site }
+import ./packed { Packed }
 import ./store { Store }
 import ./values { list_price, record_price, slot_price, string_price }
 import ./word { Address, Value, nil }
@@ -172,10 +173,17 @@ pub fn repeat(edit account: Account, store: Store, site: Site, value: Value, cou
   size = item_count(account, store, value, list_kind)
   note = pay(edit account, site, repeated_price(list_price(0), slot_price * size, count))
   at = account.heap.new_items(note, list_kind, size * count)
-  if size > 0 {
+  if size * count == 0 { return own(at) }
+  if not account.heap.header(at).is_large() {
     for _ in 0..count { push_items(edit account, store, at, value, 0, size) }
+    return own(at)
   }
 
+  push_items(edit account, store, at, value, 0, size)
+  var items = replace(edit account.heap.large_items(at), Packed(0))
+  items.repeat(count)
+  retain_from(edit account, items, size)
+  account.heap.large_items(at) = items
   own(at)
 }
 
@@ -348,10 +356,26 @@ inline fn push(edit account: Account, at: Address, value: Value) {
 
 fn push_items(edit account: Account, store: Store, at: Address, from: Value, start: Int, end: Int) {
   hint.no_inline()
+  if account.heap.header(at).is_large()
+      and account.header(store, from).is_large()
+      and not from.has_reach(:guest) {
+    var items = replace(edit account.heap.large_items(at), Packed(0))
+    first = items.size
+    items.extend(account.holder(store, from).large_items(from.address()), start, end)
+    retain_from(edit account, items, first)
+    account.heap.large_items(at) = items
+    return
+  }
+
   for index in start..end {
     item = account.retain_item(store, from, index)
     account.heap.push(at, item)
   }
+}
+
+fn retain_from(edit account: Account, items: Packed, first: Int) {
+  if items.has_only_small_numbers() { return }
+  for index in first..items.size { account.retain(items.get(index)) }
 }
 
 // A value that's added to itself is copied. Editing it would make a cycle, which no count can free.

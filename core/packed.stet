@@ -17,6 +17,9 @@ pub type Packed {
   spare_bits: SpareBits = 56,
   end: Int = 0,
   expected_size: Size,
+
+  // The bits that every item has had, as a whole word.
+  common_bits: Int = -1,
 }
 
 // Room is made for exactly `expected_size` items, and after that in steps.
@@ -39,6 +42,7 @@ pub inline fn Packed.has_room_for(self, value: Value) -> Bool {
 // The caller has to ask `has_room_for` first.
 pub inline fn Packed.push_in_room(edit self, value: Value) {
   @bytes.store_le64(@end, u64.wrap(Int(value)))
+  @common_bits &= Int(value)
   @size += 1
   @end += @width
 }
@@ -47,9 +51,47 @@ pub fn Packed.set(edit self, index: Int, value: Value) {
   require 0 <= index < @size
 
   if narrowed(Int(value), @spare_bits) != Int(value) { @widen_for(value) }
+  @common_bits &= Int(value)
   at = index * @width
   mask = u64.max_value() >> @spare_bits
   @bytes.store_le64(at, (@bytes.load_le64(at) & ~mask) | (u64.wrap(Int(value)) & mask))
+}
+
+// If this is true, no item needs to be counted or followed.
+pub inline fn Packed.has_only_small_numbers(self) -> Bool { Value(@common_bits).is_small() }
+
+pub fn Packed.extend(edit self, from: Packed, start: Int, end: Int) {
+  require 0 <= start <= end <= from.size
+
+  if from.width > @width { @widen(from.width) }
+  if from.width < @width {
+    for index in start..end { @push(from.get(index)) }
+    return
+  }
+
+  at = @end
+  @add_blank(end - start)
+  @bytes[at..@end].copy_from(from.bytes[start * @width..end * @width])
+  @common_bits &= from.common_bits
+}
+
+// Repeats the items until there are `count` times as many.
+pub fn Packed.repeat(edit self, count: Int) {
+  require count >= 1
+
+  var filled = @end
+  @add_blank(@size * (count - 1))
+  while filled < @end {
+    more = min(filled, @end - filled)
+    @bytes.copy_items(0, filled, more)
+    filled += more
+  }
+}
+
+fn Packed.add_blank(edit self, count: Int) {
+  @size += count
+  @end += count * @width
+  if @end + 8 > @bytes.size { @make_room() }
 }
 
 // Moves the last `count` items to `index`, and those that were there up.
@@ -62,26 +104,32 @@ inline fn narrowed(bits: Int, spare_bits: SpareBits) -> Int { (bits <<% spare_bi
 
 fn Packed.make_room(edit self) {
   hint.no_inline()
-  if @size < @expected_size {
+  if @size <= @expected_size {
     grow_exactly(edit @bytes, @expected_size * @width + 8)
   } else {
     grow(edit @bytes, @end + 8)
   }
 }
 
-// The items move in place, so the last has to go first.
 fn Packed.widen_for(edit self, value: Value) {
   hint.no_inline()
-  (old_width, old_spare_bits) = (@width, @spare_bits)
-  while narrowed(Int(value), @spare_bits) != Int(value) {
-    (@width, @spare_bits) = (@width + 1, @spare_bits - 8)
-  }
+  magnitude = if Int(value) < 0 { ~Int(value) } else { Int(value) }
+  @widen(magnitude.bit_width() / 8 + 1)
+}
 
-  @end = @size * @width
+// The items move in place, so the last has to go first. Each word that's written ends with the
+// start of the items after it.
+fn Packed.widen(edit self, width: Width) {
+  (old_width, old_spare_bits) = (@width, @spare_bits)
+  (@width, @spare_bits, @end) = (width, 64 - 8 * width, @size * width)
   @make_room()
+
+  mask = u64.max_value() >> @spare_bits
+  var word: u64 = 0
   for index in reverse 0..@size {
     bits = narrowed(Int.wrap(@bytes.load_le64(index * old_width)), old_spare_bits)
-    @set(index, Value(bits))
+    word = (word.rotate_left(8 * width) & ~mask) | (u64.wrap(bits) & mask)
+    @bytes.store_le64(index * width, word)
   }
 }
 

@@ -1,6 +1,12 @@
 // A word is shifted right, so that every width comes up.
 type Shift = Int where 0 <= it < 64
-type Step = push(Int, Shift) | set(u8, Int, Shift) | move_last(u8)
+
+type Step =
+  | push(Int, Shift)
+  | set(u8, Int, Shift)
+  | move_last(u8)
+  | extend(List<(Int, Shift)>)
+  | double
 
 test "packed items behave as a list does" (expected_size: u8, steps: List<Step>) {
   var packed = Packed(expected_size), plain = List<Value>()
@@ -9,6 +15,16 @@ test "packed items behave as a list does" (expected_size: u8, steps: List<Step>)
       :push(bits, shift) => {
         packed.push(Value(bits >> shift))
         plain.push(Value(bits >> shift))
+      }
+      :extend(items) => {
+        var other = Packed(0)
+        for (bits, shift) in items { other.push(Value(bits >> shift)) }
+        packed.extend(other, other.size / 2, other.size)
+        for index in other.size / 2..other.size { plain.push(other.get(index)) }
+      }
+      :double => if plain.size < 100 {
+        packed.repeat(2)
+        plain = plain.repeat(2)
       }
       _ if plain.size < 2 => {}
       :set(index, bits, shift) => {
@@ -23,6 +39,7 @@ test "packed items behave as a list does" (expected_size: u8, steps: List<Step>)
     }
 
     expect List.filled_by(packed.size, index => packed.get(index)) == plain
+    expect not packed.has_only_small_numbers() or plain.all(value => value.is_small())
   }
 }
 

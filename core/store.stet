@@ -54,7 +54,7 @@ pub fn Store.keep(edit self, value: Value) {
   @count_up(value.address())
   while @pending.pop() is some(at) {
     @marketplace_bill += @heap.price(at)
-    for index in 0..@part_count(at) {
+    for index in 0..@heap.part_count(at) {
       item = @heap.item(at, index)
       if item.is_cell() { @count_up(item.address()) }
     }
@@ -67,7 +67,7 @@ pub fn Store.discard(edit self, value: Value) {
   @count_down(value.address())
   while @pending.pop() is some(at) {
     @marketplace_bill -= @heap.price(at)
-    for index in 0..@part_count(at) {
+    for index in 0..@heap.part_count(at) {
       item = @heap.item(at, index)
       if item.is_cell() { @count_down(item.address()) }
     }
@@ -93,10 +93,6 @@ inline fn Store.count_down(edit self, at: Address) {
 }
 
 inline fn Store.is_kept(self, at: Address) -> Bool { (@heap.count(at) & count_mask) != 0 }
-
-inline fn Store.part_count(self, at: Address) -> Int {
-  if @heap.header(at).has_items() { @heap.item_count(at) } else { 0 }
-}
 
 inline fn Store.is_held(self, at: Address) -> Bool {
   @is_kept(at) or @heap.header(at).note() > 0 or @bundles[@bundle_of(at)].loan_count > 0
@@ -163,7 +159,7 @@ pub fn Guest.release(edit self, edit store: Store, edit ledger: Ledger, value: V
 
   @count_down(edit store, edit ledger, value.address())
   while store.pending.pop() is some(at) {
-    for index in 0..store.part_count(at) {
+    for index in 0..store.heap.part_count(at) {
       item = store.heap.item(at, index)
       if item.is_cell() { @count_down(edit store, edit ledger, item.address()) }
     }
@@ -207,7 +203,7 @@ fn Guest.check_room(self, store: Store, ledger: Ledger, root: Address) fails Ove
   var bytes = store.heap.price(root), seen = Set.of([root]), unvisited: List<Address> = [root]
   ledger.check(bytes)
   while unvisited.pop() is some(at) {
-    for index in 0..store.part_count(at) {
+    for index in 0..store.heap.part_count(at) {
       item = store.heap.item(at, index)
       if not item.is_cell() or seen.has(item.address()) or @reaches(store, item.address()) {
         continue
@@ -230,7 +226,7 @@ fn Guest.reaches(self, store: Store, at: Address) -> Bool {
 fn Guest.join_from(edit self, edit store: Store, first: Address, line: LineId) -> Int {
   var bytes = @join(edit store, first, line)
   while store.pending.pop() is some(at) {
-    for index in 0..store.heap.item_count(at) {
+    for index in 0..store.heap.part_count(at) {
       item = store.heap.item(at, index)
       if item.is_cell() { bytes += @join(edit store, item.address(), line) }
     }
