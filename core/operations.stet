@@ -43,10 +43,9 @@ pub inline fn new_short_string(edit account: Account, site: Site, size: u8, byte
   own(account.heap.new_short_string(note, size, bytes))
 }
 
-pub inline fn to_string(edit account: Account, site: Site, number: Int) -> Value {
-  if not 0 <= number < 100_000_000 { return to_long_string(edit account, site, number) }
-
-  var digits: u64 = 0, size: u8 = 0, rest = u32(number)
+// The number has to have no more than eight digits.
+pub inline fn to_short_string(edit account: Account, site: Site, number: u32) -> Value {
+  var digits: u64 = 0, size: u8 = 0, rest = number
   loop {
     digits = (digits << 8) | u64('0' + rest % 10)
     size += 1
@@ -55,10 +54,10 @@ pub inline fn to_string(edit account: Account, site: Site, number: Int) -> Value
   }
 }
 
-fn to_long_string(edit account: Account, site: Site, number: Int) -> Value {
+pub fn to_string(edit account: Account, site: Site, number: Int) -> Value {
   hint.no_inline()
   var digits = [u8(0); 20], start = digits.size, rest = number
-  while rest != 0 {
+  while rest != 0 or start == digits.size {
     start -= 1
     digits[start] = u8('0' + (rest % 10).abs())
     rest /= 10

@@ -9,6 +9,7 @@ import hint
 import ./account { Account }
 import ./heap { Header, Heap, list_kind, max_small_bytes, record_kind, string_kind }
 import ./ledger { LineId, Site }
+import ./operations
 import ./program { Program }
 import ./values { list_price, slot_price, string_price }
 import ./word { Address, Value, false_value, nil, true_value }
@@ -82,6 +83,16 @@ pub fn run(
         line = account.ledger.charge(site, string_price(bytes.size)) catch _ { break }
         replace(edit frame[to], own(account.heap.new_string(u32(line), bytes)))
       }
+      :to_string(to, from) => {
+        number = frame[from]
+        if not number.is_small() or not 0 <= number.small() < 100_000_000 { break }
+        made = operations.to_short_string(edit account, site, u32(number.small())) catch _ { break }
+        replace(edit frame[to], made)
+      }
+      :record(to) => {
+        made = operations.new_record(edit account, site) catch _ { break }
+        replace(edit frame[to], made)
+      }
       :append(list, item) => {
         if not append(edit account, site, frame[list], frame[item]) { break }
         nil
@@ -132,8 +143,8 @@ pub fn run(
         if frame[condition] != true_value { break }
         nil
       }
-      :large_int(_, _) | :to_string(_, _) | :list(_, _) | :repeat(_, _, _) | :slice(_, _) => break
-      :record(_) | :field_names(_, _) | :load_shared(_, _) => break
+      :large_int(_, _) | :list(_, _) | :repeat(_, _, _) | :slice(_, _) => break
+      :field_names(_, _) | :load_shared(_, _) => break
       :call(_, _) | :give_back(_) | :give_back_nil => break
     }
 
