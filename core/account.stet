@@ -33,7 +33,7 @@ pub inline fn Account.header(self, store: Store, value: Value) -> Header {
 // Counts another reference to a value that the account already reaches, which costs it nothing.
 pub inline fn Account.retain(edit self, value: Value) {
   if value.has_reach(:own) {
-    @heap.set_count(value.address(), @heap.count(value.address()) + 1)
+    @heap.count_up(value.address())
   } else if value.is_counted() {
     @guest.retain(value)
   }
@@ -51,7 +51,7 @@ pub inline fn Account.retain_item(edit self, store: Store, parent: Value, index:
 // if such a cell is edited. A shared value never counts, or what one seller needed would depend on
 // what the others were holding.
 pub inline fn Account.is_sole(self, value: Value) -> Bool {
-  value.has_reach(:own) and @heap.count(value.address()) == 1
+  value.has_reach(:own) and @heap.header(value.address()).has_one_reference()
 }
 
 // Gives up a counted reference, and refunds everything that the account could only reach through
@@ -66,13 +66,9 @@ pub fn Account.release(edit self, edit store: Store, value: Value) {
 pub inline fn Account.release_quickly(edit self, value: Value) -> Bool {
   if value.is_shared() { return false }
   at = value.address()
-  (count, header) = (@heap.count(at), @heap.header(at))
-  if count > 1 {
-    @heap.set_count(at, count - 1)
-    return true
-  }
-
-  if not header.is_small(string_kind) { return false }
+  header = @heap.header(at)
+  if @heap.count_down_quickly(at, header) { return true }
+  if not header.has_one_reference() or not header.is_small(string_kind) { return false }
   @heap.free_small(at, header)
   @ledger.refund(LineId(header.note()), string_price(header.used()))
   true
@@ -82,8 +78,7 @@ inline fn Account.count_down(edit self, edit store: Store, value: Value) {
   if value.is_shared() { return @guest.release(edit store, edit @ledger, value) }
 
   at = value.address()
-  count = @heap.count(at)
-  if count > 1 { return @heap.set_count(at, count - 1) }
+  if not @heap.count_down(at) { return }
 
   header = @heap.header(at)
   if not header.is_number() { @ledger.refund(LineId(header.note()), @heap.price(at)) }

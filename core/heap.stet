@@ -1,14 +1,18 @@
 // Stores strings, lists, records and large numbers as cells in one block of bytes.
 //
-//   bytes 0..8    a count of references, or for a vacant cell the address of the next one
-//   bytes 8..12   a note for the heap's owner
-//   byte  12      the cell's kind, and a flag that says if it's large
-//   byte  13      its class, which gives it room for 8, 16, 32, 64 or 128 bytes of contents
-//   bytes 14..16  the size of its contents in bytes
+// A cell starts with a header of one word:
+//   bits 0..16   a count of references
+//   bit  16      a flag that says that more references are counted in `carries`
+//   bits 17..21  the cell's kind, and a flag that says if it's large
+//   bits 21..24  its class, which gives it room for 8, 16, 32, 64 or 128 bytes of contents
+//   bits 24..32  the size of its contents in bytes
+//   bits 32..64  a note for the heap's owner
 //
 // The contents follow. If they're too large for that, they're in a list of their own, and the
 // cell's second word of contents is its position. Either way, the first word of a string's contents
 // has its first eight bytes, padded with zeros, which settle most comparisons.
+//
+// A vacant cell's first word of contents is the address of the next one of its class.
 //
 // A record's items are a name and then its value for each field, in the order of the names.
 
@@ -24,8 +28,12 @@ pub const list_kind = Kind(1)
 pub const record_kind = Kind(2)
 const number_kind = Kind(3)
 const vacant_kind = Kind(4)
+const moved_kind = Kind(5)
 
-const header_size = 16
+const header_size = 8
+const max_count: u64 = 0xffff
+const carry_flag: u64 = 1 << 16
+const carry_size: u64 = 0x8000
 const large_class = 1
 const large_flag: u8 = 8
 const no_cell = -1
@@ -35,32 +43,35 @@ pub const max_small_items = max_small_bytes / 8
 
 type Class = Int where 0 <= it < 8
 
-// A cell's second word.
 pub type Header { bits: u64 }
 
+// The count starts at 1.
 inline fn Header.new(note: u32, kind: Kind, class: Class, size: Int) -> Header {
-  Header {
-    bits: u64(note) | (u64(u8(kind)) << 32) | (u64(u8(class)) << 40) | (u64(u16(size)) << 48),
-  }
+  form = (u64(u8(kind)) << 17) | (u64(u8(class)) << 21) | (u64(u8(size)) << 24)
+  Header { bits: (u64(note) << 32) | form | 1 }
 }
 
-pub inline fn Header.note(self) -> u32 { u32.wrap(@bits) }
-pub inline fn Header.kind(self) -> Kind { Kind(@form() & ~large_flag) }
-inline fn Header.form(self) -> u8 { u8.wrap(@bits >> 32) }
-pub inline fn Header.is_small(self, kind: Kind) -> Bool { @form() == u8(kind) }
-pub inline fn Header.is_large_list(self) -> Bool { @form() == (u8(list_kind) | large_flag) }
+pub inline fn Header.note(self) -> u32 { u32(@bits >> 32) }
+pub inline fn Header.kind(self) -> Kind { Kind(u8((@bits >> 17) & 7)) }
+inline fn Header.has_form(self, form: u8) -> Bool { (@bits & (15 << 17)) == u64(form) << 17 }
+pub inline fn Header.is_small(self, kind: Kind) -> Bool { @has_form(u8(kind)) }
+pub inline fn Header.is_large_list(self) -> Bool { @has_form(u8(list_kind) | large_flag) }
 pub inline fn Header.is_string(self) -> Bool { @kind() == string_kind }
 pub inline fn Header.is_number(self) -> Bool { @kind() == number_kind }
 pub inline fn Header.is_vacant(self) -> Bool { @kind() == vacant_kind }
 pub inline fn Header.has_items(self) -> Bool { @kind() == list_kind or @kind() == record_kind }
-pub inline fn Header.is_large(self) -> Bool { @form() >= large_flag }
-inline fn Header.class(self) -> Class { Int((@bits >> 40) & 7) }
+pub inline fn Header.is_large(self) -> Bool { (@bits & (u64(large_flag) << 17)) != 0 }
+inline fn Header.class(self) -> Class { Int((@bits >> 21) & 7) }
 pub inline fn Header.room(self) -> Int { 8 << @class() }
-pub inline fn Header.used(self) -> Int { Int(@bits >> 48) }
+pub inline fn Header.used(self) -> Int { Int((@bits >> 24) & 0xff) }
+
+inline fn Header.count(self) -> u64 { @bits & max_count }
+pub inline fn Header.has_references(self) -> Bool { @count() != 0 }
+pub inline fn Header.has_one_reference(self) -> Bool { (@bits & (carry_flag | max_count)) == 1 }
 
 // The header of a small cell that has grown by that many bytes, and has room for them.
 pub inline fn Header.grown(self, note: u32, bytes: Int) -> Header {
-  Header { bits: (((@bits >> 32) + (u64(u8(bytes)) << 16)) << 32) | u64(note) }
+  Header { bits: (u64(note) << 32) | u64(u32.wrap(@bits) + (u32(u8(bytes)) << 24)) }
 }
 
 // The smallest class that has room for that many bytes.
@@ -88,23 +99,40 @@ fn Shelf.remove(edit self, index: Int, take empty: T) -> ignorable T {
 // A variant would cost a test on every read.
 type Large { bytes: List<u8> = [], items: Packed = Packed(0) }
 
+// Each time that a header's count fills, `carry_size` of its references are moved to one of these.
+// There are too few for a search to matter.
+type Carry { at: Address, count: Int }
+
 pub type Heap {
   memory: List<u8> = [],
   top: Int = 0,
   first_vacant: [Int; 8] = [no_cell; 8],
   large: Shelf<Large> = Shelf {},
+  carries: List<Carry> = [],
+
+  // The bytes before each cell.
+  margin: Int = 0,
 }
 
 pub fn Heap.new() -> Heap { Heap {} }
+
+// Makes a heap with a word before each cell, for its owner's use. It's 0 until it's set, and has to
+// be put back to 0 before the cell is freed. Such a heap mustn't be cleared.
+pub fn Heap.with_marks() -> Heap { Heap { margin: 8 } }
+
+pub inline fn Heap.mark(self, at: Address) -> Int { @word(at - 8) }
+pub inline fn Heap.set_mark(edit self, at: Address, mark: Int) { @set_word(at - 8, mark) }
 
 // Frees every cell at once, and keeps the memory if it's no more than `max_kept` bytes.
 pub inline fn Heap.clear(edit self, max_kept: Int) {
   (@top, @first_vacant) = (0, [no_cell; 8])
   if @memory.size > max_kept { @memory = [] }
   if not @large.rows.is_empty() { @large = Shelf {} }
+  if not @carries.is_empty() { @carries = [] }
 }
 
-// Gives an empty heap the cells of one that has none vacant, which is then only fit to be cleared.
+// Gives an empty heap the cells of another, which is then only fit to be cleared. Each of them has
+// to have just one reference.
 pub inline fn Heap.take_cells(edit self, edit from: Heap) {
   @top = from.top
   if @top > @memory.size {
@@ -116,13 +144,16 @@ pub inline fn Heap.take_cells(edit self, edit from: Heap) {
   if not from.large.rows.is_empty() { swap(edit @large, edit from.large) }
 }
 
-// The next cell's address, vacant or not. The first is at 0.
-pub inline fn Heap.after(self, at: Address) -> Address { at + header_size + @header(at).room() }
+// The next cell's address, vacant or not. In a heap without marks, the first is at 0.
+pub inline fn Heap.after(self, at: Address) -> Address {
+  at + header_size + @header(at).room() + @margin
+}
+
 pub inline fn Heap.end(self) -> Address { @top }
 
 // The number of strings, lists and records. It visits every cell, so it's meant for tests.
 pub fn Heap.cell_count(self) -> Int {
-  var count = 0, at: Address = 0
+  var count = 0, at: Address = @margin
   while at < @top {
     count += Int(@header(at).is_string() or @header(at).has_items())
     at = @after(at)
@@ -134,24 +165,70 @@ pub fn Heap.cell_count(self) -> Int {
 inline fn Heap.word(self, at: Int) -> Int { Int.wrap(@memory.load_le64(at)) }
 inline fn Heap.set_word(edit self, at: Int, bits: Int) { @memory.store_le64(at, u64.wrap(bits)) }
 
-pub inline fn Heap.count(self, at: Address) -> Int { @word(at) }
-pub inline fn Heap.set_count(edit self, at: Address, count: Int) { @set_word(at, count) }
-
-pub inline fn Heap.header(self, at: Address) -> Header {
-  Header { bits: @memory.load_le64(at + 8) }
-}
+pub inline fn Heap.header(self, at: Address) -> Header { Header { bits: @memory.load_le64(at) } }
 
 // A header is always written whole, since a read that spans two recent writes is slow.
 pub inline fn Heap.set_header(edit self, at: Address, header: Header) {
-  @memory.store_le64(at + 8, header.bits)
+  @memory.store_le64(at, header.bits)
 }
 
 pub inline fn Heap.set_note(edit self, at: Address, note: u32) {
-  @set_header(at, Header { bits: ((@header(at).bits >> 32) << 32) | u64(note) })
+  @set_header(at, @header(at).grown(note, 0))
 }
 
-inline fn Heap.set_used(edit self, at: Address, size: Int) {
-  @set_header(at, Header { bits: (@header(at).bits & ((1 << 48) - 1)) | (u64(u16(size)) << 48) })
+pub inline fn Heap.count_up(edit self, at: Address) {
+  header = @header(at)
+  if header.count() == max_count {
+    hint.cold_path()
+    return @carry(at)
+  }
+
+  @set_header(at, Header { bits: header.bits + 1 })
+}
+
+// Takes one from a count that's above 1, and returns false if it might not be.
+pub inline fn Heap.count_down_quickly(edit self, at: Address, header: Header) -> Bool {
+  if header.count() <= 1 { return false }
+  @set_header(at, Header { bits: header.bits - 1 })
+  true
+}
+
+// Returns whether that was the last reference.
+pub inline fn Heap.count_down(edit self, at: Address) -> Bool {
+  header = @header(at)
+  if @count_down_quickly(at, header) { return false }
+  if not header.has_one_reference() {
+    @take_back_carry(at)
+    return false
+  }
+
+  @set_header(at, Header { bits: header.bits - 1 })
+  true
+}
+
+// Adds one to a full count.
+fn Heap.carry(edit self, at: Address) {
+  hint.no_inline()
+  @set_header(at, Header { bits: (@header(at).bits | carry_flag) - carry_size + 1 })
+  if edit @carries.first_where(carry => carry.at == at) is some(carry) {
+    carry.count += 1
+  } else {
+    @carries.push(Carry { at, count: 1 })
+  }
+}
+
+// Takes one from a count of 1 that has a carry.
+fn Heap.take_back_carry(edit self, at: Address) {
+  hint.no_inline()
+  position = @carries.find_where(carry => carry.at == at) else panic("a count is never below zero")
+  var bits = @header(at).bits + carry_size - 1
+  @carries[position].count -= 1
+  if @carries[position].count == 0 {
+    @carries.swap_remove(position)
+    bits &= ~carry_flag
+  }
+
+  @set_header(at, Header { bits })
 }
 
 inline fn Heap.large_at(self, at: Address) -> edit Large {
@@ -223,11 +300,11 @@ pub inline fn Heap.price(self, at: Address) -> Int {
 
 // Each way to make a cell gives it a count of 1.
 inline fn Heap.allocate(edit self, note: u32, kind: Kind, class: Class, size: Int) -> Address {
-  var at = @top
+  var at = @top + @margin
   vacant = @first_vacant[class]
   if vacant >= 0 {
     at = vacant
-    @first_vacant[class] = @word(at)
+    @first_vacant[class] = @word(at + header_size)
   } else {
     @top = at + header_size + (8 << class)
     if @top > @memory.size {
@@ -236,7 +313,6 @@ inline fn Heap.allocate(edit self, note: u32, kind: Kind, class: Class, size: In
     }
   }
 
-  @set_count(at, 1)
   @set_header(at, Header(note, kind, class, size))
   at
 }
@@ -255,7 +331,7 @@ pub inline fn Heap.free(edit self, at: Address) {
 
 pub inline fn Heap.free_small(edit self, at: Address, header: Header) {
   @set_header(at, Header(0, vacant_kind, header.class(), 0))
-  @set_word(at, @first_vacant[header.class()])
+  @set_word(at + header_size, @first_vacant[header.class()])
   @first_vacant[header.class()] = at
 }
 
@@ -331,7 +407,7 @@ pub inline fn Heap.push(edit self, at: Address, value: Value) {
   if header.is_large() { return @large_at(at).items.push(value) }
   if header.used() == header.room() { panic("room is made for an item before it's pushed") }
   @set_word(at + header_size + header.used(), Int(value))
-  @set_used(at, header.used() + 8)
+  @set_header(at, header.grown(header.note(), 8))
 }
 
 // Makes room to push that many more items. The cell may move, so it must have just one reference.
@@ -417,7 +493,7 @@ pub inline fn Heap.extend_string(edit self, at: Address, shared: Heap, more: Val
   size = header.used() + @bytes_of(shared, more).size
   if size <= header.room() {
     @write(at, header.used(), shared, more, size - header.used())
-    @set_used(at, size)
+    @set_header(at, header.grown(header.note(), size - header.used()))
     return at
   }
 
@@ -547,7 +623,7 @@ pub inline fn Heap.move_in(
   (Value.of_cell(moved, reach), price)
 }
 
-// Moves one cell, which leaves its new address in place of its count, with the bits flipped.
+// Moves one cell, which leaves its new address in place of its contents.
 inline fn Heap.forward(
   edit self,
   edit from: Heap,
@@ -555,10 +631,11 @@ inline fn Heap.forward(
   edit pending: List<Address>,
   edit price: Int,
 ) -> Address {
-  (count, header) = (from.count(source), from.header(source))
-  if count < 0 {
-    @set_count(~count, @count(~count) + 1)
-    return ~count
+  header = from.header(source)
+  if header.is_small(moved_kind) {
+    moved = from.word(source + header_size)
+    @count_up(moved)
+    return moved
   }
 
   var at: Address = 0
@@ -579,6 +656,7 @@ inline fn Heap.forward(
     }
   }
 
-  from.set_count(source, ~at)
+  from.set_header(source, Header(0, moved_kind, header.class(), 0))
+  from.set_word(source + header_size, at)
   at
 }

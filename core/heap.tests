@@ -52,7 +52,7 @@ test "a steady turnover of values needs no more room" {
     for at in cells { heap.free(at) }
   }
 
-  expect heap.end() == 24 + 32 + 24 and heap.large.rows.size == 1 and heap.cell_count() == 0
+  expect heap.end() == 16 + 24 + 16 and heap.large.rows.size == 1 and heap.cell_count() == 0
 }
 
 test "a value that's moved keeps the parts that it repeats, and leaves the rest behind" {
@@ -65,9 +65,8 @@ test "a value that's moved keeps the parts that it repeats, and leaves the rest 
 
   (moved, price) = to.move_in(edit from, own(list), :own, edit pending, item => shared.push(item))
   [first, second, third] = to.items(moved.address()) else panic("it has three items")
-  expect first == third
-    and to.bytes(first.address()) == text.bytes
-    and to.count(first.address()) == 2
+  expect first == third and to.bytes(first.address()) == text.bytes
+  expect not to.count_down(first.address()) and to.count_down(first.address())
   expect shared == [Value.of_cell(800, :part)] and shared == [second]
   expect price == list_price(3) + string_price(text.size) and to.cell_count() == 2
 }
@@ -89,4 +88,21 @@ test "a field is found among names that start alike" {
     expect heap.find_field(Heap(), own(record), key)
       == if index == missing { :belongs(at) } else { :found(at) }
   }
+}
+
+test "a count goes on past what a header holds" {
+  var heap = Heap()
+  (mug, cup) = (heap.new_string(7, "mug"), heap.new_string(7, "cup"))
+  extra = each(0xfffe, 0xffff, 0x1_0000, 0x1_8000)
+  for _ in 0..extra {
+    heap.count_up(mug)
+    heap.count_up(cup)
+  }
+
+  for at in [mug, cup] {
+    expect extra.all_below(_ => not heap.header(at).has_one_reference() and not heap.count_down(at))
+    expect heap.header(at) == Header(7, string_kind, 0, 3) and heap.count_down(at)
+  }
+
+  expect heap.carries.is_empty()
 }

@@ -14,14 +14,8 @@
 
 part of store
 
-// A shared cell's bundle is in the top of its count. The rest of the word is enough to count more
-// references than any computer's memory could hold.
-const count_bits = 44
-const count_mask = (1 << count_bits) - 1
-const max_bundles = 1 << (63 - count_bits)
-
-// Bundle 0 stands for none.
-type BundleId = u32
+// A shared cell's mark is its bundle. Bundle 0 stands for none.
+type BundleId = Int
 
 // An id is free again once all its cells are.
 type Bundle { root: Address? = none, price: Int = 0, cell_count: Int = 0, loan_count: Int = 0 }
@@ -33,15 +27,11 @@ type Loan { bundle: BundleId, root: Address, references: Int, line: LineId, pric
 const max_loans = 8
 const search_speedup = 8
 
-// Makes a bundle of a value whose cells are all new to the store, if there's an id to spare.
+// Makes a bundle of a value whose cells are all new to the store.
 pub fn Store.bundle(edit self, value: Value, price: Int) {
   if not value.is_cell() { return }
-  if @vacant_bundles.is_empty() and @bundles.size < max_bundles {
-    @vacant_bundles.push(u32(@bundles.size))
-    @bundles.push(Bundle {})
-  }
-
-  id = @vacant_bundles.pop() else return
+  id = @vacant_bundles.pop() else @bundles.size
+  @bundles.grow_to(id + 1, Bundle {})
   var cell_count = @add_to_bundle(value.address(), id)
   while @pending.pop() is some(at) {
     for index in 0..@heap.part_count(at) {
@@ -56,12 +46,12 @@ pub fn Store.bundle(edit self, value: Value, price: Int) {
 // Returns 1 if the cell wasn't in it yet.
 inline fn Store.add_to_bundle(edit self, at: Address, id: BundleId) -> Int {
   if @bundle_of(at) == id { return 0 }
-  @heap.set_count(at, @heap.count(at) | (Int(id) << count_bits))
+  @heap.set_mark(at, id)
   if @heap.header(at).has_items() { @pending.push(at) }
   1
 }
 
-inline fn Store.bundle_of(self, at: Address) -> BundleId { u32(@heap.count(at) >> count_bits) }
+inline fn Store.bundle_of(self, at: Address) -> BundleId { @heap.mark(at) }
 
 inline fn Store.shrink_bundle(edit self, id: BundleId) {
   if id == 0 { return }

@@ -179,9 +179,7 @@ inline fn multiply(a: Value, b: Value) -> Value? {
 
 // The value mustn't be one that a guest counts.
 inline fn retain(edit account: Account, value: Value) {
-  if value.is_counted() {
-    account.heap.set_count(value.address(), account.heap.count(value.address()) + 1)
-  }
+  if value.is_counted() { account.heap.count_up(value.address()) }
 }
 
 inline fn size_of(heap: Heap, at: Address) -> Int? {
@@ -304,7 +302,7 @@ inline fn extend(
   (size, extra) = (header.used(), more_header.used())
   if size + extra > max_small_bytes { return none }
 
-  is_sole = account.is_sole(target) and more != target
+  is_sole = target.has_reach(:own) and header.has_one_reference() and more != target
   var line = line_of(header)
   if is_sole {
     line = account.ledger.enlarge(line, site, string_price(size), extra) catch _ { return none }

@@ -20,7 +20,7 @@ import ./word { Address, Value }
 pub data Kept { value: Value, price_limit: Int }
 
 pub type Store {
-  pub heap: Heap = Heap(),
+  pub heap: Heap = Heap.with_marks(),
   pub readonly marketplace_bill: Int = 0,
 
   bundles: List<Bundle> = [Bundle {}],
@@ -84,15 +84,14 @@ pub fn Store.move_in(edit self, edit from: Heap, root: Value) -> Value {
 
 inline fn Store.count_up(edit self, at: Address) {
   if not @is_kept(at) { @pending.push(at) }
-  @heap.set_count(at, @heap.count(at) + 1)
+  @heap.count_up(at)
 }
 
 inline fn Store.count_down(edit self, at: Address) {
-  @heap.set_count(at, @heap.count(at) - 1)
-  if not @is_kept(at) { @pending.push(at) }
+  if @heap.count_down(at) { @pending.push(at) }
 }
 
-inline fn Store.is_kept(self, at: Address) -> Bool { (@heap.count(at) & count_mask) != 0 }
+inline fn Store.is_kept(self, at: Address) -> Bool { @heap.header(at).has_references() }
 
 inline fn Store.is_held(self, at: Address) -> Bool {
   @is_kept(at) or @heap.header(at).note() > 0 or @bundles[@bundle_of(at)].loan_count > 0
@@ -101,6 +100,7 @@ inline fn Store.is_held(self, at: Address) -> Bool {
 inline fn Store.free_if_unheld(edit self, at: Address) {
   if @is_held(at) { return }
   @shrink_bundle(@bundle_of(at))
+  @heap.set_mark(at, 0)
   @heap.free(at)
 }
 

@@ -112,3 +112,24 @@ test "a seller can load many values, and pays for just the parts that it keeps" 
   expect machine.run(ann, 14) == :paused and machine.bill(ann) == empty + 12 * (96 + 67 + 10_064)
   expect machine.run(ann, 24) == :paused and machine.bill(ann) == empty + 12 * (16 + 67)
 }
+
+test "a string with 100,000 references is billed once, and freed with the last" {
+  var machine = Machine(), maker = Function("main"), picker = Function("main")
+  row = maker.list([maker.string("mug")])
+  maker.clear(maker.repeat(row, maker.int(100_000)))
+  maker.give_back(maker.repeat(row, maker.int(100_000), into: row))
+  picker.give_back(picker.item(picker.load_shared("mugs"), picker.int(0)))
+
+  ann = machine.add_seller(2_000_000)
+  machine.start(ann, Script.link(maker))
+  expect machine.run(ann, 100) == :finished
+  machine.publish_result("mugs", ann)
+  expect machine.marketplace_bill() == 64 + 16 * 100_000 + 67
+
+  machine.start(ann, Script.link(picker))
+  expect machine.run(ann, 100) == :finished
+  machine.withdraw("mugs")
+  expect machine.marketplace_bill() == 67 and machine.result(ann) == :string("mug")
+  machine.discard_result(ann)
+  expect machine.marketplace_bill() == 0
+}
