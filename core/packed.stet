@@ -137,9 +137,9 @@ fn Packed.widen(edit self, width: Width) {
 // the system needn't provide it yet.
 const page_size = 4096
 
-// Makes `bytes` at least that long. Its room doubles, which an item's price covers.
+// Makes `bytes` at least that long. Its room grows by up to a half, which the prices cover.
 pub fn grow(edit bytes: List<u8>, size: Int) {
-  room = 1 << max((size - 1).bit_width(), 8)
+  room = size.round_up(1 << max(size.bit_width() - 2, 8))
   bytes.reserve_exact(max(room - bytes.size, 0))
   bytes.grow_to(min(room, size + page_size), 0)
 }
