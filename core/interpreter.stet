@@ -112,7 +112,7 @@ inline fn Run.step(
   published: Map<Text, Kept>,
   program: Program,
 ) -> Value? {
-  tested claim if fails { identical(self, old self) and identical(store, old store) }
+  claim if fails { identical(self, old self) and identical(store, old store) }
 
   site = @position
   var next = site + 1

@@ -82,14 +82,15 @@ pub inline fn Ledger.charge(edit self, site: Site, bytes: Int) -> ignorable Line
   @check(bytes)
   @bill += bytes
   if @bill <= @peak {
-    line = @line_of(site) else return @open_line(site, bytes, @peak)
+    line = find_line(@lines, @line_of_site, site)
+      else return open_line(edit @lines, edit @line_of_site, site, bytes, @peak)
     @lines[line].add(bytes, @peak)
     return LineId(line)
   }
 
   earlier_peak = @peak
   (@peak, @peak_site) = (@bill, site)
-  @add_at_peak(site, bytes, earlier_peak)
+  add_at_peak(edit @lines, edit @line_of_site, site, bytes, earlier_peak)
 }
 
 pub inline fn Ledger.refund(edit self, line: LineId, bytes: Int) {
@@ -119,7 +120,7 @@ pub inline fn Ledger.enlarge(edit self, from: LineId, to: Site, held: Int, extra
   earlier_peak = @peak
   (@bill, @peak, @peak_site) = (bill, bill, to)
   @lines[u32(from)].held -= held
-  @add_at_peak(to, held + extra, earlier_peak)
+  add_at_peak(edit @lines, edit @line_of_site, to, held + extra, earlier_peak)
 }
 
 // Does what `enlarge` would and returns true, if the value's line is already the site's, and the
@@ -142,22 +143,35 @@ pub inline fn Ledger.enlarge_again(edit self, line: LineId, site: Site, extra: S
 }
 
 // A new peak makes every saved value stale, so there's no need to save this one.
-inline fn Ledger.add_at_peak(edit self, site: Site, bytes: Int, earlier_peak: Int) -> LineId {
-  line = @line_of(site) else return @open_line(site, bytes, earlier_peak)
-  @lines[line].held += bytes
+inline fn add_at_peak(
+  edit lines: List<Line>,
+  edit line_of_site: [u32],
+  site: Site,
+  bytes: Int,
+  earlier_peak: Int,
+) -> LineId {
+  line = find_line(lines, line_of_site, site)
+    else return open_line(edit lines, edit line_of_site, site, bytes, earlier_peak)
+  lines[line].held += bytes
   LineId(line)
 }
 
-inline fn Ledger.line_of(self, site: Site) -> u32? {
-  line = @line_of_site[site]
-  if line < @lines.size and @lines[line].site == site { line } else { none }
+inline fn find_line(lines: [Line], line_of_site: [u32], site: Site) -> u32? {
+  line = line_of_site[site]
+  if line < lines.size and lines[line].site == site { line } else { none }
 }
 
 // The site held nothing at `peak`.
-inline fn Ledger.open_line(edit self, site: Site, bytes: Int, peak: Int) -> LineId {
-  line = u32(@lines.size)
-  @line_of_site[site] = line
-  @lines.push(Line { site, held: bytes, saved: 0, saved_for_peak: peak })
+inline fn open_line(
+  edit lines: List<Line>,
+  edit line_of_site: [u32],
+  site: Site,
+  bytes: Int,
+  peak: Int,
+) -> LineId {
+  line = u32(lines.size)
+  line_of_site[site] = line
+  lines.push(Line { site, held: bytes, saved: 0, saved_for_peak: peak })
   LineId(line)
 }
 
@@ -176,7 +190,10 @@ pub fn Ledger.summarize(self, edit summary: Summary) {
   claim summary.peak == @peak and summary.peak_site == @peak_site
 
   summary.parts.clear()
-  for line in @lines {
+  for index, line in @lines {
+    invariant summary.parts.sum(part => part.bytes)
+      == @lines[..index].sum(each => each.at_peak(@peak))
+
     bytes = line.at_peak(@peak)
     if bytes != 0 { summary.parts.push(Part { site: line.site, bytes }) }
   }

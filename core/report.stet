@@ -24,7 +24,7 @@ Peak is Shown {
 
 pub fn describe(summary: Summary, program: Program) -> Peak {
   claim result.bytes == summary.peak
-  claim result.blame.sum(part => part.bytes) == result.bytes
+  tested claim result.blame.sum(part => part.bytes) == result.bytes
 
   parts = summary.parts[..]
   site_bits = u64(program.start_site()).bit_width()

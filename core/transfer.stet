@@ -153,6 +153,7 @@ pub fn copy_out(own: Heap, shared: Heap, value: Value, max_bytes: Int, max_depth
 type Copier { own: read Heap, shared: read Heap, max_bytes: Int, max_depth: Int, bytes: Int = 0 }
 
 // `depth` counts the lists and records that the value is inside.
+// allow(may-not-terminate): `depth` rises with each call, and is refused past `max_depth`.
 inline fn Copier.data(edit self, value: Value, depth: Int) -> Data fails CopyError {
   if value.is_small() { return :int(value.small()) }
   if not value.is_cell() {
