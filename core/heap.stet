@@ -16,6 +16,8 @@
 //
 // A record's items are a name and then its value for each field, in the order of the names.
 
+part heap_items, heap_moves, heap_strings
+
 import hint
 import ./packed { Packed }
 import ./values { cell_price, list_price, string_price }
@@ -129,19 +131,6 @@ pub inline fn Heap.clear(edit self, max_kept: Int) {
   if @memory.size > max_kept { @memory = [] }
   if not @large.rows.is_empty() { @large = Shelf {} }
   if not @carries.is_empty() { @carries = [] }
-}
-
-// Gives an empty heap the cells of another, which is then only fit to be cleared. Each of them has
-// to have just one reference.
-pub inline fn Heap.take_cells(edit self, edit from: Heap) {
-  @top = from.top
-  if @top > @memory.size {
-    swap(edit @memory, edit from.memory)
-  } else {
-    @memory[..@top].copy_from(from.memory[..@top])
-  }
-
-  if not from.large.rows.is_empty() { swap(edit @large, edit from.large) }
 }
 
 // The next cell's address, vacant or not. In a heap without marks, the first is at 0.
@@ -356,307 +345,7 @@ pub fn Heap.new_number(edit self, number: Int) -> Address {
   at
 }
 
-pub inline fn Heap.new_string(edit self, note: u32, bytes: [u8]) -> Address {
-  if bytes.size > max_small_bytes {
-    return @new_large(note, string_kind, Large { bytes: copy bytes })
-  }
-
-  at = @allocate(note, string_kind, class_for(bytes.size), bytes.size)
-  if bytes.size <= 8 {
-    @memory.store_le64(at + header_size, bytes.load_le64_padded())
-  } else {
-    @memory[at + header_size..at + header_size + bytes.size].copy_from(bytes)
-  }
-
-  at
-}
-
-// Makes a string of up to eight bytes, which are padded with zeros.
-pub inline fn Heap.new_short_string(edit self, note: u32, size: u8, bytes: u64) -> Address {
-  at = @allocate(note, string_kind, 0, size)
-  @memory.store_le64(at + header_size, bytes)
-  at
-}
-
-// Makes a small string, whose bytes the caller has to `write`.
-pub inline fn Heap.new_blank_string(edit self, note: u32, size: Int) -> Address {
-  at = @allocate(note, string_kind, class_for(size), size)
-  @set_word(at + header_size, 0)
-  at
-}
-
-// Like `new_string`, but a large string isn't copied.
-pub fn Heap.keep_string(edit self, note: u32, take bytes: List<u8>) -> Address {
-  if bytes.size <= max_small_bytes { return @new_string(note, bytes) }
-  @new_large(note, string_kind, Large { bytes })
-}
-
-// Makes a small list or record, whose items the caller has to set.
-pub inline fn Heap.new_blank_items(edit self, kind: Kind, size: Int) -> Address {
-  @allocate(0, kind, class_for(8 * size), 8 * size)
-}
-
-// Makes a list or a record with no items, and room to push that many.
-pub inline fn Heap.new_items(edit self, note: u32, kind: Kind, room: Int) -> Address {
-  if room > max_small_items { return @new_large(note, kind, Large { items: Packed(room) }) }
-  @allocate(note, kind, class_for(8 * room), 0)
-}
-
-pub inline fn Heap.push(edit self, at: Address, value: Value) {
-  header = @header(at)
-  if header.is_large() { return @large_at(at).items.push(value) }
-  if header.used() == header.room() { panic("room is made for an item before it's pushed") }
-  @set_word(at + header_size + header.used(), Int(value))
-  @set_header(at, header.grown(header.note(), 8))
-}
-
-// Makes room to push that many more items. The cell may move, so it must have just one reference.
-pub inline fn Heap.reserve_items(edit self, at: Address, count: Int) -> Address {
-  header = @header(at)
-  if header.is_large() or header.used() + 8 * count <= header.room() { return at }
-  @move_items(at, count)
-}
-
-fn Heap.move_items(edit self, at: Address, extra: Int) -> Address {
-  hint.no_inline()
-  (header, size) = (@header(at), @item_count(at))
-  moved = @new_items(header.note(), header.kind(), size + extra)
-  for index in 0..size { @push(moved, @item(at, index)) }
-  @free(at)
-  moved
-}
-
-// Adds a field to a record that has room for it. `index` counts items, and not fields.
-pub inline fn Heap.insert_field(edit self, at: Address, index: Int, name: Value, value: Value) {
-  size = @item_count(at)
-  @push(at, name)
-  @push(at, value)
-  if @header(at).is_large() { return @large_at(at).items.move_last(2, index) }
-  @insert_small_field(at, size, index, name, value)
-}
-
-// The caller has to update the header. `size` is the number of items that the record had.
-pub inline fn Heap.insert_small_field(
-  edit self,
-  at: Address,
-  size: Int,
-  index: Int,
-  name: Value,
-  value: Value,
-) {
-  start = at + header_size + 8 * index
-  for field in reverse 0..(size - index) >> 1 {
-    @memory.copy16(start + 16 * field, start + 16 * field + 16)
-  }
-
-  @set_word(start, Int(name))
-  @set_word(start + 8, Int(value))
-}
-
-// Makes a string of two others. Each is in this heap or, if it's shared, in `shared`.
-pub inline fn Heap.join(
-  edit self,
-  note: u32,
-  shared: Heap,
-  first: Value,
-  second: Value,
-) -> Address {
-  first_size = @bytes_of(shared, first).size
-  size = first_size + @bytes_of(shared, second).size
-  if size > max_small_bytes { return @join_large(note, shared, first, second) }
-
-  at = @new_blank_string(note, size)
-  @write(at, 0, shared, first, first_size)
-  @write(at, first_size, shared, second, size - first_size)
-  at
-}
-
-fn Heap.join_large(edit self, note: u32, shared: Heap, first: Value, second: Value) -> Address {
-  hint.no_inline()
-  start = @bytes_of(shared, first)
-  end = @bytes_of(shared, second)
-  var bytes = List<u8>()
-  bytes.reserve_exact(start.size + end.size)
-  bytes.extend(start)
-  bytes.extend(end)
-  @new_large(note, string_kind, Large { bytes })
-}
-
-// Adds another string to the end of one. The cell may move, so it must have just one reference.
-pub inline fn Heap.extend_string(edit self, at: Address, shared: Heap, more: Value) -> Address {
-  header = @header(at)
-  if header.is_large() {
-    @extend_large(at, shared, more)
-    return at
-  }
-
-  size = header.used() + @bytes_of(shared, more).size
-  if size <= header.room() {
-    @write(at, header.used(), shared, more, size - header.used())
-    @set_header(at, header.grown(header.note(), size - header.used()))
-    return at
-  }
-
-  moved = @join(header.note(), shared, Value.of_cell(at, :own), more)
-  @free(at)
-  moved
-}
-
-fn Heap.extend_large(edit self, at: Address, shared: Heap, more: Value) {
-  hint.no_inline()
-  var bytes = @large_at(at).bytes.take()
-  addition = @bytes_of(shared, more)
-
-  // Spare room isn't billed, so it's kept to an eighth of the size. That's still enough for growth
-  // to take constant time on average.
-  size = bytes.size + addition.size
-  bytes.reserve_exact(size.round_up(1 << max(size.bit_width() - 4, 6)) - bytes.size)
-  bytes.extend(addition)
-  @large_at(at).bytes = bytes
-}
-
-// Copies a small string of that size into another, from `offset` on.
-pub inline fn Heap.write(
-  edit self,
-  at: Address,
-  offset: Int,
-  shared: Heap,
-  string: Value,
-  size: Int,
-) {
-  (from, to) = (string.address() + header_size, at + header_size + offset)
-  if string.is_shared() {
-    @memory[to..to + size].copy_from(shared.memory[from..from + size])
-  } else {
-    @memory.copy_items(from, to, size)
-  }
-}
-
 // The heap that a value's cell is in.
 pub inline fn Heap.holder(self, shared: Heap, value: Value) -> read Heap {
   if value.is_shared() { shared } else { self }
-}
-
-// Where a name with that prefix would go among a small record's first `size` items. Returns none if
-// it takes more than prefixes to tell, or a name doesn't have the reach of this heap's cells.
-pub inline fn Heap.place_for(self, record: Address, size: Int, prefix: u64, reach: Reach) -> Int? {
-  var index = size
-  while index >= 2 {
-    other = @small_item(record, index - 2)
-    if not other.has_reach(reach) { return none }
-    other_prefix = @prefix(other.address())
-    if other_prefix < prefix { break }
-    if other_prefix == prefix { return none }
-    index -= 2
-  }
-
-  index
-}
-
-// Where a name is among a record's items, or where it would go.
-pub type FieldPosition = found(Int) | belongs(Int)
-
-pub inline fn Heap.find_field(self, shared: Heap, record: Value, name: Value) -> FieldPosition {
-  fields = @holder(shared, record)
-  prefix = @holder(shared, name).prefix(name.address())
-  var low = 0, high = fields.item_count(record.address()) >> 1
-  while low < high {
-    middle = (low + high) >> 1
-    other = fields.item(record.address(), 2 * middle)
-    other_prefix = @holder(shared, other).prefix(other.address())
-    var is_before = other_prefix < prefix
-    if other_prefix == prefix {
-      (other_bytes, bytes) = (@bytes_of(shared, other), @bytes_of(shared, name))
-      if other_bytes.size == bytes.size and (bytes.size <= 8 or other_bytes == bytes) {
-        return :found(2 * middle)
-      }
-
-      is_before = other_bytes < bytes
-    }
-
-    if is_before { low = middle + 1 } else { high = middle }
-  }
-
-  :belongs(2 * low)
-}
-
-pub inline fn Heap.bytes_of(self, shared: Heap, string: Value) -> [u8] {
-  @holder(shared, string).bytes(string.address())
-}
-
-// Moves the cells that `root` reaches out of another heap, which is then only fit to be cleared.
-// Returns the new root and their price. A shared cell stays where it is, and `on_shared` is told of
-// each reference to one.
-pub inline fn Heap.move_in(
-  edit self,
-  edit from: Heap,
-  root: Value,
-  reach: Reach,
-  edit pending: List<Address>,
-  on_shared: fn(Value),
-) -> (Value, Int) {
-  if not root.has_reach(:own) {
-    if not root.is_shared() { return (root, 0) }
-    on_shared(root.as_part())
-    return (root.as_part(), 0)
-  }
-
-  var price = 0
-  moved = @forward(edit from, root.address(), edit pending, edit price)
-  while pending.pop() is some(at) {
-    is_large = @header(at).is_large()
-    for index in 0..@part_count(at) {
-      var item = if is_large { @large_items(at).get(index) } else { @small_item(at, index) }
-      if item.has_reach(:own) {
-        item = Value.of_cell(@forward(edit from, item.address(), edit pending, edit price), reach)
-      } else if item.is_shared() {
-        item = item.as_part()
-        on_shared(item)
-      } else {
-        continue
-      }
-
-      if is_large { @large_items(at).set(index, item) } else { @set_small_item(at, index, item) }
-    }
-  }
-
-  (Value.of_cell(moved, reach), price)
-}
-
-// Moves one cell, which leaves its new address in place of its contents.
-inline fn Heap.forward(
-  edit self,
-  edit from: Heap,
-  source: Address,
-  edit pending: List<Address>,
-  edit price: Int,
-) -> Address {
-  header = from.header(source)
-  if header.is_small(moved_kind) {
-    moved = from.word(source + header_size)
-    @count_up(moved)
-    return moved
-  }
-
-  var at: Address = 0
-  if header.is_large() {
-    price += from.price(source)
-    at = @new_large(0, header.kind(), from.take_large(source))
-    if header.has_items() { pending.push(at) }
-  } else {
-    class = class_for(header.used())
-    at = @allocate(0, header.kind(), class, header.used())
-    (start, end) = (header_size, header_size + (8 << class))
-    @memory[at + start..at + end].copy_from(from.memory[source + start..source + end])
-    if header.is_small(string_kind) {
-      price += string_price(header.used())
-    } else if not header.is_small(number_kind) {
-      price += list_price(header.used() >> 3)
-      pending.push(at)
-    }
-  }
-
-  from.set_header(source, Header(0, moved_kind, header.class(), 0))
-  from.set_word(source + header_size, at)
-  at
 }
