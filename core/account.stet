@@ -3,7 +3,6 @@
 // The cells that the script made are in a heap of its own. A cell's count is the number of slots
 // and items that hold it, and its note is the ledger's line that was charged for it.
 
-import hint
 import ./heap { Header, Heap, string_kind }
 import ./ledger { Ledger, LineId }
 import ./store { Guest, Store }
@@ -57,7 +56,6 @@ pub inline fn Account.is_sole(self, value: Value) -> Bool {
 // Gives up a counted reference, and refunds everything that the account could only reach through
 // it.
 pub fn Account.release(edit self, edit store: Store, value: Value) {
-  hint.no_inline()
   @count_down(edit store, value)
   if not @pending.is_empty() { @free_pending(edit store) }
 }
@@ -86,7 +84,6 @@ inline fn Account.count_down(edit self, edit store: Store, value: Value) {
 }
 
 fn Account.free_pending(edit self, edit store: Store) {
-  hint.no_inline()
   while @pending.pop() is some(at) {
     is_large = @heap.header(at).is_large()
     for index in 0..@heap.part_count(at) {

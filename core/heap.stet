@@ -18,7 +18,6 @@
 
 part heap_items, heap_moves, heap_strings
 
-import hint
 import ./packed { Packed }
 import ./values { cell_price, list_price, string_price }
 import ./word { Address, Reach, Value }
@@ -167,10 +166,7 @@ pub inline fn Heap.set_note(edit self, at: Address, note: u32) {
 
 pub inline fn Heap.count_up(edit self, at: Address) {
   header = @header(at)
-  if header.count() == max_count {
-    hint.cold_path()
-    return @carry(at)
-  }
+  if header.count() == max_count { return @carry(at) }
 
   @set_header(at, Header { bits: header.bits + 1 })
 }
@@ -197,7 +193,6 @@ pub inline fn Heap.count_down(edit self, at: Address) -> Bool {
 
 // Adds one to a full count.
 fn Heap.carry(edit self, at: Address) {
-  hint.no_inline()
   @set_header(at, Header { bits: (@header(at).bits | carry_flag) - carry_size + 1 })
   if edit @carries.first_where(carry => carry.at == at) is some(carry) {
     carry.count += 1
@@ -208,7 +203,6 @@ fn Heap.carry(edit self, at: Address) {
 
 // Takes one from a count of 1 that has a carry.
 fn Heap.take_back_carry(edit self, at: Address) {
-  hint.no_inline()
   position = @carries.find_where(carry => carry.at == at) else panic("a count is never below zero")
   var bits = @header(at).bits + carry_size - 1
   @carries[position].count -= 1
@@ -296,20 +290,14 @@ inline fn Heap.allocate(edit self, note: u32, kind: Kind, class: Class, size: In
     @first_vacant[class] = @word(at + header_size)
   } else {
     @top = at + header_size + (8 << class)
-    if @top > @memory.size {
-      hint.cold_path()
-      @grow()
-    }
+    if @top > @memory.size { @grow() }
   }
 
   @set_header(at, Header(note, kind, class, size))
   at
 }
 
-fn Heap.grow(edit self) {
-  hint.no_inline()
-  packed.grow(edit @memory, @top)
-}
+fn Heap.grow(edit self) { packed.grow(edit @memory, @top) }
 
 // Frees one cell, and not the cells that it refers to.
 pub inline fn Heap.free(edit self, at: Address) {
@@ -325,7 +313,6 @@ pub inline fn Heap.free_small(edit self, at: Address, header: Header) {
 }
 
 fn Heap.take_large(edit self, at: Address) -> Large {
-  hint.no_inline()
   @large.remove(@word(at + header_size + 8), Large {})
 }
 

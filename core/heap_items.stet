@@ -29,7 +29,6 @@ pub inline fn Heap.reserve_items(edit self, at: Address, count: Int) -> Address 
 }
 
 fn Heap.move_items(edit self, at: Address, extra: Int) -> Address {
-  hint.no_inline()
   (header, size) = (@header(at), @item_count(at))
   moved = @new_items(header.note(), header.kind(), size + extra)
   for index in 0..size { @push(moved, @item(at, index)) }

@@ -56,7 +56,6 @@ pub inline fn Heap.join(
 }
 
 fn Heap.join_large(edit self, note: u32, shared: Heap, first: Value, second: Value) -> Address {
-  hint.no_inline()
   start = @bytes_of(shared, first)
   end = @bytes_of(shared, second)
   var bytes = List<u8>()
@@ -87,7 +86,6 @@ pub inline fn Heap.extend_string(edit self, at: Address, shared: Heap, more: Val
 }
 
 fn Heap.extend_large(edit self, at: Address, shared: Heap, more: Value) {
-  hint.no_inline()
   var bytes = @large_at(at).bytes.take()
   addition = @bytes_of(shared, more)
 

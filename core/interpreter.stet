@@ -1,7 +1,6 @@
 // Runs one seller's script. Each instruction checks its operands and pays for what it will make
 // before it changes anything, so one that fails leaves the run as it was.
 
-import hint
 import ./account { Account }
 import ./code { Local, Operator }
 import ./fault { Fault }
@@ -323,7 +322,6 @@ inline fn Run.apply(edit self, edit store: Store, slot: Local, change: Change) {
 }
 
 fn Run.release(edit self, edit store: Store, value: Value) {
-  hint.no_inline()
   if @account.release_quickly(value) { return }
   @account.release(edit store, value)
   @settle_loans(edit store)

@@ -126,7 +126,6 @@ pub fn Guest.settle(
   edit own: Heap,
   edit slots: [Value],
 ) {
-  hint.no_inline()
   while @loans.find_where(loan => loan.references == 0) is some(position) {
     @count_kept_parts(edit store, @loans[position], edit own, edit slots)
     loan = @loans.swap_remove(position)

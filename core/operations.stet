@@ -6,7 +6,6 @@
 // `append`, `extend` and `set_field` overwrite the slot that they read. If that slot has the only
 // reference, they reuse its cell, and need room only for what they add.
 
-import hint
 import ./account { Account }
 import ./fault { Fault }
 import ./heap { Kind, list_kind, record_kind, string_kind }
@@ -28,7 +27,6 @@ pub inline fn int_of(account: Account, store: Store, value: Value) -> Int fails 
 }
 
 fn large_int_of(account: Account, store: Store, value: Value) -> Int fails Fault {
-  hint.no_inline()
   if not is_large_int(account, store, value) { fail :wrong_type }
   account.holder(store, value).number(value.address())
 }
@@ -55,7 +53,6 @@ pub inline fn to_short_string(edit account: Account, site: Site, number: u32) ->
 }
 
 pub fn to_string(edit account: Account, site: Site, number: Int) -> Value {
-  hint.no_inline()
   var digits = [u8(0); 20], start = digits.size, rest = number
   while rest != 0 or start == digits.size {
     start -= 1
@@ -143,7 +140,6 @@ fn extend_list(
   target: Value,
   more: Value,
 ) -> Change {
-  hint.no_inline()
   size = item_count(account, store, target, list_kind)
   extra = item_count(account, store, more, list_kind)
   if is_reusable(account, target, more) {
@@ -161,7 +157,6 @@ fn extend_list(
 
 // Repeating nothing is cheap on the bill for any count, so it mustn't take time for each.
 pub fn repeat(edit account: Account, store: Store, site: Site, value: Value, count: Int) -> Value {
-  hint.no_inline()
   if has_kind(account, store, value, string_kind) {
     size = account.heap.bytes_of(store.heap, value).size
     note = pay(edit account, site, repeated_price(string_price(0), size, count))
@@ -195,7 +190,6 @@ pub fn slice(
   start: Int,
   end: Int,
 ) -> Value {
-  hint.no_inline()
   if has_kind(account, store, value, string_kind) {
     bytes = account.heap.bytes_of(store.heap, value)
     if not 0 <= start <= end <= bytes.size { fail Fault.out_of_range }
@@ -261,7 +255,6 @@ pub inline fn set_field(
 }
 
 pub fn field_names(edit account: Account, store: Store, site: Site, record: Value) -> Value {
-  hint.no_inline()
   count = item_count(account, store, record, record_kind) / 2
   at = new_items(edit account, site, list_kind, count)
   for index in 0..count {
@@ -300,7 +293,6 @@ pub inline fn is_equal(account: Account, store: Store, a: Value, b: Value) -> Bo
 }
 
 fn cells_are_equal(account: Account, store: Store, a: Value, b: Value) -> Bool fails Fault {
-  hint.no_inline()
   header = account.header(store, a)
   if header.kind() != account.header(store, b).kind() { return false }
   if header.is_number() {
@@ -315,7 +307,6 @@ pub inline fn is_less(account: Account, store: Store, a: Value, b: Value) -> Boo
 }
 
 fn is_cell_less(account: Account, store: Store, a: Value, b: Value) -> Bool fails Fault {
-  hint.no_inline()
   if has_kind(account, store, a, string_kind) {
     bytes_of(account, store, a) < bytes_of(account, store, b)
   } else {
@@ -354,7 +345,6 @@ inline fn push(edit account: Account, at: Address, value: Value) {
 }
 
 fn push_items(edit account: Account, store: Store, at: Address, from: Value, start: Int, end: Int) {
-  hint.no_inline()
   if account.heap.header(at).is_large()
       and account.header(store, from).is_large()
       and not from.has_reach(:guest) {

@@ -1,6 +1,5 @@
 // The items of a large list or record. Each takes only as many bytes as the widest of them needs.
 
-import hint
 import ./word { Value }
 
 type Width = Int where 1 <= it <= 8
@@ -103,7 +102,6 @@ pub fn Packed.move_last(edit self, count: Int, index: Int) {
 inline fn narrowed(bits: Int, spare_bits: SpareBits) -> Int { (bits <<% spare_bits) >> spare_bits }
 
 fn Packed.make_room(edit self) {
-  hint.no_inline()
   if @size <= @expected_size {
     grow_exactly(edit @bytes, @expected_size * @width + 8)
   } else {
@@ -112,7 +110,6 @@ fn Packed.make_room(edit self) {
 }
 
 fn Packed.widen_for(edit self, value: Value) {
-  hint.no_inline()
   magnitude = if Int(value) < 0 { ~Int(value) } else { Int(value) }
   @widen(magnitude.bit_width() / 8 + 1)
 }

@@ -5,7 +5,6 @@
 // So a function here returns none to say "not this case". One that gives a slot a new value returns
 // the reference that has to be released.
 
-import hint
 import ./account { Account }
 import ./heap { Header, Heap, list_kind, max_small_bytes, record_kind, string_kind }
 import ./ledger { LineId, Site }
@@ -25,7 +24,6 @@ pub fn run(
   start: Site,
   max_steps: Size,
 ) -> Stop {
-  hint.no_inline()
   ops = program.ops[..]
   if ops.size > u32.max_value() { panic("every instruction has a site") }
 

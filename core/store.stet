@@ -11,7 +11,6 @@
 
 part loans
 
-import hint
 import ./heap { Heap }
 import ./ledger { Ledger, LineId, OverQuota, Site }
 import ./word { Address, Value }
@@ -136,7 +135,6 @@ fn charge_checked(edit ledger: Ledger, site: Site, bytes: Int) -> ignorable Line
 
 // Counts another reference to a value that the guest already reaches, which costs it nothing.
 pub fn Guest.retain(edit self, value: Value) {
-  hint.no_inline()
   if value.has_reach(:loan) {
     @loan_of(value).references += 1
     return
@@ -149,7 +147,6 @@ pub fn Guest.retain(edit self, value: Value) {
 // Gives up a reference, and refunds everything that the guest could only reach through it. If that
 // makes a loan due, the refund waits for `settle`.
 pub fn Guest.release(edit self, edit store: Store, edit ledger: Ledger, value: Value) {
-  hint.no_inline()
   if value.has_reach(:loan) {
     edit loan = @loan_of(value)
     loan.references -= 1

@@ -1,6 +1,5 @@
 // Copies values between the host and a heap.
 
-import hint
 import json
 import ./heap { Heap, list_kind, max_small_items, record_kind }
 import ./values { list_price, record_price, string_price }
@@ -87,7 +86,6 @@ pub fn copy_list_in(edit heap: Heap, reach: Reach, items: [Data]) -> Value {
 
 // allow(may-not-terminate): it follows a finite tree, which the host built.
 fn copy_large_list_in(edit heap: Heap, reach: Reach, items: [Data]) -> Value {
-  hint.no_inline()
   at = heap.new_items(0, list_kind, items.size)
   for item in items {
     value = copy_in(edit heap, reach, item)
@@ -117,7 +115,6 @@ fn copy_record_in(edit heap: Heap, reach: Reach, fields: Map<Text, Data>) -> Val
 
 // The number of items that the first `count` fields put before a name.
 fn count_before(fields: Map<Text, Data>, count: Int, name: Str) -> Int {
-  hint.no_inline()
   var items = 0
   for position in 0..count {
     if fields.key_at(position) < name { items += 2 }
@@ -128,7 +125,6 @@ fn count_before(fields: Map<Text, Data>, count: Int, name: Str) -> Int {
 
 // allow(may-not-terminate): it follows a finite tree, which the host built.
 fn copy_large_record_in(edit heap: Heap, reach: Reach, fields: Map<Text, Data>) -> Value {
-  hint.no_inline()
   at = heap.new_items(0, record_kind, 2 * fields.size)
   positions = List.filled_by(fields.size, position => position)
   for position in positions.sorted_by(position => fields.key_at(position)[..]) {
