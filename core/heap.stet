@@ -67,6 +67,9 @@ pub inline fn Header.room(self) -> Int { 8 << @class() }
 pub inline fn Header.used(self) -> Int { Int((@bits >> 24) & 0xff) }
 
 inline fn Header.count(self) -> u64 { @bits & max_count }
+
+// A count that isn't full has room for two more, since a field's name can be its value too.
+pub inline fn Header.is_count_full(self) -> Bool { @count() >= max_count - 1 }
 pub inline fn Header.has_references(self) -> Bool { @count() != 0 }
 pub inline fn Header.has_one_reference(self) -> Bool { (@bits & (carry_flag | max_count)) == 1 }
 
@@ -165,10 +168,12 @@ pub inline fn Heap.set_note(edit self, at: Address, note: u32) {
 }
 
 pub inline fn Heap.count_up(edit self, at: Address) {
-  header = @header(at)
-  if header.count() == max_count { return @carry(at) }
+  if @header(at).is_count_full() { @carry(at) } else { @count_up_quickly(at) }
+}
 
-  @set_header(at, Header { bits: header.bits + 1 })
+// The caller has to know that the count isn't full.
+pub inline fn Heap.count_up_quickly(edit self, at: Address) {
+  @set_header(at, Header { bits: @header(at).bits + 1 })
 }
 
 // Takes one from a count that's above 1, and returns false if it might not be.

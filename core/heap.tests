@@ -93,7 +93,7 @@ test "a field is found among names that start alike" {
 test "a count goes on past what a header holds" {
   var heap = Heap()
   (mug, cup) = (heap.new_string(7, "mug"), heap.new_string(7, "cup"))
-  extra = each(0xfffe, 0xffff, 0x1_0000, 0x1_8000)
+  extra = each(0xfffd, 0xfffe, 0xffff, 0x1_0000, 0x1_8000)
   for _ in 0..extra {
     heap.count_up(mug)
     heap.count_up(cup)

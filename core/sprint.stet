@@ -35,7 +35,7 @@ pub fn run(
       :constant(to, value) => replace(edit frame[to], value)
       :assign(to, from) => {
         value = frame[from]
-        if value.is_counted_by_guest() { break }
+        if not can_retain(account, value) { break }
         retain(edit account, value)
         replace(edit frame[to], value)
       }
@@ -175,9 +175,14 @@ inline fn multiply(a: Value, b: Value) -> Value? {
   Value((try a.small().checked_mul(Int(b) ^ 1)) | 1)
 }
 
-// The value mustn't be one that a guest counts.
+inline fn can_retain(account: Account, value: Value) -> Bool {
+  not value.is_counted()
+    or (not value.is_shared() and not account.heap.header(value.address()).is_count_full())
+}
+
+// The caller has to ask `can_retain` first.
 inline fn retain(edit account: Account, value: Value) {
-  if value.is_counted() { account.heap.count_up(value.address()) }
+  if value.is_counted() { account.heap.count_up_quickly(value.address()) }
 }
 
 inline fn size_of(heap: Heap, at: Address) -> Int? {
@@ -206,7 +211,7 @@ inline fn item_in(heap: Heap, at: Address, index: Int) -> Value? {
 }
 
 inline fn retained(edit account: Account, value: Value) -> Value? {
-  if value.is_counted_by_guest() { return none }
+  if not can_retain(account, value) { return none }
   retain(edit account, value)
   value
 }
@@ -249,7 +254,7 @@ inline fn field_in(heap: Heap, at: Address, key: Key, is_own: Bool) -> Value? {
 
 // Returns whether it ran.
 inline fn append(edit account: Account, site: Site, list: Value, item: Value) -> Bool {
-  if not account.is_sole(list) or item == list or item.is_counted_by_guest() { return false }
+  if not account.is_sole(list) or item == list or not can_retain(account, item) { return false }
   at = list.address()
   header = account.heap.header(at)
   if header.is_large_list() {
@@ -331,11 +336,12 @@ inline fn set_field(
   value: Value,
 ) -> Value? {
   if not account.is_sole(record) or not name.has_reach(:own) { return none }
-  if value == record or value.is_counted_by_guest() { return none }
+  if value == record or not can_retain(account, value) { return none }
   at = record.address()
   header = account.heap.header(at)
   if not header.is_small(record_kind) or header.used() + 16 > header.room() { return none }
-  if not account.heap.header(name.address()).is_string() { return none }
+  name_header = account.heap.header(name.address())
+  if not name_header.is_string() or name_header.is_count_full() { return none }
 
   size = header.used() >> 3
   index = try account.heap.place_for(at, size, account.heap.prefix(name.address()), :own)

@@ -48,3 +48,20 @@ test "a shared value is copied even if its maker is the last to hold it" {
   machine.withdraw("title")
   expect machine.run(ann, 100) == :finished and machine.peak(ann)?.bytes == 64 + 67 + 65 + 68
 }
+
+test "a string that's appended 70,000 times is billed until its last reference goes" {
+  set_time_limit(120s)
+  var f = Function("main"), machine = Machine()
+  (list, item, end) = (f.list(), f.string("mug"), f.int(70_000))
+  again = f.here()
+  f.append(list, item)
+  f.jump_if(f.less(f.size(list), end), again)
+  f.clear(list)
+  f.clear(item)
+
+  ann = machine.add_seller(2_000_000)
+  machine.start(ann, Script.link(f))
+  frame = machine.bill(ann)
+  expect machine.run(ann, 3 + 4 * 70_000 + 1) == :paused and machine.bill(ann) == frame + 67
+  expect machine.run(ann, 1) == :paused and machine.bill(ann) == frame
+}
