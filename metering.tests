@@ -283,3 +283,27 @@ test "random calls get the plain machine's answers, and leave the same values st
     expect twins.fast.cell_count() == twins.slow.cell_count()
   }
 }
+
+test "a script that fills its quota with one size of string after another reuses the room" {
+  set_time_limit(120s)
+  var f = Function("main"), twins = Twins([20_000])
+  twins.publish("colors", :list([:string("red"), :string("blue".repeat(1000))]))
+  colors = f.load_shared("colors")
+  kept = f.list([colors, f.item(colors, f.int(0)), f.int(Int.max_value())])
+  for size in [8, 16, 32, 64, 128] {
+    (list, end) = (f.list(), f.int(12_000 / (80 + size)))
+    again = f.here()
+    text = f.string("x".repeat(size))
+    f.append(list, text)
+    f.jump_if(f.less(f.size(list), end), again)
+    f.append(kept, text)
+    f.clear(list)
+  }
+
+  f.give_back(kept)
+  twins.start(0, [f], [])
+  while twins.is_running(0) {
+    expect not twins.run(0, 20)
+    expect twins.fast.sellers[0].job.heap_size() < 18_000
+  }
+}

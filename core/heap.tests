@@ -63,11 +63,15 @@ test "a value that's moved keeps the parts that it repeats, and leaves the rest 
   list = from.new_items(0, list_kind, each(3, 100))
   for item in [mug, Value.of_cell(800, :guest), mug] { from.push(list, item) }
 
-  (moved, price) = to.move_in(edit from, own(list), :own, edit pending, item => shared.push(item))
+  (moved, price) = to.move_in(edit from, own(list), :own, edit pending, item => {
+    shared.push(item)
+    item.as_part()
+  })
+
   [first, second, third] = to.items(moved.address()) else panic("it has three items")
   expect first == third and to.bytes(first.address()) == text.bytes
   expect not to.count_down(first.address()) and to.count_down(first.address())
-  expect shared == [Value.of_cell(800, :part)] and shared == [second]
+  expect shared == [Value.of_cell(800, :guest)] and second == Value.of_cell(800, :part)
   expect price == list_price(3) + string_price(text.size) and to.cell_count() == 2
 }
 

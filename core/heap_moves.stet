@@ -16,33 +16,31 @@ pub inline fn Heap.take_cells(edit self, edit from: Heap) {
 }
 
 // Moves the cells that `root` reaches out of another heap, which is then only fit to be cleared.
-// Returns the new root and their price. A shared cell stays where it is, and `on_shared` is told of
-// each reference to one.
+// Returns the new root and their price. A shared cell stays where it is, and `on_shared` says what
+// each reference to one becomes. A cell keeps its note only if it's still a script's own.
 pub inline fn Heap.move_in(
   edit self,
   edit from: Heap,
   root: Value,
   reach: Reach,
   edit pending: List<Address>,
-  on_shared: fn(Value),
+  on_shared: fn(Value) -> Value,
 ) -> (Value, Int) {
   if not root.has_reach(:own) {
-    if not root.is_shared() { return (root, 0) }
-    on_shared(root.as_part())
-    return (root.as_part(), 0)
+    return (if root.is_shared() { on_shared(root) } else { root }, 0)
   }
 
   var price = 0
-  moved = @forward(edit from, root.address(), edit pending, edit price)
+  moved = @forward(edit from, root.address(), reach, edit pending, edit price)
   while pending.pop() is some(at) {
     is_large = @header(at).is_large()
     for index in 0..@part_count(at) {
       var item = if is_large { @large_items(at).get(index) } else { @small_item(at, index) }
       if item.has_reach(:own) {
-        item = Value.of_cell(@forward(edit from, item.address(), edit pending, edit price), reach)
+        item =
+          Value.of_cell(@forward(edit from, item.address(), reach, edit pending, edit price), reach)
       } else if item.is_shared() {
-        item = item.as_part()
-        on_shared(item)
+        item = on_shared(item)
       } else {
         continue
       }
@@ -59,6 +57,7 @@ inline fn Heap.forward(
   edit self,
   edit from: Heap,
   source: Address,
+  reach: Reach,
   edit pending: List<Address>,
   edit price: Int,
 ) -> Address {
@@ -69,14 +68,15 @@ inline fn Heap.forward(
     return moved
   }
 
+  note = if reach is :own { header.note() } else { 0 }
   var at: Address = 0
   if header.is_large() {
     price += from.price(source)
-    at = @new_large(0, header.kind(), from.take_large(source))
+    at = @new_large(note, header.kind(), from.take_large(source))
     if header.has_items() { pending.push(at) }
   } else {
     class = class_for(header.used())
-    at = @allocate(0, header.kind(), class, header.used())
+    at = @allocate(note, header.kind(), class, header.used())
     (start, end) = (header_size, header_size + (8 << class))
     @memory[at + start..at + end].copy_from(from.memory[source + start..source + end])
     if header.is_small(string_kind) {
@@ -90,4 +90,12 @@ inline fn Heap.forward(
   from.set_header(source, Header(0, moved_kind, header.class(), 0))
   from.set_word(source + header_size, at)
   at
+}
+
+// Leaves no cell vacant. `roots` has to hold every reference from outside the heap.
+pub fn Heap.compact(edit self, edit roots: [Value], edit pending: List<Address>) {
+  var sparse = replace(edit self, Heap())
+  for edit root in roots {
+    root = @move_in(edit sparse, root, :own, edit pending, value => value).0
+  }
 }

@@ -81,9 +81,21 @@ pub fn Run.resume(
       if @step(edit store, published, program) is some(value) { return value }
       steps_left -= 1
     }
+
+    if @is_sparse() {
+      @account.heap.compact(edit @slots[..@top], edit @account.pending)
+    }
   }
 
   none
+}
+
+// A vacant cell only suits values of its class, so a script could otherwise fill its quota once for
+// each class. Cells in use take less than one and a half times their price, so compacting a sparse
+// heap frees a good part of it, which pays for the work.
+inline fn Run.is_sparse(self) -> Bool {
+  size = @account.heap.end()
+  size > @account.ledger.quota >> 1 and size >> 1 > @account.ledger.bill
 }
 
 // Moves the script's result out. All that's left to do is `end`.

@@ -41,6 +41,9 @@ pub fn Job.bill(self) -> Int {
 // The number of strings, lists and records, for tests.
 pub fn Job.cell_count(self) -> Int { @run?.account.heap.cell_count() else 0 }
 
+// The bytes that the running script's cells take, vacant or not, for tests.
+pub fn Job.heap_size(self) -> Int { @run?.account.heap.end() else 0 }
+
 pub fn Job.set_quota(edit self, quota: Size) fails OverQuota {
   if edit @run is some(run) { return run.set_quota(quota) }
   if quota < @bill() { fail OverQuota { needed: @bill(), available: quota } }

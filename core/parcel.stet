@@ -56,8 +56,11 @@ pub fn Parcel.put_result(
   kept: Kept,
 ) {
   edit shared = @shared
-  (value, price) =
-    @heap.move_in(edit from, kept.value, :own, edit pending, part => shared.push(part))
+  (value, price) = @heap.move_in(edit from, kept.value, :own, edit pending, part => {
+    shared.push(part.as_part())
+    part.as_part()
+  })
+
   for part in @shared { store.keep(part) }
   store.charge(price)
   (@contents, @price) = (:result(Kept { ..kept, value }), price)

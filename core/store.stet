@@ -78,7 +78,7 @@ pub fn Store.discard(edit self, value: Value) {
 // Moves a value in from a heap that the marketplace is billed for already. Its references to shared
 // cells must have been counted, and the result is a reference in place of the caller's.
 pub fn Store.move_in(edit self, edit from: Heap, root: Value) -> Value {
-  @heap.move_in(edit from, root, :part, edit @pending, _ => {}).0
+  @heap.move_in(edit from, root, :part, edit @pending, part => part).0
 }
 
 inline fn Store.count_up(edit self, at: Address) {
