@@ -4,30 +4,23 @@
 import ./account { Account }
 import ./code { Local, Operator }
 import ./fault { Fault }
-import ./ledger { LineId, OverQuota, Site }
+import ./ledger { OverQuota, Site }
 import ./operations { Change }
 import ./parcel { Parcel }
 import ./program { Program }
 import ./sprint
+import ./stack { Stack }
 import ./store { Kept, Store }
 import ./values { frame_price }
 import ./word { Value, false_value, nil, true_value }
-
-// Every frame but the first has one of these. `site` is the call that made it.
-type Frame { caller_base: Int, site: Site, line: LineId, result_slot: Local }
 
 // A script at work. Its slots are the account's only roots. When it ends, another script can use
 // the same Run.
 pub type Run {
   pub readonly account: Account = Account(),
+  stack: Stack = Stack(),
 
-  // The slots from `top` on are nil, and ready for the next frame.
-  slots: List<Value> = [],
-  top: Int = 0,
-  frames: List<Frame> = [],
-
-  // The top frame's base, and the instruction that runs next.
-  base: Int = 0,
+  // The instruction that runs next.
   pub readonly position: Site = 0,
 }
 
@@ -45,10 +38,9 @@ pub fn Run.start(edit self, quota: Size, program: Program, bill: Int, edit parce
   @account.ledger.restart(quota, site + 1)
   _ = @account.ledger.charge(site, bill) catch _ { panic("a bill is within its quota") }
 
-  @top = program.routines[0].slot_count
-  @slots.grow_to(@top, nil)
-  parcel.take_arguments(edit @account.heap, edit @slots)
-  (@base, @position) = (0, 0)
+  @stack.start(program.routines[0].slot_count)
+  parcel.take_arguments(edit @account.heap, edit @stack.slots)
+  @position = 0
 }
 
 pub fn Run.set_quota(edit self, quota: Size) fails OverQuota { @account.ledger.set_quota(quota) }
@@ -66,14 +58,7 @@ pub fn Run.resume(
 
   var steps_left: Int = max_steps
   while steps_left > 0 {
-    stop = sprint.run(
-      edit @account,
-      store.heap,
-      program,
-      edit @slots[@base..@top],
-      @position,
-      steps_left,
-    )
+    stop = sprint.run(edit @account, store.heap, program, edit @stack, @position, steps_left)
     (@position, steps_left) = (stop.position, stop.steps_left)
     if stop.dropped != nil {
       @release(edit store, stop.dropped)
@@ -83,7 +68,7 @@ pub fn Run.resume(
     }
 
     if @is_sparse() {
-      @account.heap.compact(edit @slots[..@top], edit @account.pending)
+      @account.heap.compact(edit @stack.slots[..@stack.top], edit @account.pending)
     }
   }
 
@@ -110,8 +95,7 @@ pub fn Run.hand_over(edit self, edit store: Store, edit parcel: Parcel, value: V
 pub fn Run.end(edit self, edit store: Store) {
   @account.guest.leave(edit store)
   @account.heap.clear(max_kept_bytes)
-  @slots[..@top].fill(nil)
-  @frames.clear()
+  @stack.clear()
 }
 
 pub fn Run.is_compact(self) -> Bool { @account.ledger.peak <= max_kept_bytes }
@@ -158,7 +142,7 @@ inline fn Run.step(
       @put(edit store, to, made)
     }
     :list(to, at) => {
-      (frame, items) = (@slots[@base..], program.operands_at(at))
+      (frame, items) = (@stack.slots[@stack.base..], program.operands_at(at))
       made = operations.new_list(edit @account, site, items.size, i => frame[items[i]])
       @put(edit store, to, made)
     }
@@ -221,15 +205,17 @@ inline fn Run.step(
     :call(to, at) => {
       operands = program.operands_at(at)
       routine = program.routines[operands[0]]
-      @push_frame(to, routine.slot_count, operands[1..])
+      line = @account.ledger.charge(site, frame_price(routine.slot_count))
+      edit account = @account
+      @stack.push(line, site, to, routine.slot_count, operands[1..], value => account.retain(value))
       next = routine.entry
     }
     :give_back(from) => {
-      if @frames.is_empty() { return @get(from) }
+      if not @stack.has_caller() { return @get(from) }
       next = @return_to_caller(edit store, from)
     }
     :give_back_nil => {
-      if @frames.is_empty() { return nil }
+      if not @stack.has_caller() { return nil }
       next = @return_to_caller(edit store, none)
     }
   }
@@ -249,31 +235,14 @@ inline fn Run.arithmetic(
   @put_int(edit store, to, calculate(operator, @int(store, a), @int(store, b)))
 }
 
-inline fn Run.push_frame(edit self, result_slot: Local, slot_count: u32, arguments: [Local]) {
-  line = @account.ledger.charge(@position, frame_price(slot_count))
-
-  base = @top
-  @top += slot_count
-  if @top > @slots.size { @slots.grow_to(@top, nil) }
-  for index, argument in arguments {
-    value = @get(argument)
-    @account.retain(value)
-    @slots[base + index] = value
-  }
-
-  @frames.push(Frame { caller_base: @base, site: @position, line, result_slot })
-  @base = base
-}
-
 // Takes the value of a slot that's about to go, and returns the instruction after the call.
 inline fn Run.return_to_caller(edit self, edit store: Store, from: Local?) -> Site {
-  value = if from is some(slot) { replace(edit @slots[@base + slot], nil) } else { nil }
-  frame = @frames.pop() else panic("only a function that was called has a caller")
-  var at = @base
-  while at < @top {
-    if @top - at > group_size { at += unwritten_start(@slots[at..@top]) }
-    end = min(at + group_size, @top)
-    for edit slot in @slots[at..end] {
+  value = if from is some(slot) { replace(edit @stack.slots[@stack.base + slot], nil) } else { nil }
+  var at = @stack.base
+  while at < @stack.top {
+    if @stack.top - at > group_size { at += unwritten_start(@stack.slots[at..@stack.top]) }
+    end = min(at + group_size, @stack.top)
+    for edit slot in @stack.slots[at..end] {
       dropped = replace(edit slot, nil)
       if dropped.is_counted() and not @account.release_quickly(dropped) {
         @account.release(edit store, dropped)
@@ -283,11 +252,10 @@ inline fn Run.return_to_caller(edit self, edit store: Store, from: Local?) -> Si
     at = end
   }
 
-  @account.ledger.refund(frame.line, frame_price(@top - @base))
-  (@base, @top) = (frame.caller_base, @base)
-  @put(edit store, frame.result_slot, value)
+  call = @stack.pop(edit @account.ledger)
+  @put(edit store, call.result_slot, value)
   @settle_loans(edit store)
-  frame.site + 1
+  call.site + 1
 }
 
 const group_size = 16
@@ -306,7 +274,7 @@ simd fn unwritten_start(slots: [Value]) -> Int {
   at
 }
 
-inline fn Run.get(self, slot: Local) -> Value { @slots[@base + slot] }
+inline fn Run.get(self, slot: Local) -> Value { @stack.slots[@stack.base + slot] }
 
 inline fn Run.int(self, store: Store, slot: Local) -> Int {
   operations.int_of(@account, store, @get(slot))
@@ -329,7 +297,7 @@ inline fn Run.put_int(edit self, edit store: Store, slot: Local, number: Int) {
 }
 
 inline fn Run.apply(edit self, edit store: Store, slot: Local, change: Change) {
-  @slots[@base + slot] = change.value
+  @stack.slots[@stack.base + slot] = change.value
   if change.dropped.is_counted() { @release(edit store, change.dropped) }
 }
 
@@ -342,7 +310,12 @@ fn Run.release(edit self, edit store: Store, value: Value) {
 // This has to wait until every reference that's left is in a slot or a cell.
 inline fn Run.settle_loans(edit self, edit store: Store) {
   if @account.guest.has_due_loan {
-    @account.guest.settle(edit store, edit @account.ledger, edit @account.heap, edit @slots[..@top])
+    @account.guest.settle(
+      edit store,
+      edit @account.ledger,
+      edit @account.heap,
+      edit @stack.slots[..@stack.top],
+    )
   }
 }
 

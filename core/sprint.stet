@@ -6,17 +6,82 @@
 // the reference that has to be released.
 
 import ./account { Account }
+import ./code { Local }
 import ./heap { Header, Heap, list_kind, max_small_bytes, record_kind, string_kind }
 import ./ledger { LineId, Site }
 import ./operations
 import ./program { Program }
-import ./values { list_price, slot_price, string_price }
+import ./stack { Stack }
+import ./values { frame_price, list_price, slot_price, string_price }
 import ./word { Address, Value, false_value, nil, true_value }
 
 // If `dropped` isn't nil, the last instruction has run, but that reference has yet to be released.
 pub data Stop { position: Site, steps_left: Int, dropped: Value }
 
+// A frame with more slots than this is left for the interpreter to clear.
+const max_cleared_slots = 32
+
 pub fn run(
+  edit account: Account,
+  shared: Heap,
+  program: Program,
+  edit stack: Stack,
+  start: Site,
+  max_steps: Size,
+) -> Stop {
+  var position = start, steps_left: Int = max_steps
+  loop {
+    (base, top) = (stack.base, stack.top)
+    stop =
+      run_in_frame(edit account, shared, program, edit stack.slots[base..top], position, steps_left)
+    if stop.dropped != nil or stop.steps_left == 0 { return stop }
+    steps_left = stop.steps_left - 1
+
+    match program.ops[stop.position] {
+      :call(to, at) => {
+        operands = program.operands_at(at)
+        routine = program.routines[operands[0]]
+        line = account.ledger.charge(stop.position, frame_price(routine.slot_count)) catch _ {
+          return stop
+        }
+
+        stack.push(line, stop.position, to, routine.slot_count, operands[1..], value => {
+          account.retain(value)
+        })
+
+        position = routine.entry
+      }
+      :give_back(from) if stack.has_caller() and top - base <= max_cleared_slots => {
+        value = take_result(edit account, edit stack.slots[base..top], from) else return stop
+        call = stack.pop(edit account.ledger)
+        position = call.site + 1
+        dropped = replace(edit stack.slots[call.caller_base + call.result_slot], value)
+        if dropped.is_counted() and not account.release_quickly(dropped) {
+          return Stop { position, steps_left, dropped }
+        }
+      }
+      else => return stop
+    }
+  }
+}
+
+// Clears a frame, and returns what one slot held. If it gives up, some other slots may be cleared
+// already. That does no harm, since the interpreter's next step clears the rest, and can't fail.
+inline fn take_result(edit account: Account, edit frame: [Value], from: Local) -> Value? {
+  value = replace(edit frame[from], nil)
+  for index in 0..frame.size {
+    if frame[index].is_counted() and not account.release_quickly(frame[index]) {
+      frame[from] = value
+      return none
+    }
+
+    frame[index] = nil
+  }
+
+  value
+}
+
+inline fn run_in_frame(
   edit account: Account,
   shared: Heap,
   program: Program,
