@@ -77,31 +77,37 @@ A seller pays for its script's frames, and once for each value that can be reach
 - **A new value has to fit beside the one that it replaces.** But if the script made a value and refers to it just once, `append`, `extend` and `set_field` need room only for what they add.
 - **A shared value is stored once, and each seller that reaches it pays in full.** So nobody's bill goes up when someone else lets go.
 - **A result moves to the marketplace's bill** when its script finishes, and stays there until it's discarded or the seller starts another script. Published values are on that bill too, and it has no quota.
-- **The bill isn't the process's size.** It leaves out a script's code, and 24 bytes for each instruction for the report. Room that has been freed is also kept for reuse. A script that filled a 100 MB quota with frames, then lists and then a string made the process 224 MB.
+- **The bill isn't the process's size.** Most values take less than their price, but a number that needs all 64 bits takes 24 bytes and is billed as its slot. The bill leaves out a script's code, and the report's 4 bytes for each instruction and 32 for each that has been charged. Room that has been freed is also kept for reuse. A script that filled a 100 MB quota with frames, then each size of value in turn and then a string made the process 247 MB.
 
 ## Speed
-Copying a reference changes one count, and the peak report adds constant work to each charge. A value's parts are walked only when a seller first reaches it or finally lets it go. So load a large shared value once, outside a loop. `max_steps` counts instructions and not time, and one instruction can take time in proportion to the quota.
-
-These times are from test/full_size.stet, on one core of a noisy machine.
+test/day.stet is a marketplace's day: 1,000 sellers make 500,000 runs of about 100 instructions, among catalog searches and runaway lists, and the host reads every bill, result and report. It takes 3 s and 63 MB. The other times are from test/full_size.stet. All are on one core of a noisy machine.
 
 | Work | Time |
 |-|-|
-| A pass of a loop with six instructions of arithmetic | 16 ns |
-| A pass that makes a string, bills it and frees another | 42 ns |
-| Billing a seller for one part of a large shared value | 60 to 140 ns |
-| Stopping a runaway list at 256 MB, and freeing it | 0.5 s |
+| A pass of a loop with six instructions of arithmetic | 17 ns |
+| A pass that makes a string, bills it and frees another | 32 ns |
+| A pass that loads a small shared value and drops it | 80 ns |
+| 100 sellers loading a catalog of 10,000 products, and adding up its prices | 50 ms |
+| Stopping a runaway list at 256 MB, and freeing it | 0.1 s |
+
+- **Copying a reference changes one count,** and the peak report adds constant work to each charge. A script's own values are freed all at once when it ends.
+- **Loading a shared value usually doesn't walk it.** The seller pays its known price. If the script lets go of the value before it ends, its memory is searched once, and only the parts that it kept are walked.
+- **A value is walked,** at about 50 ns a part, if it's a published result that refers to other shared values, if it's small beside what the script already holds, if the script holds eight others whole, or if it might not fit in the quota.
+- **`max_steps` counts instructions and not time,** and one instruction can take time in proportion to the quota.
+
+To find your way in core/, start with word.stet and heap.stet for how values are stored, store.stet and loans.stet for sharing, and interpreter.stet for the instructions. sprint.stet is the interpreter's fast path.
 
 ## What's proved and what's tested
 **Proved,** for calls that return:
 - A seller's bill is never negative, and never above its quota.
-- An instruction or a `start` that fails changes no value, frame, count or bill. After a fault, the machine then ends the script.
+- A script that finishes, faults or is canceled has a bill of zero. That it also lets go of its shared values is only tested.
+- A `start` that fails changes nothing. Nor does an instruction that the interpreter refuses or faults, though after a fault the machine ends the script. That the fast path, which tries it first, has changed nothing is only tested.
 - Nothing that's done for one seller changes another's bill, quota or report. Publishing and withdrawing change nobody's.
-- A report's blame adds up to its peak.
-
-**Checked on every call:** a script that finishes, faults or is canceled has a bill of zero, and a new value's charge is its exact price. The machine panics otherwise.
+- The bytes that are recorded for each instruction at the peak add up to the peak. Putting them in order for the report is only tested.
 
 **Only tested:**
 - That the bill is exactly what the seller can reach, that the right instructions are blamed, that shared values stay intact, that nothing leaks, and what each instruction computes. Three sellers take turns at random programs, and after each step they're compared with a model that walks the whole heap.
+- That every outcome, refusal, bill, result and report is the same as that of tests/plain, which is this machine as it was before it was tuned. The two are compared on random calls and on a small day.
 - That an operation which fits is accepted.
 - That a refusal comes before the allocation. Every instruction is written to pay first, and `repeat` is tried with sizes that no computer could allocate.
 - That deep nesting and runaway scripts are handled at a quota of 256 MB.

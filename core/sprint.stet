@@ -1,6 +1,6 @@
-// Runs the common cases of the common instructions, in a loop that's small enough to keep its state
-// in registers. At any other case, including every fault and refusal, it stops without changing
-// anything, and the interpreter runs that instruction.
+// Runs the common cases of the common instructions, in a loop that makes almost no calls. At any
+// other case, including every fault and refusal, it stops before the instruction, and the
+// interpreter runs it.
 //
 // So a function here returns none to say "not this case". One that gives a slot a new value returns
 // the reference that has to be released.
