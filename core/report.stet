@@ -52,7 +52,7 @@ const lanes = 16
 simd fn rank(parts: [Part], site_bits: Int, edit order: [u8; max_ranked]) {
   require parts.size <= max_ranked, 0 <= site_bits <= 32
 
-  var keys = [i32(0); max_ranked]
+  var keys = [i32(0); max_ranked], ties = [u8(0); max_ranked]
   for index, part in parts { keys[index] = i32((part.bytes << site_bits) - part.site) }
 
   for start in 0..parts.size by lanes {
@@ -62,6 +62,10 @@ simd fn rank(parts: [Part], site_bits: Int, edit order: [u8; max_ranked]) {
       for lane in 0..lanes { ranks[lane] += i32(key > group[lane]) }
     }
 
-    for lane in 0..min(lanes, parts.size - start) { order[ranks[lane]] = u8(start + lane) }
+    // Equal parts have the same rank, and take the positions from there on.
+    for lane in 0..min(lanes, parts.size - start) {
+      order[ranks[lane] + ties[ranks[lane]]] = u8(start + lane)
+      ties[ranks[lane]] += 1
+    }
   }
 }

@@ -18,3 +18,13 @@ test "the blame has the largest part first, and ties are in the script's order" 
   expect describe(summary, program).blame.map(part => (part.location.index else -1, part.bytes))
     == parts.sorted().sorted_by(((_, bytes)) => -bytes)
 }
+
+test "equal parts each get a position" {
+  var order = [u8(0); max_ranked]
+  rank(
+    [Part { site: 0, bytes: 0 }, Part { site: 0, bytes: 1 }, Part { site: 0, bytes: 1 }],
+    1,
+    edit order,
+  )
+  expect order[..3] == [1, 2, 0]
+}
