@@ -11,6 +11,7 @@
 4. When my script ends, however it ends, my bill is zero.
 5. A value that I can reach never changes or disappears.
 6. My report gives my highest bill, and the instructions that it blames add up to that.
+7. The room that I hold beyond my bill follows my own script and quota, and not what anyone ran before me.
 
 ## Other rules
 - A refused script stays at the refused instruction, so the host can raise its quota and run it again. A fault ends the script.

@@ -136,11 +136,14 @@ pub fn Machine.run(edit self, seller: Seller, max_steps: Size) -> Outcome fails 
   edit state = @sellers[seller.index]
   if not state.job.is_active() { fail :not_running }
 
-  state.job.admit(edit state.parcel, edit @spare_runs)
+  is_first_slice = state.job.admit(edit state.parcel, edit @spare_runs)
   has_returned = state.job.resume(edit @store, @published, edit state.parcel, max_steps) catch e {
     location = state.job.location()
     match e {
-      OverQuota(refusal) => return :over_quota(location, refusal)
+      OverQuota(refusal) => {
+        if is_first_slice { state.job.shed_inherited_room() }
+        return :over_quota(location, refusal)
+      }
       Fault(mistake) => {
         state.job.end(edit @store, edit @spare_runs)
         return :faulted(location, mistake)
@@ -148,7 +151,11 @@ pub fn Machine.run(edit self, seller: Seller, max_steps: Size) -> Outcome fails 
     }
   }
 
-  if not has_returned { return :paused }
+  if not has_returned {
+    if is_first_slice { state.job.shed_inherited_room() }
+    return :paused
+  }
+
   state.job.end(edit @store, edit @spare_runs)
   :finished
 }

@@ -128,7 +128,9 @@ pub inline fn Heap.mark(self, at: Address) -> Int { @word(at - 8) }
 pub inline fn Heap.set_mark(edit self, at: Address, mark: Int) { @set_word(at - 8, mark) }
 
 // Frees every cell at once, and keeps the memory if it's no more than `max_kept` bytes.
-pub inline fn Heap.clear(edit self, max_kept: Int) {
+pub inline fn Heap.clear(edit self, max_kept: Size) {
+  claim @top == 0 and @memory.size <= max_kept and @large.rows.is_empty()
+
   (@top, @first_vacant) = (0, [no_cell; 8])
   if @memory.size > max_kept { @memory = [] }
   if not @large.rows.is_empty() { @large = Shelf {} }

@@ -110,3 +110,14 @@ test "a count goes on past what a header holds" {
 
   expect heap.carries.is_empty()
 }
+
+test "a heap that's cleared keeps only a little memory" {
+  var heap = Heap()
+  text = "mug".repeat(each(1, 100))
+  for _ in 0..100 { _ = heap.new_string(0, text) }
+  size = heap.memory.size
+  heap.clear(size)
+  expect heap.memory.size == size and heap.large.rows.is_empty() and heap.cell_count() == 0
+  heap.clear(size - 1)
+  expect heap.memory.is_empty()
+}

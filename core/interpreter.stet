@@ -22,6 +22,10 @@ pub type Run {
 
   // The instruction that runs next.
   pub readonly position: Site = 0,
+  site_count: Size = 0,
+
+  // The largest `footprint` of the earlier scripts whose room it still has.
+  inherited: Int = 0,
 }
 
 // A Run that has held more than this isn't kept for another script, since nobody pays for it.
@@ -40,10 +44,33 @@ pub fn Run.start(edit self, quota: Size, program: Program, bill: Int, edit parce
 
   @stack.start(program.routines[0].slot_count)
   parcel.take_arguments(edit @account.heap, edit @stack.slots)
-  @position = 0
+  (@position, @site_count) = (0, site + 1)
 }
 
-pub fn Run.set_quota(edit self, quota: Size) fails OverQuota { @account.ledger.set_quota(quota) }
+// A script that has held more than its new quota gives up the room that it used for that.
+pub fn Run.set_quota(edit self, quota: Size) fails OverQuota {
+  allowed = min(@account.ledger.quota, @account.ledger.peak)
+  @account.ledger.set_quota(quota)
+  if quota < allowed { @shrink_to_fit() }
+}
+
+// Call this when a script first has to wait. Any number may be waiting, so one mustn't keep room
+// that's out of proportion to its own needs.
+pub fn Run.shed_inherited_room(edit self) {
+  if @inherited > 2 * @footprint() { @shrink_to_fit() }
+}
+
+// The room that a script has made its Run grow to is a small multiple of this.
+fn Run.footprint(self) -> Int { @account.ledger.peak + 4 * @site_count }
+
+fn Run.shrink_to_fit(edit self) {
+  @account.heap.compact(edit @stack.slots[..@stack.top], edit @account.pending)
+  @account.pending.shrink_to_fit()
+  @account.guest.shrink_to_fit()
+  @account.ledger.shrink_to_fit(@site_count)
+  @stack.shrink_to_fit()
+  @inherited = 0
+}
 
 // Runs until the script returns a value or the steps run out. That value is still in the first
 // frame, for `hand_over`.
@@ -96,6 +123,7 @@ pub fn Run.end(edit self, edit store: Store) {
   @account.guest.leave(edit store)
   @account.heap.clear(max_kept_bytes)
   @stack.clear()
+  @inherited = max(@inherited, @footprint())
 }
 
 pub fn Run.is_compact(self) -> Bool { @account.ledger.peak <= max_kept_bytes }

@@ -72,15 +72,20 @@ pub fn Job.start(edit self, script: Script, arguments_price: Int) fails OverQuot
   @is_waiting = true
 }
 
-// Gives a script that's waiting a Run, and its arguments.
-pub fn Job.admit(edit self, edit parcel: Parcel, edit spare_runs: List<Box<Run>>) {
+// Gives a script that's waiting a Run and its arguments, and returns whether it was waiting.
+pub fn Job.admit(edit self, edit parcel: Parcel, edit spare_runs: List<Box<Run>>) -> Bool {
   claim @quota() == (old self).quota()
 
-  if not @is_waiting or @run is not none { return }
+  if not @is_waiting or @run is not none { return false }
   var run = spare_runs.pop() else Box.of(Run())
   run.start(@quota, @script(), @summary.peak, edit parcel)
   @run = run
   @is_waiting = false
+  true
+}
+
+pub fn Job.shed_inherited_room(edit self) {
+  if edit @run is some(run) { run.shed_inherited_room() }
 }
 
 // Runs until the script returns or the steps run out. If it returns, its result is put in the

@@ -64,6 +64,13 @@ pub fn Ledger.restart(edit self, quota: Size, site_count: Size) {
   (@quota, @bill, @peak, @peak_site) = (quota, 0, 0, 0)
 }
 
+// Gives up the room that a script with more sites needed.
+pub fn Ledger.shrink_to_fit(edit self, site_count: Size) {
+  @lines.shrink_to_fit()
+  @line_of_site.truncate(site_count)
+  @line_of_site.shrink_to_fit()
+}
+
 pub fn Ledger.available(self) -> Int { @quota - @bill }
 
 pub inline fn Ledger.fits(self, bytes: Int) -> Bool { bytes <= @available() }

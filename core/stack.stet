@@ -30,6 +30,12 @@ pub fn Stack.clear(edit self) {
   @calls.clear()
 }
 
+pub fn Stack.shrink_to_fit(edit self) {
+  @slots.truncate(@top)
+  @slots.shrink_to_fit()
+  @calls.shrink_to_fit()
+}
+
 pub inline fn Stack.has_caller(self) -> Bool { not @calls.is_empty() }
 
 // Adds a frame that has been charged to `line`. `retain` has to count each argument.

@@ -44,6 +44,11 @@ type Holding { references: Int, line: LineId }
 pub fn Store.new() -> Store { Store {} }
 pub fn Guest.new() -> Guest { Guest {} }
 
+pub fn Guest.shrink_to_fit(edit self) {
+  @holdings.shrink_to_fit()
+  @loans.shrink_to_fit()
+}
+
 // Bills the marketplace for cells that were put in the heap with its counts. A refund is negative.
 pub fn Store.charge(edit self, bytes: Int) { @marketplace_bill += bytes }
 
