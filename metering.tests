@@ -1,7 +1,7 @@
 import random { Rng }
 import ./tests/comparison { Twins }
 import ./tests/model { Model }
-import ./tests/programs
+import ./tests/programs { Op, Routine }
 import ./tests/typed_programs
 
 fn Machine.cell_count(self) -> Int {
@@ -151,39 +151,67 @@ type Pair { machine: Machine, model: Model, sellers: List<Seller> }
 
 test "three sellers who take turns get the model's bills, results and reports" (seed: u32) {
   set_time_limit(120s)
-  compare_with_model(seed)
-}
-
-test "the model agrees about a script that asks for 36 GB" {
-  set_time_limit(120s)
-  compare_with_model(59424)
-}
-
-test "the model agrees about comparing values that aren't strings" {
-  set_time_limit(120s)
-  compare_with_model(544242550)
-}
-
-fn compare_with_model(seed: u32) {
-  var rng = random.new(seed), machine = Machine()
-  quotas: List<Int> = [1500, 2500, 5000]
-  sellers = quotas.map(quota => machine.add_seller(quota))
-  var pair = Pair { machine, model: Model(quotas), sellers }
+  var rng = random.new(seed), pair = Pair([1500, 2500, 5000])
   for name in programs.shared_names { pair.publish(name, programs.random_list(edit rng, 2)) }
 
   for _ in 0..400 {
     who = rng.below(3)
-    bills = sellers.map(seller => pair.machine.bill(seller))
+    bills = pair.sellers.map(seller => pair.machine.bill(seller))
     pair.act(edit rng, who)
-    for each_one, seller in sellers {
-      expect pair.machine.bill(seller) == pair.model.bill(each_one)
+    for each_one, seller in pair.sellers {
       expect each_one == who or pair.machine.bill(seller) == bills[each_one]
     }
 
-    pair.expect_same_report(who)
-    expect pair.machine.marketplace_bill() == pair.model.marketplace_bill()
-    expect pair.machine.cell_count() == pair.model.live_count()
+    pair.expect_same(who)
   }
+}
+
+test "the model agrees about a script that asks for 36 GB" {
+  compare_with_model([
+    Op { kind: :int, to: 7, number: 18_000_000_000 },
+    Op { kind: :repeat, from: [each(1, 2), 7] },
+  ])
+}
+
+test "the model agrees about comparing values that aren't strings" {
+  (first, second) = (each(0..programs.typed_slot_count), each(0..programs.typed_slot_count))
+  compare_with_model([
+    Op { kind: :equal, from: [first, second] },
+    Op { kind: :give_back, from: [0] },
+  ])
+}
+
+test "the model agrees about arithmetic at the edges of a word and of a cell" {
+  edges = [0, 1, -1, 2, -7, (1 << 62) - 1, 1 << 62, -(1 << 62), Int.max_value(), Int.min_value()]
+  kind = each(programs.Kind.add, :subtract, :multiply, :divide, :remainder, :less, :equal)
+  for a in edges {
+    for b in edges {
+      compare_with_model([
+        Op { kind: :int, to: 6, number: a },
+        Op { kind: :int, to: 7, number: b },
+        Op { kind, from: [6, 7] },
+        Op { kind: :give_back, from: [0] },
+      ])
+    }
+  }
+}
+
+fn compare_with_model(take ops: List<Op>) {
+  var rng = random.new(1), pair = Pair([5000])
+  size = programs.typed_slot_count
+  main = Routine { parameter_count: size, slot_count: size, ops }
+  pair.start(0, [main], programs.random_arguments(edit rng))
+  expect pair.model.is_running(0)
+  while pair.model.is_running(0) {
+    pair.run(edit rng, 0, 1)
+    pair.expect_same(0)
+  }
+}
+
+fn Pair.new(quotas: [Int]) -> Pair {
+  var machine = Machine()
+  sellers = quotas.map(quota => machine.add_seller(quota))
+  Pair { machine, model: Model(quotas), sellers }
 }
 
 fn Pair.act(edit self, edit rng: Rng, who: Int) {
@@ -203,7 +231,8 @@ fn Pair.act(edit self, edit rng: Rng, who: Int) {
       quota = 1000 + rng.below(4000)
       expect is_accepted(() => @machine.set_quota(seller, quota)) == @model.set_quota(who, quota)
     }
-    _ if @model.is_running(who) => @step(edit rng, who)
+    4..=24 if @model.is_running(who) => @run(edit rng, who, rng.below(12))
+    _ if @model.is_running(who) => @run(edit rng, who, 1)
     4..=44 => {
       accepted = is_accepted(() => @machine.publish_result(name, seller))
       expect accepted == @model.publish_result(name, who)
@@ -212,21 +241,21 @@ fn Pair.act(edit self, edit rng: Rng, who: Int) {
       @machine.discard_result(seller)
       @model.discard_result(who)
     }
-    else => {
-      (program, arguments) =
-        (programs.random_program(edit rng), programs.random_arguments(edit rng))
-      accepted = is_accepted(() => @machine.start(seller, programs.build(program), arguments))
-      expect accepted == @model.start(who, program, arguments)
-    }
+    else => @start(who, programs.random_program(edit rng), programs.random_arguments(edit rng))
   }
 }
 
-fn Pair.step(edit self, edit rng: Rng, who: Int) {
+fn Pair.start(edit self, who: Int, program: programs.Program, arguments: [Data]) {
+  accepted = is_accepted(() => @machine.start(@sellers[who], programs.build(program), arguments))
+  expect accepted == @model.start(who, program, arguments)
+}
+
+fn Pair.run(edit self, edit rng: Rng, who: Int, max_steps: Size) {
   seller = @sellers[who]
   expect @machine.run(seller, 0) == :paused  // This moves a new script to where it runs.
   before = copy @machine
-  outcome = @machine.run(seller, 1)
-  match @model.step(who) {
+  outcome = @machine.run(seller, max_steps)
+  match @model.run(who, max_steps) {
     :paused => expect outcome == :paused
     :faulted(location, mistake) => expect outcome == :faulted(location, mistake)
     :finished => {
@@ -238,7 +267,8 @@ fn Pair.step(edit self, edit rng: Rng, who: Int) {
         and at == location
         and refusal.available == @machine.quota(seller) - @machine.bill(seller)
         and refusal.available < refusal.needed <= needed
-      expect @machine == before
+      expect max_steps > 1 or @machine == before
+      @expect_same(who)
 
       // Half the time, the instruction is tried again with exactly enough room, if a test can spare
       // it.
@@ -259,7 +289,11 @@ fn Pair.publish(edit self, name: Str, data: Data) {
   @model.publish(name, data)
 }
 
-fn Pair.expect_same_report(self, who: Int) {
+fn Pair.expect_same(self, who: Int) {
+  for each_one, seller in @sellers { expect @machine.bill(seller) == @model.bill(each_one) }
+  expect @machine.marketplace_bill() == @model.marketplace_bill()
+  expect @machine.cell_count() == @model.live_count()
+
   tenant = @model.tenants[who]
   peak = @machine.peak(@sellers[who])
   expect peak?.reached_at == tenant.peak_at

@@ -3,7 +3,7 @@
 // code.
 
 import metering { Data, Fault, Location }
-import ./programs { Op, Program, function_name, slot_count }
+import ./programs { Op, Program, function_name }
 
 // A node is a position in the list of every value that was ever made.
 type Term = nil | bool(Bool) | int(Int) | node(Int)
@@ -11,7 +11,13 @@ type Term = nil | bool(Bool) | int(Int) | node(Int)
 // A record maps each name to the string that holds that name, and to the field's value.
 type Node = string(Text) | list(List<Term>) | record(Map<Text, (Term, Term)>)
 
-type Frame { function: Int, next: Int = 0, slots: List<Term>, made_at: Location }
+type Frame { function: Int, next: Int = 0, slots: List<Term>, price: Int, made_at: Location }
+
+fn Frame.new(program: Program, function: Int, arguments: [Term], made_at: Location) -> Frame {
+  slot_count = program[function].slot_count
+  slots = List.filled_by(slot_count, slot => arguments.get(slot) else Term.nil)
+  Frame { function, slots, price: 32 + 16 * slot_count, made_at }
+}
 
 pub type Tenant {
   pub quota: Int,
@@ -35,8 +41,6 @@ pub type Model {
 }
 
 data Refused { needed: Int }
-
-const frame_price = 32 + 16 * slot_count
 
 pub fn Model.new(quotas: [Int]) -> Model {
   Model { tenants: quotas.map(quota => Tenant { quota }) }
@@ -77,7 +81,7 @@ pub fn Model.cancel(edit self, who: Int) { @tenants[who].frames = [] }
 
 pub fn Model.start(edit self, who: Int, program: Program, arguments: [Data]) -> Bool {
   made_at = Location { function: function_name(0), index: none, operation: "start" }
-  frames = [Frame { function: 0, slots: arguments.map(data => @term(data)), made_at }]
+  frames = [Frame(program, 0, arguments.map(data => @term(data)), made_at)]
   if @is_running(who) or @price_of_frames(frames) > @tenants[who].quota { return false }
 
   own_nodes = Set.of(@reach(roots(frames)).keys().map(node => Term.node(node)))
@@ -87,31 +91,41 @@ pub fn Model.start(edit self, who: Int, program: Program, arguments: [Data]) -> 
   true
 }
 
+pub fn Model.run(edit self, who: Int, max_steps: Size) -> Ending {
+  for _ in 0..max_steps {
+    ending = @step(who)
+    if ending is not :paused { return ending }
+  }
+
+  :paused
+}
+
 // Runs one instruction on a copy of the frames, and keeps the copy only if it succeeds.
-pub fn Model.step(edit self, who: Int) -> Ending {
+fn Model.step(edit self, who: Int) -> Ending {
   var frames = copy @tenants[who].frames
   top = frames.size - 1
   (function, index) = (frames[top].function, frames[top].next)
-  op = copy @tenants[who].program[function].get(index) else Op { kind: :give_back }
+  op = copy @tenants[who].program[function].ops.get(index) else Op { kind: :give_back }
   here = Location { function: function_name(function), index, operation: op.kind.name }
   inputs = op.from.map(slot => frames[top].slots[slot])
   frames[top].next += 1
 
   {
     match op.kind {
-      :jump_if => {
+      :jump => frames[top].next = op.number
+      :jump_if | :jump_unless => {
         :bool(truth) = inputs[0] else fail Fault.wrong_type
-        if truth { frames[top].next = op.number }
+        if truth == (op.kind is :jump_if) { frames[top].next = op.number }
       }
       :call => {
-        frames.push(Frame { function: op.number, slots: inputs, made_at: here })
+        frames.push(Frame(@tenants[who].program, op.number, inputs, here))
         @admit(who, frames, here)
       }
       :give_back => {
         value = inputs.first() else Term.nil
         frames.pop()
         if edit frames.last() is some(caller) {
-          caller.slots[@tenants[who].program[caller.function][caller.next - 1].to] = value
+          caller.slots[@tenants[who].program[caller.function].ops[caller.next - 1].to] = value
         } else {
           @tenants[who].returned = value
         }
@@ -160,7 +174,7 @@ fn Model.admit(edit self, who: Int, frames: [Frame], here: Location) {
 
   before = @reach(roots(@tenants[who].frames))
   var blame = Map<Location, Int>()
-  for frame in frames { blame.get_or_insert(frame.made_at, 0) += frame_price }
+  for frame in frames { blame.get_or_insert(frame.made_at, 0) += frame.price }
   for node in @reach(roots(frames)) {
     if not before.has(node) { @tenants[who].blamed[node] = here }
     blame.get_or_insert(@tenants[who].blamed[node], 0) += price(@nodes[node])
@@ -176,9 +190,15 @@ fn Model.evaluate(edit self, who: Int, op: Op, inputs: [Term]) -> Term {
   seen = inputs.map(term => if term is :node(node) { some(@nodes[node]) } else { none })
   match (op.kind, inputs, seen[..]) {
     (:int, _, _) => :int(op.number)
+    (:bool, _, _) => :bool(op.number == 1)
     (:clear, _, _) => :nil
     (:assign, _, _) => inputs[0]
-    (:add, [:int(a), :int(b)], _) => :int(a.checked_add(b) else fail Fault.overflow)
+    (:add, [:int(a), :int(b)], _) => exactly(i128(a) + b)
+    (:subtract, [:int(a), :int(b)], _) => exactly(i128(a) - b)
+    (:multiply, [:int(a), :int(b)], _) => exactly(i128(a) * b)
+    (:divide | :remainder, [:int(_), :int(0)], _) => fail Fault.divide_by_zero
+    (:divide, [:int(a), :int(b)], _) => exactly(i128(a) / b)
+    (:remainder, [:int(a), :int(b)], _) => exactly(i128(a) % b)
     (:less, [:int(a), :int(b)], _) => :bool(a < b)
     (:less, _, [some(:string(a)), some(:string(b))]) => :bool(a < b)
     (:equal, _, [some(:string(a)), some(:string(b))]) => :bool(a == b)
@@ -192,12 +212,10 @@ fn Model.evaluate(edit self, who: Int, op: Op, inputs: [Term]) -> Term {
     (:extend, _, [some(:string(a)), some(:string(b))]) => @make(:string(a + b))
     (:extend, _, [some(:list(a)), some(:list(b))]) => @make(:list(a + b))
     (:repeat, [_, :int(count)], [some(:string(text)), _]) => {
-      @refuse_if_huge(who, 64 + text.size * count)
-      @make(:string(text.repeat(count)))
+      @make(:string(text.repeat(@checked_count(who, count, text.size))))
     }
     (:repeat, [_, :int(count)], [some(:list(items)), _]) => {
-      @refuse_if_huge(who, 64 + 16 * items.size * count)
-      @make(:list(items.repeat(count)))
+      @make(:list(items.repeat(@checked_count(who, count, 16 * items.size))))
     }
     (:slice, [_, :int(start), :int(end)], [some(:string(text)), _, _]) => {
       if not 0 <= start <= end <= text.size { fail Fault.out_of_range }
@@ -227,9 +245,14 @@ fn Model.evaluate(edit self, who: Int, op: Op, inputs: [Term]) -> Term {
 }
 
 // The model usually builds a value and then prices it, but a repeat can be too large to build.
-fn Model.refuse_if_huge(self, who: Int, needed: Int) {
+fn Model.checked_count(self, who: Int, count: Int, price_of_each: Int) -> Int {
+  if count < 0 { fail Fault.out_of_range }
+  needed = Int.of(64 + i128(price_of_each) * count) else Int.max_value()
   if needed > @tenants[who].quota { fail Refused { needed } }
+  if price_of_each == 0 { 0 } else { count }
 }
+
+fn exactly(number: i128) -> Term { :int(Int.of(number) else fail Fault.overflow) }
 
 fn Model.make(edit self, take node: Node) -> Term {
   @nodes.push(node)
@@ -281,7 +304,7 @@ fn Model.price_of(self, starts: [Term]) -> Int {
 }
 
 fn Model.price_of_frames(self, frames: [Frame]) -> Int {
-  frames.size * frame_price + @price_of(roots(frames))
+  frames.sum(frame => frame.price) + @price_of(roots(frames))
 }
 
 fn roots(frames: [Frame]) -> List<Term> { frames.flat_map(frame => frame.slots) }

@@ -5,9 +5,14 @@ import random { Rng }
 
 pub type Kind =
   | int
+  | bool
   | clear
   | assign
   | add
+  | subtract
+  | multiply
+  | divide
+  | remainder
   | less
   | equal
   | string
@@ -24,7 +29,9 @@ pub type Kind =
   | field
   | field_names
   | load_shared
+  | jump
   | jump_if
+  | jump_unless
   | call
   | give_back
 
@@ -32,16 +39,25 @@ pub type Kind =
 // jump's target or the function to call.
 pub data Op { kind: Kind, to: Int = 0, from: List<Int> = [], number: Int = 0, text: Text = "" }
 
-pub type Program = List<List<Op>>
+pub data Routine { parameter_count: Int, slot_count: Int, ops: List<Op> = [] }
 
-// Every function takes all its slots as parameters. Each slot mostly holds one type, or few
-// programs would get far before a fault.
-pub const slot_count = 9
+// It starts in the first routine.
+pub type Program = List<Routine>
+
+// Each of a function's first slots mostly holds one type, or few programs would get far before a
+// fault. Those from `spare` on hold anything.
+pub const typed_slot_count = 9
 const strings = [0, 1]
 const lists = [2, 3]
 const records = [4, 5]
 const ints = [6, 7]
 const spare = 8
+
+// The machine clears a frame in groups of 16 slots, and in another way if it has over 32.
+const slot_counts = [0, 1, 9, 9, 9, 10, 16, 17, 32, 33, 50]
+
+// From 1 << 62 on, the machine keeps a number in a cell.
+const odd_numbers = [-1, -3, 1 << 31, (1 << 62) - 1, 1 << 62, -(1 << 62), Int.min_value()]
 
 pub const shared_names: List<Text> = ["a", "b"]
 
@@ -66,33 +82,61 @@ pub fn random_list(edit rng: Rng, depth: Int) -> Data {
 }
 
 pub fn random_program(edit rng: Rng) -> Program {
-  List.filled_by(2, _ => {
-    size = 1 + rng.below(24)
-    var ops = List<Op>()
-    while ops.size < size { ops.append(random_ops(edit rng, size)) }
-    if rng.below(8) > 0 {
-      ops.push(Op { kind: :give_back, from: [pick(edit rng, lists)] })
-    }
-
-    ops
+  var program = List.filled_by(1 + rng.below(4), number => {
+    slot_count = max(pick(edit rng, slot_counts), if number == 0 { typed_slot_count } else { 0 })
+    most = min(slot_count, typed_slot_count)
+    is_full = number == 0 or rng.below(2) == 0
+    Routine { parameter_count: if is_full { most } else { rng.below(most + 1) }, slot_count }
   })
+
+  for number in 0..program.size { program[number].ops = random_body(edit rng, program, number) }
+  program
+}
+
+fn random_body(edit rng: Rng, program: Program, number: Int) -> List<Op> {
+  Routine { parameter_count, slot_count, .. } = program[number]
+  if slot_count == 0 { return [] }
+  if slot_count == 1 {
+    return [Op { kind: :list, from: [0] }, Op { kind: :give_back, from: [0] }]
+  }
+
+  var ops = List<Op>()
+  for to in parameter_count..spare {
+    ops.push(Op { kind: [Kind.string, :list, :record, :int][to / 2], to })
+  }
+
+  size = ops.size + 1 + rng.below(24)
+  while ops.size < size { ops.append(random_ops(edit rng, program, slot_count, size)) }
+  if rng.below(8) > 0 {
+    ops.push(Op { kind: :give_back, from: [pick(edit rng, lists)] })
+  }
+
+  ops
 }
 
 fn pick<T: Copy>(edit rng: Rng, choices: [T]) -> T { choices[rng.below(choices.size)] }
 
-// Returns one instruction, or a test and the jump that reads it.
-fn random_ops(edit rng: Rng, function_size: Int) -> List<Op> {
+// Returns one instruction, or one and those that make its operands.
+fn random_ops(edit rng: Rng, program: Program, slot_count: Int, function_size: Int) -> List<Op> {
   (string, list) = (pick(edit rng, strings), pick(edit rng, lists))
   (record, int) = (pick(edit rng, records), pick(edit rng, ints))
-  (anything, other) = (rng.below(slot_count), rng.below(slot_count))
+  (anything, other) = (rng.below(typed_slot_count), rng.below(slot_count))
+  loose = spare + rng.below(slot_count - spare)
   sequences = pick(edit rng, [strings, lists])
   (first, second) = (pick(edit rng, sequences), pick(edit rng, sequences))
   kind = pick(edit rng, Kind.all)
   var op = match kind {
     :int => Op { kind, to: int, number: rng.below(4) }
-    :clear => Op { kind, to: spare }
+    :bool => Op { kind, to: loose, number: rng.below(2) }
+    :clear => Op { kind, to: loose }
+    :assign if rng.below(2) == 0 => Op { kind, to: loose, from: [anything] }
     :assign => Op { kind, to: first, from: [second] }
-    :add => Op { kind, to: int, from: copy ints }
+    :add | :subtract | :multiply | :divide | :remainder => {
+      if rng.below(2) == 0 { return [Op { kind, to: int, from: copy ints }] }
+      odd = Op { kind: :int, to: loose, number: pick(edit rng, odd_numbers) }
+      from: List<Int> = pick(edit rng, [[loose, int], [int, loose], [loose, loose]])
+      return [odd, Op { kind, to: pick(edit rng, [spare, loose, loose, int]), from }]
+    }
     :less => Op { kind, to: spare, from: [string, pick(edit rng, strings)] }
     :equal => Op { kind, to: spare, from: [string, anything] }
     :string => Op { kind, to: string, text: pick(edit rng, ["", "a", "z", "café"]) }
@@ -103,21 +147,30 @@ fn random_ops(edit rng: Rng, function_size: Int) -> List<Op> {
     :repeat => Op { kind, to: first, from: [second, ints[1]] }
     :slice => Op { kind, to: first, from: [second, ints[0], int] }
     :size => Op { kind, to: ints[1], from: [pick(edit rng, [first, record])] }
-    :item => Op { kind, to: spare, from: [list, ints[0]] }
+    :item => Op { kind, to: loose, from: [list, ints[0]] }
     :record => Op { kind, to: record }
     :set_field => Op { kind, to: record, from: [record, string, anything] }
-    :field => Op { kind, to: spare, from: [record, string] }
+    :field => Op { kind, to: loose, from: [record, string] }
     :field_names => Op { kind, to: list, from: [record] }
     :load_shared => Op {
       kind,
-      to: pick(edit rng, [list, spare]),
+      to: pick(edit rng, [list, loose]),
       text: pick(edit rng, shared_names),
     }
-    :jump_if => {
-      jump = Op { kind, from: [spare], number: rng.below(function_size + 1) }
-      return [Op { kind: :less, to: spare, from: [int, ints[1]] }, jump]
+    :jump => Op { kind, number: max(rng.below(function_size + 1), rng.below(function_size + 1)) }
+    :jump_if | :jump_unless => {
+      jump = Op { kind, from: [loose], number: rng.below(function_size + 1) }
+      if rng.below(3) == 0 {
+        return [Op { kind: :bool, to: loose, number: rng.below(2) }, jump]
+      }
+
+      return [Op { kind: :less, to: loose, from: [int, ints[1]] }, jump]
     }
-    :call => Op { kind, to: list, from: List.filled_by(slot_count, slot => slot), number: 1 }
+    :call => {
+      number = rng.below(program.size)
+      from = List.filled_by(program[number].parameter_count, slot => slot)
+      Op { kind, to: if program[number].slot_count == 0 { loose } else { list }, from, number }
+    }
     :give_back => Op { kind, from: [list] }
   }
 
@@ -128,25 +181,34 @@ fn random_ops(edit rng: Rng, function_size: Int) -> List<Op> {
 pub fn function_name(number: Int) -> Text { "f{number}" }
 
 pub fn build(program: Program) -> Script {
-  Script.link(build_function(0, program[0]), [build_function(1, program[1])])
+  all = functions(program)
+  Script.link(all[0], all[1..])
 }
 
 pub fn functions(program: Program) -> List<Function> {
   List.filled_by(program.size, number => build_function(number, program[number]))
 }
 
-fn build_function(number: Int, ops: [Op]) -> Function {
-  var f = Function(function_name(number), slot_count)
+fn build_function(number: Int, routine: Routine) -> Function {
+  Routine { parameter_count, slot_count, ops } = routine
+  var f = Function(function_name(number), u32(parameter_count))
+  slots =
+    List.filled_by(slot_count, i => if i < parameter_count { f.parameter(i) } else { f.slot() })
   labels = List.filled_by(ops.size + 1, _ => f.label())
   for index, op in ops {
     f.place(labels[index])
-    to = f.parameter(op.to)
-    from = op.from.map(slot => f.parameter(slot))
+    to = slots[op.to]
+    from = op.from.map(slot => slots[slot])
     match op.kind {
       :int => f.int(op.number, into: to)
+      :bool => f.bool(op.number == 1, into: to)
       :clear => f.clear(to)
       :assign => f.assign(from[0], into: to)
       :add => f.add(from[0], from[1], into: to)
+      :subtract => f.subtract(from[0], from[1], into: to)
+      :multiply => f.multiply(from[0], from[1], into: to)
+      :divide => f.divide(from[0], from[1], into: to)
+      :remainder => f.remainder(from[0], from[1], into: to)
       :less => f.less(from[0], from[1], into: to)
       :equal => f.equal(from[0], from[1], into: to)
       :string => f.string(op.text, into: to)
@@ -163,7 +225,9 @@ fn build_function(number: Int, ops: [Op]) -> Function {
       :field => f.field(from[0], from[1], into: to)
       :field_names => f.field_names(from[0], into: to)
       :load_shared => f.load_shared(op.text, into: to)
+      :jump => f.jump(labels[op.number])
       :jump_if => f.jump_if(from[0], labels[op.number])
+      :jump_unless => f.jump_unless(from[0], labels[op.number])
       :call => f.call(function_name(op.number), from, into: to)
       :give_back => f.give_back(from[0])
     }
