@@ -1,12 +1,27 @@
 import random { Rng }
+import ./core/job { audit_job, guest_of }
+import ./core/parcel { audit_parcel }
+import ./core/store { audit_store }
 import ./tests/comparison { Twins }
 import ./tests/model { Model }
+import ./tests/picture { Picture }
 import ./tests/programs { Op, Routine }
 import ./tests/typed_programs
 
 fn Machine.cell_count(self) -> Int {
   @store.heap.cell_count()
     + @sellers.sum(state => state.job.cell_count() + state.parcel.cell_count())
+}
+
+// Works out every count and bill again by walking the heaps, and expects what the machine has.
+// Returns what each seller's script can reach, once it has run.
+pub fn audit(machine: Machine) -> List<Picture?> {
+  parcels = machine.sellers.map(state => audit_parcel(state.parcel, machine.store))
+  kept =
+    machine.published.values().map(each => each.value) + parcels.flat_map(((shared, _)) => shared)
+  price = audit_store(machine.store, kept, machine.sellers.map(state => guest_of(state.job)))
+  expect machine.marketplace_bill() == price + parcels.sum(((_, own_price)) => own_price)
+  machine.sellers.map(state => audit_job(state.job, machine.store))
 }
 
 fn fibonacci_script(n: Int) -> Script {
@@ -293,6 +308,9 @@ fn Pair.expect_same(self, who: Int) {
   for each_one, seller in @sellers { expect @machine.bill(seller) == @model.bill(each_one) }
   expect @machine.marketplace_bill() == @model.marketplace_bill()
   expect @machine.cell_count() == @model.live_count()
+  for each_one, reached in audit(@machine) {
+    if reached is some(picture) { expect picture == @model.picture(each_one) }
+  }
 
   tenant = @model.tenants[who]
   peak = @machine.peak(@sellers[who])
@@ -318,6 +336,20 @@ test "random calls get the plain machine's answers, and leave the same values st
   }
 }
 
+test "counts and bills stay right among large shared values, and only a script changes what it reaches" (
+  seed: u32,
+) {
+  set_time_limit(120s)
+  var rng = random.new(seed), twins = Twins([300_000; 3])
+  for name in typed_programs.shared_names { twins.publish(name, typed_programs.any_rows(edit rng)) }
+  var pictures = audit(twins.fast)
+  for _ in 0..100 {
+    who = twins.act(edit rng)
+    before = replace(edit pictures, audit(twins.fast))
+    expect 3.all_below(other => other == who or pictures[other] == before[other])
+  }
+}
+
 test "a script that fills its quota with one size of string after another reuses the room" {
   set_time_limit(120s)
   var f = Function("main"), twins = Twins([20_000])
@@ -339,5 +371,6 @@ test "a script that fills its quota with one size of string after another reuses
   while twins.is_running(0) {
     expect not twins.run(0, 20)
     expect twins.fast.sellers[0].job.heap_size() < 18_000
+    _ = audit(twins.fast)
   }
 }

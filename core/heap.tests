@@ -1,9 +1,77 @@
-import ./word { nil }
+import /tests/picture { Picture, Term }
+import ./word { nil, true_value }
 
 fn own(at: Address) -> Value { Value.of_cell(at, :own) }
 
-fn Heap.items(self, at: Address) -> List<Value> {
-  List.filled_by(@item_count(at), i => @item(at, i))
+pub fn items_of(heap: Heap, at: Address) -> List<Value> {
+  if not heap.header(at).has_items() { return [] }
+  List.filled_by(heap.item_count(at), i => heap.item(at, i))
+}
+
+// Returns the cells that are in use, and expects all the other room to be ready for reuse.
+pub fn cells_of(heap: Heap) -> List<Address> {
+  var cells = List<Address>(), vacant = Set<Address>(), rows = copy heap.large.vacant
+  var at: Address = heap.margin
+  while at < heap.top {
+    if heap.header(at).is_vacant() { vacant.add(at) } else { cells.push(at) }
+    if heap.header(at).is_large() { rows.push(u32(heap.word(at + header_size + 8))) }
+    at = heap.after(at)
+  }
+
+  for class, first in heap.first_vacant {
+    var next = first
+    while next != no_cell {
+      expect vacant.swap_remove(next) and heap.header(next).class() == class
+      next = heap.word(next + header_size)
+    }
+  }
+
+  expect vacant.is_empty()
+    and rows.sorted() == List.filled_by(heap.large.rows.size, row => u32(row))
+  cells
+}
+
+// Returns the cells that `roots` reach without leaving this heap, whose cells have that reach.
+// Expects each one's count to be the number of references to it, and no other cell to have one.
+pub fn audit_heap(heap: Heap, roots: [Value], reach: Reach) -> List<Address> {
+  var found = Map<Address, Int>(), unvisited = copy roots
+  while unvisited.pop() is some(value) {
+    if not value.has_reach(reach) { continue }
+    if not found.has(value.address()) { unvisited.append(items_of(heap, value.address())) }
+    found.increment(value.address())
+  }
+
+  var counts = Map<Address, Int>()
+  for at in cells_of(heap) {
+    if reach is :own or heap.header(at).has_references() {
+      counts[at] = Int(heap.header(at).count())
+    }
+  }
+
+  for carry in heap.carries { counts[carry.at] += carry.count * Int(carry_size) }
+  expect counts == found
+  found.keys()
+}
+
+pub fn draw(own_heap: Heap, shared: Heap, slots: [Value]) -> Picture {
+  picture.draw(slots.map(value => own_heap.term(shared, value)), node => {
+    (heap, at) = (own_heap.holder(shared, Value(node)), Value(node).address())
+    items = items_of(heap, at).map(item => own_heap.term(shared, item))
+    if heap.header(at).is_string() { return :string(heap.bytes(at).utf8_lossy()) }
+    expect heap.header(at).has_items()
+    if heap.header(at).kind() == list_kind { :list(items) } else { :record(items) }
+  })
+}
+
+fn Heap.term(self, shared: Heap, value: Value) -> Term {
+  if value.is_small() { return :int(value.small()) }
+  if not value.is_cell() {
+    return if value == nil { :nil } else { :bool(value == true_value) }
+  }
+
+  (heap, at) = (@holder(shared, value), value.address())
+  if heap.header(at).is_number() { return :int(heap.number(at)) }
+  :node(Int(if value.is_shared() { value.as_part() } else { value }))
 }
 
 test "a string that's extended has the bytes and the prefix of a new one" (parts: List<List<u8>>) {
@@ -39,7 +107,7 @@ test "a record keeps its items as it outgrows each class" (positions: List<u8>) 
     heap.insert_field(at, index, name, nil)
     heap.set_item(at, index + 1, own(plain.size))
     plain.replace_range(index, index, [name, own(plain.size)])
-    expect heap.items(at) == plain and heap.price(at) == list_price(plain.size)
+    expect items_of(heap, at) == plain and heap.price(at) == list_price(plain.size)
   }
 
   expect heap.cell_count() == 1
@@ -68,7 +136,7 @@ test "a value that's moved keeps the parts that it repeats, and leaves the rest 
     item.as_part()
   })
 
-  [first, second, third] = to.items(moved.address()) else panic("it has three items")
+  [first, second, third] = items_of(to, moved.address()) else panic("it has three items")
   expect first == third and to.bytes(first.address()) == text.bytes
   expect not to.count_down(first.address()) and to.count_down(first.address())
   expect shared == [Value.of_cell(800, :guest)] and second == Value.of_cell(800, :part)

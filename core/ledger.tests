@@ -1,3 +1,10 @@
+// Expects each line to hold the sum of its charges.
+pub fn audit_ledger(ledger: Ledger, charges: [(LineId, Int)]) {
+  var held = List.filled(ledger.lines.size, 0)
+  for (line, bytes) in charges { held[u32(line)] += bytes }
+  expect held == ledger.lines.map(line => line.held)
+}
+
 // What each site held at the peak.
 fn Ledger.held_at_peak(self) -> List<Int> {
   var summary = Summary(), held = List.filled(@line_of_site.size, 0)

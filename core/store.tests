@@ -1,5 +1,77 @@
-import ./heap { list_kind }
+import ./heap { audit_heap, cells_of, items_of, list_kind }
 import ./word { nil }
+
+fn Store.reach(self, roots: [Value]) -> Set<Address> {
+  var reached = Set<Address>(), unvisited = copy roots
+  while unvisited.pop() is some(value) {
+    if value.is_shared() and reached.add(value.address()) {
+      unvisited.append(items_of(@heap, value.address()))
+    }
+  }
+
+  reached
+}
+
+// Expects the counts to follow from the script's references, and returns each charge.
+pub fn audit_guest(guest: Guest, store: Store, references: [Value]) -> List<(LineId, Int)> {
+  counted = references.filter(value => value.has_reach(:guest))
+  held = store.reach(counted)
+  var counts = Map<Address, Int>(), lent = Set<Address>()
+  for value in counted + held.keys().flat_map(at => items_of(store.heap, at)) {
+    if value.is_cell() { counts.increment(value.address()) }
+  }
+
+  for loan in guest.loans {
+    root = Value.of_cell(loan.root, :loan)
+    expect 0 < loan.references == references.count(value => value == root)
+    var price = 0
+    for at in store.reach([root]) {
+      expect store.bundle_of(at) == loan.bundle and lent.add(at)
+      if guest.holdings.has(at) { counts.increment(at) } else { price += store.heap.price(at) }
+    }
+
+    expect loan.price == price
+  }
+
+  // A cell that's on loan stays a holding until the loan is settled, and so do its parts.
+  for at, _ in guest.holdings {
+    if held.has(at) { continue }
+    for item in items_of(store.heap, at) {
+      if item.is_cell() { counts.increment(item.address()) }
+    }
+  }
+
+  expect counts == Map.of_pairs(guest.holdings.map((at, holding) => (at, holding.references)))
+  expect references.all(value => not value.is_lent() or lent.has(value.address()))
+  expect guest.holdings_price == guest.holdings.keys().sum(at => store.heap.price(at))
+    and not guest.has_due_loan
+  guest.holdings.map((at, holding) => (holding.line, store.heap.price(at)))
+    + guest.loans.map(loan => (loan.line, loan.price))
+}
+
+// Expects the store to have just the cells that someone holds, and to know who does. Returns the
+// price of those that the marketplace's references reach.
+pub fn audit_store(store: Store, kept: [Value], guests: [Guest]) -> Int {
+  loans = guests.flat_map(guest => guest.loans)
+  held = guests.flat_map(guest => guest.holdings.keys()) + loans.map(loan => loan.root)
+  cells = cells_of(store.heap)
+  expect Set.of(cells) == store.reach(kept + held.map(at => Value.of_cell(at, :guest)))
+
+  var cell_counts = List.filled(store.bundles.size, 0)
+  for at in cells {
+    expect store.heap.header(at).note() == guests.count(guest => guest.holdings.has(at))
+    cell_counts[store.bundle_of(at)] += 1
+  }
+
+  for id in 1..store.bundles.size {
+    expect store.bundles[id].loan_count == loans.count(loan => loan.bundle == id)
+    expect store.bundles[id].cell_count == cell_counts[id]
+    expect store.vacant_bundles.count(vacant => vacant == id) == Int(cell_counts[id] == 0)
+  }
+
+  expect store.pending.is_empty()
+  audit_heap(store.heap, kept, :part).sum(at => store.heap.price(at))
+}
 
 // Each returns a reference of the marketplace's. A list takes over those to its items.
 fn Store.string(edit self, text: Str) -> Value { @added(@heap.new_string(0, text)) }

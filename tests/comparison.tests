@@ -53,8 +53,8 @@ pub fn Twins.cancel(edit self, who: Int) {
   @slow.cancel(@sellers[who].1)
 }
 
-// Makes one random call for a seller or the marketplace.
-pub fn Twins.act(edit self, edit rng: Rng) {
+// Makes one random call for a seller or the marketplace, and returns that seller.
+pub fn Twins.act(edit self, edit rng: Rng) -> ignorable Int {
   who = rng.below(@sellers.size)
   (seller, twin) = @sellers[who]
   name = shared_names[rng.below(shared_names.size)]
@@ -95,6 +95,7 @@ pub fn Twins.act(edit self, edit rng: Rng) {
   }
 
   @compare(who)
+  who
 }
 
 fn Twins.compare(self, who: Int) {

@@ -3,11 +3,10 @@
 // code.
 
 import metering { Data, Fault, Location }
+import ./picture { Picture, Term }
 import ./programs { Op, Program, function_name }
 
-// A node is a position in the list of every value that was ever made.
-type Term = nil | bool(Bool) | int(Int) | node(Int)
-
+// A term's node is a position in the list of every value that was ever made.
 // A record maps each name to the string that holds that name, and to the field's value.
 type Node = string(Text) | list(List<Term>) | record(Map<Text, (Term, Term)>)
 
@@ -53,6 +52,16 @@ pub fn Model.marketplace_bill(self) -> Int { @price_of(@marketplace_roots()) }
 // The number of values that anyone can reach.
 pub fn Model.live_count(self) -> Int {
   @reach(@marketplace_roots() + @tenants.flat_map(tenant => roots(tenant.frames))).size
+}
+
+pub fn Model.picture(self, who: Int) -> Picture {
+  picture.draw(roots(@tenants[who].frames), node => match @nodes[node] {
+    :string(text) => :string(text)
+    :list(items) => :list(items)
+    :record(fields) => {
+      :record(fields.keys().sorted().flat_map(name => [fields[name].0, fields[name].1]))
+    }
+  })
 }
 
 pub fn Model.is_running(self, who: Int) -> Bool { not @tenants[who].frames.is_empty() }
