@@ -78,6 +78,9 @@ pub fn Machine.new() -> Machine { Machine {} }
 // Adds a seller whose scripts may hold up to `quota` bytes.
 pub fn Machine.add_seller(edit self, quota: Size) -> Seller {
   claim all_are_untouched(old self, self)
+  claim result.index == old @sellers.size and @sellers.size == old @sellers.size + 1
+  claim @quota(result) == quota and @bill(result) == 0 and not @is_running(result)
+  claim not @has_result(result) and shares_the_same(old self, self)
 
   index = u32(@sellers.size)
   @sellers.push(SellerState { job: Job(quota) })
@@ -86,7 +89,11 @@ pub fn Machine.add_seller(edit self, quota: Size) -> Seller {
 
 // Fails if the seller's script already holds more than that.
 pub fn Machine.set_quota(edit self, seller: Seller, quota: Size) fails OverQuota {
-  claim others_are_untouched(old self, self, seller)
+  claim others_are_untouched(old self, self, seller) and shares_the_same(old self, self)
+  claim fails == (quota < (old self).bill(seller))
+  claim if fails { identical(self, old self) } else { @quota(seller) == quota }
+  claim @bill(seller) == (old self).bill(seller)
+  claim @is_running(seller) == (old self).is_running(seller)
 
   @sellers[seller.index].job.set_quota(quota)
 }
@@ -112,9 +119,16 @@ pub fn Machine.marketplace_bill(self) -> Int { @store.marketplace_bill }
 // seller's last result is discarded, unless this fails.
 pub fn Machine.start(edit self, seller: Seller, script: Script, arguments: [Data] = [])
     fails Misuse | OverQuota {
+  spec price = script.first_frame_price() + arguments.sum(data => data.price())
+  spec is_misuse = (old self).is_running(seller) or arguments.size != script.parameter_count()
+
   claim others_are_untouched(old self, self, seller)
   claim @quota(seller) == (old self).quota(seller)
+  claim fails == (is_misuse or price > @quota(seller))
   claim if fails { identical(self, old self) }
+  claim if succeeds {
+    @is_running(seller) and @bill(seller) == price and not @has_result(seller)
+  }
 
   if @is_running(seller) { fail Misuse.already_running }
   if arguments.size != script.parameter_count() { fail Misuse.wrong_argument_count }
@@ -131,7 +145,12 @@ pub fn Machine.run(edit self, seller: Seller, max_steps: Size) -> Outcome fails 
   claim others_are_untouched(old self, self, seller)
   claim @quota(seller) == (old self).quota(seller)
   claim fails == not (old self).is_running(seller)
+  claim if succeeds {
+    @is_running(seller) == (result is :paused | :over_quota(_, _))
+  }
+
   claim if succeeds and result is :finished | :faulted(_, _) { @bill(seller) == 0 }
+  claim if succeeds and result is :finished { @has_result(seller) }
 
   edit state = @sellers[seller.index]
   if not state.job.is_active() { fail :not_running }
@@ -163,7 +182,8 @@ pub fn Machine.run(edit self, seller: Seller, max_steps: Size) -> Outcome fails 
 // Ends the seller's script, if it has one running.
 pub fn Machine.cancel(edit self, seller: Seller) {
   claim others_are_untouched(old self, self, seller)
-  claim @bill(seller) == 0
+  claim @bill(seller) == 0 and not @is_running(seller)
+  claim @quota(seller) == (old self).quota(seller)
 
   edit state = @sellers[seller.index]
   if state.job.is_active() { state.parcel.discard_arguments() }
@@ -183,6 +203,7 @@ pub fn Machine.result(self, seller: Seller, max_bytes: Int? = none, max_depth: I
 // Frees the seller's last result now, and not when its next script starts.
 pub fn Machine.discard_result(edit self, seller: Seller) {
   claim all_are_untouched(old self, self)
+  claim not @has_result(seller)
 
   @sellers[seller.index].parcel.discard_result(edit @store)
 }
@@ -191,6 +212,7 @@ pub fn Machine.discard_result(edit self, seller: Seller) {
 // the old value keeps it, so this changes no seller's bill.
 pub fn Machine.publish(edit self, name: Str, data: Data) {
   claim all_are_untouched(old self, self)
+  claim @published.has(name) and other_names_are_untouched(old self, self, name)
 
   // The old value goes first, so that the new one can have its room.
   @withdraw(name)
@@ -204,6 +226,9 @@ pub fn Machine.publish(edit self, name: Str, data: Data) {
 // value.
 pub fn Machine.publish_result(edit self, name: Str, seller: Seller) fails Misuse {
   claim all_are_untouched(old self, self)
+  claim fails == not (old self).has_result(seller)
+  claim if fails { identical(self, old self) } else { @published.has(name) and @has_result(seller) }
+  claim other_names_are_untouched(old self, self, name)
 
   if not @sellers[seller.index].parcel.has_result() { fail :no_result }
   kept = @sellers[seller.index].parcel.share_result(edit @store)
@@ -214,6 +239,7 @@ pub fn Machine.publish_result(edit self, name: Str, seller: Seller) fails Misuse
 // Stops sharing a value, if one has that name. It's freed once nobody reaches it.
 pub fn Machine.withdraw(edit self, name: Str) {
   claim all_are_untouched(old self, self)
+  claim not @published.has(name) and other_names_are_untouched(old self, self, name)
 
   if @published.swap_remove(name) is some(kept) { @store.discard(kept.value) }
 }
@@ -228,4 +254,18 @@ spec fn others_are_untouched(before: Machine, after: Machine, actor: Seller) -> 
   after.sellers.size == before.sellers.size and every index, state in before.sellers {
     index == actor.index or identical(after.sellers[index], state)
   }
+}
+
+spec fn other_names_are_untouched(before: Machine, after: Machine, name: Str) -> Bool {
+  every other: Text {
+    other == name or after.published.get(other) == before.published.get(other)
+  }
+}
+
+spec fn shares_the_same(before: Machine, after: Machine) -> Bool {
+  identical(after.store, before.store) and identical(after.published, before.published)
+}
+
+spec fn Machine.has_result(self, seller: Seller) -> Bool {
+  @sellers.get(seller.index) is some(state) and state.parcel.has_result()
 }

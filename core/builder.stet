@@ -312,6 +312,11 @@ pub fn assemble(take main: Function, take helpers: List<Function>) -> Code fails
 // The number of arguments that the script has to be started with.
 pub fn Script.parameter_count(self) -> Int { @program.routines[0].parameter_count }
 
+// README.md's price for the frame that the script starts in.
+pub spec fn Script.first_frame_price(self) -> Int {
+  32 + 16 * (@program.routines.first()?.slot_count else 0)
+}
+
 fn Function.position_of(self, label: u32) -> u32 fails LinkError {
   @label_positions[label] else fail :unplaced_label(@name)
 }

@@ -35,7 +35,7 @@ pub fn Run.new() -> Run { Run {} }
 
 // `bill` is the price of the first frame and the arguments.
 pub fn Run.start(edit self, quota: Size, program: Program, bill: Int, edit parcel: Parcel) {
-  claim @account.ledger.quota == quota
+  claim @account.ledger.quota == quota and @account.ledger.bill == bill
 
   // This is the ledger's first line, which is what the arguments' notes say.
   site = program.start_site()
@@ -112,7 +112,7 @@ inline fn Run.is_sparse(self) -> Bool {
 
 // Moves the script's result out. All that's left to do is `end`.
 pub fn Run.hand_over(edit self, edit store: Store, edit parcel: Parcel, value: Value) {
-  claim identical(@account.ledger, old @account.ledger)
+  claim identical(@account.ledger, old @account.ledger) and parcel.has_result()
 
   kept = Kept { value, price_limit: @account.ledger.bill }
   parcel.put_result(edit store, edit @account.heap, edit @account.pending, kept)

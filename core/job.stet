@@ -21,7 +21,7 @@ pub type Job {
   is_waiting: Bool = false,
   run: Box<Run>? = none,
 }
-  claim not @is_waiting or 0 <= @summary.peak <= @quota
+  claim not @is_waiting or (0 <= @summary.peak <= @quota and @run is none)
 
 pub fn Job.new(quota: Size) -> Job { Job { quota } }
 
@@ -45,6 +45,10 @@ pub fn Job.cell_count(self) -> Int { @run?.account.heap.cell_count() else 0 }
 pub fn Job.heap_size(self) -> Int { @run?.account.heap.end() else 0 }
 
 pub fn Job.set_quota(edit self, quota: Size) fails OverQuota {
+  claim fails == (quota < (old self).bill())
+  claim if fails { identical(self, old self) } else { @quota() == quota }
+  claim @bill() == (old self).bill() and @is_active() == (old self).is_active()
+
   if edit @run is some(run) { return run.set_quota(quota) }
   if quota < @bill() { fail OverQuota { needed: @bill(), available: quota } }
   @quota = quota
@@ -62,7 +66,11 @@ pub fn Job.peak(self) -> Peak? {
 pub fn Job.start(edit self, script: Script, arguments_price: Int) fails OverQuota {
   require not @is_active(), arguments_price >= 0
   claim @quota() == (old self).quota()
+  claim fails == (script.first_frame_price() + arguments_price > @quota())
   claim if fails { identical(self, old self) }
+  claim if succeeds {
+    @is_active() and @bill() == script.first_frame_price() + arguments_price
+  }
 
   program = script.program
   bytes = frame_price(program.routines[0].slot_count) + arguments_price
@@ -74,9 +82,10 @@ pub fn Job.start(edit self, script: Script, arguments_price: Int) fails OverQuot
 
 // Gives a script that's waiting a Run and its arguments, and returns whether it was waiting.
 pub fn Job.admit(edit self, edit parcel: Parcel, edit spare_runs: List<Box<Run>>) -> Bool {
-  claim @quota() == (old self).quota()
+  claim @quota() == (old self).quota() and @bill() == (old self).bill()
+  claim @is_active() == (old self).is_active()
 
-  if not @is_waiting or @run is not none { return false }
+  if not @is_waiting { return false }
   var run = spare_runs.pop() else Box.of(Run())
   run.start(@quota, @script(), @summary.peak, edit parcel)
   @run = run
@@ -97,7 +106,8 @@ pub fn Job.resume(
   edit parcel: Parcel,
   max_steps: Size,
 ) -> Bool {
-  claim @quota() == (old self).quota()
+  claim @quota() == (old self).quota() and @is_active()
+  claim if succeeds and result { parcel.has_result() }
 
   program = @program else panic("an active job has a script")
   edit run = @run else panic("an active job has been admitted")
@@ -113,7 +123,7 @@ pub fn Job.location(self) -> Location {
 
 // Lets go of everything that the script holds.
 pub fn Job.end(edit self, edit store: Store, edit spare_runs: List<Box<Run>>) {
-  claim @bill() == 0 and @quota() == (old self).quota()
+  claim not @is_active() and @bill() == 0 and @quota() == (old self).quota()
 
   @is_waiting = false
   var run = @run.take() else return
