@@ -108,7 +108,13 @@ pub fn Machine.bill(self, seller: Seller) -> Int {
 }
 
 // Reports on the seller's current or latest script, or returns none if it has never started one.
-pub fn Machine.peak(self, seller: Seller) -> Peak? { @sellers[seller.index].job.peak() }
+pub fn Machine.peak(self, seller: Seller) -> Peak? {
+  claim if result is some(peak) {
+    peak.blame.sum(part => part.bytes) == peak.bytes and peak.bytes >= @bill(seller)
+  }
+
+  @sellers[seller.index].job.peak()
+}
 
 pub fn Machine.is_running(self, seller: Seller) -> Bool { @sellers[seller.index].job.is_active() }
 

@@ -21,7 +21,8 @@ pub type Job {
   is_waiting: Bool = false,
   run: Box<Run>? = none,
 }
-  claim not @is_waiting or (0 <= @summary.peak <= @quota and @run is none)
+  claim 0 <= @summary.peak
+  claim not @is_waiting or (@summary.peak <= @quota and @run is none)
 
 pub fn Job.new(quota: Size) -> Job { Job { quota } }
 
@@ -37,6 +38,8 @@ pub fn Job.bill(self) -> Int {
   if @run is some(run) { return run.account.ledger.bill }
   if @is_waiting { @summary.peak } else { 0 }
 }
+
+pub spec fn Job.highest_bill(self) -> Int { @run?.account.ledger.peak else @summary.peak }
 
 // The number of strings, lists and records, for tests.
 pub fn Job.cell_count(self) -> Int { @run?.account.heap.cell_count() else 0 }
@@ -55,6 +58,11 @@ pub fn Job.set_quota(edit self, quota: Size) fails OverQuota {
 }
 
 pub fn Job.peak(self) -> Peak? {
+  claim (result is none) == (@program is none)
+  claim if result is some(peak) {
+    peak.bytes == @highest_bill() and peak.blame.sum(part => part.bytes) == peak.bytes
+  }
+
   program = try @program
   run = @run else return report.describe(@summary, program)
   var summary = Summary()

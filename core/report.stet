@@ -1,5 +1,7 @@
 // Turns a ledger's numbers into a report that a seller can act on.
 
+part report_proofs
+
 import ./code { Location }
 import ./ledger { Part, Summary }
 import ./program { Program }
@@ -24,7 +26,7 @@ Peak is Shown {
 
 pub fn describe(summary: Summary, program: Program) -> Peak {
   claim result.bytes == summary.peak
-  tested claim result.blame.sum(part => part.bytes) == result.bytes
+  claim result.blame.sum(part => part.bytes) == result.bytes
 
   parts = summary.parts[..]
   site_bits = u64(program.start_site()).bit_width()
@@ -51,21 +53,31 @@ const lanes = 16
 // its site have to fit in 31 bits together.
 simd fn rank(parts: [Part], site_bits: Int, edit order: [u8; max_ranked]) {
   require parts.size <= max_ranked, 0 <= site_bits <= 32
+  claim every at in 0..parts.size { order[at] < parts.size }
+  claim range_list(0, parts.size).sum(at => bytes_at(parts, order, at, parts.size))
+    == parts.sum(part => part.bytes)
 
   var keys = [i32(0); max_ranked], ties = [u8(0); max_ranked]
   for index, part in parts { keys[index] = i32((part.bytes << site_bits) - part.site) }
 
+  spec all = keys[..parts.size]
   for start in 0..parts.size by lanes {
     var group = [i32(0); lanes], ranks = [i32(0); lanes]
     for lane in 0..lanes { group[lane] = keys[start + lane] }
-    for key in keys[..parts.size] {
+    for done, key in keys[..parts.size] {
+      invariant every lane in 0..lanes { ranks[lane] == larger_count(all[..done], group[lane]) }
+
       for lane in 0..lanes { ranks[lane] += i32(key > group[lane]) }
     }
 
     // Equal parts have the same rank, and take the positions from there on.
     for lane in 0..min(lanes, parts.size - start) {
+      proof ranking_step(all, order, ties, start + lane)
       order[ranks[lane] + ties[ranks[lane]]] = u8(start + lane)
       ties[ranks[lane]] += 1
     }
   }
+
+  proof every_position_is_taken(all, order)
+  proof no_bytes_are_lost(parts, all, order, parts.size)
 }
