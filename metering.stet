@@ -157,6 +157,24 @@ pub fn Machine.run(edit self, seller: Seller, max_steps: Size) -> Outcome fails 
 
   claim if succeeds and result is :finished | :faulted(_, _) { @bill(seller) == 0 }
   claim if succeeds and result is :finished { @has_result(seller) }
+  claim @highest_bill(seller) >= (old self).highest_bill(seller)
+
+  // Only what doesn't fit is refused.
+  claim if succeeds and result is :over_quota(_, refusal) {
+    refusal.needed > refusal.available and refusal.available == @quota(seller) - @bill(seller)
+  }
+
+  // An instruction that's refused or faults has no effect. A first slice also moves the script to
+  // where it runs, and a fault ends it.
+  claim if succeeds and max_steps == 1 and result is :over_quota(_, _) {
+    @bill(seller) == (old self).bill(seller)
+      and shares_the_same(old self, self)
+      and (identical(self, old self) or not (old @sellers)[seller.index].job.has_had_a_slice())
+  }
+
+  claim if succeeds and max_steps == 1 and result is :over_quota(_, _) | :faulted(_, _) {
+    @highest_bill(seller) == (old self).highest_bill(seller)
+  }
 
   edit state = @sellers[seller.index]
   if not state.job.is_active() { fail :not_running }
@@ -270,6 +288,10 @@ spec fn other_names_are_untouched(before: Machine, after: Machine, name: Str) ->
 
 spec fn shares_the_same(before: Machine, after: Machine) -> Bool {
   identical(after.store, before.store) and identical(after.published, before.published)
+}
+
+spec fn Machine.highest_bill(self, seller: Seller) -> Int {
+  if @sellers.get(seller.index) is some(state) { state.job.highest_bill() } else { 0 }
 }
 
 spec fn Machine.has_result(self, seller: Seller) -> Bool {

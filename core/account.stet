@@ -20,6 +20,13 @@ pub type Account {
 
 pub fn Account.new() -> Account { Account {} }
 
+// Whether the ledger has had one charge, and no refund.
+pub spec fn Account.has_paid_since(self, before: Account) -> Bool {
+  @ledger.bill >= before.ledger.bill
+    and @ledger.peak == max(before.ledger.peak, @ledger.bill)
+    and @ledger.quota == before.ledger.quota
+}
+
 // The heap that a value's cell is in.
 pub inline fn Account.holder(self, store: Store, value: Value) -> read Heap {
   @heap.holder(store.heap, value)

@@ -82,9 +82,17 @@ pub fn Run.resume(
   max_steps: Size,
 ) -> Value? {
   claim @account.ledger.quota == old @account.ledger.quota
+  claim @account.ledger.peak >= old @account.ledger.peak
+  claim if fails and max_steps == 1 { identical(self, old self) and identical(store, old store) }
+  claim if fails OverQuota(refusal) { @account.ledger.is_refused_with(refusal) }
 
   var steps_left: Int = max_steps
   while steps_left > 0 {
+    invariant steps_left <= max_steps and @account.ledger.peak >= old @account.ledger.peak
+    invariant if steps_left == max_steps {
+      identical(self, old self) and identical(store, old store)
+    }
+
     stop = sprint.run(edit @account, store.heap, program, edit @stack, @position, steps_left)
     (@position, steps_left) = (stop.position, stop.steps_left)
     if stop.dropped != nil {
@@ -136,6 +144,9 @@ inline fn Run.step(
   program: Program,
 ) -> Value? {
   claim if fails { identical(self, old self) and identical(store, old store) }
+  claim if sprint.is_return(program, old @position) { succeeds }
+  claim @account.ledger.peak >= old @account.ledger.peak
+  claim if fails OverQuota(refusal) { (old @account.ledger).is_refused_with(refusal) }
 
   site = @position
   var next = site + 1

@@ -28,6 +28,8 @@ pub fn Job.new(quota: Size) -> Job { Job { quota } }
 
 pub fn Job.is_active(self) -> Bool { @is_waiting or @run is not none }
 
+pub spec fn Job.has_had_a_slice(self) -> Bool { not @is_waiting }
+
 pub fn Job.quota(self) -> Size {
   if @run is some(run) { run.account.ledger.quota } else { @quota }
 }
@@ -116,6 +118,9 @@ pub fn Job.resume(
 ) -> Bool {
   claim @quota() == (old self).quota() and @is_active()
   claim if succeeds and result { parcel.has_result() }
+  claim if fails and max_steps == 1 {
+    identical(self, old self) and identical(store, old store) and identical(parcel, old parcel)
+  }
 
   program = @program else panic("an active job has a script")
   edit run = @run else panic("an active job has been admitted")

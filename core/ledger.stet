@@ -75,6 +75,11 @@ pub fn Ledger.available(self) -> Int { @quota - @bill }
 
 pub inline fn Ledger.fits(self, bytes: Int) -> Bool { bytes <= @available() }
 
+// Whether a refusal is for more than the quota has left, and says truly how much that is.
+pub spec fn Ledger.is_refused_with(self, refusal: OverQuota) -> Bool {
+  refusal.available == @quota - @bill and refusal.needed > refusal.available
+}
+
 // Fails if a charge of this size would.
 pub inline fn Ledger.check(self, bytes: Int) fails OverQuota {
   if not @fits(bytes) { fail OverQuota { needed: bytes, available: @available() } }

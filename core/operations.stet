@@ -9,7 +9,7 @@
 import ./account { Account }
 import ./fault { Fault }
 import ./heap { Kind, list_kind, record_kind, string_kind }
-import ./ledger { LineId, Site }
+import ./ledger { LineId, OverQuota, Site }
 import ./packed { Packed }
 import ./store { Store }
 import ./values { list_price, record_price, slot_price, string_price }
@@ -53,6 +53,9 @@ pub inline fn to_short_string(edit account: Account, site: Site, number: u32) ->
 }
 
 pub fn to_string(edit account: Account, site: Site, number: Int) -> Value {
+  claim if fails { identical(account, old account) } else { account.has_paid_since(old account) }
+  claim if fails OverQuota(refusal) { account.ledger.is_refused_with(refusal) }
+
   var digits = [u8(0); 20], start = digits.size, rest = number
   while rest != 0 or start == digits.size {
     start -= 1
@@ -94,6 +97,9 @@ pub inline fn append(
   list: Value,
   item: Value,
 ) -> Change {
+  claim if fails { identical(account, old account) } else { account.has_paid_since(old account) }
+  claim if fails OverQuota(refusal) { account.ledger.is_refused_with(refusal) }
+
   size = item_count(account, store, list, list_kind)
   if is_reusable(account, list, item) {
     pay_for_edit(edit account, site, list, list_price(size), slot_price)
@@ -115,6 +121,9 @@ pub inline fn extend(
   target: Value,
   more: Value,
 ) -> Change {
+  claim if fails { identical(account, old account) } else { account.has_paid_since(old account) }
+  claim if fails OverQuota(refusal) { account.ledger.is_refused_with(refusal) }
+
   if not has_kind(account, store, target, string_kind) {
     return extend_list(edit account, store, site, target, more)
   }
@@ -140,6 +149,9 @@ fn extend_list(
   target: Value,
   more: Value,
 ) -> Change {
+  claim if fails { identical(account, old account) } else { account.has_paid_since(old account) }
+  claim if fails OverQuota(refusal) { account.ledger.is_refused_with(refusal) }
+
   size = item_count(account, store, target, list_kind)
   extra = item_count(account, store, more, list_kind)
   if is_reusable(account, target, more) {
@@ -157,6 +169,9 @@ fn extend_list(
 
 // Repeating nothing is cheap on the bill for any count, so it mustn't take time for each.
 pub fn repeat(edit account: Account, store: Store, site: Site, value: Value, count: Int) -> Value {
+  claim if fails { identical(account, old account) } else { account.has_paid_since(old account) }
+  claim if fails OverQuota(refusal) { account.ledger.is_refused_with(refusal) }
+
   if has_kind(account, store, value, string_kind) {
     size = account.heap.bytes_of(store.heap, value).size
     note = pay(edit account, site, repeated_price(string_price(0), size, count))
@@ -190,6 +205,9 @@ pub fn slice(
   start: Int,
   end: Int,
 ) -> Value {
+  claim if fails { identical(account, old account) } else { account.has_paid_since(old account) }
+  claim if fails OverQuota(refusal) { account.ledger.is_refused_with(refusal) }
+
   if has_kind(account, store, value, string_kind) {
     bytes = account.heap.bytes_of(store.heap, value)
     if not 0 <= start <= end <= bytes.size { fail Fault.out_of_range }
@@ -218,6 +236,9 @@ pub inline fn set_field(
   name: Value,
   value: Value,
 ) -> Change {
+  claim if fails { identical(account, old account) } else { account.has_paid_since(old account) }
+  claim if fails OverQuota(refusal) { account.ledger.is_refused_with(refusal) }
+
   size = item_count(account, store, record, record_kind)
   if not has_kind(account, store, name, string_kind) { fail Fault.wrong_type }
   position = account.heap.find_field(store.heap, record, name)
@@ -255,6 +276,9 @@ pub inline fn set_field(
 }
 
 pub fn field_names(edit account: Account, store: Store, site: Site, record: Value) -> Value {
+  claim if fails { identical(account, old account) } else { account.has_paid_since(old account) }
+  claim if fails OverQuota(refusal) { account.ledger.is_refused_with(refusal) }
+
   count = item_count(account, store, record, record_kind) / 2
   at = new_items(edit account, site, list_kind, count)
   for index in 0..count {

@@ -29,19 +29,36 @@ pub fn run(
   start: Site,
   max_steps: Size,
 ) -> Stop {
+  claim 0 <= result.steps_left <= max_steps
+  claim if result.steps_left == max_steps {
+    result.position == start
+      and result.dropped == nil
+      and (is_return(program, start)
+        or (identical(account, old account) and identical(stack, old stack)))
+  }
+
+  claim account.ledger.peak >= old account.ledger.peak
+
   var position = start, steps_left: Int = max_steps
   loop {
+    invariant 0 <= steps_left <= max_steps
+    invariant if steps_left == max_steps {
+      position == start and identical(account, old account) and identical(stack, old stack)
+    }
+
     (base, top) = (stack.base, stack.top)
     stop =
       run_in_frame(edit account, shared, program, edit stack.slots[base..top], position, steps_left)
     if stop.dropped != nil or stop.steps_left == 0 { return stop }
     steps_left = stop.steps_left - 1
 
+    spec before = (account, stack)
     match program.ops[stop.position] {
       :call(to, at) => {
         operands = program.operands_at(at)
         routine = program.routines[operands[0]]
         line = account.ledger.charge(stop.position, frame_price(routine.slot_count)) catch _ {
+          give_up(proof_only(identical((account, stack), before)))
           return stop
         }
 
@@ -63,6 +80,17 @@ pub fn run(
       else => return stop
     }
   }
+}
+
+// A return is never refused and never faults, so it's the one instruction that may be left half
+// done.
+pub spec fn is_return(program: Program, site: Site) -> Bool {
+  program.ops.get(site) is some(:give_back(_))
+}
+
+// Marks a place where an instruction is left to the interpreter, which has to find it not begun.
+inline fn give_up(has_changed_nothing: ProofOnly<Bool>) {
+  proved require has_changed_nothing
 }
 
 // Clears a frame, and returns what one slot held. If it gives up, some other slots may be cleared
@@ -89,12 +117,29 @@ inline fn run_in_frame(
   start: Site,
   max_steps: Size,
 ) -> Stop {
+  claim 0 <= result.steps_left <= max_steps
+  claim if result.steps_left == max_steps {
+    result.position == start
+      and result.dropped == nil
+      and identical(account, old account)
+      and identical(frame, old frame)
+  }
+
+  claim account.ledger.peak >= old account.ledger.peak
+
   ops = program.ops[..]
   if ops.size > u32.max_value() { panic("every instruction has a site") }
 
   // The steps run out at `limit`, if there's no jump before it. That saves counting each one.
   var position: Size = start, limit = position + max_steps, end = min(limit, ops.size)
+  spec var finished = (account, frame)
   while position < end {
+    invariant identical((account, frame), finished)
+    invariant 0 <= limit - position <= max_steps and end <= limit
+    invariant if limit - position == max_steps {
+      position == start and identical(account, old account) and identical(frame, old frame)
+    }
+
     site = u32(position)
     dropped = match ops[position] {
       :constant(to, value) => replace(edit frame[to], value)
@@ -215,8 +260,11 @@ inline fn run_in_frame(
     if dropped.is_counted() and not account.release_quickly(dropped) {
       return Stop { position: u32(position), steps_left: limit - position, dropped }
     }
+
+    spec finished = (account, frame)
   }
 
+  give_up(proof_only(identical((account, frame), finished)))
   Stop { position: u32(position), steps_left: limit - position, dropped: nil }
 }
 

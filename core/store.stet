@@ -124,6 +124,9 @@ pub fn Guest.load(
     identical(self, old self) and identical(store, old store) and identical(ledger, old ledger)
   }
 
+  claim if fails refusal { ledger.is_refused_with(refusal) }
+  claim ledger.peak >= old ledger.peak
+
   if not value.is_cell() { return value }
   at = value.address()
   if price_limit > ledger.available() { @check_room(store, ledger, at) }
