@@ -180,7 +180,7 @@ pub fn Machine.run(edit self, seller: Seller, max_steps: Size) -> Outcome fails 
   if not state.job.is_active() { fail :not_running }
 
   is_first_slice = state.job.admit(edit state.parcel, edit @spare_runs)
-  has_returned = state.job.resume(edit @store, @published, edit state.parcel, max_steps) catch e {
+  returned = state.job.resume(edit @store, @published, max_steps) catch e {
     location = state.job.location()
     match e {
       OverQuota(refusal) => {
@@ -188,18 +188,18 @@ pub fn Machine.run(edit self, seller: Seller, max_steps: Size) -> Outcome fails 
         return :over_quota(location, refusal)
       }
       Fault(mistake) => {
-        state.job.end(edit @store, edit @spare_runs)
+        state.job.end(edit @store, edit state.parcel, edit @spare_runs)
         return :faulted(location, mistake)
       }
     }
   }
 
-  if not has_returned {
+  if returned is none {
     if is_first_slice { state.job.shed_inherited_room() }
     return :paused
   }
 
-  state.job.end(edit @store, edit @spare_runs)
+  state.job.end(edit @store, edit state.parcel, edit @spare_runs, returned)
   :finished
 }
 
@@ -211,7 +211,7 @@ pub fn Machine.cancel(edit self, seller: Seller) {
 
   edit state = @sellers[seller.index]
   if state.job.is_active() { state.parcel.discard_arguments() }
-  state.job.end(edit @store, edit @spare_runs)
+  state.job.end(edit @store, edit state.parcel, edit @spare_runs)
 }
 
 // Copies out what the seller's last script returned. The copy repeats a part for each reference to

@@ -79,6 +79,20 @@ pub inline fn Account.release_quickly(edit self, value: Value) -> Bool {
   true
 }
 
+// Works out the price of all that the account holds from the values themselves. That's its bill, if
+// each payment and each refund so far was exact.
+//
+// It also checks that the counts add up to the references. If they didn't, the script would have
+// been billed for something that it can't reach, or could have lost something that it can.
+pub fn Account.appraise(self, store: Store, references_in_slots: Int) -> Int {
+  (own, shared) = (@heap.tally(), @guest.tally(store))
+  if own.counts + shared.counts != references_in_slots + own.references + shared.references {
+    panic("a value is counted once for each reference to it")
+  }
+
+  own.price + shared.price
+}
+
 inline fn Account.count_down(edit self, edit store: Store, value: Value) {
   if value.is_shared() { return @guest.release(edit store, edit @ledger, value) }
 

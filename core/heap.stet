@@ -52,6 +52,11 @@ inline fn Header.new(note: u32, kind: Kind, class: Class, size: Int) -> Header {
   Header { bits: (u64(note) << 32) | form | 1 }
 }
 
+// Its count is 0.
+inline fn Header.vacant(class: Class) -> Header {
+  Header { bits: Header(0, vacant_kind, class, 0).bits - 1 }
+}
+
 pub inline fn Header.note(self) -> u32 { u32(@bits >> 32) }
 pub inline fn Header.kind(self) -> Kind { Kind(u8((@bits >> 17) & 7)) }
 inline fn Header.has_form(self, form: u8) -> Bool { (@bits & (15 << 17)) == u64(form) << 17 }
@@ -153,6 +158,33 @@ pub fn Heap.cell_count(self) -> Int {
   }
 
   count
+}
+
+// Totals for some cells: their prices, their counts, and the counted references that they hold.
+pub data Tally { price: Int = 0, counts: Int = 0, references: Int = 0 }
+
+// Visits every cell, in the order of their addresses.
+pub inline fn Heap.tally(self) -> Tally {
+  var tally = Tally { counts: @carries.sum(carry => carry.count) * Int(carry_size) }
+  var at: Address = 0
+  while at < @top {
+    header = @header(at)
+    tally.counts += Int(header.count())
+    if header.is_small(string_kind) or header.is_vacant() {
+      tally.price += Int(header.is_string()) * string_price(header.used())
+    } else if header.is_large() {
+      tally.price += @price(at)
+      for index in 0..@part_count(at) { tally.references += Int(@item(at, index).is_counted()) }
+    } else if header.has_items() {
+      size = header.used() >> 3
+      tally.price += list_price(size)
+      for index in 0..size { tally.references += Int(@small_item(at, index).is_counted()) }
+    }
+
+    at += header_size + header.room()
+  }
+
+  tally
 }
 
 inline fn Heap.word(self, at: Int) -> Int { Int.wrap(@memory.load_le64(at)) }
@@ -314,7 +346,7 @@ pub inline fn Heap.free(edit self, at: Address) {
 }
 
 pub inline fn Heap.free_small(edit self, at: Address, header: Header) {
-  @set_header(at, Header(0, vacant_kind, header.class(), 0))
+  @set_header(at, Header.vacant(header.class()))
   @set_word(at + header_size, @first_vacant[header.class()])
   @first_vacant[header.class()] = at
 }

@@ -73,7 +73,7 @@ fn Run.shrink_to_fit(edit self) {
 }
 
 // Runs until the script returns a value or the steps run out. That value is still in the first
-// frame, for `hand_over`.
+// frame, for `end`.
 pub fn Run.resume(
   edit self,
   edit store: Store,
@@ -118,20 +118,27 @@ inline fn Run.is_sparse(self) -> Bool {
   size > @account.ledger.quota >> 1 and size >> 1 > @account.ledger.bill
 }
 
-// Moves the script's result out. All that's left to do is `end`.
-pub fn Run.hand_over(edit self, edit store: Store, edit parcel: Parcel, value: Value) {
-  claim identical(@account.ledger, old @account.ledger) and parcel.has_result()
+// Refunds everything that the script holds, which has to be its whole bill, and lets go of it. Its
+// result, if it has one, is moved out first, and then its own cells go all at once.
+pub fn Run.end(edit self, edit store: Store, edit parcel: Parcel, returned: Value?) {
+  claim @account.ledger.bill == 0
+  claim if returned is none { identical(parcel, old parcel) } else { parcel.has_result() }
 
-  kept = Kept { value, price_limit: @account.ledger.bill }
-  parcel.put_result(edit store, edit @account.heap, edit @account.pending, kept)
-}
+  @inherited = max(@inherited, @footprint())
+  frames_price = @stack.price()
+  references_in_slots = @stack.clear()
+  price_limit = frames_price + @account.appraise(store, references_in_slots)
+  @account.ledger.close(price_limit)
 
-// Lets go of everything that the script holds. Its own cells go all at once.
-pub fn Run.end(edit self, edit store: Store) {
+  if returned is some(value) {
+    parcel.put_result(edit store, edit @account.heap, edit @account.pending, Kept {
+      value,
+      price_limit,
+    })
+  }
+
   @account.guest.leave(edit store)
   @account.heap.clear(max_kept_bytes)
-  @stack.clear()
-  @inherited = max(@inherited, @footprint())
 }
 
 pub fn Run.is_compact(self) -> Bool { @account.ledger.peak <= max_kept_bytes }

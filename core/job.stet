@@ -9,6 +9,7 @@ import ./program { Program }
 import ./report { Peak }
 import ./store { Kept, Store }
 import ./values { frame_price }
+import ./word { Value }
 
 const max_spare_runs = 8
 
@@ -107,26 +108,19 @@ pub fn Job.shed_inherited_room(edit self) {
   if edit @run is some(run) { run.shed_inherited_room() }
 }
 
-// Runs until the script returns or the steps run out. If it returns, its result is put in the
-// parcel, and all that's left to do is `end`.
+// Runs until the script returns a value or the steps run out. That value has to be passed to `end`.
 pub fn Job.resume(
   edit self,
   edit store: Store,
   published: Map<Text, Kept>,
-  edit parcel: Parcel,
   max_steps: Size,
-) -> Bool {
+) -> Value? {
   claim @quota() == (old self).quota() and @is_active()
-  claim if succeeds and result { parcel.has_result() }
-  claim if fails and max_steps == 1 {
-    identical(self, old self) and identical(store, old store) and identical(parcel, old parcel)
-  }
+  claim if fails and max_steps == 1 { identical(self, old self) and identical(store, old store) }
 
   program = @program else panic("an active job has a script")
   edit run = @run else panic("an active job has been admitted")
-  value = run.resume(edit store, published, program, max_steps) else return false
-  run.hand_over(edit store, edit parcel, value)
-  true
+  run.resume(edit store, published, program, max_steps)
 }
 
 // The instruction that runs next.
@@ -134,16 +128,23 @@ pub fn Job.location(self) -> Location {
   @script().locate(@run?.position else panic("only a script that has run can stop"))
 }
 
-// Lets go of everything that the script holds.
-pub fn Job.end(edit self, edit store: Store, edit spare_runs: List<Box<Run>>) {
+// Lets go of everything that the script holds, and puts what it returned in the parcel.
+pub fn Job.end(
+  edit self,
+  edit store: Store,
+  edit parcel: Parcel,
+  edit spare_runs: List<Box<Run>>,
+  returned: Value? = none,
+) {
   claim not @is_active() and @bill() == 0 and @quota() == (old self).quota()
 
   @is_waiting = false
   var run = @run.take() else return
   @quota = run.account.ledger.quota
   run.account.ledger.summarize(edit @summary)
-  run.end(edit store)
-  if spare_runs.size < max_spare_runs and run.is_compact() { spare_runs.push(run) }
+  is_reusable = spare_runs.size < max_spare_runs and run.is_compact()
+  run.end(edit store, edit parcel, returned)
+  if is_reusable { spare_runs.push(run) }
 }
 
 fn Job.script(self) -> read Program { @program else panic("an active job has a script") }

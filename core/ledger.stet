@@ -64,6 +64,14 @@ pub fn Ledger.restart(edit self, quota: Size, site_count: Size) {
   (@quota, @bill, @peak, @peak_site) = (quota, 0, 0, 0)
 }
 
+// Refunds the whole bill. The caller has to say what it is, from what's really held.
+pub fn Ledger.close(edit self, held: Int) {
+  claim old @bill == held and @bill == 0 and @quota == old @quota
+
+  if @bill != held { panic("a script is billed for just what it holds") }
+  @restart(@quota, 0)
+}
+
 // Gives up the room that a script with more sites needed.
 pub fn Ledger.shrink_to_fit(edit self, site_count: Size) {
   @lines.shrink_to_fit()

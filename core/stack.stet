@@ -24,10 +24,33 @@ pub fn Stack.start(edit self, slot_count: u32) {
   @slots.grow_to(@top, nil)
 }
 
-// Forgets every frame, without releasing what it holds.
-pub fn Stack.clear(edit self) {
-  @slots[..@top].fill(nil)
+pub fn Stack.price(self) -> Int { frame_price(@top) + @calls.size * frame_price(0) }
+
+// Forgets every frame, without releasing what it holds. Returns how many slots held a counted
+// reference.
+pub fn Stack.clear(edit self) -> Int {
   @calls.clear()
+
+  // The slots after the top are nil, and whole groups are faster to clear.
+  clear_slots(edit @slots[..min(@top.round_up(lanes), @slots.size)])
+}
+
+const lanes = 8
+
+simd fn clear_slots(edit slots: [Value]) -> Int {
+  var counts = [0; lanes], at: Size = 0
+  while at + lanes <= slots.size {
+    for lane in 0..lanes {
+      counts[lane] += Int(slots[at + lane].is_counted())
+      slots[at + lane] = nil
+    }
+
+    at += lanes
+  }
+
+  var count = counts.sum()
+  for edit slot in slots[at..] { count += Int(replace(edit slot, nil).is_counted()) }
+  count
 }
 
 pub fn Stack.shrink_to_fit(edit self) {

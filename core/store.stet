@@ -11,7 +11,7 @@
 
 part loans
 
-import ./heap { Heap }
+import ./heap { Heap, Tally }
 import ./ledger { Ledger, LineId, OverQuota, Site }
 import ./word { Address, Value }
 
@@ -171,6 +171,27 @@ pub fn Guest.release(edit self, edit store: Store, edit ledger: Ledger, value: V
 
     store.lose_guest(at)
   }
+}
+
+// Totals for the guest's holdings and loans. A loan is one more reference to a holding in its
+// bundle.
+pub inline fn Guest.tally(self, store: Store) -> Tally {
+  var tally = Tally {}
+  for loan in @loans {
+    tally.price += store.bundles[loan.bundle].price
+    tally.counts += loan.references
+  }
+
+  for at, holding in @holdings {
+    is_lent = @loans.any(loan => loan.bundle == store.bundle_of(at))
+    if is_lent { tally.references += 1 } else { tally.price += store.heap.price(at) }
+    tally.counts += holding.references
+    for index in 0..store.heap.part_count(at) {
+      tally.references += Int(store.heap.item(at, index).is_cell())
+    }
+  }
+
+  tally
 }
 
 // Gives up every reference, with no refunds.
