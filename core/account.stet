@@ -27,6 +27,11 @@ pub spec fn Account.has_paid_since(self, before: Account) -> Bool {
     and @ledger.quota == before.ledger.quota
 }
 
+// Whether the bill has gone up by exactly the price of a cell that the script has just made.
+pub spec fn Account.has_paid_for(self, made: Value, before: Account) -> Bool {
+  @ledger.bill == before.ledger.bill + @heap.price(made.address())
+}
+
 // The heap that a value's cell is in.
 pub inline fn Account.holder(self, store: Store, value: Value) -> read Heap {
   @heap.holder(store.heap, value)
@@ -69,6 +74,11 @@ pub fn Account.release(edit self, edit store: Store, value: Value) {
 
 // Releases a counted reference and returns true, if that frees no more than a small string.
 pub inline fn Account.release_quickly(edit self, value: Value) -> Bool {
+  spec is_freed = result and (old @heap).header(value.address()).has_one_reference()
+  claim if not result { identical(self, old self) }
+  claim @ledger.bill
+    == old @ledger.bill - if is_freed { (old @heap).price(value.address()) } else { 0 }
+
   if value.is_shared() { return false }
   at = value.address()
   header = @heap.header(at)

@@ -201,7 +201,15 @@ pub inline fn Heap.set_note(edit self, at: Address, note: u32) {
   @set_header(at, @header(at).grown(note, 0))
 }
 
+// A cell's whole count, in its header and its carries.
+spec fn Heap.references(self, at: Address) -> Int {
+  @header(at).count()
+    + carry_size * @carries.sum(carry => if carry.at == at { carry.count } else { 0 })
+}
+
 pub inline fn Heap.count_up(edit self, at: Address) {
+  claim @references(at) == (old self).references(at) + 1
+
   if @header(at).is_count_full() { @carry(at) } else { @count_up_quickly(at) }
 }
 
@@ -219,6 +227,9 @@ pub inline fn Heap.count_down_quickly(edit self, at: Address, header: Header) ->
 
 // Returns whether that was the last reference.
 pub inline fn Heap.count_down(edit self, at: Address) -> Bool {
+  claim @references(at) == (old self).references(at) - 1
+  claim result == (old self).header(at).has_one_reference()
+
   header = @header(at)
   if @count_down_quickly(at, header) { return false }
   if not header.has_one_reference() {
@@ -232,6 +243,12 @@ pub inline fn Heap.count_down(edit self, at: Address) -> Bool {
 
 // Adds one to a full count.
 fn Heap.carry(edit self, at: Address) {
+  proved require @header(at).is_count_full()
+  claim @references(at) == (old self).references(at) + 1
+
+  spec before = @header(at).bits
+  prove (((before | carry_flag) - carry_size + 1) & max_count)
+    == (before & max_count) - carry_size + 1 by bits
   @set_header(at, Header { bits: (@header(at).bits | carry_flag) - carry_size + 1 })
   if edit @carries.first_where(carry => carry.at == at) is some(carry) {
     carry.count += 1
@@ -242,6 +259,9 @@ fn Heap.carry(edit self, at: Address) {
 
 // Takes one from a count of 1 that has a carry.
 fn Heap.take_back_carry(edit self, at: Address) {
+  proved require @header(at).count() <= 1
+  claim @references(at) == (old self).references(at) - 1
+
   position = @carries.find_where(carry => carry.at == at) else panic("a count is never below zero")
   var bits = @header(at).bits + carry_size - 1
   @carries[position].count -= 1
@@ -250,6 +270,7 @@ fn Heap.take_back_carry(edit self, at: Address) {
     bits &= ~carry_flag
   }
 
+  prove (bits & max_count) == @header(at).count() + carry_size - 1
   @set_header(at, Header { bits })
 }
 
@@ -322,6 +343,8 @@ pub inline fn Heap.price(self, at: Address) -> Int {
 
 // Each way to make a cell gives it a count of 1.
 inline fn Heap.allocate(edit self, note: u32, kind: Kind, class: Class, size: Int) -> Address {
+  claim @header(result) == Header(note, kind, class, size)
+
   var at = @top + @margin
   vacant = @first_vacant[class]
   if vacant >= 0 {
@@ -356,6 +379,8 @@ fn Heap.take_large(edit self, at: Address) -> Large {
 }
 
 fn Heap.new_large(edit self, note: u32, kind: Kind, take large: Large) -> Address {
+  claim if kind == string_kind { @price(result) == string_price(large.bytes.size) }
+
   at = @allocate(note, Kind(u8(kind) | large_flag), large_class, 0)
   if kind == string_kind {
     @memory.store_le64(at + header_size, large.bytes.load_le64(0))

@@ -3,6 +3,8 @@
 part of heap
 
 pub inline fn Heap.new_string(edit self, note: u32, bytes: [u8]) -> Address {
+  claim @price(result) == string_price(bytes.size)
+
   if bytes.size > max_small_bytes {
     return @new_large(note, string_kind, Large { bytes: copy bytes })
   }
@@ -33,6 +35,8 @@ pub inline fn Heap.new_blank_string(edit self, note: u32, size: Int) -> Address 
 
 // Like `new_string`, but a large string isn't copied.
 pub fn Heap.keep_string(edit self, note: u32, take bytes: List<u8>) -> Address {
+  claim @price(result) == string_price(bytes.size)
+
   if bytes.size <= max_small_bytes { return @new_string(note, bytes) }
   @new_large(note, string_kind, Large { bytes })
 }
@@ -45,6 +49,10 @@ pub inline fn Heap.join(
   first: Value,
   second: Value,
 ) -> Address {
+  claim @price(result) == string_price(
+    (old self).bytes_of(shared, first).size + (old self).bytes_of(shared, second).size
+  )
+
   first_size = @bytes_of(shared, first).size
   size = first_size + @bytes_of(shared, second).size
   if size > max_small_bytes { return @join_large(note, shared, first, second) }

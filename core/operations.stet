@@ -32,17 +32,23 @@ fn large_int_of(account: Account, store: Store, value: Value) -> Int fails Fault
 }
 
 pub inline fn new_string(edit account: Account, site: Site, bytes: [u8]) -> Value {
+  claim if succeeds { account.has_paid_for(result, old account) }
+
   note = pay(edit account, site, string_price(bytes.size))
   own(account.heap.new_string(note, bytes))
 }
 
 pub inline fn new_short_string(edit account: Account, site: Site, size: u8, bytes: u64) -> Value {
+  claim if succeeds { account.has_paid_for(result, old account) }
+
   note = pay(edit account, site, string_price(size))
   own(account.heap.new_short_string(note, size, bytes))
 }
 
 // The number has to have no more than eight digits.
 pub inline fn to_short_string(edit account: Account, site: Site, number: u32) -> Value {
+  claim if succeeds { account.has_paid_for(result, old account) }
+
   var digits: u64 = 0, size: u8 = 0, rest = number
   loop {
     digits = (digits << 8) | u64('0' + rest % 10)
@@ -55,6 +61,7 @@ pub inline fn to_short_string(edit account: Account, site: Site, number: u32) ->
 pub fn to_string(edit account: Account, site: Site, number: Int) -> Value {
   claim if fails { identical(account, old account) } else { account.has_paid_since(old account) }
   claim if fails OverQuota(refusal) { account.ledger.is_refused_with(refusal) }
+  claim if succeeds { account.has_paid_for(result, old account) }
 
   var digits = [u8(0); 20], start = digits.size, rest = number
   while rest != 0 or start == digits.size {
@@ -87,6 +94,8 @@ const usual_list_size = 4
 const usual_record_size = 8
 
 pub inline fn new_record(edit account: Account, site: Site) -> Value {
+  claim if succeeds { account.has_paid_for(result, old account) }
+
   own(new_items(edit account, site, record_kind, 0, usual_record_size))
 }
 
@@ -123,6 +132,11 @@ pub inline fn extend(
 ) -> Change {
   claim if fails { identical(account, old account) } else { account.has_paid_since(old account) }
   claim if fails OverQuota(refusal) { account.ledger.is_refused_with(refusal) }
+  claim if succeeds
+      and has_kind(old account, store, target, string_kind)
+      and result.dropped != nil {
+    account.has_paid_for(result.value, old account)
+  }
 
   if not has_kind(account, store, target, string_kind) {
     return extend_list(edit account, store, site, target, more)
@@ -171,6 +185,9 @@ fn extend_list(
 pub fn repeat(edit account: Account, store: Store, site: Site, value: Value, count: Int) -> Value {
   claim if fails { identical(account, old account) } else { account.has_paid_since(old account) }
   claim if fails OverQuota(refusal) { account.ledger.is_refused_with(refusal) }
+  claim if succeeds and has_kind(old account, store, value, string_kind) {
+    account.has_paid_for(result, old account)
+  }
 
   if has_kind(account, store, value, string_kind) {
     size = account.heap.bytes_of(store.heap, value).size
@@ -207,6 +224,9 @@ pub fn slice(
 ) -> Value {
   claim if fails { identical(account, old account) } else { account.has_paid_since(old account) }
   claim if fails OverQuota(refusal) { account.ledger.is_refused_with(refusal) }
+  claim if succeeds and has_kind(old account, store, value, string_kind) {
+    account.has_paid_for(result, old account)
+  }
 
   if has_kind(account, store, value, string_kind) {
     bytes = account.heap.bytes_of(store.heap, value)

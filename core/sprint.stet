@@ -136,6 +136,7 @@ inline fn run_in_frame(
   while position < end {
     invariant identical((account, frame), finished)
     invariant 0 <= limit - position <= max_steps and end <= limit
+    invariant account.ledger.peak >= old account.ledger.peak
     invariant if limit - position == max_steps {
       position == start and identical(account, old account) and identical(frame, old frame)
     }
@@ -182,14 +183,14 @@ inline fn run_in_frame(
         replace(edit frame[to], Value.of_bool(Int(x) < Int(y)))
       }
       :short_string(size, to, bytes) => {
-        line = account.ledger.charge(site, string_price(size)) catch _ { break }
-        replace(edit frame[to], own(account.heap.new_short_string(u32(line), size, bytes)))
+        made = operations.new_short_string(edit account, site, size, bytes) catch _ { break }
+        replace(edit frame[to], made)
       }
       :string(to, at) => {
         bytes = program.string_at(at)
         if bytes.size > max_small_bytes { break }
-        line = account.ledger.charge(site, string_price(bytes.size)) catch _ { break }
-        replace(edit frame[to], own(account.heap.new_string(u32(line), bytes)))
+        made = operations.new_string(edit account, site, bytes) catch _ { break }
+        replace(edit frame[to], made)
       }
       :to_string(to, from) => {
         number = frame[from]
