@@ -240,9 +240,7 @@ pub fn Machine.publish(edit self, name: Str, data: Data) {
 
   // The old value goes first, so that the new one can have its room.
   @withdraw(name)
-  kept = Kept { value: transfer.copy_in(edit @store.heap, :part, data), price_limit: data.price() }
-  @store.charge(kept.price_limit)
-  @store.bundle(kept.value, kept.price_limit)
+  kept = @store.add(data)
   @published[name] = kept
 }
 

@@ -27,25 +27,27 @@ type Loan { bundle: BundleId, root: Address, references: Int, line: LineId, pric
 const max_loans = 8
 const search_speedup = 8
 
-// Makes a bundle of a value whose cells are all new to the store.
-pub fn Store.bundle(edit self, value: Value, price: Int) {
+// Records the cells of a value that have just been put in the heap. If those are all of its cells,
+// pass its price, and they become a bundle.
+fn Store.admit(edit self, value: Value, whole_price: Int?) {
   if not value.is_cell() { return }
-  id = @vacant_bundles.pop() else @bundles.size
-  @bundles.grow_to(id + 1, Bundle {})
-  var cell_count = @add_to_bundle(value.address(), id)
+  id = if whole_price is none { 0 } else { @vacant_bundles.pop() else @bundles.size }
+  var cell_count = @admit_cell(value.address(), id)
   while @pending.pop() is some(at) {
     for index in 0..@heap.part_count(at) {
       item = @heap.item(at, index)
-      if item.is_cell() { cell_count += @add_to_bundle(item.address(), id) }
+      if item.is_cell() { cell_count += @admit_cell(item.address(), id) }
     }
   }
 
+  price = whole_price else return
+  @bundles.grow_to(id + 1, Bundle {})
   @bundles[id] = Bundle { root: value.address(), price, cell_count }
 }
 
-// Returns 1 if the cell wasn't in it yet.
-inline fn Store.add_to_bundle(edit self, at: Address, id: BundleId) -> Int {
-  if @bundle_of(at) == id { return 0 }
+// Returns 1 if the cell is new.
+inline fn Store.admit_cell(edit self, at: Address, id: BundleId) -> Int {
+  if not @starts.add(at / 8) { return 0 }
   @heap.set_mark(at, id)
   if @heap.header(at).has_items() { @pending.push(at) }
   1
@@ -64,7 +66,7 @@ fn Store.take_back(edit self, id: BundleId) {
   @bundles[id].loan_count -= 1
   @pending.push(@bundles[id].root else panic("only a bundle is lent"))
   while @pending.pop() is some(at) {
-    if @heap.header(at).is_vacant() or @is_held(at) { continue }
+    if not @has_cell(at) or @is_held(at) { continue }
     for index in 0..@heap.part_count(at) {
       item = @heap.item(at, index)
       if item.is_cell() { @pending.push(item.address()) }

@@ -75,8 +75,8 @@ pub fn Parcel.copy_result(self, store: Store, max_bytes: Int, max_depth: Int) ->
 
 // Moves the result to the shared store, and returns another reference to it.
 pub fn Parcel.share_result(edit self, edit store: Store) -> Kept {
-  kept = Kept { ..@kept(), value: store.move_in(edit @heap, @kept().value) }
-  if @shared.is_empty() { store.bundle(kept.value, @price) }
+  whole_price = if @shared.is_empty() { some(@price) } else { none }
+  kept = Kept { ..@kept(), value: store.move_in(edit @heap, @kept().value, whole_price) }
   @clear()
   @contents = :result(kept)
   @shared.push(kept.value)

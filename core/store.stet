@@ -11,16 +11,22 @@
 
 part loans
 
+import bitset { BitSet }
 import ./heap { Heap, Tally }
 import ./ledger { Ledger, LineId, OverQuota, Site }
+import ./transfer { Data }
 import ./word { Address, Value }
 
 // A value that the marketplace holds, and an upper limit on the price of all its parts.
 pub data Kept { value: Value, price_limit: Int }
 
 pub type Store {
-  pub heap: Heap = Heap.with_marks(),
+  pub readonly heap: Heap = Heap.with_marks(),
   pub readonly marketplace_bill: Int = 0,
+
+  // The words of the heap that a cell starts at. An address is looked up here before anything is
+  // written by it, so a stray one in a seller's script can't damage what another seller holds.
+  starts: BitSet = BitSet(),
 
   bundles: List<Bundle> = [Bundle {}],
   vacant_bundles: List<BundleId> = [],
@@ -52,6 +58,14 @@ pub fn Guest.shrink_to_fit(edit self) {
 // Bills the marketplace for cells that were put in the heap with its counts. A refund is negative.
 pub fn Store.charge(edit self, bytes: Int) { @marketplace_bill += bytes }
 
+// Copies in a value of the host's, and returns the marketplace's reference to it.
+pub fn Store.add(edit self, data: Data) -> Kept {
+  kept = Kept { value: transfer.copy_in(edit @heap, :part, data), price_limit: data.price() }
+  @charge(kept.price_limit)
+  @admit(kept.value, kept.price_limit)
+  kept
+}
+
 // Counts a reference of the marketplace's to a shared value.
 pub fn Store.keep(edit self, value: Value) {
   if not value.is_cell() { return }
@@ -81,17 +95,26 @@ pub fn Store.discard(edit self, value: Value) {
 }
 
 // Moves a value in from a heap that the marketplace is billed for already. Its references to shared
-// cells must have been counted, and the result is a reference in place of the caller's.
-pub fn Store.move_in(edit self, edit from: Heap, root: Value) -> Value {
-  @heap.move_in(edit from, root, :part, edit @pending, part => part).0
+// cells must have been counted, and the result is a reference in place of the caller's. If it has
+// no such references, pass its price, so that it can be lent.
+pub fn Store.move_in(edit self, edit from: Heap, root: Value, whole_price: Int?) -> Value {
+  value = @heap.move_in(edit from, root, :part, edit @pending, part => part).0
+  @admit(value, whole_price)
+  value
 }
 
+inline fn Store.has_cell(self, at: Address) -> Bool { at % 8 == 0 and @starts.has(at / 8) }
+
 inline fn Store.count_up(edit self, at: Address) {
+  require @has_cell(at)
+
   if not @is_kept(at) { @pending.push(at) }
   @heap.count_up(at)
 }
 
 inline fn Store.count_down(edit self, at: Address) {
+  require @has_cell(at)
+
   if @heap.count_down(at) { @pending.push(at) }
 }
 
@@ -102,7 +125,10 @@ inline fn Store.is_held(self, at: Address) -> Bool {
 }
 
 inline fn Store.free_if_unheld(edit self, at: Address) {
+  require @has_cell(at)
+
   if @is_held(at) { return }
+  @starts.remove(at / 8)
   @shrink_bundle(@bundle_of(at))
   @heap.set_mark(at, 0)
   @heap.free(at)
@@ -169,7 +195,7 @@ pub fn Guest.release(edit self, edit store: Store, edit ledger: Ledger, value: V
       if item.is_cell() { @count_down(edit store, edit ledger, item.address()) }
     }
 
-    store.lose_guest(at)
+    store.free_if_unheld(at)
   }
 }
 
@@ -197,7 +223,11 @@ pub inline fn Guest.tally(self, store: Store) -> Tally {
 // Gives up every reference, with no refunds.
 pub inline fn Guest.leave(edit self, edit store: Store) {
   if not @holdings.is_empty() {
-    for at, _ in @holdings { store.lose_guest(at) }
+    for at, _ in @holdings {
+      store.count_guests(at, -1)
+      store.free_if_unheld(at)
+    }
+
     @holdings.clear()
     @holdings_price = 0
   }
@@ -205,9 +235,10 @@ pub inline fn Guest.leave(edit self, edit store: Store) {
   while @loans.pop() is some(loan) { store.take_back(loan.bundle) }
 }
 
-inline fn Store.lose_guest(edit self, at: Address) {
-  @heap.set_note(at, @heap.header(at).note() - 1)
-  @free_if_unheld(at)
+inline fn Store.count_guests(edit self, at: Address, change: Int) {
+  require @has_cell(at)
+
+  @heap.set_note(at, u32(Int(@heap.header(at).note()) + change))
 }
 
 inline fn Guest.count_down(edit self, edit store: Store, edit ledger: Ledger, at: Address) {
@@ -218,6 +249,7 @@ inline fn Guest.count_down(edit self, edit store: Store, edit ledger: Ledger, at
   ledger.refund(holding.line, store.heap.price(at))
   @holdings.swap_remove(at)
   @holdings_price -= store.heap.price(at)
+  store.count_guests(at, -1)
   store.pending.push(at)
 }
 
@@ -266,9 +298,8 @@ inline fn Guest.join(edit self, edit store: Store, at: Address, line: LineId) ->
   holding.references += 1
   if holding.references > 1 { return 0 }
 
-  header = store.heap.header(at)
-  store.heap.set_note(at, header.note() + 1)
-  if header.has_items() { store.pending.push(at) }
+  store.count_guests(at, 1)
+  if store.heap.header(at).has_items() { store.pending.push(at) }
   price = store.heap.price(at)
   @holdings_price += price
   edit loan = @loans.first_where(each => each.bundle == store.bundle_of(at)) else return price

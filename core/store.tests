@@ -1,3 +1,5 @@
+import sim
+import tasks
 import ./heap { audit_heap, cells_of, items_of, list_kind }
 import ./word { nil }
 
@@ -57,6 +59,8 @@ pub fn audit_store(store: Store, kept: [Value], guests: [Guest]) -> Int {
   cells = cells_of(store.heap)
   expect Set.of(cells) == store.reach(kept + held.map(at => Value.of_cell(at, :guest)))
 
+  expect store.starts.list() == cells.map(at => at / 8)
+
   var cell_counts = List.filled(store.bundles.size, 0)
   for at in cells {
     expect store.heap.header(at).note() == guests.count(guest => guest.holdings.has(at))
@@ -84,6 +88,7 @@ fn Store.list(edit self, items: [Value]) -> Value {
 
 fn Store.added(edit self, at: Address) -> Value {
   @charge(@heap.price(at))
+  @starts.add(at / 8)
   Value.of_cell(at, :part)
 }
 
@@ -149,9 +154,8 @@ test "deep nesting doesn't overflow the stack" {
 
 test "a loan is billed whole and counts no part, until it's due" {
   var store = Store(), bo = Guest(), ledger = Ledger(1000, 2), own = Heap()
-  (mug, cup) = (store.string("mug"), store.string("cup"))
-  shelf = store.list([mug, cup])
-  store.bundle(shelf, 96 + 67 + 67)
+  shelf = store.add(:list([:string("mug"), :string("cup")])).value
+  mug = store.heap.item(shelf.address(), 0)
   loaded = bo.load(edit store, edit ledger, Heap(), 0, shelf, 230)
   expect loaded.has_reach(:loan) and ledger.bill == 230 and bo.holdings.is_empty()
 
@@ -165,4 +169,22 @@ test "a loan is billed whole and counts no part, until it's due" {
 
   bo.leave(edit store)
   expect store.heap.cell_count() == 0 and store.vacant_bundles == [1]
+}
+
+test "nothing is written by an address that isn't a cell's" {
+  var store = Store()
+  (mug, gone) = (store.string("mug".repeat(10)), store.string("gone"))
+  store.discard(gone)
+  stray = Value.of_cell(each(gone.address(), mug.address() + 1, mug.address() + 8), :part)
+  way = each(0..3)
+
+  sim.allow_panics(1)
+  expect tasks.isolated(f: () => {
+    var same = copy store, bo = Guest()
+    match way {
+      0 => same.keep(stray)
+      1 => same.discard(stray)
+      else => _ = bo.join_from(edit same, stray.address(), LineId(0))
+    }
+  }) fails tasks.StopReport { .. }
 }
