@@ -6,6 +6,8 @@
 
 pub module
 
+part isolation, isolation_proofs
+
 import ./core/builder
 import ./core/code
 import ./core/fault
@@ -14,8 +16,11 @@ import ./core/job { Job }
 import ./core/ledger
 import ./core/parcel { Parcel }
 import ./core/report
-import ./core/store { Kept, Store }
+import ./core/store {
+  Holds, Kept, Stake, Store, spares_marketplace, spares_other_sellers, spares_sellers,
+}
 import ./core/transfer
+import ./core/word { Address }
 
 pub type Function = builder.Function
 pub type Slot = builder.Slot
@@ -72,11 +77,17 @@ pub type Machine {
   // Most scripts end in their first slice, so they take turns in the same room while it's cached.
   spare_runs: List<Box<Run>> = [],
 }
+  claim every run in @spare_runs { run.account.guest.holds_nothing() }
 
-pub fn Machine.new() -> Machine { Machine {} }
+pub fn Machine.new() -> Machine {
+  claim result.is_counted()
+
+  Machine {}
+}
 
 // Adds a seller whose scripts may hold up to `quota` bytes.
 pub fn Machine.add_seller(edit self, quota: Size) -> Seller {
+  claim keeps_held_values(old self, self, none) by { marketplace_acts(old self, self) }
   claim all_are_untouched(old self, self)
   claim result.index == old @sellers.size and @sellers.size == old @sellers.size + 1
   claim @quota(result) == quota and @bill(result) == 0 and not @is_running(result)
@@ -89,6 +100,7 @@ pub fn Machine.add_seller(edit self, quota: Size) -> Seller {
 
 // Fails if the seller's script already holds more than that.
 pub fn Machine.set_quota(edit self, seller: Seller, quota: Size) fails OverQuota {
+  claim keeps_held_values(old self, self, none) by { marketplace_acts(old self, self) }
   claim others_are_untouched(old self, self, seller) and shares_the_same(old self, self)
   claim fails == (quota < (old self).bill(seller))
   claim if fails { identical(self, old self) } else { @quota(seller) == quota }
@@ -127,6 +139,7 @@ pub fn Machine.start(edit self, seller: Seller, script: Script, arguments: [Data
     fails Misuse | OverQuota {
   spec price = script.first_frame_price() + arguments.sum(data => data.price())
   spec is_misuse = (old self).is_running(seller) or arguments.size != script.parameter_count()
+  claim keeps_held_values(old self, self, none) by { marketplace_acts(old self, self) }
 
   claim others_are_untouched(old self, self, seller)
   claim @quota(seller) == (old self).quota(seller)
@@ -148,6 +161,8 @@ pub fn Machine.start(edit self, seller: Seller, script: Script, arguments: [Data
 // Runs the seller's script for at most `max_steps` instructions. One instruction can take time in
 // proportion to the quota, so to limit time, run short slices and check a clock between them.
 pub fn Machine.run(edit self, seller: Seller, max_steps: Size) -> Outcome fails Misuse {
+  claim keeps_held_values(old self, self, seller) by { one_seller_acts(old self, self, seller) }
+  claim keeps_published_values(old self, self)
   claim others_are_untouched(old self, self, seller)
   claim @quota(seller) == (old self).quota(seller)
   claim fails == not (old self).is_running(seller)
@@ -205,6 +220,8 @@ pub fn Machine.run(edit self, seller: Seller, max_steps: Size) -> Outcome fails 
 
 // Ends the seller's script, if it has one running.
 pub fn Machine.cancel(edit self, seller: Seller) {
+  claim keeps_held_values(old self, self, seller) by { one_seller_acts(old self, self, seller) }
+  claim keeps_published_values(old self, self)
   claim others_are_untouched(old self, self, seller)
   claim @bill(seller) == 0 and not @is_running(seller)
   claim @quota(seller) == (old self).quota(seller)
@@ -226,6 +243,7 @@ pub fn Machine.result(self, seller: Seller, max_bytes: Int? = none, max_depth: I
 
 // Frees the seller's last result now, and not when its next script starts.
 pub fn Machine.discard_result(edit self, seller: Seller) {
+  claim keeps_held_values(old self, self, none) by { marketplace_acts(old self, self) }
   claim all_are_untouched(old self, self)
   claim not @has_result(seller)
 
@@ -260,38 +278,9 @@ pub fn Machine.publish_result(edit self, name: Str, seller: Seller) fails Misuse
 
 // Stops sharing a value, if one has that name. It's freed once nobody reaches it.
 pub fn Machine.withdraw(edit self, name: Str) {
+  claim keeps_held_values(old self, self, none) by { marketplace_acts(old self, self) }
   claim all_are_untouched(old self, self)
   claim not @published.has(name) and other_names_are_untouched(old self, self, name)
 
   if @published.swap_remove(name) is some(kept) { @store.discard(kept.value) }
-}
-
-// A seller's job has its bill, its quota, its report and its script's frames.
-spec fn all_are_untouched(before: Machine, after: Machine) -> Bool {
-  after.sellers.size >= before.sellers.size
-    and every index, state in before.sellers { identical(after.sellers[index].job, state.job) }
-}
-
-spec fn others_are_untouched(before: Machine, after: Machine, actor: Seller) -> Bool {
-  after.sellers.size == before.sellers.size and every index, state in before.sellers {
-    index == actor.index or identical(after.sellers[index], state)
-  }
-}
-
-spec fn other_names_are_untouched(before: Machine, after: Machine, name: Str) -> Bool {
-  every other: Text {
-    other == name or after.published.get(other) == before.published.get(other)
-  }
-}
-
-spec fn shares_the_same(before: Machine, after: Machine) -> Bool {
-  identical(after.store, before.store) and identical(after.published, before.published)
-}
-
-spec fn Machine.highest_bill(self, seller: Seller) -> Int {
-  if @sellers.get(seller.index) is some(state) { state.job.highest_bill() } else { 0 }
-}
-
-spec fn Machine.has_result(self, seller: Seller) -> Bool {
-  @sellers.get(seller.index) is some(state) and state.parcel.has_result()
 }

@@ -5,7 +5,7 @@
 
 import ./heap { Header, Heap, string_kind }
 import ./ledger { Ledger, LineId }
-import ./store { Guest, Store }
+import ./store { Guest, Stake, Store, spares_others }
 import ./values { string_price }
 import ./word { Address, Value }
 
@@ -20,11 +20,18 @@ pub type Account {
 
 pub fn Account.new() -> Account { Account {} }
 
-// Whether the ledger has had one charge, and no refund.
+pub spec fn Account.stake(self, store: Store) -> Stake { @guest.stake(store) }
+
+pub spec fn Account.holds_the_same(self, before: Account) -> Bool {
+  identical(@guest.holds(), before.guest.holds())
+}
+
+// Whether the ledger has had one charge and no refund, which wasn't for a shared value.
 pub spec fn Account.has_paid_since(self, before: Account) -> Bool {
   @ledger.bill >= before.ledger.bill
     and @ledger.peak == max(before.ledger.peak, @ledger.bill)
     and @ledger.quota == before.ledger.quota
+    and @holds_the_same(before)
 }
 
 // Whether the bill has gone up by exactly the price of a cell that the script has just made.
@@ -68,6 +75,8 @@ pub inline fn Account.is_sole(self, value: Value) -> Bool {
 // Gives up a counted reference, and refunds everything that the account could only reach through
 // it.
 pub fn Account.release(edit self, edit store: Store, value: Value) {
+  claim spares_others((old self).stake(old store), @stake(store))
+
   @count_down(edit store, value)
   if not @pending.is_empty() { @free_pending(edit store) }
 }
@@ -104,6 +113,8 @@ pub fn Account.appraise(self, store: Store, references_in_slots: Int) -> Int {
 }
 
 inline fn Account.count_down(edit self, edit store: Store, value: Value) {
+  claim spares_others((old self).stake(old store), @stake(store))
+
   if value.is_shared() { return @guest.release(edit store, edit @ledger, value) }
 
   at = value.address()
@@ -115,6 +126,8 @@ inline fn Account.count_down(edit self, edit store: Store, value: Value) {
 }
 
 fn Account.free_pending(edit self, edit store: Store) {
+  claim spares_others((old self).stake(old store), @stake(store))
+
   while @pending.pop() is some(at) {
     is_large = @heap.header(at).is_large()
     for index in 0..@heap.part_count(at) {

@@ -16,7 +16,7 @@
 //
 // A record's items are a name and then its value for each field, in the order of the names.
 
-part heap_items, heap_moves, heap_strings
+part heap_items, heap_layout, heap_moves, heap_strings
 
 import ./packed { Packed }
 import ./values { cell_price, list_price, string_price }
@@ -125,8 +125,8 @@ pub type Heap {
 
 pub fn Heap.new() -> Heap { Heap {} }
 
-// Makes a heap with a word before each cell, for its owner's use. It's 0 until it's set, and has to
-// be put back to 0 before the cell is freed. Such a heap mustn't be cleared.
+// Makes a heap with a word before each cell, for its owner's use. It's 0 until it's set. Such a
+// heap mustn't be cleared.
 pub fn Heap.with_marks() -> Heap { Heap { margin: 8 } }
 
 pub inline fn Heap.mark(self, at: Address) -> Int { @word(at - 8) }
@@ -198,7 +198,11 @@ pub inline fn Heap.set_header(edit self, at: Address, header: Header) {
 }
 
 pub inline fn Heap.set_note(edit self, at: Address, note: u32) {
+  claim recounts(old self, self, at) and @header(at).note() == note
+  claim @header(at).has_references() == (old self).header(at).has_references()
+
   @set_header(at, @header(at).grown(note, 0))
+  proof header_is_no_contents(old self, self, at)
 }
 
 // A cell's whole count, in its header and its carries.
@@ -209,8 +213,11 @@ spec fn Heap.references(self, at: Address) -> Int {
 
 pub inline fn Heap.count_up(edit self, at: Address) {
   claim @references(at) == (old self).references(at) + 1
+  claim recounts(old self, self, at) and @header(at).has_references()
+  claim @header(at).note() == (old self).header(at).note()
 
   if @header(at).is_count_full() { @carry(at) } else { @count_up_quickly(at) }
+  proof header_is_no_contents(old self, self, at)
 }
 
 // The caller has to know that the count isn't full.
@@ -229,6 +236,8 @@ pub inline fn Heap.count_down_quickly(edit self, at: Address, header: Header) ->
 pub inline fn Heap.count_down(edit self, at: Address) -> Bool {
   claim @references(at) == (old self).references(at) - 1
   claim result == (old self).header(at).has_one_reference()
+  claim recounts(old self, self, at) by { header_is_no_contents(old self, self, at) }
+  claim @header(at).note() == (old self).header(at).note()
 
   header = @header(at)
   if @count_down_quickly(at, header) { return false }
@@ -245,6 +254,8 @@ pub inline fn Heap.count_down(edit self, at: Address) -> Bool {
 fn Heap.carry(edit self, at: Address) {
   proved require @header(at).is_count_full()
   claim @references(at) == (old self).references(at) + 1
+  claim rewrites_header(old self, self, at) and @header(at).has_references()
+  claim @header(at).note() == (old self).header(at).note()
 
   spec before = @header(at).bits
   prove (((before | carry_flag) - carry_size + 1) & max_count)
@@ -261,6 +272,7 @@ fn Heap.carry(edit self, at: Address) {
 fn Heap.take_back_carry(edit self, at: Address) {
   proved require @header(at).count() <= 1
   claim @references(at) == (old self).references(at) - 1
+  claim rewrites_header(old self, self, at) and @header(at).note() == (old self).header(at).note()
 
   position = @carries.find_where(carry => carry.at == at) else panic("a count is never below zero")
   var bits = @header(at).bits + carry_size - 1
@@ -366,6 +378,16 @@ pub inline fn Heap.free(edit self, at: Address) {
   header = @header(at)
   if header.is_large() { _ = @take_large(at) }
   @free_small(at, header)
+}
+
+// Frees one cell of a heap with marks.
+pub inline fn Heap.free_marked(edit self, at: Address) {
+  claim changes_only(old self, self, at)
+
+  @free(at)
+  @set_mark(at, 0)
+  proof unfold (old self).cell(at)
+  proof freeing_is_local(old self, self, at)
 }
 
 pub inline fn Heap.free_small(edit self, at: Address, header: Header) {

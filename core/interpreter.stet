@@ -10,7 +10,7 @@ import ./parcel { Parcel }
 import ./program { Program }
 import ./sprint
 import ./stack { Stack }
-import ./store { Kept, Store }
+import ./store { Kept, Store, spares_others }
 import ./values { frame_price }
 import ./word { Value, false_value, nil, true_value }
 
@@ -81,6 +81,7 @@ pub fn Run.resume(
   program: Program,
   max_steps: Size,
 ) -> Value? {
+  claim spares_others((old @account).stake(old store), @account.stake(store))
   claim @account.ledger.quota == old @account.ledger.quota
   claim @account.ledger.peak >= old @account.ledger.peak
   claim if fails and max_steps == 1 { identical(self, old self) and identical(store, old store) }
@@ -121,6 +122,8 @@ inline fn Run.is_sparse(self) -> Bool {
 // Refunds everything that the script holds, which has to be its whole bill, and lets go of it. Its
 // result, if it has one, is moved out first, and then its own cells go all at once.
 pub fn Run.end(edit self, edit store: Store, edit parcel: Parcel, returned: Value?) {
+  claim @account.guest.holds_nothing()
+  claim spares_others((old @account).stake(old store), @account.stake(store))
   claim @account.ledger.bill == 0
   claim if returned is none { identical(parcel, old parcel) } else { parcel.has_result() }
 
@@ -150,6 +153,7 @@ inline fn Run.step(
   published: Map<Text, Kept>,
   program: Program,
 ) -> Value? {
+  claim spares_others((old @account).stake(old store), @account.stake(store))
   claim if fails { identical(self, old self) and identical(store, old store) }
   claim if sprint.is_return(program, old @position) { succeeds }
   claim @account.ledger.peak >= old @account.ledger.peak
@@ -283,6 +287,8 @@ inline fn Run.arithmetic(
 
 // Takes the value of a slot that's about to go, and returns the instruction after the call.
 inline fn Run.return_to_caller(edit self, edit store: Store, from: Local?) -> Site {
+  claim spares_others((old @account).stake(old store), @account.stake(store))
+
   value = if from is some(slot) { replace(edit @stack.slots[@stack.base + slot], nil) } else { nil }
   var at = @stack.base
   while at < @stack.top {
@@ -343,11 +349,15 @@ inline fn Run.put_int(edit self, edit store: Store, slot: Local, number: Int) {
 }
 
 inline fn Run.apply(edit self, edit store: Store, slot: Local, change: Change) {
+  claim spares_others((old @account).stake(old store), @account.stake(store))
+
   @stack.slots[@stack.base + slot] = change.value
   if change.dropped.is_counted() { @release(edit store, change.dropped) }
 }
 
 fn Run.release(edit self, edit store: Store, value: Value) {
+  claim spares_others((old @account).stake(old store), @account.stake(store))
+
   if @account.release_quickly(value) { return }
   @account.release(edit store, value)
   @settle_loans(edit store)
@@ -355,6 +365,8 @@ fn Run.release(edit self, edit store: Store, value: Value) {
 
 // This has to wait until every reference that's left is in a slot or a cell.
 inline fn Run.settle_loans(edit self, edit store: Store) {
+  claim spares_others((old @account).stake(old store), @account.stake(store))
+
   if @account.guest.has_due_loan {
     @account.guest.settle(
       edit store,

@@ -7,7 +7,7 @@ import ./ledger { OverQuota, Summary }
 import ./parcel { Parcel }
 import ./program { Program }
 import ./report { Peak }
-import ./store { Kept, Store }
+import ./store { Holds, Kept, Stake, Store, spares_others }
 import ./values { frame_price }
 import ./word { Value }
 
@@ -42,6 +42,14 @@ pub fn Job.bill(self) -> Int {
   if @is_waiting { @summary.peak } else { 0 }
 }
 
+pub spec fn Job.holds(self) -> Holds {
+  if @run is some(run) { run.account.guest.holds() } else { Holds {} }
+}
+
+pub spec fn Job.stake(self, store: Store) -> Stake {
+  Stake { shared: store.shared(), holds: @holds() }
+}
+
 pub spec fn Job.highest_bill(self) -> Int { @run?.account.ledger.peak else @summary.peak }
 
 // The number of strings, lists and records, for tests.
@@ -51,6 +59,7 @@ pub fn Job.cell_count(self) -> Int { @run?.account.heap.cell_count() else 0 }
 pub fn Job.heap_size(self) -> Int { @run?.account.heap.end() else 0 }
 
 pub fn Job.set_quota(edit self, quota: Size) fails OverQuota {
+  claim identical(@holds(), (old self).holds())
   claim fails == (quota < (old self).bill())
   claim if fails { identical(self, old self) } else { @quota() == quota }
   claim @bill() == (old self).bill() and @is_active() == (old self).is_active()
@@ -76,6 +85,7 @@ pub fn Job.peak(self) -> Peak? {
 // Bills the script's first frame and its arguments.
 pub fn Job.start(edit self, script: Script, arguments_price: Int) fails OverQuota {
   require not @is_active(), arguments_price >= 0
+  claim identical(@holds(), (old self).holds())
   claim @quota() == (old self).quota()
   claim fails == (script.first_frame_price() + arguments_price > @quota())
   claim if fails { identical(self, old self) }
@@ -93,6 +103,9 @@ pub fn Job.start(edit self, script: Script, arguments_price: Int) fails OverQuot
 
 // Gives a script that's waiting a Run and its arguments, and returns whether it was waiting.
 pub fn Job.admit(edit self, edit parcel: Parcel, edit spare_runs: List<Box<Run>>) -> Bool {
+  proved require every run in spare_runs { run.account.guest.holds_nothing() }
+  claim every run in spare_runs { run.account.guest.holds_nothing() }
+  claim identical(@holds(), (old self).holds())
   claim @quota() == (old self).quota() and @bill() == (old self).bill()
   claim @is_active() == (old self).is_active()
 
@@ -105,6 +118,8 @@ pub fn Job.admit(edit self, edit parcel: Parcel, edit spare_runs: List<Box<Run>>
 }
 
 pub fn Job.shed_inherited_room(edit self) {
+  claim identical(@holds(), (old self).holds())
+
   if edit @run is some(run) { run.shed_inherited_room() }
 }
 
@@ -115,6 +130,7 @@ pub fn Job.resume(
   published: Map<Text, Kept>,
   max_steps: Size,
 ) -> Value? {
+  claim spares_others((old self).stake(old store), @stake(store))
   claim @quota() == (old self).quota() and @is_active()
   claim if fails and max_steps == 1 { identical(self, old self) and identical(store, old store) }
 
@@ -136,6 +152,9 @@ pub fn Job.end(
   edit spare_runs: List<Box<Run>>,
   returned: Value? = none,
 ) {
+  proved require every run in spare_runs { run.account.guest.holds_nothing() }
+  claim every run in spare_runs { run.account.guest.holds_nothing() }
+  claim spares_others((old self).stake(old store), @stake(store))
   claim not @is_active() and @bill() == 0 and @quota() == (old self).quota()
 
   @is_waiting = false

@@ -56,14 +56,27 @@ inline fn Store.admit_cell(edit self, at: Address, id: BundleId) -> Int {
 inline fn Store.bundle_of(self, at: Address) -> BundleId { @heap.mark(at) }
 
 inline fn Store.shrink_bundle(edit self, id: BundleId) {
+  claim identical(@shared(), (old self).shared())
+
   if id == 0 { return }
   @bundles[id].cell_count -= 1
   if @bundles[id].cell_count == 0 { @vacant_bundles.push(id) }
 }
 
 // Ends a loan, and frees the cells that only it was keeping.
-fn Store.take_back(edit self, id: BundleId) {
-  @bundles[id].loan_count -= 1
+inline fn Guest.end_loan(edit self, edit store: Store, position: Int) {
+  claim spares_others((old self).stake(old store), @stake(store))
+
+  id = @loans.swap_remove(position).bundle
+  store.bundles[id].loan_count -= 1
+  proof guest_counts_its_loans((old self).stake(old store), @stake(store))
+  store.free_unheld_parts(id)
+}
+
+fn Store.free_unheld_parts(edit self, id: BundleId) {
+  claim spares_sellers((old self).shared(), @shared())
+    and spares_marketplace((old self).shared(), @shared())
+
   @pending.push(@bundles[id].root else panic("only a bundle is lent"))
   while @pending.pop() is some(at) {
     if not @has_cell(at) or @is_held(at) { continue }
@@ -86,6 +99,8 @@ fn Guest.borrow(
   site: Site,
   root: Address,
 ) -> Bool {
+  claim spares_others((old self).stake(old store), @stake(store))
+
   bundle = store.bundle_of(root)
   if store.bundles[bundle].root != root { return false }
   if edit @loans.first_where(each => each.bundle == bundle) is some(loan) {
@@ -105,6 +120,7 @@ fn Guest.borrow(
   store.bundles[bundle].loan_count += 1
   line = charge_checked(edit ledger, site, price)
   @loans.push(Loan { bundle, root, references: 1, line, price })
+  proof guest_counts_its_loans((old self).stake(old store), @stake(store))
   true
 }
 
@@ -128,9 +144,11 @@ pub fn Guest.settle(
   edit own: Heap,
   edit slots: [Value],
 ) {
+  claim spares_others((old self).stake(old store), @stake(store))
+
   while @loans.find_where(loan => loan.references == 0) is some(position) {
     @count_kept_parts(edit store, @loans[position], edit own, edit slots)
-    loan = @loans.swap_remove(position)
+    loan = copy @loans[position]
     ledger.refund(loan.line, loan.price)
     for at in @holdings.filter_map((at, _) => if store.bundle_of(at) == loan.bundle {
       at
@@ -140,7 +158,7 @@ pub fn Guest.settle(
       @release(edit store, edit ledger, Value.of_cell(at, :guest))
     }
 
-    store.take_back(loan.bundle)
+    @end_loan(edit store, position)
   }
 
   @has_due_loan = false
@@ -153,6 +171,8 @@ fn Guest.count_kept_parts(
   edit own: Heap,
   edit slots: [Value],
 ) {
+  claim spares_others((old self).stake(old store), @stake(store))
+
   for edit slot in slots {
     if store.is_lent_part(slot, loan) { slot = @count_part(edit store, slot, loan) }
   }
@@ -175,6 +195,8 @@ inline fn Store.is_lent_part(self, value: Value, loan: Loan) -> Bool {
 }
 
 fn Guest.count_part(edit self, edit store: Store, value: Value, loan: Loan) -> Value {
+  claim spares_others((old self).stake(old store), @stake(store))
+
   _ = @join_from(edit store, value.address(), loan.line)
   Value.of_cell(value.address(), :guest)
 }

@@ -389,6 +389,8 @@ inline fn push(edit account: Account, at: Address, value: Value) {
 }
 
 fn push_items(edit account: Account, store: Store, at: Address, from: Value, start: Int, end: Int) {
+  claim account.holds_the_same(old account)
+
   if account.heap.header(at).is_large()
       and account.header(store, from).is_large()
       and not from.has_reach(:guest) {
@@ -407,6 +409,8 @@ fn push_items(edit account: Account, store: Store, at: Address, from: Value, sta
 }
 
 fn retain_from(edit account: Account, items: Packed, first: Int) {
+  claim account.holds_the_same(old account)
+
   if items.has_only_small_numbers() { return }
   for index in first..items.size { account.retain(items.get(index)) }
 }

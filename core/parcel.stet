@@ -3,7 +3,7 @@
 // that's freed all at once.
 
 import ./heap { Heap }
-import ./store { Kept, Store }
+import ./store { Kept, Store, spares_marketplace, spares_sellers }
 import ./transfer { CopyError, Data }
 import ./word { Address, Value, nil }
 
@@ -55,6 +55,10 @@ pub fn Parcel.put_result(
   edit pending: List<Address>,
   kept: Kept,
 ) {
+  claim @has_result()
+  claim spares_sellers((old store).shared(), store.shared())
+  claim spares_marketplace((old store).shared(), store.shared())
+
   edit shared = @shared
   (value, price) = @heap.move_in(edit from, kept.value, :own, edit pending, part => {
     shared.push(part.as_part())
@@ -85,6 +89,8 @@ pub fn Parcel.share_result(edit self, edit store: Store) -> Kept {
 }
 
 pub fn Parcel.discard_result(edit self, edit store: Store) {
+  claim spares_sellers((old store).shared(), store.shared())
+
   if not @has_result() { return }
   for part in @shared { store.discard(part) }
   store.charge(-@price)

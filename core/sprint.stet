@@ -37,7 +37,7 @@ pub fn run(
         or (identical(account, old account) and identical(stack, old stack)))
   }
 
-  claim account.ledger.peak >= old account.ledger.peak
+  claim keeps_peak_and_holds(old account, account)
 
   var position = start, steps_left: Int = max_steps
   loop {
@@ -88,6 +88,11 @@ pub spec fn is_return(program: Program, site: Site) -> Bool {
   program.ops.get(site) is some(:give_back(_))
 }
 
+// The fast path never lowers a peak, and never gains or loses a shared value.
+spec fn keeps_peak_and_holds(before: Account, after: Account) -> Bool {
+  after.ledger.peak >= before.ledger.peak and after.holds_the_same(before)
+}
+
 // Marks a place where an instruction is left to the interpreter, which has to find it not begun.
 inline fn give_up(has_changed_nothing: ProofOnly<Bool>) {
   proved require has_changed_nothing
@@ -125,7 +130,7 @@ inline fn run_in_frame(
       and identical(frame, old frame)
   }
 
-  claim account.ledger.peak >= old account.ledger.peak
+  claim keeps_peak_and_holds(old account, account)
 
   ops = program.ops[..]
   if ops.size > u32.max_value() { panic("every instruction has a site") }
@@ -136,7 +141,7 @@ inline fn run_in_frame(
   while position < end {
     invariant identical((account, frame), finished)
     invariant 0 <= limit - position <= max_steps and end <= limit
-    invariant account.ledger.peak >= old account.ledger.peak
+    invariant keeps_peak_and_holds(old account, account)
     invariant if limit - position == max_steps {
       position == start and identical(account, old account) and identical(frame, old frame)
     }
@@ -307,6 +312,9 @@ inline fn size_of(heap: Heap, at: Address) -> Int? {
 }
 
 inline fn item(edit account: Account, shared: Heap, list: Value, index: Value) -> Value? {
+  claim if result is none { identical(account, old account) }
+  claim keeps_peak_and_holds(old account, account)
+
   if not index.is_small() { return none }
   if list.is_lent() { return item_in(shared, list.address(), index.small()) }
   if not list.has_reach(:own) { return none }
@@ -331,6 +339,9 @@ inline fn retained(edit account: Account, value: Value) -> Value? {
 }
 
 inline fn field(edit account: Account, shared: Heap, record: Value, name: Value) -> Value? {
+  claim if result is none { identical(account, old account) }
+  claim keeps_peak_and_holds(old account, account)
+
   if not name.has_reach(:own) { return none }
   header = account.heap.header(name.address())
   if not header.is_small(string_kind) { return none }
@@ -368,6 +379,9 @@ inline fn field_in(heap: Heap, at: Address, key: Key, is_own: Bool) -> Value? {
 
 // Returns whether it ran.
 inline fn append(edit account: Account, site: Site, list: Value, item: Value) -> Bool {
+  claim if not result { identical(account, old account) }
+  claim keeps_peak_and_holds(old account, account)
+
   if not account.is_sole(list) or item == list or not can_retain(account, item) { return false }
   at = list.address()
   header = account.heap.header(at)
@@ -411,6 +425,9 @@ inline fn extend(
   edit slot: Value,
   more: Value,
 ) -> Value? {
+  claim if result is none { identical(account, old account) and slot == old slot }
+  claim keeps_peak_and_holds(old account, account)
+
   target = slot
   if not target.is_cell() or not more.is_cell() { return none }
   header = account.heap.holder(shared, target).header(target.address())
@@ -449,6 +466,9 @@ inline fn set_field(
   name: Value,
   value: Value,
 ) -> Value? {
+  claim if result is none { identical(account, old account) }
+  claim keeps_peak_and_holds(old account, account)
+
   if not account.is_sole(record) or not name.has_reach(:own) { return none }
   if value == record or not can_retain(account, value) { return none }
   at = record.address()

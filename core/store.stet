@@ -9,10 +9,10 @@
 // own, and a cell's note is the number of its guests. No account changes another's counts, and a
 // cell is freed once no account has one, unless it's on loan (loans.stet).
 
-part loans
+part loans, store_isolation, store_proofs
 
 import bitset { BitSet }
-import ./heap { Heap, Tally }
+import ./heap { Cell, Contents, Heap, Tally }
 import ./ledger { Ledger, LineId, OverQuota, Site }
 import ./transfer { Data }
 import ./word { Address, Value }
@@ -43,6 +43,7 @@ pub type Guest {
   loans: List<Loan> = [],
   pub readonly has_due_loan: Bool = false,
 }
+  claim every _, holding in @holdings { holding.references > 0 }
 
 // One guest's hold on one cell. The line is the one that was charged, and will get the refund.
 type Holding { references: Int, line: LineId }
@@ -51,6 +52,8 @@ pub fn Store.new() -> Store { Store {} }
 pub fn Guest.new() -> Guest { Guest {} }
 
 pub fn Guest.shrink_to_fit(edit self) {
+  claim identical(@holds(), (old self).holds())
+
   @holdings.shrink_to_fit()
   @loans.shrink_to_fit()
 }
@@ -68,6 +71,9 @@ pub fn Store.add(edit self, data: Data) -> Kept {
 
 // Counts a reference of the marketplace's to a shared value.
 pub fn Store.keep(edit self, value: Value) {
+  claim spares_sellers((old self).shared(), @shared())
+    and spares_marketplace((old self).shared(), @shared())
+
   if not value.is_cell() { return }
   @count_up(value.address())
   while @pending.pop() is some(at) {
@@ -81,6 +87,8 @@ pub fn Store.keep(edit self, value: Value) {
 
 // Gives up a reference of the marketplace's.
 pub fn Store.discard(edit self, value: Value) {
+  claim spares_sellers((old self).shared(), @shared())
+
   if not value.is_cell() { return }
   @count_down(value.address())
   while @pending.pop() is some(at) {
@@ -107,15 +115,23 @@ inline fn Store.has_cell(self, at: Address) -> Bool { at % 8 == 0 and @starts.ha
 
 inline fn Store.count_up(edit self, at: Address) {
   require @has_cell(at)
+  claim spares_sellers((old self).shared(), @shared())
+    and spares_marketplace((old self).shared(), @shared())
 
   if not @is_kept(at) { @pending.push(at) }
   @heap.count_up(at)
+  proof recounting_is_local((old self).shared(), @shared(), at)
+  proof unfold spares_sellers((old self).shared(), @shared())
+  proof unfold spares_marketplace((old self).shared(), @shared())
 }
 
 inline fn Store.count_down(edit self, at: Address) {
   require @has_cell(at)
+  claim spares_sellers((old self).shared(), @shared())
 
   if @heap.count_down(at) { @pending.push(at) }
+  proof recounting_is_local((old self).shared(), @shared(), at)
+  proof unfold spares_sellers((old self).shared(), @shared())
 }
 
 inline fn Store.is_kept(self, at: Address) -> Bool { @heap.header(at).has_references() }
@@ -126,12 +142,17 @@ inline fn Store.is_held(self, at: Address) -> Bool {
 
 inline fn Store.free_if_unheld(edit self, at: Address) {
   require @has_cell(at)
+  claim spares_sellers((old self).shared(), @shared())
+    and spares_marketplace((old self).shared(), @shared())
 
   if @is_held(at) { return }
   @starts.remove(at / 8)
   @shrink_bundle(@bundle_of(at))
-  @heap.set_mark(at, 0)
-  @heap.free(at)
+  @heap.free_marked(at)
+  proof heap.cell_is_in_heap(old @heap, at)
+  proof freeing_is_local((old self).shared(), @shared(), at)
+  proof unfold spares_sellers((old self).shared(), @shared())
+  proof unfold spares_marketplace((old self).shared(), @shared())
 }
 
 // Returns a reference to a shared value, and charges for the parts that the guest didn't reach yet.
@@ -146,6 +167,7 @@ pub fn Guest.load(
   value: Value,
   price_limit: Int,
 ) -> Value fails OverQuota {
+  claim spares_others((old self).stake(old store), @stake(store))
   claim if fails {
     identical(self, old self) and identical(store, old store) and identical(ledger, old ledger)
   }
@@ -169,6 +191,8 @@ fn charge_checked(edit ledger: Ledger, site: Site, bytes: Int) -> ignorable Line
 
 // Counts another reference to a value that the guest already reaches, which costs it nothing.
 pub fn Guest.retain(edit self, value: Value) {
+  claim identical(@holds(), (old self).holds())
+
   if value.has_reach(:loan) {
     @loan_of(value).references += 1
     return
@@ -181,6 +205,8 @@ pub fn Guest.retain(edit self, value: Value) {
 // Gives up a reference, and refunds everything that the guest could only reach through it. If that
 // makes a loan due, the refund waits for `settle`.
 pub fn Guest.release(edit self, edit store: Store, edit ledger: Ledger, value: Value) {
+  claim spares_others((old self).stake(old store), @stake(store))
+
   if value.has_reach(:loan) {
     edit loan = @loan_of(value)
     loan.references -= 1
@@ -222,26 +248,42 @@ pub inline fn Guest.tally(self, store: Store) -> Tally {
 
 // Gives up every reference, with no refunds.
 pub inline fn Guest.leave(edit self, edit store: Store) {
+  claim @holds_nothing()
+  claim spares_others((old self).stake(old store), @stake(store))
+
   if not @holdings.is_empty() {
+    spec var holds = @holds()
     for at, _ in @holdings {
+      invariant spares_others(@stake(old store), Stake { shared: store.shared(), holds })
+      invariant holds.bundles == @holds().bundles
+      invariant every other: Address { holds.cells.has(other) == _rest.has(other) }
+
+      spec before = Stake { shared: store.shared(), holds }
       store.count_guests(at, -1)
+      spec holds = Holds { ..holds, cells: holds.cells.without(at) }
+      proof guest_counts_itself(before, Stake { shared: store.shared(), holds }, at)
       store.free_if_unheld(at)
     }
 
     @holdings.clear()
+    proof guest_counts_its_loans(Stake { shared: store.shared(), holds }, @stake(store))
     @holdings_price = 0
   }
 
-  while @loans.pop() is some(loan) { store.take_back(loan.bundle) }
+  while not @loans.is_empty() { @end_loan(edit store, @loans.size - 1) }
 }
 
 inline fn Store.count_guests(edit self, at: Address, change: Int) {
   require @has_cell(at)
+  claim adds_guests((old self).shared(), @shared(), at, change)
 
   @heap.set_note(at, u32(Int(@heap.header(at).note()) + change))
+  proof recounting_is_local((old self).shared(), @shared(), at)
 }
 
 inline fn Guest.count_down(edit self, edit store: Store, edit ledger: Ledger, at: Address) {
+  claim spares_others((old self).stake(old store), @stake(store))
+
   edit holding = @holdings.get(at) else panic("only a held reference is released")
   holding.references -= 1
   if holding.references > 0 { return }
@@ -250,6 +292,7 @@ inline fn Guest.count_down(edit self, edit store: Store, edit ledger: Ledger, at
   @holdings.swap_remove(at)
   @holdings_price -= store.heap.price(at)
   store.count_guests(at, -1)
+  proof guest_counts_itself((old self).stake(old store), @stake(store), at)
   store.pending.push(at)
 }
 
@@ -282,6 +325,8 @@ fn Guest.reaches(self, store: Store, at: Address) -> Bool {
 // Counts a reference to a cell. The seller becomes a guest of each cell from there down that it
 // had no count for, and the result is the price of those that it didn't reach.
 fn Guest.join_from(edit self, edit store: Store, first: Address, line: LineId) -> Int {
+  claim spares_others((old self).stake(old store), @stake(store))
+
   var bytes = @join(edit store, first, line)
   while store.pending.pop() is some(at) {
     for index in 0..store.heap.part_count(at) {
@@ -294,11 +339,14 @@ fn Guest.join_from(edit self, edit store: Store, first: Address, line: LineId) -
 }
 
 inline fn Guest.join(edit self, edit store: Store, at: Address, line: LineId) -> Int {
+  claim spares_others((old self).stake(old store), @stake(store))
+
   edit holding = @holdings.get_or_insert(at, Holding { references: 0, line })
   holding.references += 1
   if holding.references > 1 { return 0 }
 
   store.count_guests(at, 1)
+  proof guest_counts_itself((old self).stake(old store), @stake(store), at)
   if store.heap.header(at).has_items() { store.pending.push(at) }
   price = store.heap.price(at)
   @holdings_price += price

@@ -1,0 +1,68 @@
+// The terms of metering.stet's claims, which mostly say what a call leaves alone.
+
+part of metering
+
+// A seller's job has its bill, its quota, its report and its script's frames.
+spec fn all_are_untouched(before: Machine, after: Machine) -> Bool {
+  after.sellers.size >= before.sellers.size
+    and every index, state in before.sellers { identical(after.sellers[index].job, state.job) }
+}
+
+spec fn others_are_untouched(before: Machine, after: Machine, actor: Seller) -> Bool {
+  after.sellers.size == before.sellers.size and every index, state in before.sellers {
+    index == actor.index or identical(after.sellers[index], state)
+  }
+}
+
+spec fn other_names_are_untouched(before: Machine, after: Machine, name: Str) -> Bool {
+  every other: Text {
+    other == name or after.published.get(other) == before.published.get(other)
+  }
+}
+
+spec fn shares_the_same(before: Machine, after: Machine) -> Bool {
+  identical(after.store, before.store) and identical(after.published, before.published)
+}
+
+spec fn Machine.highest_bill(self, seller: Seller) -> Int {
+  if @sellers.get(seller.index) is some(state) { state.job.highest_bill() } else { 0 }
+}
+
+spec fn Machine.has_result(self, seller: Seller) -> Bool {
+  @sellers.get(seller.index) is some(state) and state.parcel.has_result()
+}
+
+// Whether the store's cells don't overlap, and it knows how many sellers hold each. A new machine
+// is like that, and each call but `publish` and `publish_result` is proved to keep it so.
+spec fn Machine.is_counted(self) -> Bool {
+  opaque
+
+  shared = @store.shared()
+  shared.is_laid_out()
+    and (every at: Address {
+      shared.guest_count(at) == @sellers.count(state => state.job.holds().cells.has(at))
+    })
+    and every bundle: Int {
+      shared.loan_count(bundle) == @sellers.sum(state => state.job.holds().bundles.count_of(bundle))
+    }
+}
+
+// Whether each shared cell that a seller other than `actor` holds is still there, and unchanged.
+spec fn keeps_held_values(before: Machine, after: Machine, actor: Seller?) -> Bool {
+  opaque
+
+  not before.is_counted()
+    or (after.is_counted() and every index, state in before.sellers {
+      (actor is some(seller) and seller.index == index) or every at: Address {
+        not state.job.stake(before.store).has(at)
+          or (after.store.shared().contents(at) is not none
+            and identical(after.store.shared().contents(at), before.store.shared().contents(at)))
+      }
+    })
+}
+
+// Whether the same values are published, and each cell of those and of sellers' results is intact.
+spec fn keeps_published_values(before: Machine, after: Machine) -> Bool {
+  identical(after.published, before.published)
+    and spares_marketplace(before.store.shared(), after.store.shared())
+}
