@@ -85,6 +85,7 @@ pub fn Account.release(edit self, edit store: Store, value: Value) {
 pub inline fn Account.release_quickly(edit self, value: Value) -> Bool {
   spec is_freed = result and (old @heap).header(value.address()).has_one_reference()
   claim if not result { identical(self, old self) }
+  claim identical(@guest, old @guest) and @ledger.peak == old @ledger.peak
   claim @ledger.bill
     == old @ledger.bill - if is_freed { (old @heap).price(value.address()) } else { 0 }
 

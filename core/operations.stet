@@ -32,6 +32,8 @@ fn large_int_of(account: Account, store: Store, value: Value) -> Int fails Fault
 }
 
 pub inline fn new_string(edit account: Account, site: Site, bytes: [u8]) -> Value {
+  claim if fails { identical(account, old account) } else { account.has_paid_since(old account) }
+  claim if fails OverQuota(refusal) { account.ledger.is_refused_with(refusal) }
   claim if succeeds { account.has_paid_for(result, old account) }
 
   note = pay(edit account, site, string_price(bytes.size))
@@ -39,6 +41,8 @@ pub inline fn new_string(edit account: Account, site: Site, bytes: [u8]) -> Valu
 }
 
 pub inline fn new_short_string(edit account: Account, site: Site, size: u8, bytes: u64) -> Value {
+  claim if fails { identical(account, old account) } else { account.has_paid_since(old account) }
+  claim if fails OverQuota(refusal) { account.ledger.is_refused_with(refusal) }
   claim if succeeds { account.has_paid_for(result, old account) }
 
   note = pay(edit account, site, string_price(size))
@@ -47,6 +51,8 @@ pub inline fn new_short_string(edit account: Account, site: Site, size: u8, byte
 
 // The number has to have no more than eight digits.
 pub inline fn to_short_string(edit account: Account, site: Site, number: u32) -> Value {
+  claim if fails { identical(account, old account) } else { account.has_paid_since(old account) }
+  claim if fails OverQuota(refusal) { account.ledger.is_refused_with(refusal) }
   claim if succeeds { account.has_paid_for(result, old account) }
 
   var digits: u64 = 0, size: u8 = 0, rest = number
@@ -84,6 +90,9 @@ pub inline fn new_list(
   size: Size,
   item_at: fn(Int) -> Value,
 ) -> Value {
+  claim if fails { identical(account, old account) } else { account.has_paid_since(old account) }
+  claim if fails OverQuota(refusal) { account.ledger.is_refused_with(refusal) }
+
   at = new_items(edit account, site, list_kind, size, usual_list_size)
   for index in 0..size { push(edit account, at, item_at(index)) }
   own(at)
@@ -94,6 +103,8 @@ const usual_list_size = 4
 const usual_record_size = 8
 
 pub inline fn new_record(edit account: Account, site: Site) -> Value {
+  claim if fails { identical(account, old account) } else { account.has_paid_since(old account) }
+  claim if fails OverQuota(refusal) { account.ledger.is_refused_with(refusal) }
   claim if succeeds { account.has_paid_for(result, old account) }
 
   own(new_items(edit account, site, record_kind, 0, usual_record_size))
@@ -310,6 +321,9 @@ pub fn field_names(edit account: Account, store: Store, site: Site, record: Valu
 
 pub inline fn field(edit account: Account, store: Store, record: Value, name: Value) -> Value
     fails Fault {
+  claim if fails { identical(account, old account) }
+  claim identical(account.ledger, old account.ledger) and account.holds_the_same(old account)
+
   if not has_kind(account, store, record, record_kind) { fail :wrong_type }
   if not has_kind(account, store, name, string_kind) { fail :wrong_type }
   :found(index) = account.heap.find_field(store.heap, record, name) else return nil
@@ -318,6 +332,9 @@ pub inline fn field(edit account: Account, store: Store, record: Value, name: Va
 
 pub inline fn item(edit account: Account, store: Store, list: Value, index: Int) -> Value
     fails Fault {
+  claim if fails { identical(account, old account) }
+  claim identical(account.ledger, old account.ledger) and account.holds_the_same(old account)
+
   size = item_count(account, store, list, list_kind)
   if not 0 <= index < size { fail :out_of_range }
   account.retain_item(store, list, index)
