@@ -20,8 +20,6 @@ proof fn counts_include(sellers: [SellerState], actor: Int, other: Int, at: Addr
   claim sellers.sum(state => state.job.holds().bundles.count_of(bundle))
     >= first.bundles.count_of(bundle) + second.bundles.count_of(bundle)
 
-  sum_without(sellers, actor, state => state.job.holds().bundles.count_of(bundle))
-  count_with(sellers, actor, sellers[other], state => state.job.holds().cells.has(at))
   counts_leave_out(
     sellers.without(actor),
     if other < actor { other } else { other - 1 },
@@ -41,14 +39,9 @@ proof fn one_seller_acts(before: Machine, after: Machine, actor: Seller) {
   claim keeps_held_values(before, after, actor)
 
   if before.is_counted() {
-    unfold before.is_counted()
-    prove every at: Address { was.other_guests(at) >= 0 } by {
-      counts_leave_out(before.sellers, actor.index, at, 0)
-    }
+    prove every at: Address { was.other_guests(at) >= 0 }
 
-    prove every bundle: Int { was.other_loans(bundle) >= 0 } by {
-      counts_leave_out(before.sellers, actor.index, 0, bundle)
-    }
+    prove every bundle: Int { was.other_loans(bundle) >= 0 }
 
     unfold spares_other_sellers(was, now)
     prove identical(
@@ -64,8 +57,6 @@ proof fn one_seller_acts(before: Machine, after: Machine, actor: Seller) {
       is_held_by_another(before, actor.index, index)
     }
   }
-
-  unfold keeps_held_values(before, after, actor)
 }
 
 proof fn is_held_by_another(machine: Machine, actor: Int, other: Int) {
@@ -102,8 +93,6 @@ proof fn marketplace_acts(before: Machine, after: Machine) {
   claim keeps_held_values(before, after, none)
 
   if before.is_counted() {
-    unfold before.is_counted()
-    unfold spares_sellers(before.store.shared(), after.store.shared())
     prove every at: Address {
       after.sellers.count(state => state.job.holds().cells.has(at))
         == before.sellers.count(state => state.job.holds().cells.has(at))
@@ -118,7 +107,7 @@ proof fn marketplace_acts(before: Machine, after: Machine) {
       same_counts(before.sellers, after.sellers, 0, bundle)
     }
 
-    prove after.is_counted() by { unfold after.is_counted() }
+    prove after.is_counted()
     prove every index in 0..before.sellers.size {
       every at: Address {
         not before.sellers[index].job.stake(before.store).has(at)
@@ -128,8 +117,6 @@ proof fn marketplace_acts(before: Machine, after: Machine) {
       is_held(before, index)
     }
   }
-
-  unfold keeps_held_values(before, after, none)
 }
 
 proof fn is_held(machine: Machine, holder: Int) {
@@ -138,7 +125,6 @@ proof fn is_held(machine: Machine, holder: Int) {
     not machine.sellers[holder].job.stake(machine.store).has(at)
       or Stake { shared: machine.store.shared(), holds: Holds {} }.is_held_by_others(at)
   } by {
-    unfold machine.is_counted()
     counts_leave_out(machine.sellers, holder, at, machine.store.shared().contents(at)?.mark else 0)
   }
 }

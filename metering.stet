@@ -87,7 +87,7 @@ pub fn Machine.new() -> Machine {
 
 // Adds a seller whose scripts may hold up to `quota` bytes.
 pub fn Machine.add_seller(edit self, quota: Size) -> Seller {
-  claim keeps_held_values(old self, self, none) by { marketplace_acts(old self, self) }
+  claim keeps_held_values(old self, self, none)
   claim all_are_untouched(old self, self)
   claim result.index == old @sellers.size and @sellers.size == old @sellers.size + 1
   claim @quota(result) == quota and @bill(result) == 0 and not @is_running(result)

@@ -386,7 +386,6 @@ pub inline fn Heap.free_marked(edit self, at: Address) {
 
   @free(at)
   @set_mark(at, 0)
-  proof unfold (old self).cell(at)
   proof freeing_is_local(old self, self, at)
 }
 

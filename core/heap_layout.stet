@@ -100,12 +100,6 @@ proof fn cell_stays(before: Heap, after: Heap, at: Address) {
     and (cell.row is not some(_)
       or identical(after.large.rows.get(cell.row else 0), before.large.rows.get(cell.row else 0)))
   claim identical(after.cell(at), before.cell(at))
-
-  unfold before.cell(at)
-  unfold after.cell(at)
-  same_word(before, after, at - 8)
-  same_word(before, after, at)
-  if before.header(at).is_large() { same_word(before, after, at + 16) }
 }
 
 pub proof fn cell_is_in_heap(heap: Heap, at: Address) {
@@ -116,8 +110,6 @@ pub proof fn cell_is_in_heap(heap: Heap, at: Address) {
       and cell.has_references == heap.header(at).has_references()
       and cell.contents.mark == heap.mark(at)
   }
-
-  unfold heap.cell(at)
 }
 
 proof fn header_is_no_contents(before: Heap, after: Heap, at: Address) {
@@ -154,7 +146,6 @@ proof fn freeing_is_local(before: Heap, after: Heap, at: Address) {
   claim changes_only(before, after, at)
 
   if before.cell(at) is some(cell) {
-    unfold before.cell(at)
     prove every other_at: Address {
       if before.cell(other_at) is some(other) and are_apart(at, cell, other_at, other) {
         identical(after.cell(other_at), before.cell(other_at))
@@ -164,8 +155,6 @@ proof fn freeing_is_local(before: Heap, after: Heap, at: Address) {
       cell_stays(before, after, other_at)
     }
   }
-
-  unfold changes_only(before, after, at)
 }
 
 // Whether no more was written than a cell's mark, its header, its first word and its row.

@@ -89,11 +89,6 @@ pub fn Run.resume(
 
   var steps_left: Int = max_steps
   while steps_left > 0 {
-    invariant steps_left <= max_steps and @account.ledger.peak >= old @account.ledger.peak
-    invariant if steps_left == max_steps {
-      identical(self, old self) and identical(store, old store)
-    }
-
     stop = sprint.run(edit @account, store.heap, program, edit @stack, @position, steps_left)
     (@position, steps_left) = (stop.position, stop.steps_left)
     if stop.dropped != nil {

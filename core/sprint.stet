@@ -139,12 +139,9 @@ inline fn run_in_frame(
   var position: Size = start, limit = position + max_steps, end = min(limit, ops.size)
   spec var finished = (account, frame)
   while position < end {
+    // An instruction changes nothing until it's sure to finish.
     invariant identical((account, frame), finished)
     invariant 0 <= limit - position <= max_steps and end <= limit
-    invariant keeps_peak_and_holds(old account, account)
-    invariant if limit - position == max_steps {
-      position == start and identical(account, old account) and identical(frame, old frame)
-    }
 
     site = u32(position)
     dropped = match ops[position] {

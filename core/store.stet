@@ -121,8 +121,6 @@ inline fn Store.count_up(edit self, at: Address) {
   if not @is_kept(at) { @pending.push(at) }
   @heap.count_up(at)
   proof recounting_is_local((old self).shared(), @shared(), at)
-  proof unfold spares_sellers((old self).shared(), @shared())
-  proof unfold spares_marketplace((old self).shared(), @shared())
 }
 
 inline fn Store.count_down(edit self, at: Address) {
@@ -131,7 +129,6 @@ inline fn Store.count_down(edit self, at: Address) {
 
   if @heap.count_down(at) { @pending.push(at) }
   proof recounting_is_local((old self).shared(), @shared(), at)
-  proof unfold spares_sellers((old self).shared(), @shared())
 }
 
 inline fn Store.is_kept(self, at: Address) -> Bool { @heap.header(at).has_references() }
@@ -151,8 +148,6 @@ inline fn Store.free_if_unheld(edit self, at: Address) {
   @heap.free_marked(at)
   proof heap.cell_is_in_heap(old @heap, at)
   proof freeing_is_local((old self).shared(), @shared(), at)
-  proof unfold spares_sellers((old self).shared(), @shared())
-  proof unfold spares_marketplace((old self).shared(), @shared())
 }
 
 // Returns a reference to a shared value, and charges for the parts that the guest didn't reach yet.

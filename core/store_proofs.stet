@@ -5,49 +5,31 @@ part of store
 proof fn nothing_spares_other_sellers(stake: Stake) {
   about spares_other_sellers(stake, stake)
   claim spares_other_sellers(stake, stake)
-
-  unfold spares_other_sellers(stake, stake)
 }
 
 proof fn nothing_spares_marketplace(shared: Shared) {
   about spares_marketplace(shared, shared)
   claim spares_marketplace(shared, shared)
-
-  unfold spares_marketplace(shared, shared)
 }
 
 proof fn nothing_spares_sellers(shared: Shared) {
   about spares_sellers(shared, shared)
   claim spares_sellers(shared, shared)
-
-  unfold spares_sellers(shared, shared)
 }
 
 proof fn both_spare_other_sellers(a: Stake, b: Stake, c: Stake) {
   about spares_other_sellers(a, b), spares_other_sellers(b, c)
   claim if spares_other_sellers(a, b) and spares_other_sellers(b, c) { spares_other_sellers(a, c) }
-
-  unfold spares_other_sellers(a, b)
-  unfold spares_other_sellers(b, c)
-  unfold spares_other_sellers(a, c)
 }
 
 proof fn both_spare_marketplace(a: Shared, b: Shared, c: Shared) {
   about spares_marketplace(a, b), spares_marketplace(b, c)
   claim if spares_marketplace(a, b) and spares_marketplace(b, c) { spares_marketplace(a, c) }
-
-  unfold spares_marketplace(a, b)
-  unfold spares_marketplace(b, c)
-  unfold spares_marketplace(a, c)
 }
 
 proof fn both_spare_sellers(a: Shared, b: Shared, c: Shared) {
   about spares_sellers(a, b), spares_sellers(b, c)
   claim if spares_sellers(a, b) and spares_sellers(b, c) { spares_sellers(a, c) }
-
-  unfold spares_sellers(a, b)
-  unfold spares_sellers(b, c)
-  unfold spares_sellers(a, c)
 }
 
 proof fn others_are_sellers(earlier: Stake, stake: Stake, after: Shared) {
@@ -55,10 +37,6 @@ proof fn others_are_sellers(earlier: Stake, stake: Stake, after: Shared) {
   claim if spares_other_sellers(earlier, stake) and spares_sellers(stake.shared, after) {
     spares_other_sellers(earlier, Stake { ..stake, shared: after })
   }
-
-  unfold spares_sellers(stake.shared, after)
-  unfold spares_other_sellers(earlier, stake)
-  unfold spares_other_sellers(earlier, Stake { ..stake, shared: after })
 }
 
 // Whether only that cell has changed. It has either been recounted or freed.
@@ -107,14 +85,10 @@ proof fn freeing_is_local(before: Shared, after: Shared, at: Address) {
 
   claim touches_only(before, after, at)
 
-  unfold heap.changes_only(before.heap, after.heap, at)
-  unfold before.is_laid_out()
   if before.is_laid_out() {
     prove every other: Address {
       other == at or identical(after.cell(other), before.cell(other))
     }
-
-    unfold after.is_laid_out()
   }
 }
 
@@ -141,9 +115,6 @@ proof fn guest_counts_itself(before: Stake, after: Stake, at: Address) {
   }
 
   claim spares_others(before, after)
-
-  unfold spares_other_sellers(before, after)
-  unfold spares_marketplace(before.shared, after.shared)
 }
 
 proof fn guest_counts_its_loans(before: Stake, after: Stake) {
@@ -155,6 +126,4 @@ proof fn guest_counts_its_loans(before: Stake, after: Stake) {
 
   unfold before.shared.is_laid_out()
   unfold after.shared.is_laid_out()
-  unfold spares_other_sellers(before, after)
-  unfold spares_marketplace(before.shared, after.shared)
 }
