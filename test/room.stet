@@ -8,7 +8,7 @@ const seller_count = 5000
 const small_quota = 1000
 const large_quota = 1 << 20
 
-// The sellers need about 3 KB each. If each kept what a case leaves behind, it would be 30 or more.
+// A seller needs under 2 KB. If each kept what a case leaves behind, it would be 30 KB or more.
 const max_process_bytes = 32 << 20
 
 data TooLarge { case: Text, bytes: Int }
@@ -30,6 +30,14 @@ fn main() {
 
   crowd("a large result that's discarded", (edit machine, seller) => {
     machine.start(seller, echo, [large])
+    run(edit machine, seller, :finished)
+    machine.discard_result(seller)
+  })
+
+  tagger = tag_lister()
+  crowd("a discarded result that referred to a shared value many times", (edit machine, seller) => {
+    machine.publish("tag", :string("sale"))
+    machine.start(seller, tagger)
     run(edit machine, seller, :finished)
     machine.discard_result(seller)
   })
@@ -98,6 +106,12 @@ fn spinner() -> Script {
 fn echoer() -> Script {
   var f = Function("main", 1)
   f.give_back(f.parameter(0))
+  Script.link(f)
+}
+
+fn tag_lister() -> Script {
+  var f = Function("main")
+  f.give_back(f.repeat(f.list([f.load_shared("tag")]), f.int(4000)))
   Script.link(f)
 }
 
