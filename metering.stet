@@ -246,6 +246,7 @@ pub fn Machine.discard_result(edit self, seller: Seller) {
   claim keeps_held_values(old self, self, none) by { marketplace_acts(old self, self) }
   claim all_are_untouched(old self, self)
   claim not @has_result(seller)
+  claim (old self).has_result(seller) or identical(self, old self)
 
   @sellers[seller.index].parcel.discard_result(edit @store)
 }

@@ -138,6 +138,10 @@ test "a copy of a result keeps to its limits" {
   expect machine.result(ann, max_bytes: 160, max_depth: 2) == nested
   expect machine.result(ann, max_bytes: 159) fails CopyError.too_large(159)
   expect machine.result(ann, max_depth: 1) fails CopyError.too_deep(1)
+
+  machine.start(ann, echo_script(), [:string("mug")])
+  expect machine.run(ann, 1) == :finished and machine.result(ann, max_bytes: 67) == :string("mug")
+  expect machine.result(ann, max_bytes: 66) fails CopyError.too_large(66)
 }
 
 test "the report blames what was held at the peak, and outlasts the script" {
@@ -246,16 +250,12 @@ fn Pair.act(edit self, edit rng: Rng, who: Int) {
       quota = 1000 + rng.below(4000)
       expect is_accepted(() => @machine.set_quota(seller, quota)) == @model.set_quota(who, quota)
     }
-    4..=24 if @model.is_running(who) => @run(edit rng, who, rng.below(12))
+    4 | 5 => @publish_result(name, who)
+    6 | 7 => @discard_result(who)
+    8..=28 if @model.is_running(who) => @run(edit rng, who, rng.below(12))
     _ if @model.is_running(who) => @run(edit rng, who, 1)
-    4..=44 => {
-      accepted = is_accepted(() => @machine.publish_result(name, seller))
-      expect accepted == @model.publish_result(name, who)
-    }
-    45..=54 => {
-      @machine.discard_result(seller)
-      @model.discard_result(who)
-    }
+    8..=44 => @publish_result(name, who)
+    45..=54 => @discard_result(who)
     else => @start(who, programs.random_program(edit rng), programs.random_arguments(edit rng))
   }
 }
@@ -302,6 +302,16 @@ fn Pair.run(edit self, edit rng: Rng, who: Int, max_steps: Size) {
 fn Pair.publish(edit self, name: Str, data: Data) {
   @machine.publish(name, data)
   @model.publish(name, data)
+}
+
+fn Pair.publish_result(edit self, name: Str, who: Int) {
+  accepted = is_accepted(() => @machine.publish_result(name, @sellers[who]))
+  expect accepted == @model.publish_result(name, who)
+}
+
+fn Pair.discard_result(edit self, who: Int) {
+  @machine.discard_result(@sellers[who])
+  @model.discard_result(who)
 }
 
 fn Pair.expect_same(self, who: Int) {

@@ -1,6 +1,8 @@
+import random
 import /tests/picture { Picture }
+import /tests/programs
 import ./heap { audit_heap, draw, items_of }
-import ./ledger { LineId, audit_ledger }
+import ./ledger { LineId, Summary, audit_ledger }
 import ./stack { audit_stack }
 import ./store { audit_guest }
 
@@ -28,3 +30,41 @@ expect calculate(:divide, Int.min_value(), -1) fails :overflow
 expect calculate(:add, Int.max_value(), 1) fails :overflow
 expect calculate(:subtract, Int.min_value(), 1) fails :overflow
 expect calculate(:multiply, 1 << 32, 1 << 31) fails :overflow
+
+// The fast path hides the interpreter's common cases from every other test.
+test "an instruction does the same with the fast path and without it" (seed: u32) {
+  set_time_limit(120s)
+  var rng = random.new(seed), store = Store(), published = Map<Text, Kept>()
+  for name in programs.shared_names {
+    published[name] = store.add(programs.random_list(edit rng, 2))
+  }
+
+  for _ in 0..10 {
+    program = programs.build(programs.random_program(edit rng)).program
+    arguments = programs.random_arguments(edit rng)
+    bill = frame_price(program.routines[0].slot_count) + arguments.sum(data => data.price())
+    var fast = Run(), parcel = Parcel(), fast_store = copy store
+    parcel.put_arguments(arguments)
+    fast.start(bill + rng.below(4000), program, bill, edit parcel)
+    var slow = copy fast, slow_store = copy store
+
+    for _ in 0..50 {
+      ending = ending_of(() => fast.resume(edit fast_store, published, program, 1))
+      expect ending == ending_of(() => slow.step(edit slow_store, published, program))
+      expect audit_run(fast, fast_store) == audit_run(slow, slow_store)
+      expect fast.position == slow.position and summary_of(fast) == summary_of(slow)
+      if ending is not none { break }
+    }
+  }
+}
+
+fn ending_of<E: Shown>(call: fn() -> Value? fails E) -> Text? {
+  returned = call() catch e { return "{e}" }
+  if returned is none { none } else { "returned" }
+}
+
+fn summary_of(run: Run) -> Summary {
+  var summary = Summary()
+  run.account.ledger.summarize(edit summary)
+  summary
+}

@@ -89,6 +89,7 @@ pub fn Parcel.share_result(edit self, edit store: Store) -> Kept {
 }
 
 pub fn Parcel.discard_result(edit self, edit store: Store) {
+  claim (old self).has_result() or (identical(self, old self) and identical(store, old store))
   claim spares_sellers((old store).shared(), store.shared())
 
   if not @has_result() { return }

@@ -26,6 +26,7 @@ fn main() {
   busy("a small shared value loaded and dropped", (edit f, _) => f.clear(f.load_shared("product")))
   crowd()
   colliding_result()
+  loads_beside_a_large_heap()
 }
 
 // Repeats `body` on a list until the quota stops it, and then frees it all.
@@ -126,6 +127,24 @@ fn colliding_result() {
   finish(name, edit machine, seller)
   took = Clock.monotonic() - start
   verify(name, "well under a minute", took < 30s)
+  Console.print("{name}: {took.ms()} ms")
+}
+
+// Letting go of a loan searches the script's memory, so here a small value mustn't be lent.
+fn loads_beside_a_large_heap() {
+  name = "a small shared value loaded and dropped beside a million strings"
+  var f = Function("main"), machine = Machine()
+  strings = f.list()
+  count_to(edit f, f.int(1_000_000), (edit g, i) => g.append(strings, g.to_string(i)))
+  count_to(edit f, f.int(20_000), (edit g, _) => g.clear(g.load_shared("product")))
+  machine.publish("product", product(0))
+
+  seller = machine.add_seller(quota)
+  machine.start(seller, Script.link(f))
+  start = Clock.monotonic()
+  finish(name, edit machine, seller)
+  took = Clock.monotonic() - start
+  verify(name, "no search for each load", took < 10s)
   Console.print("{name}: {took.ms()} ms")
 }
 
