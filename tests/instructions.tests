@@ -122,7 +122,7 @@ test "a bad operand is a fault" {
   expect fault_of((edit f) => f.slice(f.string("é"), f.int(1), f.int(2))) == :splits_character
   expect fault_of((edit f) => f.equal(f.list(), f.list())) == :wrong_type
   expect fault_of((edit f) => f.field(f.record(), f.int(1))) == :wrong_type
-  expect fault_of((edit f) => f.size(f.int(1))) == :wrong_type
+  expect fault_of((edit f) => f.size(f.int(each(1, 1 << 62)))) == :wrong_type
 }
 
 test "a return frees and clears every slot of a large frame" {
