@@ -238,10 +238,20 @@ fn build_function(number: Int, routine: Routine) -> Function {
 }
 
 test "a random program keeps to its quota, and leaves nothing on the bill" (seed: u32) {
+  run_within_quota(seed)
+}
+
+test "so does one whose first frame and arguments cost over 4,000 bytes" {
+  run_within_quota(2244476130)
+}
+
+fn run_within_quota(seed: u32) {
   var rng = random.new(seed), machine = metering.Machine.new()
   for name in shared_names { machine.publish(name, random_list(edit rng, 2)) }
-  ann = machine.add_seller(4000)
-  machine.start(ann, build(random_program(edit rng)), random_arguments(edit rng))
+  (program, arguments) = (random_program(edit rng), random_arguments(edit rng))
+  quota = max(4000, 32 + 16 * program[0].slot_count + arguments.sum(data => data.price()))
+  ann = machine.add_seller(quota)
+  machine.start(ann, build(program), arguments)
   if machine.run(ann, 1000) is :paused | :over_quota(_, _) { machine.cancel(ann) }
-  expect machine.bill(ann) == 0 and machine.peak(ann) is some(peak) and peak.bytes <= 4000
+  expect machine.bill(ann) == 0 and machine.peak(ann) is some(peak) and peak.bytes <= quota
 }
