@@ -139,8 +139,8 @@ pub fn Machine.start(edit self, seller: Seller, script: Script, arguments: [Data
     fails Misuse | OverQuota {
   spec price = script.first_frame_price() + arguments.sum(data => data.price())
   spec is_misuse = (old self).is_running(seller) or arguments.size != script.parameter_count()
-  claim keeps_held_values(old self, self, none) by { marketplace_acts(old self, self) }
 
+  claim keeps_held_values(old self, self, none) by { marketplace_acts(old self, self) }
   claim others_are_untouched(old self, self, seller)
   claim @quota(seller) == (old self).quota(seller)
   claim fails == (is_misuse or price > @quota(seller))
