@@ -78,6 +78,7 @@ A seller pays for its script's frames, and once for each value that can be reach
 - **A shared value is stored once, and each seller that reaches it pays in full.** So nobody's bill goes up when someone else lets go.
 - **A result moves to the marketplace's bill** when its script finishes, and stays there until it's discarded or the seller starts another script. Published values are on that bill too, and it has no quota.
 - **The bill isn't the process's size.** Most values take less than their price, but a number that needs all 64 bits takes 24 bytes and is billed as its slot. The bill leaves out a script's code, and the report's 4 bytes for each instruction and 32 for each that has been charged. Room that has been freed is also kept for reuse. A script that filled a 100 MB quota with frames, then each size of value in turn and then a string made the process 247 MB.
+- **A seller's spare room follows its own script.** Scripts take turns in up to eight workspaces that the machine keeps, each from a script that held at most 256 KB. One that has to wait gives up the room that others left there, if that's out of proportion to its own. In test/room.stet, 5,000 small sellers that wait after large ones take 7 MB.
 
 ## Speed
 test/day.stet is a marketplace's day: 1,000 sellers make 500,000 runs of about 100 instructions, among catalog searches and runaway lists, and the host reads every bill, result and report. It takes 3 s and 63 MB. The other times are from test/full_size.stet. All are on one core of a noisy machine.
@@ -90,24 +91,46 @@ test/day.stet is a marketplace's day: 1,000 sellers make 500,000 runs of about 1
 | 100 sellers loading a catalog of 10,000 products, and adding up its prices | 50 ms |
 | Stopping a runaway list at 256 MB, and freeing it | 0.1 s |
 
-- **Copying a reference changes one count,** and the peak report adds constant work to each charge. A script's own values are freed all at once when it ends.
+- **Copying a reference changes one count,** and the peak report adds constant work to each charge. When a script ends, its values are read once to check its bill, which is about 6% of the day, and are then freed all at once.
 - **Loading a shared value usually doesn't walk it.** The seller pays its known price. If the script lets go of the value before it ends, its memory is searched once, and only the parts that it kept are walked.
 - **A value is walked,** at about 50 ns a part, if it's a published result that refers to other shared values, if it's small beside what the script already holds, if the script holds eight others whole, or if it might not fit in the quota.
 - **`max_steps` counts instructions and not time,** and one instruction can take time in proportion to the quota.
 
-To find your way in core/, start with word.stet and heap.stet for how values are stored, store.stet and loans.stet for sharing, and interpreter.stet for the instructions. sprint.stet is the interpreter's fast path.
+To find your way in core/, start with word.stet and heap.stet for how values are stored, store.stet and loans.stet for sharing, and interpreter.stet for the instructions. sprint.stet is the interpreter's fast path. The machine's claims are in metering.stet, and their terms are in isolation.stet.
 
 ## What's proved and what's tested
-**Proved,** for calls that return:
-- A seller's bill is never negative, and never above its quota.
-- A script that finishes, faults or is canceled has a bill of zero. That it also lets go of its shared values is only tested.
-- A `start` that fails changes nothing. Nor does an instruction that the interpreter refuses or faults, though after a fault the machine ends the script. That the fast path, which tries it first, has changed nothing is only tested.
-- Nothing that's done for one seller changes another's bill, quota or report. Publishing and withdrawing change nobody's.
-- The bytes that are recorded for each instruction at the peak add up to the peak. Putting them in order for the report is only tested.
+The main rule, that a bill is exactly the price of what the seller can reach, is **not proved**. Parts of it are, its totals are checked whenever a script ends, and the tests audit all of it after each step.
 
-**Only tested:**
-- That the bill is exactly what the seller can reach, that the right instructions are blamed, that shared values stay intact, that nothing leaks, and what each instruction computes. Three sellers take turns at random programs, and after each step they're compared with a model that walks the whole heap.
-- That every outcome, refusal, bill, result and report is the same as that of tests/plain, which is this machine as it was before it was tuned. The two are compared on random calls and on a small day.
-- That an operation which fits is accepted.
-- That a refusal comes before the allocation. Every instruction is written to pay first, and `repeat` is tried with sizes that no computer could allocate.
-- That deep nesting and runaway scripts are handled at a quota of 256 MB.
+### Proved
+These hold for calls that return. Nothing proves that a call won't panic.
+
+| What holds | Where the proof stops |
+|-|-|
+| A bill is never negative, and never above its quota. | It's about the number on the bill, and not the process's memory. |
+| `add_seller` gives a new seller its quota and no bill. `set_quota` sets the quota, and fails just when that's below the bill. | |
+| `start` bills the price of the first frame and the arguments. It fails just when that doesn't fit or the call is a misuse, and then changes nothing. | The claim uses the code's own prices. That they match the table above is only tested. |
+| A script that finishes, faults or is canceled has a bill of zero, and the store no longer counts it as holding anything. | That its refunds match its charges is checked at run time. That the memory is freed is only tested. The store's counts have the condition below. |
+| An instruction that's refused or faults changes nothing, in the interpreter or on the fast path. A fault then ends the script. | `Machine.run` claims this of a refusal in a slice of one step, since in a longer one the earlier steps have had their effect. A script's first slice also moves it into a workspace, so there the claim covers just its bill, its peak and the shared values. |
+| A refusal by `run` asks for more than the quota has left, and says truly what's left. | That it asks for no more than the instruction needs is only tested. |
+| A string made by `string`, `to_string`, `repeat` or `slice` is charged at exactly its price. So is an empty record, and a string that the interpreter's `extend` copies. The fast path refunds exactly the price of a string that it frees. | These claims use the code's own prices too. Other charges and refunds are checked at run time, in total. |
+| Nothing that's done for one seller changes another's bill, quota, report or frames. Publishing and withdrawing change nobody's. | |
+| No call but `publish` and `publish_result` changes or frees a shared value that another seller holds or has loaded whole. Running and canceling also leave the marketplace's shared values intact. | It has the condition below. That a seller holds every shared value that it can reach is only tested, and so is that a script's own values don't change. |
+| A report's blame adds up to its peak. The peak is never below the bill, and `run` never lowers it. | Which instructions are blamed, and their order, are only tested. |
+
+**The condition** is that the store's values don't overlap, and that it has counted their holders exactly. That's proved of a new machine, and every call is proved to keep it so, except `publish` and `publish_result`. For those two it's only tested.
+
+### Checked at run time
+If one of these fails, the machine has a bug. It panics, which stops every seller.
+- When a script ends, its bill equals the price of its frames and values, worked out afresh from the values themselves.
+- At the same time, the values' counts add up to the references to them. Both checks are of totals, so two slips that cancel would pass, and so would a slip that's undone before the script ends.
+- The store changes a count, or frees a value, only at the address of a live value.
+- No refund is more than its instruction was charged.
+
+### Only tested
+- **That the bill is exactly what the seller can reach,** that the right instructions are blamed, and what each instruction computes. Three sellers take turns at random programs, which use every instruction, up to four functions and frames of many sizes. After each step they're compared with a model that walks the whole heap.
+- **That a value which a script can reach never changes, and that nothing leaks.** After each of those steps, an audit works out every count, charge, hold and loan again, and compares each value with the model's.
+- That the fast path does what the interpreter does, and that every outcome, refusal, bill, result and report is the same as that of tests/plain, which is this machine as it was before it was tuned.
+- That a refusal comes before the allocation, and that an instruction which just fits is accepted. Each instruction that pays is refused by one byte while its allocations are counted. `load_shared` is the exception: measuring takes room in proportion to the quota.
+- That counts are right past 16 bits, for each way of making a reference.
+- That a waiting or idle seller keeps no room that another's script needed, in test/room.stet.
+- That deep nesting and runaway scripts are handled at a quota of 256 MB, in test/full_size.stet.
