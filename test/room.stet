@@ -54,6 +54,14 @@ fn main() {
     machine.start(seller, spin)
     run(edit machine, seller, :paused, max_steps: 10)
   })
+
+  reported = long_report()
+  crowd("a small script after the seller's own long report", (edit machine, seller) => {
+    machine.start(seller, reported)
+    run(edit machine, seller, :finished)
+    machine.start(seller, spin)
+    run(edit machine, seller, :paused, max_steps: 10)
+  })
 }
 
 // Before each small seller starts, another finishes `script`. Half are paused, and half refused.
@@ -156,6 +164,13 @@ fn long_script() -> Script {
   var f = Function("main")
   slot = f.slot()
   for _ in 0..8000 { f.string("mug", into: slot) }
+  Script.link(f)
+}
+
+// Each of its instructions holds something at the peak, and so is in the report.
+fn long_report() -> Script {
+  var f = Function("main")
+  for _ in 0..3000 { f.string("") }
   Script.link(f)
 }
 
