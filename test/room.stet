@@ -15,11 +15,12 @@ data TooLarge { case: Text, bytes: Int }
 data Unexpected { outcome: Outcome }
 
 fn main() {
-  after_another("a list of strings", strings())
-  after_another("deep recursion", recursion())
-  after_another("a long script", long_script())
-  after_another("a shared value that's walked", walker())
-  after_another("a list of lists that's freed", freed_lists())
+  after("a list of strings", strings())
+  after("deep recursion", recursion())
+  after("a long script", long_script())
+  after("a shared value that's walked", walker())
+  after("a list of lists that's freed", freed_lists())
+  after("a long report", long_report())
 
   (spin, echo, shrinking) = (spinner(), echoer(), shrinker())
   large = Data.list(List.filled(1100, :string("x".repeat(100))))
@@ -54,33 +55,45 @@ fn main() {
     machine.start(seller, spin)
     run(edit machine, seller, :paused, max_steps: 10)
   })
-
-  reported = long_report()
-  crowd("a small script after the seller's own long report", (edit machine, seller) => {
-    machine.start(seller, reported)
-    run(edit machine, seller, :finished)
-    machine.start(seller, spin)
-    run(edit machine, seller, :paused, max_steps: 10)
-  })
 }
 
-// Before each small seller starts, another finishes `script`. Half are paused, and half refused.
-fn after_another(case: Str, script: Script) {
+// Who runs the large script, and how it ends.
+table Earlier  | words: Str {
+  another      | "finished by another seller"
+  own_finished | "finished by the same seller"
+  own_canceled | "canceled by the same seller"
+}
+
+fn after(case: Str, script: Script) {
+  for earlier in Earlier.all {
+    follow(script, earlier)
+    check_size("after {case}, {earlier.words}")
+  }
+}
+
+// Runs `script` before each small seller's own. Half of those are paused, and half refused.
+fn follow(script: Script, earlier: Earlier) {
   var machine = Machine()
   machine.publish("tags", :list(List.filled(1000, :string("tag"))))
   other = machine.add_seller(large_quota)
   (spin, greedy) = (spinner(), strings(size: 2 * small_quota))
   for number in 0..seller_count {
-    machine.start(other, script)
-    run(edit machine, other, :finished)
+    seller = machine.add_seller(large_quota)
+    first = if earlier is :another { other } else { seller }
+    machine.start(first, script)
+    if earlier is :own_canceled {
+      // By now each of the scripts has taken its room, and most haven't ended.
+      _ = machine.run(first, 2500)
+      machine.cancel(first)
+    } else {
+      run(edit machine, first, :finished)
+    }
 
-    seller = machine.add_seller(small_quota)
+    machine.set_quota(seller, small_quota)
     machine.start(seller, if number % 2 == 0 { spin } else { greedy })
     outcome = machine.run(seller, 10)
     if not machine.is_running(seller) { fail Unexpected { outcome } }
   }
-
-  check_size("after {case}")
 }
 
 fn crowd<E>(case: Str, act: fn(edit Machine, Seller) fails E) {
