@@ -223,11 +223,14 @@ pub fn Ledger.summarize(self, edit summary: Summary) {
 
 pub fn Summary.new() -> Summary { Summary {} }
 
+// Every seller has a summary, so one keeps no more room than a usual script's report needs.
+const max_kept_parts = 128
+
 // Makes it the summary of a ledger that has had just one charge.
 pub fn Summary.restart(edit self, site: Site, bytes: Int) {
   claim @peak == bytes
 
-  @parts.clear()
+  if @parts.size > max_kept_parts { @parts = [] } else { @parts.clear() }
   @parts.push(Part { site, bytes })
   (@peak, @peak_site) = (bytes, site)
 }
