@@ -112,12 +112,15 @@ test "a start that's refused doesn't copy its arguments" {
   expect not machine.is_running(ann)
 }
 
-test "measuring a shared value that doesn't fit takes room for the quota, and not for the value" {
+test "a shared value that doesn't fit is measured without allocating" {
   var machine = Machine(), f = Function("main")
-  machine.publish("rows", :list(List.filled(10, :list(List.filled(each(10, 10_000), :string(""))))))
+  rows =
+    Data.list(List.filled(10, :list(List.filled(each(10, 10_000), each(:string(""), :list([]))))))
+  machine.publish("rows", rows)
   f.load_shared("rows")
-  ann = machine.add_seller(2000)
+  ann = machine.add_seller(each(rows.price(), 2000))
   machine.start(ann, Script.link(f))
   expect machine.run(ann, 0) == :paused
-  expect sim.bytes_allocated(() => expect machine.run(ann, 1) is :over_quota(_, _)) <= 2000
+  allocated = sim.bytes_allocated(() => expect machine.run(ann, 1) is :over_quota(_, _))
+  expect allocated <= max_refusal_bytes
 }
