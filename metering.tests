@@ -1,7 +1,9 @@
 import random { Rng }
+import sim
 import ./core/job { audit_job, guest_of }
 import ./core/parcel { audit_parcel }
 import ./core/store { audit_store }
+import ./tests/allocation { max_refusal_bytes }
 import ./tests/comparison { Twins }
 import ./tests/model { Model }
 import ./tests/picture { Picture }
@@ -269,7 +271,8 @@ fn Pair.run(edit self, edit rng: Rng, who: Int, max_steps: Size) {
   seller = @sellers[who]
   expect @machine.run(seller, 0) == :paused  // This moves a new script to where it runs.
   before = copy @machine
-  outcome = @machine.run(seller, max_steps)
+  var outcome = Outcome.paused
+  allocated = sim.bytes_allocated(() => outcome = @machine.run(seller, max_steps))
   match @model.run(who, max_steps) {
     :paused => expect outcome == :paused
     :faulted(location, mistake) => expect outcome == :faulted(location, mistake)
@@ -282,7 +285,7 @@ fn Pair.run(edit self, edit rng: Rng, who: Int, max_steps: Size) {
         and at == location
         and refusal.available == @machine.quota(seller) - @machine.bill(seller)
         and refusal.available < refusal.needed <= needed
-      expect max_steps > 1 or @machine == before
+      expect max_steps > 1 or (@machine == before and allocated <= max_refusal_bytes)
       @expect_same(who)
 
       // Half the time, the instruction is tried again with exactly enough room, if a test can spare

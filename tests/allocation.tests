@@ -61,7 +61,7 @@ fn add_maker(edit f: Function, maker: Maker, size: Size, given: Operands) {
 }
 
 // All that a refusal allocates is the two names in its Location.
-const max_refusal_bytes = 64
+pub const max_refusal_bytes = 64
 
 test "an instruction that's one byte over the quota allocates nothing, and then fits exactly" {
   set_time_limit(120s)
