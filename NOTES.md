@@ -20,7 +20,7 @@
 - Replacing or withdrawing a published value doesn't affect a script that has already loaded it.
 - A report covers the seller's current or latest script. If the bill reaches its peak twice, the first time is reported, and a refused operation isn't counted.
 - A value is blamed on the instruction that made it, last grew it, or brought it into the seller's reach.
-- A refusal's `needed` is a lower bound. Measuring a shared value stops as soon as it's too large, and takes unbilled room in proportion to the quota, even if the load is refused.
+- A refusal's `needed` is a lower bound. Measuring a shared value stops as soon as it's too large.
 - Numbers have 64 bits, and overflow is a fault. A jump's condition has to be a Bool.
 - Strings are UTF-8 and are measured in bytes. A slice that would split a character is a fault.
 - Comparing two lists or two records is a fault. A record's missing field reads as nil.

@@ -130,7 +130,7 @@ If one of these fails, the machine has a bug. It panics, which stops every selle
 - **That the bill is exactly what the seller can reach,** that the right instructions are blamed, and what each instruction computes. Three sellers take turns at random programs, which use every instruction, up to four functions and frames of many sizes. After each step they're compared with a model that walks the whole heap.
 - **That a value which a script can reach never changes, and that nothing leaks.** After each of those steps, an audit works out every count, charge, hold and loan again, and compares each value with the model's.
 - That the fast path does what the interpreter does, and that every outcome, refusal, bill, result and report is the same as that of tests/plain, which is this machine as it was before it was tuned.
-- That a refusal comes before the allocation, and that an instruction which just fits is accepted. Each instruction that pays is refused by one byte while its allocations are counted. `load_shared` is the exception: measuring takes room in proportion to the quota.
+- That a refusal comes before the allocation, and that an instruction which just fits is accepted. Each instruction that pays is refused by one byte while its allocations are counted. They're also counted for each single step of the random programs that's refused.
 - That counts are right past 16 bits, for each way of making a reference.
 - That a waiting or idle seller keeps no room that another's script needed, in test/room.stet.
 - That deep nesting and runaway scripts are handled at a quota of 256 MB, in test/full_size.stet.

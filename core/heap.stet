@@ -39,6 +39,7 @@ const large_class = 1
 const large_flag: u8 = 8
 const no_cell = -1
 
+pub const min_cell_size = header_size + 8
 pub const max_small_bytes = 128
 pub const max_small_items = max_small_bytes / 8
 

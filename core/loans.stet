@@ -31,6 +31,7 @@ const search_speedup = 8
 // pass its price, and they become a bundle.
 fn Store.admit(edit self, value: Value, whole_price: Int?) {
   if not value.is_cell() { return }
+  @gauge.make_room(@heap)
   id = if whole_price is none { 0 } else { @vacant_bundles.pop() else @bundles.size }
   var cell_count = @admit_cell(value.address(), id)
   while @pending.pop() is some(at) {

@@ -12,6 +12,7 @@
 part loans, store_isolation, store_proofs
 
 import bitset { BitSet }
+import ./gauge { Gauge }
 import ./heap { Cell, Contents, Heap, Tally }
 import ./ledger { Ledger, LineId, OverQuota, Site }
 import ./transfer { Data }
@@ -33,6 +34,8 @@ pub type Store {
 
   // The cells that a walk has yet to visit. A script can nest values too deeply for recursion.
   pending: List<Address> = [],
+
+  gauge: Gauge = Gauge(),
 }
 
 // A seller can choose which cells it holds, so `holdings` has to stand up to chosen keys. A table
@@ -172,7 +175,7 @@ pub fn Guest.load(
 
   if not value.is_cell() { return value }
   at = value.address()
-  if price_limit > ledger.available() { @check_room(store, ledger, at) }
+  if price_limit > ledger.available() { @check_room(edit store, ledger, at) }
   if @borrow(edit store, edit ledger, own, site, at) { return Value.of_cell(at, :loan) }
 
   line = charge_checked(edit ledger, site, 0)
@@ -291,30 +294,16 @@ inline fn Guest.count_down(edit self, edit store: Store, edit ledger: Ledger, at
   store.pending.push(at)
 }
 
-// Fails if the parts of a value that the guest doesn't reach won't fit in its quota. It stops as
-// soon as it knows, so the work is limited by the quota, however large the value is.
-fn Guest.check_room(self, store: Store, ledger: Ledger, root: Address) fails OverQuota {
-  if @reaches(store, root) { return }
+// Fails if the parts of a value that the guest doesn't reach won't fit in its quota.
+fn Guest.check_room(self, edit store: Store, ledger: Ledger, root: Address) fails OverQuota {
+  claim identical(store, old store)
 
-  var bytes = store.heap.price(root), seen = Set.of([root]), unvisited: List<Address> = [root]
-  ledger.check(bytes)
-  while unvisited.pop() is some(at) {
-    for index in 0..store.heap.part_count(at) {
-      item = store.heap.item(at, index)
-      if not item.is_cell() or seen.has(item.address()) or @reaches(store, item.address()) {
-        continue
-      }
-
-      bytes += store.heap.price(item.address())
-      ledger.check(bytes)
-      seen.add(item.address())
-      unvisited.push(item.address())
-    }
-  }
+  shared = store.heap
+  ledger.check(store.gauge.price(shared, root, ledger.available(), at => @reaches(shared, at)))
 }
 
-fn Guest.reaches(self, store: Store, at: Address) -> Bool {
-  @holdings.has(at) or @loans.any(loan => loan.bundle == store.bundle_of(at))
+fn Guest.reaches(self, shared: Heap, at: Address) -> Bool {
+  @holdings.has(at) or @loans.any(loan => loan.bundle == shared.mark(at))
 }
 
 // Counts a reference to a cell. The seller becomes a guest of each cell from there down that it

@@ -89,6 +89,7 @@ fn Store.list(edit self, items: [Value]) -> Value {
 fn Store.added(edit self, at: Address) -> Value {
   @charge(@heap.price(at))
   @starts.add(at / 8)
+  @gauge.make_room(@heap)
   Value.of_cell(at, :part)
 }
 

@@ -1,0 +1,69 @@
+// Prices a shared value without allocating, so that a load which doesn't fit takes no room.
+
+import ./heap { Heap, min_cell_size }
+import ./word { Address }
+
+// The room for a walk. It's blank between walks, so one seller's can't affect another's.
+pub type Gauge {
+  // There's a flag for each `min_cell_size` bytes of the heap.
+  is_seen: List<Bool> = [],
+  seen: List<Int> = [],
+  unvisited: List<Address> = [],
+}
+  claim @seen.is_empty() and @unvisited.is_empty() and every flag in @is_seen { not flag }
+
+pub fn Gauge.new() -> Gauge { Gauge {} }
+
+// Call this whenever the heap has grown.
+pub fn Gauge.make_room(edit self, heap: Heap) {
+  max_cells = heap.end() / min_cell_size
+  @is_seen.grow_to(max_cells, false)
+  @seen.reserve(max_cells)
+  @unvisited.reserve(max_cells)
+}
+
+// The price of the cells that `root` reaches, without going into any that `is_paid_for`. It stops
+// as soon as that passes `limit`, so the work follows the limit, however large the value is.
+pub inline fn Gauge.price(
+  edit self,
+  heap: Heap,
+  root: Address,
+  limit: Int,
+  is_paid_for: fn(Address) -> Bool,
+) -> Int {
+  claim identical(self, old self)
+
+  if is_paid_for(root) { return 0 }
+
+  // A value can't contain itself, so the root needs no flag.
+  var bytes = heap.price(root)
+  @unvisited.push(root)
+  while bytes <= limit and @unvisited.pop() is some(at) {
+    invariant every place, flag in @is_seen { not flag or @seen.has(place) }
+
+    for index in 0..heap.part_count(at) {
+      invariant every place, flag in @is_seen { not flag or @seen.has(place) }
+
+      item = heap.item(at, index)
+      if not item.is_cell() { continue }
+      place = item.address() / min_cell_size
+      if @is_seen[place] or is_paid_for(item.address()) { continue }
+
+      bytes += heap.price(item.address())
+      if bytes > limit { break }
+      @is_seen[place] = true
+      @seen.push(place)
+      @unvisited.push(item.address())
+    }
+  }
+
+  for done, place in @seen {
+    invariant every other, flag in @is_seen { not flag or @seen[done..].has(other) }
+
+    @is_seen[place] = false
+  }
+
+  @seen.clear()
+  @unvisited.clear()
+  bytes
+}
