@@ -27,6 +27,7 @@ fn main() {
   crowd()
   colliding_result()
   loads_beside_a_large_heap()
+  loads_of_a_large_scripts_result()
 }
 
 // Repeats `body` on a list until the quota stops it, and then frees it all.
@@ -148,6 +149,24 @@ fn loads_beside_a_large_heap() {
   Console.print("{name}: {took.ms()} ms")
 }
 
+// The result fits in the reader's quota with room to spare, though its maker's bill wouldn't.
+fn loads_of_a_large_scripts_result() {
+  name = "a large script's result loaded and dropped by a smaller seller"
+  var make = Function("main"), load = Function("main"), machine = Machine()
+  make.repeat(make.string("x"), make.int(20 << 20))
+  strings = make.list()
+  count_to(edit make, make.int(40_000), (edit g, i) => g.append(strings, g.to_string(i)))
+  make.give_back(strings)
+  count_to(edit load, load.int(200_000), (edit g, _) => g.clear(g.load_shared("strings")))
+
+  (maker, reader) = (machine.add_seller(quota), machine.add_seller(16 << 20))
+  machine.start(maker, Script.link(make))
+  finish(name, edit machine, maker)
+  machine.publish_result("strings", maker)
+  machine.start(reader, Script.link(load))
+  finish_soon(name, "no walk for each load", edit machine, reader)
+}
+
 // A product is four values: its record, two names and a title.
 fn product(number: Int) -> Data {
   :record(Map.of_pairs([("title", :string("Product {number}")), ("price", :int(number))]))
@@ -164,6 +183,20 @@ fn count_to(edit f: Function, end: Slot, body: fn(edit Function, Slot)) {
 fn finish(name: Str, edit machine: Machine, seller: Seller) {
   verify(name, "a finish", machine.run(seller, 1 << 40) == Outcome.finished)
   verify(name, "an empty bill", machine.bill(seller) == 0)
+}
+
+// For a script that takes milliseconds, or else far longer than this waits.
+fn finish_soon(name: Str, what: Str, edit machine: Machine, seller: Seller) {
+  start = Clock.monotonic()
+  var outcome = Outcome.paused
+  while outcome is :paused {
+    outcome = machine.run(seller, 1000)
+    verify(name, what, Clock.monotonic() - start < 10s)
+  }
+
+  verify(name, "a finish", outcome is :finished)
+  verify(name, "an empty bill", machine.bill(seller) == 0)
+  Console.print("{name}: {(Clock.monotonic() - start).ms()} ms")
 }
 
 fn nanoseconds_each(start: MonotonicTime, count: Int) -> Int {
