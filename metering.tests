@@ -1,5 +1,6 @@
 import random { Rng }
 import sim
+import ./core/heap { Heap, draw }
 import ./core/job { audit_job, guest_of }
 import ./core/parcel { audit_parcel }
 import ./core/store { audit_store }
@@ -23,6 +24,12 @@ pub fn audit(machine: Machine) -> List<Picture?> {
     machine.published.values().map(each => each.value) + parcels.flat_map(((shared, _)) => shared)
   price = audit_store(machine.store, kept, machine.sellers.map(state => guest_of(state.job)))
   expect machine.marketplace_bill() == price + parcels.sum(((_, own_price)) => own_price)
+
+  // A price that's too low would let a load pass a quota. One that's too high makes it slow.
+  for _, shared in machine.published {
+    expect shared.price_limit == draw(Heap(), machine.store.heap, [shared.value]).price()
+  }
+
   machine.sellers.map(state => audit_job(state.job, machine.store))
 }
 
