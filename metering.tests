@@ -19,7 +19,7 @@ fn Machine.cell_count(self) -> Int {
 // Works out every count and bill again by walking the heaps, and expects what the machine has.
 // Returns what each seller's script can reach, once it has run.
 pub fn audit(machine: Machine) -> List<Picture?> {
-  parcels = machine.sellers.map(state => audit_parcel(state.parcel, machine.store))
+  parcels = machine.sellers.map(state => audit_parcel(state.parcel))
   kept =
     machine.published.values().map(each => each.value) + parcels.flat_map(((shared, _)) => shared)
   price = audit_store(machine.store, kept, machine.sellers.map(state => guest_of(state.job)))
@@ -27,7 +27,7 @@ pub fn audit(machine: Machine) -> List<Picture?> {
 
   // A price that's too low would let a load pass a quota. One that's too high makes it slow.
   for _, shared in machine.published {
-    expect shared.price_limit == draw(Heap(), machine.store.heap, [shared.value]).price()
+    expect shared.price == draw(Heap(), machine.store.heap, [shared.value]).price()
   }
 
   machine.sellers.map(state => audit_job(state.job, machine.store))

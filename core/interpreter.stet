@@ -125,14 +125,11 @@ pub fn Run.end(edit self, edit store: Store, edit parcel: Parcel, returned: Valu
   @inherited = max(@inherited, @footprint())
   frames_price = @stack.price()
   references_in_slots = @stack.clear()
-  price_limit = frames_price + @account.appraise(store, references_in_slots)
-  @account.ledger.close(price_limit)
+  held = frames_price + @account.appraise(store, references_in_slots)
+  @account.ledger.close(held)
 
   if returned is some(value) {
-    parcel.put_result(edit store, edit @account.heap, edit @account.pending, Kept {
-      value,
-      price_limit,
-    })
+    parcel.put_result(edit store, edit @account.heap, edit @account.pending, value)
   }
 
   @account.guest.leave(edit store)
@@ -233,15 +230,9 @@ inline fn Run.step(
     }
     :load_shared(to, at) => {
       name = program.string_at(at).utf8() else panic("a name was a Str")
-      Kept { value, price_limit } = published.get(name) else fail Fault.not_published
-      loaded = @account.guest.load(
-        edit store,
-        edit @account.ledger,
-        @account.heap,
-        site,
-        value,
-        price_limit,
-      )
+      Kept { value, price } = published.get(name) else fail Fault.not_published
+      loaded =
+        @account.guest.load(edit store, edit @account.ledger, @account.heap, site, value, price)
       @put(edit store, to, loaded)
     }
     :jump(target) => next = target

@@ -11,7 +11,7 @@ import ./word { Address, Value, nil }
 const max_kept_bytes = 1024
 const max_kept_references = 16
 
-type Contents = nothing | arguments(Value) | result(Kept)
+type Contents = nothing | arguments(Value) | result(Value)
 
 pub type Parcel {
   contents: Contents = :nothing,
@@ -53,36 +53,36 @@ pub fn Parcel.put_result(
   edit store: Store,
   edit from: Heap,
   edit pending: List<Address>,
-  kept: Kept,
+  returned: Value,
 ) {
   claim @has_result()
   claim spares_sellers((old store).shared(), store.shared())
   claim spares_marketplace((old store).shared(), store.shared())
 
   edit shared = @shared
-  (value, price) = @heap.move_in(edit from, kept.value, :own, edit pending, part => {
+  (value, price) = @heap.move_in(edit from, returned, :own, edit pending, part => {
     shared.push(part.as_part())
     part.as_part()
   })
 
   for part in @shared { store.keep(part) }
   store.charge(price)
-  (@contents, @price) = (:result(Kept { ..kept, value }), price)
+  (@contents, @price) = (:result(value), price)
 }
 
 pub fn Parcel.has_result(self) -> Bool { @contents is :result(_) }
 
 pub fn Parcel.copy_result(self, store: Store, max_bytes: Int, max_depth: Int) -> Data
     fails CopyError {
-  transfer.copy_out(@heap, store.heap, @kept().value, max_bytes, max_depth)
+  transfer.copy_out(@heap, store.heap, @returned(), max_bytes, max_depth)
 }
 
 // Moves the result to the shared store, and returns another reference to it.
 pub fn Parcel.share_result(edit self, edit store: Store) -> Kept {
   whole_price = if @shared.is_empty() { some(@price) } else { none }
-  kept = Kept { ..@kept(), value: store.move_in(edit @heap, @kept().value, whole_price) }
+  kept = store.move_in(edit @heap, @returned(), whole_price)
   @clear()
-  @contents = :result(kept)
+  @contents = :result(kept.value)
   @shared.push(kept.value)
   store.keep(kept.value)
   kept
@@ -98,9 +98,9 @@ pub fn Parcel.discard_result(edit self, edit store: Store) {
   @clear()
 }
 
-fn Parcel.kept(self) -> Kept {
-  :result(kept) = @contents else panic("the caller has checked that there's a result")
-  kept
+fn Parcel.returned(self) -> Value {
+  :result(value) = @contents else panic("the caller has checked that there's a result")
+  value
 }
 
 inline fn Parcel.clear(edit self) {

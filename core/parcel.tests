@@ -1,11 +1,11 @@
-import ./heap { audit_heap, draw, items_of }
+import ./heap { audit_heap, items_of }
 
 // Returns the marketplace's references to shared cells, and its bill for the parcel's own.
-pub fn audit_parcel(parcel: Parcel, store: Store) -> (List<Value>, Int) {
+pub fn audit_parcel(parcel: Parcel) -> (List<Value>, Int) {
   roots: List<Value> = match parcel.contents {
     :nothing => []
     :arguments(list) => [list]
-    :result(kept) => [kept.value]
+    :result(value) => [value]
   }
 
   cells = audit_heap(parcel.heap, roots, :own)
@@ -13,10 +13,6 @@ pub fn audit_parcel(parcel: Parcel, store: Store) -> (List<Value>, Int) {
   expect addresses(references.filter(value => value.is_shared())) == addresses(parcel.shared)
   expect parcel.price
     == if parcel.has_result() { cells.sum(at => parcel.heap.price(at)) } else { 0 }
-  if parcel.contents is :result(kept) {
-    expect draw(parcel.heap, store.heap, roots).price() <= kept.price_limit
-  }
-
   (parcel.shared, parcel.price)
 }
 

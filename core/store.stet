@@ -18,8 +18,8 @@ import ./ledger { Ledger, LineId, OverQuota, Site }
 import ./transfer { Data }
 import ./word { Address, Value }
 
-// A value that the marketplace holds, and an upper limit on the price of all its parts.
-pub data Kept { value: Value, price_limit: Int }
+// A value that the marketplace holds, and the price of all its parts.
+pub data Kept { value: Value, price: Int }
 
 pub type Store {
   pub readonly heap: Heap = Heap.with_marks(),
@@ -66,9 +66,9 @@ pub fn Store.charge(edit self, bytes: Int) { @marketplace_bill += bytes }
 
 // Copies in a value of the host's, and returns the marketplace's reference to it.
 pub fn Store.add(edit self, data: Data) -> Kept {
-  kept = Kept { value: transfer.copy_in(edit @heap, :part, data), price_limit: data.price() }
-  @charge(kept.price_limit)
-  @admit(kept.value, kept.price_limit)
+  kept = Kept { value: transfer.copy_in(edit @heap, :part, data), price: data.price() }
+  @charge(kept.price)
+  @admit(kept.value, kept.price)
   kept
 }
 
@@ -108,10 +108,15 @@ pub fn Store.discard(edit self, value: Value) {
 // Moves a value in from a heap that the marketplace is billed for already. Its references to shared
 // cells must have been counted, and the result is a reference in place of the caller's. If it has
 // no such references, pass its price, so that it can be lent.
-pub fn Store.move_in(edit self, edit from: Heap, root: Value, whole_price: Int?) -> Value {
+pub fn Store.move_in(edit self, edit from: Heap, root: Value, whole_price: Int?) -> Kept {
   value = @heap.move_in(edit from, root, :part, edit @pending, part => part).0
   @admit(value, whole_price)
-  value
+  Kept { value, price: whole_price else @price_of(value) }
+}
+
+fn Store.price_of(edit self, value: Value) -> Int {
+  if not value.is_cell() { return 0 }
+  @gauge.price(@heap, value.address(), Int.max_value(), _ => false)
 }
 
 inline fn Store.has_cell(self, at: Address) -> Bool { at % 8 == 0 and @starts.has(at / 8) }
@@ -154,8 +159,8 @@ inline fn Store.free_if_unheld(edit self, at: Address) {
 }
 
 // Returns a reference to a shared value, and charges for the parts that the guest didn't reach yet.
-// `price_limit` is at least the price of all its parts. If that much fits in the quota, the value
-// needn't be measured first.
+// `whole_price` is the price of all its parts. If that much fits in the quota, the value needn't be
+// measured first.
 pub fn Guest.load(
   edit self,
   edit store: Store,
@@ -163,7 +168,7 @@ pub fn Guest.load(
   own: Heap,
   site: Site,
   value: Value,
-  price_limit: Int,
+  whole_price: Int,
 ) -> Value fails OverQuota {
   claim spares_others((old self).stake(old store), @stake(store))
   claim if fails {
@@ -175,7 +180,7 @@ pub fn Guest.load(
 
   if not value.is_cell() { return value }
   at = value.address()
-  if price_limit > ledger.available() { @check_room(edit store, ledger, at) }
+  if whole_price > ledger.available() { @check_room(edit store, ledger, at) }
   if @borrow(edit store, edit ledger, own, site, at) { return Value.of_cell(at, :loan) }
 
   line = charge_checked(edit ledger, site, 0)
