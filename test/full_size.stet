@@ -28,6 +28,8 @@ fn main() {
   colliding_result()
   loads_beside_a_large_heap()
   loads_of_a_large_scripts_result()
+  loads_of_a_flat_value("a long shared string", :string("x".repeat(4 << 20)))
+  loads_of_a_flat_value("a long shared list of numbers", :list(List.filled(250_000, :int(7))))
 }
 
 // Repeats `body` on a list until the quota stops it, and then frees it all.
@@ -165,6 +167,22 @@ fn loads_of_a_large_scripts_result() {
   machine.publish_result("strings", maker)
   machine.start(reader, Script.link(load))
   finish_soon(name, "no walk for each load", edit machine, reader)
+}
+
+// The value has a high price but no parts, so walking it is quicker than any search.
+fn loads_of_a_flat_value(description: Str, value: Data) {
+  name = "{description} loaded and dropped beside a growing list"
+  var f = Function("main"), machine = Machine()
+  strings = f.list()
+  count_to(edit f, f.int(300_000), (edit g, i) => {
+    g.append(strings, g.to_string(i))
+    g.clear(g.load_shared("flat"))
+  })
+
+  machine.publish("flat", value)
+  seller = machine.add_seller(quota)
+  machine.start(seller, Script.link(f))
+  finish_soon(name, "no search for each load", edit machine, seller)
 }
 
 // A product is four values: its record, two names and a title.
