@@ -1,3 +1,4 @@
+import random { Rng }
 import sim
 import tasks
 import ./heap { audit_heap, cells_of, items_of, list_kind }
@@ -171,6 +172,35 @@ test "a loan is billed whole and counts no part, until it's due" {
   bo.leave(edit store)
   expect store.heap.cell_count() == 0 and store.vacant_bundles == [1]
 }
+
+// Its price says little about how many parts it has.
+fn any_shape(edit rng: Rng, depth: Int) -> Data {
+  size = rng.below(1 << rng.below(12))
+  match rng.below(if depth > 0 { 4 } else { 3 }) {
+    0 => :string("x".repeat(10 * size))
+    1 => :list(List.filled(size, :int(7)))
+    2 => :list(List.filled(size / 10, :string("tag")))
+    else => :list(List.filled_by(rng.below(8), _ => any_shape(edit rng, depth - 1)))
+  }
+}
+
+test "a value is lent if walking it is more work than a search, and not if it's far less" (
+  seed: u32,
+) {
+  var rng = random.new(seed), store = Store(), bo = Guest(), own = Heap()
+  var ledger = Ledger(1 << 40, 1)
+  searched = rng.below(1 << rng.below(12))
+  for _ in 0..searched { _ = own.new_string(u32(ledger.charge(0, 64)), "") }
+
+  for _ in 0..3 {
+    Kept { value, price } = store.add(any_shape(edit rng, 2))
+    (walked, held) = (store.steps(store.reach([value]).keys()), store.steps(bo.holdings.keys()))
+    is_lent = bo.load(edit store, edit ledger, own, 0, value, price).has_reach(:loan)
+    expect if is_lent { searched <= 8 * walked } else { searched + 8 * held > walked }
+  }
+}
+
+fn Store.steps(self, cells: [Address]) -> Int { cells.sum(at => 1 + @heap.part_count(at)) }
 
 test "nothing is written by an address that isn't a cell's" {
   var store = Store()
