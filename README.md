@@ -93,7 +93,7 @@ test/day.stet is a marketplace's day: 1,000 sellers make 500,000 runs of about 1
 
 - **Copying a reference changes one count,** and the peak report adds constant work to each charge. When a script ends, its values are read once to check its bill, which is about 6% of the day, and are then freed all at once.
 - **Loading a shared value usually doesn't walk it.** The seller pays its known price. If the script lets go of the value before it ends, its memory is searched once, and only the parts that it kept are walked.
-- **A value is walked,** at about 50 ns a part, if it's a published result that refers to other shared values, if it's small beside what the script already holds, if the script holds eight others whole, or if it might not fit in the quota.
+- **A value is walked,** at about 50 ns a part, if it's a published result that refers to other shared values, if it has few parts beside what the script already holds, if the script holds eight others whole, or if it might not fit in the quota.
 - **`max_steps` counts instructions and not time,** and one instruction can take time in proportion to the quota.
 
 To find your way in core/, start with word.stet and heap.stet for how values are stored, store.stet and loans.stet for sharing, and interpreter.stet for the instructions. sprint.stet is the interpreter's fast path. The machine's claims are in metering.stet, and their terms are in isolation.stet.

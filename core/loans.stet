@@ -18,7 +18,13 @@ part of store
 type BundleId = Int
 
 // An id is free again once all its cells are.
-type Bundle { root: Address? = none, price: Int = 0, cell_count: Int = 0, loan_count: Int = 0 }
+type Bundle {
+  root: Address? = none,
+  price: Int = 0,
+  walk_cost: Int = 0,
+  cell_count: Int = 0,
+  loan_count: Int = 0,
+}
 
 type Loan { bundle: BundleId, root: Address, references: Int, line: LineId, price: Int }
 
@@ -33,26 +39,30 @@ fn Store.admit(edit self, value: Value, whole_price: Int?) {
   if not value.is_cell() { return }
   @gauge.make_room(@heap)
   id = if whole_price is none { 0 } else { @vacant_bundles.pop() else @bundles.size }
-  var cell_count = @admit_cell(value.address(), id)
+  var bundle = Bundle { root: value.address() }
+  @admit_cell(value.address(), id, edit bundle)
   while @pending.pop() is some(at) {
     for index in 0..@heap.part_count(at) {
       item = @heap.item(at, index)
-      if item.is_cell() { cell_count += @admit_cell(item.address(), id) }
+      if item.is_cell() { @admit_cell(item.address(), id, edit bundle) }
     }
   }
 
-  price = whole_price else return
+  bundle.price = whole_price else return
   @bundles.grow_to(id + 1, Bundle {})
-  @bundles[id] = Bundle { root: value.address(), price, cell_count }
+  @bundles[id] = bundle
 }
 
-// Returns 1 if the cell is new.
-inline fn Store.admit_cell(edit self, at: Address, id: BundleId) -> Int {
-  if not @starts.add(at / 8) { return 0 }
+inline fn Store.admit_cell(edit self, at: Address, id: BundleId, edit bundle: Bundle) {
+  if not @starts.add(at / 8) { return }
   @heap.set_mark(at, id)
   if @heap.header(at).has_items() { @pending.push(at) }
-  1
+  bundle.cell_count += 1
+  bundle.walk_cost += @walk_cost(at)
 }
+
+// A cell's price, without the text and the lists of numbers that a walk doesn't read.
+inline fn Store.walk_cost(self, at: Address) -> Int { list_price(@heap.part_count(at)) }
 
 inline fn Store.bundle_of(self, at: Address) -> BundleId { @heap.mark(at) }
 
@@ -109,9 +119,10 @@ fn Guest.borrow(
     return true
   }
 
-  var price = store.bundles[bundle].price
-  if @loans.size == max_loans or @settling_cost(ledger, own) > price { return false }
+  if @loans.size == max_loans { return false }
+  if @settling_cost(ledger, own) > store.bundles[bundle].walk_cost { return false }
 
+  var price = store.bundles[bundle].price
   for at, edit holding in @holdings {
     if store.bundle_of(at) != bundle { continue }
     holding.references += 1
@@ -125,11 +136,11 @@ fn Guest.borrow(
   true
 }
 
-// The price of a value that would take about as long to walk as a loan would to make and settle. A
-// holding counts twice, since a loan visits it, and a walk might have stopped there.
+// The cost of a walk that would take about as long as a loan would to make and settle. A holding
+// counts twice, since a loan visits it, and a walk might have stopped there.
 fn Guest.settling_cost(self, ledger: Ledger, own: Heap) -> Int {
-  searched = ledger.bill - @loans.sum(loan => loan.price) + own.end()
-  searched / search_speedup + 2 * @holdings_price
+  searched = ledger.bill - @loans.sum(loan => loan.price) - @holdings_price + own.end()
+  searched / search_speedup + 2 * @holdings_walk_cost
 }
 
 fn Guest.loan_of(self, root: Value) -> edit Loan {

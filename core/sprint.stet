@@ -314,8 +314,14 @@ inline fn item(edit account: Account, shared: Heap, list: Value, index: Value) -
 
   if not index.is_small() { return none }
   if list.is_lent() { return item_in(shared, list.address(), index.small()) }
-  if not list.has_reach(:own) { return none }
-  retained(edit account, try item_in(account.heap, list.address(), index.small()))
+  if list.has_reach(:own) {
+    return retained(edit account, try item_in(account.heap, list.address(), index.small()))
+  }
+
+  // A guest has to count a reference to a cell, which is left to the interpreter.
+  if not list.has_reach(:guest) { return none }
+  found = try item_in(shared, list.address(), index.small())
+  if found.is_cell() { none } else { found }
 }
 
 inline fn item_in(heap: Heap, at: Address, index: Int) -> Value? {

@@ -16,6 +16,7 @@ import ./gauge { Gauge }
 import ./heap { Cell, Contents, Heap, Tally }
 import ./ledger { Ledger, LineId, OverQuota, Site }
 import ./transfer { Data }
+import ./values { list_price }
 import ./word { Address, Value }
 
 // A value that the marketplace holds, and the price of all its parts.
@@ -43,6 +44,7 @@ pub type Store {
 pub type Guest {
   holdings: Map<Address, Holding> = Map(),
   holdings_price: Int = 0,
+  holdings_walk_cost: Int = 0,
   loans: List<Loan> = [],
   pub readonly has_due_loan: Bool = false,
 }
@@ -270,7 +272,7 @@ pub inline fn Guest.leave(edit self, edit store: Store) {
 
     @holdings.clear()
     proof guest_counts_its_loans(Stake { shared: store.shared(), holds }, @stake(store))
-    @holdings_price = 0
+    (@holdings_price, @holdings_walk_cost) = (0, 0)
   }
 
   while not @loans.is_empty() { @end_loan(edit store, @loans.size - 1) }
@@ -294,6 +296,7 @@ inline fn Guest.count_down(edit self, edit store: Store, edit ledger: Ledger, at
   ledger.refund(holding.line, store.heap.price(at))
   @holdings.swap_remove(at)
   @holdings_price -= store.heap.price(at)
+  @holdings_walk_cost -= store.walk_cost(at)
   store.count_guests(at, -1)
   proof guest_counts_itself((old self).stake(old store), @stake(store), at)
   store.pending.push(at)
@@ -339,6 +342,7 @@ inline fn Guest.join(edit self, edit store: Store, at: Address, line: LineId) ->
   if store.heap.header(at).has_items() { store.pending.push(at) }
   price = store.heap.price(at)
   @holdings_price += price
+  @holdings_walk_cost += store.walk_cost(at)
   edit loan = @loans.first_where(each => each.bundle == store.bundle_of(at)) else return price
 
   // The cell is already paid for, as part of the loan.

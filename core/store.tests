@@ -47,6 +47,7 @@ pub fn audit_guest(guest: Guest, store: Store, references: [Value]) -> List<(Lin
   expect counts == Map.of_pairs(guest.holdings.map((at, holding) => (at, holding.references)))
   expect references.all(value => not value.is_lent() or lent.has(value.address()))
   expect guest.holdings_price == guest.holdings.keys().sum(at => store.heap.price(at))
+    and guest.holdings_walk_cost == guest.holdings.keys().sum(at => store.walk_cost(at))
     and not guest.has_due_loan
   guest.holdings.map((at, holding) => (holding.line, store.heap.price(at)))
     + guest.loans.map(loan => (loan.line, loan.price))
