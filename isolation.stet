@@ -2,16 +2,21 @@
 
 part of metering
 
-// A seller's job has its bill, its quota, its report and its script's frames.
+// A seller's state has its bill, quota, report and result, and its script's arguments and frames.
 spec fn all_are_untouched(before: Machine, after: Machine) -> Bool {
   after.sellers.size >= before.sellers.size
-    and every index, state in before.sellers { identical(after.sellers[index].job, state.job) }
+    and every index, state in before.sellers { identical(after.sellers[index], state) }
 }
 
 spec fn others_are_untouched(before: Machine, after: Machine, actor: Seller) -> Bool {
   after.sellers.size == before.sellers.size and every index, state in before.sellers {
     index == actor.index or identical(after.sellers[index], state)
   }
+}
+
+spec fn only_result_is_touched(before: Machine, after: Machine, owner: Seller) -> Bool {
+  others_are_untouched(before, after, owner)
+    and identical(after.sellers.get(owner.index)?.job, before.sellers.get(owner.index)?.job)
 }
 
 spec fn other_names_are_untouched(before: Machine, after: Machine, name: Str) -> Bool {
@@ -26,6 +31,15 @@ spec fn shares_the_same(before: Machine, after: Machine) -> Bool {
 
 spec fn Machine.highest_bill(self, seller: Seller) -> Int {
   if @sellers.get(seller.index) is some(state) { state.job.highest_bill() } else { 0 }
+}
+
+spec fn keeps_result(before: Machine, after: Machine, seller: Seller) -> Bool {
+  after.has_result(seller) == before.has_result(seller)
+    and (not before.has_result(seller)
+      or identical(
+        after.sellers.get(seller.index)?.parcel,
+        before.sellers.get(seller.index)?.parcel,
+      ))
 }
 
 spec fn Machine.has_result(self, seller: Seller) -> Bool {

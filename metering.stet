@@ -106,6 +106,8 @@ pub fn Machine.set_quota(edit self, seller: Seller, quota: Size) fails OverQuota
   claim if fails { identical(self, old self) } else { @quota(seller) == quota }
   claim @bill(seller) == (old self).bill(seller)
   claim @is_running(seller) == (old self).is_running(seller)
+  claim @highest_bill(seller) == (old self).highest_bill(seller)
+  claim keeps_result(old self, self, seller)
 
   @sellers[seller.index].job.set_quota(quota)
 }
@@ -122,7 +124,10 @@ pub fn Machine.bill(self, seller: Seller) -> Int {
 // Reports on the seller's current or latest script, or returns none if it has never started one.
 pub fn Machine.peak(self, seller: Seller) -> Peak? {
   claim if result is some(peak) {
-    peak.blame.sum(part => part.bytes) == peak.bytes and peak.bytes >= @bill(seller)
+    peak.blame.sum(part => part.bytes) == peak.bytes
+      and peak.bytes == @highest_bill(seller) >= @bill(seller)
+  } else {
+    @highest_bill(seller) == 0 and not @is_running(seller)
   }
 
   @sellers[seller.index].job.peak()
@@ -143,10 +148,13 @@ pub fn Machine.start(edit self, seller: Seller, script: Script, arguments: [Data
   claim keeps_held_values(old self, self, none) by { marketplace_acts(old self, self) }
   claim others_are_untouched(old self, self, seller)
   claim @quota(seller) == (old self).quota(seller)
+  claim identical(@published, old @published)
   claim fails == (is_misuse or price > @quota(seller))
   claim if fails { identical(self, old self) }
   claim if succeeds {
-    @is_running(seller) and @bill(seller) == price and not @has_result(seller)
+    @is_running(seller)
+      and @bill(seller) == price == @highest_bill(seller)
+      and not @has_result(seller)
   }
 
   if @is_running(seller) { fail Misuse.already_running }
@@ -166,6 +174,7 @@ pub fn Machine.run(edit self, seller: Seller, max_steps: Size) -> Outcome fails 
   claim others_are_untouched(old self, self, seller)
   claim @quota(seller) == (old self).quota(seller)
   claim fails == not (old self).is_running(seller)
+  claim if fails { identical(self, old self) }
   claim if succeeds {
     @is_running(seller) == (result is :paused | :over_quota(_, _))
   }
@@ -225,6 +234,8 @@ pub fn Machine.cancel(edit self, seller: Seller) {
   claim others_are_untouched(old self, self, seller)
   claim @bill(seller) == 0 and not @is_running(seller)
   claim @quota(seller) == (old self).quota(seller)
+  claim @highest_bill(seller) == (old self).highest_bill(seller)
+  claim keeps_result(old self, self, seller)
 
   edit state = @sellers[seller.index]
   if state.job.is_active() { state.parcel.discard_arguments() }
@@ -244,7 +255,7 @@ pub fn Machine.result(self, seller: Seller, max_bytes: Int? = none, max_depth: I
 // Frees the seller's last result now, and not when its next script starts.
 pub fn Machine.discard_result(edit self, seller: Seller) {
   claim keeps_held_values(old self, self, none) by { marketplace_acts(old self, self) }
-  claim all_are_untouched(old self, self)
+  claim only_result_is_touched(old self, self, seller) and identical(@published, old @published)
   claim not @has_result(seller)
   claim (old self).has_result(seller) or identical(self, old self)
 
@@ -266,7 +277,7 @@ pub fn Machine.publish(edit self, name: Str, data: Data) {
 // Publishes what the seller's last script returned. The result and the published value are one
 // value.
 pub fn Machine.publish_result(edit self, name: Str, seller: Seller) fails Misuse {
-  claim all_are_untouched(old self, self)
+  claim only_result_is_touched(old self, self, seller)
   claim fails == not (old self).has_result(seller)
   claim if fails { identical(self, old self) } else { @published.has(name) and @has_result(seller) }
   claim other_names_are_untouched(old self, self, name)

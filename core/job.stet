@@ -24,6 +24,7 @@ pub type Job {
 }
   claim 0 <= @summary.peak
   claim not @is_waiting or (@summary.peak <= @quota and @run is none)
+  claim @program is not none or (@summary.peak == 0 and not @is_waiting and @run is none)
 
 pub fn Job.new(quota: Size) -> Job { Job { quota } }
 
