@@ -77,7 +77,7 @@ A seller pays for its script's frames, and once for each value that can be reach
 - **A new value has to fit beside the one that it replaces.** But if the script made a value and refers to it just once, `append`, `extend` and `set_field` need room only for what they add.
 - **A shared value is stored once, and each seller that reaches it pays in full.** So nobody's bill goes up when someone else lets go.
 - **A result moves to the marketplace's bill** when its script finishes, and stays there until it's discarded or the seller starts another script. Published values are on that bill too, and it has no quota.
-- **The bill isn't the process's size.** Most values take less than their price, but a number that needs all 64 bits takes 24 bytes and is billed as its slot. The bill leaves out a script's code, and the report's 4 bytes for each instruction and 32 for each that has been charged. Room that has been freed is also kept for reuse. A script that filled a 100 MB quota with frames, then each size of value in turn and then a string made the process 247 MB.
+- **The bill isn't the process's size.** Most values take less than their price, but a number that needs all 64 bits takes 24 bytes and is billed as its slot. The bill leaves out a script's code, and the report's 4 bytes for each instruction and 32 for each that has been charged. A walked shared value takes about 50 bytes a part to count, which is three times the price of a list of 64-bit numbers, and a copy from `result` can take over three times its price too. Room that has been freed is also kept for reuse. A script that filled a 100 MB quota with frames, then each size of value in turn and then a string made the process 247 MB.
 - **A seller's spare room follows its own script.** Scripts take turns in up to eight workspaces that the machine keeps, each from a script that held at most 256 KB. One that has to wait gives up the room that others left there, if that's out of proportion to its own. In test/room.stet, 5,000 small sellers that wait after large ones take 7 MB.
 
 ## Speed
@@ -92,8 +92,8 @@ test/day.stet is a marketplace's day: 1,000 sellers make 500,000 runs of about 1
 | Stopping a runaway list at 256 MB, and freeing it | 0.1 s |
 
 - **Copying a reference changes one count,** and the peak report adds constant work to each charge. When a script ends, its values are read once to check its bill, which is about 6% of the day, and are then freed all at once.
-- **Loading a shared value usually doesn't walk it.** The seller pays its known price. If the script lets go of the value before it ends, its memory is searched once, and only the parts that it kept are walked.
-- **A value is walked,** at about 50 ns a part, if it's a published result that refers to other shared values, if it has few parts beside what the script already holds, if the script holds eight others whole, or if it might not fit in the quota.
+- **Loading a shared value usually doesn't walk it.** The seller pays its known price. Each time that the script lets go of the value, its memory is searched, and only the parts that it kept are walked. So load a large value before a loop, and not inside it.
+- **A value is walked,** at about 50 ns a part, if it's a published result that refers to other shared values, if it has few parts beside what the script already holds, if the script holds eight others whole, or if its whole price doesn't fit in the quota. `publish_result` also walks a result once, to price it.
 - **`max_steps` counts instructions and not time,** and one instruction can take time in proportion to the quota.
 
 To find your way in core/, start with word.stet and heap.stet for how values are stored, store.stet and loans.stet for sharing, and interpreter.stet for the instructions. sprint.stet is the interpreter's fast path. The machine's claims are in metering.stet, and their terms are in isolation.stet.
@@ -111,13 +111,13 @@ These hold for calls that return. Nothing proves that a call won't panic.
 | `start` bills the price of the first frame and the arguments. It fails just when that doesn't fit or the call is a misuse, and then changes nothing. | The claim uses the code's own prices. That they match the table above is only tested. |
 | A script that finishes, faults or is canceled has a bill of zero, and the store no longer counts it as holding anything. | That its refunds match its charges is checked at run time. That the memory is freed is only tested. The store's counts have the condition below. |
 | An instruction that's refused or faults changes nothing, in the interpreter or on the fast path. A fault then ends the script. | `Machine.run` claims this of a refusal in a slice of one step, since in a longer one the earlier steps have had their effect. A script's first slice also moves it into a workspace, so there the claim covers just its bill, its peak and the shared values. |
-| A refusal by `run` asks for more than the quota has left, and says truly what's left. | That it asks for no more than the instruction needs is only tested. |
+| A refusal by `run` asks for more than the quota has left, and says truly what's left. | That it asks for no more than the instruction needs is only tested, and so is that a script makes any progress. |
 | A string made by `string`, `to_string`, `repeat` or `slice` is charged at exactly its price. So is an empty record, and a string that the interpreter's `extend` copies. The fast path refunds exactly the price of a string that it frees. | These claims use the code's own prices too. Other charges and refunds are checked at run time, in total. |
-| Nothing that's done for one seller changes another's bill, quota, report or frames. Publishing and withdrawing change nobody's. | |
-| No call but `publish` and `publish_result` changes or frees a shared value that another seller holds or has loaded whole. Running and canceling also leave the marketplace's shared values intact. | It has the condition below. That a seller holds every shared value that it can reach is only tested, and so is that a script's own values don't change. |
-| A report's blame adds up to its peak. The peak is never below the bill, and `run` never lowers it. | Which instructions are blamed, and their order, are only tested. |
+| Nothing that's done for one seller changes another's bill, quota, report, frames, arguments or result. Publishing and withdrawing change nobody's, except that `publish_result` moves that result to the store. | This leaves out the shared values that they refer to, which the next row covers. |
+| No call but `publish` and `publish_result` changes or frees a shared value that another seller holds or has loaded whole. Running and canceling also leave the marketplace's shared values intact. | It has the condition below. That a seller holds every shared value that it can reach is only tested, and so is that a script's own values don't change. So is that a name loads what was published, and that the other calls spare the shared values which only the marketplace holds. |
+| A report's blame adds up to its peak. The peak is never below the bill. `start` sets it to the bill, `run` never lowers it, and `cancel` and `set_quota` leave it alone. | That it's no higher than the bill has been is only tested. So are which instructions are blamed, and their order. |
 
-**The condition** is that the store's values don't overlap, and that it has counted their holders exactly. That's proved of a new machine, and every call is proved to keep it so, except `publish` and `publish_result`. For those two it's only tested.
+**The condition** is that the store's values don't overlap, and that it has counted their holders exactly. That's proved of a new machine, and every call is proved to keep it so, except `publish` and `publish_result`. For those two it's only tested. They're the only ways to share a value, so whatever is proved about shared values rests on those tests.
 
 ### Checked at run time
 If one of these fails, the machine has a bug. It panics, which stops every seller.
@@ -132,5 +132,5 @@ If one of these fails, the machine has a bug. It panics, which stops every selle
 - That the fast path does what the interpreter does, and that every outcome, refusal, bill, result and report is the same as that of tests/plain, which is this machine as it was before it was tuned.
 - That a refusal comes before the allocation, and that an instruction which just fits is accepted. Each instruction that pays is refused by one byte while its allocations are counted. They're also counted for each single step of the random programs that's refused.
 - That counts are right past 16 bits, for each way of making a reference.
-- That a waiting or idle seller keeps no room that another's script needed, in test/room.stet.
-- That deep nesting and runaway scripts are handled at a quota of 256 MB, in test/full_size.stet.
+- That a waiting or idle seller keeps no room that an earlier script needed, in test/room.stet.
+- That deep nesting and runaway scripts are handled at a quota of 256 MB, and that a few kinds of repeated load stay cheap, in test/full_size.stet.
