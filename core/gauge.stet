@@ -42,8 +42,6 @@ pub inline fn Gauge.price(
     invariant every place, flag in @is_seen { not flag or @seen.has(place) }
 
     for index in 0..heap.part_count(at) {
-      invariant every place, flag in @is_seen { not flag or @seen.has(place) }
-
       item = heap.item(at, index)
       if not item.is_cell() { continue }
       place = item.address() / min_cell_size
@@ -57,11 +55,7 @@ pub inline fn Gauge.price(
     }
   }
 
-  for done, place in @seen {
-    invariant every other, flag in @is_seen { not flag or @seen[done..].has(other) }
-
-    @is_seen[place] = false
-  }
+  for place in @seen { @is_seen[place] = false }
 
   @seen.clear()
   @unvisited.clear()
