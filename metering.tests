@@ -394,3 +394,24 @@ test "a script that fills its quota with one size of string after another reuses
     _ = audit(twins.fast)
   }
 }
+
+// The random scripts only ever share lists.
+test "a value of any type can be shared, whether it's lent or walked" {
+  value =
+    each(Data.nil, :bool(true), :int(7), :int(Int.max_value()), :string("mug"), :record(Map()))
+  var f = Function("main"), twins = Twins([20_000])
+  twins.publish("value", value)
+  f.string("x".repeat(each(0, 10_000)))
+  f.clear(f.load_shared("value"))
+  loaded = f.load_shared("value")
+  f.give_back(f.list([loaded, loaded], into: loaded))
+
+  twins.start(0, [f], [])
+  while twins.is_running(0) {
+    expect not twins.run(0, 1)
+    twins.publish("value", value)
+    _ = audit(twins.fast)
+  }
+
+  expect twins.fast.result(Seller { index: 0 }) == :list([value, value])
+}
