@@ -1,12 +1,7 @@
 # Notes
 
 ## Open questions
-- **Can a seller run several scripts at once?** SPEC.md bills sellers, but has a *script's* bill return to zero. For now a seller runs one at a time, so the two bills are the same.
-- **Who pays for a shared value that no script is using?** If its seller did, that bill couldn't return to zero. For now the marketplace does. Only the host can publish a value, and a seller pays for it from when its script loads it.
-- **Should a script's code and its report count against the quota?** SPEC.md bills only strings, lists and frames, so for now the host has to limit a script's size and the length of its names. A report repeats a function's name for each instruction that it blames, so a 100 KB name and 10,000 instructions make one of 1 GB.
-- **Should a quota bound real memory?** For now it bounds the prices, and the process can take a few times as much. README.md has the figures. The alternative is to raise the prices, and to bill 64-bit numbers.
-- **Does loading a large shared value in a loop have to be cheap?** For now, each time that a script lets go of one, its memory is searched or the value is walked. Loading a catalog for each of 50,000 items that it collects takes 4 s, so a script should load it once. Avoiding the search would slow every read of a shared value.
-- **Should a failed check of a bill stop every seller?** For now a bill that doesn't match what its script holds at the end is the machine's bug, and panics. The alternative is to end just that script, and go on with a store that may be damaged.
+None.
 
 ## Rules that must always hold
 1. I'm charged exactly once for each value that my script can reach, however many references lead to it, and for nothing that it can't.
@@ -18,6 +13,12 @@
 7. The room that I hold beyond my bill follows my own script and quota, and not what anyone ran before me.
 
 ## Other rules
+- A seller runs one script at a time, so its bill is that script's.
+- The marketplace pays for results and published values. Only the host can publish a value, and a seller pays for it from when its script loads it.
+- Code and reports aren't billed. The host limits a script's size.
+- A quota bounds the prices in README.md, and not the process's size.
+- Loading and dropping a whole large value in a loop needn't be cheap. Each pass may search the script's memory, or walk the value.
+- A failed check of a bill is the machine's bug, and panics.
 - A refused script stays at the refused instruction, so the host can raise its quota and run it again. A fault ends the script.
 - A quota can't be lowered below the current bill.
 - Every seller can load every published value. Loading a name that isn't published is a fault.

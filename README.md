@@ -78,6 +78,7 @@ A seller pays for its script's frames, and once for each value that can be reach
 - **A shared value is stored once, and each seller that reaches it pays in full.** So nobody's bill goes up when someone else lets go.
 - **A result moves to the marketplace's bill** when its script finishes, and stays there until it's discarded or the seller starts another script. Published values are on that bill too, and it has no quota.
 - **The bill isn't the process's size.** Most values take less than their price, but a number that needs all 64 bits takes 24 bytes and is billed as its slot. The bill leaves out a script's code, and the report's 4 bytes for each instruction and 32 for each that has been charged. A walked shared value takes about 50 bytes a part to count, which is three times the price of a list of 64-bit numbers, and a copy from `result` can take over three times its price too. Room that has been freed is also kept for reuse. A script that filled a 100 MB quota with frames, then each size of value in turn and then a string made the process 247 MB.
+- **Publishing sets aside room for measuring,** so that a `load_shared` can be refused without allocating. That's a sixteenth of the shared heap's size, plus a reserve as large as that heap, which is touched only as needed. It's on no bill. A copy of a `Machine` lacks the reserve, and takes it when it first needs it, which may be for a load that's refused.
 - **A seller's spare room follows its own script.** Scripts take turns in up to eight workspaces that the machine keeps, each from a script that held at most 256 KB. One that has to wait gives up the room that others left there, if that's out of proportion to its own. In test/room.stet, 5,000 small sellers that wait after large ones take 7 MB.
 
 ## Speed
