@@ -11,6 +11,7 @@ None.
 5. A value that I can reach never changes or disappears.
 6. My report gives my highest bill, and the instructions that it blames add up to that.
 7. The room that I hold beyond my bill follows my own script and quota, and not what anyone ran before me.
+8. However my data is nested, it's billed at exactly its price or refused with nothing changed, and the other sellers go on.
 
 ## Other rules
 - A seller runs one script at a time, so its bill is that script's.
@@ -25,10 +26,10 @@ None.
 - Replacing or withdrawing a published value doesn't affect a script that has already loaded it.
 - A report covers the seller's current or latest script. If the bill reaches its peak twice, the first time is reported, and a refused operation isn't counted.
 - A value is blamed on the instruction that made it, last added to it or set one of its fields, or brought it into the seller's reach.
-- A refusal's `needed` is a lower bound. Measuring a shared value stops as soon as it's too large.
+- A refused `start` reports the whole price as `needed`. In a refusal by `run` it's a lower bound, since measuring a shared value stops as soon as it's too large.
 - Numbers have 64 bits, and overflow is a fault. A jump's condition has to be a Bool.
 - Strings are UTF-8 and are measured in bytes. A slice that would split a character is a fault.
 - Comparing two lists or two records is a fault. A record's missing field reads as nil.
 - `result` refuses a copy that would cost more than the seller's quota or is nested more than 100 deep. The host can pass other limits.
 - Using a slot or a label in a function of another name, or placing a label twice, is the host's bug, and panics. Mixing up two functions of the same name, or two machines' sellers, may go unnoticed.
-- The host has to limit how deeply its own `Data` is nested. Hundreds of thousands of levels overflow the stack in `start` or `publish`, which panics.
+- `start` and `publish` take `Data` of any depth, and its `price` and `text` work on it too. Stet's own `==` can overflow the stack on data that's hundreds of thousands deep.

@@ -109,7 +109,7 @@ These hold for calls that return. Nothing proves that a call won't panic.
 |-|-|
 | A bill is never negative, and never above its quota. | It's about the number on the bill, and not the process's memory. |
 | `add_seller` gives a new seller its quota and no bill. `set_quota` sets the quota, and fails just when that's below the bill. | |
-| `start` bills the price of the first frame and the arguments. It fails just when that doesn't fit or the call is a misuse, and then changes nothing. | The claim uses the code's own prices. That they match the table above is only tested. |
+| `start` bills the first frame and the arguments at the table's prices, however they're nested. It fails just when that doesn't fit or the call is a misuse, and then changes nothing. Its refusal gives the whole price, and pricing never allocates. | That the copy in the machine is the same as the data is only tested, and so is that deep data doesn't overflow the stack. |
 | A script that finishes, faults or is canceled has a bill of zero, and the store no longer counts it as holding anything. | That its refunds match its charges is checked at run time. That the memory is freed is only tested. The store's counts have the condition below. |
 | An instruction that's refused or faults changes nothing, in the interpreter or on the fast path. A fault then ends the script. | `Machine.run` claims this of a refusal in a slice of one step, since in a longer one the earlier steps have had their effect. A script's first slice also moves it into a workspace, so there the claim covers just its bill, its peak and the shared values. |
 | A refusal by `run` asks for more than the quota has left, and says truly what's left. | That it asks for no more than the instruction needs is only tested, and so is that a script makes any progress. |
@@ -135,3 +135,4 @@ If one of these fails, the machine has a bug. It panics, which stops every selle
 - That counts are right past 16 bits, for each way of making a reference.
 - That a waiting or idle seller keeps no room that an earlier script needed, in test/room.stet.
 - That deep nesting and runaway scripts are handled at a quota of 256 MB, and that a few kinds of repeated load stay cheap, in test/full_size.stet.
+- That `start`, `publish` and `Data.text` take data that's a million deep or has thousands of deep branches, and don't stall on it, in tests/nesting.tests and test/deep_data.stet.

@@ -142,7 +142,7 @@ pub fn Machine.marketplace_bill(self) -> Int { @store.marketplace_bill }
 // seller's last result is discarded, unless this fails.
 pub fn Machine.start(edit self, seller: Seller, script: Script, arguments: [Data] = [])
     fails Misuse | OverQuota {
-  spec price = script.first_frame_price() + arguments.sum(data => data.price())
+  spec price = script.first_frame_price() + arguments.sum(data => data.listed_price())
   spec is_misuse = (old self).is_running(seller) or arguments.size != script.parameter_count()
 
   claim keeps_held_values(old self, self, none) by { marketplace_acts(old self, self) }
@@ -150,6 +150,10 @@ pub fn Machine.start(edit self, seller: Seller, script: Script, arguments: [Data
   claim @quota(seller) == (old self).quota(seller)
   claim identical(@published, old @published)
   claim fails == (is_misuse or price > @quota(seller))
+  claim if fails OverQuota(refusal) {
+    refusal.needed == price and refusal.available == @quota(seller)
+  }
+
   claim if fails { identical(self, old self) }
   claim if succeeds {
     @is_running(seller)

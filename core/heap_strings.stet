@@ -5,17 +5,16 @@ part of heap
 pub inline fn Heap.new_string(edit self, note: u32, bytes: [u8]) -> Address {
   claim @price(result) == string_price(bytes.size)
 
+  if bytes.size <= 8 {
+    return @new_short_string(note, u8(bytes.size), bytes.load_le64_padded())
+  }
+
   if bytes.size > max_small_bytes {
     return @new_large(note, string_kind, Large { bytes: copy bytes })
   }
 
   at = @allocate(note, string_kind, class_for(bytes.size), bytes.size)
-  if bytes.size <= 8 {
-    @memory.store_le64(at + header_size, bytes.load_le64_padded())
-  } else {
-    @memory[at + header_size..at + header_size + bytes.size].copy_from(bytes)
-  }
-
+  @memory[at + header_size..at + header_size + bytes.size].copy_from(bytes)
   at
 }
 

@@ -1,9 +1,12 @@
 // Copies values between the host and a heap.
 
+part transfer_prices
+
 import json
-import ./heap { Heap, list_kind, max_small_items, record_kind }
+import ./heap { Heap, Kind, list_kind, max_small_items, record_kind }
+import ./packed { Packed }
 import ./values { list_price, record_price, string_price }
-import ./word { Reach, Value, false_value, nil, true_value }
+import ./word { Address, Reach, Value, false_value, nil, true_value }
 
 // A value as the host sees it: a plain tree, with no parts in common.
 pub type Data =
@@ -17,19 +20,50 @@ pub type Data =
 // Shows the data as JSON.
 Data is Shown {
   fn text(self) -> Text {
-    match self {
-      :nil => "null"
-      :bool(truth) => "{truth}"
-      :int(number) => "{number}"
-      :string(text) => json.encode(text)
-      :list(items) => "[{items.map(item => item.text()).join(", ")}]"
-      :record(fields) => {
-        members = fields.map((name, value) => "{json.encode(name)}: {value.text()}")
-        "\{{members.join(", ")}}"
-      }
+    var text = "", open = List<OpenData>()
+    open.push(OpenData { data: self })
+    while open.pop() is some(OpenData { data, parts_shown }) {
+      part = data.show_up_to(parts_shown, edit text) else continue
+      open.push(OpenData { data, parts_shown: parts_shown + 1 })
+      open.push(OpenData { data: part })
     }
+
+    text
   }
 }
+
+type OpenData { data: read Data, parts_shown: Int = 0 }
+
+// Adds the text that comes just before a part, and returns that part. If there are no more, it adds
+// the text that ends the data.
+fn Data.show_up_to(self, index: Int, edit text: Text) -> read Data? {
+  match self {
+    :nil => text.add("null")
+    :bool(truth) => text.add("{truth}")
+    :int(number) => text.add_int(number)
+    :string(string) => text.add(json.encode(string))
+    :list(items) => {
+      if index == 0 { text.add("[") } else if index < items.size { text.add(", ") }
+      if index < items.size { return items[index] }
+      text.add("]")
+    }
+    :record(fields) => {
+      if index == 0 { text.add(`{`) } else if index < fields.size { text.add(", ") }
+      if index < fields.size {
+        text.add("{json.encode(fields.key_at(index))}: ")
+        return fields.value_at(index)
+      }
+
+      text.add("}")
+    }
+  }
+
+  none
+}
+
+expect Data.list([:list([]), :record(Map()), :record(Map.of_pairs([("b", :nil), ("a", :int(1))]))])
+    .text()
+  == `[[], {}, {"b": null, "a": 1}]`
 
 expect Data.record(Map.of_pairs([("a", :list([:nil, :bool(true), :int(-1), :string(`"`)]))])).text()
   == `{"a": [null, true, -1, "\""]}`
@@ -46,71 +80,127 @@ CopyError is Shown {
   }
 }
 
-// What the data adds to a bill once it's in the machine.
-pub fn Data.price(self) -> Int {
-  match self {
-    :nil | :bool(_) | :int(_) => 0
-    :string(text) => string_price(text.size)
-    :list(items) => list_price(items.size) + items.sum(item => item.price())
-    :record(fields) => {
-      var bytes = record_price(fields.size)
-      for name, value in fields { bytes += string_price(name.size) + value.price() }
-      bytes
+// The host's data can be too deep for the stack, so no recursion follows it for more levels of
+// lists and records than this.
+const max_levels = 64
+
+// Returns the only reference to a copy of the data. Each of its cells has a note of 0.
+pub fn copy_in(edit heap: Heap, reach: Reach, data: Data) -> Value {
+  var filler = Filler { reach }
+  value = filler.value(edit heap, data, max_levels)
+  if not filler.unfilled.is_empty() { filler.finish(edit heap) }
+  value
+}
+
+pub inline fn copy_list_in(edit heap: Heap, reach: Reach, items: [Data]) -> Value {
+  var filler = Filler { reach }
+  at = new_unfilled(edit heap, list_kind, items.size)
+  filler.fill_list(edit heap, at, items, max_levels)
+  if not filler.unfilled.is_empty() { filler.finish(edit heap) }
+  Value.of_cell(at, reach)
+}
+
+// A list or a record that's too far down gets its cell at once, and its items later.
+type Filler { reach: Reach, unfilled: List<Unfilled> = [] }
+type Unfilled = list(Address, [Data]) | record(Address, read Map<Text, Data>)
+
+inline fn new_unfilled(edit heap: Heap, kind: Kind, size: Int) -> Address {
+  if size > max_small_items {
+    heap.new_items(0, kind, size)
+  } else {
+    heap.new_blank_items(kind, size)
+  }
+}
+
+// allow(may-not-terminate): each pass fills another cell of a finite tree, which the host built.
+fn Filler.finish(edit self, edit heap: Heap) {
+  while @unfilled.pop() is some(cell) {
+    match cell {
+      :list(at, items) => @fill_list(edit heap, at, items, max_levels)
+      :record(at, fields) => @fill_record(edit heap, at, fields, max_levels)
     }
   }
 }
 
-// Returns the only reference to a copy of the data. Each of its cells has a note of 0.
-pub inline fn copy_in(edit heap: Heap, reach: Reach, data: Data) -> Value {
+// Fills only that many levels of lists and records.
+inline fn Filler.value(edit self, edit heap: Heap, data: Data, levels: Int) -> Value {
+  from data
+
   match data {
     :nil => nil
     :bool(truth) => Value.of_bool(truth)
-    :int(number) => Value.of_small(number) else Value.of_cell(heap.new_number(number), reach)
-    :string(text) => Value.of_cell(heap.new_string(0, text), reach)
-    :list(items) => copy_list_in(edit heap, reach, items)
-    :record(fields) => copy_record_in(edit heap, reach, fields)
+    :int(number) => Value.of_small(number) else Value.of_cell(heap.new_number(number), @reach)
+    :string(text) => Value.of_cell(heap.new_string(0, text), @reach)
+    :list(items) => @list(edit heap, items, levels)
+    :record(fields) => @record(edit heap, fields, levels)
   }
 }
 
-// allow(may-not-terminate): it follows a finite tree, which the host built.
-pub fn copy_list_in(edit heap: Heap, reach: Reach, items: [Data]) -> Value {
-  if items.size > max_small_items { return copy_large_list_in(edit heap, reach, items) }
-  at = heap.new_blank_items(list_kind, items.size)
+fn Filler.list(edit self, edit heap: Heap, items: [Data], levels: Int) -> Value {
+  from items
+
+  at = new_unfilled(edit heap, list_kind, items.size)
+  if levels > 0 {
+    @fill_list(edit heap, at, items, levels - 1)
+  } else {
+    @unfilled.push(:list(at, items))
+  }
+
+  Value.of_cell(at, @reach)
+}
+
+fn Filler.record(edit self, edit heap: Heap, fields: Map<Text, Data>, levels: Int) -> Value {
+  from fields
+
+  at = new_unfilled(edit heap, record_kind, 2 * fields.size)
+  if levels > 0 {
+    @fill_record(edit heap, at, fields, levels - 1)
+  } else {
+    @unfilled.push(:record(at, fields))
+  }
+
+  Value.of_cell(at, @reach)
+}
+
+inline fn Filler.fill_list(edit self, edit heap: Heap, at: Address, items: [Data], levels: Int) {
+  from items
+
+  if items.size > max_small_items { return @fill_large_list(edit heap, at, items, levels) }
   for index, item in items {
-    value = copy_in(edit heap, reach, item)
+    value = @value(edit heap, item, levels)
     heap.set_small_item(at, index, value)
   }
-
-  Value.of_cell(at, reach)
 }
 
-// allow(may-not-terminate): it follows a finite tree, which the host built.
-fn copy_large_list_in(edit heap: Heap, reach: Reach, items: [Data]) -> Value {
-  at = heap.new_items(0, list_kind, items.size)
-  for item in items {
-    value = copy_in(edit heap, reach, item)
-    heap.push(at, value)
-  }
+fn Filler.fill_large_list(edit self, edit heap: Heap, at: Address, items: [Data], levels: Int) {
+  from items
 
-  Value.of_cell(at, reach)
+  var values = Packed(items.size)
+  for item in items { values.push(@value(edit heap, item, levels)) }
+  heap.large_items(at) = values
 }
 
 // A few fields are quicker to put in order as they come.
-// allow(may-not-terminate): it follows a finite tree, which the host built.
-fn copy_record_in(edit heap: Heap, reach: Reach, fields: Map<Text, Data>) -> Value {
-  if 2 * fields.size > max_small_items { return copy_large_record_in(edit heap, reach, fields) }
-  at = heap.new_blank_items(record_kind, 2 * fields.size)
+inline fn Filler.fill_record(
+  edit self,
+  edit heap: Heap,
+  at: Address,
+  fields: Map<Text, Data>,
+  levels: Int,
+) {
+  from fields
+
+  if 2 * fields.size > max_small_items { return @fill_large_record(edit heap, at, fields, levels) }
+  reach = @reach  // As a local, its tag is looked up once.
   var size = 0
   for text, data in fields {
     name = heap.new_string(0, text)
     index =
       heap.place_for(at, size, heap.prefix(name), reach) else count_before(fields, size / 2, text)
-    value = copy_in(edit heap, reach, data)
+    value = @value(edit heap, data, levels)
     heap.insert_small_field(at, size, index, Value.of_cell(name, reach), value)
     size += 2
   }
-
-  Value.of_cell(at, reach)
 }
 
 // The number of items that the first `count` fields put before a name.
@@ -123,18 +213,22 @@ fn count_before(fields: Map<Text, Data>, count: Int, name: Str) -> Int {
   items
 }
 
-// allow(may-not-terminate): it follows a finite tree, which the host built.
-fn copy_large_record_in(edit heap: Heap, reach: Reach, fields: Map<Text, Data>) -> Value {
-  at = heap.new_items(0, record_kind, 2 * fields.size)
+fn Filler.fill_large_record(
+  edit self,
+  edit heap: Heap,
+  at: Address,
+  fields: Map<Text, Data>,
+  levels: Int,
+) {
+  from fields
+
   positions = List.filled_by(fields.size, position => position)
   for position in positions.sorted_by(position => fields.key_at(position)[..]) {
-    name = Value.of_cell(heap.new_string(0, fields.key_at(position)), reach)
-    value = copy_in(edit heap, reach, fields.value_at(position))
+    name = Value.of_cell(heap.new_string(0, fields.key_at(position)), @reach)
+    value = @value(edit heap, fields.value_at(position), levels)
     heap.push(at, name)
     heap.push(at, value)
   }
-
-  Value.of_cell(at, reach)
 }
 
 // Copies a value out, with a separate copy of a part for each reference to it. A script can make
