@@ -32,6 +32,7 @@ pub type LinkError =
   | unknown_function(Text)
   | wrong_argument_count(Text)
   | unplaced_label(Text)
+  | name_too_long(Text)
 
 LinkError is Shown {
   fn text(self) -> Text {
@@ -40,6 +41,7 @@ LinkError is Shown {
       :unknown_function(name) => "there's no function named {name}"
       :wrong_argument_count(name) => "{name} is called with the wrong number of arguments"
       :unplaced_label(name) => "{name} jumps to a label that was never placed"
+      :name_too_long(_) => "a function's name is longer than 255 bytes"
     }
   }
 }
