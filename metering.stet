@@ -130,6 +130,10 @@ pub fn Machine.peak(self, seller: Seller) -> Peak? {
     @highest_bill(seller) == 0 and not @is_running(seller)
   }
 
+  claim if result is some(peak) {
+    every part in peak.blame { part.location.function.size <= 255 }
+  }
+
   @sellers[seller.index].job.peak()
 }
 

@@ -35,7 +35,11 @@ pub type Instruction =
   | call(Local, u32, List<Local>)
   | give_back(Local?)
 
-pub data Routine { name: Text, entry: u32, parameter_count: u32, slot_count: u32 }
+// A report repeats the name in each of its parts, and nobody is billed for that.
+pub const max_name_bytes = 255
+pub type RoutineName = Text where it.size <= max_name_bytes
+
+pub data Routine { name: RoutineName, entry: u32, parameter_count: u32, slot_count: u32 }
 
 // The routines are in the order of their instructions, and the script starts in the first.
 pub data Code { instructions: List<Instruction>, routines: List<Routine> }

@@ -33,7 +33,10 @@ pub fn describe(summary: Summary, program: Program) -> Peak {
   blame = if parts.size <= max_ranked and summary.peak >> max(31 - site_bits, 0) == 0 {
     var order = [u8(0); max_ranked]
     rank(parts, site_bits, edit order)
-    List.filled_by(parts.size, index => blame_for(parts[order[index]], program))
+    ranked = List.filled_by(parts.size, index => blame_for(parts[order[index]], program))
+    prove every at in 0..parts.size { ranked[at].bytes == bytes_at(parts, order, at, parts.size) }
+    prove ranked.sum(part => part.bytes) == summary.peak
+    ranked
   } else {
     parts.sorted_by(part => (-part.bytes, part.site)).map(part => blame_for(part, program))
   }

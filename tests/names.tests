@@ -1,6 +1,7 @@
 // A report repeats a function's name in each of its parts, so names are limited.
 
 import metering { Function, LinkError, Machine, Script }
+import sim
 
 fn string_maker(name: Str, count: Int) -> Function {
   var f = Function(name)
@@ -46,6 +47,26 @@ test "a field's name and a published value's have no limit" {
   f.give_back(f.field(f.load_shared(name), f.string(name)))
   machine.start(ann, Script.link(f))
   expect machine.run(ann, 10) == :finished and machine.result(ann) == :int(7)
+}
+
+test "a report's size is in proportion to its peak, for any names that link" {
+  sizes = [1, 255, 256, 100_000]
+  var main = string_maker("m".repeat(each(sizes)), each(0, 200)), machine = Machine()
+
+  // The cheapest part is a call of a function with one slot, which holds the next call's result.
+  size = each(sizes)
+  names = List.filled_by(each(1, 200), number => "{number}".pad_end(size))
+  main.call(names[0], [])
+  var helpers = names.map(name => Function(name))
+  for number in 1..names.size { helpers[number - 1].call(names[number], []) }
+  script = Script.link(main, helpers) catch :name_too_long(_) { return }
+
+  ann = machine.add_seller(1_000_000)
+  machine.start(ann, script)
+  expect machine.run(ann, 1000) == :finished
+  var bytes = 0
+  allocated = sim.bytes_allocated(() => bytes = machine.peak(ann)?.bytes else 0)
+  expect 0 < allocated <= 20 * bytes
 }
 
 fn link_error(main: Function, helpers: [Function]) -> LinkError? {
