@@ -55,6 +55,8 @@ A `Function` has a method for each instruction, and core/builder.stet describes 
 
 Values are immutable. `append`, `extend` and `set_field` give their slot a new value, and every other reference keeps the old one.
 
+A function's name may have at most 255 bytes, since a report repeats it. `Script.link` fails with `name_too_long` for a longer one. Names of fields and of published values have no limit.
+
 ## The machine
 | For | Methods |
 |-|-|
@@ -117,6 +119,7 @@ These hold for calls that return. Nothing proves that a call won't panic.
 | Nothing that's done for one seller changes another's bill, quota, report, frames, arguments or result. Publishing and withdrawing change nobody's, except that `publish_result` moves that result to the store. | This leaves out the shared values that they refer to, which the next row covers. |
 | No call but `publish` and `publish_result` changes or frees a shared value that another seller holds or has loaded whole. Running and canceling also leave the marketplace's shared values intact. | It has the condition below. That a seller holds every shared value that it can reach is only tested, and so is that a script's own values don't change. So is that a name loads what was published, and that the other calls spare the shared values which only the marketplace holds. |
 | A report's blame adds up to its peak. The peak is never below the bill. `start` sets it to the bill, `run` never lowers it, and `cancel` and `set_quota` leave it alone. | That it's no higher than the bill has been is only tested. So are which instructions are blamed, and their order. |
+| `Script.link` fails with `name_too_long` just when a function's name has over 255 bytes, and no part of a report's blame has a longer one. | Which name the error holds is only tested. So is that the whole report is in proportion to its peak. |
 
 **The condition** is that the store's values don't overlap, and that it has counted their holders exactly. That's proved of a new machine, and every call is proved to keep it so, except `publish` and `publish_result`. For those two it's only tested. They're the only ways to share a value, so whatever is proved about shared values rests on those tests.
 

@@ -1,7 +1,7 @@
 // Builds a script's functions, one call for each instruction, and links them into a Script.
 
 import fnv
-import ./code { Code, Instruction, Local, Operator, Routine }
+import ./code { Code, Instruction, Local, Operator, Routine, max_name_bytes }
 import ./program { Program }
 
 // A variable of one function, which holds nil until it's written. `owner` is a hash of the
@@ -41,7 +41,7 @@ LinkError is Shown {
       :unknown_function(name) => "there's no function named {name}"
       :wrong_argument_count(name) => "{name} is called with the wrong number of arguments"
       :unplaced_label(name) => "{name} jumps to a label that was never placed"
-      :name_too_long(_) => "a function's name is longer than 255 bytes"
+      :name_too_long(_) => "a function's name is longer than {max_name_bytes} bytes"
     }
   }
 }
@@ -272,6 +272,9 @@ fn Function.number_of(self, label: Label) -> u32 {
 // Makes a script that starts in `main`, and can call it or any of the helpers.
 pub fn Script.link(take main: Function, take helpers: List<Function> = []) -> Script
     fails LinkError {
+  claim (fails :name_too_long(_))
+    == (main.name.size > 255 or helpers.any(helper => helper.name.size > 255))
+
   Script { program: Frozen.of(Program(assemble(main, helpers))) }
 }
 
@@ -279,6 +282,9 @@ pub fn Script.link(take main: Function, take helpers: List<Function> = []) -> Sc
 pub fn assemble(take main: Function, take helpers: List<Function>) -> Code fails LinkError {
   var functions = helpers
   functions.insert(0, main)
+  for function in functions {
+    if function.name.size > max_name_bytes { fail :name_too_long(function.name) }
+  }
 
   var routines = List<Routine>(), numbers = Map<Text, u32>(), entry: u32 = 0
   for number, function in functions {
