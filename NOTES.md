@@ -13,6 +13,7 @@ None.
 7. The room that I hold beyond my bill follows my own script and quota, and not what anyone ran before me.
 8. However my data is nested, it's billed at exactly its price or refused with nothing changed, and the other sellers go on.
 9. My report's size is in proportion to my peak, whatever I name my functions.
+10. A slot or label that belongs to another function is never silently taken for a different one of mine.
 
 ## Other rules
 - A seller runs one script at a time, so its bill is that script's.
@@ -33,5 +34,6 @@ None.
 - Comparing two lists or two records is a fault. A record's missing field reads as nil.
 - `result` refuses a copy that would cost more than the seller's quota or is nested more than 100 deep. The host can pass other limits.
 - `name_too_long` comes before any other link error, and holds the first such name: main's, and then the helpers' in order, called or not.
-- Using a slot or a label in a function of another name, or placing a label twice, is the host's bug, and panics. Mixing up two functions of the same name, or two machines' sellers, may go unnoticed.
+- Using another function's slot or label, with the one exception in README.md, or placing a label twice, is the host's bug, and panics. Mixing up two machines' sellers may go unnoticed.
+- For that exception, calls are the same only if their methods and arguments are. `here` isn't the same as `label` and then `place`. `parameter` changes nothing, and doesn't count.
 - `start` and `publish` take `Data` of any depth, and its `price` and `text` work on it too. Stet's own `==` can overflow the stack on data that's hundreds of thousands deep.

@@ -57,6 +57,8 @@ Values are immutable. `append`, `extend` and `set_field` give their slot a new v
 
 A function's name may have at most 255 bytes, since a report repeats it. `Script.link` fails with `name_too_long` for a longer one. Names of fields and of published values have no limit.
 
+A slot or a label belongs to the function that made it. Passing it to another panics at that call, whatever the two are named. The one exception is two functions with the same name and parameter count that were built by the same calls, up to and including the one that made the slot or label, as a copy is. It means the same in both, so both accept it. A parameter's slot counts as made with its function.
+
 ## The machine
 | For | Methods |
 |-|-|
@@ -97,6 +99,7 @@ test/day.stet is a marketplace's day: 1,000 sellers make 500,000 runs of about 1
 - **Copying a reference changes one count,** and the peak report adds constant work to each charge. When a script ends, its values are read once to check its bill, which is about 6% of the day, and are then freed all at once.
 - **Loading a shared value usually doesn't walk it.** The seller pays its known price. Each time that the script lets go of the value, its memory is searched, and only the parts that it kept are walked. So load a large value before a loop, and not inside it.
 - **A value is walked,** at about 50 ns a part, if it's a published result that refers to other shared values, if it has few parts beside what the script already holds, if the script holds eight others whole, or if its whole price doesn't fit in the quota. `publish_result` also walks a result once, to price it.
+- **Building and linking take about 0.2 µs an instruction,** mostly for the digest that tells one function's slots from another's. So link a script once, and keep it.
 - **`max_steps` counts instructions and not time,** and one instruction can take time in proportion to the quota.
 
 To find your way in core/, start with word.stet and heap.stet for how values are stored, store.stet and loans.stet for sharing, and interpreter.stet for the instructions. sprint.stet is the interpreter's fast path. The machine's claims are in metering.stet, and their terms are in isolation.stet.
@@ -139,3 +142,4 @@ If one of these fails, the machine has a bug. It panics, which stops every selle
 - That a waiting or idle seller keeps no room that an earlier script needed, in test/room.stet.
 - That deep nesting and runaway scripts are handled at a quota of 256 MB, and that a few kinds of repeated load stay cheap, in test/full_size.stet.
 - That `start`, `publish` and `Data.text` take data that's a million deep or has thousands of deep branches, and don't stall on it, in tests/nesting.tests and test/deep_data.stet.
+- That another function's slot or label panics, in tests/ownership.tests, which tries functions that differ in any one method or argument. Each call compares SHA-256 digests of the functions' calls, so it relies on those not colliding.

@@ -1,26 +1,32 @@
 // Builds a script's functions, one call for each instruction, and links them into a Script.
 
-import fnv
 import ./code { Code, Instruction, Local, Operator, Routine, max_name_bytes }
 import ./program { Program }
+import ./stamp { Stamp, Step }
 
-// A variable of one function, which holds nil until it's written. `owner` is a hash of the
-// function's name, and catches a slot or a label that's used in the wrong function.
-pub type Slot { owner: u64, local: Local }
+// A variable of one function, which holds nil until it's written. A slot or a label has its
+// function's stamp from just after the call that made it, which catches its use in another
+// function.
+pub type Slot { stamp: Stamp, local: Local }
 
 // A place in one function that it can jump to.
-pub type Label { owner: u64, number: u32 }
+pub type Label { stamp: Stamp, number: u32 }
 
 // A function that's being built. A method that computes a value returns a new slot that holds it,
 // unless you name a slot to write with `into`.
 pub type Function {
   name: Text,
-  owner: u64,
   parameter_count: u32,
   slot_count: u32,
   instructions: List<Instruction> = [],
   label_positions: List<u32?> = [],
   callees: List<Text> = [],
+
+  // Every call that changes the function has to `note` its step, which updates `stamp`.
+  stamp: Stamp,
+  parameter_stamp: Stamp,
+  other_slot_stamps: List<Stamp> = [],
+  label_stamps: List<Stamp> = [],
 }
 
 // A script that any number of sellers can run. Its copies share their code.
@@ -47,19 +53,26 @@ LinkError is Shown {
 }
 
 pub fn Function.new(name: Str, parameter_count: u32 = 0) -> Function {
-  Function { name, owner: fnv.hash_64(name), parameter_count, slot_count: parameter_count }
+  first = Stamp(name, parameter_count)
+  Function {
+    name,
+    parameter_count,
+    slot_count: parameter_count,
+    stamp: first,
+    parameter_stamp: first,
+  }
 }
 
 pub fn Function.parameter(self, index: Int) -> Slot {
   require 0 <= index < @parameter_count
 
-  Slot { owner: @owner, local: u32(index) }
+  Slot { stamp: @parameter_stamp, local: u32(index) }
 }
 
 // Adds a slot to the function's frame, with no instruction.
 pub fn Function.slot(edit self) -> Slot {
-  @slot_count += 1
-  Slot { owner: @owner, local: @slot_count - 1 }
+  @note(:slot)
+  @add_slot()
 }
 
 pub fn Function.int(edit self, number: Int, into: Slot? = none) -> ignorable Slot {
@@ -72,7 +85,7 @@ pub fn Function.bool(edit self, truth: Bool, into: Slot? = none) -> ignorable Sl
 
 // Sets a slot to nil. A slot keeps its value on the bill until it's written or its function
 // returns.
-pub fn Function.clear(edit self, slot: Slot) { @instructions.push(:clear(@local(slot))) }
+pub fn Function.clear(edit self, slot: Slot) { @emit(:clear(@local(slot))) }
 
 // Makes another reference to a value, without copying it.
 pub fn Function.assign(edit self, from: Slot, into: Slot? = none) -> ignorable Slot {
@@ -133,12 +146,12 @@ pub fn Function.list(edit self, items: [Slot] = [], into: Slot? = none) -> ignor
 
 // Gives the slot `list` a list with one more item. Any other reference keeps the old list.
 pub fn Function.append(edit self, list: Slot, item: Slot) {
-  @instructions.push(:append(@local(list), @local(item)))
+  @emit(:append(@local(list), @local(item)))
 }
 
 // Joins two strings or two lists, and puts the result in `target`.
 pub fn Function.extend(edit self, target: Slot, more: Slot) {
-  @instructions.push(:extend(@local(target), @local(more)))
+  @emit(:extend(@local(target), @local(more)))
 }
 
 // Repeats a string's text or a list's items.
@@ -178,7 +191,7 @@ pub fn Function.record(edit self, into: Slot? = none) -> ignorable Slot {
 
 // Gives the slot `record` a record with that field added or replaced. The name is a string.
 pub fn Function.set_field(edit self, record: Slot, name: Slot, value: Slot) {
-  @instructions.push(:set_field(@local(record), @local(name), @local(value)))
+  @emit(:set_field(@local(record), @local(name), @local(value)))
 }
 
 // A field that's missing reads as nil.
@@ -201,8 +214,8 @@ pub fn Function.load_shared(edit self, name: Str, into: Slot? = none) -> ignorab
 
 // Makes a label for a jump forward. Call `place` when you get there.
 pub fn Function.label(edit self) -> Label {
-  @label_positions.push(none)
-  Label { owner: @owner, number: u32(@label_positions.size - 1) }
+  @note(:label)
+  @add_label(none)
 }
 
 // Puts a label at the next instruction.
@@ -210,23 +223,23 @@ pub fn Function.place(edit self, label: Label) {
   edit position = @label_positions[@number_of(label)]
   if position is not none { panic("a label can only be placed once") }
   position = u32(@instructions.size)
+  @note(:place(label.number))
 }
 
 // Makes a label at the next instruction, for a jump back to it.
 pub fn Function.here(edit self) -> Label {
-  label = @label()
-  @place(label)
-  label
+  @note(:here)
+  @add_label(u32(@instructions.size))
 }
 
-pub fn Function.jump(edit self, label: Label) { @instructions.push(:jump(@number_of(label))) }
+pub fn Function.jump(edit self, label: Label) { @emit(:jump(@number_of(label))) }
 
 pub fn Function.jump_if(edit self, condition: Slot, label: Label) {
-  @instructions.push(:branch(@local(condition), true, @number_of(label)))
+  @emit(:branch(@local(condition), true, @number_of(label)))
 }
 
 pub fn Function.jump_unless(edit self, condition: Slot, label: Label) {
-  @instructions.push(:branch(@local(condition), false, @number_of(label)))
+  @emit(:branch(@local(condition), false, @number_of(label)))
 }
 
 // Calls a function of the same script, whose frame is billed until it returns.
@@ -239,11 +252,12 @@ pub fn Function.call(
   locals = arguments.map(slot => @local(slot))
   callee = u32(@callees.size)
   @callees.push(name)
+  @note(:callee(name))
   @compute(into, to => :call(to, callee, locals))
 }
 
 // Returns from the function. One that runs past its last instruction returns nil.
-pub fn Function.give_back(edit self, value: Slot) { @instructions.push(:give_back(@local(value))) }
+pub fn Function.give_back(edit self, value: Slot) { @emit(:give_back(@local(value))) }
 
 fn Function.arithmetic(edit self, operator: Operator, a: Slot, b: Slot, into: Slot?) -> Slot {
   (left, right) = (@local(a), @local(b))
@@ -251,21 +265,38 @@ fn Function.arithmetic(edit self, operator: Operator, a: Slot, b: Slot, into: Sl
 }
 
 fn Function.compute(edit self, into: Slot?, instruction: fn(Local) -> Instruction) -> Slot {
-  slot = into else @slot()
-  @instructions.push(instruction(@local(slot)))
-  slot
+  @emit(instruction(if into is some(slot) { @local(slot) } else { @slot_count }))
+  into else @add_slot()
+}
+
+fn Function.emit(edit self, take instruction: Instruction) {
+  @note(:instruction(instruction))
+  @instructions.push(instruction)
+}
+
+fn Function.note(edit self, step: Step) { @stamp = @stamp.after(step) }
+
+fn Function.add_slot(edit self) -> Slot {
+  @slot_count += 1
+  @other_slot_stamps.push(@stamp)
+  Slot { stamp: @stamp, local: @slot_count - 1 }
+}
+
+fn Function.add_label(edit self, position: u32?) -> Label {
+  @label_positions.push(position)
+  @label_stamps.push(@stamp)
+  Label { stamp: @stamp, number: u32(@label_positions.size - 1) }
 }
 
 fn Function.local(self, slot: Slot) -> Local {
-  if slot.owner != @owner or slot.local >= @slot_count { panic("that's another function's slot") }
+  index = Int(slot.local) - @parameter_count
+  own = if index < 0 { some(@parameter_stamp) } else { @other_slot_stamps.get(index) }
+  if own != slot.stamp { panic("that's another function's slot") }
   slot.local
 }
 
 fn Function.number_of(self, label: Label) -> u32 {
-  if label.owner != @owner or label.number >= @label_positions.size {
-    panic("that's another function's label")
-  }
-
+  if @label_stamps.get(label.number) != label.stamp { panic("that's another function's label") }
   label.number
 }
 
