@@ -19,13 +19,6 @@ proof fn counts_include(sellers: [SellerState], actor: Int, other: Int, at: Addr
     >= Int(first.cells.has(at)) + Int(second.cells.has(at))
   claim sellers.sum(state => state.job.holds().bundles.count_of(bundle))
     >= first.bundles.count_of(bundle) + second.bundles.count_of(bundle)
-
-  counts_leave_out(
-    sellers.without(actor),
-    if other < actor { other } else { other - 1 },
-    at,
-    bundle,
-  )
 }
 
 proof fn one_seller_acts(before: Machine, after: Machine, actor: Seller) {
@@ -48,7 +41,7 @@ proof fn one_seller_acts(before: Machine, after: Machine, actor: Seller) {
       after.sellers,
       before.sellers.with_item_at(actor.index, after.sellers[actor.index]),
     )
-    prove after.is_counted() by { unfold after.is_counted() }
+    prove after.is_counted()
     prove every index, state in before.sellers {
       index == actor.index or every at: Address {
         not state.job.stake(before.store).has(at) or was.is_held_by_others(at)

@@ -151,7 +151,6 @@ proof fn freeing_is_local(before: Heap, after: Heap, at: Address) {
         identical(after.cell(other_at), before.cell(other_at))
       }
     } by {
-      cell_is_in_heap(before, other_at)
       cell_stays(before, after, other_at)
     }
   }
