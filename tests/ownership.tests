@@ -202,11 +202,11 @@ fn any_call(edit rng: Rng, method: Method) -> Call {
 
 // Builds two functions that differ at most in one call, and tries one's slots and labels in the
 // other.
-fn expect_rule(edit rng: Rng, ours: Call, theirs: Call) {
+fn expect_rule(edit rng: Rng, ours: [Call], theirs: [Call]) {
   before = any_call(edit rng, methods[rng.below(methods.size)])
   after = any_call(edit rng, methods[rng.below(methods.size)])
   ending = [after, any_call(edit rng, :slot), any_call(edit rng, :label)]
-  (own, other) = (Logged([before, ours][..] + ending), Logged([before, theirs][..] + ending))
+  (own, other) = (Logged([before][..] + ours + ending), Logged([before][..] + theirs + ending))
   for (slot, count) in other.slots {
     expect accepts(own.function, (edit f) => f.give_back(slot)) == own.agrees_with(other, count)
   }
@@ -223,7 +223,7 @@ fn Logged.agrees_with(self, other: Logged, count: Int) -> Bool {
 test "two functions share slots and labels only until they call different methods" {
   var rng = random.new(1)
   ours = any_call(edit rng, each(methods))
-  for method in methods { expect_rule(edit rng, ours, Call { ..ours, method }) }
+  for method in methods { expect_rule(edit rng, [ours], [Call { ..ours, method }]) }
 }
 
 test "or until they pass different arguments" (seed: u32) {
@@ -233,8 +233,17 @@ test "or until they pass different arguments" (seed: u32) {
     for position in 0..ours.picks.size {
       var theirs = copy ours
       theirs.picks[position] = any_call(edit rng, method).picks[position]
-      expect_rule(edit rng, ours, theirs)
+      expect_rule(edit rng, [ours], [theirs])
     }
+  }
+}
+
+test "or until one makes a call that the other doesn't" (seed: u32) {
+  var rng = random.new(seed)
+  for method in methods {
+    extra = any_call(edit rng, method)
+    expect_rule(edit rng, [extra], [])
+    expect_rule(edit rng, [], [extra])
   }
 }
 
