@@ -36,4 +36,4 @@ None.
 - `name_too_long` comes before any other link error, and holds the first such name: main's, and then the helpers' in order, called or not.
 - Using another function's slot or label, with the one exception in README.md, or placing a label twice, is the host's bug, and panics. Mixing up two machines' sellers may go unnoticed.
 - For that exception, calls are the same only if their methods and arguments are. `here` isn't the same as `label` and then `place`. `parameter` changes nothing, and doesn't count.
-- `start` and `publish` take `Data` of any depth, and its `price` and `text` work on it too. Stet's own `==` can overflow the stack on data that's hundreds of thousands deep.
+- `start` and `publish` take `Data` of any depth, and its `price` and `text` work on it too. Stet's own `==` can overflow the stack on very deep data.

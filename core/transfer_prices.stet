@@ -11,12 +11,11 @@
 
 part of transfer
 
-import hint
-
 const row_size = 32
 const max_rows = 9
 
-type Row { parts: [read Data; row_size], size: Int = 0 } where 0 <= size <= row_size
+type Row { parts: [read Data; row_size], size: Int = 0 }
+  claim 0 <= @size <= row_size
 
 // README.md's price for the data.
 pub spec fn Data.listed_price(self) -> Int {
@@ -63,14 +62,15 @@ inline fn Data.shallow_price(self) -> Int? {
 fn Data.deep_price(self, row_count: Int) -> Int? {
   claim if result is some(price) { price == @listed_price() }
 
-  var rows = [Row { parts: [self; row_size] }; max_rows]
-  var bytes = try @price_top(max_levels, edit rows[..row_count])
+  var room = [Row { parts: [self; row_size] }; max_rows]
+  edit rows = room[..row_count]
+  var bytes = try @price_top(max_levels, edit rows)
   while rows.find_where(row => row.size > 0) is some(index) {
     invariant bytes + waiting_price(rows) == @listed_price()
 
     rows[index].size -= 1
     part = rows[index].parts[rows[index].size]
-    bytes += try part.price_top(max_levels, edit rows[..row_count])
+    bytes += try part.price_top(max_levels, edit rows)
   }
 
   bytes
@@ -137,7 +137,6 @@ fn Data.price_or_leave(self, edit rows: [Row]) -> Int? {
     price + waiting_price(rows) == waiting_price(old rows) + @listed_price()
   }
 
-  hint.no_inline()  // Inside the loops above, this would slow ordinary data.
   for index, edit row in rows {
     tried = if index == 0 { @shallow_price() } else { @deep_price(index) }
     if tried is not none { return tried }
