@@ -14,10 +14,12 @@ None.
 8. However my data is nested, it's billed at exactly its price or refused with nothing changed, and the other sellers go on.
 9. My report's size is in proportion to my peak, whatever I name my functions.
 10. A slot or label that belongs to another function is never silently taken for a different one of mine.
+11. Reading part of a shared value needs quota only for what the answer newly reaches, however large the rest is.
+12. `load_part`, `shared_size` and `load_slice` never give one run of my script answers from two editions of one name.
 
 ## Other rules
 - A seller runs one script at a time, so its bill is that script's.
-- The marketplace pays for results and published values. Only the host can publish a value, and a seller pays for it from when its script loads it.
+- The marketplace pays for results and published values. Only the host can publish a value, and a seller pays for it, or for a part of it, from when its script loads that.
 - Code and reports aren't billed. The host limits a script's size.
 - A quota bounds the prices in README.md, and not the process's size.
 - Loading and dropping a whole large value in a loop needn't be cheap. Each pass may search the script's memory, or walk the value.
@@ -25,7 +27,9 @@ None.
 - A refused script stays at the refused instruction, so the host can raise its quota and run it again. A fault ends the script.
 - A quota can't be lowered below the current bill.
 - Every seller can load every published value. Loading a name that isn't published is a fault.
-- Replacing or withdrawing a published value doesn't affect a script that has already loaded it.
+- Replacing or withdrawing a published value doesn't affect what a script has already loaded of it.
+- A tie outlasts a withdrawal. A script that's tied to a name faults with `not_published` if it reads it while it's withdrawn, and with `republished` if it has been published again.
+- A read that gives nil or a number ties the script like any other. Two names have their own editions and ties, even if they share one value.
 - A report covers the seller's current or latest script. If the bill reaches its peak twice, the first time is reported, and a refused operation isn't counted.
 - A value is blamed on the instruction that made it, last added to it or set one of its fields, or brought it into the seller's reach.
 - A refused `start` reports the whole price as `needed`. In a refusal by `run` it's a lower bound, since measuring a shared value stops as soon as it's too large.
