@@ -180,7 +180,7 @@ type Pair { machine: Machine, model: Model, sellers: List<Seller> }
 test "three sellers who take turns get the model's bills, results and reports" (seed: u32) {
   set_time_limit(120s)
   var rng = random.new(seed), pair = Pair([1500, 2500, 5000])
-  for name in programs.shared_names { pair.publish(name, programs.random_list(edit rng, 2)) }
+  for name in programs.shared_names { pair.publish(name, programs.random_shared(edit rng)) }
 
   for _ in 0..400 {
     who = rng.below(3)
@@ -246,7 +246,7 @@ fn Pair.act(edit self, edit rng: Rng, who: Int) {
   seller = @sellers[who]
   name = programs.shared_names[rng.below(2)]
   match rng.below(100) {
-    0 => @publish(name, programs.random_list(edit rng, 2))
+    0 => @publish(name, programs.random_shared(edit rng))
     1 => {
       @machine.withdraw(name)
       @model.withdraw(name)

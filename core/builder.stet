@@ -212,6 +212,21 @@ pub fn Function.load_shared(edit self, name: Str, into: Slot? = none) -> ignorab
   @compute(into, to => :load_shared(to, name))
 }
 
+// Refers to the part of a published value that a path leads to, without copying it. The seller pays
+// for what that part reaches and the script didn't, and for nothing on the way to it.
+//
+// Each slot of the path is a step. A number picks a list's item, and a string picks a record's
+// field, or nil if it's missing.
+pub fn Function.load_part(
+  edit self,
+  name: Str,
+  path: [Slot],
+  into: Slot? = none,
+) -> ignorable Slot {
+  steps = path.map(slot => @local(slot))
+  @compute(into, to => :load_part(to, name, steps))
+}
+
 // Makes a label for a jump forward. Call `place` when you get there.
 pub fn Function.label(edit self) -> Label {
   @note(:label)

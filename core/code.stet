@@ -30,6 +30,7 @@ pub type Instruction =
   | field(Local, Local, Local)
   | field_names(Local, Local)
   | load_shared(Local, Text)
+  | load_part(Local, Text, List<Local>)
   | jump(u32)
   | branch(Local, Bool, u32)  // Jumps if the slot holds that Bool.
   | call(Local, u32, List<Local>)

@@ -7,7 +7,7 @@ import ./fault { Fault }
 import ./ledger { OverQuota, Site }
 import ./operations { Change }
 import ./parcel { Parcel }
-import ./program { Program }
+import ./program { Program, Reading }
 import ./sprint
 import ./stack { Stack }
 import ./store { Kept, Store, spares_others }
@@ -235,6 +235,10 @@ inline fn Run.step(
         @account.guest.load(edit store, edit @account.ledger, @account.heap, site, value, price)
       @put(edit store, to, loaded)
     }
+    :read_shared(reading, to, at) => {
+      answer = @read_shared(edit store, published, program, reading, at)
+      @put(edit store, to, answer)
+    }
     :jump(target) => next = target
     :jump_if(condition, target) => if @bool(condition) { next = target }
     :jump_unless(condition, target) => if not @bool(condition) { next = target }
@@ -258,6 +262,38 @@ inline fn Run.step(
 
   @position = next
   none
+}
+
+// Returns a new reference, for the caller to store. `at` is where the program has the operands.
+fn Run.read_shared(
+  edit self,
+  edit store: Store,
+  published: Map<Text, Kept>,
+  program: Program,
+  reading: Reading,
+  at: Int,
+) -> Value {
+  claim spares_others((old @account).stake(old store), @account.stake(store))
+  claim if fails { identical(self, old self) and identical(store, old store) }
+  claim @account.ledger.peak >= old @account.ledger.peak
+  claim if fails OverQuota(refusal) { @account.ledger.is_refused_with(refusal) }
+
+  operands = program.operands_at(at)
+  whole = published.get(program.shared_names[operands[0]]) else fail Fault.not_published
+  part = operations.follow(@account, store, whole.value, @stack.slots[@stack.base..], operands[1..])
+  edit account = @account
+  match reading {
+    :load_part => {
+      account.guest.load(
+        edit store,
+        edit account.ledger,
+        account.heap,
+        @position,
+        part,
+        whole.price,
+      )
+    }
+  }
 }
 
 inline fn Run.arithmetic(

@@ -36,7 +36,7 @@ test "an instruction does the same with the fast path and without it" (seed: u32
   set_time_limit(120s)
   var rng = random.new(seed), store = Store(), published = Map<Text, Kept>()
   for name in programs.shared_names {
-    published[name] = store.add(programs.random_list(edit rng, 2))
+    published[name] = store.add(programs.random_shared(edit rng))
   }
 
   for _ in 0..10 {

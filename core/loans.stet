@@ -143,6 +143,10 @@ fn Guest.settling_cost(self, ledger: Ledger, own: Heap) -> Int {
   searched / search_speedup + 2 * @holdings_walk_cost
 }
 
+inline fn Guest.has_on_loan(self, shared: Heap, at: Address) -> Bool {
+  @loans.any(loan => loan.bundle == shared.mark(at))
+}
+
 fn Guest.loan_of(self, root: Value) -> edit Loan {
   @loans.first_where(loan => loan.root == root.address())
     else panic("a loan outlasts its root's references")

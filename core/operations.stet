@@ -6,7 +6,10 @@
 // `append`, `extend` and `set_field` overwrite the slot that they read. If that slot has the only
 // reference, they reuse its cell, and need room only for what they add.
 
+part operations_parts
+
 import ./account { Account }
+import ./code { Local }
 import ./fault { Fault }
 import ./heap { Kind, list_kind, record_kind, string_kind }
 import ./ledger { LineId, OverQuota, Site }

@@ -4,6 +4,9 @@ import ./code { Code, Instruction, Local, Location, Routine }
 import ./ledger { Site }
 import ./word { Value, nil }
 
+// The instructions that follow a path into a shared value.
+pub type Reading = | load_part
+
 // An Op's operands are in the order of its Instruction's. An Int that isn't a number is a position
 // in the program's `strings` or `operands`.
 pub type Op =
@@ -32,6 +35,7 @@ pub type Op =
   | field(Local, Local, Local)
   | field_names(Local, Local)
   | load_shared(Local, Int)
+  | read_shared(Reading, Local, Int)  // Its first operand is a position in `shared_names`.
   | jump(Site)
   | jump_if(Local, Site)
   | jump_unless(Local, Site)
@@ -44,25 +48,29 @@ pub type Program {
   pub readonly ops: List<Op> = [],
   pub readonly routines: List<Routine>,
 
+  // Each name that a Reading uses is here once, whichever routines use it.
+  pub readonly shared_names: List<Text> = [],
+
   // Each entry is a size, and then that many items.
   strings: List<u8> = [],
   operands: List<u32> = [],
 }
 
 pub fn Program.new(code: Code) -> Program {
-  var program = Program { routines: code.routines }
+  var program = Program { routines: code.routines }, names = Map<Text, u32>()
   program.ops.reserve_exact(code.instructions.size)
   for instruction in code.instructions {
-    op = program.encode(instruction)
+    op = program.encode(instruction, edit names)
     program.ops.push(op)
   }
 
+  program.shared_names = names.keys()
   program.strings.shrink_to_fit()
   program.operands.shrink_to_fit()
   program
 }
 
-fn Program.encode(edit self, instruction: Instruction) -> Op {
+fn Program.encode(edit self, instruction: Instruction, edit names: Map<Text, u32>) -> Op {
   match instruction {
     :int(to, number) => {
       if Value.of_small(number) is some(value) {
@@ -98,6 +106,7 @@ fn Program.encode(edit self, instruction: Instruction) -> Op {
     :field(to, record, name) => :field(to, record, name)
     :field_names(to, record) => :field_names(to, record)
     :load_shared(to, name) => :load_shared(to, @add_string(name))
+    :load_part(to, name, path) => :read_shared(:load_part, to, @add_reading(edit names, name, path))
     :jump(target) => :jump(target)
     :branch(condition, true, target) => :jump_if(condition, target)
     :branch(condition, false, target) => :jump_unless(condition, target)
@@ -119,6 +128,11 @@ fn Program.add_operands(edit self, operands: [u32]) -> Int {
   @operands.push(u32(operands.size))
   @operands.extend(operands)
   at
+}
+
+fn Program.add_reading(edit self, edit names: Map<Text, u32>, name: Str, slots: [Local]) -> Int {
+  number = names.get_or_insert(name, u32(names.size))
+  @add_operands([number][..] + slots)
 }
 
 pub inline fn Program.string_at(self, at: Int) -> [u8] {
@@ -180,6 +194,7 @@ inline fn Op.operation(self) -> Str {
     :field(_, _, _) => "field"
     :field_names(_, _) => "field_names"
     :load_shared(_, _) => "load_shared"
+    :read_shared(reading, _, _) => reading.name
     :jump(_) => "jump"
     :jump_if(_, _) => "jump_if"
     :jump_unless(_, _) => "jump_unless"

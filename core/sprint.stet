@@ -255,7 +255,7 @@ inline fn run_in_frame(
         nil
       }
       :large_int(_, _) | :list(_, _) | :repeat(_, _, _) | :slice(_, _) => break
-      :field_names(_, _) | :load_shared(_, _) => break
+      :field_names(_, _) | :load_shared(_, _) | :read_shared(_, _, _) => break
       :call(_, _) | :give_back(_) | :give_back_nil => break
     }
 

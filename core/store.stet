@@ -161,8 +161,8 @@ inline fn Store.free_if_unheld(edit self, at: Address) {
 }
 
 // Returns a reference to a shared value, and charges for the parts that the guest didn't reach yet.
-// `whole_price` is the price of all its parts. If that much fits in the quota, the value needn't be
-// measured first.
+// `whole_price` is the price of all its parts, or of a value that it's part of. If that much fits
+// in the quota, the value needn't be measured first.
 pub fn Guest.load(
   edit self,
   edit store: Store,
@@ -184,6 +184,7 @@ pub fn Guest.load(
   at = value.address()
   if whole_price > ledger.available() { @check_room(edit store, ledger, at) }
   if @borrow(edit store, edit ledger, own, site, at) { return Value.of_cell(at, :loan) }
+  if @has_on_loan(store.heap, at) { return value.as_part() }
 
   line = charge_checked(edit ledger, site, 0)
   charge_checked(edit ledger, site, @join_from(edit store, at, line))
@@ -311,7 +312,7 @@ fn Guest.check_room(self, edit store: Store, ledger: Ledger, root: Address) fail
 }
 
 fn Guest.reaches(self, shared: Heap, at: Address) -> Bool {
-  @holdings.has(at) or @loans.any(loan => loan.bundle == shared.mark(at))
+  @holdings.has(at) or @has_on_loan(shared, at)
 }
 
 // Counts a reference to a cell. The seller becomes a guest of each cell from there down that it

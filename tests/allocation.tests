@@ -124,3 +124,22 @@ test "a shared value that doesn't fit is measured without allocating" {
   allocated = sim.bytes_allocated(() => expect machine.run(ann, 1) is :over_quota(_, _))
   expect allocated <= max_refusal_bytes
 }
+
+test "a part that's one byte over the quota allocates nothing, and then fits exactly" {
+  var machine = Machine(), f = Function("main", 1)
+  row = Data.list(List.filled(each(3, 2000), :list([:string("mug"), :int(1 << 62)])))
+  machine.publish("rows", :list([row, row]))
+  f.load_part("rows", [f.parameter(0)])
+  ann = machine.add_seller(1000)
+  machine.start(ann, Script.link(f), [:int(1)])
+  expect machine.run(ann, 0) == :paused
+
+  machine.set_quota(ann, machine.bill(ann) + row.price() - 1)
+  before = copy machine
+  allocated = sim.bytes_allocated(() => expect machine.run(ann, 1) is :over_quota(_, _))
+  expect allocated <= max_refusal_bytes and machine == before
+
+  machine.set_quota(ann, machine.quota(ann) + 1)
+  expect machine.run(ann, 1) == :paused and machine.bill(ann) == machine.quota(ann)
+  _ = audit(machine)
+}

@@ -196,7 +196,7 @@ fn Model.admit(edit self, who: Int, frames: [Frame], here: Location) {
 }
 
 fn Model.evaluate(edit self, who: Int, op: Op, inputs: [Term]) -> Term {
-  seen = inputs.map(term => if term is :node(node) { some(@nodes[node]) } else { none })
+  seen = inputs.map(term => @node_of(term))
   match (op.kind, inputs, seen[..]) {
     (:int, _, _) => :int(op.number)
     (:bool, _, _) => :bool(op.number == 1)
@@ -249,8 +249,26 @@ fn Model.evaluate(edit self, who: Int, op: Op, inputs: [Term]) -> Term {
       @make(:list(fields.keys().sorted().map(name => fields[name].0)))
     }
     (:load_shared, _, _) => @published.get(op.text) else fail Fault.not_published
+    (:load_part, _, _) => @follow(op.text, inputs)
     else => fail Fault.wrong_type
   }
+}
+
+fn Model.follow(self, name: Str, path: [Term]) -> Term {
+  var part = @published.get(name) else fail Fault.not_published
+  for step in path {
+    part = match (@node_of(part), step, @node_of(step)) {
+      (some(:list(items)), :int(index), _) => items.get(index) else fail Fault.out_of_range
+      (some(:record(fields)), _, some(:string(field))) => fields.get(field)?.1 else :nil
+      else => fail Fault.wrong_type
+    }
+  }
+
+  part
+}
+
+fn Model.node_of(self, term: Term) -> Node? {
+  if term is :node(node) { @nodes[node] } else { none }
 }
 
 // The model usually builds a value and then prices it, but a repeat can be too large to build.

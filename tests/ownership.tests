@@ -182,6 +182,7 @@ fn make_call(edit f: Function, method: Method, edit a: Arguments) -> (Slot?, Lab
       :field => slot = f.field(a.slot(), a.slot(), a.into())
       :field_names => slot = f.field_names(a.slot(), a.into())
       :load_shared => slot = f.load_shared(a.text(), a.into())
+      :load_part => slot = f.load_part(a.text(), a.list(), a.into())
       :jump => f.jump(a.label())
       :jump_if => f.jump_if(a.slot(), a.label())
       :jump_unless => f.jump_unless(a.slot(), a.label())

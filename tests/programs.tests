@@ -29,6 +29,7 @@ pub type Kind =
   | field
   | field_names
   | load_shared
+  | load_part
   | jump
   | jump_if
   | jump_unless
@@ -79,6 +80,20 @@ pub fn random_list(edit rng: Rng, depth: Int) -> Data {
   :list(List<Data>.filled_by(1 + rng.below(3), _ => {
     if depth > 0 and rng.below(2) == 0 { random_list(edit rng, depth - 1) } else { :string("tag") }
   }))
+}
+
+// A list that has something of each type for a path to lead to.
+pub fn random_shared(edit rng: Rng) -> Data {
+  :list(items) = random_list(edit rng, 2) else panic("it's a list")
+  fields = Map<Text, Data>.of_pairs([
+    ("z", :string("café")),
+    ("a", random_list(edit rng, 1)),
+    ("", pick(edit rng, [Data.nil, :bool(true), :int(1), :int(1 << 62)])),
+  ])
+
+  var all = items
+  all.insert(rng.below(2), :record(fields))
+  :list(all)
 }
 
 pub fn random_program(edit rng: Rng) -> Program {
@@ -157,6 +172,7 @@ fn random_ops(edit rng: Rng, program: Program, slot_count: Int, function_size: I
       to: pick(edit rng, [list, loose]),
       text: pick(edit rng, shared_names),
     }
+    :load_part => return random_reading(edit rng, Op { kind, to: loose })
     :jump => Op { kind, number: max(rng.below(function_size + 1), rng.below(function_size + 1)) }
     :jump_if | :jump_unless => {
       jump = Op { kind, from: [loose], number: rng.below(function_size + 1) }
@@ -176,6 +192,27 @@ fn random_ops(edit rng: Rng, program: Program, slot_count: Int, function_size: I
 
   if not op.from.is_empty() and rng.below(50) == 0 { op.from[op.from.size - 1] = anything }
   [op]
+}
+
+// Gives an instruction a name, and a path before its other operands. Most paths suit a value from
+// `random_shared`.
+fn random_reading(edit rng: Rng, op: Op) -> List<Op> {
+  (string, int) = (pick(edit rng, strings), pick(edit rng, ints))
+  path: List<Int> = match rng.below(12) {
+    0..=2 => []
+    3..=6 => [int]
+    7 => [int, ints[0]]
+    8 | 9 => [ints[0], string]
+    10 => [ints[0], string, ints[0]]
+    else => List.filled_by(1 + rng.below(3), _ => rng.below(typed_slot_count))
+  }
+
+  reading = Op { ..op, from: path + op.from, text: pick(edit rng, shared_names) }
+  match rng.below(3) {
+    0 => [Op { kind: :int, to: int, number: rng.below(2) }, reading]
+    1 => [Op { kind: :string, to: string, text: pick(edit rng, ["", "a", "z"]) }, reading]
+    else => [reading]
+  }
 }
 
 pub fn function_name(number: Int) -> Text { "f{number}" }
@@ -225,6 +262,7 @@ fn build_function(number: Int, routine: Routine) -> Function {
       :field => f.field(from[0], from[1], into: to)
       :field_names => f.field_names(from[0], into: to)
       :load_shared => f.load_shared(op.text, into: to)
+      :load_part => f.load_part(op.text, from, into: to)
       :jump => f.jump(labels[op.number])
       :jump_if => f.jump_if(from[0], labels[op.number])
       :jump_unless => f.jump_unless(from[0], labels[op.number])
@@ -241,14 +279,16 @@ test "a random program keeps to its quota, and leaves nothing on the bill" (seed
   run_within_quota(seed)
 }
 
-test "so does one whose first frame and arguments cost over 4,000 bytes" {
-  run_within_quota(2244476130)
+test "so does one whose first frame and arguments cost over 4,000 bytes" (seed: u32) {
+  run_within_quota(seed, spare_argument: :string("x".repeat(4000)))
 }
 
-fn run_within_quota(seed: u32) {
+fn run_within_quota(seed: u32, spare_argument: Data = :nil) {
   var rng = random.new(seed), machine = metering.Machine.new()
-  for name in shared_names { machine.publish(name, random_list(edit rng, 2)) }
-  (program, arguments) = (random_program(edit rng), random_arguments(edit rng))
+  for name in shared_names { machine.publish(name, random_shared(edit rng)) }
+  program = random_program(edit rng)
+  var arguments = random_arguments(edit rng)
+  arguments[spare] = spare_argument
   quota = max(4000, 32 + 16 * program[0].slot_count + arguments.sum(data => data.price()))
   ann = machine.add_seller(quota)
   machine.start(ann, build(program), arguments)

@@ -75,7 +75,8 @@ fn add_step(edit f: Function, edit rng: Rng, function_number: Int) {
     slots else panic("there are six kinds")
   (list, other_list) = slots[Int(pick(edit rng, [Kind.tags, :rows, :anything]))]
   (value, other_value) = pick(edit rng, slots)
-  match rng.below(32) {
+  shared = pick(edit rng, shared_names)
+  match rng.below(36) {
     0 => f.int(pick(edit rng, numbers), into: number)
     1 => {
       small = f.int(pick(edit rng, [1, -1, 2]))
@@ -127,6 +128,12 @@ fn add_step(edit f: Function, edit rng: Rng, function_number: Int) {
     28 if function_number < 2 => {
       f.call("f{function_number + 1}", List.filled_by(12, i => f.parameter(i)), into: rows)
     }
-    else => f.load_shared(pick(edit rng, shared_names), into: rows)
+    29 => f.load_part(shared, [], into: rows)
+    30 | 31 => f.load_part(shared, [f.int(0)], into: row)
+    32 => {
+      (name, slot) = pick(edit rng, [("title", text), ("price", number), ("tags", tags)])
+      f.load_part(shared, [f.int(0), f.string(name)], into: slot)
+    }
+    else => f.load_shared(shared, into: rows)
   }
 }

@@ -156,6 +156,11 @@ inline fn Run.step(edit self, edit arena: Arena, published: Map<Text, Kept>, cod
       arena.acquire(edit @account, site, kept.value, kept.price_limit)
       @put(edit arena, to, kept.value)
     }
+    :load_part(to, name, path) => {
+      part = @follow(arena, published, name, path)
+      arena.acquire(edit @account, site, part, Int.max_value())
+      @put(edit arena, to, part)
+    }
     :jump(target) => next = target
     :branch(condition, truth, target) => if @bool(condition) == truth { next = target }
     :call(to, callee, arguments) => {
@@ -177,6 +182,18 @@ inline fn Run.step(edit self, edit arena: Arena, published: Map<Text, Kept>, cod
 
   @position = next
   none
+}
+
+fn Run.follow(self, arena: Arena, published: Map<Text, Kept>, name: Str, path: [Local]) -> Value {
+  var part = published.get(name)?.value else fail Fault.not_published
+  for slot in path {
+    part = match @get(slot) {
+      :int(index) => operations.item(arena, part, index)
+      else => operations.field(arena, part, @get(slot))
+    }
+  }
+
+  part
 }
 
 fn Run.push_frame(

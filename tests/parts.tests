@@ -1,0 +1,138 @@
+// Reading part of a shared value, and paying for just that part.
+
+import metering { Data, Fault, Function, Location, Machine, OverQuota, Script, Seller, Slot, audit }
+
+pub const catalog_price = 3_578_954
+pub const ample = 1 << 30
+
+pub fn product(number: Int) -> Data {
+  :record(Map.of_pairs([("price", :int(number)), ("title", :string("Product {number}"))]))
+}
+
+pub fn catalog() -> Data { :list(List.filled_by(10_000, product)) }
+
+pub fn machine_with_catalog() -> Machine {
+  var machine = Machine()
+  machine.publish("catalog", catalog())
+  machine
+}
+
+pub fn in_main(index: Int, operation: Str) -> Location {
+  Location { function: "main", index, operation }
+}
+
+// Adds a seller, and starts a function that gives back what `build` makes of its parameters.
+pub fn start(
+  edit machine: Machine,
+  quota: Size,
+  arguments: [Data],
+  build: fn(edit Function, [Slot]) -> Slot,
+) -> Seller {
+  var f = Function("main", u32(arguments.size))
+  parameters = List.filled_by(arguments.size, index => f.parameter(index))
+  f.give_back(build(edit f, parameters))
+  seller = machine.add_seller(quota)
+  machine.start(seller, Script.link(f), arguments)
+  seller
+}
+
+pub fn start_lookup(edit machine: Machine, quota: Size, path: [Data]) -> Seller {
+  start(edit machine, quota, path, (edit f, slots) => f.load_part("catalog", slots))
+}
+
+// Runs a script to its end, and returns its result and its peak.
+pub fn finish(edit machine: Machine, seller: Seller) -> (Data, Int) {
+  expect machine.run(seller, 1_000_000) == :finished and machine.bill(seller) == 0
+  (machine.result(seller), machine.peak(seller)?.bytes else panic("it ran"))
+}
+
+fn blame(machine: Machine, seller: Seller) -> List<Text> {
+  peak = machine.peak(seller) else panic("it ran")
+  peak.blame.map(part => "{part.bytes} {part.location}")
+}
+
+test "one product needs quota for just that product, and is the shared one" {
+  var machine = machine_with_catalog()
+  ann = start_lookup(edit machine, 405, [:int(1234)])
+  refusal = OverQuota { needed: 342, available: 341 }
+  expect machine.run(ann, 100) == :over_quota(in_main(0, "load_part"), refusal)
+  expect machine.bill(ann) == 64
+
+  machine.set_quota(ann, 406)
+  expect finish(edit machine, ann) == (product(1234), 406)
+  expect blame(machine, ann) == ["342 main[0] load_part", "64 main start"]
+  expect machine.marketplace_bill() == catalog_price
+  machine.withdraw("catalog")
+  expect machine.marketplace_bill() == 342
+}
+
+test "a part is charged once, whichever paths and whole loads lead to it" {
+  var machine = machine_with_catalog()
+  ann = start(edit machine, ample, [:int(1234)], (edit f, path) => {
+    for _ in 0..2 { f.load_part("catalog", path) }
+    title = f.load_part("catalog", [path[0], f.string("title")])
+    f.clear(f.load_shared("catalog"))
+    title
+  })
+
+  expect machine.bill(ann) == 128
+  for bill in [470, 470, 539, 539, 3_579_151, 539] {
+    expect machine.run(ann, 1) == :paused and machine.bill(ann) == bill
+  }
+
+  expect blame(machine, ann) == [
+    "3578612 main[4] load_shared",
+    "342 main[0] load_part",
+    "128 main start",
+    "69 main[2] string",
+  ]
+}
+
+test "a part of a value that's held whole needs no quota, and can replace the whole" {
+  var machine = machine_with_catalog()
+  ann = start(edit machine, 64 + catalog_price, [:int(1234)], (edit f, path) => {
+    f.load_part("catalog", path, into: f.load_shared("catalog"))
+  })
+
+  expect machine.run(ann, 2) == :paused and machine.bill(ann) == 406
+  machine.withdraw("catalog")
+  _ = audit(machine)
+  expect finish(edit machine, ann) == (product(1234), 64 + catalog_price)
+}
+
+test "a missing field is nil, and otherwise the first bad step is the fault" {
+  var machine = machine_with_catalog()
+  ann = start_lookup(edit machine, ample, [:int(1234), :string("color")])
+  expect finish(edit machine, ann).0 == :nil
+
+  cases: List<(List<Data>, Fault)> = [
+    ([:int(1234), :string("color"), :int(0)], :wrong_type),
+    ([:int(1234), :string("color"), :string("red")], :wrong_type),
+    ([:int(1234), :string("title"), :int(0)], :wrong_type),
+    ([:int(1234), :int(0)], :wrong_type),
+    ([:string("title")], :wrong_type),
+    ([:nil, :int(-1)], :wrong_type),
+    ([:int(-1)], :out_of_range),
+    ([:int(10_000), :bool(true)], :out_of_range),
+    ([:int(Int.max_value())], :out_of_range),
+    ([:int(Int.min_value())], :out_of_range),
+  ]
+
+  for (path, fault) in cases {
+    bo = start_lookup(edit machine, ample, path)
+    machine.set_quota(bo, machine.bill(bo))
+    expect machine.run(bo, 100) == :faulted(in_main(0, "load_part"), fault)
+  }
+}
+
+test "a path may have any length" {
+  (depth, mug) = (each(0, 1, 100_000), Data.string("mug"))
+  var machine = Machine(), nest = mug
+  for _ in 0..depth { nest = :list([nest]) }
+  machine.publish("nest", nest)
+  ann = start(edit machine, 64 + 67, [:int(0)], (edit f, slots) => {
+    f.load_part("nest", slots.repeat(depth))
+  })
+
+  expect finish(edit machine, ann) == (mug, 64 + 67)
+}
