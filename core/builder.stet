@@ -227,6 +227,17 @@ pub fn Function.load_part(
   @compute(into, to => :load_part(to, name, steps))
 }
 
+// Gives the `size` of the part that `load_part` would, and bills nothing.
+pub fn Function.shared_size(
+  edit self,
+  name: Str,
+  path: [Slot],
+  into: Slot? = none,
+) -> ignorable Slot {
+  steps = path.map(slot => @local(slot))
+  @compute(into, to => :shared_size(to, name, steps))
+}
+
 // Makes a label for a jump forward. Call `place` when you get there.
 pub fn Function.label(edit self) -> Label {
   @note(:label)

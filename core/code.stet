@@ -31,6 +31,7 @@ pub type Instruction =
   | field_names(Local, Local)
   | load_shared(Local, Text)
   | load_part(Local, Text, List<Local>)
+  | shared_size(Local, Text, List<Local>)
   | jump(u32)
   | branch(Local, Bool, u32)  // Jumps if the slot holds that Bool.
   | call(Local, u32, List<Local>)

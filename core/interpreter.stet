@@ -293,6 +293,10 @@ fn Run.read_shared(
         whole.price,
       )
     }
+    :shared_size => {
+      size = operations.size(account, store, part)
+      operations.new_int(edit account, size)
+    }
   }
 }
 

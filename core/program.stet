@@ -5,7 +5,7 @@ import ./ledger { Site }
 import ./word { Value, nil }
 
 // The instructions that follow a path into a shared value.
-pub type Reading = | load_part
+pub type Reading = load_part | shared_size
 
 // An Op's operands are in the order of its Instruction's. An Int that isn't a number is a position
 // in the program's `strings` or `operands`.
@@ -107,6 +107,9 @@ fn Program.encode(edit self, instruction: Instruction, edit names: Map<Text, u32
     :field_names(to, record) => :field_names(to, record)
     :load_shared(to, name) => :load_shared(to, @add_string(name))
     :load_part(to, name, path) => :read_shared(:load_part, to, @add_reading(edit names, name, path))
+    :shared_size(to, name, path) => {
+      :read_shared(:shared_size, to, @add_reading(edit names, name, path))
+    }
     :jump(target) => :jump(target)
     :branch(condition, true, target) => :jump_if(condition, target)
     :branch(condition, false, target) => :jump_unless(condition, target)

@@ -250,6 +250,7 @@ fn Model.evaluate(edit self, who: Int, op: Op, inputs: [Term]) -> Term {
     }
     (:load_shared, _, _) => @published.get(op.text) else fail Fault.not_published
     (:load_part, _, _) => @follow(op.text, inputs)
+    (:shared_size, _, _) => @evaluate(who, Op { kind: :size }, [@follow(op.text, inputs)])
     else => fail Fault.wrong_type
   }
 }

@@ -183,6 +183,7 @@ fn make_call(edit f: Function, method: Method, edit a: Arguments) -> (Slot?, Lab
       :field_names => slot = f.field_names(a.slot(), a.into())
       :load_shared => slot = f.load_shared(a.text(), a.into())
       :load_part => slot = f.load_part(a.text(), a.list(), a.into())
+      :shared_size => slot = f.shared_size(a.text(), a.list(), a.into())
       :jump => f.jump(a.label())
       :jump_if => f.jump_if(a.slot(), a.label())
       :jump_unless => f.jump_unless(a.slot(), a.label())

@@ -136,3 +136,41 @@ test "a path may have any length" {
 
   expect finish(edit machine, ann) == (mug, 64 + 67)
 }
+
+fn start_sizing(edit machine: Machine, quota: Size, path: [Data]) -> Seller {
+  start(edit machine, quota, path, (edit f, slots) => f.shared_size("catalog", slots))
+}
+
+test "a part's size needs no quota" {
+  var machine = machine_with_catalog()
+  cases: List<(List<Data>, Int, Size)> = [
+    ([], 10_000, 48),
+    ([:int(1234)], 2, 64),
+    ([:int(1234), :string("title")], 12, 149),
+  ]
+
+  for (path, size, quota) in cases {
+    ann = start_sizing(edit machine, quota, path)
+    expect finish(edit machine, ann) == (:int(size), quota)
+  }
+
+  for name in ["price", "color"] {
+    bo = start_sizing(edit machine, ample, [:int(1234), :string(name)])
+    expect machine.run(bo, 100) == :faulted(in_main(0, "shared_size"), :wrong_type)
+  }
+}
+
+test "a small seller adds up a catalog's prices, one product at a time" {
+  var machine = machine_with_catalog()
+  ann = start(edit machine, 2000, [], (edit f, _) => {
+    (size, price) = (f.shared_size("catalog", []), f.string("price"))
+    (total, index) = (f.int(0), f.int(0))
+    again = f.here()
+    f.add(total, f.field(f.load_part("catalog", [index]), price), into: total)
+    f.add(index, f.int(1), into: index)
+    f.jump_if(f.less(index, size), again)
+    total
+  })
+
+  expect finish(edit machine, ann).0 == :int(49_995_000)
+}

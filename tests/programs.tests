@@ -30,6 +30,7 @@ pub type Kind =
   | field_names
   | load_shared
   | load_part
+  | shared_size
   | jump
   | jump_if
   | jump_unless
@@ -173,6 +174,7 @@ fn random_ops(edit rng: Rng, program: Program, slot_count: Int, function_size: I
       text: pick(edit rng, shared_names),
     }
     :load_part => return random_reading(edit rng, Op { kind, to: loose })
+    :shared_size => return random_reading(edit rng, Op { kind, to: ints[1] })
     :jump => Op { kind, number: max(rng.below(function_size + 1), rng.below(function_size + 1)) }
     :jump_if | :jump_unless => {
       jump = Op { kind, from: [loose], number: rng.below(function_size + 1) }
@@ -263,6 +265,7 @@ fn build_function(number: Int, routine: Routine) -> Function {
       :field_names => f.field_names(from[0], into: to)
       :load_shared => f.load_shared(op.text, into: to)
       :load_part => f.load_part(op.text, from, into: to)
+      :shared_size => f.shared_size(op.text, from, into: to)
       :jump => f.jump(labels[op.number])
       :jump_if => f.jump_if(from[0], labels[op.number])
       :jump_unless => f.jump_unless(from[0], labels[op.number])

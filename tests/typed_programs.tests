@@ -69,6 +69,10 @@ fn any_index(edit f: Function, edit rng: Rng, list: Slot) -> Slot {
   f.remainder(f.int(rng.below(1000)), f.size(list))
 }
 
+fn any_shared_index(edit f: Function, edit rng: Rng, name: Str) -> Slot {
+  f.remainder(f.int(rng.below(1000)), f.shared_size(name, []))
+}
+
 fn add_step(edit f: Function, edit rng: Rng, function_number: Int) {
   slots = Kind.all.map(kind => (any_slot(f, edit rng, kind), any_slot(f, edit rng, kind)))
   [(number, other_number), (text, other_text), (tags, _), (row, _), (rows, _), (extra, _)] =
@@ -129,10 +133,10 @@ fn add_step(edit f: Function, edit rng: Rng, function_number: Int) {
       f.call("f{function_number + 1}", List.filled_by(12, i => f.parameter(i)), into: rows)
     }
     29 => f.load_part(shared, [], into: rows)
-    30 | 31 => f.load_part(shared, [f.int(0)], into: row)
+    30 | 31 => f.load_part(shared, [any_shared_index(edit f, edit rng, shared)], into: row)
     32 => {
       (name, slot) = pick(edit rng, [("title", text), ("price", number), ("tags", tags)])
-      f.load_part(shared, [f.int(0), f.string(name)], into: slot)
+      f.load_part(shared, [any_shared_index(edit f, edit rng, shared), f.string(name)], into: slot)
     }
     else => f.load_shared(shared, into: rows)
   }

@@ -161,6 +161,10 @@ inline fn Run.step(edit self, edit arena: Arena, published: Map<Text, Kept>, cod
       arena.acquire(edit @account, site, part, Int.max_value())
       @put(edit arena, to, part)
     }
+    :shared_size(to, name, path) => {
+      size = operations.size(arena, @follow(arena, published, name, path))
+      @put(edit arena, to, :int(size))
+    }
     :jump(target) => next = target
     :branch(condition, truth, target) => if @bool(condition) == truth { next = target }
     :call(to, callee, arguments) => {
