@@ -4,7 +4,7 @@
 // and items that hold it, and its note is the ledger's line that was charged for it.
 
 import ./heap { Header, Heap, string_kind }
-import ./ledger { Ledger, LineId }
+import ./ledger { Ledger, LineId, Site }
 import ./store { Guest, Stake, Store, spares_others }
 import ./values { string_price }
 import ./word { Address, Value }
@@ -63,6 +63,17 @@ pub inline fn Account.retain_item(edit self, store: Store, parent: Value, index:
   if parent.has_reach(:guest) and item.is_cell() { item = Value.of_cell(item.address(), :guest) }
   @retain(item)
   item
+}
+
+// Returns a new reference to a shared value, and pays for it as `Guest.load` says.
+pub inline fn Account.load(
+  edit self,
+  edit store: Store,
+  site: Site,
+  value: Value,
+  whole_price: Int,
+) -> Value {
+  @guest.load(edit store, edit @ledger, @heap, site, value, whole_price)
 }
 
 // Whether the script made the value, and the caller has the only reference to it. Nobody can tell

@@ -238,6 +238,21 @@ pub fn Function.shared_size(
   @compute(into, to => :shared_size(to, name, steps))
 }
 
+// Makes a `slice` of the part that `load_part` would give, or of its `field_names` if it's a
+// record. The seller pays for the new string or list and for what its items newly reach, and not
+// the rest.
+pub fn Function.load_slice(
+  edit self,
+  name: Str,
+  path: [Slot],
+  start: Slot,
+  end: Slot,
+  into: Slot? = none,
+) -> ignorable Slot {
+  (steps, low, high) = (path.map(slot => @local(slot)), @local(start), @local(end))
+  @compute(into, to => :load_slice(to, name, steps, low, high))
+}
+
 // Makes a label for a jump forward. Call `place` when you get there.
 pub fn Function.label(edit self) -> Label {
   @note(:label)

@@ -32,6 +32,7 @@ pub type Instruction =
   | load_shared(Local, Text)
   | load_part(Local, Text, List<Local>)
   | shared_size(Local, Text, List<Local>)
+  | load_slice(Local, Text, List<Local>, Local, Local)
   | jump(u32)
   | branch(Local, Bool, u32)  // Jumps if the slot holds that Bool.
   | call(Local, u32, List<Local>)

@@ -1,7 +1,16 @@
 // Prices a shared value without allocating, so that a load which doesn't fit takes no room.
 
 import ./heap { Heap, min_cell_size }
-import ./word { Address }
+import ./word { Address, Value }
+
+// Some of a cell's items. A stride of 2 counts a record's fields, and picks their names.
+pub data Span { at: Address, start: Int, end: Int, stride: Int = 1 }
+
+inline fn Span.of_parts(heap: Heap, at: Address) -> Span {
+  Span { at, start: 0, end: heap.part_count(at) }
+}
+
+pub inline fn Span.item(self, heap: Heap, index: Int) -> Value { heap.item(@at, index * @stride) }
 
 // The room for a walk. It's blank between walks, so one seller's can't affect another's.
 pub type Gauge {
@@ -36,13 +45,26 @@ pub inline fn Gauge.price(
   if is_paid_for(root) { return 0 }
 
   // A value can't contain itself, so the root needs no flag.
-  var bytes = heap.price(root)
-  @unvisited.push(root)
-  while bytes <= limit and @unvisited.pop() is some(at) {
+  @price_with_items(heap, heap.price(root), Span.of_parts(heap, root), limit, is_paid_for)
+}
+
+// The same, for a cell that costs `cell_price` and has those items. It needn't have been made yet.
+pub inline fn Gauge.price_with_items(
+  edit self,
+  heap: Heap,
+  cell_price: Int,
+  items: Span,
+  limit: Int,
+  is_paid_for: fn(Address) -> Bool,
+) -> Int {
+  claim identical(self, old self)
+
+  var bytes = cell_price, span = items
+  while bytes <= limit {
     invariant every place, flag in @is_seen { not flag or @seen.has(place) }
 
-    for index in 0..heap.part_count(at) {
-      item = heap.item(at, index)
+    for index in span.start..span.end {
+      item = span.item(heap, index)
       if not item.is_cell() { continue }
       place = item.address() / min_cell_size
       if @is_seen[place] or is_paid_for(item.address()) { continue }
@@ -53,6 +75,9 @@ pub inline fn Gauge.price(
       @seen.push(place)
       @unvisited.push(item.address())
     }
+
+    next = @unvisited.pop() else break
+    span = Span.of_parts(heap, next)
   }
 
   for place in @seen { @is_seen[place] = false }

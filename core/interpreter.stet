@@ -231,8 +231,7 @@ inline fn Run.step(
     :load_shared(to, at) => {
       name = program.string_at(at).utf8() else panic("a name was a Str")
       Kept { value, price } = published.get(name) else fail Fault.not_published
-      loaded =
-        @account.guest.load(edit store, edit @account.ledger, @account.heap, site, value, price)
+      loaded = @account.load(edit store, site, value, price)
       @put(edit store, to, loaded)
     }
     :read_shared(reading, to, at) => {
@@ -279,23 +278,18 @@ fn Run.read_shared(
   claim if fails OverQuota(refusal) { @account.ledger.is_refused_with(refusal) }
 
   operands = program.operands_at(at)
-  whole = published.get(program.shared_names[operands[0]]) else fail Fault.not_published
-  part = operations.follow(@account, store, whole.value, @stack.slots[@stack.base..], operands[1..])
-  edit account = @account
+  (name, path) = (operands[0], operands[1 + reading.bound_count..])
+  whole = published.get(program.shared_names[name]) else fail Fault.not_published
+  part = operations.follow(@account, store, whole.value, @stack.slots[@stack.base..], path)
   match reading {
-    :load_part => {
-      account.guest.load(
-        edit store,
-        edit account.ledger,
-        account.heap,
-        @position,
-        part,
-        whole.price,
-      )
-    }
+    :load_part => @account.load(edit store, @position, part, whole.price)
     :shared_size => {
-      size = operations.size(account, store, part)
-      operations.new_int(edit account, size)
+      size = operations.size(@account, store, part)
+      operations.new_int(edit @account, size)
+    }
+    :load_slice => {
+      (start, end) = (@int(store, operands[1]), @int(store, operands[2]))
+      operations.load_slice(edit @account, edit store, @position, part, start, end, whole.price)
     }
   }
 }

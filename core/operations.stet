@@ -11,10 +11,11 @@ part operations_parts
 import ./account { Account }
 import ./code { Local }
 import ./fault { Fault }
+import ./gauge { Span }
 import ./heap { Kind, list_kind, record_kind, string_kind }
 import ./ledger { LineId, OverQuota, Site }
 import ./packed { Packed }
-import ./store { Store }
+import ./store { Store, spares_others }
 import ./values { list_price, record_price, slot_price, string_price }
 import ./word { Address, Value, nil }
 

@@ -23,3 +23,46 @@ inline fn step_into(account: Account, store: Store, parent: Value, step: Value) 
   if not 0 <= index < size { fail :out_of_range }
   store.heap.item(parent.address(), index)
 }
+
+// Slices a part that `follow` found, or its names if it's a record. `whole_price` is the price of
+// the value that it's in.
+pub fn load_slice(
+  edit account: Account,
+  edit store: Store,
+  site: Site,
+  part: Value,
+  start: Int,
+  end: Int,
+  whole_price: Int,
+) -> Value {
+  claim spares_others((old account).stake(old store), account.stake(store))
+  claim if fails {
+    identical(account, old account) and identical(store, old store)
+  }
+
+  claim if fails OverQuota(refusal) { account.ledger.is_refused_with(refusal) }
+  claim account.ledger.peak >= old account.ledger.peak
+
+  if has_kind(account, store, part, string_kind) {
+    return slice(edit account, store, site, part, start, end)
+  }
+
+  count = size(account, store, part)
+  if not 0 <= start <= end <= count { fail Fault.out_of_range }
+  stride = if has_kind(account, store, part, record_kind) { 2 } else { 1 }
+  span = Span { at: part.address(), start, end, stride }
+
+  // The list and its items have to fit together, before either is paid for.
+  if not account.ledger.fits(list_price(end - start) + whole_price) {
+    account.guest.check_room_for_list(edit store, account.ledger, span)
+  }
+
+  at = new_items(edit account, site, list_kind, end - start)
+  for index in start..end {
+    item = span.item(store.heap, index)
+    loaded = account.guest.load_checked(edit store, edit account.ledger, account.heap, site, item)
+    account.heap.push(at, loaded)
+  }
+
+  own(at)
+}

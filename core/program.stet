@@ -4,8 +4,13 @@ import ./code { Code, Instruction, Local, Location, Routine }
 import ./ledger { Site }
 import ./word { Value, nil }
 
-// The instructions that follow a path into a shared value.
-pub type Reading = load_part | shared_size
+// The instructions that follow a path into a shared value. The operands of each are a position in
+// the program's `shared_names`, then the slots of its bounds, and then those of its path.
+pub table Reading | bound_count: Int {
+  load_part       | 0
+  shared_size     | 0
+  load_slice      | 2
+}
 
 // An Op's operands are in the order of its Instruction's. An Int that isn't a number is a position
 // in the program's `strings` or `operands`.
@@ -35,7 +40,7 @@ pub type Op =
   | field(Local, Local, Local)
   | field_names(Local, Local)
   | load_shared(Local, Int)
-  | read_shared(Reading, Local, Int)  // Its first operand is a position in `shared_names`.
+  | read_shared(Reading, Local, Int)
   | jump(Site)
   | jump_if(Local, Site)
   | jump_unless(Local, Site)
@@ -109,6 +114,9 @@ fn Program.encode(edit self, instruction: Instruction, edit names: Map<Text, u32
     :load_part(to, name, path) => :read_shared(:load_part, to, @add_reading(edit names, name, path))
     :shared_size(to, name, path) => {
       :read_shared(:shared_size, to, @add_reading(edit names, name, path))
+    }
+    :load_slice(to, name, path, start, end) => {
+      :read_shared(:load_slice, to, @add_reading(edit names, name, [start, end][..] + path))
     }
     :jump(target) => :jump(target)
     :branch(condition, true, target) => :jump_if(condition, target)

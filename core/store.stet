@@ -12,7 +12,7 @@
 part loans, store_isolation, store_proofs
 
 import bitset { BitSet }
-import ./gauge { Gauge }
+import ./gauge { Gauge, Span }
 import ./heap { Cell, Contents, Heap, Tally }
 import ./ledger { Ledger, LineId, OverQuota, Site }
 import ./transfer { Data }
@@ -180,9 +180,27 @@ pub fn Guest.load(
   claim if fails refusal { ledger.is_refused_with(refusal) }
   claim ledger.peak >= old ledger.peak
 
+  if value.is_cell() and whole_price > ledger.available() {
+    @check_room(edit store, ledger, value.address())
+  }
+
+  @load_checked(edit store, edit ledger, own, site, value)
+}
+
+// The same, for a value that's known to fit.
+pub inline fn Guest.load_checked(
+  edit self,
+  edit store: Store,
+  edit ledger: Ledger,
+  own: Heap,
+  site: Site,
+  value: Value,
+) -> Value {
+  claim spares_others((old self).stake(old store), @stake(store))
+  claim ledger.peak >= old ledger.peak
+
   if not value.is_cell() { return value }
   at = value.address()
-  if whole_price > ledger.available() { @check_room(edit store, ledger, at) }
   if @borrow(edit store, edit ledger, own, site, at) { return Value.of_cell(at, :loan) }
   if @has_on_loan(store.heap, at) { return value.as_part() }
 
@@ -309,6 +327,19 @@ fn Guest.check_room(self, edit store: Store, ledger: Ledger, root: Address) fail
 
   shared = store.heap
   ledger.check(store.gauge.price(shared, root, ledger.available(), at => @reaches(shared, at)))
+}
+
+// Fails if a new list of those items won't fit, along with their parts that the guest doesn't
+// reach.
+pub fn Guest.check_room_for_list(self, edit store: Store, ledger: Ledger, items: Span)
+    fails OverQuota {
+  claim identical(store, old store)
+
+  shared = store.heap
+  (price, limit) = (list_price(items.end - items.start), ledger.available())
+  ledger.check(
+    store.gauge.price_with_items(shared, price, items, limit, at => @reaches(shared, at))
+  )
 }
 
 fn Guest.reaches(self, shared: Heap, at: Address) -> Bool {

@@ -125,13 +125,20 @@ test "a shared value that doesn't fit is measured without allocating" {
   expect allocated <= max_refusal_bytes
 }
 
-test "a part that's one byte over the quota allocates nothing, and then fits exactly" {
-  var machine = Machine(), f = Function("main", 1)
-  row = Data.list(List.filled(each(3, 2000), :list([:string("mug"), :int(1 << 62)])))
+test "a part or a slice that's one byte over the quota allocates nothing, and then fits exactly" {
+  var machine = Machine(), f = Function("main", 3)
+  size = each(3, 2000)
+  row = Data.list(List.filled(size, :list([:string("mug"), :int(1 << 62)])))
   machine.publish("rows", :list([row, row]))
-  f.load_part("rows", [f.parameter(0)])
+  path = [f.parameter(0)]
+  if each(false, true) {
+    f.load_slice("rows", path, f.parameter(1), f.parameter(2))
+  } else {
+    f.load_part("rows", path)
+  }
+
   ann = machine.add_seller(1000)
-  machine.start(ann, Script.link(f), [:int(1)])
+  machine.start(ann, Script.link(f), [:int(1), :int(0), :int(size)])
   expect machine.run(ann, 0) == :paused
 
   machine.set_quota(ann, machine.bill(ann) + row.price() - 1)

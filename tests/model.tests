@@ -251,6 +251,14 @@ fn Model.evaluate(edit self, who: Int, op: Op, inputs: [Term]) -> Term {
     (:load_shared, _, _) => @published.get(op.text) else fail Fault.not_published
     (:load_part, _, _) => @follow(op.text, inputs)
     (:shared_size, _, _) => @evaluate(who, Op { kind: :size }, [@follow(op.text, inputs)])
+    (:load_slice, _, _) => {
+      var part = @follow(op.text, inputs[..inputs.size - 2])
+      if @node_of(part) is some(:record(_)) {
+        part = @evaluate(who, Op { kind: :field_names }, [part])
+      }
+
+      @evaluate(who, Op { kind: :slice }, [part][..] + inputs.last_items(2))
+    }
     else => fail Fault.wrong_type
   }
 }

@@ -82,7 +82,7 @@ type Method = instruction(Kind) | slot | label | here | place
 const methods: List<Method> =
   Kind.all.map(kind => Method.instruction(kind)) + [Method.slot, :label, :here, :place]
 
-const max_picks = 5
+const max_picks = 7
 
 // Each pick chooses one of three values for an argument.
 data Call { method: Method, picks: [Int; max_picks] }
@@ -184,6 +184,7 @@ fn make_call(edit f: Function, method: Method, edit a: Arguments) -> (Slot?, Lab
       :load_shared => slot = f.load_shared(a.text(), a.into())
       :load_part => slot = f.load_part(a.text(), a.list(), a.into())
       :shared_size => slot = f.shared_size(a.text(), a.list(), a.into())
+      :load_slice => slot = f.load_slice(a.text(), a.list(), a.slot(), a.slot(), a.into())
       :jump => f.jump(a.label())
       :jump_if => f.jump_if(a.slot(), a.label())
       :jump_unless => f.jump_unless(a.slot(), a.label())

@@ -174,3 +174,87 @@ test "a small seller adds up a catalog's prices, one product at a time" {
 
   expect finish(edit machine, ann).0 == :int(49_995_000)
 }
+
+fn start_slicing(edit machine: Machine, quota: Size, name: Str, from: Int, to: Int) -> Seller {
+  start(edit machine, quota, [:int(from), :int(to)], (edit f, bounds) => {
+    f.load_slice(name, [], bounds[0], bounds[1])
+  })
+}
+
+test "a page needs quota for just its list and its products" {
+  var machine = machine_with_catalog()
+  ann = start_slicing(edit machine, 1211, "catalog", 10, 13)
+  expect machine.run(ann, 100) is :over_quota(_, _) and machine.bill(ann) == 80
+  machine.set_quota(ann, 1212)
+  expect finish(edit machine, ann) == (:list([10, 11, 12].map(product)), 1212)
+  expect blame(machine, ann) == ["1132 main[0] load_slice", "80 main start"]
+
+  bo = start_slicing(edit machine, ample, "catalog", 10_000, 10_000)
+  expect finish(edit machine, bo) == (:list([]), 144)
+  cy = start_slicing(edit machine, 80, "catalog", 9999, 10_001)
+  expect machine.run(cy, 100) == :faulted(in_main(0, "load_slice"), :out_of_range)
+}
+
+test "a slice of a record has some of its names, and one of a string has some of its bytes" {
+  var machine = Machine()
+  rates = [("fr", "20%"), ("de", "19%"), ("at", "20%")]
+  machine.publish(
+    "rates",
+    :record(Map<Text, Data>.of(rates, ((name, rate)) => (name, :string(rate)))),
+  )
+  ann = start_slicing(edit machine, each(308, ample), "rates", 1, 3)
+  expect finish(edit machine, ann) == (:list([:string("de"), :string("fr")]), 308)
+
+  machine.publish("motto", :string("café"))
+  bo = start_slicing(edit machine, each(147, ample), "motto", 0, 3)
+  expect finish(edit machine, bo) == (:string("caf"), 147)
+  cy = start_slicing(edit machine, 80, "motto", 0, 4)
+  expect machine.run(cy, 100) == :faulted(in_main(0, "load_slice"), :splits_character)
+}
+
+test "a slice's faults are its name's, then its path's, and then those of `slice`" {
+  var machine = Machine()
+  machine.publish("mixed", :list([product(0), :int(7), :int(1 << 62)]))
+
+  // The arguments are one step, a start and an end.
+  cases: List<(Text, List<Data>, Fault)> = [
+    ("missing", [:nil, :nil, :nil], :not_published),
+    ("mixed", [:int(3), :nil, :nil], :out_of_range),
+    ("mixed", [:int(0), :int(-1), :nil], :wrong_type),
+    ("mixed", [:int(1), :int(-1), :int(0)], :wrong_type),
+    ("mixed", [:int(2), :int(0), :int(0)], :wrong_type),
+    ("mixed", [:int(0), :int(0), :int(3)], :out_of_range),
+    ("mixed", [:int(0), :int(2), :int(1)], :out_of_range),
+    ("mixed", [:int(0), :int(Int.min_value()), :int(Int.max_value())], :out_of_range),
+  ]
+
+  for (name, arguments, fault) in cases {
+    ann = start(edit machine, 96, arguments, (edit f, slots) => {
+      f.load_slice(name, slots[..1], slots[1], slots[2])
+    })
+
+    expect machine.run(ann, 100) == :faulted(in_main(0, "load_slice"), fault)
+  }
+}
+
+test "a slice of a published result pays once for items that repeat or contain each other" {
+  var machine = Machine()
+  shelf = Data.list(List.filled_by(20, product))
+  machine.publish("shelf", shelf)
+  maker = start(edit machine, ample, [:int(3)], (edit f, path) => {
+    (one, all) = (f.load_part("shelf", path), f.load_shared("shelf"))
+    f.list([one, one, all, one, all])
+  })
+
+  _ = finish(edit machine, maker)
+  machine.publish_result("picks", maker)
+  machine.withdraw("shelf")
+
+  from = each(0..5)
+  quota = 80 + 64 + 16 * (5 - from) + shelf.price()
+  ann = start_slicing(edit machine, quota - 1, "picks", from, 5)
+  expect machine.run(ann, 1) is :over_quota(_, _)
+  machine.set_quota(ann, quota)
+  expect machine.run(ann, 1) == :paused and machine.bill(ann) == quota
+  _ = audit(machine)
+}

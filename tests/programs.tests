@@ -31,6 +31,7 @@ pub type Kind =
   | load_shared
   | load_part
   | shared_size
+  | load_slice
   | jump
   | jump_if
   | jump_unless
@@ -175,6 +176,10 @@ fn random_ops(edit rng: Rng, program: Program, slot_count: Int, function_size: I
     }
     :load_part => return random_reading(edit rng, Op { kind, to: loose })
     :shared_size => return random_reading(edit rng, Op { kind, to: ints[1] })
+    :load_slice => {
+      to = pick(edit rng, [list, loose])
+      return random_reading(edit rng, Op { kind, to, from: [ints[0], int] })
+    }
     :jump => Op { kind, number: max(rng.below(function_size + 1), rng.below(function_size + 1)) }
     :jump_if | :jump_unless => {
       jump = Op { kind, from: [loose], number: rng.below(function_size + 1) }
@@ -266,6 +271,10 @@ fn build_function(number: Int, routine: Routine) -> Function {
       :load_shared => f.load_shared(op.text, into: to)
       :load_part => f.load_part(op.text, from, into: to)
       :shared_size => f.shared_size(op.text, from, into: to)
+      :load_slice => {
+        steps = from.size - 2
+        f.load_slice(op.text, from[..steps], from[steps], from[steps + 1], into: to)
+      }
       :jump => f.jump(labels[op.number])
       :jump_if => f.jump_if(from[0], labels[op.number])
       :jump_unless => f.jump_unless(from[0], labels[op.number])

@@ -80,7 +80,7 @@ fn add_step(edit f: Function, edit rng: Rng, function_number: Int) {
   (list, other_list) = slots[Int(pick(edit rng, [Kind.tags, :rows, :anything]))]
   (value, other_value) = pick(edit rng, slots)
   shared = pick(edit rng, shared_names)
-  match rng.below(36) {
+  match rng.below(39) {
     0 => f.int(pick(edit rng, numbers), into: number)
     1 => {
       small = f.int(pick(edit rng, [1, -1, 2]))
@@ -137,6 +137,20 @@ fn add_step(edit f: Function, edit rng: Rng, function_number: Int) {
     32 => {
       (name, slot) = pick(edit rng, [("title", text), ("price", number), ("tags", tags)])
       f.load_part(shared, [any_shared_index(edit f, edit rng, shared), f.string(name)], into: slot)
+    }
+    33 | 34 => {
+      start = any_shared_index(edit f, edit rng, shared)
+      f.load_slice(shared, [], start, f.shared_size(shared, []), into: rows)
+    }
+    35 => {
+      index = any_shared_index(edit f, edit rng, shared)
+      (path, slot): (List<Slot>, Slot) = match rng.below(3) {
+        0 => ([index], tags)
+        1 => ([index, f.string("tags")], tags)
+        else => ([index, f.string("title")], text)
+      }
+
+      f.load_slice(shared, path, f.int(0), f.shared_size(shared, path), into: slot)
     }
     else => f.load_shared(shared, into: rows)
   }

@@ -91,10 +91,24 @@ pub inline fn Arena.retain(edit self, edit account: Account, value: Value) {
 pub fn Arena.acquire(edit self, edit account: Account, site: Site, value: Value, price_limit: Int)
     fails OverQuota {
   :cell(id) = value else return
-  if price_limit > account.ledger.available() { @check_room(account, id) }
+  if price_limit > account.ledger.available() and not @is_reached(account, id) {
+    @check_room(account, @contents(id))
+  }
 
   bytes = @join_from(edit account, id, site)
   account.ledger.charge(site, bytes) catch _ { panic("a value costs no more than was checked") }
+}
+
+// Makes a list of values from outside, if it fits along with them.
+pub fn Arena.acquire_list(edit self, edit account: Account, site: Site, items: [Value]) -> Value
+    fails OverQuota {
+  contents = Contents.list(copy items)
+  @check_room(account, contents)
+  for item in items { @acquire(edit account, site, item, Int.max_value()) }
+  payment = account.pay(site, contents.price())
+  list = @insert(edit account, take payment, contents)
+  for item in items { @release(edit account, item) }
+  list
 }
 
 // Gives up a reference, and refunds everything that the account could only reach through it.
@@ -219,19 +233,17 @@ fn Cell.count_down_guest(edit self, edit account: Account, id: CellId) -> Site? 
 
 // Fails if the parts of a value that the account doesn't reach won't fit in its quota. It stops as
 // soon as it knows, so the work is limited by the quota, however large the value is.
-fn Arena.check_room(self, account: Account, root: CellId) fails OverQuota {
-  if @is_reached(account, root) { return }
-
-  var bytes = @contents(root).price(), seen = Set.of([root]), unvisited: List<CellId> = [root]
+fn Arena.check_room(self, account: Account, root: Contents) fails OverQuota {
+  var bytes = root.price(), seen = Set<CellId>(), unvisited: List<[Value]> = [root.children()]
   account.ledger.check(bytes)
-  while unvisited.pop() is some(id) {
-    for child in @contents(id).children() {
+  while unvisited.pop() is some(children) {
+    for child in children {
       :cell(child_id) = child else continue
       if seen.has(child_id) or @is_reached(account, child_id) { continue }
       bytes += @contents(child_id).price()
       account.ledger.check(bytes)
       seen.add(child_id)
-      unvisited.push(child_id)
+      unvisited.push(@contents(child_id).children())
     }
   }
 }

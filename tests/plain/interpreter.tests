@@ -165,6 +165,11 @@ inline fn Run.step(edit self, edit arena: Arena, published: Map<Text, Kept>, cod
       size = operations.size(arena, @follow(arena, published, name, path))
       @put(edit arena, to, :int(size))
     }
+    :load_slice(to, name, path, start, end) => {
+      part = @follow(arena, published, name, path)
+      made = operations.load_slice(edit arena, edit @account, site, part, @int(start), @int(end))
+      @put(edit arena, to, made)
+    }
     :jump(target) => next = target
     :branch(condition, truth, target) => if @bool(condition) == truth { next = target }
     :call(to, callee, arguments) => {

@@ -125,6 +125,24 @@ pub fn slice(
   }
 }
 
+pub fn load_slice(
+  edit arena: Arena,
+  edit account: Account,
+  site: Site,
+  part: Value,
+  start: Int,
+  end: Int,
+) -> Value {
+  all: List<Value> = match contents_of(arena, part) {
+    :string(_) => return slice(edit arena, edit account, site, part, start, end)
+    :list(items) => items
+    :record(items) => List.filled_by(items.size / 2, i => items[2 * i])
+  }
+
+  chosen = copy (all.slice(start, end) else fail Fault.out_of_range)
+  arena.acquire_list(edit account, site, chosen)
+}
+
 pub fn new_record(edit arena: Arena, edit account: Account, site: Site) -> Value {
   payment = account.pay(site, record_price(0))
   arena.insert(edit account, take payment, :record([]))

@@ -54,6 +54,7 @@ fn operation_of(instruction: Instruction) -> Str {
     :load_shared(_, _) => "load_shared"
     :load_part(_, _, _) => "load_part"
     :shared_size(_, _, _) => "shared_size"
+    :load_slice(_, _, _, _, _) => "load_slice"
     :jump(_) => "jump"
     :branch(_, truth, _) => if truth { "jump_if" } else { "jump_unless" }
     :call(_, _, _) => "call"
