@@ -17,7 +17,7 @@ import ./core/ledger
 import ./core/parcel { Parcel }
 import ./core/report
 import ./core/store {
-  Holds, Kept, Stake, Store, spares_marketplace, spares_other_sellers, spares_sellers,
+  Edition, Holds, Kept, Stake, Store, spares_marketplace, spares_other_sellers, spares_sellers,
 }
 import ./core/transfer
 import ./core/word { Address }
@@ -71,7 +71,8 @@ type SellerState { job: Job, parcel: Parcel = Parcel() }
 
 pub type Machine {
   store: Store = Store(),
-  published: Map<Text, Kept> = Map(),
+  published: Map<Text, Edition> = Map(),
+  edition_count: Int = 0,
   sellers: List<SellerState> = [],
 
   // Most scripts end in their first slice, so they take turns in the same room while it's cached.
@@ -279,7 +280,7 @@ pub fn Machine.publish(edit self, name: Str, data: Data) {
   // The old value goes first, so that the new one can have its room.
   @withdraw(name)
   kept = @store.add(data)
-  @published[name] = kept
+  @add_edition(name, kept)
 }
 
 // Publishes what the seller's last script returned. The result and the published value are one
@@ -293,7 +294,7 @@ pub fn Machine.publish_result(edit self, name: Str, seller: Seller) fails Misuse
   if not @sellers[seller.index].parcel.has_result() { fail :no_result }
   kept = @sellers[seller.index].parcel.share_result(edit @store)
   @withdraw(name)
-  @published[name] = kept
+  @add_edition(name, kept)
 }
 
 // Stops sharing a value, if one has that name. It's freed once nobody reaches it.
@@ -302,5 +303,10 @@ pub fn Machine.withdraw(edit self, name: Str) {
   claim all_are_untouched(old self, self)
   claim not @published.has(name) and other_names_are_untouched(old self, self, name)
 
-  if @published.swap_remove(name) is some(kept) { @store.discard(kept.value) }
+  if @published.swap_remove(name) is some(edition) { @store.discard(edition.kept.value) }
+}
+
+fn Machine.add_edition(edit self, name: Str, kept: Kept) {
+  @published[name] = Edition { number: @edition_count, kept }
+  @edition_count += 1
 }

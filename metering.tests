@@ -20,13 +20,14 @@ fn Machine.cell_count(self) -> Int {
 // Returns what each seller's script can reach, once it has run.
 pub fn audit(machine: Machine) -> List<Picture?> {
   parcels = machine.sellers.map(state => audit_parcel(state.parcel))
-  kept =
-    machine.published.values().map(each => each.value) + parcels.flat_map(((shared, _)) => shared)
+  kept = machine.published.values().map(each => each.kept.value)
+    + parcels.flat_map(((shared, _)) => shared)
   price = audit_store(machine.store, kept, machine.sellers.map(state => guest_of(state.job)))
   expect machine.marketplace_bill() == price + parcels.sum(((_, own_price)) => own_price)
 
   // A price that's too low would let a load pass a quota. One that's too high makes it slow.
-  for _, shared in machine.published {
+  for _, edition in machine.published {
+    shared = edition.kept
     expect shared.price == draw(Heap(), machine.store.heap, [shared.value]).price()
   }
 

@@ -6,6 +6,7 @@ pub table Fault    | message: Str {
   out_of_range     | "a position or a count is out of range"
   splits_character | "a slice would split a character"
   not_published    | "no shared value has that name"
+  republished      | "the shared value was replaced while the script was reading it"
 }
 
 Fault is Shown {

@@ -10,7 +10,7 @@ import ./parcel { Parcel }
 import ./program { Program, Reading }
 import ./sprint
 import ./stack { Stack }
-import ./store { Kept, Store, spares_others }
+import ./store { Edition, Kept, Store, spares_others }
 import ./values { frame_price }
 import ./word { Value, false_value, nil, true_value }
 
@@ -23,6 +23,9 @@ pub type Run {
   // The instruction that runs next.
   pub readonly position: Site = 0,
   site_count: Size = 0,
+
+  // The number of the edition that the script has read, by the name's position in `shared_names`.
+  ties: Map<u32, Int> = Map(),
 
   // The largest `footprint` of the earlier scripts whose room it still has.
   inherited: Int = 0,
@@ -77,7 +80,7 @@ fn Run.shrink_to_fit(edit self) {
 pub fn Run.resume(
   edit self,
   edit store: Store,
-  published: Map<Text, Kept>,
+  published: Map<Text, Edition>,
   program: Program,
   max_steps: Size,
 ) -> Value? {
@@ -134,6 +137,7 @@ pub fn Run.end(edit self, edit store: Store, edit parcel: Parcel, returned: Valu
 
   @account.guest.leave(edit store)
   @account.heap.clear(max_kept_bytes)
+  if not @ties.is_empty() { @ties = Map() }
 }
 
 pub fn Run.is_compact(self) -> Bool { @account.ledger.peak <= max_kept_bytes }
@@ -142,7 +146,7 @@ pub fn Run.is_compact(self) -> Bool { @account.ledger.peak <= max_kept_bytes }
 inline fn Run.step(
   edit self,
   edit store: Store,
-  published: Map<Text, Kept>,
+  published: Map<Text, Edition>,
   program: Program,
 ) -> Value? {
   claim spares_others((old @account).stake(old store), @account.stake(store))
@@ -230,7 +234,7 @@ inline fn Run.step(
     }
     :load_shared(to, at) => {
       name = program.string_at(at).utf8() else panic("a name was a Str")
-      Kept { value, price } = published.get(name) else fail Fault.not_published
+      Kept { value, price } = published.get(name)?.kept else fail Fault.not_published
       loaded = @account.load(edit store, site, value, price)
       @put(edit store, to, loaded)
     }
@@ -267,7 +271,7 @@ inline fn Run.step(
 fn Run.read_shared(
   edit self,
   edit store: Store,
-  published: Map<Text, Kept>,
+  published: Map<Text, Edition>,
   program: Program,
   reading: Reading,
   at: Int,
@@ -279,9 +283,13 @@ fn Run.read_shared(
 
   operands = program.operands_at(at)
   (name, path) = (operands[0], operands[1 + reading.bound_count..])
-  whole = published.get(program.shared_names[name]) else fail Fault.not_published
+  edition = published.get(program.shared_names[name]) else fail Fault.not_published
+  tie = @ties.get(name)
+  if tie is some(number) and number != edition.number { fail Fault.republished }
+
+  whole = edition.kept
   part = operations.follow(@account, store, whole.value, @stack.slots[@stack.base..], path)
-  match reading {
+  answer = match reading {
     :load_part => @account.load(edit store, @position, part, whole.price)
     :shared_size => {
       size = operations.size(@account, store, part)
@@ -292,6 +300,9 @@ fn Run.read_shared(
       operations.load_slice(edit @account, edit store, @position, part, start, end, whole.price)
     }
   }
+
+  if tie is none { @ties[name] = edition.number }
+  answer
 }
 
 inline fn Run.arithmetic(

@@ -34,9 +34,9 @@ expect calculate(:multiply, 1 << 32, 1 << 31) fails :overflow
 // The fast path hides the interpreter's common cases from every other test.
 test "an instruction does the same with the fast path and without it" (seed: u32) {
   set_time_limit(120s)
-  var rng = random.new(seed), store = Store(), published = Map<Text, Kept>()
-  for name in programs.shared_names {
-    published[name] = store.add(programs.random_shared(edit rng))
+  var rng = random.new(seed), store = Store(), published = Map<Text, Edition>()
+  for number, name in programs.shared_names {
+    published[name] = Edition { number, kept: store.add(programs.random_shared(edit rng)) }
   }
 
   for _ in 0..10 {

@@ -7,7 +7,7 @@ import ./ledger { OverQuota, Summary }
 import ./parcel { Parcel }
 import ./program { Program }
 import ./report { Peak }
-import ./store { Holds, Kept, Stake, Store, spares_others }
+import ./store { Edition, Holds, Stake, Store, spares_others }
 import ./values { frame_price }
 import ./word { Value }
 
@@ -128,7 +128,7 @@ pub fn Job.shed_inherited_room(edit self) {
 pub fn Job.resume(
   edit self,
   edit store: Store,
-  published: Map<Text, Kept>,
+  published: Map<Text, Edition>,
   max_steps: Size,
 ) -> Value? {
   claim spares_others((old self).stake(old store), @stake(store))

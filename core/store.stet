@@ -22,6 +22,9 @@ import ./word { Address, Value }
 // A value that the marketplace holds, and the price of all its parts.
 pub data Kept { value: Value, price: Int }
 
+// One publishing of a value under a name. No two in a machine have the same number.
+pub data Edition { number: Int, kept: Kept }
+
 pub type Store {
   pub readonly heap: Heap = Heap.with_marks(),
   pub readonly marketplace_bill: Int = 0,

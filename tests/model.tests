@@ -28,6 +28,7 @@ pub type Tenant {
   blamed: Map<Int, Location> = Map(),
   returned: Term? = none,
   own_nodes: Set<Term> = Set(),
+  tied_editions: Map<Text, Int> = Map(),
 }
 
 // `over_quota` holds all the bytes that the instruction needed.
@@ -37,6 +38,9 @@ pub type Model {
   pub readonly tenants: List<Tenant>,
   nodes: List<Node> = [],
   published: Map<Text, Term> = Map(),
+
+  // How many times each name has been published.
+  editions: Map<Text, Int> = Map(),
 }
 
 data Refused { needed: Int }
@@ -77,10 +81,12 @@ pub fn Model.set_quota(edit self, who: Int, quota: Int) -> Bool {
 pub fn Model.publish(edit self, name: Str, data: Data) {
   term = @term(data)
   @published[name] = term
+  @editions.increment(name)
 }
 
 pub fn Model.publish_result(edit self, name: Str, who: Int) -> Bool {
   @published[name] = @tenants[who].returned else return false
+  @editions.increment(name)
   true
 }
 
@@ -150,6 +156,9 @@ fn Model.step(edit self, who: Int) -> Ending {
         @admit(who, frames, here)
         frames[top].slots.pop()
         frames[top].slots[op.to] = value
+        if op.kind is :load_part | :shared_size | :load_slice {
+          @tenants[who].tied_editions[op.text] = @editions[op.text]
+        }
       }
     }
   } catch e {
@@ -249,10 +258,10 @@ fn Model.evaluate(edit self, who: Int, op: Op, inputs: [Term]) -> Term {
       @make(:list(fields.keys().sorted().map(name => fields[name].0)))
     }
     (:load_shared, _, _) => @published.get(op.text) else fail Fault.not_published
-    (:load_part, _, _) => @follow(op.text, inputs)
-    (:shared_size, _, _) => @evaluate(who, Op { kind: :size }, [@follow(op.text, inputs)])
+    (:load_part, _, _) => @follow(who, op.text, inputs)
+    (:shared_size, _, _) => @evaluate(who, Op { kind: :size }, [@follow(who, op.text, inputs)])
     (:load_slice, _, _) => {
-      var part = @follow(op.text, inputs[..inputs.size - 2])
+      var part = @follow(who, op.text, inputs[..inputs.size - 2])
       if @node_of(part) is some(:record(_)) {
         part = @evaluate(who, Op { kind: :field_names }, [part])
       }
@@ -263,8 +272,12 @@ fn Model.evaluate(edit self, who: Int, op: Op, inputs: [Term]) -> Term {
   }
 }
 
-fn Model.follow(self, name: Str, path: [Term]) -> Term {
+fn Model.follow(self, who: Int, name: Str, path: [Term]) -> Term {
   var part = @published.get(name) else fail Fault.not_published
+  if @tenants[who].tied_editions.get(name) is some(edition) and edition != @editions[name] {
+    fail Fault.republished
+  }
+
   for step in path {
     part = match (@node_of(part), step, @node_of(step)) {
       (some(:list(items)), :int(index), _) => items.get(index) else fail Fault.out_of_range

@@ -24,6 +24,9 @@ pub type Run {
   // The top frame's base, and the instruction that runs next.
   base: Int = 0,
   position: Site = 0,
+
+  // Whether each name that the script is tied to has been published again since.
+  is_replaced: Map<Text, Bool> = Map(),
 }
 
 // The run of a seller who hasn't started a script yet.
@@ -60,6 +63,10 @@ pub fn Run.peak(self) -> Peak? {
 }
 
 pub fn Run.set_quota(edit self, quota: Size) fails OverQuota { @account.ledger.set_quota(quota) }
+
+pub fn Run.note_publishing(edit self, name: Str) {
+  if @is_replaced.has(name) { @is_replaced[name] = true }
+}
 
 // Runs until the script returns a value or the steps run out. That value is still in the first
 // frame, so the caller can take a reference to it before it calls `end`.
@@ -189,12 +196,19 @@ inline fn Run.step(edit self, edit arena: Arena, published: Map<Text, Kept>, cod
     }
   }
 
+  if code.instructions[site] is :load_part(_, name, _)
+      | :shared_size(_, name, _)
+      | :load_slice(_, name, _, _, _) {
+    @is_replaced[name] = false
+  }
+
   @position = next
   none
 }
 
 fn Run.follow(self, arena: Arena, published: Map<Text, Kept>, name: Str, path: [Local]) -> Value {
   var part = published.get(name)?.value else fail Fault.not_published
+  if @is_replaced.get(name) == true { fail Fault.republished }
   for slot in path {
     part = match @get(slot) {
       :int(index) => operations.item(arena, part, index)

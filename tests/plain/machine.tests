@@ -116,6 +116,7 @@ pub fn Machine.withdraw(edit self, name: Str) {
 fn Machine.bind(edit self, name: Str, kept: Kept) {
   @withdraw(name)
   @published[name] = kept
+  for edit state in @sellers { state.run.note_publishing(name) }
 }
 
 fn keep(edit arena: Arena, edit marketplace: Account, kept: Kept) {
