@@ -30,6 +30,7 @@ fn main() {
   loads_of_a_large_scripts_result()
   loads_of_a_flat_value("a long shared string", :string("x".repeat(4 << 20)))
   loads_of_a_flat_value("a long shared list of numbers", :list(List.filled(250_000, :int(7))))
+  for count in [5000, 50_000, 500_000] { reads_of_parts(count) }
 }
 
 // Repeats `body` on a list until the quota stops it, and then frees it all.
@@ -183,6 +184,58 @@ fn loads_of_a_flat_value(description: Str, value: Data) {
   seller = machine.add_seller(quota)
   machine.start(seller, Script.link(f))
   finish_soon(name, "no search for each load", edit machine, seller)
+}
+
+// If a read took time for the rest of the value, or for what the script had collected, the largest
+// of these would take minutes.
+fn reads_of_parts(count: Size) {
+  var machine = Machine()
+  fields = List.filled_by(count, number => ("product code {number}", product(number)))
+  machine.publish("by code", :record(Map.of_pairs(fields)))
+  machine.publish("catalog", :list(List.filled_by(count, product)))
+  machine.publish("text", :string("x".repeat(100 * count)))
+  machine.publish("product", product(0))
+
+  collect("products of a list", edit machine, count, (edit f, i) => f.load_part("catalog", [i]))
+  collect("products of a record", edit machine, count, (edit f, i) => {
+    code = f.string("product code ")
+    f.extend(code, f.to_string(i))
+    f.load_part("by code", [code])
+  })
+
+  collect("products of a result", edit machine, count, (edit f, i) => f.load_part("collected", [i]))
+  collect("products, among loads that are dropped", edit machine, count, (edit f, i) => {
+    f.clear(f.load_part("product", []))
+    f.clear(f.load_part("collected", [i]))
+    f.load_part("catalog", [i])
+  })
+
+  collect("sizes", edit machine, count, (edit f, _) => f.shared_size("by code", []))
+  for name in ["catalog", "by code", "text"] {
+    collect("slices of \"{name}\"", edit machine, count, (edit f, i) => {
+      f.load_slice(name, [], i, f.add(i, f.int(1)))
+    })
+  }
+}
+
+// Makes a list of that many answers, and publishes it as "collected". It runs with room to spare,
+// and then with just enough, where a part has to be measured before it's loaded.
+fn collect(what: Str, edit machine: Machine, count: Size, answer: fn(edit Function, Slot) -> Slot) {
+  var f = Function("main")
+  answers = f.list()
+  count_to(edit f, f.int(count), (edit g, i) => g.append(answers, answer(edit g, i)))
+  f.give_back(answers)
+
+  (seller, script) = (machine.add_seller(1 << 40), Script.link(f))
+  for room in ["ample", "exact"] {
+    name = "collecting {count.with_commas()} {what}, with an {room} quota"
+    machine.start(seller, script)
+    finish_soon(name, "time for just what's read", edit machine, seller)
+    machine.set_quota(seller, machine.peak(seller)?.bytes else panic("it ran"))
+  }
+
+  machine.publish_result("collected", seller)
+  machine.discard_result(seller)
 }
 
 // A product is four values: its record, two names and a title.

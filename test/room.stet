@@ -21,6 +21,7 @@ fn main() {
   after("a shared value that's walked", walker())
   after("a list of lists that's freed", freed_lists())
   after("a long report", long_report())
+  after("a page of a shared value", pager())
 
   (spin, echo, shrinking) = (spinner(), echoer(), shrinker())
   large = Data.list(List.filled(1100, :string("x".repeat(100))))
@@ -192,5 +193,11 @@ fn walker() -> Script {
   var f = Function("main")
   tags = f.load_shared("tags")
   f.slice(tags, f.int(0), f.size(tags), into: tags)
+  Script.link(f)
+}
+
+fn pager() -> Script {
+  var f = Function("main")
+  f.load_slice("tags", [], f.int(0), f.shared_size("tags", []))
   Script.link(f)
 }
