@@ -59,8 +59,8 @@ pub inline fn Gauge.price_with_items(
 ) -> Int {
   claim identical(self, old self)
 
-  var bytes = cell_price, span = items
-  while bytes <= limit {
+  var bytes = cell_price, next = some(items)
+  while bytes <= limit and next is some(span) {
     invariant every place, flag in @is_seen { not flag or @seen.has(place) }
 
     for index in span.start..span.end {
@@ -76,8 +76,7 @@ pub inline fn Gauge.price_with_items(
       @unvisited.push(item.address())
     }
 
-    next = @unvisited.pop() else break
-    span = Span.of_parts(heap, next)
+    next = @unvisited.pop().map(at => Span.of_parts(heap, at))
   }
 
   for place in @seen { @is_seen[place] = false }
