@@ -25,6 +25,12 @@ spec fn other_names_are_untouched(before: Machine, after: Machine, name: Str) ->
   }
 }
 
+// Whether a name has an edition whose number has never been used, since the count never falls.
+spec fn has_new_edition(before: Machine, after: Machine, name: Str) -> Bool {
+  after.published.get(name) is some(edition)
+    and before.edition_count <= edition.number < after.edition_count
+}
+
 spec fn shares_the_same(before: Machine, after: Machine) -> Bool {
   identical(after.store, before.store) and identical(after.published, before.published)
 }
@@ -40,6 +46,12 @@ spec fn keeps_result(before: Machine, after: Machine, seller: Seller) -> Bool {
         after.sellers.get(seller.index)?.parcel,
         before.sellers.get(seller.index)?.parcel,
       ))
+}
+
+spec fn keeps_ties(before: Machine, after: Machine, seller: Seller) -> Bool {
+  before.sellers.get(seller.index) is some(was)
+    and after.sellers.get(seller.index) is some(now)
+    and now.job.keeps_ties_of(was.job)
 }
 
 spec fn Machine.has_result(self, seller: Seller) -> Bool {

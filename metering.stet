@@ -79,6 +79,7 @@ pub type Machine {
   spare_runs: List<Box<Run>> = [],
 }
   claim every run in @spare_runs { run.account.guest.holds_nothing() }
+  claim every pub method { @edition_count >= old @edition_count }
 
 pub fn Machine.new() -> Machine {
   claim result.is_counted()
@@ -109,6 +110,7 @@ pub fn Machine.set_quota(edit self, seller: Seller, quota: Size) fails OverQuota
   claim @is_running(seller) == (old self).is_running(seller)
   claim @highest_bill(seller) == (old self).highest_bill(seller)
   claim keeps_result(old self, self, seller)
+  claim keeps_ties(old self, self, seller)
 
   @sellers[seller.index].job.set_quota(quota)
 }
@@ -191,6 +193,7 @@ pub fn Machine.run(edit self, seller: Seller, max_steps: Size) -> Outcome fails 
   claim if succeeds and result is :finished | :faulted(_, _) { @bill(seller) == 0 }
   claim if succeeds and result is :finished { @has_result(seller) }
   claim @highest_bill(seller) >= (old self).highest_bill(seller)
+  claim if @is_running(seller) { keeps_ties(old self, self, seller) }
 
   // Only what doesn't fit is refused.
   claim if succeeds and result is :over_quota(_, refusal) {
@@ -275,6 +278,7 @@ pub fn Machine.discard_result(edit self, seller: Seller) {
 // the old value keeps it, so this changes no seller's bill.
 pub fn Machine.publish(edit self, name: Str, data: Data) {
   claim all_are_untouched(old self, self)
+  claim has_new_edition(old self, self, name)
   claim @published.has(name) and other_names_are_untouched(old self, self, name)
 
   // The old value goes first, so that the new one can have its room.
@@ -289,6 +293,7 @@ pub fn Machine.publish_result(edit self, name: Str, seller: Seller) fails Misuse
   claim only_result_is_touched(old self, self, seller)
   claim fails == not (old self).has_result(seller)
   claim if fails { identical(self, old self) } else { @published.has(name) and @has_result(seller) }
+  claim if succeeds { has_new_edition(old self, self, name) }
   claim other_names_are_untouched(old self, self, name)
 
   if not @sellers[seller.index].parcel.has_result() { fail :no_result }

@@ -36,6 +36,12 @@ const max_kept_bytes = 256 << 10
 
 pub fn Run.new() -> Run { Run {} }
 
+pub spec fn Run.tie(self, name: u32) -> Int? { @ties.get(name) }
+
+pub spec fn Run.keeps_ties_of(self, before: Run) -> Bool {
+  every name: u32 { before.tie(name) is none or @tie(name) == before.tie(name) }
+}
+
 // `bill` is the price of the first frame and the arguments.
 pub fn Run.start(edit self, quota: Size, program: Program, bill: Int, edit parcel: Parcel) {
   claim @account.ledger.quota == quota and @account.ledger.bill == bill
@@ -89,6 +95,7 @@ pub fn Run.resume(
   claim @account.ledger.peak >= old @account.ledger.peak
   claim if fails and max_steps == 1 { identical(self, old self) and identical(store, old store) }
   claim if fails OverQuota(refusal) { @account.ledger.is_refused_with(refusal) }
+  claim @keeps_ties_of(old self)
 
   var steps_left: Int = max_steps
   while steps_left > 0 {
@@ -120,7 +127,7 @@ inline fn Run.is_sparse(self) -> Bool {
 // Refunds everything that the script holds, which has to be its whole bill, and lets go of it. Its
 // result, if it has one, is moved out first, and then its own cells go all at once.
 pub fn Run.end(edit self, edit store: Store, edit parcel: Parcel, returned: Value?) {
-  claim @account.guest.holds_nothing()
+  claim @account.guest.holds_nothing() and @ties.is_empty()
   claim spares_others((old @account).stake(old store), @account.stake(store))
   claim @account.ledger.bill == 0
   claim if returned is none { identical(parcel, old parcel) } else { parcel.has_result() }
@@ -154,6 +161,7 @@ inline fn Run.step(
   claim if sprint.is_return(program, old @position) { succeeds }
   claim @account.ledger.peak >= old @account.ledger.peak
   claim if fails OverQuota(refusal) { (old @account.ledger).is_refused_with(refusal) }
+  claim @keeps_ties_of(old self)
 
   site = @position
   var next = site + 1
@@ -280,6 +288,18 @@ fn Run.read_shared(
   claim if fails { identical(self, old self) and identical(store, old store) }
   claim @account.ledger.peak >= old @account.ledger.peak
   claim if fails OverQuota(refusal) { @account.ledger.is_refused_with(refusal) }
+  claim if reading is :shared_size {
+    not (fails OverQuota(_)) and identical(@account.ledger, old @account.ledger)
+  }
+
+  // An answer ties the script to the edition that it came from, and no tie ever changes.
+  spec name_read = program.operands_at(at)[0]
+  claim if succeeds {
+    published.get(program.shared_names[name_read]) is some(current)
+      and @tie(name_read) == current.number
+  }
+
+  claim @keeps_ties_of(old self)
 
   operands = program.operands_at(at)
   (name, path) = (operands[0], operands[1 + reading.bound_count..])

@@ -53,6 +53,10 @@ pub spec fn Job.stake(self, store: Store) -> Stake {
 
 pub spec fn Job.highest_bill(self) -> Int { @run?.account.ledger.peak else @summary.peak }
 
+pub spec fn Job.keeps_ties_of(self, before: Job) -> Bool {
+  if before.run is some(earlier) { @run is some(run) and run.keeps_ties_of(earlier) } else { true }
+}
+
 // The number of strings, lists and records, for tests.
 pub fn Job.cell_count(self) -> Int { @run?.account.heap.cell_count() else 0 }
 
@@ -132,7 +136,7 @@ pub fn Job.resume(
   max_steps: Size,
 ) -> Value? {
   claim spares_others((old self).stake(old store), @stake(store))
-  claim @quota() == (old self).quota() and @is_active()
+  claim @quota() == (old self).quota() and @is_active() and @keeps_ties_of(old self)
   claim if fails and max_steps == 1 { identical(self, old self) and identical(store, old store) }
 
   program = @program else panic("an active job has a script")

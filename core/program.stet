@@ -62,6 +62,8 @@ pub type Program {
 }
 
 pub fn Program.new(code: Code) -> Program {
+  claim every name in result.shared_names { result.shared_names.count_of(name) == 1 }
+
   var program = Program { routines: code.routines }, names = Map<Text, u32>()
   program.ops.reserve_exact(code.instructions.size)
   for instruction in code.instructions {
