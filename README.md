@@ -50,7 +50,7 @@ A `Function` has a method for each instruction, and core/builder.stet describes 
 | Numbers and tests | `int`, `bool`, `add`, `subtract`, `multiply`, `divide`, `remainder`, `equal`, `less` |
 | Strings and lists | `string`, `to_string`, `list`, `append`, `extend`, `repeat`, `slice`, `size`, `item` |
 | Records | `record`, `set_field`, `field`, `field_names` |
-| Shared values | `load_shared` |
+| Shared values | `load_shared`, `load_part`, `shared_size`, `load_slice` |
 | Control | `label`, `place`, `here`, `jump`, `jump_if`, `jump_unless`, `call`, `give_back` |
 
 Values are immutable. `append`, `extend` and `set_field` give their slot a new value, and every other reference keeps the old one.
@@ -58,6 +58,85 @@ Values are immutable. `append`, `extend` and `set_field` give their slot a new v
 A function's name may have at most 255 bytes, since a report repeats it. `Script.link` fails with `name_too_long` for a longer one. Names of fields and of published values have no limit.
 
 A slot or a label belongs to the function that made it. Passing it to another panics at that call, whatever the two are named. The one exception is two functions with the same name and parameter count that were built by the same calls, up to and including the one that made the slot or label, as a copy is. It means the same in both, so both accept it. A parameter's slot counts as made with its function.
+
+## Reading part of a shared value
+`load_shared` needs quota for the whole value. These three take its name and a path, and need quota only for what their answer reaches and the script didn't already.
+
+| Method | Gives |
+|-|-|
+| `load_part` | The shared part itself, and not a copy |
+| `shared_size` | That part's `size`. It bills nothing, so it's never refused |
+| `load_slice` | A `slice` of that list or string, or of that record's `field_names`. The new list or string is the script's own, and its items are the shared ones |
+
+A path is a list of slots, of any length, and each one's value is a step. A number picks a list's item, from 0, and is out of range if there's none. A string picks a record's field, or nil if it's missing. Any other step has the wrong type.
+
+```stet
+import market/metering { Data, Function, Machine, Script }
+
+// Gives the title of the product whose position is its argument.
+fn lookup() -> Script {
+  var f = Function("lookup", parameter_count: 1)
+  f.give_back(f.load_part("catalog", [f.parameter(0), f.string("title")]))
+  Script.link(f)
+}
+
+// Adds up every price. Its argument is the number of products in a page.
+fn total() -> Script {
+  var f = Function("total", parameter_count: 1)
+  (size, price) = (f.shared_size("catalog", []), f.string("price"))
+  (sum, start) = (f.int(0), f.int(0))
+  (load, done) = (f.label(), f.label())
+
+  next_page = f.here()
+  f.jump_unless(f.less(start, size), done)
+  end = f.add(start, f.parameter(0))
+  f.jump_if(f.less(end, size), load)
+  f.assign(size, into: end)  // The last page may be short.
+  f.place(load)
+
+  // The previous page goes first, so that the quota needn't hold two.
+  page = f.slot()
+  f.clear(page)
+  f.load_slice("catalog", [], start, end, into: page)
+  f.assign(end, into: start)
+
+  index = f.int(0)
+  next_product = f.here()
+  f.jump_unless(f.less(index, f.size(page)), next_page)
+  f.add(sum, f.field(f.item(page, index), price), into: sum)
+  f.add(index, f.int(1), into: index)
+  f.jump(next_product)
+
+  f.place(done)
+  f.give_back(sum)
+  Script.link(f)
+}
+
+fn product(number: Int) -> Data {
+  :record(Map.of_pairs([("price", :int(number)), ("title", :string("Product {number}"))]))
+}
+
+fn main() {
+  var machine = Machine()
+  machine.publish("catalog", :list(List.filled_by(10_000, product)))  // It costs 3.6 MB.
+  ann = machine.add_seller(quota: 15_000)
+
+  for (script, argument) in [(lookup(), 1234), (total(), 30)] {
+    machine.start(ann, script, [:int(argument)])
+    if machine.run(ann, max_steps: 1_000_000) is :finished and machine.peak(ann) is some(peak) {
+      Console.print("{machine.result(ann)}, with a peak of {peak.bytes} bytes")
+    }
+  }
+}
+```
+```text
+"Product 1234", with a peak of 225 bytes
+49995000, with a peak of 11487 bytes
+```
+
+**A script never pages through two editions.** Each `publish` or `publish_result` makes a new edition of its name, even of the same value. The first of these three instructions to succeed on a name ties the script to that edition until it ends, and one that later finds another faults with `republished`. You can then start the script again. A tie keeps no value alive and isn't billed, and `load_shared` neither makes one nor checks one.
+
+Faults come before any refusal, in this order: the name isn't published, the edition differs, the first bad step, and then whatever `size` or `slice` would find wrong.
 
 ## The machine
 | For | Methods |
@@ -81,8 +160,8 @@ A seller pays for its script's frames, and once for each value that can be reach
 - **A new value has to fit beside the one that it replaces.** But if the script made a value and refers to it just once, `append`, `extend` and `set_field` need room only for what they add.
 - **A shared value is stored once, and each seller that reaches it pays in full.** So nobody's bill goes up when someone else lets go.
 - **A result moves to the marketplace's bill** when its script finishes, and stays there until it's discarded or the seller starts another script. Published values are on that bill too, and it has no quota.
-- **The bill isn't the process's size.** Most values take less than their price, but a number that needs all 64 bits takes 24 bytes and is billed as its slot. The bill leaves out a script's code, and the report's 4 bytes for each instruction and 32 for each that has been charged. A walked shared value takes about 50 bytes a part to count, which is three times the price of a list of 64-bit numbers, and a copy from `result` can take over three times its price too. Room that has been freed is also kept for reuse. A script that filled a 100 MB quota with frames, then each size of value in turn and then a string made the process 247 MB.
-- **Publishing sets aside room for measuring,** so that a `load_shared` can be refused without allocating. That's a sixteenth of the shared heap's size, plus a reserve as large as that heap, which is touched only as needed. It's on no bill. A copy of a `Machine` lacks the reserve, and takes it when it first needs it, which may be for a load that's refused.
+- **The bill isn't the process's size.** Most values take less than their price, but a number that needs all 64 bits takes 24 bytes and is billed as its slot. The bill leaves out a script's code and its ties, and the report's 4 bytes for each instruction and 32 for each that has been charged. A walked shared value takes about 50 bytes a part to count, which is three times the price of a list of 64-bit numbers, and a copy from `result` can take over three times its price too. Room that has been freed is also kept for reuse. A script that filled a 100 MB quota with frames, then each size of value in turn and then a string made the process 247 MB.
+- **Publishing sets aside room for measuring,** so that a load can be refused without allocating. That's a sixteenth of the shared heap's size, plus a reserve as large as that heap, which is touched only as needed. It's on no bill. A copy of a `Machine` lacks the reserve, and takes it when it first needs it, which may be for a load that's refused.
 - **A seller's spare room follows its own script.** Scripts take turns in up to eight workspaces that the machine keeps, each from a script that held at most 256 KB. One that has to wait gives up the room that others left there, if that's out of proportion to its own. In test/room.stet, 5,000 small sellers that wait after large ones take 7 MB.
 
 ## Speed
@@ -94,11 +173,14 @@ test/day.stet is a marketplace's day: 1,000 sellers make 500,000 runs of about 1
 | A pass that makes a string, bills it and frees another | 32 ns |
 | A pass that loads a small shared value and drops it | 80 ns |
 | 100 sellers loading a catalog of 10,000 products, and adding up its prices | 50 ms |
+| Collecting 5,000, 50,000 and 500,000 products of a list by `load_part` | 1, 10 and 230 ms |
+| The same from a record, by product code | 2, 20 and 360 ms |
 | Stopping a runaway list at 256 MB, and freeing it | 0.1 s |
 
 - **Copying a reference changes one count,** and the peak report adds constant work to each charge. When a script ends, its values are read once to check its bill, which is about 6% of the day, and are then freed all at once.
 - **Loading a shared value usually doesn't walk it.** The seller pays its known price. Each time that the script lets go of the value, its memory is searched, and only the parts that it kept are walked. So load a large value before a loop, and not inside it.
 - **A value is walked,** at about 50 ns a part, if it's a published result that refers to other shared values, if it has few parts beside what the script already holds, if the script holds eight others whole, or if its whole price doesn't fit in the quota. `publish_result` also walks a result once, to price it.
+- **Reading a part takes time for its path and what it loads.** A field is found by a binary search. The part is walked unless the script already reaches it, and measured first if the whole value wouldn't fit in the quota.
 - **Building and linking take about 0.2 µs an instruction,** mostly for the digest that tells one function's slots from another's. So link a script once, and keep it.
 - **`max_steps` counts instructions and not time,** and one instruction can take time in proportion to the quota.
 
@@ -121,6 +203,8 @@ These hold for calls that return. Nothing proves that a call won't panic.
 | A string made by `string`, `to_string`, `repeat` or `slice` is charged at exactly its price. So is an empty record, and a string that the interpreter's `extend` copies. The fast path refunds exactly the price of a string that it frees. | These claims use the code's own prices too. Other charges and refunds are checked at run time, in total. |
 | Nothing that's done for one seller changes another's bill, quota, report, frames, arguments or result. Publishing and withdrawing change nobody's, except that `publish_result` moves that result to the store. | This leaves out the shared values that they refer to, which the next row covers. |
 | No call but `publish` and `publish_result` changes or frees a shared value that another seller holds or has loaded whole. Running and canceling also leave the marketplace's shared values intact. | It has the condition below. That a seller holds every shared value that it can reach is only tested, and so is that a script's own values don't change. So is that a name loads what was published, and that the other calls spare the shared values which only the marketplace holds. |
+| When `load_part`, `shared_size` or `load_slice` answers, the script is tied to the edition that the name has then. `run` and `set_quota` never change or drop a tie while the script is running. Each publishing gives its edition a number that no earlier one had. | That the answer is the right part of that edition is only tested. So are which fault a tied script gets, that `load_shared` ignores ties, and that a new script has none. |
+| `shared_size` is never refused, and charges nothing. | That `load_part` and `load_slice` need quota only for what they newly reach is only tested. |
 | A report's blame adds up to its peak. The peak is never below the bill. `start` sets it to the bill, `run` never lowers it, and `cancel` and `set_quota` leave it alone. | That it's no higher than the bill has been is only tested. So are which instructions are blamed, and their order. |
 | `Script.link` fails with `name_too_long` just when a function's name has over 255 bytes, and no part of a report's blame has a longer one. | Which name the error holds is only tested. So is that the whole report is in proportion to its peak. |
 
@@ -136,10 +220,10 @@ If one of these fails, the machine has a bug. It panics, which stops every selle
 ### Only tested
 - **That the bill is exactly what the seller can reach,** that the right instructions are blamed, and what each instruction computes. Three sellers take turns at random programs, which use every instruction, up to four functions and frames of many sizes. After each step they're compared with a model that walks the whole heap.
 - **That a value which a script can reach never changes, and that nothing leaks.** After each of those steps, an audit works out every count, charge, hold and loan again, and compares each value with the model's.
-- That the fast path does what the interpreter does, and that every outcome, refusal, bill, result and report is the same as that of tests/plain, which is this machine as it was before it was tuned.
+- That the fast path does what the interpreter does, and that every outcome, refusal, bill, result and report is the same as that of tests/plain, which is this machine without its tuning.
 - That a refusal comes before the allocation, and that an instruction which just fits is accepted. Each instruction that pays is refused by one byte while its allocations are counted. They're also counted for each single step of the random programs that's refused.
 - That counts are right past 16 bits, for each way of making a reference.
 - That a waiting or idle seller keeps no room that an earlier script needed, in test/room.stet.
-- That deep nesting and runaway scripts are handled at a quota of 256 MB, and that a few kinds of repeated load stay cheap, in test/full_size.stet.
+- That deep nesting and runaway scripts are handled at a quota of 256 MB, and that a few kinds of repeated load stay cheap, including half a million reads of parts, in test/full_size.stet.
 - That `start`, `publish` and `Data.text` take data that's a million deep or has thousands of deep branches, and don't stall on it, in tests/nesting.tests and test/deep_data.stet.
 - That another function's slot or label panics, in tests/ownership.tests, which tries functions that differ in any one method or argument. Each call compares SHA-256 digests of the functions' calls, so it relies on those not colliding.

@@ -275,7 +275,8 @@ pub fn Machine.discard_result(edit self, seller: Seller) {
 }
 
 // Shares a value with every seller, in place of any that had that name. A script that has loaded
-// the old value keeps it, so this changes no seller's bill.
+// the old value keeps it, so this changes no seller's bill. One that's tied to the old edition
+// faults if it reads another part.
 pub fn Machine.publish(edit self, name: Str, data: Data) {
   claim all_are_untouched(old self, self)
   claim has_new_edition(old self, self, name)

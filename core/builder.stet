@@ -217,6 +217,9 @@ pub fn Function.load_shared(edit self, name: Str, into: Slot? = none) -> ignorab
 //
 // Each slot of the path is a step. A number picks a list's item, and a string picks a record's
 // field, or nil if it's missing.
+//
+// This and the next two tie the script to the name's edition, and fault with `republished` if it's
+// tied to another.
 pub fn Function.load_part(
   edit self,
   name: Str,
