@@ -1,7 +1,7 @@
 # Notes
 
 ## Open questions
-None.
+- Should a script that's paging through a name be able to outlast a `publish_part`? Today it can't. Rule 12 outranks "every way of reading gives the changed value", so it faults with `republished`, whichever part changed. If prices change between most slices, a long script may never finish, unless it uses `load_shared`.
 
 ## Rules that must always hold
 1. I'm charged exactly once for each value that my script can reach, however many references lead to it, and for nothing that it can't.
@@ -16,6 +16,8 @@ None.
 10. A slot or label that belongs to another function is never silently taken for a different one of mine.
 11. Reading part of a shared value needs quota only for what the answer newly reaches, however large the rest is.
 12. `load_part`, `shared_size` and `load_slice` never give one run of my script answers from two editions of one name.
+13. After `publish_part`, the name has the same contents as if I had edited my own copy and published that.
+14. A `publish_part` that fails changes nothing.
 
 ## Other rules
 - A seller runs one script at a time, so its bill is that script's.
@@ -27,7 +29,10 @@ None.
 - A refused script stays at the refused instruction, so the host can raise its quota and run it again. A fault ends the script.
 - A quota can't be lowered below the current bill.
 - Every seller can load every published value. Loading a name that isn't published is a fault.
-- Replacing or withdrawing a published value doesn't affect what a script has already loaded of it.
+- Replacing, changing or withdrawing a published value doesn't affect what a script has already loaded of it, a result, or another name that shares it.
+- Each `publish_part` that succeeds makes a new edition, even if it puts the data that was there.
+- `publish_part` changes just the place that its path leads to, even if a published result has the same list or record in other places.
+- A change makes new lists and records along its path, and shares the rest, including the fields' names. So whoever reaches both the old value and the new pays for both paths, and once for the rest.
 - A tie outlasts a withdrawal. A script that's tied to a name faults with `not_published` if it reads it while it's withdrawn, and with `republished` if it has been published again.
 - A read that gives nil or a number ties the script like any other. Two names have their own editions and ties, even if they share one value.
 - A report covers the seller's current or latest script. If the bill reaches its peak twice, the first time is reported, and a refused operation isn't counted.
@@ -40,4 +45,4 @@ None.
 - `name_too_long` comes before any other link error, and holds the first such name: main's, and then the helpers' in order, called or not.
 - Using another function's slot or label, with the one exception in README.md, or placing a label twice, is the host's bug, and panics. Mixing up two machines' sellers may go unnoticed.
 - For that exception, calls are the same only if their methods and arguments are. `here` isn't the same as `label` and then `place`. `parameter` changes nothing, and doesn't count.
-- `start` and `publish` take `Data` of any depth, and its `price` and `text` work on it too. Stet's own `==` can overflow the stack on very deep data.
+- `start`, `publish` and `publish_part` take `Data` of any depth, and its `price` and `text` work on it too. Stet's own `==` can overflow the stack on very deep data.
