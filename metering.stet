@@ -288,6 +288,18 @@ pub fn Machine.publish(edit self, name: Str, data: Data) {
   @add_edition(name, kept)
 }
 
+// Puts data at the end of a path in a published value, as a new edition that shares the rest with
+// the old one. The steps are read as `load_part` reads them, and fail with its faults. The last may
+// name a new field.
+pub fn Machine.publish_part(edit self, name: Str, path: [Data], data: Data) fails Fault {
+  whole = @published.get(name)?.kept else fail :not_published
+  if path.is_empty() { return @publish(name, data) }
+
+  kept = @store.add_changed(whole, path, data)
+  @withdraw(name)
+  @add_edition(name, kept)
+}
+
 // Publishes what the seller's last script returned. The result and the published value are one
 // value.
 pub fn Machine.publish_result(edit self, name: Str, seller: Seller) fails Misuse {

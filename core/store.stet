@@ -9,15 +9,16 @@
 // own, and a cell's note is the number of its guests. No account changes another's counts, and a
 // cell is freed once no account has one, unless it's on loan (loans.stet).
 
-part loans, store_isolation, store_proofs
+part loans, store_changes, store_isolation, store_proofs
 
 import bitset { BitSet }
+import ./fault { Fault }
 import ./gauge { Gauge, Span }
-import ./heap { Cell, Contents, Heap, Tally }
+import ./heap { Cell, Contents, Heap, Tally, list_kind, record_kind }
 import ./ledger { Ledger, LineId, OverQuota, Site }
 import ./transfer { Data }
 import ./values { list_price }
-import ./word { Address, Value }
+import ./word { Address, Value, nil }
 
 // A value that the marketplace holds, and the price of all its parts.
 pub data Kept { value: Value, price: Int }

@@ -1,0 +1,190 @@
+// Changing one part of a published value.
+
+import metering { Data, Fault, Function, Machine, Script, Seller, audit }
+import ./parts {
+  ample, catalog_price, finish, in_main, machine_with_catalog, product, start, start_lookup,
+}
+
+fn field_of(number: Int, name: Str) -> List<Data> { [:int(number), :string(name)] }
+
+fn listing(price: Int, title: Str) -> Data {
+  :record(Map.of_pairs([("price", :int(price)), ("title", :string(title))]))
+}
+
+fn look_up(edit machine: Machine, path: [Data]) -> (Data, Int) {
+  seller = start_lookup(edit machine, ample, path)
+  finish(edit machine, seller)
+}
+
+fn start_whole_load(edit machine: Machine, quota: Size, name: Str) -> Seller {
+  start(edit machine, quota, [], (edit f, _) => f.load_shared(name))
+}
+
+fn contents(edit machine: Machine, name: Str) -> Data {
+  seller = start_whole_load(edit machine, ample, name)
+  data = finish(edit machine, seller).0
+  machine.discard_result(seller)
+  data
+}
+
+test "a new price is read by a lookup and by a whole load, and the rest stays" {
+  var machine = machine_with_catalog()
+  machine.publish_part("catalog", field_of(1234, "price"), :int(999))
+  expect machine.marketplace_bill() == catalog_price
+  expect look_up(edit machine, [:int(1234)]) == (listing(999, "Product 1234"), 406)
+  expect look_up(edit machine, [:int(1235)]).0 == product(1235)
+
+  ann = start(edit machine, ample, [], (edit f, _) => {
+    (all, price) = (f.load_shared("catalog"), f.string("price"))
+    (total, index) = (f.int(0), f.int(0))
+    again = f.here()
+    f.add(total, f.field(f.item(all, index), price), into: total)
+    f.add(index, f.int(1), into: index)
+    f.jump_if(f.less(index, f.size(all)), again)
+    total
+  })
+
+  expect finish(edit machine, ann).0 == :int(49_994_765)
+}
+
+test "a changed catalog needs quota for exactly its new price" {
+  var machine = machine_with_catalog()
+  machine.publish_part("catalog", field_of(1234, "title"), :string("Blue mug"))
+  expect machine.marketplace_bill() == 3_578_950
+
+  var f = Function("main")
+  f.load_shared("catalog")
+  ann = machine.add_seller(3_578_997)
+  machine.start(ann, Script.link(f))
+  expect machine.run(ann, 100) is :over_quota(_, _)
+  machine.set_quota(ann, 3_578_998)
+  expect finish(edit machine, ann) == (:nil, 3_578_998)
+
+  machine.withdraw("catalog")
+  expect machine.marketplace_bill() == 0
+}
+
+test "a new field is billed with its name, and nil doesn't remove it" {
+  var machine = machine_with_catalog()
+  machine.publish_part("catalog", field_of(1234, "color"), :string("red"))
+  expect machine.marketplace_bill() == 3_579_122
+  machine.publish_part("catalog", field_of(1234, "color"), :nil)
+  expect machine.marketplace_bill() == 3_579_055
+
+  ann = start(edit machine, ample, [:int(1234)], (edit f, path) => {
+    f.load_slice("catalog", path, f.int(0), f.int(3))
+  })
+
+  expect finish(edit machine, ann).0
+    == :list([:string("color"), :string("price"), :string("title")])
+}
+
+test "a part can change its type, and an empty path replaces the whole value" {
+  var machine = machine_with_catalog()
+  machine.publish_part("catalog", [:int(1234)], :int(7))
+  expect machine.marketplace_bill() == 3_578_612
+  ann = start(edit machine, ample, [], (edit f, _) => f.shared_size("catalog", []))
+  expect finish(edit machine, ann).0 == :int(10_000)
+
+  machine.publish_part("catalog", [], :string("closed"))
+  expect machine.marketplace_bill() == 70 and contents(edit machine, "catalog") == :string("closed")
+}
+
+test "a change fails with its name's fault or its first bad step's, and changes nothing" {
+  var machine = machine_with_catalog()
+  before = copy machine
+  cases: List<(Text, List<Data>, Fault)> = [
+    ("rates", [], :not_published),
+    ("rates", [:nil], :not_published),
+    ("catalog", [:int(10_000)], :out_of_range),
+    ("catalog", [:int(-1), :bool(true)], :out_of_range),
+    ("catalog", [:int(Int.max_value())], :out_of_range),
+    ("catalog", [:string("title")], :wrong_type),
+    ("catalog", [:bool(true)], :wrong_type),
+    ("catalog", [:int(1234), :int(0)], :wrong_type),
+    ("catalog", [:int(1234), :string("title"), :int(0)], :wrong_type),
+    ("catalog", [:int(1234), :string("color"), :string("name")], :wrong_type),
+  ]
+
+  for (name, path, fault) in cases {
+    expect fault_of(() => machine.publish_part(name, path, :int(1))) == fault and machine == before
+  }
+
+  expect machine.marketplace_bill() == catalog_price
+  expect look_up(edit machine, [:int(1234)]).0 == product(1234)
+}
+
+fn fault_of(call: fn() fails Fault) -> Fault? {
+  call() catch fault { return fault }
+  none
+}
+
+test "a thousand changes leave nothing behind" {
+  set_time_limit(120s)
+  var machine = machine_with_catalog()
+  for number in 0..1000 {
+    machine.publish_part("catalog", field_of(number, "title"), :string("Sold out"))
+  }
+
+  expect machine.marketplace_bill() == 3_576_064
+  _ = audit(machine)
+  machine.withdraw("catalog")
+  expect machine.marketplace_bill() == 0
+  _ = audit(machine)
+}
+
+test "a change is a new edition, even of the same data, and one that fails isn't" {
+  var machine = machine_with_catalog()
+  [ann, bo] = [0, 1].map(_ => start(edit machine, ample, [:int(7)], (edit f, path) => {
+    f.load_part("catalog", path)
+    f.load_part("catalog", path)
+  })) else panic("there are two")
+
+  for seller in [ann, bo] { expect machine.run(seller, 1) == :paused }
+
+  expect machine.publish_part("catalog", [:int(-1)], :nil) fails :out_of_range
+  expect finish(edit machine, ann).0 == product(7)
+  machine.publish_part("catalog", each(field_of(1234, "price"), []), :int(1234))
+  expect machine.run(bo, 100) == :faulted(in_main(1, "load_part"), :republished)
+}
+
+fn shelf() -> List<Data> { List.filled_by(20, product) }
+
+test "a script, a result and another name all keep the value from before a change" {
+  var machine = Machine(), changed = shelf()
+  machine.publish("catalog", :list(shelf()))
+  (ann, bo) = (start_lookup(edit machine, ample, []), start_lookup(edit machine, ample, [:int(3)]))
+  for seller in [ann, bo] { expect machine.run(seller, 1) == :paused }
+  cy = start_whole_load(edit machine, ample, "catalog")
+  _ = finish(edit machine, cy)
+  machine.publish_result("yesterday", cy)
+  bills = [ann, bo].map(seller => machine.bill(seller))
+
+  machine.publish_part("catalog", field_of(3, "title"), :string("Blue mug"))
+  changed[3] = listing(3, "Blue mug")
+  expect [ann, bo].map(seller => machine.bill(seller)) == bills
+  expect contents(edit machine, "catalog") == :list(changed)
+  expect contents(edit machine, "yesterday") == :list(shelf())
+  expect machine.result(cy) == :list(shelf())
+  expect finish(edit machine, ann).0 == :list(shelf()) and finish(edit machine, bo).0 == product(3)
+  _ = audit(machine)
+}
+
+test "a record that a published result has twice changes in just one place" {
+  var machine = Machine()
+  maker = start(edit machine, ample, [product(3)], (edit f, given) => f.list(given.repeat(2)))
+  _ = finish(edit machine, maker)
+  machine.publish_result("pair", maker)
+  machine.discard_result(maker)
+  price = machine.marketplace_bill()
+
+  // The second place still has the old record, whose names and title the new one shares.
+  machine.publish_part("pair", field_of(0, "price"), :int(999))
+  expect machine.marketplace_bill() == price + 128
+  expect contents(edit machine, "pair") == :list([listing(999, "Product 3"), product(3)])
+  _ = audit(machine)
+
+  machine.publish_part("pair", field_of(1, "price"), :int(999))
+  expect machine.marketplace_bill() == price + 128
+  _ = audit(machine)
+}
