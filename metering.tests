@@ -5,7 +5,7 @@ import ./core/job { audit_job, guest_of }
 import ./core/parcel { audit_parcel }
 import ./core/store { audit_store }
 import ./tests/allocation { max_refusal_bytes }
-import ./tests/comparison { Twins }
+import ./tests/comparison { Twins, failure_of }
 import ./tests/model { Model }
 import ./tests/picture { Picture }
 import ./tests/programs { Op, Routine }
@@ -246,8 +246,13 @@ fn Pair.new(quotas: [Int]) -> Pair {
 fn Pair.act(edit self, edit rng: Rng, who: Int) {
   seller = @sellers[who]
   name = programs.shared_names[rng.below(2)]
-  match rng.below(100) {
+  match rng.below(108) {
     0 => @publish(name, programs.random_shared(edit rng))
+    100..=107 => {
+      (path, data) = programs.random_change(edit rng)
+      expect failure_of(() => @machine.publish_part(name, path, data))
+        == failure_of(() => @model.publish_part(name, path, data))
+    }
     1 => {
       @machine.withdraw(name)
       @model.withdraw(name)

@@ -1,9 +1,12 @@
 // Changing one part of a published value.
 
 import metering { Data, Fault, Function, Machine, Script, Seller, audit }
+import random { Rng }
 import ./parts {
   ample, catalog_price, finish, in_main, machine_with_catalog, product, start, start_lookup,
 }
+import ./programs { random_change }
+import ./typed_programs { any_change, any_rows }
 
 fn field_of(number: Int, name: Str) -> List<Data> { [:int(number), :string(name)] }
 
@@ -187,4 +190,47 @@ test "a record that a published result has twice changes in just one place" {
   machine.publish_part("pair", field_of(1, "price"), :int(999))
   expect machine.marketplace_bill() == price + 128
   _ = audit(machine)
+}
+
+// What the host would do to its own copy.
+fn edited(whole: Data, path: [Data], data: Data) -> Data {
+  step = path.first() else return data
+  match (whole, step) {
+    (:list(items), :int(index)) => {
+      var changed = items
+      changed[index] = edited(items[index], path[1..], data)
+      :list(changed)
+    }
+    (:record(fields), :string(name)) => {
+      var changed = fields
+      changed[name] = edited(fields.get(name) else Data.nil, path[1..], data)
+      :record(changed)
+    }
+    else => panic("load_part found no fault in the path")
+  }
+}
+
+fn fault_of_lookup(edit machine: Machine, path: [Data]) -> Fault? {
+  seller = start_lookup(edit machine, ample, path)
+  if machine.run(seller, 100) is :faulted(_, fault) { return fault }
+  machine.discard_result(seller)
+  none
+}
+
+test "changes have load_part's faults, or else match editing a copy and publishing it" (seed: u32) {
+  set_time_limit(120s)
+  var rng = random.new(seed), machine = Machine(), other = Machine(), own = any_rows(edit rng)
+  machine.publish("catalog", own)
+  for _ in 0..30 {
+    (path, data) = if rng.below(3) == 0 { random_change(edit rng) } else { any_change(edit rng) }
+    fault = fault_of_lookup(edit machine, path)
+    expect fault_of(() => machine.publish_part("catalog", path, data)) == fault
+    if fault is none { own = edited(own, path, data) }
+
+    // The text shows the order of a record's fields, which == ignores.
+    other.publish("catalog", own)
+    expect contents(edit machine, "catalog").text() == contents(edit other, "catalog").text()
+    expect machine.marketplace_bill() == other.marketplace_bill()
+    _ = audit(machine)
+  }
 }

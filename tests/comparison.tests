@@ -6,7 +6,7 @@ import /bench/scripts
 import /core/builder
 import ./plain/machine as plain
 import ./programs
-import ./typed_programs { any_arguments, any_rows, any_script, shared_names }
+import ./typed_programs { any_arguments, any_change, any_rows, any_script, shared_names }
 
 pub type Twins {
   pub readonly fast: Machine = Machine(),
@@ -58,8 +58,13 @@ pub fn Twins.act(edit self, edit rng: Rng) -> ignorable Int {
   who = rng.below(@sellers.size)
   (seller, twin) = @sellers[who]
   name = shared_names[rng.below(shared_names.size)]
-  match rng.below(100) {
+  match rng.below(106) {
     0..=2 => @publish(name, any_rows(edit rng))
+    100..=105 => {
+      (path, data) = any_change(edit rng)
+      expect failure_of(() => @fast.publish_part(name, path, data))
+        == failure_of(() => @slow.publish_part(name, path, data))
+    }
     3 if rng.below(4) == 0 => {
       @fast.withdraw(name)
       @slow.withdraw(name)
@@ -116,7 +121,7 @@ fn Twins.compare_results(self, who: Int, max_bytes: Int, max_depth: Int) {
   expect fast == slow
 }
 
-fn failure_of<E: Shown>(call: fn() fails E) -> Text? {
+pub fn failure_of<E: Shown>(call: fn() fails E) -> Text? {
   call() catch e { return "{e}" }
   none
 }

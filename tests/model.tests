@@ -84,6 +84,31 @@ pub fn Model.publish(edit self, name: Str, data: Data) {
   @editions.increment(name)
 }
 
+pub fn Model.publish_part(edit self, name: Str, path: [Data], data: Data) fails Fault {
+  term = @changed(@published.get(name) else fail :not_published, path, data)
+  @published[name] = term
+  @editions.increment(name)
+}
+
+fn Model.changed(edit self, whole: Term, path: [Data], data: Data) -> Term fails Fault {
+  step = path.first() else return @term(data)
+  match (@node_of(whole), step) {
+    (some(:list(items)), :int(index)) => {
+      item = items.get(index) else fail :out_of_range
+      var changed = items
+      changed[index] = @changed(item, path[1..], data)
+      @make(:list(changed))
+    }
+    (some(:record(fields)), :string(field)) => {
+      var changed = fields
+      (name, value) = fields.get(field) else (@term(step), Term.nil)
+      changed[field] = (name, @changed(value, path[1..], data))
+      @make(:record(changed))
+    }
+    else => fail :wrong_type
+  }
+}
+
 pub fn Model.publish_result(edit self, name: Str, who: Int) -> Bool {
   @published[name] = @tenants[who].returned else return false
   @editions.increment(name)

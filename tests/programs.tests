@@ -98,6 +98,23 @@ pub fn random_shared(edit rng: Rng) -> Data {
   :list(all)
 }
 
+// A path and the data to put there. Most paths suit a value from `random_shared`.
+pub fn random_change(edit rng: Rng) -> (List<Data>, Data) {
+  (index, other) = (Data.int(rng.below(2)), Data.int(rng.below(3)))
+  name = Data.string(pick(edit rng, ["", "a", "m", "z"]))
+  path: List<Data> = match rng.below(12) {
+    0 => return ([], random_shared(edit rng))
+    1..=3 => [other]
+    4 | 5 => [index, other]
+    6..=9 => [index, name]
+    10 => [index, :string("a"), other]
+    else => List.filled_by(1 + rng.below(3), _ => pick(edit rng, [index, name, :int(-1), :nil]))
+  }
+
+  choices = random_arguments(edit rng) + [Data.int(1 << 62)]
+  (path, pick(edit rng, choices))
+}
+
 pub fn random_program(edit rng: Rng) -> Program {
   var program = List.filled_by(1 + rng.below(4), number => {
     slot_count = max(pick(edit rng, slot_counts), if number == 0 { typed_slot_count } else { 0 })

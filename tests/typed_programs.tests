@@ -40,6 +40,21 @@ fn any_data(edit rng: Rng, kind: Kind) -> Data {
 
 pub fn any_rows(edit rng: Rng) -> Data { any_data(edit rng, :rows) }
 
+// A path into some rows, and data of the type that belongs there.
+pub fn any_change(edit rng: Rng) -> (List<Data>, Data) {
+  row = Data.int(rng.below(any_size(edit rng)))
+  (path, kind): (List<Data>, Kind) = match rng.below(6) {
+    0 => ([row], :row)
+    1 => ([row, :string("title")], :text)
+    2 => ([row, :string("price")], :number)
+    3 => ([row, :string("tags")], :tags)
+    4 => ([row, :string("tags"), :int(rng.below(any_size(edit rng)))], :text)
+    else => ([row, :string(any_text(edit rng))], :text)
+  }
+
+  (path, any_data(edit rng, kind))
+}
+
 pub fn any_arguments(edit rng: Rng) -> List<Data> {
   List.filled_by(2 * Kind.all.size, i => any_data(edit rng, Kind.all[i / 2]))
 }

@@ -103,6 +103,12 @@ pub fn Machine.publish(edit self, name: Str, data: Data) {
   @bind(name, Kept { value, price_limit: transfer.price_of(data) })
 }
 
+pub fn Machine.publish_part(edit self, name: Str, path: [Data], data: Data) fails Fault {
+  whole = @published.get(name) else fail :not_published
+  value = transfer.change(edit @arena, edit @marketplace, marketplace_site, whole.value, path, data)
+  @bind(name, Kept { value, price_limit: @marketplace_bill() })
+}
+
 pub fn Machine.publish_result(edit self, name: Str, seller: Seller) fails Misuse {
   kept = @sellers[seller.index].kept_result else fail :no_result
   keep(edit @arena, edit @marketplace, kept)

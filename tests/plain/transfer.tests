@@ -1,6 +1,6 @@
 // Copies values between the host and the arena.
 
-import metering { CopyError, Data }
+import metering { CopyError, Data, Fault }
 import ./arena { Account, Arena }
 import ./ledger { Site }
 import ./values { Contents, Value, list_price, record_price, string_price }
@@ -45,6 +45,50 @@ pub fn copy_in(edit arena: Arena, edit account: Account, site: Site, data: Data)
   value = arena.insert(edit account, take payment, contents)
   for child in children { arena.release(edit account, child) }
   value
+}
+
+// Returns the only reference to a value that's like `whole`, but has the data at the path's end.
+pub fn change(
+  edit arena: Arena,
+  edit account: Account,
+  site: Site,
+  whole: Value,
+  path: [Data],
+  data: Data,
+) -> Value fails Fault {
+  step = path.first() else return copy_in(edit arena, edit account, site, data)
+  :cell(id) = whole else fail :wrong_type
+  var contents = copy arena.contents(id), made = List<Value>()
+  match edit contents {
+    :list(items) if step is :int(index) => {
+      item = items.get(index) else fail :out_of_range
+      items[index] = change(edit arena, edit account, site, item, path[1..], data)
+      made.push(items[index])
+    }
+    :record(items) if step is :string(name) => {
+      at = 2 * items.chunks(2).filter(field => name_of(arena, field[0]) < name.bytes).size
+      is_new = at == items.size or name_of(arena, items[at]) != name.bytes
+      item = if is_new { Value.nil } else { items[at + 1] }
+      made.push(change(edit arena, edit account, site, item, path[1..], data))
+      if is_new {
+        made.push(copy_in(edit arena, edit account, site, step))
+        items.replace_range(at, at, [made[1], :nil])
+      }
+
+      items[at + 1] = made[0]
+    }
+    else => fail :wrong_type
+  }
+
+  payment = account.pay(site, contents.price()) catch _ { panic("the marketplace has room") }
+  value = arena.insert(edit account, take payment, contents)
+  for part in made { arena.release(edit account, part) }
+  value
+}
+
+fn name_of(arena: Arena, name: Value) -> [u8] {
+  if name is :cell(id) and arena.contents(id) is :string(bytes) { return bytes }
+  panic("a field's name is a string")
 }
 
 // Copies a value out, with a separate copy of a part for each reference to it. A script can make
