@@ -3,7 +3,7 @@ import sim
 import ./core/heap { Heap, draw }
 import ./core/job { audit_job, guest_of }
 import ./core/parcel { audit_parcel }
-import ./core/store { audit_store }
+import ./core/store { audit_store, unknown_price }
 import ./tests/allocation { max_refusal_bytes }
 import ./tests/comparison { Twins, failure_of }
 import ./tests/model { Model }
@@ -28,6 +28,7 @@ pub fn audit(machine: Machine) -> List<Picture?> {
   // A price that's too low would let a load pass a quota. One that's too high makes it slow.
   for _, edition in machine.published {
     shared = edition.kept
+    if not shared.is_tree and shared.price == unknown_price { continue }
     expect shared.price == draw(Heap(), machine.store.heap, [shared.value]).price()
   }
 
@@ -323,6 +324,9 @@ fn Pair.publish(edit self, name: Str, data: Data) {
 fn Pair.publish_result(edit self, name: Str, who: Int) {
   accepted = is_accepted(() => @machine.publish_result(name, @sellers[who]))
   expect accepted == @model.publish_result(name, who)
+
+  // The audit allows an unknown price, but a result only gets one by being changed.
+  expect not accepted or @machine.published[name].kept.price != unknown_price
 }
 
 fn Pair.discard_result(edit self, who: Int) {

@@ -242,7 +242,7 @@ inline fn Run.step(
     }
     :load_shared(to, at) => {
       name = program.string_at(at).utf8() else panic("a name was a Str")
-      Kept { value, price } = published.get(name)?.kept else fail Fault.not_published
+      Kept { value, price, .. } = published.get(name)?.kept else fail Fault.not_published
       loaded = @account.load(edit store, site, value, price)
       @put(edit store, to, loaded)
     }

@@ -20,8 +20,12 @@ import ./transfer { Data }
 import ./values { list_price }
 import ./word { Address, Value, nil }
 
-// A value that the marketplace holds, and the price of all its parts.
-pub data Kept { value: Value, price: Int }
+// A value that the marketplace holds, and the price of all its parts or else `unknown_price`. The
+// host's data is a tree, which has no part twice. A result needn't be one.
+pub data Kept { value: Value, price: Int, is_tree: Bool = false }
+
+// No quota is this large, so a value with this price is measured whenever it's loaded.
+pub const unknown_price = 1 << 57
 
 // One publishing of a value under a name. No two in a machine have the same number.
 pub data Edition { number: Int, kept: Kept }
@@ -72,10 +76,16 @@ pub fn Store.charge(edit self, bytes: Int) { @marketplace_bill += bytes }
 
 // Copies in a value of the host's, and returns the marketplace's reference to it.
 pub fn Store.add(edit self, data: Data) -> Kept {
-  kept = Kept { value: transfer.copy_in(edit @heap, :part, data), price: data.price() }
-  @charge(kept.price)
-  @admit(kept.value, kept.price)
-  kept
+  (value, price) = @copy_in(data)
+  @admit(value, price)
+  Kept { value, price, is_tree: true }
+}
+
+// Returns the copy and its price, which the marketplace is charged. It has yet to be admitted.
+fn Store.copy_in(edit self, data: Data) -> (Value, Int) {
+  price = data.price()
+  @charge(price)
+  (transfer.copy_in(edit @heap, :part, data), price)
 }
 
 // Counts a reference of the marketplace's to a shared value.

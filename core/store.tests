@@ -194,7 +194,7 @@ test "a value is lent if walking it is more work than a search, and not if it's 
   for _ in 0..searched { _ = own.new_string(u32(ledger.charge(0, 64)), "") }
 
   for _ in 0..3 {
-    Kept { value, price } = store.add(any_shape(edit rng, 2))
+    Kept { value, price, .. } = store.add(any_shape(edit rng, 2))
     (walked, held) = (store.steps(store.reach([value]).keys()), store.steps(bo.holdings.keys()))
     is_lent = bo.load(edit store, edit ledger, own, 0, value, price).has_reach(:loan)
     expect if is_lent { searched <= 8 * walked } else { searched + 8 * held > walked }

@@ -19,10 +19,30 @@ pub fn Store.add_changed(edit self, whole: Kept, path: [Data], data: Data) -> Ke
     turns.push(turn)
   }
 
-  var value = @copy_in(data)
+  bill = @marketplace_bill
+  var value = @copy_in(data).0
   for turn in reverse turns { value = @copy_with(turn, value) }
   @admit(value, none)
-  Kept { value, price: @price_of(value) }
+
+  // A result may still have the replaced cells elsewhere, and only a walk of it all would tell.
+  if not whole.is_tree { return Kept { value, price: unknown_price } }
+  replaced = turns.map(turn => turn.at) + @cells_of_tree(part)
+  price = whole.price + (@marketplace_bill - bill) - replaced.sum(at => @heap.price(at))
+  Kept { ..whole, value, price }
+}
+
+fn Store.cells_of_tree(edit self, root: Value) -> List<Address> {
+  var cells = List<Address>()
+  if root.is_cell() { @pending.push(root.address()) }
+  while @pending.pop() is some(at) {
+    cells.push(at)
+    for index in 0..@heap.part_count(at) {
+      item = @heap.item(at, index)
+      if item.is_cell() { @pending.push(item.address()) }
+    }
+  }
+
+  cells
 }
 
 fn turn_into(shared: Heap, parent: Value, step: Data) -> Turn fails Fault {
@@ -48,11 +68,6 @@ fn turn_into(shared: Heap, parent: Value, step: Data) -> Turn fails Fault {
   }
 }
 
-fn Store.copy_in(edit self, data: Data) -> Value {
-  @charge(data.price())
-  transfer.copy_in(edit @heap, :part, data)
-}
-
 // Copies a list or a record, with `value` as the item that the turn picks. The copy takes over that
 // reference.
 fn Store.copy_with(edit self, turn: Turn, value: Value) -> Value {
@@ -69,7 +84,7 @@ fn Store.copy_with(edit self, turn: Turn, value: Value) -> Value {
   }
 
   if turn.missing_name is some(text) {
-    name = @copy_in(:string(text))
+    name = @copy_in(:string(text)).0
     @heap.insert_field(at, turn.index, name, value)
   }
 

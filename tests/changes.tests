@@ -190,6 +190,11 @@ test "a record that a published result has twice changes in just one place" {
   machine.publish_part("pair", field_of(1, "price"), :int(999))
   expect machine.marketplace_bill() == price + 128
   _ = audit(machine)
+
+  ann = start_whole_load(edit machine, 48 + price + 127, "pair")
+  expect machine.run(ann, 100) is :over_quota(_, _)
+  machine.set_quota(ann, 48 + price + 128)
+  expect machine.run(ann, 1) == :paused and machine.bill(ann) == machine.quota(ann)
 }
 
 // What the host would do to its own copy.
