@@ -288,15 +288,14 @@ pub fn Machine.publish(edit self, name: Str, data: Data) {
   @add_edition(name, kept)
 }
 
-// Puts data at the end of a path in a published value, as a new edition that shares the rest with
-// the old one. The steps are read as `load_part` reads them, and fail with its faults. The last may
-// name a new field.
+// Puts data at the end of a path in a published value. The steps are read as `load_part` reads
+// them, and fail with its faults, but the last may name a new field. Like `publish`, this makes a
+// new edition, and whoever has the old value keeps it.
 pub fn Machine.publish_part(edit self, name: Str, path: [Data], data: Data) fails Fault {
   whole = @published.get(name)?.kept else fail :not_published
   if path.is_empty() { return @publish(name, data) }
 
-  kept = @store.add_changed(whole, path, data)
-  @withdraw(name)
+  kept = @store.change(whole, path, data)
   @add_edition(name, kept)
 }
 

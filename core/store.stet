@@ -17,7 +17,7 @@ import ./gauge { Gauge, Span }
 import ./heap { Cell, Contents, Heap, Tally, list_kind, record_kind }
 import ./ledger { Ledger, LineId, OverQuota, Site }
 import ./transfer { Data }
-import ./values { list_price }
+import ./values { field_price, list_price }
 import ./word { Address, Value, nil }
 
 // A value that the marketplace holds, and the price of all its parts or else `unknown_price`. The
@@ -157,8 +157,10 @@ inline fn Store.count_down(edit self, at: Address) {
 
 inline fn Store.is_kept(self, at: Address) -> Bool { @heap.header(at).has_references() }
 
-inline fn Store.is_held(self, at: Address) -> Bool {
-  @is_kept(at) or @heap.header(at).note() > 0 or @bundles[@bundle_of(at)].loan_count > 0
+inline fn Store.is_held(self, at: Address) -> Bool { @is_kept(at) or @is_held_by_seller(at) }
+
+inline fn Store.is_held_by_seller(self, at: Address) -> Bool {
+  @heap.header(at).note() > 0 or @bundles[@bundle_of(at)].loan_count > 0
 }
 
 inline fn Store.free_if_unheld(edit self, at: Address) {

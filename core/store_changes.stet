@@ -1,34 +1,84 @@
-// Makes a shared value that differs from another in one part.
+// Changes one part of a value that the marketplace holds.
 //
-// Anyone may be holding the old value, so none of its items is overwritten. The lists and records
-// on the way to the part are copied, and the copies refer to the same cells for everything else.
+// A list or a record on the way to the part is edited in place if nobody could tell. From the first
+// one that anything else refers to, they're copied, and the copies share all their other items.
 
 part of store
 
 // A list or a record that a path goes through, and the position of the item that it picks. If
 // that's a field which the record lacks, the position is where its name would go.
-type Turn { at: Address, index: Int, missing_name: Str? = none }
+type Turn { at: Address, index: Int, is_missing: Bool = false }
 
-// Returns the marketplace's reference to a value that has `data` at the end of the path, and is
-// otherwise like `whole`.
-pub fn Store.add_changed(edit self, whole: Kept, path: [Data], data: Data) -> Kept fails Fault {
-  var turns = List<Turn>(), part = whole.value
+// Trades the marketplace's reference to `whole` for one to a value that has `data` at the end of
+// the path, and is otherwise the same.
+pub fn Store.change(edit self, whole: Kept, path: [Data], data: Data) -> Kept fails Fault {
+  require not path.is_empty()
+
+  (turns, replaced) = follow(@heap, whole.value, path)
+  first_copied = turns.find_where(turn => not @can_edit(turn)) else turns.size
+  dropped = if whole.is_tree { @cells_of_tree(replaced) } else { [] }
+  var price = whole.price - dropped.sum(at => @heap.price(at))
+
+  var value = @add_part(data, edit price), name = nil
+  if turns[turns.size - 1].is_missing {
+    name = @add_part(path[path.size - 1], edit price)
+    price += field_price
+  }
+
+  for turn in reverse turns[first_copied..] {
+    at = @duplicate(turn)
+    @put(Turn { ..turn, at }, name, value)
+    value = Value.of_cell(at, :part)
+  }
+
+  if first_copied == 0 { @discard(whole.value) } else { @put(turns[first_copied - 1], name, value) }
+  root = if first_copied == 0 { value } else { whole.value }
+
+  // A result may still have the replaced cells elsewhere, and only a walk of it all would tell.
+  if not whole.is_tree { return Kept { value: root, price: unknown_price } }
+  Kept { ..whole, value: root, price }
+}
+
+// Returns the turns that a path takes, and the part that it leads to.
+fn follow(shared: Heap, whole: Value, path: [Data]) -> (List<Turn>, Value) fails Fault {
+  var turns = List<Turn>(), part = whole
   for step in path {
-    turn = turn_into(@heap, part, step)
-    part = if turn.missing_name is none { @heap.item(turn.at, turn.index) } else { nil }
+    turn = turn_into(shared, part, step)
+    part = if turn.is_missing { nil } else { shared.item(turn.at, turn.index) }
     turns.push(turn)
   }
 
-  bill = @marketplace_bill
-  var value = @copy_in(data).0
-  for turn in reverse turns { value = @copy_with(turn, value) }
-  @admit(value, none)
+  (turns, part)
+}
 
-  // A result may still have the replaced cells elsewhere, and only a walk of it all would tell.
-  if not whole.is_tree { return Kept { value, price: unknown_price } }
-  replaced = turns.map(turn => turn.at) + @cells_of_tree(part)
-  price = whole.price + (@marketplace_bill - bill) - replaced.sum(at => @heap.price(at))
-  Kept { ..whole, value, price }
+fn turn_into(shared: Heap, parent: Value, step: Data) -> Turn fails Fault {
+  if not parent.is_cell() { fail :wrong_type }
+  at = parent.address()
+  match step {
+    :int(index) if shared.header(at).kind() == list_kind => {
+      if not 0 <= index < shared.item_count(at) { fail :out_of_range }
+      Turn { at, index }
+    }
+    :string(_) if shared.header(at).kind() == record_kind => {
+      // The name is kept out of the store, since a later step may fail.
+      var scratch = Heap()
+      name = transfer.copy_in(edit scratch, :own, step)
+      match scratch.find_field(shared, parent, name) {
+        :found(index) => Turn { at, index: index + 1 }
+        :belongs(index) => Turn { at, index, is_missing: true }
+      }
+    }
+    else => fail :wrong_type
+  }
+}
+
+// Whether the cell has just the reference that the path came by. A small record may also lack the
+// room for another field.
+fn Store.can_edit(self, turn: Turn) -> Bool {
+  header = @heap.header(turn.at)
+  header.has_one_reference()
+    and not @is_held_by_seller(turn.at)
+    and (header.is_large() or not turn.is_missing)
 }
 
 fn Store.cells_of_tree(edit self, root: Value) -> List<Address> {
@@ -45,49 +95,39 @@ fn Store.cells_of_tree(edit self, root: Value) -> List<Address> {
   cells
 }
 
-fn turn_into(shared: Heap, parent: Value, step: Data) -> Turn fails Fault {
-  from step
-
-  if not parent.is_cell() { fail :wrong_type }
-  at = parent.address()
-  match step {
-    :int(index) if shared.header(at).kind() == list_kind => {
-      if not 0 <= index < shared.item_count(at) { fail :out_of_range }
-      Turn { at, index }
-    }
-    :string(name) if shared.header(at).kind() == record_kind => {
-      // The name is kept out of the store, since a later step may fail.
-      var scratch = Heap()
-      key = transfer.copy_in(edit scratch, :own, step)
-      match scratch.find_field(shared, parent, key) {
-        :found(index) => Turn { at, index: index + 1 }
-        :belongs(index) => Turn { at, index, missing_name: name }
-      }
-    }
-    else => fail :wrong_type
-  }
+// Copies in data that's to be part of a value, and adds to that value's price.
+fn Store.add_part(edit self, data: Data, edit whole_price: Int) -> Value {
+  (value, price) = @copy_in(data)
+  @admit(value, none)
+  whole_price += price
+  value
 }
 
-// Copies a list or a record, with `value` as the item that the turn picks. The copy takes over that
-// reference.
-fn Store.copy_with(edit self, turn: Turn, value: Value) -> Value {
-  (size, is_added) = (@heap.item_count(turn.at), turn.missing_name is not none)
-  at = @heap.new_items(0, @heap.header(turn.at).kind(), if is_added { size + 2 } else { size })
+// Copies the turn's list or record, with room for the field if it's missing.
+fn Store.duplicate(edit self, turn: Turn) -> Address {
+  size = @heap.item_count(turn.at)
+  at = @heap.new_items(0, @heap.header(turn.at).kind(), size + 2 * Int(turn.is_missing))
   for index in 0..size {
-    if index == turn.index and not is_added {
-      @heap.push(at, value)
-    } else {
-      item = @heap.item(turn.at, index)
-      @keep(item)
-      @heap.push(at, item)
-    }
-  }
-
-  if turn.missing_name is some(text) {
-    name = @copy_in(:string(text)).0
-    @heap.insert_field(at, turn.index, name, value)
+    item = @heap.item(turn.at, index)
+    if item.is_cell() { @count_up(item.address()) }
+    @heap.push(at, item)
   }
 
   @charge(@heap.price(at))
-  Value.of_cell(at, :part)
+  @admit(Value.of_cell(at, :part), none)
+  at
+}
+
+// Gives the turn's cell the caller's reference to `value`, and to `name` if the field is missing.
+fn Store.put(edit self, turn: Turn, name: Value, value: Value) {
+  // Its bundle no longer has the same cells, so it mustn't be lent.
+  @bundles[@bundle_of(turn.at)].root = none
+  if turn.is_missing {
+    @heap.insert_field(turn.at, turn.index, name, value)
+    @charge(field_price)
+  } else {
+    dropped = @heap.item(turn.at, turn.index)
+    @heap.set_item(turn.at, turn.index, value)
+    @discard(dropped)
+  }
 }

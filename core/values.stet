@@ -4,6 +4,7 @@
 // bill on every computer.
 pub const cell_price = 64
 pub const slot_price = 16
+pub const field_price = 2 * slot_price
 const frame_header_price = 32
 
 pub fn string_price(size: Int) -> Int { cell_price + size }

@@ -1,7 +1,8 @@
 // Changing one part of a published value.
 
 import metering { Data, Fault, Function, Machine, Script, Seller, audit }
-import random { Rng }
+import random
+import sim
 import ./parts {
   ample, catalog_price, finish, in_main, machine_with_catalog, product, start, start_lookup,
 }
@@ -123,7 +124,6 @@ fn fault_of(call: fn() fails Fault) -> Fault? {
 }
 
 test "a thousand changes leave nothing behind" {
-  set_time_limit(120s)
   var machine = machine_with_catalog()
   for number in 0..1000 {
     machine.publish_part("catalog", field_of(number, "title"), :string("Sold out"))
@@ -153,24 +153,68 @@ test "a change is a new edition, even of the same data, and one that fails isn't
 
 fn shelf() -> List<Data> { List.filled_by(20, product) }
 
-test "a script, a result and another name all keep the value from before a change" {
+test "a script keeps the value from before a change, whichever part of it it holds" {
   var machine = Machine(), changed = shelf()
   machine.publish("catalog", :list(shelf()))
-  (ann, bo) = (start_lookup(edit machine, ample, []), start_lookup(edit machine, ample, [:int(3)]))
-  for seller in [ann, bo] { expect machine.run(seller, 1) == :paused }
-  cy = start_whole_load(edit machine, ample, "catalog")
-  _ = finish(edit machine, cy)
-  machine.publish_result("yesterday", cy)
-  bills = [ann, bo].map(seller => machine.bill(seller))
+  (path, held): (List<Data>, Data) = match each(0..3) {
+    0 => ([], :list(shelf()))
+    1 => ([:int(3)], product(3))
+    else => (field_of(3, "title"), :string("Product 3"))
+  }
+
+  // Beside a large string, the whole catalog is walked and not lent.
+  ballast = Data.string("x".repeat(each(0, 100_000)))
+  ann = start(edit machine, ample, [ballast] + path, (edit f, given) => {
+    f.load_part("catalog", given[1..])
+  })
+
+  expect machine.run(ann, 1) == :paused
+  bill = machine.bill(ann)
+  machine.publish_part("catalog", field_of(3, "title"), :string("Blue mug"))
+  changed[3] = listing(3, "Blue mug")
+  _ = audit(machine)
+  expect machine.bill(ann) == bill and contents(edit machine, "catalog") == :list(changed)
+  expect finish(edit machine, ann).0 == held
+}
+
+test "a result and another name keep the value from before a change" {
+  var machine = Machine(), changed = shelf()
+  machine.publish("catalog", :list(shelf()))
+  (path, held): (List<Data>, Data) = if each(false, true) {
+    ([], :list(shelf()))
+  } else {
+    ([:int(3)], product(3))
+  }
+
+  ann = start_lookup(edit machine, ample, path)
+  _ = finish(edit machine, ann)
+  is_named = each(false, true)
+  if is_named {
+    machine.publish_result("yesterday", ann)
+    machine.discard_result(ann)
+  }
 
   machine.publish_part("catalog", field_of(3, "title"), :string("Blue mug"))
   changed[3] = listing(3, "Blue mug")
-  expect [ann, bo].map(seller => machine.bill(seller)) == bills
-  expect contents(edit machine, "catalog") == :list(changed)
-  expect contents(edit machine, "yesterday") == :list(shelf())
-  expect machine.result(cy) == :list(shelf())
-  expect finish(edit machine, ann).0 == :list(shelf()) and finish(edit machine, bo).0 == product(3)
   _ = audit(machine)
+  expect contents(edit machine, "catalog") == :list(changed)
+  expect held == if is_named { contents(edit machine, "yesterday") } else { machine.result(ann) }
+}
+
+test "a change doesn't copy a catalog that nobody else holds" {
+  var machine = machine_with_catalog()
+  by_code = Map.of_pairs(List.filled_by(10_000, number => ("{number}", product(number))))
+  machine.publish("by code", :record(by_code))
+
+  allocated = sim.bytes_allocated(() => {
+    for number in 0..1000 {
+      machine.publish_part("catalog", field_of(number, "title"), :string("Blue mug"))
+      machine.publish_part("by code", [:string("new {number}")], :nil)
+    }
+  })
+
+  // This lets the heap grow. A copy of either catalog for each change would take over 30 MB.
+  expect allocated < 10_000_000
 }
 
 test "a record that a published result has twice changes in just one place" {
