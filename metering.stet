@@ -320,7 +320,7 @@ pub fn Machine.withdraw(edit self, name: Str) {
   claim all_are_untouched(old self, self)
   claim not @published.has(name) and other_names_are_untouched(old self, self, name)
 
-  if @published.swap_remove(name) is some(edition) { @store.discard(edition.kept.value) }
+  if @published.swap_remove(name) is some(edition) { @store.withdraw(edition.kept) }
 }
 
 fn Machine.add_edition(edit self, name: Str, kept: Kept) {

@@ -20,15 +20,16 @@ fn Machine.cell_count(self) -> Int {
 // Returns what each seller's script can reach, once it has run.
 pub fn audit(machine: Machine) -> List<Picture?> {
   parcels = machine.sellers.map(state => audit_parcel(state.parcel))
-  kept = machine.published.values().map(each => each.kept.value)
-    + parcels.flat_map(((shared, _)) => shared)
-  price = audit_store(machine.store, kept, machine.sellers.map(state => guest_of(state.job)))
+  published = machine.published.values().map(each => each.kept)
+  kept = published.map(each => each.value) + parcels.flat_map(((shared, _)) => shared)
+  homes = published.map(each => each.home)
+  price = audit_store(machine.store, kept, homes, machine.sellers.map(state => guest_of(state.job)))
   expect machine.marketplace_bill() == price + parcels.sum(((_, own_price)) => own_price)
 
   // A price that's too low would let a load pass a quota. One that's too high makes it slow.
   for _, edition in machine.published {
     shared = edition.kept
-    if not shared.is_tree and shared.price == unknown_price { continue }
+    if shared.home == 0 and shared.price == unknown_price { continue }
     expect shared.price == draw(Heap(), machine.store.heap, [shared.value]).price()
   }
 

@@ -15,15 +15,18 @@
 part of store
 
 // A shared cell's mark is its bundle. Bundle 0 stands for none.
-type BundleId = Int
+pub type BundleId = Int
 
-// An id is free again once all its cells are.
+// An id is free again once all its cells are. A value's home counts one extra, to keep its id.
 type Bundle {
   root: Address? = none,
   price: Int = 0,
   walk_cost: Int = 0,
   cell_count: Int = 0,
   loan_count: Int = 0,
+
+  // The cells that changes have taken out of the value, but that its loans still cover.
+  departed: List<Address> = [],
 }
 
 type Loan { bundle: BundleId, root: Address, references: Int, line: LineId, price: Int }
@@ -215,4 +218,41 @@ fn Guest.count_part(edit self, edit store: Store, value: Value, loan: Loan) -> V
 
   _ = @join_from(edit store, value.address(), loan.line)
   Value.of_cell(value.address(), :guest)
+}
+
+// Notes that a cell is no longer part of the value that has this home.
+fn Store.depart(edit self, home: BundleId, at: Address) {
+  if @bundle_of(at) != home { return }
+  @bundles[home].walk_cost -= @walk_cost(at)
+  @bundles[home].departed.push(at)
+}
+
+// Makes a changed value's home have just its cells, so that it can be lent again. A bundle that's
+// on loan has to stay as it is, so then the value is walked until a later change finds it returned.
+// Each cell that has yet to join is the root, one of `added`, or an item of another such cell.
+fn Store.rebundle(edit self, kept: Kept, added: [Value]) {
+  if @bundles[kept.home].loan_count > 0 { return }
+  for at in @bundles[kept.home].departed.take() {
+    // It may have been freed since, and its room reused.
+    if not @has_cell(at) or @bundle_of(at) != kept.home { continue }
+    @heap.set_mark(at, 0)
+    @shrink_bundle(kept.home)
+  }
+
+  @gather(kept.home, kept.value)
+  for value in added { @gather(kept.home, value) }
+  while @pending.pop() is some(at) {
+    for index in 0..@heap.part_count(at) { @gather(kept.home, @heap.item(at, index)) }
+  }
+
+  edit bundle = @bundles[kept.home]
+  (bundle.root, bundle.price) = (kept.value.address(), kept.price)
+}
+
+inline fn Store.gather(edit self, home: BundleId, value: Value) {
+  if not value.is_cell() or @bundle_of(value.address()) == home { return }
+  @heap.set_mark(value.address(), home)
+  @bundles[home].cell_count += 1
+  @bundles[home].walk_cost += @walk_cost(value.address())
+  @pending.push(value.address())
 }

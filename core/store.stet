@@ -20,9 +20,11 @@ import ./transfer { Data }
 import ./values { field_price, list_price }
 import ./word { Address, Value, nil }
 
-// A value that the marketplace holds, and the price of all its parts or else `unknown_price`. The
-// host's data is a tree, which has no part twice. A result needn't be one.
-pub data Kept { value: Value, price: Int, is_tree: Bool = false }
+// A value that the marketplace holds, and the price of all its parts or else `unknown_price`.
+//
+// The host's data is a tree, which has no part twice. Its home is the bundle that it came in as,
+// which follows it as it's changed. A result needn't be a tree, and has no home.
+pub data Kept { value: Value, price: Int, home: BundleId = 0 }
 
 // No quota is this large, so a value with this price is measured whenever it's loaded.
 pub const unknown_price = 1 << 57
@@ -78,7 +80,19 @@ pub fn Store.charge(edit self, bytes: Int) { @marketplace_bill += bytes }
 pub fn Store.add(edit self, data: Data) -> Kept {
   (value, price) = @copy_in(data)
   @admit(value, price)
-  Kept { value, price, is_tree: true }
+  if not value.is_cell() { return Kept { value, price } }
+
+  home = @bundle_of(value.address())
+  @bundles[home].cell_count += 1
+  Kept { value, price, home }
+}
+
+// Gives up a value that was published.
+pub fn Store.withdraw(edit self, kept: Kept) {
+  claim spares_sellers((old self).shared(), @shared())
+
+  @shrink_bundle(kept.home)
+  @discard(kept.value)
 }
 
 // Returns the copy and its price, which the marketplace is charged. It has yet to be admitted.

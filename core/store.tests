@@ -55,7 +55,7 @@ pub fn audit_guest(guest: Guest, store: Store, references: [Value]) -> List<(Lin
 
 // Expects the store to have just the cells that someone holds, and to know who does. Returns the
 // price of those that the marketplace's references reach.
-pub fn audit_store(store: Store, kept: [Value], guests: [Guest]) -> Int {
+pub fn audit_store(store: Store, kept: [Value], homes: [BundleId], guests: [Guest]) -> Int {
   loans = guests.flat_map(guest => guest.loans)
   held = guests.flat_map(guest => guest.holdings.keys()) + loans.map(loan => loan.root)
   cells = cells_of(store.heap)
@@ -69,7 +69,9 @@ pub fn audit_store(store: Store, kept: [Value], guests: [Guest]) -> Int {
     cell_counts[store.bundle_of(at)] += 1
   }
 
+  for id in homes { cell_counts[id] += 1 }
   for id in 1..store.bundles.size {
+    store.audit_bundle(id, cells)
     expect store.bundles[id].loan_count == loans.count(loan => loan.bundle == id)
     expect store.bundles[id].cell_count == cell_counts[id]
     expect store.vacant_bundles.count(vacant => vacant == id) == Int(cell_counts[id] == 0)
@@ -77,6 +79,19 @@ pub fn audit_store(store: Store, kept: [Value], guests: [Guest]) -> Int {
 
   expect store.pending.is_empty()
   audit_heap(store.heap, kept, :part).sum(at => store.heap.price(at))
+}
+
+// Expects a bundle that could be lent to have just the cells of its root, and to know their price.
+fn Store.audit_bundle(self, id: BundleId, cells: [Address]) {
+  bundle = @bundles[id]
+  root = bundle.root else return
+  if not @has_cell(root) or @bundle_of(root) != id { return }
+
+  members = cells.filter(at => @bundle_of(at) == id)
+  expect Set.of(members) == @reach([Value.of_cell(root, :part)])
+  expect bundle.price == members.sum(at => @heap.price(at))
+  expect bundle.walk_cost
+    == members.sum(at => @walk_cost(at)) - bundle.departed.sum(at => @walk_cost(at))
 }
 
 // Each returns a reference of the marketplace's. A list takes over those to its items.
@@ -157,12 +172,13 @@ test "deep nesting doesn't overflow the stack" {
 
 test "a loan is billed whole and counts no part, until it's due" {
   var store = Store(), bo = Guest(), ledger = Ledger(1000, 2), own = Heap()
-  shelf = store.add(:list([:string("mug"), :string("cup")])).value
+  kept = store.add(:list([:string("mug"), :string("cup")]))
+  shelf = kept.value
   mug = store.heap.item(shelf.address(), 0)
   loaded = bo.load(edit store, edit ledger, Heap(), 0, shelf, 230)
   expect loaded.has_reach(:loan) and ledger.bill == 230 and bo.holdings.is_empty()
 
-  store.discard(shelf)
+  store.withdraw(kept)
   expect store.marketplace_bill == 0 and store.heap.cell_count() == 3
 
   var slots = [mug]
@@ -172,6 +188,50 @@ test "a loan is billed whole and counts no part, until it's due" {
 
   bo.leave(edit store)
   expect store.heap.cell_count() == 0 and store.vacant_bundles == [1]
+}
+
+// Loads a value for a new guest, which then leaves.
+fn Store.lends(edit self, kept: Kept) -> Bool {
+  var guest = Guest(), ledger = Ledger(1000, 1)
+  loaded = guest.load(edit self, edit ledger, Heap(), 0, kept.value, kept.price)
+  expect ledger.bill == kept.price
+  guest.leave(edit self)
+  loaded.has_reach(:loan)
+}
+
+fn shelves() -> Data {
+  :list([:list([:string("mug"), :string("cup")]), :string("jug")])
+}
+
+test "a changed value is still lent, though a guest has the part that it replaced" {
+  var store = Store(), bo = Guest(), ledger = Ledger(1000, 1)
+  var kept = store.add(shelves())
+  top = store.heap.item(kept.value.address(), 0)
+  if each(false, true) {
+    _ = bo.load(edit store, edit ledger, Heap(), 0, top, kept.price)
+  }
+
+  kept = store.change(kept, [:int(0), :int(1)], :list([:string("bowl")]))
+  expect store.lends(kept)
+  expect audit_store(store, [kept.value], [kept.home], [bo]) == kept.price
+}
+
+test "a value that's changed while it's on loan is lent again after the next change" {
+  var store = Store(), bo = Guest(), ledger = Ledger(1000, 1)
+  var kept = store.add(shelves())
+  _ = bo.load(edit store, edit ledger, Heap(), 0, kept.value, kept.price)
+  kept = store.change(kept, [:int(1)], :string("pot"))
+
+  // This may leave the bundle with none of its cells, and another value mustn't get its id.
+  if each(false, true) { kept = store.change(kept, [:int(0)], :list([:nil])) }
+  expect not store.lends(kept)
+  bo.leave(edit store)
+  other = store.add(shelves())
+
+  kept = store.change(kept, [:int(0), :int(0)], :string("pan"))
+  expect store.lends(kept) and store.lends(other)
+  expect audit_store(store, [kept.value, other.value], [kept.home, other.home], [])
+    == kept.price + other.price
 }
 
 // Its price says little about how many parts it has.

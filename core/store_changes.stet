@@ -16,8 +16,11 @@ pub fn Store.change(edit self, whole: Kept, path: [Data], data: Data) -> Kept fa
 
   (turns, replaced) = follow(@heap, whole.value, path)
   first_copied = turns.find_where(turn => not @can_edit(turn)) else turns.size
-  dropped = if whole.is_tree { @cells_of_tree(replaced) } else { [] }
-  var price = whole.price - dropped.sum(at => @heap.price(at))
+  var price = whole.price
+  if whole.home != 0 {
+    for turn in turns[first_copied..] { @depart(whole.home, turn.at) }
+    price -= @depart_tree(whole.home, replaced)
+  }
 
   var value = @add_part(data, edit price), name = nil
   if turns[turns.size - 1].is_missing {
@@ -31,12 +34,18 @@ pub fn Store.change(edit self, whole: Kept, path: [Data], data: Data) -> Kept fa
     value = Value.of_cell(at, :part)
   }
 
-  if first_copied == 0 { @discard(whole.value) } else { @put(turns[first_copied - 1], name, value) }
   root = if first_copied == 0 { value } else { whole.value }
+  if first_copied == 0 {
+    @discard(whole.value)
+  } else {
+    @put_in_place(whole.home, turns[first_copied - 1], name, value)
+  }
 
   // A result may still have the replaced cells elsewhere, and only a walk of it all would tell.
-  if not whole.is_tree { return Kept { value: root, price: unknown_price } }
-  Kept { ..whole, value: root, price }
+  if whole.home == 0 { return Kept { value: root, price: unknown_price } }
+  kept = Kept { ..whole, value: root, price }
+  @rebundle(kept, [name, value])
+  kept
 }
 
 // Returns the turns that a path takes, and the part that it leads to.
@@ -81,18 +90,20 @@ fn Store.can_edit(self, turn: Turn) -> Bool {
     and (header.is_large() or not turn.is_missing)
 }
 
-fn Store.cells_of_tree(edit self, root: Value) -> List<Address> {
-  var cells = List<Address>()
+// Calls `depart` for each cell of a tree, and returns their price.
+fn Store.depart_tree(edit self, home: BundleId, root: Value) -> Int {
+  var price = 0
   if root.is_cell() { @pending.push(root.address()) }
   while @pending.pop() is some(at) {
-    cells.push(at)
+    @depart(home, at)
+    price += @heap.price(at)
     for index in 0..@heap.part_count(at) {
       item = @heap.item(at, index)
       if item.is_cell() { @pending.push(item.address()) }
     }
   }
 
-  cells
+  price
 }
 
 // Copies in data that's to be part of a value, and adds to that value's price.
@@ -120,8 +131,6 @@ fn Store.duplicate(edit self, turn: Turn) -> Address {
 
 // Gives the turn's cell the caller's reference to `value`, and to `name` if the field is missing.
 fn Store.put(edit self, turn: Turn, name: Value, value: Value) {
-  // Its bundle no longer has the same cells, so it mustn't be lent.
-  @bundles[@bundle_of(turn.at)].root = none
   if turn.is_missing {
     @heap.insert_field(turn.at, turn.index, name, value)
     @charge(field_price)
@@ -130,4 +139,13 @@ fn Store.put(edit self, turn: Turn, name: Value, value: Value) {
     @heap.set_item(turn.at, turn.index, value)
     @discard(dropped)
   }
+}
+
+// The same, for a cell that may be in a bundle. That then no longer matches its root's value, so it
+// can't be lent unless `rebundle` mends it.
+fn Store.put_in_place(edit self, home: BundleId, turn: Turn, name: Value, value: Value) {
+  (id, cost) = (@bundle_of(turn.at), @walk_cost(turn.at))
+  @put(turn, name, value)
+  @bundles[id].root = none
+  if id != 0 and id == home { @bundles[id].walk_cost += @walk_cost(turn.at) - cost }
 }

@@ -201,6 +201,28 @@ test "a result and another name keep the value from before a change" {
   expect held == if is_named { contents(edit machine, "yesterday") } else { machine.result(ann) }
 }
 
+test "a name and an old edition of it that's published again can each be changed" {
+  var machine = Machine()
+  numbers = List.filled(20, Data.int(0))
+  machine.publish("catalog", :list(numbers))
+  ann = start_whole_load(edit machine, ample, "catalog")
+  expect machine.run(ann, 1) == :paused
+  machine.publish_part("catalog", [:int(0)], :int(1))
+  _ = finish(edit machine, ann)
+  machine.publish_result("yesterday", ann)
+  machine.discard_result(ann)
+
+  for name in each(["catalog", "yesterday"], ["yesterday", "catalog"]) {
+    machine.publish_part(name, [:int(1)], :string(name))
+    _ = audit(machine)
+  }
+
+  for (name, first) in [("catalog", 1), ("yesterday", 0)] {
+    expect contents(edit machine, name)
+      == :list([Data.int(first), :string(name)][..] + numbers[2..])
+  }
+}
+
 test "a change doesn't copy a catalog that nobody else holds" {
   var machine = machine_with_catalog()
   by_code = Map.of_pairs(List.filled_by(10_000, number => ("{number}", product(number))))
