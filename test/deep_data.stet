@@ -90,6 +90,9 @@ fn check(shape: Str, take priced: Priced) {
 
   machine.publish("deep", arguments[0])
   verify(shape, "the marketplace's bill", machine.marketplace_bill() == price)
+  machine.publish("deep", :list([:nil]))
+  for _ in 0..2 { machine.publish_part("deep", [:int(0)], arguments[0]) }
+  verify(shape, "the bill for a part", machine.marketplace_bill() == 80 + price)
   machine.withdraw("deep")
   verify(shape, "a whole refund", machine.marketplace_bill() == 0)
 

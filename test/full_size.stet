@@ -31,6 +31,8 @@ fn main() {
   loads_of_a_flat_value("a long shared string", :string("x".repeat(4 << 20)))
   loads_of_a_flat_value("a long shared list of numbers", :list(List.filled(250_000, :int(7))))
   for count in [5000, 50_000, 500_000] { reads_of_parts(count) }
+  for count in [10_000, 500_000] { changes_of_prices(count) }
+  changes_by_a_long_path()
 }
 
 // Repeats `body` on a list until the quota stops it, and then frees it all.
@@ -236,6 +238,82 @@ fn collect(what: Str, edit machine: Machine, count: Size, answer: fn(edit Functi
 
   machine.publish_result("collected", seller)
   machine.discard_result(seller)
+}
+
+// If a change or a later load took time for the whole catalog, the larger would take minutes.
+fn changes_of_prices(count: Size) {
+  name = "a catalog of {count.with_commas()} products"
+  var machine = Machine(), f = Function("main")
+  catalog = Data.list(List.filled_by(count, product))
+  f.load_shared("catalog")
+  (script, seller) = (Script.link(f), machine.add_seller(quota))
+  load = "{name}, loaded whole"
+
+  repeat_soon("{name}, published", 5, _ => machine.publish("catalog", catalog))
+  repeat_soon(load, 100_000, _ => run_again(load, edit machine, seller, script))
+  repeat_soon("{name}, changed", 100_000, i => change_price(edit machine, i * 7919 % count))
+  repeat_soon("{load} after that", 100_000, _ => run_again(load, edit machine, seller, script))
+
+  // Each of these changes has to copy the list, and leaves it to be walked.
+  var took = 0s
+  for number in 0..5 {
+    machine.start(seller, script)
+    verify(name, "a pause", machine.run(seller, 1) == :paused)
+    start = Clock.monotonic()
+    change_price(edit machine, number)
+    took += Clock.monotonic() - start
+    finish(name, edit machine, seller)
+  }
+
+  Console.print("{name}, changed while a script has it: {(took.micros() * 200).with_commas()} ns")
+  repeat_soon("{load} after that", 5, _ => run_again(load, edit machine, seller, script))
+  change_price(edit machine, 0)
+  repeat_soon("{load} after one more", 100_000, _ => run_again(load, edit machine, seller, script))
+  verify(name, "the same bill", machine.marketplace_bill() == catalog.price())
+}
+
+fn change_price(edit machine: Machine, number: Int) {
+  machine.publish_part("catalog", [:int(number), :string("price")], :int(999))
+}
+
+// The first change edits the last list, and the second copies them all, since a script has them.
+fn changes_by_a_long_path() {
+  (name, depth) = ("two changes by a path of a million steps", 1_000_000)
+  var machine = Machine(), f = Function("main"), nest = Data.nil
+  for _ in 0..depth { nest = :list([nest]) }
+  machine.publish("nest", nest)
+  f.load_shared("nest")
+  (path, seller) = (List.filled(depth, Data.int(0)), machine.add_seller(quota))
+
+  start = Clock.monotonic()
+  machine.publish_part("nest", path, :string("mug"))
+  machine.start(seller, Script.link(f))
+  verify(name, "a pause", machine.run(seller, 1) == :paused)
+  machine.publish_part("nest", path, :string("bowl"))
+  verify(name, "the old value on the seller's bill", machine.bill(seller) == 48 + 80 * depth + 67)
+  verify(name, "the new one on the marketplace's", machine.marketplace_bill() == 80 * depth + 68)
+  finish(name, edit machine, seller)
+  took = Clock.monotonic() - start
+  verify(name, "no walk for each step", took < 10s)
+  Console.print("{name}: {took.ms()} ms")
+}
+
+fn run_again(name: Str, edit machine: Machine, seller: Seller, script: Script) {
+  machine.start(seller, script)
+  finish(name, edit machine, seller)
+}
+
+// Times calls that take under a second in all, or else far longer than this waits.
+fn repeat_soon<E>(name: Str, count: Int, call: fn(Int) fails E) {
+  start = Clock.monotonic()
+  for number in 0..count {
+    call(number)
+    if number % 100 == 0 {
+      verify(name, "a quick call", Clock.monotonic() - start < 10s)
+    }
+  }
+
+  Console.print("{name}: {nanoseconds_each(start, count).with_commas()} ns")
 }
 
 // A product is four values: its record, two names and a title.
