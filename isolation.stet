@@ -59,7 +59,7 @@ spec fn Machine.has_result(self, seller: Seller) -> Bool {
 }
 
 // Whether the store's cells don't overlap, and it knows how many sellers hold each. A new machine
-// is like that, and each call but `publish` and `publish_result` is proved to keep it so.
+// is like that, and each call but the three that publish is proved to keep it so.
 spec fn Machine.is_counted(self) -> Bool {
   opaque
 

@@ -292,6 +292,12 @@ pub fn Machine.publish(edit self, name: Str, data: Data) {
 // them, and fail with its faults, but the last may name a new field. Like `publish`, this makes a
 // new edition, and whoever has the old value keeps it.
 pub fn Machine.publish_part(edit self, name: Str, path: [Data], data: Data) fails Fault {
+  claim all_are_untouched(old self, self) and other_names_are_untouched(old self, self, name)
+  claim if fails { identical(self, old self) } else { has_new_edition(old self, self, name) }
+  claim (fails Fault.not_published) == not (old @published).has(name)
+  claim if fails fault { fault is :not_published | :wrong_type | :out_of_range }
+  claim if path.is_empty() and (old @published).has(name) { succeeds }
+
   whole = @published.get(name)?.kept else fail :not_published
   if path.is_empty() { return @publish(name, data) }
 

@@ -13,6 +13,9 @@ type Turn { at: Address, index: Int, is_missing: Bool = false }
 // the path, and is otherwise the same.
 pub fn Store.change(edit self, whole: Kept, path: [Data], data: Data) -> Kept fails Fault {
   require not path.is_empty()
+  claim if fails fault {
+    identical(self, old self) and fault is :wrong_type | :out_of_range
+  }
 
   (turns, replaced) = follow(@heap, whole.value, path)
   first_copied = turns.find_where(turn => not @can_edit(turn)) else turns.size
