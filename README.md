@@ -134,9 +134,46 @@ fn main() {
 49995000, with a peak of 11487 bytes
 ```
 
-**A script never pages through two editions.** Each `publish` or `publish_result` makes a new edition of its name, even of the same value. The first of these three instructions to succeed on a name ties the script to that edition until it ends, and one that later finds another faults with `republished`. You can then start the script again. A tie keeps no value alive and isn't billed, and `load_shared` neither makes one nor checks one.
+**A script never pages through two editions.** Each `publish`, `publish_part` or `publish_result` makes a new edition of its name, even of the same value. The first of these three instructions to succeed on a name ties the script to that edition until it ends, and one that later finds another faults with `republished`. You can then start the script again. A tie keeps no value alive and isn't billed, and `load_shared` neither makes one nor checks one.
 
 Faults come before any refusal, in this order: the name isn't published, the edition differs, the first bad step, and then whatever `size` or `slice` would find wrong.
+
+## Changing part of a shared value
+`publish_part` takes a published name, a path and some data, and puts the data at the end of the path. The path is a list of `Data`, whose steps are read as `load_part` reads them.
+
+```stet
+import market/metering { Data, Machine }
+
+fn product(number: Int) -> Data {
+  :record(Map.of_pairs([("price", :int(number)), ("title", :string("Product {number}"))]))
+}
+
+fn main() {
+  var machine = Machine()
+  machine.publish("catalog", :list(List.filled_by(10_000, product)))
+
+  machine.publish_part("catalog", [:int(1234), :string("price")], :int(999))
+  Console.print("a new price: {machine.marketplace_bill()} bytes")
+
+  machine.publish_part("catalog", [:int(1234), :string("color")], :string("red"))
+  Console.print("a new field: {machine.marketplace_bill()} bytes")
+
+  machine.publish_part("catalog", [:int(10_000)], product(10_000)) catch fault {
+    Console.print("a new product: {fault}")
+  }
+}
+```
+```text
+a new price: 3578954 bytes
+a new field: 3579122 bytes
+a new product: a position or a count is out of range
+```
+
+- The last step may add a field to a record, but a list never grows. Nil is stored like any other data, and an empty path replaces the whole value.
+- It fails with the `Fault` that `load_part` would give for that name and path, and then changes nothing.
+- **Each change is a new edition.** A script keeps what it has already loaded, and one that's paging through the name faults with `republished`, whichever part changed. So it's best to make changes together, between such scripts.
+
+A price change in this catalog takes about 0.2 µs, where publishing it again takes 1.5 ms, and later loads are as quick as before. Speed, below, has the exceptions.
 
 ## The machine
 | For | Methods |
@@ -145,7 +182,7 @@ Faults come before any refusal, in this order: the name isn't published, the edi
 | Running | `start`, `run`, `cancel`, `is_running` |
 | Metering | `bill`, `peak`, `marketplace_bill` |
 | Results | `result`, `discard_result` |
-| Sharing | `publish`, `publish_result`, `withdraw` |
+| Sharing | `publish`, `publish_part`, `publish_result`, `withdraw` |
 
 ## The bill
 A seller pays for its script's frames, and once for each value that can be reached from their slots. Numbers, Bools and nil cost only the slot or item that holds them.
@@ -175,16 +212,23 @@ test/day.stet is a marketplace's day: 1,000 sellers make 500,000 runs of about 1
 | 100 sellers loading a catalog of 10,000 products, and adding up its prices | 50 ms |
 | Collecting 5,000, 50,000 and 500,000 products of a list by `load_part` | 1, 10 and 230 ms |
 | The same from a record, by product code | 2, 20 and 360 ms |
+| Publishing a catalog of 10,000 or 500,000 products again | 1.5 and 100 ms |
+| Changing one of its prices | 0.2 and 0.4 µs |
+| A script that loads it whole and ends, before or after such changes | 0.2 µs for both |
+| Changing a price while a waiting script has it whole | 0.25 and 28 ms |
+| A script that loads it whole after that, until the next change | 1.5 and 230 ms |
 | Stopping a runaway list at 256 MB, and freeing it | 0.1 s |
 
 - **Copying a reference changes one count,** and the peak report adds constant work to each charge. When a script ends, its values are read once to check its bill, which is about 6% of the day, and are then freed all at once.
 - **Loading a shared value usually doesn't walk it.** The seller pays its known price. Each time that the script lets go of the value, its memory is searched, and only the parts that it kept are walked. So load a large value before a loop, and not inside it.
 - **A value is walked,** at about 50 ns a part, if it's a published result that refers to other shared values, if it has few parts beside what the script already holds, if the script holds eight others whole, or if its whole price doesn't fit in the quota. `publish_result` also walks a result once, to price it.
 - **Reading a part takes time for its path and what it loads.** A field is found by a binary search. The part is walked unless the script already reaches it, and measured first if the whole value wouldn't fit in the quota.
+- **A change takes time for its path, the new data and the part that it replaces.** But if a script, a result or another name also has a list or a record on the path, the path is copied from there down, at about 25 ns an item. The copies share their items, so the other products are never copied.
+- **A change can make whole loads walk the value,** in two cases. If a waiting script has loaded it whole, it may be walked until a change is made after that script lets go. And a value from `publish_result`, once changed, is measured and walked by each load until it's published again. Neither makes `load_part` walk more than its part.
 - **Building and linking take about 0.2 µs an instruction,** mostly for the digest that tells one function's slots from another's. So link a script once, and keep it.
 - **`max_steps` counts instructions and not time,** and one instruction can take time in proportion to the quota.
 
-To find your way in core/, start with word.stet and heap.stet for how values are stored, store.stet and loans.stet for sharing, and interpreter.stet for the instructions. sprint.stet is the interpreter's fast path. The machine's claims are in metering.stet, and their terms are in isolation.stet.
+To find your way in core/, start with word.stet and heap.stet for how values are stored, store.stet, loans.stet and store_changes.stet for sharing, and interpreter.stet for the instructions. sprint.stet is the interpreter's fast path. The machine's claims are in metering.stet, and their terms are in isolation.stet.
 
 ## What's proved and what's tested
 The main rule, that a bill is exactly the price of what the seller can reach, is **not proved**. Parts of it are, its totals are checked whenever a script ends, and the tests audit all of it after each step.
@@ -201,14 +245,15 @@ These hold for calls that return. Nothing proves that a call won't panic.
 | An instruction that's refused or faults changes nothing, in the interpreter or on the fast path. A fault then ends the script. | `Machine.run` claims this of a refusal in a slice of one step, since in a longer one the earlier steps have had their effect. A script's first slice also moves it into a workspace, so there the claim covers just its bill, its peak and the shared values. |
 | A refusal by `run` asks for more than the quota has left, and says truly what's left. | That it asks for no more than the instruction needs is only tested, and so is that a script makes any progress. |
 | A string made by `string`, `to_string`, `repeat` or `slice` is charged at exactly its price. So is an empty record, and a string that the interpreter's `extend` copies. The fast path refunds exactly the price of a string that it frees. | These claims use the code's own prices too. Other charges and refunds are checked at run time, in total. |
-| Nothing that's done for one seller changes another's bill, quota, report, frames, arguments or result. Publishing and withdrawing change nobody's, except that `publish_result` moves that result to the store. | This leaves out the shared values that they refer to, which the next row covers. |
-| No call but `publish` and `publish_result` changes or frees a shared value that another seller holds or has loaded whole. Running and canceling also leave the marketplace's shared values intact. | It has the condition below. That a seller holds every shared value that it can reach is only tested, and so is that a script's own values don't change. So is that a name loads what was published, and that the other calls spare the shared values which only the marketplace holds. |
-| When `load_part`, `shared_size` or `load_slice` answers, the script is tied to the edition that the name has then. `run` and `set_quota` never change or drop a tie while the script is running. Each publishing gives its edition a number that no earlier one had. | That the answer is the right part of that edition is only tested. So are which fault a tied script gets, that `load_shared` ignores ties, and that a new script has none. |
+| Nothing that's done for one seller changes another's bill, quota, report, frames, arguments or result. Publishing, changing a part and withdrawing change nobody's, except that `publish_result` moves that result to the store. | This leaves out the shared values that they refer to, which the next row covers. |
+| No call but `publish`, `publish_part` and `publish_result` changes or frees a shared value that another seller holds or has loaded whole. Running and canceling also leave the marketplace's shared values intact. | It has the condition below. That a seller holds every shared value that it can reach is only tested, and so is that a script's own values don't change. So is that a name loads what was published, and that the other calls spare the shared values which only the marketplace holds. |
+| When `load_part`, `shared_size` or `load_slice` answers, the script is tied to the edition that the name has then. `run` and `set_quota` never change or drop a tie while the script is running. Each publishing, and each change of a part, gives its edition a number that no earlier one had. | That the answer is the right part of that edition is only tested. So are which fault a tied script gets, that `load_shared` ignores ties, and that a new script has none. |
+| A `publish_part` that fails changes nothing. It fails with `not_published` just when the name isn't published, and otherwise only for a path that isn't empty, with `wrong_type` or `out_of_range`. Other names keep their editions. | That a good path is accepted, and that a bad one gets `load_part`'s fault, is only tested. So are the changed value's contents and bill, and that whoever has the old value keeps it intact, under another name too. |
 | `shared_size` is never refused, and charges nothing. | That `load_part` and `load_slice` need quota only for what they newly reach is only tested. |
 | A report's blame adds up to its peak. The peak is never below the bill. `start` sets it to the bill, `run` never lowers it, and `cancel` and `set_quota` leave it alone. | That it's no higher than the bill has been is only tested. So are which instructions are blamed, and their order. |
 | `Script.link` fails with `name_too_long` just when a function's name has over 255 bytes, and no part of a report's blame has a longer one. | Which name the error holds is only tested. So is that the whole report is in proportion to its peak. |
 
-**The condition** is that the store's values don't overlap, and that it has counted their holders exactly. That's proved of a new machine, and every call is proved to keep it so, except `publish` and `publish_result`. For those two it's only tested. They're the only ways to share a value, so whatever is proved about shared values rests on those tests.
+**The condition** is that the store's values don't overlap, and that it has counted their holders exactly. That's proved of a new machine, and every call is proved to keep it so, except `publish`, `publish_part` and `publish_result`. For those three it's only tested. They're the only ways to share a value, so whatever is proved about shared values rests on those tests.
 
 ### Checked at run time
 If one of these fails, the machine has a bug. It panics, which stops every seller.
@@ -220,10 +265,11 @@ If one of these fails, the machine has a bug. It panics, which stops every selle
 ### Only tested
 - **That the bill is exactly what the seller can reach,** that the right instructions are blamed, and what each instruction computes. Three sellers take turns at random programs, which use every instruction, up to four functions and frames of many sizes. After each step they're compared with a model that walks the whole heap.
 - **That a value which a script can reach never changes, and that nothing leaks.** After each of those steps, an audit works out every count, charge, hold and loan again, and compares each value with the model's.
+- **That a changed name has the same contents as an edited copy that's published,** in tests/changes.tests. Random changes are also made among the random programs' steps, and audited with them.
 - That the fast path does what the interpreter does, and that every outcome, refusal, bill, result and report is the same as that of tests/plain, which is this machine without its tuning.
 - That a refusal comes before the allocation, and that an instruction which just fits is accepted. Each instruction that pays is refused by one byte while its allocations are counted. They're also counted for each single step of the random programs that's refused.
 - That counts are right past 16 bits, for each way of making a reference.
 - That a waiting or idle seller keeps no room that an earlier script needed, in test/room.stet.
-- That deep nesting and runaway scripts are handled at a quota of 256 MB, and that a few kinds of repeated load stay cheap, including half a million reads of parts, in test/full_size.stet.
-- That `start`, `publish` and `Data.text` take data that's a million deep or has thousands of deep branches, and don't stall on it, in tests/nesting.tests and test/deep_data.stet.
+- That deep nesting and runaway scripts are handled at a quota of 256 MB, and that a few kinds of repeated load stay cheap, including half a million reads of parts and loads after changes, in test/full_size.stet.
+- That `start`, `publish`, `publish_part` and `Data.text` take data that's a million deep or has thousands of deep branches, and don't stall on it, in tests/nesting.tests and test/deep_data.stet.
 - That another function's slot or label panics, in tests/ownership.tests, which tries functions that differ in any one method or argument. Each call compares SHA-256 digests of the functions' calls, so it relies on those not colliding.
