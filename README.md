@@ -231,7 +231,7 @@ test/day.stet is a marketplace's day: 1,000 sellers make 500,000 runs of about 1
 To find your way in core/, start with word.stet and heap.stet for how values are stored, store.stet, loans.stet and store_changes.stet for sharing, and interpreter.stet for the instructions. sprint.stet is the interpreter's fast path. The machine's claims are in metering.stet, and their terms are in isolation.stet.
 
 ## What's proved and what's tested
-The main rule, that a bill is exactly the price of what the seller can reach, is **not proved**. Parts of it are, its totals are checked whenever a script ends, and the tests audit all of it after each step.
+The main rule, that a bill is exactly the price of what the seller can reach, is **not proved**. Parts of it are, its totals are checked whenever a script ends, and the tests audit all of it after each step. The marketplace's bill is only tested.
 
 ### Proved
 These hold for calls that return. Nothing proves that a call won't panic.
@@ -241,19 +241,23 @@ These hold for calls that return. Nothing proves that a call won't panic.
 | A bill is never negative, and never above its quota. | It's about the number on the bill, and not the process's memory. |
 | `add_seller` gives a new seller its quota and no bill. `set_quota` sets the quota, and fails just when that's below the bill. | |
 | `start` bills the first frame and the arguments at the table's prices, however they're nested. It fails just when that doesn't fit or the call is a misuse, and then changes nothing. Its refusal gives the whole price, and pricing never allocates. | That the copy in the machine is the same as the data is only tested, and so is that deep data doesn't overflow the stack. |
-| A script that finishes, faults or is canceled has a bill of zero, and the store no longer counts it as holding anything. | That its refunds match its charges is checked at run time. That the memory is freed is only tested. The store's counts have the condition below. |
-| An instruction that's refused or faults changes nothing, in the interpreter or on the fast path. A fault then ends the script. | `Machine.run` claims this of a refusal in a slice of one step, since in a longer one the earlier steps have had their effect. A script's first slice also moves it into a workspace, so there the claim covers just its bill, its peak and the shared values. |
+| A script that finishes, faults or is canceled has a bill of zero, and is no longer counted as holding any shared value. | That its refunds match its charges is checked at run time. That the memory is freed is only tested. For the counts, see Shared values, below. |
+| An instruction that's refused or faults changes nothing. A fault then ends the script. | It's about that one instruction, so the earlier steps of the same `run` keep their effect. A script's first `run` also moves it into a workspace, even if its first instruction is refused. |
 | A refusal by `run` asks for more than the quota has left, and says truly what's left. | That it asks for no more than the instruction needs is only tested, and so is that a script makes any progress. |
-| A string made by `string`, `to_string`, `repeat` or `slice` is charged at exactly its price. So is an empty record, and a string that the interpreter's `extend` copies. The fast path refunds exactly the price of a string that it frees. | These claims use the code's own prices too. Other charges and refunds are checked at run time, in total. |
-| Nothing that's done for one seller changes another's bill, quota, report, frames, arguments or result. Publishing, changing a part and withdrawing change nobody's, except that `publish_result` moves that result to the store. | This leaves out the shared values that they refer to, which the next row covers. |
-| No call but `publish`, `publish_part` and `publish_result` changes or frees a shared value that another seller holds or has loaded whole. Running and canceling also leave the marketplace's shared values intact. | It has the condition below. That a seller holds every shared value that it can reach is only tested, and so is that a script's own values don't change. So is that a name loads what was published, and that the other calls spare the shared values which only the marketplace holds. |
+| An empty record, and a string made by `string`, `to_string`, `repeat` or `slice`, are charged at exactly their price. | The price here is the code's own, and that it matches the table is only tested. Some of `extend`'s charges and some refunds of strings are proved too. The other charges and refunds are checked at run time, in total. |
+| Nothing that's done for one seller changes another's bill, quota, report, frames, arguments or result. Publishing, changing a part and withdrawing change nobody's, except that `publish_result` makes that seller's result a shared value. | It doesn't cover the shared values inside a frame or a result. See Shared values, below. |
+| A shared value that one seller's running script holds is never changed or freed by a call for another seller, or by `withdraw`. `run` and `cancel` also leave intact the shared values that the marketplace holds, whether they're published or in a result. | `publish`, `publish_part` and `publish_result` aren't covered. See Shared values, below. That a script's own values don't change is only tested. |
 | When `load_part`, `shared_size` or `load_slice` answers, the script is tied to the edition that the name has then. `run` and `set_quota` never change or drop a tie while the script is running. Each publishing, and each change of a part, gives its edition a number that no earlier one had. | That the answer is the right part of that edition is only tested. So are which fault a tied script gets, that `load_shared` ignores ties, and that a new script has none. |
-| A `publish_part` that fails changes nothing. It fails with `not_published` just when the name isn't published, and otherwise only for a path that isn't empty, with `wrong_type` or `out_of_range`. Other names keep their editions. | That a good path is accepted, and that a bad one gets `load_part`'s fault, is only tested. So are the changed value's contents and bill, and that whoever has the old value keeps it intact, under another name too. |
+| A `publish_part` that fails changes nothing. It fails with `not_published` just when the name isn't published, and otherwise only for a path that isn't empty, with `wrong_type` or `out_of_range`. Other names keep their editions. | That a good path is accepted, and that a bad one gets `load_part`'s fault, is only tested. So are the changed value's contents and bill. |
 | `shared_size` is never refused, and charges nothing. | That `load_part` and `load_slice` need quota only for what they newly reach is only tested. |
 | A report's blame adds up to its peak. The peak is never below the bill. `start` sets it to the bill, `run` never lowers it, and `cancel` and `set_quota` leave it alone. | That it's no higher than the bill has been is only tested. So are which instructions are blamed, and their order. |
 | `Script.link` fails with `name_too_long` just when a function's name has over 255 bytes, and no part of a report's blame has a longer one. | Which name the error holds is only tested. So is that the whole report is in proportion to its peak. |
 
-**The condition** is that the store's values don't overlap, and that it has counted their holders exactly. That's proved of a new machine, and every call is proved to keep it so, except `publish`, `publish_part` and `publish_result`. For those three it's only tested. They're the only ways to share a value, so whatever is proved about shared values rests on those tests.
+**Shared values.** What's proved about them rests on the tests, since all of this is only tested:
+- That `publish`, `publish_part` and `publish_result` leave intact what a script, a result or another name already has, and that a name loads what was published.
+- That those three calls keep shared values from overlapping in memory, and keep an exact count of the scripts that hold each. The proofs assume this. It's proved of a new machine and of every other call.
+- That a script is counted as holding every shared value that it can reach, and the marketplace every one that's published or in a result.
+- That `start`, `discard_result` and `withdraw` free nothing that another result or name still needs.
 
 ### Checked at run time
 If one of these fails, the machine has a bug. It panics, which stops every seller.
@@ -270,6 +274,6 @@ If one of these fails, the machine has a bug. It panics, which stops every selle
 - That a refusal comes before the allocation, and that an instruction which just fits is accepted. Each instruction that pays is refused by one byte while its allocations are counted. They're also counted for each single step of the random programs that's refused.
 - That counts are right past 16 bits, for each way of making a reference.
 - That a waiting or idle seller keeps no room that an earlier script needed, in test/room.stet.
-- That deep nesting and runaway scripts are handled at a quota of 256 MB, and that a few kinds of repeated load stay cheap, including half a million reads of parts and loads after changes, in test/full_size.stet.
+- That deep nesting, runaway lists and endless recursion are handled at a quota of 256 MB, and that a few kinds of repeated load stay cheap, including half a million reads of parts and loads after changes, in test/full_size.stet.
 - That `start`, `publish`, `publish_part` and `Data.text` take data that's a million deep or has thousands of deep branches, and don't stall on it, in tests/nesting.tests and test/deep_data.stet.
 - That another function's slot or label panics, in tests/ownership.tests, which tries functions that differ in any one method or argument. Each call compares SHA-256 digests of the functions' calls, so it relies on those not colliding.
