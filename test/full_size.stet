@@ -1,6 +1,6 @@
 // Runs hostile and busy scripts at full size, checks their bills, and prints how long each took.
 
-import metering { Data, Function, Machine, Outcome, Script, Seller, Slot }
+import metering { Data, Function, Machine, Outcome, OverQuota, Script, Seller, Slot }
 
 const quota = 256 << 20
 
@@ -33,6 +33,8 @@ fn main() {
   for count in [5000, 50_000, 500_000] { reads_of_parts(count) }
   for count in [10_000, 500_000] { changes_of_prices(count) }
   changes_by_a_long_path()
+  runaway_record()
+  additions_to_a_published_record()
 }
 
 // Repeats `body` on a list until the quota stops it, and then frees it all.
@@ -298,12 +300,58 @@ fn changes_by_a_long_path() {
   Console.print("{name}: {took.ms()} ms")
 }
 
-fn run_again(name: Str, edit machine: Machine, seller: Seller, script: Script) {
-  machine.start(seller, script)
+fn runaway_record() {
+  name = "a record that grows forever"
+  var f = Function("main"), machine = Machine()
+  (record, i, one) = (f.record(), f.int(0), f.int(1))
+  again = f.here()
+  f.set_field(record, f.to_string(i), i)
+  f.add(i, one, into: i)
+  f.jump(again)
+
+  seller = machine.add_seller(256_000_000)
+  machine.start(seller, Script.link(f))
+  outcome = run_soon(name, "no move of every later field", edit machine, seller)
+  verify(name, "a refusal", outcome is :over_quota(_, OverQuota { needed: 32, available: 13 }))
+  verify(name, "2,496,222 fields on the bill", machine.bill(seller) == 255_999_987)
+  machine.cancel(seller)
+  verify(name, "an empty bill", machine.bill(seller) == 0)
+}
+
+fn additions_to_a_published_record() {
+  name = "adding each of 500,000 products to a record, and reading its first name"
+  var machine = Machine(), f = Function("main", 1), lookup = Function("main")
+  f.give_back(f.load_slice("by code", [], f.int(0), f.parameter(0)))
+  lookup.give_back(lookup.load_part("by code", [lookup.string("7919")]))
+  (names, seller) = (Script.link(f), machine.add_seller(quota))
+
+  machine.publish("by code", :record(Map()))
+  repeat_soon(name, 500_000, number => {
+    machine.publish_part("by code", [:string("{number * 7919 % 500_000}")], product(number))
+    run_again(name, edit machine, seller, names, [:int(1)])
+    verify(name, "the same first name", machine.result(seller) == :list([:string("0")]))
+  })
+
+  machine.discard_result(seller)
+  verify(name, "the record's price", machine.marketplace_bill() == 222_777_844)
+  run_again(name, edit machine, seller, names, [:int(4)])
+  verify(name, "names in order", machine.result(seller).text() == `["0", "1", "10", "100"]`)
+  run_again(name, edit machine, seller, Script.link(lookup))
+  verify(name, "the right product", machine.result(seller) == product(1))
+}
+
+fn run_again(
+  name: Str,
+  edit machine: Machine,
+  seller: Seller,
+  script: Script,
+  arguments: [Data] = [],
+) {
+  machine.start(seller, script, arguments)
   finish(name, edit machine, seller)
 }
 
-// Times calls that take under a second in all, or else far longer than this waits.
+// Times calls that take a second or two in all, or else far longer than this waits.
 fn repeat_soon<E>(name: Str, count: Int, call: fn(Int) fails E) {
   start = Clock.monotonic()
   for number in 0..count {
@@ -334,8 +382,13 @@ fn finish(name: Str, edit machine: Machine, seller: Seller) {
   verify(name, "an empty bill", machine.bill(seller) == 0)
 }
 
-// For a script that takes milliseconds, or else far longer than this waits.
 fn finish_soon(name: Str, what: Str, edit machine: Machine, seller: Seller) {
+  verify(name, "a finish", run_soon(name, what, edit machine, seller) is :finished)
+  verify(name, "an empty bill", machine.bill(seller) == 0)
+}
+
+// For a script that takes a second or two at most, or else far longer than this waits.
+fn run_soon(name: Str, what: Str, edit machine: Machine, seller: Seller) -> Outcome {
   start = Clock.monotonic()
   var outcome = Outcome.paused
   while outcome is :paused {
@@ -343,9 +396,8 @@ fn finish_soon(name: Str, what: Str, edit machine: Machine, seller: Seller) {
     verify(name, what, Clock.monotonic() - start < 10s)
   }
 
-  verify(name, "a finish", outcome is :finished)
-  verify(name, "an empty bill", machine.bill(seller) == 0)
   Console.print("{name}: {(Clock.monotonic() - start).ms()} ms")
+  outcome
 }
 
 fn nanoseconds_each(start: MonotonicTime, count: Int) -> Int {
