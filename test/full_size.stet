@@ -35,6 +35,7 @@ fn main() {
   changes_by_a_long_path()
   runaway_record()
   additions_to_a_published_record()
+  fields_in_any_order()
 }
 
 // Repeats `body` on a list until the quota stops it, and then frees it all.
@@ -338,6 +339,52 @@ fn additions_to_a_published_record() {
   verify(name, "names in order", machine.result(seller).text() == `["0", "1", "10", "100"]`)
   run_again(name, edit machine, seller, Script.link(lookup))
   verify(name, "the right product", machine.result(seller) == product(1))
+}
+
+// Each stride visits every number below the count: upward, downward, at two fronts and all over.
+// Names that start alike can't be told apart by their prefixes.
+fn fields_in_any_order() {
+  count = 500_000
+  for stride in [1, count - 1, count / 2 + 1, 309_017] {
+    for beginning in ["", "product code "] {
+      name = "500,000 fields named \"{beginning}n\", by strides of {stride.with_commas()}"
+      fill_by_script("{name}, from a script", count, stride, beginning)
+      fill_by_host("{name}, from the host", count, stride, beginning)
+    }
+  }
+}
+
+// Reads each field as soon as it's set, and gives back the sum of what it read.
+fn fill_by_script(name: Str, count: Int, stride: Int, beginning: Str) {
+  var f = Function("main"), machine = Machine()
+  (record, total) = (f.record(), f.int(0))
+  count_to(edit f, f.int(count), (edit g, i) => {
+    number = g.remainder(g.multiply(i, g.int(stride)), g.int(count))
+    code = g.string(beginning)
+    g.extend(code, g.to_string(g.add(number, g.int(count))))
+    g.set_field(record, code, i)
+    g.add(total, g.field(record, code), into: total)
+  })
+
+  f.give_back(total)
+  seller = machine.add_seller(quota)
+  machine.start(seller, Script.link(f))
+  finish_soon(name, "a quick addition", edit machine, seller)
+  verify(name, "the right total", machine.result(seller) == :int(count * (count - 1) / 2))
+}
+
+// A script reads each field as soon as it's published.
+fn fill_by_host(name: Str, count: Int, stride: Int, beginning: Str) {
+  var f = Function("main", 1), machine = Machine()
+  f.give_back(f.field(f.load_shared("by code"), f.parameter(0)))
+  (script, seller) = (Script.link(f), machine.add_seller(quota))
+  machine.publish("by code", :record(Map()))
+  repeat_soon(name, count, i => {
+    code = Data.string("{beginning}{i * stride % count + count}")
+    machine.publish_part("by code", [code], :int(i))
+    run_again(name, edit machine, seller, script, [code])
+    verify(name, "the new field", machine.result(seller) == :int(i))
+  })
 }
 
 fn run_again(
