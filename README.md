@@ -223,6 +223,7 @@ test/day.stet is a marketplace's day: 1,000 sellers make 500,000 runs of about 1
 - **Loading a shared value usually doesn't walk it.** The seller pays its known price. Each time that the script lets go of the value, its memory is searched, and only the parts that it kept are walked. So load a large value before a loop, and not inside it.
 - **A value is walked,** at about 50 ns a part, if it's a published result that refers to other shared values, if it has few parts beside what the script already holds, if the script holds eight others whole, or if its whole price doesn't fit in the quota. `publish_result` also walks a result once, to price it.
 - **Reading a part takes time for its path and what it loads.** A field is found by a binary search. The part is walked unless the script already reaches it, and measured first if the whole value wouldn't fit in the quota.
+- **Fields can be added in any order.** Once a new field would move more than about 500 others, the record is cut into pages, and an addition moves only the rest of its page. Pages grow with the square root of the record's size.
 - **A change takes time for its path, the new data and the part that it replaces.** But if a script, a result or another name also has a list or a record on the path, the path is copied from there down, at about 25 ns an item. The copies share their items, so the other products are never copied.
 - **A change can make whole loads walk the value,** in two cases. If a waiting script has loaded it whole, it may be walked until a change is made after that script lets go. And a value from `publish_result`, once changed, is measured and walked by each load until it's published again. Neither makes `load_part` walk more than its part.
 - **Building and linking take about 0.2 µs an instruction,** mostly for the digest that tells one function's slots from another's. So link a script once, and keep it.

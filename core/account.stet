@@ -143,7 +143,7 @@ fn Account.free_pending(edit self, edit store: Store) {
   while @pending.pop() is some(at) {
     is_large = @heap.header(at).is_large()
     for index in 0..@heap.part_count(at) {
-      item = if is_large { @heap.large_items(at).get(index) } else { @heap.small_item(at, index) }
+      item = if is_large { @heap.large_item(at, index) } else { @heap.small_item(at, index) }
       if item.is_counted() { @count_down(edit store, item) }
     }
 

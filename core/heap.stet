@@ -19,6 +19,7 @@
 part heap_items, heap_layout, heap_moves, heap_strings
 
 import ./packed { Packed }
+import ./pages { Pages, max_page_size }
 import ./values { cell_price, list_price, string_price }
 import ./word { Address, Reach, Value }
 
@@ -106,8 +107,11 @@ fn Shelf.remove(edit self, index: Int, take empty: T) -> ignorable T {
   replace(edit @rows[index], empty)
 }
 
-// A variant would cost a test on every read.
-type Large { bytes: List<u8> = [], items: Packed = Packed(0) }
+// A variant would cost a test on every read of a string or a list. A record may have `pages` in
+// place of `items`.
+type Large { bytes: List<u8> = [], items: Packed = Packed(0), pages: Box<Pages>? = none }
+
+inline fn Large.item_count(self) -> Int { @pages?.size else @items.size }
 
 // Each time that a header's count fills, `carry_size` of its references are moved to one of these.
 // There are too few for a search to matter.
@@ -306,7 +310,7 @@ pub inline fn Heap.prefix(self, at: Address) -> u64 { @memory.load_be64(at + hea
 
 pub inline fn Heap.item_count(self, at: Address) -> Int {
   header = @header(at)
-  if header.is_large() { @large_at(at).items.size } else { header.used() >> 3 }
+  if header.is_large() { @large_at(at).item_count() } else { header.used() >> 3 }
 }
 
 // The number of items that a walk has to look at, which is 0 if none of them can be a cell.
@@ -314,16 +318,15 @@ pub inline fn Heap.part_count(self, at: Address) -> Int {
   header = @header(at)
   if not header.has_items() { return 0 }
   if not header.is_large() { return header.used() >> 3 }
-  items = @large_at(at).items
-  if items.has_only_small_numbers() { 0 } else { items.size }
+  large = @large_at(at)
+  if large.pages is none and large.items.has_only_small_numbers() { 0 } else { large.item_count() }
 }
 
 pub inline fn Heap.item(self, at: Address, index: Int) -> Value {
-  if @header(at).is_large() { return @large_at(at).items.get(index) }
-  @small_item(at, index)
+  if @header(at).is_large() { @large_item(at, index) } else { @small_item(at, index) }
 }
 
-// These three are for a caller that has looked at the header.
+// These five are for a caller that has looked at the header.
 pub inline fn Heap.small_item(self, at: Address, index: Int) -> Value {
   Value(@word(at + header_size + 8 * index))
 }
@@ -332,11 +335,26 @@ pub inline fn Heap.set_small_item(edit self, at: Address, index: Int, value: Val
   @set_word(at + header_size + 8 * index, Int(value))
 }
 
+pub inline fn Heap.large_item(self, at: Address, index: Int) -> Value {
+  large = @large_at(at)
+  if large.pages is some(paged) { paged.get(index) } else { large.items.get(index) }
+}
+
+pub inline fn Heap.set_large_item(edit self, at: Address, index: Int, value: Value) {
+  edit large = @large_at(at)
+  if edit large.pages is some(paged) {
+    paged.set(index, value)
+  } else {
+    large.items.set(index, value)
+  }
+}
+
+// It has to be a list, or a record that's still being made, since those have no pages.
 pub inline fn Heap.large_items(self, at: Address) -> edit Packed { @large_at(at).items }
 
 pub inline fn Heap.set_item(edit self, at: Address, index: Int, value: Value) {
   if @header(at).is_large() {
-    @large_at(at).items.set(index, value)
+    @set_large_item(at, index, value)
   } else {
     @set_small_item(at, index, value)
   }

@@ -36,13 +36,30 @@ fn Heap.move_items(edit self, at: Address, extra: Int) -> Address {
   moved
 }
 
+// Adds a large cell's items from `start` to `end` to another list of them.
+pub inline fn Heap.copy_large_items(self, at: Address, edit items: Packed, start: Int, end: Int) {
+  large = @large_at(at)
+  if large.pages is some(paged) { return paged.copy_to(edit items, start, end) }
+  items.extend(large.items, start, end)
+}
+
 // Adds a field to a record that has room for it. `index` counts items, and not fields.
 pub inline fn Heap.insert_field(edit self, at: Address, index: Int, name: Value, value: Value) {
+  if @header(at).is_large() { return @large_at(at).insert_field(index, name, value) }
   size = @item_count(at)
   @push(at, name)
   @push(at, value)
-  if @header(at).is_large() { return @large_at(at).items.move_last(2, index) }
   @insert_small_field(at, size, index, name, value)
+}
+
+// A record stays in one piece, which is quicker to read, until a field would move too many others.
+fn Large.insert_field(edit self, index: Int, name: Value, value: Value) {
+  if @pages is none and @items.size - index > max_page_size(@items.size) {
+    @pages = Box.of(Pages(replace(edit @items, Packed(0))))
+  }
+
+  if edit @pages is some(paged) { return paged.insert_field(index, name, value) }
+  @items.insert_pair(index, name, value)
 }
 
 // The caller has to update the header. `size` is the number of items that the record had.
@@ -83,12 +100,42 @@ pub inline fn Heap.place_for(self, record: Address, size: Int, prefix: u64, reac
 pub type FieldPosition = found(Int) | belongs(Int)
 
 pub inline fn Heap.find_field(self, shared: Heap, record: Value, name: Value) -> FieldPosition {
-  fields = @holder(shared, record)
+  (fields, at) = (@holder(shared, record), record.address())
+  if fields.header(at).is_large() { return @find_large_field(shared, fields.large_at(at), name) }
+  @find_name(shared, name, fields.item_count(at) >> 1, field => fields.small_item(at, 2 * field))
+}
+
+fn Heap.find_large_field(self, shared: Heap, large: Large, name: Value) -> FieldPosition {
+  paged = large.pages else return @find_on_page(shared, large.items, 0, name)
+  number = match @find_name(shared, name, paged.pages.size, page => paged.pages[page].get(0)) {
+    :found(index) => index / 2
+    :belongs(index) => max(index / 2 - 1, 0)
+  }
+
+  @find_on_page(shared, paged.pages[number], paged.starts[number], name)
+}
+
+// `start` is the position of the page's first item in its record.
+fn Heap.find_on_page(self, shared: Heap, page: Packed, start: Int, name: Value) -> FieldPosition {
+  match @find_name(shared, name, page.size >> 1, field => page.get(2 * field)) {
+    :found(index) => :found(start + index)
+    :belongs(index) => :belongs(start + index)
+  }
+}
+
+// Searches that many names, which are in order, as if they were a record's.
+inline fn Heap.find_name(
+  self,
+  shared: Heap,
+  name: Value,
+  count: Int,
+  name_at: fn(Int) -> Value,
+) -> FieldPosition {
   prefix = @holder(shared, name).prefix(name.address())
-  var low = 0, high = fields.item_count(record.address()) >> 1
+  var low = 0, high = count
   while low < high {
     middle = (low + high) >> 1
-    other = fields.item(record.address(), 2 * middle)
+    other = name_at(middle)
     other_prefix = @holder(shared, other).prefix(other.address())
     var is_before = other_prefix < prefix
     if other_prefix == prefix {

@@ -35,7 +35,7 @@ pub inline fn Heap.move_in(
   while pending.pop() is some(at) {
     is_large = @header(at).is_large()
     for index in 0..@part_count(at) {
-      var item = if is_large { @large_items(at).get(index) } else { @small_item(at, index) }
+      var item = if is_large { @large_item(at, index) } else { @small_item(at, index) }
       if item.has_reach(:own) {
         item =
           Value.of_cell(@forward(edit from, item.address(), reach, edit pending, edit price), reach)
@@ -45,7 +45,7 @@ pub inline fn Heap.move_in(
         continue
       }
 
-      if is_large { @large_items(at).set(index, item) } else { @set_small_item(at, index, item) }
+      if is_large { @set_large_item(at, index, item) } else { @set_small_item(at, index, item) }
     }
   }
 

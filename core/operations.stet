@@ -417,7 +417,7 @@ fn push_items(edit account: Account, store: Store, at: Address, from: Value, sta
       and not from.has_reach(:guest) {
     var items = replace(edit account.heap.large_items(at), Packed(0))
     first = items.size
-    items.extend(account.holder(store, from).large_items(from.address()), start, end)
+    account.holder(store, from).copy_large_items(from.address(), edit items, start, end)
     retain_from(edit account, items, first)
     account.heap.large_items(at) = items
     return

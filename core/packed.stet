@@ -93,9 +93,11 @@ fn Packed.add_blank(edit self, count: Int) {
   if @end + 8 > @bytes.size { @make_room() }
 }
 
-// Moves the last `count` items to `index`, and those that were there up.
-pub fn Packed.move_last(edit self, count: Int, index: Int) {
-  @bytes[index * @width..@end].rotate_right(count * @width)
+// Puts two items at `index`, and moves those that were there up.
+pub fn Packed.insert_pair(edit self, index: Int, first: Value, second: Value) {
+  @push(first)
+  @push(second)
+  @bytes[index * @width..@end].rotate_right(2 * @width)
 }
 
 // Keeps the low bytes of a word, and extends their sign.

@@ -4,7 +4,7 @@ type Shift = Int where 0 <= it < 64
 type Step =
   | push(Int, Shift)
   | set(u8, Int, Shift)
-  | move_last(u8)
+  | insert_pair(u8, Int, Shift)
   | extend(List<(Int, Shift)>)
   | double
 
@@ -26,15 +26,15 @@ test "packed items behave as a list does" (expected_size: u8, steps: List<Step>)
         packed.repeat(2)
         plain = plain.repeat(2)
       }
-      _ if plain.size < 2 => {}
+      :insert_pair(index, bits, shift) => {
+        at = index % (plain.size + 1)
+        packed.insert_pair(at, Value(index), Value(bits >> shift))
+        plain.replace_range(at, at, [Value(index), Value(bits >> shift)])
+      }
+      _ if plain.is_empty() => {}
       :set(index, bits, shift) => {
         packed.set(index % plain.size, Value(bits >> shift))
         plain[index % plain.size] = Value(bits >> shift)
-      }
-      :move_last(index) => {
-        at = index % (plain.size - 1)
-        packed.move_last(2, at)
-        plain[at..].rotate_right(2)
       }
     }
 

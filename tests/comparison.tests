@@ -28,6 +28,21 @@ pub fn Twins.publish(edit self, name: Str, data: Data) {
   @slow.publish(name, data)
 }
 
+pub fn Twins.publish_part(edit self, name: Str, path: [Data], data: Data) {
+  expect failure_of(() => @fast.publish_part(name, path, data))
+    == failure_of(() => @slow.publish_part(name, path, data))
+}
+
+pub fn Twins.publish_result(edit self, name: Str, who: Int) {
+  expect failure_of(() => @fast.publish_result(name, @sellers[who].0))
+    == failure_of(() => @slow.publish_result(name, @sellers[who].1))
+}
+
+pub fn Twins.set_quota(edit self, who: Int, quota: Size) {
+  expect failure_of(() => @fast.set_quota(@sellers[who].0, quota))
+    == failure_of(() => @slow.set_quota(@sellers[who].1, quota))
+}
+
 pub fn Twins.start(edit self, who: Int, functions: [Function], arguments: [Data]) {
   (seller, twin) = @sellers[who]
   script = Script.link(functions[0], functions[1..])
@@ -62,8 +77,7 @@ pub fn Twins.act(edit self, edit rng: Rng) -> ignorable Int {
     0..=2 => @publish(name, any_rows(edit rng))
     100..=105 => {
       (path, data) = any_change(edit rng)
-      expect failure_of(() => @fast.publish_part(name, path, data))
-        == failure_of(() => @slow.publish_part(name, path, data))
+      @publish_part(name, path, data)
     }
     3 if rng.below(4) == 0 => {
       @fast.withdraw(name)
@@ -71,18 +85,13 @@ pub fn Twins.act(edit self, edit rng: Rng) -> ignorable Int {
     }
     4 => @cancel(who)
     5..=7 => {
-      quota = max(@slow.bill(twin) - 100, 0) + rng.below(1 << (10 + rng.below(9)))
-      expect failure_of(() => @fast.set_quota(seller, quota))
-        == failure_of(() => @slow.set_quota(twin, quota))
+      @set_quota(who, max(@slow.bill(twin) - 100, 0) + rng.below(1 << (10 + rng.below(9))))
     }
     8 => @start(who, any_script(edit rng), any_arguments(edit rng))
     _ if @is_running(who) => {
       if @run(who, rng.below(1 << rng.below(8))) and rng.below(4) == 0 { @cancel(who) }
     }
-    9..=44 => {
-      expect failure_of(() => @fast.publish_result(name, seller))
-        == failure_of(() => @slow.publish_result(name, twin))
-    }
+    9..=44 => @publish_result(name, who)
     45..=49 => {
       @fast.discard_result(seller)
       @slow.discard_result(twin)
@@ -114,7 +123,7 @@ fn Twins.compare(self, who: Int) {
 }
 
 // The text shows the order of a record's fields, which == ignores.
-fn Twins.compare_results(self, who: Int, max_bytes: Int, max_depth: Int) {
+pub fn Twins.compare_results(self, who: Int, max_bytes: Int, max_depth: Int) {
   (seller, twin) = @sellers[who]
   fast = @fast.result(seller, max_bytes, max_depth).text() catch e { "{e}" }
   slow = @slow.result(twin, max_bytes, max_depth).text() catch e { "{e}" }
