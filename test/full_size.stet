@@ -36,6 +36,7 @@ fn main() {
   runaway_record()
   additions_to_a_published_record()
   fields_in_any_order()
+  loads_beside_waiting_scripts()
 }
 
 // Repeats `body` on a list until the quota stops it, and then frees it all.
@@ -385,6 +386,39 @@ fn fill_by_host(name: Str, count: Int, stride: Int, beginning: Str) {
     run_again(name, edit machine, seller, script, [code])
     verify(name, "the new field", machine.result(seller) == :int(i))
   })
+}
+
+// Each round leaves another script waiting with an earlier edition, or else cancels it.
+fn loads_beside_waiting_scripts() {
+  name = "4,000 whole loads of a catalog that's changed while scripts wait with it"
+  var machine = Machine(), hold = Function("main"), f = Function("main")
+  hold.load_shared("catalog")
+  f.give_back(f.field(f.item(f.load_shared("catalog"), f.int(7)), f.string("price")))
+  (holder, reader, seller) = (Script.link(hold), Script.link(f), machine.add_seller(quota))
+  machine.publish("catalog", :list(List.filled_by(50_000, product)))
+
+  var waiting = List<Seller>(), took = 0s
+  for round in 0..20 {
+    latest = machine.add_seller(quota)
+    machine.start(latest, holder)
+    verify(name, "a pause", machine.run(latest, 1) == :paused)
+    machine.publish_part("catalog", [:int(7), :string("price")], :int(1000 + round))
+    if round % 2 == 1 { machine.cancel(latest) } else { waiting.push(latest) }
+
+    start = Clock.monotonic()
+    for _ in 0..200 {
+      run_again(name, edit machine, seller, reader)
+      verify(name, "the new price", machine.result(seller) == :int(1000 + round))
+      verify(name, "the whole catalog at the peak", machine.peak(seller)?.bytes == 17_939_135)
+    }
+
+    took += Clock.monotonic() - start
+    verify(name, "no walk for each load", took < 1s)
+    verify(name, "the same waiting bills", waiting.all(each => machine.bill(each) == 17_939_002))
+    verify(name, "the same marketplace bill", machine.marketplace_bill() == 17_938_954)
+  }
+
+  Console.print("{name}: {took.ms()} ms")
 }
 
 fn run_again(
