@@ -3,7 +3,7 @@ import sim
 import ./core/heap { Heap, draw }
 import ./core/job { audit_job, guest_of }
 import ./core/parcel { audit_parcel }
-import ./core/store { audit_store, unknown_price }
+import ./core/store { audit_store, can_lend, unknown_price }
 import ./tests/allocation { max_refusal_bytes }
 import ./tests/comparison { Twins, failure_of }
 import ./tests/model { Model }
@@ -31,6 +31,9 @@ pub fn audit(machine: Machine) -> List<Picture?> {
     shared = edition.kept
     if shared.home == 0 and shared.price == unknown_price { continue }
     expect shared.price == draw(Heap(), machine.store.heap, [shared.value]).price()
+
+    // The host's data never has to be walked, however it was changed and whoever holds what.
+    expect shared.home == 0 or can_lend(machine.store, shared.value)
   }
 
   machine.sellers.map(state => audit_job(state.job, machine.store))

@@ -81,6 +81,11 @@ pub fn audit_store(store: Store, kept: [Value], homes: [BundleId], guests: [Gues
   audit_heap(store.heap, kept, :part).sum(at => store.heap.price(at))
 }
 
+// Whether a script that holds nothing would get the value on loan.
+pub fn can_lend(store: Store, value: Value) -> Bool {
+  store.bundles[store.bundle_of(value.address())].root == value.address()
+}
+
 // Expects a bundle that could be lent to have just the cells of its root, and to know their price.
 fn Store.audit_bundle(self, id: BundleId, cells: [Address]) {
   bundle = @bundles[id]

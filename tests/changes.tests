@@ -1,11 +1,12 @@
 // Changing one part of a published value.
 
 import metering { Data, Fault, Function, Machine, Script, Seller, audit }
-import random
+import random { Rng }
 import sim
 import ./parts {
   ample, catalog_price, finish, in_main, machine_with_catalog, product, start, start_lookup,
 }
+import ./comparison { Twins }
 import ./programs { random_change }
 import ./typed_programs { any_change, any_rows }
 
@@ -303,5 +304,50 @@ test "changes have load_part's faults, or else match editing a copy and publishi
     expect contents(edit machine, "catalog").text() == contents(edit other, "catalog").text()
     expect machine.marketplace_bill() == other.marketplace_bill()
     _ = audit(machine)
+  }
+}
+
+// Each pass loads the catalog and then keeps all of it, a row or nothing. It may still have some of
+// an earlier edition when it does, and gives back whatever it has at the end.
+fn edition_keeper(edit rng: Rng) -> Function {
+  var f = Function("main")
+  (first, second, zero) = (f.slot(), f.slot(), f.int(0))
+  for _ in 0..1 + rng.below(3) {
+    slot = if rng.below(2) == 0 { first } else { second }
+    if rng.below(2) == 0 { f.clear(slot) }
+    f.load_shared("catalog", into: slot)
+    for _ in 0..rng.below(8) { f.int(0, into: zero) }
+    if rng.below(3) == 0 { f.item(slot, zero, into: slot) }
+  }
+
+  f.give_back(if rng.below(2) == 0 { first } else { second })
+  f
+}
+
+test "a catalog can be lent after every change, whoever has its earlier editions" (seed: u32) {
+  set_time_limit(120s)
+  var rng = random.new(seed), twins = Twins([ample; 6])
+  twins.publish("catalog", any_rows(edit rng))
+  var pictures = audit(twins.fast)
+  for _ in 0..100 {
+    (who, (path, data)) = (rng.below(6), any_change(edit rng))
+    match rng.below(20) {
+      0..=5 => twins.publish_part("catalog", path, data)
+      6 | 7 => twins.publish_part("yesterday", path, data)
+      8 => twins.publish_result("yesterday", who)
+      9 => if rng.below(4) == 0 {
+        twins.publish("catalog", any_rows(edit rng))
+      } else {
+        twins.cancel(who)
+      }
+      _ if twins.is_running(who) => twins.run(who, 1 + rng.below(6))
+      else => {
+        twins.start(who, [edition_keeper(edit rng)], [])
+        twins.run(who, 3)
+      }
+    }
+
+    before = replace(edit pictures, audit(twins.fast))
+    expect 6.all_below(other => other == who or pictures[other] == before[other])
   }
 }
