@@ -225,11 +225,11 @@ test/day.stet is a marketplace's day: 1,000 sellers make 500,000 runs of about 1
 - **Reading a part takes time for its path and what it loads.** A field is found by a binary search. The part is walked unless the script already reaches it, and measured first if the whole value wouldn't fit in the quota.
 - **Fields can be added in any order.** Once a new field would move more than about 500 others, the record is cut into pages, and an addition moves only the rest of its page. Pages grow with the square root of the record's size.
 - **A change takes time for its path, the new data and the part that it replaces.** But if a script, a result or another name also has a list or a record on the path, the path is copied from there down, at about 25 ns an item. The copies share their items, so the other products are never copied.
-- **A change can make whole loads walk the value,** in two cases. If a waiting script has loaded it whole, it may be walked until a change is made after that script lets go. And a value from `publish_result`, once changed, is measured and walked by each load until it's published again. Neither makes `load_part` walk more than its part.
+- **Whole loads are as quick after a change,** whoever else still has earlier editions. There are two exceptions. A script that itself still has an earlier edition whole walks the new one. And a value from `publish_result`, once changed, is measured and walked by each load until it's published again. Neither makes `load_part` walk more than its part.
 - **Building and linking take about 0.2 µs an instruction,** mostly for the digest that tells one function's slots from another's. So link a script once, and keep it.
 - **`max_steps` counts instructions and not time,** and one instruction can take time in proportion to the quota.
 
-To find your way in core/, start with word.stet and heap.stet for how values are stored, store.stet, loans.stet and store_changes.stet for sharing, and interpreter.stet for the instructions. sprint.stet is the interpreter's fast path. The machine's claims are in metering.stet, and their terms are in isolation.stet.
+To find your way in core/, start with word.stet and heap.stet for how values are stored, store.stet, bundles.stet, loans.stet and store_changes.stet for sharing, and interpreter.stet for the instructions. sprint.stet is the interpreter's fast path. The machine's claims are in metering.stet, and their terms are in isolation.stet.
 
 ## What's proved and what's tested
 The main rule, that a bill is exactly the price of what the seller can reach, is **not proved**. Parts of it are, its totals are checked whenever a script ends, and the tests audit all of it after each step. The marketplace's bill is only tested.

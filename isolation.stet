@@ -68,8 +68,8 @@ spec fn Machine.is_counted(self) -> Bool {
     and (every at: Address {
       shared.guest_count(at) == @sellers.count(state => state.job.holds().cells.has(at))
     })
-    and every bundle: Int {
-      shared.loan_count(bundle) == @sellers.sum(state => state.job.holds().bundles.count_of(bundle))
+    and every scope: Scope {
+      shared.loan_count(scope) == @sellers.sum(state => state.job.holds().loan_count(scope))
     }
 }
 

@@ -2,23 +2,23 @@
 
 part of metering
 
-proof fn counts_leave_out(sellers: [SellerState], actor: Int, at: Address, bundle: Int) {
+proof fn counts_leave_out(sellers: [SellerState], actor: Int, at: Address, scope: Scope) {
   require 0 <= actor < sellers.size
 
   spec guests = sellers.count(state => state.job.holds().cells.has(at))
-  spec loans = sellers.sum(state => state.job.holds().bundles.count_of(bundle))
+  spec loans = sellers.sum(state => state.job.holds().loan_count(scope))
   claim guests >= Int(sellers[actor].job.holds().cells.has(at))
-  claim loans >= sellers[actor].job.holds().bundles.count_of(bundle)
+  claim loans >= sellers[actor].job.holds().loan_count(scope)
 }
 
-proof fn counts_include(sellers: [SellerState], actor: Int, other: Int, at: Address, bundle: Int) {
+proof fn counts_include(sellers: [SellerState], actor: Int, other: Int, at: Address, scope: Scope) {
   require 0 <= actor < sellers.size, 0 <= other < sellers.size, actor != other
 
   spec (first, second) = (sellers[actor].job.holds(), sellers[other].job.holds())
   claim sellers.count(state => state.job.holds().cells.has(at))
     >= Int(first.cells.has(at)) + Int(second.cells.has(at))
-  claim sellers.sum(state => state.job.holds().bundles.count_of(bundle))
-    >= first.bundles.count_of(bundle) + second.bundles.count_of(bundle)
+  claim sellers.sum(state => state.job.holds().loan_count(scope))
+    >= first.loan_count(scope) + second.loan_count(scope)
 }
 
 proof fn one_seller_acts(before: Machine, after: Machine, actor: Seller) {
@@ -34,7 +34,7 @@ proof fn one_seller_acts(before: Machine, after: Machine, actor: Seller) {
   if before.is_counted() {
     prove every at: Address { was.other_guests(at) >= 0 }
 
-    prove every bundle: Int { was.other_loans(bundle) >= 0 }
+    prove every scope: Scope { was.other_loans(scope) >= 0 }
 
     unfold spares_other_sellers(was, now)
     prove identical(
@@ -67,7 +67,7 @@ proof fn is_held_by_another(machine: Machine, actor: Int, other: Int) {
       actor,
       other,
       at,
-      machine.store.shared().contents(at)?.mark else 0,
+      machine.store.shared().scope(machine.store.shared().contents(at)?.mark else 0),
     )
   }
 }
@@ -90,14 +90,14 @@ proof fn marketplace_acts(before: Machine, after: Machine) {
       after.sellers.count(state => state.job.holds().cells.has(at))
         == before.sellers.count(state => state.job.holds().cells.has(at))
     } by {
-      same_counts(before.sellers, after.sellers, at, 0)
+      same_counts(before.sellers, after.sellers, at, Scope { bundle: 0 })
     }
 
-    prove every bundle: Int {
-      after.sellers.sum(state => state.job.holds().bundles.count_of(bundle))
-        == before.sellers.sum(state => state.job.holds().bundles.count_of(bundle))
+    prove every scope: Scope {
+      after.sellers.sum(state => state.job.holds().loan_count(scope))
+        == before.sellers.sum(state => state.job.holds().loan_count(scope))
     } by {
-      same_counts(before.sellers, after.sellers, 0, bundle)
+      same_counts(before.sellers, after.sellers, 0, scope)
     }
 
     prove after.is_counted()
@@ -118,11 +118,16 @@ proof fn is_held(machine: Machine, holder: Int) {
     not machine.sellers[holder].job.stake(machine.store).has(at)
       or Stake { shared: machine.store.shared(), holds: Holds {} }.is_held_by_others(at)
   } by {
-    counts_leave_out(machine.sellers, holder, at, machine.store.shared().contents(at)?.mark else 0)
+    counts_leave_out(
+      machine.sellers,
+      holder,
+      at,
+      machine.store.shared().scope(machine.store.shared().contents(at)?.mark else 0),
+    )
   }
 }
 
-proof fn same_counts(before: [SellerState], after: [SellerState], at: Address, bundle: Int) {
+proof fn same_counts(before: [SellerState], after: [SellerState], at: Address, scope: Scope) {
   require after.size >= before.size
   require every index, state in after {
     identical(
@@ -134,10 +139,10 @@ proof fn same_counts(before: [SellerState], after: [SellerState], at: Address, b
   decreases after.size
   claim after.count(state => state.job.holds().cells.has(at))
     == before.count(state => state.job.holds().cells.has(at))
-  claim after.sum(state => state.job.holds().bundles.count_of(bundle))
-    == before.sum(state => state.job.holds().bundles.count_of(bundle))
+  claim after.sum(state => state.job.holds().loan_count(scope))
+    == before.sum(state => state.job.holds().loan_count(scope))
 
   if after.size > 0 {
-    same_counts(before[..min(before.size, after.size - 1)], after[..after.size - 1], at, bundle)
+    same_counts(before[..min(before.size, after.size - 1)], after[..after.size - 1], at, scope)
   }
 }

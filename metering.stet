@@ -17,7 +17,8 @@ import ./core/ledger
 import ./core/parcel { Parcel }
 import ./core/report
 import ./core/store {
-  Edition, Holds, Kept, Stake, Store, spares_marketplace, spares_other_sellers, spares_sellers,
+  Edition, Holds, Kept, Scope, Stake, Store, spares_marketplace, spares_other_sellers,
+  spares_sellers,
 }
 import ./core/transfer
 import ./core/word { Address }

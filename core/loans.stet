@@ -1,97 +1,48 @@
 // Bills a seller for a whole shared value without walking it.
 //
-// A *bundle* is a value that came into the store in one piece, with no part that was there before,
-// so its price is known. A seller that loads its root gets it on *loan*: it pays that price, and
-// only its references to the root are counted. Those to the other cells needn't be, since it
-// reaches them all anyway.
+// A seller that loads a bundle's root (bundles.stet) gets its latest version on *loan*: it pays the
+// known price, and only its references to the root are counted. Those to the other cells needn't
+// be, since it reaches them all anyway.
 //
 // When the last reference to the root goes, the loan is *due*. The script's slots and cells are
 // then searched for the parts that it has kept, and it becomes an ordinary guest of those. Most
 // scripts end before that, and never count a part.
 //
-// A seller may also be a guest of some cells of a bundle that it has on loan. Those keep their own
+// A seller may also be a guest of some cells of a version that it has on loan. Those keep their own
 // lines and are left out of the loan's price, and the loan counts as one more reference to each.
 
 part of store
 
-// A shared cell's mark is its bundle. Bundle 0 stands for none.
-pub type BundleId = Int
-
-// An id is free again once all its cells are. A value's home counts one extra, to keep its id.
-type Bundle {
-  root: Address? = none,
-  price: Int = 0,
-  walk_cost: Int = 0,
-  cell_count: Int = 0,
-  loan_count: Int = 0,
-
-  // The cells that changes have taken out of the value, but that its loans still cover.
-  departed: List<Address> = [],
+// `whole_price` is the price of all the version's cells.
+type Loan {
+  version: Version,
+  root: Address,
+  references: Int,
+  line: LineId,
+  price: Int,
+  whole_price: Int,
 }
-
-type Loan { bundle: BundleId, root: Address, references: Int, line: LineId, price: Int }
 
 // Beyond these, a value is walked instead. Loans are searched in order, and settling one searches
 // all of a script's memory, which is about this many times faster for each byte than a walk.
 const max_loans = 8
 const search_speedup = 8
 
-// Records the cells of a value that have just been put in the heap. If those are all of its cells,
-// pass its price, and they become a bundle.
-fn Store.admit(edit self, value: Value, whole_price: Int?) {
-  if not value.is_cell() { return }
-  @gauge.make_room(@heap)
-  id = if whole_price is none { 0 } else { @vacant_bundles.pop() else @bundles.size }
-  var bundle = Bundle { root: value.address() }
-  @admit_cell(value.address(), id, edit bundle)
-  while @pending.pop() is some(at) {
-    for index in 0..@heap.part_count(at) {
-      item = @heap.item(at, index)
-      if item.is_cell() { @admit_cell(item.address(), id, edit bundle) }
-    }
-  }
-
-  bundle.price = whole_price else return
-  @bundles.grow_to(id + 1, Bundle {})
-  @bundles[id] = bundle
-}
-
-inline fn Store.admit_cell(edit self, at: Address, id: BundleId, edit bundle: Bundle) {
-  if not @starts.add(at / 8) { return }
-  @heap.set_mark(at, id)
-  if @heap.header(at).has_items() { @pending.push(at) }
-  bundle.cell_count += 1
-  bundle.walk_cost += @walk_cost(at)
-}
-
-// A cell's price, without the text and the lists of numbers that a walk doesn't read.
-inline fn Store.walk_cost(self, at: Address) -> Int { list_price(@heap.part_count(at)) }
-
-inline fn Store.bundle_of(self, at: Address) -> BundleId { @heap.mark(at) }
-
-inline fn Store.shrink_bundle(edit self, id: BundleId) {
-  claim identical(@shared(), (old self).shared())
-
-  if id == 0 { return }
-  @bundles[id].cell_count -= 1
-  if @bundles[id].cell_count == 0 { @vacant_bundles.push(id) }
-}
-
 // Ends a loan, and frees the cells that only it was keeping.
 inline fn Guest.end_loan(edit self, edit store: Store, position: Int) {
   claim spares_others((old self).stake(old store), @stake(store))
 
-  id = @loans.swap_remove(position).bundle
-  store.bundles[id].loan_count -= 1
+  loan = @loans.swap_remove(position)
+  store.bundles[loan.version.bundle].take_back(loan.version.number)
   proof guest_counts_its_loans((old self).stake(old store), @stake(store))
-  store.free_unheld_parts(id)
+  store.free_unheld_parts(loan.root)
 }
 
-fn Store.free_unheld_parts(edit self, id: BundleId) {
+fn Store.free_unheld_parts(edit self, root: Address) {
   claim spares_sellers((old self).shared(), @shared())
     and spares_marketplace((old self).shared(), @shared())
 
-  @pending.push(@bundles[id].root else panic("only a bundle is lent"))
+  @pending.push(root)
   while @pending.pop() is some(at) {
     if not @has_cell(at) or @is_held(at) { continue }
     for index in 0..@heap.part_count(at) {
@@ -115,9 +66,11 @@ fn Guest.borrow(
 ) -> Bool {
   claim spares_others((old self).stake(old store), @stake(store))
 
-  bundle = store.bundle_of(root)
+  bundle = store.scope_of(root).bundle
   if store.bundles[bundle].root != root { return false }
-  if edit @loans.first_where(each => each.bundle == bundle) is some(loan) {
+  if edit @loans.first_where(each => each.version.bundle == bundle) is some(loan) {
+    // Two versions share cells, which two loans would both pay for.
+    if loan.root != root { return false }
     loan.references += 1
     return true
   }
@@ -125,16 +78,18 @@ fn Guest.borrow(
   if @loans.size == max_loans { return false }
   if @settling_cost(ledger, own) > store.bundles[bundle].walk_cost { return false }
 
-  var price = store.bundles[bundle].price
+  version = Version { bundle, number: store.bundles[bundle].latest }
+  whole_price = store.bundles[bundle].price
+  var price = whole_price
   for at, edit holding in @holdings {
-    if store.bundle_of(at) != bundle { continue }
+    if not store.is_in(at, version) { continue }
     holding.references += 1
     price -= store.heap.price(at)
   }
 
-  store.bundles[bundle].loan_count += 1
+  store.bundles[bundle].lend()
   line = charge_checked(edit ledger, site, price)
-  @loans.push(Loan { bundle, root, references: 1, line, price })
+  @loans.push(Loan { version, root, references: 1, line, price, whole_price })
   proof guest_counts_its_loans((old self).stake(old store), @stake(store))
   true
 }
@@ -146,8 +101,8 @@ fn Guest.settling_cost(self, ledger: Ledger, own: Heap) -> Int {
   searched / search_speedup + 2 * @holdings_walk_cost
 }
 
-inline fn Guest.has_on_loan(self, shared: Heap, at: Address) -> Bool {
-  @loans.any(loan => loan.bundle == shared.mark(at))
+inline fn Guest.has_on_loan(self, shared: Heap, batches: [Batch], at: Address) -> Bool {
+  @loans.any(loan => batches[shared.mark(at)].scope.has(loan.version))
 }
 
 fn Guest.loan_of(self, root: Value) -> edit Loan {
@@ -169,7 +124,7 @@ pub fn Guest.settle(
     @count_kept_parts(edit store, @loans[position], edit own, edit slots)
     loan = copy @loans[position]
     ledger.refund(loan.line, loan.price)
-    for at in @holdings.filter_map((at, _) => if store.bundle_of(at) == loan.bundle {
+    for at in @holdings.filter_map((at, _) => if store.is_in(at, loan.version) {
       at
     } else {
       none
@@ -210,7 +165,7 @@ fn Guest.count_kept_parts(
 }
 
 inline fn Store.is_lent_part(self, value: Value, loan: Loan) -> Bool {
-  value.has_reach(:part) and @bundle_of(value.address()) == loan.bundle
+  value.has_reach(:part) and @is_in(value.address(), loan.version)
 }
 
 fn Guest.count_part(edit self, edit store: Store, value: Value, loan: Loan) -> Value {
@@ -218,41 +173,4 @@ fn Guest.count_part(edit self, edit store: Store, value: Value, loan: Loan) -> V
 
   _ = @join_from(edit store, value.address(), loan.line)
   Value.of_cell(value.address(), :guest)
-}
-
-// Notes that a cell is no longer part of the value that has this home.
-fn Store.depart(edit self, home: BundleId, at: Address) {
-  if @bundle_of(at) != home { return }
-  @bundles[home].walk_cost -= @walk_cost(at)
-  @bundles[home].departed.push(at)
-}
-
-// Makes a changed value's home have just its cells, so that it can be lent again. A bundle that's
-// on loan has to stay as it is, so then the value is walked until a later change finds it returned.
-// Each cell that has yet to join is the root, one of `added`, or an item of another such cell.
-fn Store.rebundle(edit self, kept: Kept, added: [Value]) {
-  if @bundles[kept.home].loan_count > 0 { return }
-  for at in @bundles[kept.home].departed.take() {
-    // It may have been freed since, and its room reused.
-    if not @has_cell(at) or @bundle_of(at) != kept.home { continue }
-    @heap.set_mark(at, 0)
-    @shrink_bundle(kept.home)
-  }
-
-  @gather(kept.home, kept.value)
-  for value in added { @gather(kept.home, value) }
-  while @pending.pop() is some(at) {
-    for index in 0..@heap.part_count(at) { @gather(kept.home, @heap.item(at, index)) }
-  }
-
-  edit bundle = @bundles[kept.home]
-  (bundle.root, bundle.price) = (kept.value.address(), kept.price)
-}
-
-inline fn Store.gather(edit self, home: BundleId, value: Value) {
-  if not value.is_cell() or @bundle_of(value.address()) == home { return }
-  @heap.set_mark(value.address(), home)
-  @bundles[home].cell_count += 1
-  @bundles[home].walk_cost += @walk_cost(value.address())
-  @pending.push(value.address())
 }

@@ -9,7 +9,7 @@
 // own, and a cell's note is the number of its guests. No account changes another's counts, and a
 // cell is freed once no account has one, unless it's on loan (loans.stet).
 
-part loans, store_changes, store_isolation, store_proofs
+part bundles, loans, store_changes, store_isolation, store_proofs
 
 import bitset { BitSet }
 import ./fault { Fault }
@@ -22,9 +22,9 @@ import ./word { Address, Value, nil }
 
 // A value that the marketplace holds, and the price of all its parts or else `unknown_price`.
 //
-// The host's data is a tree, which has no part twice. Its home is the bundle that it came in as,
-// which follows it as it's changed. A result needn't be a tree, and has no home.
-pub data Kept { value: Value, price: Int, home: BundleId = 0 }
+// The host's data is a tree, which has no part twice. It stays a bundle as it's changed, and its
+// home is the batch that its new cells join. A result needn't be a tree, and has no home.
+pub data Kept { value: Value, price: Int, home: BatchId = 0 }
 
 // No quota is this large, so a value with this price is measured whenever it's loaded.
 pub const unknown_price = 1 << 57
@@ -42,6 +42,8 @@ pub type Store {
 
   bundles: List<Bundle> = [Bundle {}],
   vacant_bundles: List<BundleId> = [],
+  batches: List<Batch> = [Batch { scope: no_scope }],
+  vacant_batches: List<BatchId> = [],
 
   // The cells that a walk has yet to visit. A script can nest values too deeply for recursion.
   pending: List<Address> = [],
@@ -79,11 +81,8 @@ pub fn Store.charge(edit self, bytes: Int) { @marketplace_bill += bytes }
 // Copies in a value of the host's, and returns the marketplace's reference to it.
 pub fn Store.add(edit self, data: Data) -> Kept {
   (value, price) = @copy_in(data)
-  @admit(value, price)
-  if not value.is_cell() { return Kept { value, price } }
-
-  home = @bundle_of(value.address())
-  @bundles[home].cell_count += 1
+  home = @admit_bundle(value, price)
+  if home != 0 { @batches[home].cell_count += 1 }
   Kept { value, price, home }
 }
 
@@ -91,7 +90,7 @@ pub fn Store.add(edit self, data: Data) -> Kept {
 pub fn Store.withdraw(edit self, kept: Kept) {
   claim spares_sellers((old self).shared(), @shared())
 
-  @shrink_bundle(kept.home)
+  @shrink_batch(kept.home)
   @discard(kept.value)
 }
 
@@ -140,7 +139,7 @@ pub fn Store.discard(edit self, value: Value) {
 // no such references, pass its price, so that it can be lent.
 pub fn Store.move_in(edit self, edit from: Heap, root: Value, whole_price: Int?) -> Kept {
   value = @heap.move_in(edit from, root, :part, edit @pending, part => part).0
-  @admit(value, whole_price)
+  if whole_price is some(price) { _ = @admit_bundle(value, price) } else { @admit(value, 0) }
   Kept { value, price: whole_price else @price_of(value) }
 }
 
@@ -174,7 +173,7 @@ inline fn Store.is_kept(self, at: Address) -> Bool { @heap.header(at).has_refere
 inline fn Store.is_held(self, at: Address) -> Bool { @is_kept(at) or @is_held_by_seller(at) }
 
 inline fn Store.is_held_by_seller(self, at: Address) -> Bool {
-  @heap.header(at).note() > 0 or @bundles[@bundle_of(at)].loan_count > 0
+  @heap.header(at).note() > 0 or @is_on_loan(at)
 }
 
 inline fn Store.free_if_unheld(edit self, at: Address) {
@@ -184,7 +183,7 @@ inline fn Store.free_if_unheld(edit self, at: Address) {
 
   if @is_held(at) { return }
   @starts.remove(at / 8)
-  @shrink_bundle(@bundle_of(at))
+  @shrink_batch(@heap.mark(at))
   @heap.free_marked(at)
   proof heap.cell_is_in_heap(old @heap, at)
   proof freeing_is_local((old self).shared(), @shared(), at)
@@ -232,7 +231,7 @@ pub inline fn Guest.load_checked(
   if not value.is_cell() { return value }
   at = value.address()
   if @borrow(edit store, edit ledger, own, site, at) { return Value.of_cell(at, :loan) }
-  if @has_on_loan(store.heap, at) { return value.as_part() }
+  if @has_on_loan(store.heap, store.batches, at) { return value.as_part() }
 
   line = charge_checked(edit ledger, site, 0)
   charge_checked(edit ledger, site, @join_from(edit store, at, line))
@@ -280,16 +279,16 @@ pub fn Guest.release(edit self, edit store: Store, edit ledger: Ledger, value: V
 }
 
 // Totals for the guest's holdings and loans. A loan is one more reference to a holding in its
-// bundle.
+// version.
 pub inline fn Guest.tally(self, store: Store) -> Tally {
   var tally = Tally {}
   for loan in @loans {
-    tally.price += store.bundles[loan.bundle].price
+    tally.price += loan.whole_price
     tally.counts += loan.references
   }
 
   for at, holding in @holdings {
-    is_lent = @loans.any(loan => loan.bundle == store.bundle_of(at))
+    is_lent = @has_on_loan(store.heap, store.batches, at)
     if is_lent { tally.references += 1 } else { tally.price += store.heap.price(at) }
     tally.counts += holding.references
     for index in 0..store.heap.part_count(at) {
@@ -309,7 +308,7 @@ pub inline fn Guest.leave(edit self, edit store: Store) {
     spec var holds = @holds()
     for at, _ in @holdings {
       invariant spares_others(@stake(old store), Stake { shared: store.shared(), holds })
-      invariant holds.bundles == @holds().bundles
+      invariant holds.versions == @holds().versions
       invariant every other: Address { holds.cells.has(other) == _rest.has(other) }
 
       spec before = Stake { shared: store.shared(), holds }
@@ -356,7 +355,10 @@ fn Guest.check_room(self, edit store: Store, ledger: Ledger, root: Address) fail
   claim identical(store, old store)
 
   shared = store.heap
-  ledger.check(store.gauge.price(shared, root, ledger.available(), at => @reaches(shared, at)))
+  batches = store.batches
+  ledger.check(
+    store.gauge.price(shared, root, ledger.available(), at => @reaches(shared, batches, at))
+  )
 }
 
 // Fails if a new list of those items won't fit, along with their parts that the guest doesn't
@@ -366,14 +368,15 @@ pub fn Guest.check_room_for_list(self, edit store: Store, ledger: Ledger, items:
   claim identical(store, old store)
 
   shared = store.heap
+  batches = store.batches
   (price, limit) = (list_price(items.end - items.start), ledger.available())
   ledger.check(
-    store.gauge.price_with_items(shared, price, items, limit, at => @reaches(shared, at))
+    store.gauge.price_with_items(shared, price, items, limit, at => @reaches(shared, batches, at))
   )
 }
 
-fn Guest.reaches(self, shared: Heap, at: Address) -> Bool {
-  @holdings.has(at) or @has_on_loan(shared, at)
+fn Guest.reaches(self, shared: Heap, batches: [Batch], at: Address) -> Bool {
+  @holdings.has(at) or @has_on_loan(shared, batches, at)
 }
 
 // Counts a reference to a cell. The seller becomes a guest of each cell from there down that it
@@ -405,7 +408,7 @@ inline fn Guest.join(edit self, edit store: Store, at: Address, line: LineId) ->
   price = store.heap.price(at)
   @holdings_price += price
   @holdings_walk_cost += store.walk_cost(at)
-  edit loan = @loans.first_where(each => each.bundle == store.bundle_of(at)) else return price
+  edit loan = @loans.first_where(each => store.is_in(at, each.version)) else return price
 
   // The cell is already paid for, as part of the loan.
   holding = Holding { references: 2, line: loan.line }

@@ -29,7 +29,7 @@ pub fn audit_guest(guest: Guest, store: Store, references: [Value]) -> List<(Lin
     expect 0 < loan.references == references.count(value => value == root)
     var price = 0
     for at in store.reach([root]) {
-      expect store.bundle_of(at) == loan.bundle and lent.add(at)
+      expect store.is_in(at, loan.version) and lent.add(at)
       if guest.holdings.has(at) { counts.increment(at) } else { price += store.heap.price(at) }
     }
 
@@ -55,7 +55,7 @@ pub fn audit_guest(guest: Guest, store: Store, references: [Value]) -> List<(Lin
 
 // Expects the store to have just the cells that someone holds, and to know who does. Returns the
 // price of those that the marketplace's references reach.
-pub fn audit_store(store: Store, kept: [Value], homes: [BundleId], guests: [Guest]) -> Int {
+pub fn audit_store(store: Store, kept: [Value], homes: [BatchId], guests: [Guest]) -> Int {
   loans = guests.flat_map(guest => guest.loans)
   held = guests.flat_map(guest => guest.holdings.keys()) + loans.map(loan => loan.root)
   cells = cells_of(store.heap)
@@ -63,18 +63,20 @@ pub fn audit_store(store: Store, kept: [Value], homes: [BundleId], guests: [Gues
 
   expect store.starts.list() == cells.map(at => at / 8)
 
-  var cell_counts = List.filled(store.bundles.size, 0)
+  var cell_counts = List.filled(store.batches.size, 0)
   for at in cells {
     expect store.heap.header(at).note() == guests.count(guest => guest.holdings.has(at))
-    cell_counts[store.bundle_of(at)] += 1
+    cell_counts[store.heap.mark(at)] += 1
   }
 
   for id in homes { cell_counts[id] += 1 }
+  for id in 1..store.batches.size {
+    expect store.batches[id].cell_count == cell_counts[id]
+    expect store.vacant_batches.count(vacant => vacant == id) == Int(cell_counts[id] == 0)
+  }
+
   for id in 1..store.bundles.size {
-    store.audit_bundle(id, cells)
-    expect store.bundles[id].loan_count == loans.count(loan => loan.bundle == id)
-    expect store.bundles[id].cell_count == cell_counts[id]
-    expect store.vacant_bundles.count(vacant => vacant == id) == Int(cell_counts[id] == 0)
+    store.audit_bundle(id, cells, loans.filter(loan => loan.version.bundle == id))
   }
 
   expect store.pending.is_empty()
@@ -83,20 +85,38 @@ pub fn audit_store(store: Store, kept: [Value], homes: [BundleId], guests: [Gues
 
 // Whether a script that holds nothing would get the value on loan.
 pub fn can_lend(store: Store, value: Value) -> Bool {
-  store.bundles[store.bundle_of(value.address())].root == value.address()
+  store.bundles[store.scope_of(value.address()).bundle].root == value.address()
 }
 
-// Expects a bundle that could be lent to have just the cells of its root, and to know their price.
-fn Store.audit_bundle(self, id: BundleId, cells: [Address]) {
+// Expects each version that's on loan or could be lent to have just the cells of its root, and to
+// know their price.
+fn Store.audit_bundle(self, id: BundleId, cells: [Address], loans: [Loan]) {
   bundle = @bundles[id]
-  root = bundle.root else return
-  if not @has_cell(root) or @bundle_of(root) != id { return }
+  expect bundle.lent == loans.map(loan => loan.version.number).sorted()
+  expect bundle.batch_count
+    == @batches.count(batch => batch.scope.bundle == id and batch.cell_count > 0)
+  expect @vacant_bundles.count(vacant => vacant == id) == Int(bundle.batch_count == 0)
+  for loan in loans {
+    @audit_version(loan.version, cells, loan.root, loan.whole_price)
+  }
 
-  members = cells.filter(at => @bundle_of(at) == id)
+  root = bundle.root else return
+  if not @has_cell(root) or @scope_of(root).bundle != id { return }
+  members = @audit_version(Version { bundle: id, number: bundle.latest }, cells, root, bundle.price)
+  expect bundle.walk_cost == members.sum(at => @walk_cost(at))
+}
+
+fn Store.audit_version(
+  self,
+  version: Version,
+  cells: [Address],
+  root: Address,
+  price: Int,
+) -> ignorable List<Address> {
+  members = cells.filter(at => @is_in(at, version))
   expect Set.of(members) == @reach([Value.of_cell(root, :part)])
-  expect bundle.price == members.sum(at => @heap.price(at))
-  expect bundle.walk_cost
-    == members.sum(at => @walk_cost(at)) - bundle.departed.sum(at => @walk_cost(at))
+  expect price == members.sum(at => @heap.price(at))
+  members
 }
 
 // Each returns a reference of the marketplace's. A list takes over those to its items.
@@ -221,15 +241,16 @@ test "a changed value is still lent, though a guest has the part that it replace
   expect audit_store(store, [kept.value], [kept.home], [bo]) == kept.price
 }
 
-test "a value that's changed while it's on loan is lent again after the next change" {
+test "a value that's changed while it's on loan is still lent, before and after the loan ends" {
   var store = Store(), bo = Guest(), ledger = Ledger(1000, 1)
   var kept = store.add(shelves())
   _ = bo.load(edit store, edit ledger, Heap(), 0, kept.value, kept.price)
   kept = store.change(kept, [:int(1)], :string("pot"))
 
-  // This may leave the bundle with none of its cells, and another value mustn't get its id.
+  // This may leave the latest version with none of the first one's cells, and another value mustn't
+  // get its id.
   if each(false, true) { kept = store.change(kept, [:int(0)], :list([:nil])) }
-  expect not store.lends(kept)
+  expect store.lends(kept)
   bo.leave(edit store)
   other = store.add(shelves())
 

@@ -19,15 +19,15 @@ pub fn Store.change(edit self, whole: Kept, path: [Data], data: Data) -> Kept fa
 
   (turns, replaced) = follow(@heap, whole.value, path)
   first_copied = turns.find_where(turn => not @can_edit(turn)) else turns.size
-  var price = whole.price
-  if whole.home != 0 {
-    for turn in turns[first_copied..] { @depart(whole.home, turn.at) }
-    price -= @depart_tree(whole.home, replaced)
+  var price = whole.price, home = whole.home
+  if home != 0 {
+    home = @begin_change(home)
+    price -= @depart_all(turns[first_copied..], replaced)
   }
 
-  var value = @add_part(data, edit price), name = nil
+  var value = @add_part(data, home, edit price), name = nil
   if turns[turns.size - 1].is_missing {
-    name = @add_part(path[path.size - 1], edit price)
+    name = @add_part(path[path.size - 1], home, edit price)
     price += field_price
   }
 
@@ -35,20 +35,21 @@ pub fn Store.change(edit self, whole: Kept, path: [Data], data: Data) -> Kept fa
     at = @duplicate(turn)
     @put(Turn { ..turn, at }, name, value)
     value = Value.of_cell(at, :part)
+    @admit(value, home)
   }
 
   root = if first_copied == 0 { value } else { whole.value }
   if first_copied == 0 {
     @discard(whole.value)
   } else {
-    @put_in_place(whole.home, turns[first_copied - 1], name, value)
+    @put_in_place(turns[first_copied - 1], name, value)
   }
 
   // A result may still have the replaced cells elsewhere, and only a walk of it all would tell.
-  if whole.home == 0 { return Kept { value: root, price: unknown_price } }
-  kept = Kept { ..whole, value: root, price }
-  @rebundle(kept, [name, value])
-  kept
+  if home == 0 { return Kept { value: root, price: unknown_price } }
+  edit bundle = @bundles[@batches[home].scope.bundle]
+  (bundle.root, bundle.price) = (root.address(), price)
+  Kept { value: root, price, home }
 }
 
 // Returns the turns that a path takes, and the part that it leads to.
@@ -93,12 +94,14 @@ fn Store.can_edit(self, turn: Turn) -> Bool {
     and (header.is_large() or not turn.is_missing)
 }
 
-// Calls `depart` for each cell of a tree, and returns their price.
-fn Store.depart_tree(edit self, home: BundleId, root: Value) -> Int {
-  var price = 0
-  if root.is_cell() { @pending.push(root.address()) }
+// Calls `depart` for each copied cell, and each cell of the replaced tree. Returns that tree's
+// price.
+fn Store.depart_all(edit self, copied: [Turn], replaced: Value) -> Int {
+  var price = 0, batch: BatchId = 0
+  for turn in copied { @depart(turn.at, edit batch) }
+  if replaced.is_cell() { @pending.push(replaced.address()) }
   while @pending.pop() is some(at) {
-    @depart(home, at)
+    @depart(at, edit batch)
     price += @heap.price(at)
     for index in 0..@heap.part_count(at) {
       item = @heap.item(at, index)
@@ -110,14 +113,15 @@ fn Store.depart_tree(edit self, home: BundleId, root: Value) -> Int {
 }
 
 // Copies in data that's to be part of a value, and adds to that value's price.
-fn Store.add_part(edit self, data: Data, edit whole_price: Int) -> Value {
+fn Store.add_part(edit self, data: Data, home: BatchId, edit whole_price: Int) -> Value {
   (value, price) = @copy_in(data)
-  @admit(value, none)
+  @admit(value, home)
   whole_price += price
   value
 }
 
-// Copies the turn's list or record, with room for the field if it's missing.
+// Copies the turn's list or record, with room for the field if it's missing. The copy has yet to be
+// admitted.
 fn Store.duplicate(edit self, turn: Turn) -> Address {
   size = @heap.item_count(turn.at)
   at = @heap.new_items(0, @heap.header(turn.at).kind(), size + 2 * Int(turn.is_missing))
@@ -128,7 +132,6 @@ fn Store.duplicate(edit self, turn: Turn) -> Address {
   }
 
   @charge(@heap.price(at))
-  @admit(Value.of_cell(at, :part), none)
   at
 }
 
@@ -144,11 +147,12 @@ fn Store.put(edit self, turn: Turn, name: Value, value: Value) {
   }
 }
 
-// The same, for a cell that may be in a bundle. That then no longer matches its root's value, so it
-// can't be lent unless `rebundle` mends it.
-fn Store.put_in_place(edit self, home: BundleId, turn: Turn, name: Value, value: Value) {
-  (id, cost) = (@bundle_of(turn.at), @walk_cost(turn.at))
+// The same, for a cell that may be in a bundle's latest version. That then no longer has the
+// bundle's price, so it can't be lent unless the caller gives it its root again.
+fn Store.put_in_place(edit self, turn: Turn, name: Value, value: Value) {
+  (scope, cost) = (@scope_of(turn.at), @walk_cost(turn.at))
   @put(turn, name, value)
-  @bundles[id].root = none
-  if id != 0 and id == home { @bundles[id].walk_cost += @walk_cost(turn.at) - cost }
+  if scope.last < @bundles[scope.bundle].latest { return }
+  @bundles[scope.bundle].root = none
+  @bundles[scope.bundle].walk_cost += @walk_cost(turn.at) - cost
 }

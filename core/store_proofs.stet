@@ -95,7 +95,7 @@ proof fn freeing_is_local(before: Shared, after: Shared, at: Address) {
 // Whether one cell has that many more guests, and nothing else has changed.
 spec fn adds_guests(before: Shared, after: Shared, at: Address, change: Int) -> Bool {
   touches_only(before, after, at)
-    and after.loan_counts == before.loan_counts
+    and after.has_loans_of(before)
     and (not before.is_laid_out()
       or (after.cell(at) is not none
         and after.guest_count(at) == before.guest_count(at) + change
@@ -109,7 +109,7 @@ proof fn guest_counts_itself(before: Stake, after: Stake, at: Address) {
     at,
     Int(after.holds.cells.has(at)) - Int(before.holds.cells.has(at)),
   )
-  require after.holds.bundles == before.holds.bundles
+  require after.holds.versions == before.holds.versions
   require every other: Address {
     other == at or after.holds.cells.has(other) == before.holds.cells.has(other)
   }
@@ -121,7 +121,8 @@ proof fn guest_counts_its_loans(before: Stake, after: Stake) {
   require identical(after.shared.heap, before.shared.heap),
     identical(after.shared.starts, before.shared.starts)
   require every at: Address { after.holds.cells.has(at) == before.holds.cells.has(at) }
-  require every bundle: Int { after.other_loans(bundle) == before.other_loans(bundle) }
+  require after.shared.scopes == before.shared.scopes
+  require every scope: Scope { after.other_loans(scope) == before.other_loans(scope) }
   claim spares_others(before, after)
 
   unfold before.shared.is_laid_out()

@@ -258,7 +258,7 @@ fn changes_of_prices(count: Size) {
   repeat_soon("{name}, changed", 100_000, i => change_price(edit machine, i * 7919 % count))
   repeat_soon("{load} after that", 100_000, _ => run_again(load, edit machine, seller, script))
 
-  // Each of these changes has to copy the list, and leaves it to be walked.
+  // Each of these changes has to copy the list.
   var took = 0s
   for number in 0..5 {
     machine.start(seller, script)
@@ -270,7 +270,7 @@ fn changes_of_prices(count: Size) {
   }
 
   Console.print("{name}, changed while a script has it: {(took.micros() * 200).with_commas()} ns")
-  repeat_soon("{load} after that", 5, _ => run_again(load, edit machine, seller, script))
+  repeat_soon("{load} after that", 100_000, _ => run_again(load, edit machine, seller, script))
   change_price(edit machine, 0)
   repeat_soon("{load} after one more", 100_000, _ => run_again(load, edit machine, seller, script))
   verify(name, "the same bill", machine.marketplace_bill() == catalog.price())
