@@ -37,6 +37,7 @@ fn main() {
   additions_to_a_published_record()
   fields_in_any_order()
   loads_beside_waiting_scripts()
+  list_built_by_a_helper()
 }
 
 // Repeats `body` on a list until the quota stops it, and then frees it all.
@@ -419,6 +420,26 @@ fn loads_beside_waiting_scripts() {
   }
 
   Console.print("{name}: {took.ms()} ms")
+}
+
+fn list_built_by_a_helper() {
+  name = "a list of 250,000 strings, built by a helper"
+  var f = Function("main"), push = Function("push", 2), machine = Machine()
+  push.append(push.parameter(0), push.parameter(1))
+  push.give_back(push.parameter(0))
+  list = f.list()
+  count_to(
+    edit f,
+    f.int(250_000),
+    (edit g, i) => g.call("push", [list, g.to_string(i)], into: list),
+  )
+  f.give_back(f.size(list))
+
+  seller = machine.add_seller(256_000_000)
+  machine.start(seller, Script.link(f, [push]))
+  finish_soon(name, "no copy for each item", edit machine, seller)
+  verify(name, "every item", machine.result(seller) == :int(250_000))
+  verify(name, "just one list at the peak", machine.peak(seller)?.bytes == 21_389_162)
 }
 
 fn run_again(
