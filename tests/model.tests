@@ -158,6 +158,7 @@ fn Model.step(edit self, who: Int) -> Ending {
         if truth == (op.kind is :jump_if) { frames[top].next = op.number }
       }
       :call => {
+        if op.from.has(op.to) { frames[top].slots[op.to] = :nil }
         frames.push(Frame(@tenants[who].program, op.number, inputs, here))
         @admit(who, frames, here)
       }

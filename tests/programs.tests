@@ -208,7 +208,13 @@ fn random_ops(edit rng: Rng, program: Program, slot_count: Int, function_size: I
     }
     :call => {
       number = rng.below(program.size)
-      from = List.filled_by(program[number].parameter_count, slot => slot)
+
+      // The list that's handed over is sometimes passed twice.
+      is_twice = rng.below(4) == 0
+      from = List.filled_by(program[number].parameter_count, slot => {
+        if is_twice and lists.has(slot) { list } else { slot }
+      })
+
       Op { kind, to: if program[number].slot_count == 0 { loose } else { list }, from, number }
     }
     :give_back => Op { kind, from: [list] }

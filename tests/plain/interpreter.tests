@@ -236,6 +236,7 @@ fn Run.push_frame(
     @slots[base + index] = value
   }
 
+  if arguments.has(result_slot) { @put(edit arena, result_slot, :nil) }
   @frames.push(Frame { base, site: @position, result_slot })
   @base = base
 }
