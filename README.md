@@ -55,6 +55,17 @@ A `Function` has a method for each instruction, and core/builder.stet describes 
 
 Values are immutable. `append`, `extend` and `set_field` give their slot a new value, and every other reference keeps the old one.
 
+**A call hands a value over** if its `into` slot is also one of its arguments, as in `f.call("push", [list, item], into: list)`. Once the call is accepted, that slot no longer refers to the value. So if the script made it and nothing else refers to it, the helper's `append`, `extend` and `set_field` need only the room and time that they would in the caller. A refused call leaves the slot alone.
+
+**A list that's still in a record's field is copied** by each `append`, since the field is another reference. That takes quota for a second list, and time for all its items, so building 50,000 items that way takes about 9 s, and 250,000 take minutes. Take the list out while you add to it, and 250,000 take 40 ms:
+
+```stet fragment
+f.field(record, name, into: list)
+f.set_field(record, name, nothing)  // This slot is never written, so it holds nil.
+f.append(list, item)
+f.set_field(record, name, list)
+```
+
 A function's name may have at most 255 bytes, since a report repeats it. `Script.link` fails with `name_too_long` for a longer one. Names of fields and of published values have no limit.
 
 A slot or a label belongs to the function that made it. Passing it to another panics at that call, whatever the two are named. The one exception is two functions with the same name and parameter count that were built by the same calls, up to and including the one that made the slot or label, as a copy is. It means the same in both, so both accept it. A parameter's slot counts as made with its function.

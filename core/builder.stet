@@ -286,7 +286,8 @@ pub fn Function.jump_unless(edit self, condition: Slot, label: Label) {
   @emit(:branch(@local(condition), false, @number_of(label)))
 }
 
-// Calls a function of the same script, whose frame is billed until it returns.
+// Calls a function of the same script, whose frame is billed until it returns. If `into` is one of
+// the arguments, the call hands its value over, so the function can grow it without a copy.
 pub fn Function.call(
   edit self,
   name: Str,

@@ -61,7 +61,8 @@ pub fn Stack.shrink_to_fit(edit self) {
 
 pub inline fn Stack.has_caller(self) -> Bool { not @calls.is_empty() }
 
-// Adds a frame that has been charged to `line`. `retain` has to count each argument.
+// Adds a frame that has been charged to `line`. `retain` has to count each new reference. If the
+// result's slot is an argument, its own reference moves to the new frame.
 pub inline fn Stack.push(
   edit self,
   line: LineId,
@@ -74,12 +75,20 @@ pub inline fn Stack.push(
   base = @top
   @top += slot_count
   if @top > @slots.size { @slots.grow_to(@top, nil) }
+
+  var is_handed_over = false
   for index, argument in arguments {
     value = @slots[@base + argument]
-    retain(value)
+    if argument == result_slot and not is_handed_over {
+      is_handed_over = true
+    } else {
+      retain(value)
+    }
+
     @slots[base + index] = value
   }
 
+  if is_handed_over { @slots[@base + result_slot] = nil }
   @calls.push(Call { caller_base: @base, site, line, result_slot })
   @base = base
 }

@@ -38,6 +38,7 @@ fn main() {
   fields_in_any_order()
   loads_beside_waiting_scripts()
   list_built_by_a_helper()
+  list_built_in_a_field()
 }
 
 // Repeats `body` on a list until the quota stops it, and then frees it all.
@@ -440,6 +441,26 @@ fn list_built_by_a_helper() {
   finish_soon(name, "no copy for each item", edit machine, seller)
   verify(name, "every item", machine.result(seller) == :int(250_000))
   verify(name, "just one list at the peak", machine.peak(seller)?.bytes == 21_389_162)
+}
+
+// This is README.md's quick way.
+fn list_built_in_a_field() {
+  name = "a list of 250,000 strings, built in a record's field"
+  var f = Function("main"), machine = Machine()
+  (record, tags, list, nothing) = (f.record(), f.string("tags"), f.list(), f.slot())
+  f.set_field(record, tags, list)
+  count_to(edit f, f.int(250_000), (edit g, i) => {
+    g.field(record, tags, into: list)
+    g.set_field(record, tags, nothing)
+    g.append(list, g.to_string(i))
+    g.set_field(record, tags, list)
+  })
+
+  f.give_back(f.size(f.field(record, tags)))
+  seller = machine.add_seller(quota)
+  machine.start(seller, Script.link(f))
+  finish_soon(name, "no copy for each item", edit machine, seller)
+  verify(name, "every item", machine.result(seller) == :int(250_000))
 }
 
 fn run_again(
