@@ -39,6 +39,7 @@ fn main() {
   loads_beside_waiting_scripts()
   list_built_by_a_helper()
   list_built_in_a_field()
+  adjustments_of_a_quota()
 }
 
 // Repeats `body` on a list until the quota stops it, and then frees it all.
@@ -461,6 +462,31 @@ fn list_built_in_a_field() {
   machine.start(seller, Script.link(f))
   finish_soon(name, "no copy for each item", edit machine, seller)
   verify(name, "every item", machine.result(seller) == :int(250_000))
+}
+
+// The script once held more than any of these quotas.
+fn adjustments_of_a_quota() {
+  name = "a slice of a waiting script, and a change of its quota"
+  var f = Function("main"), machine = Machine()
+  f.clear(f.repeat(f.string("x"), f.int(200_000_000)))
+  strings = f.list()
+  count_to(edit f, f.int(1_000_000), (edit g, i) => g.append(strings, g.to_string(i)))
+  f.jump(f.here())
+
+  seller = machine.add_seller(256_000_000)
+  machine.start(seller, Script.link(f))
+  verify(name, "a pause", machine.run(seller, 6_000_000) == :paused)
+  (bill, peak) = (machine.bill(seller), machine.peak(seller))
+  repeat_soon(name, 20_000, i => {
+    change = if i < 10_000 { i % 2 * 1_000_000 } else { (10_000 - i) * 1000 }
+    machine.set_quota(seller, 128_000_000 + change)
+    verify(name, "a pause", machine.run(seller, 1000) == :paused)
+    verify(
+      name,
+      "the same bill and peak",
+      machine.bill(seller) == bill and machine.peak(seller) == peak,
+    )
+  })
 }
 
 fn run_again(
