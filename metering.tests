@@ -409,6 +409,42 @@ test "a script that fills its quota with one size of string after another reuses
   }
 }
 
+// Makes that many strings twice over, drops the first lot, and waits with the second.
+fn waiting_script(dropped: Int, kept: Int) -> Script {
+  var f = Function("main")
+  list = f.slot()
+  for count in [dropped, kept] {
+    f.list(into: list)
+    again = f.here()
+    f.append(list, f.string("x".repeat(100)))
+    f.jump_if(f.less(f.size(list), f.int(count)), again)
+  }
+
+  f.jump(f.here())
+  Script.link(f)
+}
+
+test "however a waiting script's quota moves, its room follows, and it's copied at most once" (
+  seed: u32,
+) {
+  set_time_limit(120s)
+  var rng = random.new(seed), machine = Machine(), copies = 0
+  ann = machine.add_seller(1_000_000)
+  machine.start(ann, waiting_script(rng.below(1000), rng.below(100)))
+  expect machine.run(ann, 10_000) == :paused
+  before = (machine.bill(ann), machine.peak(ann), audit(machine))
+
+  for _ in 0..100 {
+    nearby = machine.quota(ann) * (90 + rng.below(13)) / 100
+    quota = if rng.below(10) == 0 { rng.below(1 << rng.below(21)) } else { nearby }
+    copies += Int(sim.bytes_allocated(() => machine.set_quota(ann, max(quota, before.0))) > 0)
+    expect machine.sellers[0].job.heap_size() <= 2 * machine.quota(ann)
+    expect machine.run(ann, 10) == :paused
+  }
+
+  expect copies <= 1 and (machine.bill(ann), machine.peak(ann), audit(machine)) == before
+}
+
 // The random scripts only ever share lists.
 test "a value of any type can be shared, whether it's lent or walked" {
   value =

@@ -50,6 +50,14 @@ fn main() {
     machine.set_quota(seller, small_quota)
   })
 
+  crowd("a quota that's lowered a little at a time", (edit machine, seller) => {
+    machine.start(seller, shrinking, [large])
+    run(edit machine, seller, :paused, max_steps: 10)
+    while machine.quota(seller) > small_quota {
+      machine.set_quota(seller, machine.quota(seller) * 9 / 10)
+    }
+  })
+
   crowd("a small script after the seller's own large one", (edit machine, seller) => {
     machine.start(seller, echo, [large])
     run(edit machine, seller, :finished)
