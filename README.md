@@ -210,7 +210,7 @@ A seller pays for its script's frames, and once for each value that can be reach
 - **A result moves to the marketplace's bill** when its script finishes, and stays there until it's discarded or the seller starts another script. Published values are on that bill too, and it has no quota.
 - **The bill isn't the process's size.** Most values take less than their price, but a number that needs all 64 bits takes 24 bytes and is billed as its slot. The bill leaves out a script's code and its ties, and the report's 4 bytes for each instruction and 32 for each that has been charged. A walked shared value takes about 50 bytes a part to count, which is three times the price of a list of 64-bit numbers, and a copy from `result` can take over three times its price too. Room that has been freed is also kept for reuse. A script that filled a 100 MB quota with frames, then each size of value in turn and then a string made the process 247 MB.
 - **Publishing sets aside room for measuring,** so that a load can be refused without allocating. That's a sixteenth of the shared heap's size, plus a reserve as large as that heap, which is touched only as needed. It's on no bill. A copy of a `Machine` lacks the reserve, and takes it when it first needs it, which may be for a load that's refused.
-- **A seller's spare room follows its own script.** Scripts take turns in up to eight workspaces that the machine keeps, each from a script that held at most 256 KB. One that has to wait gives up the room that others left there, if that's out of proportion to its own. In test/room.stet, 5,000 small sellers that wait after large ones take 7 MB.
+- **A seller's spare room follows its own script.** Scripts take turns in up to eight workspaces that the machine keeps, each from a script that held at most 256 KB. One that has to wait gives up the room that others left there, if that's out of proportion to its own. In test/room.stet, 5,000 small sellers that wait after large ones take 7 MB. A script also gives up its own spare room when its quota is set to under half of what it has held.
 
 ## Speed
 test/day.stet is a marketplace's day: 1,000 sellers make 500,000 runs of about 100 instructions, among catalog searches and runaway lists, and the host reads every bill, result and report. It takes 3 s and 63 MB. The other times are from test/full_size.stet. All are on one core of a noisy machine.
@@ -237,6 +237,7 @@ test/day.stet is a marketplace's day: 1,000 sellers make 500,000 runs of about 1
 - **Fields can be added in any order.** Once a new field would move more than about 500 others, the record is cut into pages, and an addition moves only the rest of its page. Pages grow with the square root of the record's size.
 - **A change takes time for its path, the new data and the part that it replaces.** But if a script, a result or another name also has a list or a record on the path, the path is copied from there down, at about 25 ns an item. The copies share their items, so the other products are never copied.
 - **Whole loads are as quick after a change,** whoever else still has earlier editions. There are two exceptions. A script that itself still has an earlier edition whole walks the new one. And a value from `publish_result`, once changed, is measured and walked by each load until it's published again. Neither makes `load_part` walk more than its part.
+- **`set_quota` takes constant time,** unless it makes the script give up room, which copies its values. That happens once, and not again until the script has held over twice its quota again.
 - **Building and linking take about 0.2 µs an instruction,** mostly for the digest that tells one function's slots from another's. So link a script once, and keep it.
 - **`max_steps` counts instructions and not time,** and one instruction can take time in proportion to the quota.
 

@@ -56,11 +56,11 @@ pub fn Run.start(edit self, quota: Size, program: Program, bill: Int, edit parce
   (@position, @site_count) = (0, site + 1)
 }
 
-// A script that has held more than its new quota gives up the room that it used for that.
+// A script that has held over twice its new quota gives up the room that it used for that. This
+// copies all its values, but it won't happen again unless the script has filled that room again.
 pub fn Run.set_quota(edit self, quota: Size) fails OverQuota {
-  allowed = min(@account.ledger.quota, @account.ledger.peak)
   @account.ledger.set_quota(quota)
-  if quota < allowed { @shrink_to_fit() }
+  if @account.ledger.former_bill > 2 * quota { @shrink_to_fit() }
 }
 
 // Call this when a script first has to wait. Any number may be waiting, so one mustn't keep room

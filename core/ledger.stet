@@ -37,6 +37,9 @@ pub type Ledger {
   pub readonly peak: Int,
   pub readonly peak_site: Site,
 
+  // The highest bill that a refund has lowered, since the last `shrink_to_fit`.
+  pub readonly former_bill: Int = 0,
+
   // A site gets a line when it's first charged, since a run skips most of a long script.
   lines: List<Line>,
 
@@ -61,7 +64,7 @@ pub fn Ledger.restart(edit self, quota: Size, site_count: Size) {
 
   @lines.clear()
   @line_of_site.grow_to(site_count, 0)
-  (@quota, @bill, @peak, @peak_site) = (quota, 0, 0, 0)
+  (@quota, @bill, @peak, @peak_site, @former_bill) = (quota, 0, 0, 0, 0)
 }
 
 // Refunds the whole bill. The caller has to say what it is, from what's really held.
@@ -72,8 +75,10 @@ pub fn Ledger.close(edit self, held: Int) {
   @restart(@quota, 0)
 }
 
-// Gives up the room that a script with more sites needed.
+// Gives up the room that a script with more sites needed. Call it when the rest of the account's
+// spare room is given up.
 pub fn Ledger.shrink_to_fit(edit self, site_count: Size) {
+  @former_bill = 0
   @lines.shrink_to_fit()
   @line_of_site.truncate(site_count)
   @line_of_site.shrink_to_fit()
@@ -119,6 +124,7 @@ pub inline fn Ledger.refund(edit self, line: LineId, bytes: Int) {
   claim @peak == old @peak and @quota == old @quota
 
   @lines[u32(line)].add(-bytes, @peak)
+  @former_bill = max(@former_bill, @bill)
   @bill -= bytes
 }
 
