@@ -1,6 +1,7 @@
 // When a value grows in place, and when it has to be copied.
 
-import metering { Function, Machine, OverQuota, Script }
+import metering { Data, Function, Machine, OverQuota, Script }
+import ./parts { finish, in_main, start }
 
 test "a runaway list fills its whole quota, and is stopped at the next item" {
   var f = Function("main"), machine = Machine()
@@ -31,6 +32,33 @@ test "a list or a record that's put inside itself holds its old value, and is fr
   expect machine.run(ann, 100) == :finished
   expect machine.result(ann)
     == :list([:list([]), :list([]), :record(Map.of_pairs([("me", :record(Map()))]))])
+}
+
+test "a string that's extended by itself needs room just for what it adds" {
+  var f = Function("main"), machine = Machine()
+  text = f.repeat(f.string("x"), f.int(1000))
+  f.extend(text, text)
+
+  ann = machine.add_seller(2208)
+  machine.start(ann, Script.link(f))
+  refusal = OverQuota { needed: 1000, available: 999 }
+  expect machine.run(ann, 100) == :over_quota(in_main(3, "extend"), refusal)
+  machine.set_quota(ann, 2209)
+  expect finish(edit machine, ann) == (:nil, 2209)
+}
+
+test "so does a list, but one that's put inside itself needs room for both" {
+  var machine = Machine()
+  (items, is_extended): (List<Data>, Bool) = ([:int(1), :int(2), :int(3)], each(true, false))
+  (added, peak) = if is_extended { (items, 208) } else { (List.filled(1, Data.list(items)), 288) }
+  ann = start(edit machine, peak - 1, [:list(items)], (edit f, given) => {
+    if is_extended { f.extend(given[0], given[0]) } else { f.append(given[0], given[0]) }
+    given[0]
+  })
+
+  expect machine.run(ann, 100) is :over_quota(_, _)
+  machine.set_quota(ann, peak)
+  expect finish(edit machine, ann) == (:list(items + added), peak)
 }
 
 test "a shared value is copied even if its maker is the last to hold it" {
