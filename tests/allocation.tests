@@ -10,8 +10,10 @@ type Maker =
   | append
   | append_to_copy
   | extend_string
+  | extend_string_by_itself
   | extend_string_copy
   | extend_list
+  | extend_list_by_itself
   | extend_list_copy
   | repeat_string
   | repeat_list
@@ -44,9 +46,11 @@ fn add_maker(edit f: Function, maker: Maker, size: Size, given: Operands) {
     :append => f.append(list, text)
     :append_to_copy => f.append(f.assign(list), text)
     :extend_string => f.extend(text, f.string("x".repeat(size)))
-    :extend_string_copy => f.extend(text, text)
+    :extend_string_by_itself => f.extend(text, text)
+    :extend_string_copy => f.extend(f.assign(text), text)
     :extend_list => f.extend(list, f.repeat(list, f.int(1)))
-    :extend_list_copy => f.extend(list, list)
+    :extend_list_by_itself => f.extend(list, list)
+    :extend_list_copy => f.extend(f.assign(list), list)
     :repeat_string => f.repeat(text, f.int(3))
     :repeat_list => f.repeat(list, f.int(3))
     :slice_string => f.slice(text, f.int(1), f.size(text))

@@ -1,7 +1,7 @@
 // When a value grows in place, and when it has to be copied.
 
-import metering { Data, Function, Machine, OverQuota, Script }
-import ./parts { finish, in_main, start }
+import metering { Data, Function, Machine, OverQuota, Script, audit }
+import ./parts { ample, finish, in_main, start }
 
 test "a runaway list fills its whole quota, and is stopped at the next item" {
   var f = Function("main"), machine = Machine()
@@ -59,6 +59,36 @@ test "so does a list, but one that's put inside itself needs room for both" {
   expect machine.run(ann, 100) is :over_quota(_, _)
   machine.set_quota(ann, peak)
   expect finish(edit machine, ann) == (:list(items + added), peak)
+}
+
+// The sizes are on both sides of each class's room, and of the small size.
+test "doubling a value of any size adds just its contents to the peak, unless another slot has it" {
+  set_time_limit(120s)
+  (size, is_list, is_kept) = (
+    each(0, 1, 2, 3, 4, 5, 8, 9, 16, 17, 33, 64, 65, 128, 129, 300),
+    each(false, true),
+    each(false, true),
+  )
+  items = List.filled_by(size, i => [Data.int(i), :string("tag {i}"), :int((1 << 62) + i)][i % 3])
+  text = List.filled_by(size, i => "{i % 10}").join("")
+  (value, doubled): (Data, Data) = if is_list {
+    (:list(items), :list(items + items))
+  } else {
+    (:string(text), :string(text + text))
+  }
+
+  var machine = Machine()
+  ann = start(edit machine, ample, [value, :nil], (edit f, given) => {
+    f.assign(given[if is_kept { 0 } else { 1 }], into: given[1])
+    f.extend(given[0], given[0])
+    given[0]
+  })
+
+  (before, added) = (machine.bill(ann), if is_list { 16 * size } else { size })
+  expect machine.run(ann, 2) == :paused
+  _ = audit(machine)
+  expect finish(edit machine, ann)
+    == (doubled, before + if is_kept { 64 + 2 * added } else { added })
 }
 
 test "a shared value is copied even if its maker is the last to hold it" {

@@ -201,13 +201,14 @@ fn Model.step(edit self, who: Int) -> Ending {
   if frames.is_empty() { :finished } else { :paused }
 }
 
-// Whether the instruction changes a value that this script made, and refers to just once.
+// Whether the instruction changes a value that this script made, and refers to just once. Putting
+// a value inside itself makes a second reference, and extending it by itself doesn't.
 fn Model.grows_in_place(self, who: Int, op: Op, inputs: [Term]) -> Bool {
   if op.kind is not (:append | :extend | :set_field) { return false }
   slots = roots(@tenants[who].frames)
   references = slots + @reach(slots).keys().flat_map(node => parts(@nodes[node]))
   @tenants[who].own_nodes.has(inputs[0])
-    and not inputs[1..].has(inputs[0])
+    and (op.kind is :extend or not inputs[1..].has(inputs[0]))
     and references.count(term => term == inputs[0]) == 1
 }
 

@@ -160,20 +160,18 @@ pub fn Arena.replace_item(
   @release(edit account, previous)
 }
 
-// Adds the bytes or the items of `source`, which is another cell of the same type.
+// Adds the bytes or the items of `source`, which has the same type, and may be the same cell.
 pub fn Arena.extend(edit self, edit account: Account, site: Site, id: CellId, source: CellId)
     fails OverQuota {
   @pay_for_edit(edit account, site, id, @contents(source).price() - cell_price)
 
-  more = @take_contents(source)
+  more = copy @contents(source)
   for value in more.children() { @retain(edit account, value) }
   if edit @cells[u32(id)].contents is :string(bytes) and more is :string(more_bytes) {
     add_to_end(edit bytes, more_bytes)
   } else {
     add_to_end(edit @items(id), more.children())
   }
-
-  @cells[u32(source)].contents = more
 }
 
 // The whole cell is blamed on the site that edits it, as a copy would have been.

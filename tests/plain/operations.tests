@@ -56,7 +56,7 @@ pub fn extend(
   target: Value,
   more: Value,
 ) -> Value {
-  if reusable(arena, account, target, more) is some(id) and more is :cell(source) {
+  if arena.sole_cell(account, target) is some(id) and more is :cell(source) {
     if (arena.contents(id), arena.contents(source)) is (:string(_), :string(_))
         | (:list(_), :list(_)) {
       arena.extend(edit account, site, id, source)
@@ -218,7 +218,8 @@ pub inline fn is_less(arena: Arena, a: Value, b: Value) -> Bool fails Fault {
   bytes_of(arena, a) < bytes_of(arena, b)
 }
 
-// A value that's added to itself is copied. Editing it would make a cycle, which no count can free.
+// A value that's put inside itself is copied. Editing it would make a cycle, which no count can
+// free.
 fn reusable(arena: Arena, account: Account, target: Value, addition: Value) -> CellId? {
   if addition == target { none } else { arena.sole_cell(account, target) }
 }
