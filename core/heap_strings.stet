@@ -72,7 +72,8 @@ fn Heap.join_large(edit self, note: u32, shared: Heap, first: Value, second: Val
   @new_large(note, string_kind, Large { bytes })
 }
 
-// Adds another string to the end of one. The cell may move, so it must have just one reference.
+// Adds a string to the end of one, which may be the same. The cell may move, so it must have just
+// one reference.
 pub inline fn Heap.extend_string(edit self, at: Address, shared: Heap, more: Value) -> Address {
   header = @header(at)
   if header.is_large() {
@@ -93,14 +94,20 @@ pub inline fn Heap.extend_string(edit self, at: Address, shared: Heap, more: Val
 }
 
 fn Heap.extend_large(edit self, at: Address, shared: Heap, more: Value) {
+  extra = @bytes_of(shared, more).size
   var bytes = @large_at(at).bytes.take()
-  addition = @bytes_of(shared, more)
 
   // Spare room isn't billed, so it's kept to an eighth of the size. That's still enough for growth
   // to take constant time on average.
-  size = bytes.size + addition.size
+  size = bytes.size + extra
   bytes.reserve_exact(size.round_up(1 << max(size.bit_width() - 4, 6)) - bytes.size)
-  bytes.extend(addition)
+  if more == Value.of_cell(at, :own) {
+    bytes.grow_to(size, 0)
+    bytes.copy_items(0, extra, extra)
+  } else {
+    bytes.extend(@bytes_of(shared, more))
+  }
+
   @large_at(at).bytes = bytes
 }
 

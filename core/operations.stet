@@ -159,7 +159,7 @@ pub inline fn extend(
 
   price = string_price(account.heap.bytes_of(store.heap, target).size)
   extra = bytes_of(account, store, more).size
-  if is_reusable(account, target, more) {
+  if account.is_sole(target) {
     pay_for_edit(edit account, site, target, price, extra)
     return Change {
       value: own(account.heap.extend_string(target.address(), store.heap, more)),
@@ -183,10 +183,15 @@ fn extend_list(
 
   size = item_count(account, store, target, list_kind)
   extra = item_count(account, store, more, list_kind)
-  if is_reusable(account, target, more) {
+  if account.is_sole(target) {
     pay_for_edit(edit account, site, target, list_price(size), slot_price * extra)
     at = account.heap.reserve_items(target.address(), extra)
-    push_items(edit account, store, at, more, 0, extra)
+    if more == target {
+      repeat_items(edit account, at, 2)
+    } else {
+      push_items(edit account, store, at, more, 0, extra)
+    }
+
     return Change { value: own(at), dropped: nil }
   }
 
@@ -215,16 +220,8 @@ pub fn repeat(edit account: Account, store: Store, site: Site, value: Value, cou
   note = pay(edit account, site, repeated_price(list_price(0), slot_price * size, count))
   at = account.heap.new_items(note, list_kind, size * count)
   if size * count == 0 { return own(at) }
-  if not account.heap.header(at).is_large() {
-    for _ in 0..count { push_items(edit account, store, at, value, 0, size) }
-    return own(at)
-  }
-
   push_items(edit account, store, at, value, 0, size)
-  var items = replace(edit account.heap.large_items(at), Packed(0))
-  items.repeat(count)
-  retain_from(edit account, items, size)
-  account.heap.large_items(at) = items
+  repeat_items(edit account, at, count)
   own(at)
 }
 
@@ -429,6 +426,25 @@ fn push_items(edit account: Account, store: Store, at: Address, from: Value, sta
   }
 }
 
+// Repeats a list's items until there are `count` times as many. It has to have room for them.
+fn repeat_items(edit account: Account, at: Address, count: Int) {
+  claim account.holds_the_same(old account)
+
+  size = account.heap.item_count(at)
+  if not account.heap.header(at).is_large() {
+    for index in 0..size * (count - 1) {
+      push(edit account, at, account.heap.small_item(at, index))
+    }
+
+    return
+  }
+
+  var items = replace(edit account.heap.large_items(at), Packed(0))
+  items.repeat(count)
+  retain_from(edit account, items, size)
+  account.heap.large_items(at) = items
+}
+
 fn retain_from(edit account: Account, items: Packed, first: Int) {
   claim account.holds_the_same(old account)
 
@@ -436,7 +452,8 @@ fn retain_from(edit account: Account, items: Packed, first: Int) {
   for index in first..items.size { account.retain(items.get(index)) }
 }
 
-// A value that's added to itself is copied. Editing it would make a cycle, which no count can free.
+// A value that's put inside itself is copied. Editing it would make a cycle, which no count can
+// free.
 inline fn is_reusable(account: Account, target: Value, addition: Value) -> Bool {
   addition != target and account.is_sole(target)
 }

@@ -439,7 +439,7 @@ inline fn extend(
   (size, extra) = (header.used(), more_header.used())
   if size + extra > max_small_bytes { return none }
 
-  is_sole = target.has_reach(:own) and header.has_one_reference() and more != target
+  is_sole = target.has_reach(:own) and header.has_one_reference()
   var line = line_of(header)
   if is_sole {
     line = account.ledger.enlarge(line, site, string_price(size), extra) catch _ { return none }

@@ -13,9 +13,18 @@ fn main() {
     (edit f, value) => f.append(value, f.string("mug")),
   )
   runaway("a list that nests forever", "list", (edit f, value) => f.list([value], into: value))
-  runaway("a list that doubles forever", "extend", (edit f, value) => {
+
+  // It doubles in place, so the last append sets the peak and takes the blame.
+  runaway("a list that doubles forever", "append", (edit f, value) => {
     f.append(value, f.int(0))
     f.extend(value, value)
+  })
+
+  runaway("a list that's copied and doubled forever", "extend", (edit f, value) => {
+    f.append(value, f.int(0))
+    other = f.assign(value)
+    f.extend(value, other)
+    f.clear(other)
   })
 
   runaway("endless recursion", "call", (edit f, _) => f.call("main", []))
