@@ -26,6 +26,9 @@ type Bundle {
   // The number of each loan's version, in order.
   lent: List<Int> = [],
 }
+  claim every i in 0..@lent.size {
+    @lent[i] <= @latest and every j in 0..i { @lent[j] <= @lent[i] }
+  }
 
 pub data Version { bundle: BundleId, number: Int }
 pub data Scope { bundle: BundleId, first: Int = 0, last: Int = Int.max_value() }
@@ -42,6 +45,11 @@ type Batch { scope: Scope, cell_count: Int = 0 }
 inline fn Bundle.lend(edit self) { @lent.push(@latest) }
 
 inline fn Bundle.take_back(edit self, number: Int) {
+  if @lent.last() == number {
+    @lent.pop()
+    return
+  }
+
   position = @lent.partition_point(each => each <= number) - 1
   if @lent.get(position) != number { panic("only a version that was lent comes back") }
   @lent.remove(position)
@@ -49,6 +57,9 @@ inline fn Bundle.take_back(edit self, number: Int) {
 
 // Whether any version from `first` to `last` is on loan.
 inline fn Bundle.has_lent(self, first: Int, last: Int) -> Bool {
+  claim result == (@lent.count(number => first <= number <= last) > 0)
+
+  if @lent.is_empty() { return false }
   @lent.get(@lent.partition_point(each => each < first)) is some(number) and number <= last
 }
 
