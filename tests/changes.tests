@@ -229,6 +229,13 @@ test "a change doesn't copy a catalog that nobody else holds" {
   by_code = Map.of_pairs(List.filled_by(10_000, number => ("{number}", product(number))))
   machine.publish("by code", :record(by_code))
 
+  // It makes no difference if a script waits with an earlier edition.
+  if each(false, true) {
+    ann = start_whole_load(edit machine, ample, "catalog")
+    expect machine.run(ann, 1) == :paused
+    machine.publish_part("catalog", field_of(0, "price"), :int(999))
+  }
+
   allocated = sim.bytes_allocated(() => {
     for number in 0..1000 {
       machine.publish_part("catalog", field_of(number, "title"), :string("Blue mug"))
