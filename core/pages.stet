@@ -15,7 +15,7 @@ pub type Pages {
 
 // The most items that adding a field may move, in a record of that many. It also changes the later
 // pages' starts, so pages grow with the square root of the size, which keeps both jobs small.
-pub fn max_page_size(size: Int) -> Int { max(1024, 4 * size.isqrt()) }
+pub fn max_page_size(size: Int) -> Int { max(1024, 2 * size.isqrt()) }
 
 pub fn Pages.new(items: Packed) -> Pages {
   require items.size > 0
