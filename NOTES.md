@@ -1,7 +1,7 @@
 # Notes
 
 ## Open questions
-- Should a script that's paging through a name be able to outlast a `publish_part`? Today it can't. Rule 12 outranks "every way of reading gives the changed value", so it faults with `republished`, whichever part changed. If prices change between most slices, a long script may never finish, unless it uses `load_shared`.
+None.
 
 ## Rules that must always hold
 1. I'm charged exactly once for each value that my script can reach, however many references lead to it, and for nothing that it can't.
@@ -28,9 +28,10 @@
 - A failed check of a bill is the machine's bug, and panics.
 - A refused script stays at the refused instruction, so the host can raise its quota and run it again. A fault ends the script.
 - A quota can't be lowered below the current bill.
+- A call hands over any kind of value, including a shared one, so a helper that drops it lowers the bill. If the slot is passed twice, both parameters get the value, and those are two references.
 - Every seller can load every published value. Loading a name that isn't published is a fault.
 - Replacing, changing or withdrawing a published value doesn't affect what a script has already loaded of it, a result, or another name that shares it.
-- Each `publish_part` that succeeds makes a new edition, even if it puts the data that was there.
+- Each `publish_part` that succeeds makes a new edition, even if it puts the data that was there. A paging script then faults with `republished` whichever part changed, since a total over two editions would be silently wrong. So if prices change between most slices, a long script may never finish, unless it uses `load_shared`.
 - `publish_part` changes just the place that its path leads to, even if a published result has the same list or record in other places.
 - A change makes new lists and records along its path, and shares the rest, including the fields' names. So whoever reaches both the old value and the new pays for both paths, and once for the rest.
 - A tie outlasts a withdrawal. A script that's tied to a name faults with `not_published` if it reads it while it's withdrawn, and with `republished` if it has been published again.

@@ -225,16 +225,20 @@ test/day.stet is a marketplace's day: 1,000 sellers make 500,000 runs of about 1
 | The same from a record, by product code | 2, 20 and 360 ms |
 | Publishing a catalog of 10,000 or 500,000 products again | 1.5 and 100 ms |
 | Changing one of its prices | 0.2 and 0.4 µs |
-| A script that loads it whole and ends, before or after such changes | 0.2 µs for both |
-| Changing a price while a waiting script has it whole | 0.25 and 28 ms |
-| A script that loads it whole after that, until the next change | 1.5 and 230 ms |
+| Changing a price while a waiting script has the current edition whole | 0.25 and 28 ms |
+| A script that loads it whole and ends, before or after either kind of change | 0.2 µs for both |
+| A script that adds 500,000 fields to a record and reads each, in any order | 0.1 to 1 s |
+| Adding 500,000 products to a record by `publish_part`, with a read after each | 1 s |
+| Building a list of 250,000 strings through a helper | 20 ms |
+| Adjusting the quota of a script that holds 86 MB, and running 1,000 steps | 2 µs |
 | Stopping a runaway list at 256 MB, and freeing it | 0.1 s |
+| Stopping a runaway record at 256 MB, whose names count up from "0" | 1 s |
 
 - **Copying a reference changes one count,** and the peak report adds constant work to each charge. When a script ends, its values are read once to check its bill, which is about 6% of the day, and are then freed all at once.
 - **Loading a shared value usually doesn't walk it.** The seller pays its known price. Each time that the script lets go of the value, its memory is searched, and only the parts that it kept are walked. So load a large value before a loop, and not inside it.
 - **A value is walked,** at about 50 ns a part, if it's a published result that refers to other shared values, if it has few parts beside what the script already holds, if the script holds eight others whole, or if its whole price doesn't fit in the quota. `publish_result` also walks a result once, to price it.
 - **Reading a part takes time for its path and what it loads.** A field is found by a binary search. The part is walked unless the script already reaches it, and measured first if the whole value wouldn't fit in the quota.
-- **Fields can be added in any order.** Once a new field would move more than about 500 others, the record is cut into pages, and an addition moves only the rest of its page. Pages grow with the square root of the record's size.
+- **Fields can be added in any order.** Once a new field would move more than about 500 others, the record is cut into pages, and an addition moves only the rest of its page. Pages grow with the square root of the record's size. Scattered names are the slowest, and fill a quota of 256 MB in about 4 s.
 - **A change takes time for its path, the new data and the part that it replaces.** But if a script, a result or another name also has a list or a record on the path, the path is copied from there down, at about 25 ns an item. The copies share their items, so the other products are never copied.
 - **Whole loads are as quick after a change,** whoever else still has earlier editions. There are two exceptions. A script that itself still has an earlier edition whole walks the new one. And a value from `publish_result`, once changed, is measured and walked by each load until it's published again. Neither makes `load_part` walk more than its part.
 - **`set_quota` takes constant time,** unless it makes the script give up room, which copies its values. That happens once, and not again until the script has held over twice its quota again.
@@ -269,7 +273,7 @@ These hold for calls that return. Nothing proves that a call won't panic.
 **Shared values.** What's proved about them rests on the tests, since all of this is only tested:
 - That `publish`, `publish_part` and `publish_result` leave intact what a script, a result or another name already has, and that a name loads what was published.
 - That those three calls keep shared values from overlapping in memory, and keep an exact count of the scripts that hold each. The proofs assume this. It's proved of a new machine and of every other call.
-- That a script is counted as holding every shared value that it can reach, and the marketplace every one that's published or in a result.
+- That a script is counted as holding every shared value that it can reach, whichever edition that's from, and the marketplace every one that's published or in a result.
 - That `start`, `discard_result` and `withdraw` free nothing that another result or name still needs.
 
 ### Checked at run time
@@ -283,10 +287,11 @@ If one of these fails, the machine has a bug. It panics, which stops every selle
 - **That the bill is exactly what the seller can reach,** that the right instructions are blamed, and what each instruction computes. Three sellers take turns at random programs, which use every instruction, up to four functions and frames of many sizes. After each step they're compared with a model that walks the whole heap.
 - **That a value which a script can reach never changes, and that nothing leaks.** After each of those steps, an audit works out every count, charge, hold and loan again, and compares each value with the model's.
 - **That a changed name has the same contents as an edited copy that's published,** in tests/changes.tests. Random changes are also made among the random programs' steps, and audited with them.
+- That a call hands its value over, that a value is extended by itself in place, and that a large record's pages keep its names in order, in tests/calls.tests, tests/growth.tests and tests/large_records.tests.
 - That the fast path does what the interpreter does, and that every outcome, refusal, bill, result and report is the same as that of tests/plain, which is this machine without its tuning.
 - That a refusal comes before the allocation, and that an instruction which just fits is accepted. Each instruction that pays is refused by one byte while its allocations are counted. They're also counted for each single step of the random programs that's refused.
 - That counts are right past 16 bits, for each way of making a reference.
-- That a waiting or idle seller keeps no room that an earlier script needed, in test/room.stet.
-- That deep nesting, runaway lists and endless recursion are handled at a quota of 256 MB, and that a few kinds of repeated load stay cheap, including half a million reads of parts and loads after changes, in test/full_size.stet.
+- That a waiting or idle seller keeps no room that an earlier script needed, or that's out of proportion to a lowered quota, in test/room.stet.
+- That deep nesting, runaway lists and records, and endless recursion are handled at a quota of 256 MB, and that a few kinds of repeated load stay cheap, including half a million reads of parts and loads after changes, in test/full_size.stet. It also times fields added in any order, lists built by a helper and changes of a quota.
 - That `start`, `publish`, `publish_part` and `Data.text` take data that's a million deep or has thousands of deep branches, and don't stall on it, in tests/nesting.tests and test/deep_data.stet.
 - That another function's slot or label panics, in tests/ownership.tests, which tries functions that differ in any one method or argument. Each call compares SHA-256 digests of the functions' calls, so it relies on those not colliding.
