@@ -61,7 +61,6 @@ proof fn is_held_by_another(machine: Machine, actor: Int, other: Int) {
     not machine.sellers[other].job.stake(machine.store).has(at)
       or machine.sellers[actor].job.stake(machine.store).is_held_by_others(at)
   } by {
-    unfold machine.is_counted()
     counts_include(
       machine.sellers,
       actor,

@@ -125,6 +125,5 @@ proof fn guest_counts_its_loans(before: Stake, after: Stake) {
   require every scope: Scope { after.other_loans(scope) == before.other_loans(scope) }
   claim spares_others(before, after)
 
-  unfold before.shared.is_laid_out()
   unfold after.shared.is_laid_out()
 }
