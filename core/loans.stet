@@ -148,12 +148,18 @@ fn Guest.count_kept_parts(
   claim spares_others((old self).stake(old store), @stake(store))
 
   for edit slot in slots {
+    invariant spares_others((old self).stake(old store), @stake(store))
+
     if store.is_lent_part(slot, loan) { slot = @count_part(edit store, slot, loan) }
   }
 
   var at: Address = 0
   while at < own.end() {
+    invariant spares_others((old self).stake(old store), @stake(store))
+
     for index in 0..own.part_count(at) {
+      invariant spares_others((old self).stake(old store), @stake(store))
+
       item = own.item(at, index)
       if store.is_lent_part(item, loan) {
         own.set_item(at, index, @count_part(edit store, item, loan))
