@@ -1,7 +1,7 @@
 // A call whose `into` slot is one of its arguments hands that value over.
 
 import metering { Data, Function, Location, Machine, OverQuota, Script, Seller, Slot, audit }
-import ./parts { ample, finish, in_main }
+import ./parts { ample, expect_bills, finish, in_main, machine_with_mugs }
 
 fn push() -> Function {
   var f = Function("push", 2)
@@ -107,4 +107,17 @@ test "a slot that's passed twice gives both parameters its value" {
   expect machine.run(ann, 1) == :paused
   _ = audit(machine)
   expect finish(edit machine, ann).0 == :list([:int(1), :int(2), :int(3), numbers([1, 2, 3])])
+}
+
+test "a shared value is handed over too, so a helper that drops it lowers the bill" {
+  var f = Function("main"), count = Function("count", 1), machine = machine_with_mugs()
+  all = f.load_shared("catalog")
+  f.give_back(f.call("count", [all], into: all))
+  count.give_back(count.size(count.parameter(0), into: count.parameter(0)))
+
+  ann = machine.add_seller(10_000)
+  machine.start(ann, Script.link(f, [count]))
+  expect_bills(edit machine, ann, [1159, 1207, 96, 48])
+  expect finish(edit machine, ann) == (:int(3), 1207)
+  expect machine.peak(ann)?.reached_at == in_main(1, "call")
 }

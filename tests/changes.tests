@@ -4,17 +4,14 @@ import metering { Data, Fault, Function, Machine, Script, Seller, audit }
 import random { Rng }
 import sim
 import ./parts {
-  ample, catalog_price, finish, in_main, machine_with_catalog, product, start, start_lookup,
+  ample, blame, catalog_price, expect_bills, finish, in_main, listing, machine_with_catalog,
+  machine_with_mugs, product, start, start_lookup,
 }
 import ./comparison { Twins }
 import ./programs { random_change }
 import ./typed_programs { any_change, any_rows }
 
 fn field_of(number: Int, name: Str) -> List<Data> { [:int(number), :string(name)] }
-
-fn listing(price: Int, title: Str) -> Data {
-  :record(Map.of_pairs([("price", :int(price)), ("title", :string(title))]))
-}
 
 fn look_up(edit machine: Machine, path: [Data]) -> (Data, Int) {
   seller = start_lookup(edit machine, ample, path)
@@ -176,6 +173,28 @@ test "a script keeps the value from before a change, whichever part of it it hol
   _ = audit(machine)
   expect machine.bill(ann) == bill and contents(edit machine, "catalog") == :list(changed)
   expect finish(edit machine, ann).0 == held
+}
+
+test "a script with the values from before and after a change pays once for what they share" {
+  var machine = machine_with_mugs()
+  ann = start(edit machine, 10_000, [], (edit f, _) => {
+    (before, after) = (f.load_shared("catalog"), f.load_shared("catalog"))
+    f.clear(before)
+    after
+  })
+
+  for step, bill in [1175, 1415, 1175] {
+    expect_bills(edit machine, ann, [bill])
+    expect machine.marketplace_bill() == 1111
+    if step == 0 {
+      machine.publish_part("catalog", field_of(1, "price"), :int(99))
+    }
+
+    _ = audit(machine)
+  }
+
+  expect blame(machine, ann)
+    == ["1111 main[0] load_shared", "240 main[1] load_shared", "64 main start"]
 }
 
 test "a result and another name keep the value from before a change" {

@@ -2,7 +2,8 @@
 
 import metering { Data, Fault, Function, Machine, Outcome, Script, Seller, Slot }
 import ./parts {
-  ample, catalog, catalog_price, finish, in_main, machine_with_catalog, start, start_lookup,
+  ample, catalog, catalog_price, expect_bills, finish, in_main, machine_with_catalog,
+  machine_with_mugs, start, start_lookup,
 }
 
 fn lookup_and_size() -> Script {
@@ -113,4 +114,31 @@ test "a script's ties end with it, however it ends" {
   machine.publish("catalog", catalog())
   bo = pause_after_lookup(edit machine)
   expect finish(edit machine, bo).0 == :int(10_000)
+}
+
+test "a read that gives nil ties the script, whichever part then changes" {
+  var machine = machine_with_mugs()
+  ann = start(edit machine, 10_000, [:int(0), :string("color")], (edit f, path) => {
+    f.shared_size("catalog", [], into: f.load_part("catalog", path))
+  })
+
+  expect_bills(edit machine, ann, [149])
+  machine.publish_part("catalog", [:int(2), :string("price")], :int(99))
+  expect machine.run(ann, 100) == :faulted(in_main(1, "shared_size"), :republished)
+  expect machine.bill(ann) == 0
+}
+
+test "two names that share one value have their own editions" {
+  var machine = machine_with_mugs(), f = Function("main", 2)
+  ann = start(edit machine, 10_000, [], (edit g, _) => g.load_shared("catalog"))
+  _ = finish(edit machine, ann)
+  machine.publish_result("yesterday", ann)
+
+  answer = f.shared_size("yesterday", [])
+  f.give_back(f.load_part("yesterday", [f.parameter(0), f.parameter(1)], into: answer))
+  path: List<Data> = [:int(1), :string("price")]
+  machine.start(ann, Script.link(f), path)
+  expect machine.run(ann, 1) == :paused
+  machine.publish_part("catalog", path, :int(99))
+  expect finish(edit machine, ann) == (:int(1), 149) and machine.marketplace_bill() == 1351
 }

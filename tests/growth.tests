@@ -91,6 +91,26 @@ test "doubling a value of any size adds just its contents to the peak, unless an
     == (doubled, before + if is_kept { 64 + 2 * added } else { added })
 }
 
+fn tagged(tags: [Int]) -> Data {
+  :record(Map.of_pairs([("tags", :list(tags.map(tag => Data.int(tag))))]))
+}
+
+test "appending to a record's list copies it, unless it's taken out of its field first" {
+  var machine = Machine()
+  (is_taken_out, peak) = each((false, 584), (true, 472))
+  arguments: List<Data> = [tagged([1, 2, 3]), :string("tags"), :int(4)]
+  ann = start(edit machine, 10_000, arguments, (edit f, given) => {
+    (record, name) = (given[0], given[1])
+    (list, nothing) = (f.field(record, name), f.slot())
+    if is_taken_out { f.set_field(record, name, nothing) }
+    f.append(list, given[2])
+    f.set_field(record, name, list)
+    record
+  })
+
+  expect finish(edit machine, ann) == (tagged([1, 2, 3, 4]), peak)
+}
+
 test "a shared value is copied even if its maker is the last to hold it" {
   var maker = Function("main"), grower = Function("main"), machine = Machine()
   maker.give_back(maker.string("mug"))

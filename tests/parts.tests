@@ -17,6 +17,24 @@ pub fn machine_with_catalog() -> Machine {
   machine
 }
 
+// Its catalog is three mugs, whose prices are 0, 1 and 2. That costs 1,111 bytes.
+pub fn machine_with_mugs() -> Machine {
+  var machine = Machine()
+  machine.publish("catalog", :list(List.filled_by(3, price => listing(price, "mug"))))
+  machine
+}
+
+pub fn listing(price: Int, title: Str) -> Data {
+  :record(Map.of_pairs([("price", :int(price)), ("title", :string(title))]))
+}
+
+// Runs one step for each of the bills.
+pub fn expect_bills(edit machine: Machine, seller: Seller, bills: [Int]) {
+  for bill in bills {
+    expect machine.run(seller, 1) == :paused and machine.bill(seller) == bill
+  }
+}
+
 pub fn in_main(index: Int, operation: Str) -> Location {
   Location { function: "main", index, operation }
 }
@@ -46,7 +64,7 @@ pub fn finish(edit machine: Machine, seller: Seller) -> (Data, Int) {
   (machine.result(seller), machine.peak(seller)?.bytes else panic("it ran"))
 }
 
-fn blame(machine: Machine, seller: Seller) -> List<Text> {
+pub fn blame(machine: Machine, seller: Seller) -> List<Text> {
   peak = machine.peak(seller) else panic("it ran")
   peak.blame.map(part => "{part.bytes} {part.location}")
 }
@@ -76,9 +94,7 @@ test "a part is charged once, whichever paths and whole loads lead to it" {
   })
 
   expect machine.bill(ann) == 128
-  for bill in [470, 470, 539, 539, 3_579_151, 539] {
-    expect machine.run(ann, 1) == :paused and machine.bill(ann) == bill
-  }
+  expect_bills(edit machine, ann, [470, 470, 539, 539, 3_579_151, 539])
 
   expect blame(machine, ann) == [
     "3578612 main[4] load_shared",
