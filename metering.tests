@@ -3,7 +3,7 @@ import sim
 import ./core/heap { Heap, draw }
 import ./core/job { audit_job, guest_of }
 import ./core/parcel { audit_parcel }
-import ./core/store { audit_store, can_lend, unknown_price }
+import ./core/store { audit_store, can_lend }
 import ./tests/allocation { max_refusal_bytes }
 import ./tests/comparison { Twins, failure_of }
 import ./tests/model { Model }
@@ -21,19 +21,18 @@ fn Machine.cell_count(self) -> Int {
 pub fn audit(machine: Machine) -> List<Picture?> {
   parcels = machine.sellers.map(state => audit_parcel(state.parcel))
   published = machine.published.values().map(each => each.kept)
-  kept = published.map(each => each.value) + parcels.flat_map(((shared, _)) => shared)
-  homes = published.map(each => each.home)
-  price = audit_store(machine.store, kept, homes, machine.sellers.map(state => guest_of(state.job)))
+  in_results = parcels.flat_map(((shared, _)) => shared)
+  guests = machine.sellers.map(state => guest_of(state.job))
+  price = audit_store(machine.store, published, in_results, guests)
   expect machine.marketplace_bill() == price + parcels.sum(((_, own_price)) => own_price)
 
   // A price that's too low would let a load pass a quota. One that's too high makes it slow.
-  for _, edition in machine.published {
-    shared = edition.kept
-    if shared.home == 0 and shared.price == unknown_price { continue }
-    expect shared.price == draw(Heap(), machine.store.heap, [shared.value]).price()
+  for kept in published {
+    if kept.kind is :changed_result { continue }
+    expect machine.store.known_price(kept) == draw(Heap(), machine.store.heap, [kept.value]).price()
 
     // The host's data never has to be walked, however it was changed and whoever holds what.
-    expect shared.home == 0 or can_lend(machine.store, shared.value)
+    expect kept.kind is not :host_data(_, _) or can_lend(machine.store, kept.value)
   }
 
   machine.sellers.map(state => audit_job(state.job, machine.store))
@@ -330,7 +329,7 @@ fn Pair.publish_result(edit self, name: Str, who: Int) {
   expect accepted == @model.publish_result(name, who)
 
   // The audit allows an unknown price, but a result only gets one by being changed.
-  expect not accepted or @machine.published[name].kept.price != unknown_price
+  expect not accepted or @machine.published[name].kept.kind is not :changed_result
 }
 
 fn Pair.discard_result(edit self, who: Int) {

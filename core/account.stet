@@ -71,7 +71,7 @@ pub inline fn Account.load(
   edit store: Store,
   site: Site,
   value: Value,
-  whole_price: Int,
+  whole_price: Int?,
 ) -> Value {
   @guest.load(edit store, edit @ledger, @heap, site, value, whole_price)
 }

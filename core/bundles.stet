@@ -6,7 +6,8 @@
 //
 // A change only adds new cells, so each cell is in one unbroken run of versions, which is its
 // *scope*. A cell's mark names a *batch* of cells that have the same scope. So a new version marks
-// only the cells that come and go.
+// only the cells that come and go. The batch that a change's new cells join is the bundle's *home*.
+// Only the host's data has one, since a result's bundle doesn't follow its changes.
 
 part of store
 
@@ -14,12 +15,16 @@ part of store
 pub type BundleId = Int
 pub type BatchId = Int
 
-// The root, the price and the walk's cost are the latest version's, which is the only one that can
-// be lent. An id is free again once all its batches are.
+const no_batch: BatchId = 0
+
+// The root and the cost are the latest version's, which is the only one that can be lent. An id is
+// free again once all its batches are.
 type Bundle {
-  root: Address? = none,
-  price: Int = 0,
-  walk_cost: Int = 0,
+  root: Address = 0,
+  cost: Cost = Cost {},
+
+  // Whether the latest version still has just the cells that its root reaches.
+  is_intact: Bool = false,
   latest: Int = 0,
   batch_count: Int = 0,
 
@@ -30,6 +35,19 @@ type Bundle {
     @lent[i] <= @latest and every j in 0..i { @lent[j] <= @lent[i] }
   }
 
+// The sums of some cells' prices, and of their `walk_cost`.
+type Cost { price: Int = 0, walk: Int = 0 }
+
+inline fn Cost.add(edit self, other: Cost) {
+  @price += other.price
+  @walk += other.walk
+}
+
+inline fn Cost.subtract(edit self, other: Cost) {
+  @price -= other.price
+  @walk -= other.walk
+}
+
 pub data Version { bundle: BundleId, number: Int }
 pub data Scope { bundle: BundleId, first: Int = 0, last: Int = Int.max_value() }
 
@@ -39,8 +57,10 @@ pub inline fn Scope.has(self, version: Version) -> Bool {
   version.bundle == @bundle and @first <= version.number <= @last
 }
 
-// An id is free again once all its cells are. A value's home counts one extra, to keep its id.
+// An id is free again once all its cells are.
 type Batch { scope: Scope, cell_count: Int = 0 }
+
+inline fn Bundle.can_lend(self, at: Address) -> Bool { @is_intact and @root == at }
 
 inline fn Bundle.lend(edit self) { @lent.push(@latest) }
 
@@ -75,21 +95,22 @@ inline fn Store.is_on_loan(self, at: Address) -> Bool {
 // A cell's price, without the text and the lists of numbers that a walk doesn't read.
 inline fn Store.walk_cost(self, at: Address) -> Int { list_price(@heap.part_count(at)) }
 
-// Makes a bundle of a value whose cells have all just been put in the heap, and returns its batch.
-fn Store.admit_bundle(edit self, value: Value, price: Int) -> BatchId {
-  if not value.is_cell() { return 0 }
-  bundle = @vacant_bundles.pop() else @bundles.size
-  @bundles.grow_to(bundle + 1, Bundle {})
-  @bundles[bundle] = Bundle { root: value.address(), price }
+inline fn Store.cost_of(self, at: Address) -> Cost {
+  Cost { price: @heap.price(at), walk: @walk_cost(at) }
+}
 
-  id = @add_batch(Scope { bundle })
-  @admit(value, id)
+// Makes a bundle, whose cells have yet to be admitted.
+fn Store.add_bundle(edit self, root: Address) -> BundleId {
+  id = @vacant_bundles.pop() else @bundles.size
+  @bundles.grow_to(id + 1, Bundle {})
+  @bundles[id] = Bundle { root, is_intact: true }
   id
 }
 
-// Records the cells of a value that have just been put in the heap, and adds them to a batch.
-fn Store.admit(edit self, value: Value, id: BatchId) {
-  if not value.is_cell() { return }
+// Records the cells of a value that have just been put in the heap, and adds them to a batch and to
+// its bundle's cost. Returns their price.
+fn Store.admit(edit self, value: Value, id: BatchId) -> ignorable Int {
+  if not value.is_cell() { return 0 }
   @gauge.make_room(@heap)
   var added = Admitted {}
   @admit_cell(value.address(), id, edit added)
@@ -100,19 +121,22 @@ fn Store.admit(edit self, value: Value, id: BatchId) {
     }
   }
 
-  if id == 0 { return }
-  @batches[id].cell_count += added.cell_count
-  @bundles[@batches[id].scope.bundle].walk_cost += added.walk_cost
+  if id != no_batch {
+    @batches[id].cell_count += added.cell_count
+    @bundles[@batches[id].scope.bundle].cost.add(added.cost)
+  }
+
+  added.cost.price
 }
 
-type Admitted { cell_count: Int = 0, walk_cost: Int = 0 }
+type Admitted { cell_count: Int = 0, cost: Cost = Cost {} }
 
 inline fn Store.admit_cell(edit self, at: Address, id: BatchId, edit added: Admitted) {
   if not @starts.add(at / 8) { return }
   @heap.set_mark(at, id)
   if @heap.header(at).has_items() { @pending.push(at) }
   added.cell_count += 1
-  added.walk_cost += @walk_cost(at)
+  added.cost.add(@cost_of(at))
 }
 
 fn Store.add_batch(edit self, scope: Scope) -> BatchId {
@@ -126,7 +150,7 @@ fn Store.add_batch(edit self, scope: Scope) -> BatchId {
 inline fn Store.shrink_batch(edit self, id: BatchId) {
   claim identical(@shared(), (old self).shared())
 
-  if id == 0 { return }
+  if id == no_batch { return }
   @batches[id].cell_count -= 1
   if @batches[id].cell_count > 0 { return }
 
@@ -136,31 +160,46 @@ inline fn Store.shrink_batch(edit self, id: BatchId) {
   if @bundles[bundle].batch_count == 0 { @vacant_bundles.push(bundle) }
 }
 
-// Begins a new version if the latest is on loan, and returns the value's home from now on.
-fn Store.begin_change(edit self, home: BatchId) -> BatchId {
-  bundle = @batches[home].scope.bundle
+// A home counts one extra cell, so that it keeps its id even while it has none.
+fn Store.add_home(edit self, scope: Scope) -> BatchId {
+  home = @add_batch(scope)
+  @batches[home].cell_count += 1
+  home
+}
+
+inline fn Store.leave_home(edit self, home: BatchId) { @shrink_batch(home) }
+
+// Begins a new version if the latest is on loan, and returns the bundle's home from now on.
+fn Store.begin_change(edit self, bundle: BundleId, home: BatchId) -> BatchId {
   latest = @bundles[bundle].latest
   if not @bundles[bundle].has_lent(latest, latest) { return home }
 
   @bundles[bundle].latest += 1
-  id = @add_batch(Scope { bundle, first: latest + 1 })
-  @batches[id].cell_count += 1
-  @shrink_batch(home)
-  id
+  new_home = @add_home(Scope { bundle, first: latest + 1 })
+  @leave_home(home)
+  new_home
+}
+
+// Call this for a cell that's edited without its bundle following. If it's in the latest version,
+// that no longer has the bundle's cost, and mustn't be lent again.
+fn Store.break_bundle(edit self, at: Address) {
+  scope = @scope_of(at)
+  edit bundle = @bundles[scope.bundle]
+  if bundle.latest <= scope.last { bundle.is_intact = false }
 }
 
 // Takes a cell out of its bundle's latest version. If an earlier one has it on loan, it needs a
 // batch that ends there. `batch` is the last one that this change made, which usually suits.
 fn Store.depart(edit self, at: Address, edit batch: BatchId) {
   (id, scope) = (@heap.mark(at), @scope_of(at))
-  @bundles[scope.bundle].walk_cost -= @walk_cost(at)
+  @bundles[scope.bundle].cost.subtract(@cost_of(at))
   if @is_on_loan(at) {
     earlier = Scope { ..scope, last: @bundles[scope.bundle].latest - 1 }
     if @batches[batch].scope != earlier { batch = @add_batch(earlier) }
     @batches[batch].cell_count += 1
     @heap.set_mark(at, batch)
   } else {
-    @heap.set_mark(at, 0)
+    @heap.set_mark(at, no_batch)
   }
 
   @shrink_batch(id)

@@ -10,7 +10,7 @@ import ./parcel { Parcel }
 import ./program { Program, Reading }
 import ./sprint
 import ./stack { Stack }
-import ./store { Edition, Kept, Store, spares_others }
+import ./store { Edition, Store, spares_others }
 import ./values { frame_price }
 import ./word { Value, false_value, nil, true_value }
 
@@ -242,8 +242,8 @@ inline fn Run.step(
     }
     :load_shared(to, at) => {
       name = program.string_at(at).utf8() else panic("a name was a Str")
-      Kept { value, price, .. } = published.get(name)?.kept else fail Fault.not_published
-      loaded = @account.load(edit store, site, value, price)
+      kept = published.get(name)?.kept else fail Fault.not_published
+      loaded = @account.load(edit store, site, kept.value, store.known_price(kept))
       @put(edit store, to, loaded)
     }
     :read_shared(reading, to, at) => {
@@ -310,14 +310,15 @@ fn Run.read_shared(
   whole = edition.kept
   part = operations.follow(@account, store, whole.value, @stack.slots[@stack.base..], path)
   answer = match reading {
-    :load_part => @account.load(edit store, @position, part, whole.price)
+    :load_part => @account.load(edit store, @position, part, store.known_price(whole))
     :shared_size => {
       size = operations.size(@account, store, part)
       operations.new_int(edit @account, size)
     }
     :load_slice => {
       (start, end) = (@int(store, operands[1]), @int(store, operands[2]))
-      operations.load_slice(edit @account, edit store, @position, part, start, end, whole.price)
+      whole_price = store.known_price(whole)
+      operations.load_slice(edit @account, edit store, @position, part, start, end, whole_price)
     }
   }
 

@@ -67,7 +67,7 @@ fn Guest.borrow(
   claim spares_others((old self).stake(old store), @stake(store))
 
   bundle = store.scope_of(root).bundle
-  if store.bundles[bundle].root != root { return false }
+  if not store.bundles[bundle].can_lend(root) { return false }
   if edit @loans.first_where(each => each.version.bundle == bundle) is some(loan) {
     // Two versions share cells, which two loans would both pay for.
     if loan.root != root { return false }
@@ -76,10 +76,10 @@ fn Guest.borrow(
   }
 
   if @loans.size == max_loans { return false }
-  if @settling_cost(ledger, own) > store.bundles[bundle].walk_cost { return false }
+  if @settling_cost(ledger, own) > store.bundles[bundle].cost.walk { return false }
 
   version = Version { bundle, number: store.bundles[bundle].latest }
-  whole_price = store.bundles[bundle].price
+  whole_price = store.bundles[bundle].cost.price
   var price = whole_price
   for at, edit holding in @holdings {
     if not store.is_in(at, version) { continue }

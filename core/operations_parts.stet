@@ -25,7 +25,7 @@ inline fn step_into(account: Account, store: Store, parent: Value, step: Value) 
 }
 
 // Slices a part that `follow` found, or its names if it's a record. `whole_price` is the price of
-// the value that it's in.
+// the value that it's in, if that's known.
 pub fn load_slice(
   edit account: Account,
   edit store: Store,
@@ -33,7 +33,7 @@ pub fn load_slice(
   part: Value,
   start: Int,
   end: Int,
-  whole_price: Int,
+  whole_price: Int?,
 ) -> Value {
   claim spares_others((old account).stake(old store), account.stake(store))
   claim if fails {
@@ -53,7 +53,9 @@ pub fn load_slice(
   span = Span { at: part.address(), start, end, stride }
 
   // The list and its items have to fit together, before either is paid for.
-  if not account.ledger.fits(list_price(end - start) + whole_price) {
+  own_price = list_price(end - start)
+  is_sure_to_fit = whole_price is some(price) and account.ledger.fits(own_price + price)
+  if not is_sure_to_fit {
     account.guest.check_room_for_list(edit store, account.ledger, span)
   }
 

@@ -79,8 +79,7 @@ pub fn Parcel.copy_result(self, store: Store, max_bytes: Int, max_depth: Int) ->
 
 // Moves the result to the shared store, and returns another reference to it.
 pub fn Parcel.share_result(edit self, edit store: Store) -> Kept {
-  whole_price = if @shared.is_empty() { some(@price) } else { none }
-  kept = store.move_in(edit @heap, @returned(), whole_price)
+  kept = store.move_in(edit @heap, @returned(), has_shared_parts: not @shared.is_empty())
   @clear()
   @contents = :result(kept.value)
   @shared.push(kept.value)

@@ -20,14 +20,23 @@ import ./transfer { Data }
 import ./values { field_price, list_price }
 import ./word { Address, Value, nil }
 
-// A value that the marketplace holds, and the price of all its parts or else `unknown_price`.
-//
-// The host's data is a tree, which has no part twice. It stays a bundle as it's changed, and its
-// home is the batch that its new cells join. A result needn't be a tree, and has no home.
-pub data Kept { value: Value, price: Int, home: BatchId = 0 }
+// A value that the marketplace holds under a name.
+pub data Kept { value: Value, kind: KeptKind }
 
-// No quota is this large, so a value with this price is measured whenever it's loaded.
-pub const unknown_price = 1 << 57
+// What a published value is, which decides where its price is and how it's changed.
+pub type KeptKind =
+  // Nil, a Bool or a small number, which has no cell and costs nothing.
+  | immediate
+  // The host's data, with its bundle and its home (bundles.stet). It has no part twice, so a change
+  // can tell which cells go, and keeps the bundle up to date.
+  | host_data(BundleId, BatchId)
+  // A result that referred to no shared value, and so came in as a bundle.
+  | bundled_result(BundleId)
+  // Any other result, with the price that it was measured at.
+  | measured_result(Int)
+  // A result may have a replaced part elsewhere too, and only a walk of it all would tell. So once
+  // it's changed, it has no known price.
+  | changed_result
 
 // One publishing of a value under a name. No two in a machine have the same number.
 pub data Edition { number: Int, kept: Kept }
@@ -80,25 +89,31 @@ pub fn Store.charge(edit self, bytes: Int) { @marketplace_bill += bytes }
 
 // Copies in a value of the host's, and returns the marketplace's reference to it.
 pub fn Store.add(edit self, data: Data) -> Kept {
-  (value, price) = @copy_in(data)
-  home = @admit_bundle(value, price)
-  if home != 0 { @batches[home].cell_count += 1 }
-  Kept { value, price, home }
+  value = transfer.copy_in(edit @heap, :part, data)
+  if not value.is_cell() { return Kept { value, kind: :immediate } }
+
+  bundle = @add_bundle(value.address())
+  home = @add_home(Scope { bundle })
+  @charge(@admit(value, home))
+  Kept { value, kind: :host_data(bundle, home) }
+}
+
+// The price of all of a published value's parts, if that's known without a walk.
+pub inline fn Store.known_price(self, kept: Kept) -> Int? {
+  match kept.kind {
+    :immediate => 0
+    :host_data(bundle, _) | :bundled_result(bundle) => @bundles[bundle].cost.price
+    :measured_result(price) => price
+    :changed_result => none
+  }
 }
 
 // Gives up a value that was published.
 pub fn Store.withdraw(edit self, kept: Kept) {
   claim spares_sellers((old self).shared(), @shared())
 
-  @shrink_batch(kept.home)
+  if kept.kind is :host_data(_, home) { @leave_home(home) }
   @discard(kept.value)
-}
-
-// Returns the copy and its price, which the marketplace is charged. It has yet to be admitted.
-fn Store.copy_in(edit self, data: Data) -> (Value, Int) {
-  price = data.price()
-  @charge(price)
-  (transfer.copy_in(edit @heap, :part, data), price)
 }
 
 // Counts a reference of the marketplace's to a shared value.
@@ -135,17 +150,22 @@ pub fn Store.discard(edit self, value: Value) {
 }
 
 // Moves a value in from a heap that the marketplace is billed for already. Its references to shared
-// cells must have been counted, and the result is a reference in place of the caller's. If it has
-// no such references, pass its price, so that it can be lent.
-pub fn Store.move_in(edit self, edit from: Heap, root: Value, whole_price: Int?) -> Kept {
+// cells must have been counted, and the result is a reference in place of the caller's.
+pub fn Store.move_in(edit self, edit from: Heap, root: Value, has_shared_parts: Bool) -> Kept {
   value = @heap.move_in(edit from, root, :part, edit @pending, part => part).0
-  if whole_price is some(price) { _ = @admit_bundle(value, price) } else { @admit(value, 0) }
-  Kept { value, price: whole_price else @price_of(value) }
+  if not value.is_cell() { return Kept { value, kind: :immediate } }
+  if has_shared_parts {
+    @admit(value, no_batch)
+    return Kept { value, kind: :measured_result(@measure(value.address())) }
+  }
+
+  bundle = @add_bundle(value.address())
+  @admit(value, @add_batch(Scope { bundle }))
+  Kept { value, kind: :bundled_result(bundle) }
 }
 
-fn Store.price_of(edit self, value: Value) -> Int {
-  if not value.is_cell() { return 0 }
-  @gauge.price(@heap, value.address(), Int.max_value(), _ => false)
+fn Store.measure(edit self, root: Address) -> Int {
+  @gauge.price(@heap, root, Int.max_value(), _ => false)
 }
 
 inline fn Store.has_cell(self, at: Address) -> Bool { at % 8 == 0 and @starts.has(at / 8) }
@@ -190,8 +210,8 @@ inline fn Store.free_if_unheld(edit self, at: Address) {
 }
 
 // Returns a reference to a shared value, and charges for the parts that the guest didn't reach yet.
-// `whole_price` is the price of all its parts, or of a value that it's part of. If that much fits
-// in the quota, the value needn't be measured first.
+// `whole_price` is the price of all its parts, or of a value that it's part of. If that's known and
+// fits in the quota, the value needn't be measured first.
 pub fn Guest.load(
   edit self,
   edit store: Store,
@@ -199,7 +219,7 @@ pub fn Guest.load(
   own: Heap,
   site: Site,
   value: Value,
-  whole_price: Int,
+  whole_price: Int?,
 ) -> Value fails OverQuota {
   claim spares_others((old self).stake(old store), @stake(store))
   claim if fails {
@@ -209,9 +229,8 @@ pub fn Guest.load(
   claim if fails refusal { ledger.is_refused_with(refusal) }
   claim ledger.peak >= old ledger.peak
 
-  if value.is_cell() and whole_price > ledger.available() {
-    @check_room(edit store, ledger, value.address())
-  }
+  is_sure_to_fit = whole_price is some(price) and ledger.fits(price)
+  if value.is_cell() and not is_sure_to_fit { @check_room(edit store, ledger, value.address()) }
 
   @load_checked(edit store, edit ledger, own, site, value)
 }

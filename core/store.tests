@@ -54,8 +54,9 @@ pub fn audit_guest(guest: Guest, store: Store, references: [Value]) -> List<(Lin
 }
 
 // Expects the store to have just the cells that someone holds, and to know who does. Returns the
-// price of those that the marketplace's references reach.
-pub fn audit_store(store: Store, kept: [Value], homes: [BatchId], guests: [Guest]) -> Int {
+// price of those that the marketplace reaches, from published values and from results.
+pub fn audit_store(store: Store, published: [Kept], in_results: [Value], guests: [Guest]) -> Int {
+  kept = published.map(each => each.value) + in_results
   loans = guests.flat_map(guest => guest.loans)
   held = guests.flat_map(guest => guest.holdings.keys()) + loans.map(loan => loan.root)
   cells = cells_of(store.heap)
@@ -69,7 +70,10 @@ pub fn audit_store(store: Store, kept: [Value], homes: [BatchId], guests: [Guest
     cell_counts[store.heap.mark(at)] += 1
   }
 
-  for id in homes { cell_counts[id] += 1 }
+  for each in published {
+    if each.kind is :host_data(_, home) { cell_counts[home] += 1 }
+  }
+
   for id in 1..store.batches.size {
     expect store.batches[id].cell_count == cell_counts[id]
     expect store.vacant_batches.count(vacant => vacant == id) == Int(cell_counts[id] == 0)
@@ -85,7 +89,7 @@ pub fn audit_store(store: Store, kept: [Value], homes: [BatchId], guests: [Guest
 
 // Whether a script that holds nothing would get the value on loan.
 pub fn can_lend(store: Store, value: Value) -> Bool {
-  store.bundles[store.scope_of(value.address()).bundle].root == value.address()
+  store.bundles[store.scope_of(value.address()).bundle].can_lend(value.address())
 }
 
 // Expects each version that's on loan or could be lent to have just the cells of its root, and to
@@ -100,10 +104,11 @@ fn Store.audit_bundle(self, id: BundleId, cells: [Address], loans: [Loan]) {
     @audit_version(loan.version, cells, loan.root, loan.whole_price)
   }
 
-  root = bundle.root else return
-  if not @has_cell(root) or @scope_of(root).bundle != id { return }
-  members = @audit_version(Version { bundle: id, number: bundle.latest }, cells, root, bundle.price)
-  expect bundle.walk_cost == members.sum(at => @walk_cost(at))
+  root = bundle.root
+  if not bundle.is_intact or not @has_cell(root) or @scope_of(root).bundle != id { return }
+  members =
+    @audit_version(Version { bundle: id, number: bundle.latest }, cells, root, bundle.cost.price)
+  expect bundle.cost.walk == members.sum(at => @walk_cost(at))
 }
 
 fn Store.audit_version(
@@ -218,8 +223,8 @@ test "a loan is billed whole and counts no part, until it's due" {
 // Loads a value for a new guest, which then leaves.
 fn Store.lends(edit self, kept: Kept) -> Bool {
   var guest = Guest(), ledger = Ledger(1000, 1)
-  loaded = guest.load(edit self, edit ledger, Heap(), 0, kept.value, kept.price)
-  expect ledger.bill == kept.price
+  loaded = guest.load(edit self, edit ledger, Heap(), 0, kept.value, @known_price(kept))
+  expect @known_price(kept) == ledger.bill
   guest.leave(edit self)
   loaded.has_reach(:loan)
 }
@@ -233,18 +238,18 @@ test "a changed value is still lent, though a guest has the part that it replace
   var kept = store.add(shelves())
   top = store.heap.item(kept.value.address(), 0)
   if each(false, true) {
-    _ = bo.load(edit store, edit ledger, Heap(), 0, top, kept.price)
+    _ = bo.load(edit store, edit ledger, Heap(), 0, top, store.known_price(kept))
   }
 
   kept = store.change(kept, [:int(0), :int(1)], :list([:string("bowl")]))
   expect store.lends(kept)
-  expect audit_store(store, [kept.value], [kept.home], [bo]) == kept.price
+  expect store.known_price(kept) == audit_store(store, [kept], [], [bo])
 }
 
 test "a value that's changed while it's on loan is still lent, before and after the loan ends" {
   var store = Store(), bo = Guest(), ledger = Ledger(1000, 1)
   var kept = store.add(shelves())
-  _ = bo.load(edit store, edit ledger, Heap(), 0, kept.value, kept.price)
+  _ = bo.load(edit store, edit ledger, Heap(), 0, kept.value, store.known_price(kept))
   kept = store.change(kept, [:int(1)], :string("pot"))
 
   // This may leave the latest version with none of the first one's cells, and another value mustn't
@@ -256,8 +261,8 @@ test "a value that's changed while it's on loan is still lent, before and after 
 
   kept = store.change(kept, [:int(0), :int(0)], :string("pan"))
   expect store.lends(kept) and store.lends(other)
-  expect audit_store(store, [kept.value, other.value], [kept.home, other.home], [])
-    == kept.price + other.price
+  expect audit_store(store, [kept, other], [], [])
+    == (try store.known_price(kept)) + (try store.known_price(other))
 }
 
 // Its price says little about how many parts it has.
@@ -280,7 +285,8 @@ test "a value is lent if walking it is more work than a search, and not if it's 
   for _ in 0..searched { _ = own.new_string(u32(ledger.charge(0, 64)), "") }
 
   for _ in 0..3 {
-    Kept { value, price, .. } = store.add(any_shape(edit rng, 2))
+    kept = store.add(any_shape(edit rng, 2))
+    (value, price) = (kept.value, store.known_price(kept))
     (walked, held) = (store.steps(store.reach([value]).keys()), store.steps(bo.holdings.keys()))
     is_lent = bo.load(edit store, edit ledger, own, 0, value, price).has_reach(:loan)
     expect if is_lent { searched <= 8 * walked } else { searched + 8 * held > walked }

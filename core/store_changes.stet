@@ -9,6 +9,20 @@ part of store
 // that's a field which the record lacks, the position is where its name would go.
 type Turn { at: Address, index: Int, is_missing: Bool = false }
 
+// Where a change goes. The turns from `first_copied` on are copied.
+type Route {
+  whole: Value,
+  turns: List<Turn>,
+  first_copied: Int,
+  last_step: read Data,
+  replaced: Value,
+}
+
+inline fn Route.copied(self) -> [Turn] { @turns[@first_copied..] }
+
+// The one turn that's edited in place, unless they're all copied.
+inline fn Route.edited(self) -> Turn? { @turns.get(@first_copied - 1) }
+
 // Trades the marketplace's reference to `whole` for one to a value that has `data` at the end of
 // the path, and is otherwise the same.
 pub fn Store.change(edit self, whole: Kept, path: [Data], data: Data) -> Kept fails Fault {
@@ -19,37 +33,62 @@ pub fn Store.change(edit self, whole: Kept, path: [Data], data: Data) -> Kept fa
 
   (turns, replaced) = follow(@heap, whole.value, path)
   first_copied = turns.find_where(turn => not @can_edit(turn)) else turns.size
-  var price = whole.price, home = whole.home
-  if home != 0 {
-    home = @begin_change(home)
-    price -= @depart_all(turns[first_copied..], replaced)
+  route = Route {
+    whole: whole.value,
+    turns,
+    first_copied,
+    last_step: path[path.size - 1],
+    replaced,
   }
 
-  var value = @add_part(data, home, edit price), name = nil
-  if turns[turns.size - 1].is_missing {
-    name = @add_part(path[path.size - 1], home, edit price)
-    price += field_price
-  }
+  if whole.kind is :host_data(bundle, home) { return @change_host_data(bundle, home, route, data) }
+  @change_result(route, data)
+}
 
-  for turn in reverse turns[first_copied..] {
+// The cells that go and come change the bundle's cost, and so may the one that's edited.
+inline fn Store.change_host_data(
+  edit self,
+  bundle: BundleId,
+  old_home: BatchId,
+  route: Route,
+  data: Data,
+) -> Kept {
+  home = @begin_change(bundle, old_home)
+  @depart_all(route.copied(), route.replaced)
+
+  edited = route.edited()
+  if edited is some(turn) { @bundles[bundle].cost.subtract(@cost_of(turn.at)) }
+  root = @rewrite(route, data, home)
+  if edited is some(turn) { @bundles[bundle].cost.add(@cost_of(turn.at)) }
+
+  @bundles[bundle].root = root.address()
+  Kept { value: root, kind: :host_data(bundle, home) }
+}
+
+fn Store.change_result(edit self, route: Route, data: Data) -> Kept {
+  if route.edited() is some(turn) { @break_bundle(turn.at) }
+  Kept { value: @rewrite(route, data, no_batch), kind: :changed_result }
+}
+
+// Puts the data at the end of the route, and returns the whole value. New cells join `batch`.
+inline fn Store.rewrite(edit self, route: Route, data: Data, batch: BatchId) -> Value {
+  var value = @add_part(data, batch), name = nil
+  if route.turns[route.turns.size - 1].is_missing { name = @add_part(route.last_step, batch) }
+
+  for turn in reverse route.copied() {
     at = @duplicate(turn)
     @put(Turn { ..turn, at }, name, value)
     value = Value.of_cell(at, :part)
-    @admit(value, home)
+    @admit(value, batch)
   }
 
-  root = if first_copied == 0 { value } else { whole.value }
-  if first_copied == 0 {
-    @discard(whole.value)
-  } else {
-    @put_in_place(turns[first_copied - 1], name, value)
+  if route.edited() is some(turn) {
+    @put(turn, name, value)
+    return route.whole
   }
 
-  // A result may still have the replaced cells elsewhere, and only a walk of it all would tell.
-  if home == 0 { return Kept { value: root, price: unknown_price } }
-  edit bundle = @bundles[@batches[home].scope.bundle]
-  (bundle.root, bundle.price) = (root.address(), price)
-  Kept { value: root, price, home }
+  @discard(route.whole)
+  value
 }
 
 // Returns the turns that a path takes, and the part that it leads to.
@@ -94,29 +133,24 @@ fn Store.can_edit(self, turn: Turn) -> Bool {
     and (header.is_large() or not turn.is_missing)
 }
 
-// Calls `depart` for each copied cell, and each cell of the replaced tree. Returns that tree's
-// price.
-fn Store.depart_all(edit self, copied: [Turn], replaced: Value) -> Int {
-  var price = 0, batch: BatchId = 0
+// Calls `depart` for each copied cell, and each cell of the replaced tree.
+fn Store.depart_all(edit self, copied: [Turn], replaced: Value) {
+  var batch = no_batch
   for turn in copied { @depart(turn.at, edit batch) }
   if replaced.is_cell() { @pending.push(replaced.address()) }
   while @pending.pop() is some(at) {
     @depart(at, edit batch)
-    price += @heap.price(at)
     for index in 0..@heap.part_count(at) {
       item = @heap.item(at, index)
       if item.is_cell() { @pending.push(item.address()) }
     }
   }
-
-  price
 }
 
-// Copies in data that's to be part of a value, and adds to that value's price.
-fn Store.add_part(edit self, data: Data, home: BatchId, edit whole_price: Int) -> Value {
-  (value, price) = @copy_in(data)
-  @admit(value, home)
-  whole_price += price
+// Copies in data that's to be part of a value.
+fn Store.add_part(edit self, data: Data, batch: BatchId) -> Value {
+  value = transfer.copy_in(edit @heap, :part, data)
+  @charge(@admit(value, batch))
   value
 }
 
@@ -145,14 +179,4 @@ fn Store.put(edit self, turn: Turn, name: Value, value: Value) {
     @heap.set_item(turn.at, turn.index, value)
     @discard(dropped)
   }
-}
-
-// The same, for a cell that may be in a bundle's latest version. That then no longer has the
-// bundle's price, so it can't be lent unless the caller gives it its root again.
-fn Store.put_in_place(edit self, turn: Turn, name: Value, value: Value) {
-  (scope, cost) = (@scope_of(turn.at), @walk_cost(turn.at))
-  @put(turn, name, value)
-  if scope.last < @bundles[scope.bundle].latest { return }
-  @bundles[scope.bundle].root = none
-  @bundles[scope.bundle].walk_cost += @walk_cost(turn.at) - cost
 }
