@@ -5,7 +5,8 @@ import ./core/job { audit_job, guest_of }
 import ./core/parcel { audit_parcel }
 import ./core/store { audit_store, can_lend }
 import ./tests/allocation { max_refusal_bytes }
-import ./tests/comparison { Twins, failure_of }
+import ./tests/comparison { Twins }
+import ./tests/helpers { failure_of }
 import ./tests/model { Model }
 import ./tests/picture { Picture }
 import ./tests/programs { Op, Routine }
@@ -267,7 +268,8 @@ fn Pair.act(edit self, edit rng: Rng, who: Int) {
     }
     3 => {
       quota = 1000 + rng.below(4000)
-      expect is_accepted(() => @machine.set_quota(seller, quota)) == @model.set_quota(who, quota)
+      accepted = failure_of(() => @machine.set_quota(seller, quota)) is none
+      expect accepted == @model.set_quota(who, quota)
     }
     4 | 5 => @publish_result(name, who)
     6 | 7 => @discard_result(who)
@@ -280,7 +282,8 @@ fn Pair.act(edit self, edit rng: Rng, who: Int) {
 }
 
 fn Pair.start(edit self, who: Int, program: programs.Program, arguments: [Data]) {
-  accepted = is_accepted(() => @machine.start(@sellers[who], programs.build(program), arguments))
+  accepted =
+    failure_of(() => @machine.start(@sellers[who], programs.build(program), arguments)) is none
   expect accepted == @model.start(who, program, arguments)
 }
 
@@ -325,7 +328,7 @@ fn Pair.publish(edit self, name: Str, data: Data) {
 }
 
 fn Pair.publish_result(edit self, name: Str, who: Int) {
-  accepted = is_accepted(() => @machine.publish_result(name, @sellers[who]))
+  accepted = failure_of(() => @machine.publish_result(name, @sellers[who])) is none
   expect accepted == @model.publish_result(name, who)
 
   // The audit allows an unknown price, but a result only gets one by being changed.
@@ -352,11 +355,6 @@ fn Pair.expect_same(self, who: Int) {
     expect found.bytes == tenant.peak
     expect Map.of(found.blame, part => (part.location, part.bytes)) == tenant.peak_blame
   }
-}
-
-fn is_accepted<E>(call: fn() fails E) -> Bool {
-  call() catch _ { return false }
-  true
 }
 
 test "random calls get the plain machine's answers, and leave the same values stored" (seed: u32) {

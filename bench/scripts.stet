@@ -3,6 +3,7 @@
 
 import metering { Data, Function, Slot }
 import random { Rng }
+import ../tests/common { count_to, pick }
 
 const words: List<Text> = [
   "new",
@@ -14,7 +15,7 @@ const words: List<Text> = [
   "limited edition of 100",
 ]
 
-pub fn product(number: Int) -> Data {
+pub fn tagged_product(number: Int) -> Data {
   tags = List<Data>.filled_by(3, i => :string(words[(number / (i + 1) + i) % words.size]))
   :record(Map.of_pairs([
     ("title", :string("Product number {number}")),
@@ -23,8 +24,8 @@ pub fn product(number: Int) -> Data {
   ]))
 }
 
-pub fn products(count: Size, edition: Int) -> Data {
-  :list(List.filled_by(count, i => product(i + edition)))
+pub fn tagged_products(count: Size, edition: Int) -> Data {
+  :list(List.filled_by(count, i => tagged_product(i + edition)))
 }
 
 // A script of about `size` instructions. Most are rules for prices that no product has, so a run
@@ -38,7 +39,7 @@ pub fn listing(edit rng: Rng, size: Int) -> List<Function> {
   given = f.parameter(0)
   title = f.field(given, f.string("title"))
   price = f.field(given, f.string("price"))
-  text = f.string(any_word(edit rng))
+  text = f.string(pick(edit rng, words))
   f.extend(text, title)
 
   rule_count = min(size / 100, 4)
@@ -106,18 +107,8 @@ pub fn runaway(makes_strings: Bool) -> List<Function> {
 
 fn any_step(edit f: Function, edit rng: Rng, text: Slot, price: Slot) {
   match rng.below(4) {
-    0 | 1 => f.extend(text, f.string(" {any_word(edit rng)}"))
+    0 | 1 => f.extend(text, f.string(" {pick(edit rng, words)}"))
     2 => f.extend(text, f.to_string(f.divide(price, f.int(1 + rng.below(100)))))
     else => _ = f.less(f.size(text), f.multiply(price, f.int(rng.below(9))))
   }
-}
-
-fn any_word(edit rng: Rng) -> Text { words[rng.below(words.size)] }
-
-fn count_to(edit f: Function, end: Slot, body: fn(edit Function, Slot)) {
-  (i, one) = (f.int(0), f.int(1))
-  again = f.here()
-  body(edit f, i)
-  f.add(i, one, into: i)
-  f.jump_if(f.less(i, end), again)
 }

@@ -35,7 +35,7 @@ fn main() {
     listings: List.filled_by(100, i => link(scripts.listing(edit rng, 50 + 1950 * i / 99))),
     search: link(scripts.catalog_search()),
     runaways: [link(scripts.runaway(false)), link(scripts.runaway(true))],
-    products: List.filled_by(997, scripts.product),
+    products: List.filled_by(997, scripts.tagged_product),
   }
 
   sellers = List.filled_by(1000, _ => day.machine.add_seller(16 << 20))
@@ -64,8 +64,8 @@ fn Day.start_if_idle(edit self, seller: Seller) {
   @started += 1
 
   if number % (run_count / 10) == 0 {
-    @machine.publish("table", scripts.products(100, number))
-    @machine.publish("catalog", scripts.products(10_000, number))
+    @machine.publish("table", scripts.tagged_products(100, number))
+    @machine.publish("catalog", scripts.tagged_products(10_000, number))
   }
 
   // The searches come in four bursts of 50.

@@ -2,11 +2,10 @@
 // depths are enough to overflow the stack if a recursion follows the data.
 
 import metering { Data, Function, Machine, OverQuota, Script }
+import ../tests/common { verify }
 
 // The price is worked out from README.md's table, as the data is built.
 data Priced { data: Data, price: Int }
-
-data Unexpected { shape: Text, what: Text }
 
 // The machine stores one in another way once it has `large_width` parts.
 table Kind | large_width: Int {
@@ -103,8 +102,4 @@ fn check(shape: Str, take priced: Priced) {
   took = Clock.monotonic() - start
   verify(shape, "no walk of the whole for each level", took < 30s)
   Console.print("{shape}: {took.ms()} ms")
-}
-
-fn verify(shape: Str, what: Str, holds: Bool) {
-  if not holds { fail Unexpected { shape, what } }
 }

@@ -1,10 +1,9 @@
 // Runs hostile and busy scripts at full size, checks their bills, and prints how long each took.
 
 import metering { Data, Function, Machine, Outcome, OverQuota, Script, Seller, Slot }
+import ../tests/common { count_to, product, verify }
 
 const quota = 256 << 20
-
-data Unexpected { workload: Text, what: Text }
 
 fn main() {
   runaway(
@@ -522,19 +521,6 @@ fn repeat_soon<E>(name: Str, count: Int, call: fn(Int) fails E) {
   Console.print("{name}: {nanoseconds_each(start, count).with_commas()} ns")
 }
 
-// A product is four values: its record, two names and a title.
-fn product(number: Int) -> Data {
-  :record(Map.of_pairs([("title", :string("Product {number}")), ("price", :int(number))]))
-}
-
-fn count_to(edit f: Function, end: Slot, body: fn(edit Function, Slot)) {
-  (i, one) = (f.int(0), f.int(1))
-  again = f.here()
-  body(edit f, i)
-  f.add(i, one, into: i)
-  f.jump_if(f.less(i, end), again)
-}
-
 fn finish(name: Str, edit machine: Machine, seller: Seller) {
   verify(name, "a finish", machine.run(seller, 1 << 40) == Outcome.finished)
   verify(name, "an empty bill", machine.bill(seller) == 0)
@@ -560,8 +546,4 @@ fn run_soon(name: Str, what: Str, edit machine: Machine, seller: Seller) -> Outc
 
 fn nanoseconds_each(start: MonotonicTime, count: Int) -> Int {
   (Clock.monotonic() - start).micros() * 1000 / count
-}
-
-fn verify(workload: Str, what: Str, holds: Bool) {
-  if not holds { fail Unexpected { workload, what } }
 }

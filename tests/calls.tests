@@ -1,14 +1,8 @@
 // A call whose `into` slot is one of its arguments hands that value over.
 
 import metering { Data, Function, Location, Machine, OverQuota, Script, Seller, Slot, audit }
-import ./parts { ample, expect_bills, finish, in_main, machine_with_mugs }
-
-fn push() -> Function {
-  var f = Function("push", 2)
-  f.append(f.parameter(0), f.parameter(1))
-  f.give_back(f.parameter(0))
-  f
-}
+import ./common { ample, push }
+import ./helpers { expect_bills, finish, in_main, machine_with_mugs }
 
 fn numbers(items: [Int]) -> Data { :list(items.map(item => Data.int(item))) }
 

@@ -3,11 +3,12 @@
 import metering { Data, Fault, Function, Machine, Script, Seller, audit }
 import random { Rng }
 import sim
-import ./parts {
-  ample, blame, catalog_price, expect_bills, finish, in_main, listing, machine_with_catalog,
-  machine_with_mugs, product, start, start_lookup,
-}
+import ./common { ample, listing, product }
 import ./comparison { Twins }
+import ./helpers {
+  blame, catalog_price, expect_bills, failure_of, finish, in_main, machine_with_catalog,
+  machine_with_mugs, start, start_lookup,
+}
 import ./programs { random_change }
 import ./typed_programs { any_change, any_rows }
 
@@ -109,16 +110,12 @@ test "a change fails with its name's fault or its first bad step's, and changes 
   ]
 
   for (name, path, fault) in cases {
-    expect fault_of(() => machine.publish_part(name, path, :int(1))) == fault and machine == before
+    expect failure_of(() => machine.publish_part(name, path, :int(1))) == fault
+      and machine == before
   }
 
   expect machine.marketplace_bill() == catalog_price
   expect look_up(edit machine, [:int(1234)]).0 == product(1234)
-}
-
-fn fault_of(call: fn() fails Fault) -> Fault? {
-  call() catch fault { return fault }
-  none
 }
 
 test "a thousand changes leave nothing behind" {
@@ -322,7 +319,7 @@ test "changes have load_part's faults, or else match editing a copy and publishi
   for _ in 0..30 {
     (path, data) = if rng.below(3) == 0 { random_change(edit rng) } else { any_change(edit rng) }
     fault = fault_of_lookup(edit machine, path)
-    expect fault_of(() => machine.publish_part("catalog", path, data)) == fault
+    expect failure_of(() => machine.publish_part("catalog", path, data)) == fault
     if fault is none { own = edited(own, path, data) }
 
     // The text shows the order of a record's fields, which == ignores.

@@ -4,6 +4,7 @@ import metering { Data, Function, Machine, Script, Seller }
 import random { Rng }
 import /bench/scripts
 import /core/builder
+import ./helpers { failure_of }
 import ./plain/machine as plain
 import ./programs
 import ./typed_programs { any_arguments, any_change, any_rows, any_script, shared_names }
@@ -47,8 +48,10 @@ pub fn Twins.start(edit self, who: Int, functions: [Function], arguments: [Data]
   (seller, twin) = @sellers[who]
   script = Script.link(functions[0], functions[1..])
   code = Frozen.of(builder.assemble(functions[0], functions[1..]))
-  expect failure_of(() => @fast.start(seller, script, arguments))
-    == failure_of(() => @slow.start(twin, code, arguments))
+
+  // A failure that may be of two types has no ==.
+  expect failure_of(() => @fast.start(seller, script, arguments)).map(e => "{e}")
+    == failure_of(() => @slow.start(twin, code, arguments)).map(e => "{e}")
 }
 
 pub fn Twins.is_running(self, who: Int) -> Bool { @slow.is_running(@sellers[who].1) }
@@ -130,18 +133,13 @@ pub fn Twins.compare_results(self, who: Int, max_bytes: Int, max_depth: Int) {
   expect fast == slow
 }
 
-pub fn failure_of<E: Shown>(call: fn() fails E) -> Text? {
-  call() catch e { return "{e}" }
-  none
-}
-
 test "a small day gets the plain machine's answers" {
   set_time_limit(120s)
   var rng = random.new(1), twins = Twins([100_000; 4])
   for number in 0..60 {
     if number % 25 == 0 {
-      twins.publish("table", scripts.products(10, number))
-      twins.publish("catalog", scripts.products(100, number))
+      twins.publish("table", scripts.tagged_products(10, number))
+      twins.publish("catalog", scripts.tagged_products(100, number))
     }
 
     functions = match number % 20 {
@@ -150,7 +148,7 @@ test "a small day gets the plain machine's answers" {
       else => scripts.listing(edit rng, 50 + 5 * number)
     }
 
-    twins.start(number % 4, functions, [scripts.product(5 * number)])
+    twins.start(number % 4, functions, [scripts.tagged_product(5 * number)])
     for who in 0..4 {
       if twins.is_running(who) and twins.run(who, 1000) { twins.cancel(who) }
     }

@@ -1,9 +1,10 @@
 // One run of a script never reads parts of two editions of a name.
 
 import metering { Data, Fault, Function, Machine, Outcome, Script, Seller, Slot }
-import ./parts {
-  ample, catalog, catalog_price, expect_bills, finish, in_main, machine_with_catalog,
-  machine_with_mugs, start, start_lookup,
+import ./common { ample, catalog }
+import ./helpers {
+  catalog_price, expect_bills, finish, in_main, machine_with_catalog, machine_with_mugs, start,
+  start_lookup,
 }
 
 fn lookup_and_size() -> Script {

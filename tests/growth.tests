@@ -1,7 +1,8 @@
 // When a value grows in place, and when it has to be copied.
 
 import metering { Data, Function, Machine, OverQuota, Script, audit }
-import ./parts { ample, finish, in_main, start }
+import ./common { ample }
+import ./helpers { finish, in_main, start }
 
 test "a runaway list fills its whole quota, and is stopped at the next item" {
   var f = Function("main"), machine = Machine()

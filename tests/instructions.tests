@@ -15,7 +15,7 @@ fn evaluate(build: fn(edit Function) -> Slot) -> Data {
   machine.result(ann)
 }
 
-fn fault_of(build: fn(edit Function) -> Slot) -> Fault? {
+fn script_fault(build: fn(edit Function) -> Slot) -> Fault? {
   _ = evaluate(build) catch Stopped { outcome: :faulted(_, fault) } { return fault }
   none
 }
@@ -115,14 +115,14 @@ test "an oversized repeat is refused before it allocates" {
 }
 
 test "a bad operand is a fault" {
-  expect fault_of((edit f) => f.repeat(f.string("a"), f.int(-1))) == :out_of_range
-  expect fault_of((edit f) => f.item(f.list([f.int(1)]), f.int(each(-1, 1)))) == :out_of_range
-  expect fault_of((edit f) => f.slice(f.string("ab"), f.int(2), f.int(1))) == :out_of_range
-  expect fault_of((edit f) => f.slice(f.string("é"), f.int(0), f.int(1))) == :splits_character
-  expect fault_of((edit f) => f.slice(f.string("é"), f.int(1), f.int(2))) == :splits_character
-  expect fault_of((edit f) => f.equal(f.list(), f.list())) == :wrong_type
-  expect fault_of((edit f) => f.field(f.record(), f.int(1))) == :wrong_type
-  expect fault_of((edit f) => f.size(f.int(each(1, 1 << 62)))) == :wrong_type
+  expect script_fault((edit f) => f.repeat(f.string("a"), f.int(-1))) == :out_of_range
+  expect script_fault((edit f) => f.item(f.list([f.int(1)]), f.int(each(-1, 1)))) == :out_of_range
+  expect script_fault((edit f) => f.slice(f.string("ab"), f.int(2), f.int(1))) == :out_of_range
+  expect script_fault((edit f) => f.slice(f.string("é"), f.int(0), f.int(1))) == :splits_character
+  expect script_fault((edit f) => f.slice(f.string("é"), f.int(1), f.int(2))) == :splits_character
+  expect script_fault((edit f) => f.equal(f.list(), f.list())) == :wrong_type
+  expect script_fault((edit f) => f.field(f.record(), f.int(1))) == :wrong_type
+  expect script_fault((edit f) => f.size(f.int(each(1, 1 << 62)))) == :wrong_type
 }
 
 test "a return frees and clears every slot of a large frame" {

@@ -2,15 +2,15 @@
 // other.
 
 import metering { Data, Function, Slot, audit }
+import ./common { ample }
 import ./comparison { Twins }
 
 const count = 1500
-const ample = 1 << 30
 
 // Each visits every number below the count, downward or all over.
 fn any_stride() -> Int { each(count - 1, 929) }
 
-fn finish(edit twins: Twins, who: Int, f: Function) {
+fn run_and_audit(edit twins: Twins, who: Int, f: Function) {
   twins.start(who, [f], [])
   expect not twins.run(who, 1_000_000) and not twins.is_running(who)
   twins.compare_results(who, ample, 100)
@@ -47,7 +47,7 @@ test "a script's large record gets the plain machine's answers" {
   }
 
   f.give_back(answers)
-  finish(edit twins, 0, f)
+  run_and_audit(edit twins, 0, f)
   twins.publish_result("answers", 0)
   twins.compare_results(0, ample, 100)
   _ = audit(twins.fast)
@@ -63,7 +63,7 @@ test "a published record that grew large gets the plain machine's answers and re
   }
 
   names.give_back(names.load_slice("by code", [], names.int(200), names.int(1300)))
-  finish(edit twins, 0, names)
+  run_and_audit(edit twins, 0, names)
 
   // What a refusal asks for depends on the order in which the fields are measured.
   load.give_back(load.load_shared("by code"))
@@ -76,8 +76,8 @@ test "a published record that grew large gets the plain machine's answers and re
 
   // The result has the record, so this change copies it.
   twins.set_quota(1, ample)
-  finish(edit twins, 1, load)
+  run_and_audit(edit twins, 1, load)
   twins.publish_part("by code", [:string(each("0!", "77"))], :nil)
-  finish(edit twins, 0, load)
+  run_and_audit(edit twins, 0, load)
   twins.compare_results(1, ample, 100)
 }

@@ -2,6 +2,7 @@
 
 import metering { Function, LinkError, Machine, Script }
 import sim
+import ./helpers { failure_of }
 
 fn string_maker(name: Str, count: Int) -> Function {
   var f = Function(name)
@@ -21,7 +22,7 @@ test "a name of 255 bytes is whole in each part of a report" {
 
 test "a longer name doesn't link" {
   name = each("n".repeat(256), "n".repeat(100_000), "é".repeat(128))
-  expect link_error(string_maker(name, 10_000), []) == :name_too_long(name)
+  expect failure_of(() => Script.link(string_maker(name, 10_000))) == :name_too_long(name)
   expect "{LinkError.name_too_long(name)}" == "a function's name is longer than 255 bytes"
 }
 
@@ -29,15 +30,15 @@ test "the first name that's too long is reported, ahead of any other error" {
   (a, b) = ("a".repeat(300), "b".repeat(256))
   var main = Function("main")
   main.call("missing", [])
-  expect link_error(main, [Function(a), Function(b)]) == :name_too_long(a)
-  expect link_error(main, [main, Function(b)]) == :name_too_long(b)
-  expect link_error(Function(b), [Function(a)]) == :name_too_long(b)
+  expect failure_of(() => Script.link(main, [Function(a), Function(b)])) == :name_too_long(a)
+  expect failure_of(() => Script.link(main, [main, Function(b)])) == :name_too_long(b)
+  expect failure_of(() => Script.link(Function(b), [Function(a)])) == :name_too_long(b)
 }
 
 test "a call of a long name finds no function" {
   var main = Function("main")
   main.call("n".repeat(256), [])
-  expect link_error(main, []) == :unknown_function("n".repeat(256))
+  expect failure_of(() => Script.link(main)) == :unknown_function("n".repeat(256))
 }
 
 test "a field's name and a published value's have no limit" {
@@ -67,9 +68,4 @@ test "a report's size is in proportion to its peak, for any names that link" {
   var bytes = 0
   allocated = sim.bytes_allocated(() => bytes = machine.peak(ann)?.bytes else 0)
   expect 0 < allocated <= 20 * bytes
-}
-
-fn link_error(main: Function, helpers: [Function]) -> LinkError? {
-  _ = Script.link(main, helpers) catch e { return e }
-  none
 }

@@ -1,72 +1,9 @@
 // Reading part of a shared value, and paying for just that part.
 
-import metering { Data, Fault, Function, Location, Machine, OverQuota, Script, Seller, Slot, audit }
-
-pub const catalog_price = 3_578_954
-pub const ample = 1 << 30
-
-pub fn product(number: Int) -> Data {
-  :record(Map.of_pairs([("price", :int(number)), ("title", :string("Product {number}"))]))
-}
-
-pub fn catalog() -> Data { :list(List.filled_by(10_000, product)) }
-
-pub fn machine_with_catalog() -> Machine {
-  var machine = Machine()
-  machine.publish("catalog", catalog())
-  machine
-}
-
-// Its catalog is three mugs, whose prices are 0, 1 and 2. That costs 1,111 bytes.
-pub fn machine_with_mugs() -> Machine {
-  var machine = Machine()
-  machine.publish("catalog", :list(List.filled_by(3, price => listing(price, "mug"))))
-  machine
-}
-
-pub fn listing(price: Int, title: Str) -> Data {
-  :record(Map.of_pairs([("price", :int(price)), ("title", :string(title))]))
-}
-
-// Runs one step for each of the bills.
-pub fn expect_bills(edit machine: Machine, seller: Seller, bills: [Int]) {
-  for bill in bills {
-    expect machine.run(seller, 1) == :paused and machine.bill(seller) == bill
-  }
-}
-
-pub fn in_main(index: Int, operation: Str) -> Location {
-  Location { function: "main", index, operation }
-}
-
-// Adds a seller, and starts a function that gives back what `build` makes of its parameters.
-pub fn start(
-  edit machine: Machine,
-  quota: Size,
-  arguments: [Data],
-  build: fn(edit Function, [Slot]) -> Slot,
-) -> Seller {
-  var f = Function("main", u32(arguments.size))
-  parameters = List.filled_by(arguments.size, index => f.parameter(index))
-  f.give_back(build(edit f, parameters))
-  seller = machine.add_seller(quota)
-  machine.start(seller, Script.link(f), arguments)
-  seller
-}
-
-pub fn start_lookup(edit machine: Machine, quota: Size, path: [Data]) -> Seller {
-  start(edit machine, quota, path, (edit f, slots) => f.load_part("catalog", slots))
-}
-
-// Runs a script to its end, and returns its result and its peak.
-pub fn finish(edit machine: Machine, seller: Seller) -> (Data, Int) {
-  expect machine.run(seller, 1_000_000) == :finished and machine.bill(seller) == 0
-  (machine.result(seller), machine.peak(seller)?.bytes else panic("it ran"))
-}
-
-pub fn blame(machine: Machine, seller: Seller) -> List<Text> {
-  peak = machine.peak(seller) else panic("it ran")
-  peak.blame.map(part => "{part.bytes} {part.location}")
+import metering { Data, Fault, Machine, OverQuota, Seller, audit }
+import ./common { ample, product }
+import ./helpers {
+  blame, catalog_price, expect_bills, finish, in_main, machine_with_catalog, start, start_lookup,
 }
 
 test "one product needs quota for just that product, and is the shared one" {

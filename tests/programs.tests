@@ -2,6 +2,7 @@
 
 import metering { Data, Function, Script }
 import random { Rng }
+import ./common { pick }
 
 pub type Kind =
   | int
@@ -147,8 +148,6 @@ fn random_body(edit rng: Rng, program: Program, number: Int) -> List<Op> {
 
   ops
 }
-
-fn pick<T: Copy>(edit rng: Rng, choices: [T]) -> T { choices[rng.below(choices.size)] }
 
 // Returns one instruction, or one and those that make its operands.
 fn random_ops(edit rng: Rng, program: Program, slot_count: Int, function_size: Int) -> List<Op> {

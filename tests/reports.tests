@@ -1,7 +1,7 @@
 // Which instructions a report blames.
 
 import metering { Data, Machine }
-import ./parts { blame, finish, in_main, start }
+import ./helpers { blame, finish, in_main, start }
 
 test "a peak that's reached twice is reported the first time" {
   var machine = Machine()

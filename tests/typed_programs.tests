@@ -3,6 +3,7 @@
 
 import metering { Data, Function, Slot }
 import random { Rng }
+import ./common { pick }
 
 // A row is a record with a title, a price and tags, which are a list of strings. Every function
 // takes two slots of each type, and returns a list of rows. No list is empty.
@@ -11,8 +12,6 @@ type Kind = number | text | tags | row | rows | anything
 pub const shared_names: List<Text> = ["a", "b", "c"]
 const texts: List<Text> = ["", "a", "a\0", "title", "café", "8 bytes!", "8 bytes! and", "8 bytes!!"]
 const numbers = [0, 1, -1, 7, 200, 70_000, 1 << 31, 1 << 61, (1 << 62) - 1, 1 << 62, -(1 << 62) - 1]
-
-fn pick<T: Copy>(edit rng: Rng, choices: [T]) -> T { choices[rng.below(choices.size)] }
 
 fn any_size(edit rng: Rng) -> Size {
   1 + rng.below(if rng.below(6) == 0 { 40 } else { 3 })
