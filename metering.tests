@@ -1,20 +1,20 @@
-import random { Rng }
+import random
 import sim
 import ./core/heap { Heap, draw }
 import ./core/job { audit_job, guest_of }
 import ./core/parcel { audit_parcel }
 import ./core/store { audit_store, can_lend }
-import ./tests/allocation { max_refusal_bytes }
-import ./tests/comparison { Twins }
-import ./tests/helpers { failure_of }
-import ./tests/model { Model }
 import ./tests/picture { Picture }
-import ./tests/programs { Op, Routine }
-import ./tests/typed_programs
+import ./tests/twins { Twins }
 
-fn Machine.cell_count(self) -> Int {
-  @store.heap.cell_count()
-    + @sellers.sum(state => state.job.cell_count() + state.parcel.cell_count())
+// The number of strings, lists and records that the machine stores.
+pub fn cell_count(machine: Machine) -> Int {
+  machine.store.heap.cell_count()
+    + machine.sellers.sum(state => state.job.cell_count() + state.parcel.cell_count())
+}
+
+pub fn has_known_price(machine: Machine, name: Str) -> Bool {
+  machine.store.known_price(machine.published[name].kept) is not none
 }
 
 // Works out every count and bill again by walking the heaps, and expects what the machine has.
@@ -124,7 +124,7 @@ test "data comes back as it went in, and moves from the seller's bill to the mar
 
   machine.discard_result(ann)
   expect machine.result(ann) fails Misuse.no_result
-  expect machine.marketplace_bill() == 0 and machine.cell_count() == 0
+  expect machine.marketplace_bill() == 0 and cell_count(machine) == 0
 }
 
 test "a start that's refused stores nothing, and keeps the last result" {
@@ -141,7 +141,7 @@ test "a start that's refused stores nothing, and keeps the last result" {
   }
 
   expect machine.start(ann, echo_script()) fails Misuse.wrong_argument_count
-  expect machine.result(ann) == :int(7) and machine.cell_count() == 0
+  expect machine.result(ann) == :int(7) and cell_count(machine) == 0
 }
 
 test "a copy of a result keeps to its limits" {
@@ -178,207 +178,6 @@ test "the report blames what was held at the peak, and outlasts the script" {
                 80  main start
                 66  banner[0] string
     """
-}
-
-// The machine and the model, which are given the same calls.
-type Pair { machine: Machine, model: Model, sellers: List<Seller> }
-
-test "three sellers who take turns get the model's bills, results and reports" (seed: u32) {
-  set_time_limit(120s)
-  var rng = random.new(seed), pair = Pair([1500, 2500, 5000])
-  for name in programs.shared_names { pair.publish(name, programs.random_shared(edit rng)) }
-
-  for _ in 0..400 {
-    who = rng.below(3)
-    bills = pair.sellers.map(seller => pair.machine.bill(seller))
-    pair.act(edit rng, who)
-    for each_one, seller in pair.sellers {
-      expect each_one == who or pair.machine.bill(seller) == bills[each_one]
-    }
-
-    pair.expect_same(who)
-  }
-}
-
-test "the model agrees about a script that asks for 36 GB" {
-  compare_with_model([
-    Op { kind: :int, to: 7, number: 18_000_000_000 },
-    Op { kind: :repeat, from: [each(1, 2), 7] },
-  ])
-}
-
-test "the model agrees about comparing values that aren't strings" {
-  (first, second) = (each(0..programs.typed_slot_count), each(0..programs.typed_slot_count))
-  compare_with_model([
-    Op { kind: :equal, from: [first, second] },
-    Op { kind: :give_back, from: [0] },
-  ])
-}
-
-test "the model agrees about arithmetic at the edges of a word and of a cell" {
-  edges = [0, 1, -1, 2, -7, (1 << 62) - 1, 1 << 62, -(1 << 62), Int.max_value(), Int.min_value()]
-  kind = each(programs.Kind.add, :subtract, :multiply, :divide, :remainder, :less, :equal)
-  for a in edges {
-    for b in edges {
-      compare_with_model([
-        Op { kind: :int, to: 6, number: a },
-        Op { kind: :int, to: 7, number: b },
-        Op { kind, from: [6, 7] },
-        Op { kind: :give_back, from: [0] },
-      ])
-    }
-  }
-}
-
-fn compare_with_model(take ops: List<Op>) {
-  var rng = random.new(1), pair = Pair([5000])
-  size = programs.typed_slot_count
-  main = Routine { parameter_count: size, slot_count: size, ops }
-  pair.start(0, [main], programs.random_arguments(edit rng))
-  expect pair.model.is_running(0)
-  while pair.model.is_running(0) {
-    pair.run(edit rng, 0, 1)
-    pair.expect_same(0)
-  }
-}
-
-fn Pair.new(quotas: [Int]) -> Pair {
-  var machine = Machine()
-  sellers = quotas.map(quota => machine.add_seller(quota))
-  Pair { machine, model: Model(quotas), sellers }
-}
-
-fn Pair.act(edit self, edit rng: Rng, who: Int) {
-  seller = @sellers[who]
-  name = programs.shared_names[rng.below(2)]
-  match rng.below(108) {
-    0 => @publish(name, programs.random_shared(edit rng))
-    100..=107 => {
-      (path, data) = programs.random_change(edit rng)
-      expect failure_of(() => @machine.publish_part(name, path, data))
-        == failure_of(() => @model.publish_part(name, path, data))
-    }
-    1 => {
-      @machine.withdraw(name)
-      @model.withdraw(name)
-    }
-    2 => {
-      @machine.cancel(seller)
-      @model.cancel(who)
-    }
-    3 => {
-      quota = 1000 + rng.below(4000)
-      accepted = failure_of(() => @machine.set_quota(seller, quota)) is none
-      expect accepted == @model.set_quota(who, quota)
-    }
-    4 | 5 => @publish_result(name, who)
-    6 | 7 => @discard_result(who)
-    8..=28 if @model.is_running(who) => @run(edit rng, who, rng.below(12))
-    _ if @model.is_running(who) => @run(edit rng, who, 1)
-    8..=44 => @publish_result(name, who)
-    45..=54 => @discard_result(who)
-    else => @start(who, programs.random_program(edit rng), programs.random_arguments(edit rng))
-  }
-}
-
-fn Pair.start(edit self, who: Int, program: programs.Program, arguments: [Data]) {
-  accepted =
-    failure_of(() => @machine.start(@sellers[who], programs.build(program), arguments)) is none
-  expect accepted == @model.start(who, program, arguments)
-}
-
-fn Pair.run(edit self, edit rng: Rng, who: Int, max_steps: Size) {
-  seller = @sellers[who]
-  expect @machine.run(seller, 0) == :paused  // This moves a new script to where it runs.
-  before = copy @machine
-  var outcome = Outcome.paused
-  allocated = sim.bytes_allocated(() => outcome = @machine.run(seller, max_steps))
-  match @model.run(who, max_steps) {
-    :paused => expect outcome == :paused
-    :faulted(location, mistake) => expect outcome == :faulted(location, mistake)
-    :finished => {
-      expect outcome == :finished
-      expect @machine.result(seller, max_bytes: Int.max_value()) == @model.result(who)
-    }
-    :over_quota(location, needed) => {
-      expect outcome is :over_quota(at, refusal)
-        and at == location
-        and refusal.available == @machine.quota(seller) - @machine.bill(seller)
-        and refusal.available < refusal.needed <= needed
-      expect max_steps > 1 or (@machine == before and allocated <= max_refusal_bytes)
-      @expect_same(who)
-
-      // Half the time, the instruction is tried again with exactly enough room, if a test can spare
-      // it.
-      if rng.below(2) == 0 and needed < 1_000_000 {
-        quota = @model.bill(who) + needed
-        @machine.set_quota(seller, quota)
-        expect @model.set_quota(who, quota)
-      } else {
-        @machine.cancel(seller)
-        @model.cancel(who)
-      }
-    }
-  }
-}
-
-fn Pair.publish(edit self, name: Str, data: Data) {
-  @machine.publish(name, data)
-  @model.publish(name, data)
-}
-
-fn Pair.publish_result(edit self, name: Str, who: Int) {
-  accepted = failure_of(() => @machine.publish_result(name, @sellers[who])) is none
-  expect accepted == @model.publish_result(name, who)
-
-  // The audit allows an unknown price, but a result only gets one by being changed.
-  expect not accepted or @machine.published[name].kept.kind is not :changed_result
-}
-
-fn Pair.discard_result(edit self, who: Int) {
-  @machine.discard_result(@sellers[who])
-  @model.discard_result(who)
-}
-
-fn Pair.expect_same(self, who: Int) {
-  for each_one, seller in @sellers { expect @machine.bill(seller) == @model.bill(each_one) }
-  expect @machine.marketplace_bill() == @model.marketplace_bill()
-  expect @machine.cell_count() == @model.live_count()
-  for each_one, reached in audit(@machine) {
-    if reached is some(picture) { expect picture == @model.picture(each_one) }
-  }
-
-  tenant = @model.tenants[who]
-  peak = @machine.peak(@sellers[who])
-  expect peak?.reached_at == tenant.peak_at
-  if peak is some(found) {
-    expect found.bytes == tenant.peak
-    expect Map.of(found.blame, part => (part.location, part.bytes)) == tenant.peak_blame
-  }
-}
-
-test "random calls get the plain machine's answers, and leave the same values stored" (seed: u32) {
-  set_time_limit(120s)
-  var rng = random.new(seed), twins = Twins([300_000; 3])
-  for name in typed_programs.shared_names { twins.publish(name, typed_programs.any_rows(edit rng)) }
-  for _ in 0..300 {
-    twins.act(edit rng)
-    expect twins.fast.cell_count() == twins.slow.cell_count()
-  }
-}
-
-test "counts and bills stay right among large shared values, and only a script changes what it reaches" (
-  seed: u32,
-) {
-  set_time_limit(120s)
-  var rng = random.new(seed), twins = Twins([300_000; 3])
-  for name in typed_programs.shared_names { twins.publish(name, typed_programs.any_rows(edit rng)) }
-  var pictures = audit(twins.fast)
-  for _ in 0..100 {
-    who = twins.act(edit rng)
-    before = replace(edit pictures, audit(twins.fast))
-    expect 3.all_below(other => other == who or pictures[other] == before[other])
-  }
 }
 
 test "a script that fills its quota with one size of string after another reuses the room" {

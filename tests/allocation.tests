@@ -2,6 +2,7 @@
 
 import metering { Data, Function, Machine, OverQuota, Script, Seller, Slot, audit }
 import sim
+import ./helpers { max_refusal_bytes }
 
 type Maker =
   | string
@@ -63,9 +64,6 @@ fn add_maker(edit f: Function, maker: Maker, size: Size, given: Operands) {
     :call => f.call("wide", [])
   }
 }
-
-// All that a refusal allocates is the two names in its Location.
-pub const max_refusal_bytes = 64
 
 test "an instruction that's one byte over the quota allocates nothing, and then fits exactly" {
   set_time_limit(120s)

@@ -4,12 +4,12 @@ import metering { Data, Fault, Function, Machine, Script, Seller, audit }
 import random { Rng }
 import sim
 import ./common { ample, listing, product }
-import ./comparison { Twins }
 import ./helpers {
   blame, catalog_price, expect_bills, failure_of, finish, in_main, machine_with_catalog,
   machine_with_mugs, start, start_lookup,
 }
 import ./programs { random_change }
+import ./twins { Twins }
 import ./typed_programs { any_change, any_rows }
 
 fn field_of(number: Int, name: Str) -> List<Data> { [:int(number), :string(name)] }

@@ -3,6 +3,9 @@
 import metering { Data, Function, Location, Machine, Script, Seller, Slot }
 import ./common { catalog, listing }
 
+// All that a refusal allocates is the two names in its Location.
+pub const max_refusal_bytes = 64
+
 pub const catalog_price = 3_578_954
 
 pub fn machine_with_catalog() -> Machine {

@@ -3,7 +3,7 @@
 
 import metering { Data, Function, Slot, audit }
 import ./common { ample }
-import ./comparison { Twins }
+import ./twins { Twins }
 
 const count = 1500
 

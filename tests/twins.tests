@@ -1,6 +1,6 @@
 // Gives the machine and the plain one the same calls, and compares all their answers.
 
-import metering { Data, Function, Machine, Script, Seller }
+import metering { Data, Function, Machine, Script, Seller, audit, cell_count }
 import random { Rng }
 import /bench/scripts
 import /core/builder
@@ -78,29 +78,29 @@ pub fn Twins.act(edit self, edit rng: Rng) -> ignorable Int {
   name = shared_names[rng.below(shared_names.size)]
   match rng.below(106) {
     0..=2 => @publish(name, any_rows(edit rng))
-    100..=105 => {
+    3..=8 => {
       (path, data) = any_change(edit rng)
       @publish_part(name, path, data)
     }
-    3 if rng.below(4) == 0 => {
+    9 if rng.below(4) == 0 => {
       @fast.withdraw(name)
       @slow.withdraw(name)
     }
-    4 => @cancel(who)
-    5..=7 => {
+    10 => @cancel(who)
+    11..=13 => {
       @set_quota(who, max(@slow.bill(twin) - 100, 0) + rng.below(1 << (10 + rng.below(9))))
     }
-    8 => @start(who, any_script(edit rng), any_arguments(edit rng))
+    14 => @start(who, any_script(edit rng), any_arguments(edit rng))
     _ if @is_running(who) => {
       if @run(who, rng.below(1 << rng.below(8))) and rng.below(4) == 0 { @cancel(who) }
     }
-    9..=44 => @publish_result(name, who)
-    45..=49 => {
+    15..=50 => @publish_result(name, who)
+    51..=55 => {
       @fast.discard_result(seller)
       @slow.discard_result(twin)
     }
-    50..=59 => @compare_results(who, rng.below(20_000), rng.below(6) - 1)
-    60..=64 => {
+    56..=65 => @compare_results(who, rng.below(20_000), rng.below(6) - 1)
+    66..=70 => {
       functions = programs.functions(programs.random_program(edit rng))
       @start(who, functions, programs.random_arguments(edit rng))
     }
@@ -152,5 +152,29 @@ test "a small day gets the plain machine's answers" {
     for who in 0..4 {
       if twins.is_running(who) and twins.run(who, 1000) { twins.cancel(who) }
     }
+  }
+}
+
+test "random calls get the plain machine's answers, and leave the same values stored" (seed: u32) {
+  set_time_limit(120s)
+  var rng = random.new(seed), twins = Twins([300_000; 3])
+  for name in shared_names { twins.publish(name, any_rows(edit rng)) }
+  for _ in 0..300 {
+    twins.act(edit rng)
+    expect cell_count(twins.fast) == twins.slow.cell_count()
+  }
+}
+
+test "counts and bills stay right among large shared values, and only a script changes what it reaches" (
+  seed: u32,
+) {
+  set_time_limit(120s)
+  var rng = random.new(seed), twins = Twins([300_000; 3])
+  for name in shared_names { twins.publish(name, any_rows(edit rng)) }
+  var pictures = audit(twins.fast)
+  for _ in 0..100 {
+    who = twins.act(edit rng)
+    before = replace(edit pictures, audit(twins.fast))
+    expect 3.all_below(other => other == who or pictures[other] == before[other])
   }
 }
