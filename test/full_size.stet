@@ -2,205 +2,25 @@
 
 import metering { Data, Function, Machine, Outcome, OverQuota, Script, Seller, Slot }
 import ../tests/common { count_to, product, verify }
+import ./full_size/loads
+import ./full_size/loops
+import ./full_size/runaways
 
 const quota = 256 << 20
 
 fn main() {
-  runaway(
-    "a list that grows forever",
-    "append",
-    (edit f, value) => f.append(value, f.string("mug")),
-  )
-  runaway("a list that nests forever", "list", (edit f, value) => f.list([value], into: value))
-
-  // It doubles in place, so the last append sets the peak and takes the blame.
-  runaway("a list that doubles forever", "append", (edit f, value) => {
-    f.append(value, f.int(0))
-    f.extend(value, value)
-  })
-
-  runaway("a list that's copied and doubled forever", "extend", (edit f, value) => {
-    f.append(value, f.int(0))
-    other = f.assign(value)
-    f.extend(value, other)
-    f.clear(other)
-  })
-
-  runaway("endless recursion", "call", (edit f, _) => f.call("main", []))
-
-  busy("arithmetic", (edit f, i) => f.remainder(f.multiply(i, i), f.int(7)))
-  busy("a string made and freed", (edit f, i) => f.to_string(i))
-  busy("a call", (edit f, i) => f.call("identity", [i]))
-  busy("a small shared value loaded and dropped", (edit f, _) => f.clear(f.load_shared("product")))
-  crowd()
-  colliding_result()
-  loads_beside_a_large_heap()
-  loads_of_a_large_scripts_result()
-  loads_of_a_flat_value("a long shared string", :string("x".repeat(4 << 20)))
-  loads_of_a_flat_value("a long shared list of numbers", :list(List.filled(250_000, :int(7))))
+  runaways.run_all()
+  loops.run_all()
+  loads.run_all()
   for count in [5000, 50_000, 500_000] { reads_of_parts(count) }
   for count in [10_000, 500_000] { changes_of_prices(count) }
   changes_by_a_long_path()
-  runaway_record()
   additions_to_a_published_record()
   fields_in_any_order()
   loads_beside_waiting_scripts()
   list_built_by_a_helper()
   list_built_in_a_field()
   adjustments_of_a_quota()
-}
-
-// Repeats `body` on a list until the quota stops it, and then frees it all.
-fn runaway(name: Str, culprit: Str, body: fn(edit Function, Slot)) {
-  var f = Function("main"), machine = Machine()
-  value = f.list()
-  again = f.here()
-  body(edit f, value)
-  f.jump(again)
-
-  seller = machine.add_seller(quota)
-  start = Clock.monotonic()
-  machine.start(seller, Script.link(f))
-  outcome = machine.run(seller, 1 << 40)
-  machine.cancel(seller)
-  took = Clock.monotonic() - start
-
-  peak = machine.peak(seller) else panic("it ran")
-  verify(name, "a refusal", outcome is :over_quota(_, _))
-  verify(name, "a peak near the quota", quota / 2 <= peak.bytes <= quota)
-  verify(
-    name,
-    "{culprit} to be blamed",
-    peak.blame.first_items(2).any(part => part.location.operation == culprit),
-  )
-  verify(name, "an empty bill", machine.bill(seller) == 0)
-  Console.print("{name}: stopped at {peak.bytes.with_commas()} bytes and freed in {took.ms()} ms")
-}
-
-// Times one pass of a loop that counts and runs `body`.
-fn busy(name: Str, body: fn(edit Function, Slot)) {
-  passes = 5_000_000
-  var f = Function("main"), identity = Function("identity", 1), machine = Machine()
-  identity.give_back(identity.parameter(0))
-  count_to(edit f, f.int(passes), body)
-  machine.publish("product", product(0))
-
-  seller = machine.add_seller(2000)
-  machine.start(seller, Script.link(f, [identity]))
-  start = Clock.monotonic()
-  finish(name, edit machine, seller)
-  Console.print("{name}: {nanoseconds_each(start, passes)} ns a pass")
-}
-
-// A hundred sellers hold one large catalog at once, and each adds up its prices.
-fn crowd() {
-  name = "100 sellers with a catalog of 10,000 products"
-  var f = Function("main"), machine = Machine()
-  catalog = Data.list(List.filled_by(10_000, product))
-  machine.publish("catalog", catalog)
-
-  products = f.load_shared("catalog")
-  (price, total) = (f.string("price"), f.int(0))
-  count_to(edit f, f.size(products), (edit g, i) => {
-    g.add(total, g.field(g.item(products, i), price), into: total)
-  })
-
-  f.give_back(total)
-  script = Script.link(f)
-
-  sellers = List.filled_by(100, _ => machine.add_seller(quota))
-  start = Clock.monotonic()
-  for seller in sellers {
-    machine.start(seller, script)
-    frame = machine.bill(seller)
-    verify(name, "a pause", machine.run(seller, 1) == :paused)
-    verify(name, "the whole catalog on each bill", machine.bill(seller) == frame + catalog.price())
-  }
-
-  Console.print("{name}: {nanoseconds_each(start, 100 * 40_001)} ns to bill each shared value")
-  for seller in sellers {
-    finish(name, edit machine, seller)
-    verify(name, "the right total", machine.result(seller) == :int(9999 * 10_000 / 2))
-  }
-
-  Console.print("{name}: all done in {(Clock.monotonic() - start).ms()} ms")
-}
-
-// Returns just the strings whose cells a golden-ratio hash would put in one quarter of a table.
-fn colliding_result() {
-  name = "a result whose parts are chosen to collide"
-  var f = Function("main"), machine = Machine()
-  (all, chosen) = (f.list(), f.list())
-  count_to(edit f, f.int(1_600_000), (edit g, i) => {
-    string = g.to_string(i)
-    g.append(all, string)
-    skip = g.label()
-    hash = g.remainder(g.multiply(i, g.int(102_334_155)), g.int(165_580_141))
-    g.jump_unless(g.less(hash, g.int(165_580_141 / 4)), skip)
-    g.append(chosen, string)
-    g.place(skip)
-  })
-
-  f.give_back(chosen)
-  seller = machine.add_seller(quota)
-  machine.start(seller, Script.link(f))
-  start = Clock.monotonic()
-  finish(name, edit machine, seller)
-  took = Clock.monotonic() - start
-  verify(name, "well under a minute", took < 30s)
-  Console.print("{name}: {took.ms()} ms")
-}
-
-// Letting go of a loan searches the script's memory, so here a small value mustn't be lent.
-fn loads_beside_a_large_heap() {
-  name = "a small shared value loaded and dropped beside a million strings"
-  var f = Function("main"), machine = Machine()
-  strings = f.list()
-  count_to(edit f, f.int(1_000_000), (edit g, i) => g.append(strings, g.to_string(i)))
-  count_to(edit f, f.int(20_000), (edit g, _) => g.clear(g.load_shared("product")))
-  machine.publish("product", product(0))
-
-  seller = machine.add_seller(quota)
-  machine.start(seller, Script.link(f))
-  start = Clock.monotonic()
-  finish(name, edit machine, seller)
-  took = Clock.monotonic() - start
-  verify(name, "no search for each load", took < 10s)
-  Console.print("{name}: {took.ms()} ms")
-}
-
-// The result fits in the reader's quota with room to spare, though its maker's bill wouldn't.
-fn loads_of_a_large_scripts_result() {
-  name = "a large script's result loaded and dropped by a smaller seller"
-  var make = Function("main"), load = Function("main"), machine = Machine()
-  make.repeat(make.string("x"), make.int(20 << 20))
-  strings = make.list()
-  count_to(edit make, make.int(40_000), (edit g, i) => g.append(strings, g.to_string(i)))
-  make.give_back(strings)
-  count_to(edit load, load.int(200_000), (edit g, _) => g.clear(g.load_shared("strings")))
-
-  (maker, reader) = (machine.add_seller(quota), machine.add_seller(16 << 20))
-  machine.start(maker, Script.link(make))
-  finish(name, edit machine, maker)
-  machine.publish_result("strings", maker)
-  machine.start(reader, Script.link(load))
-  finish_soon(name, "no walk for each load", edit machine, reader)
-}
-
-// The value has a high price but no parts, so walking it is quicker than any search.
-fn loads_of_a_flat_value(description: Str, value: Data) {
-  name = "{description} loaded and dropped beside a growing list"
-  var f = Function("main"), machine = Machine()
-  strings = f.list()
-  count_to(edit f, f.int(300_000), (edit g, i) => {
-    g.append(strings, g.to_string(i))
-    g.clear(g.load_shared("flat"))
-  })
-
-  machine.publish("flat", value)
-  seller = machine.add_seller(quota)
-  machine.start(seller, Script.link(f))
-  finish_soon(name, "no search for each load", edit machine, seller)
 }
 
 // If a read took time for the rest of the value, or for what the script had collected, the largest
@@ -311,24 +131,6 @@ fn changes_by_a_long_path() {
   took = Clock.monotonic() - start
   verify(name, "no walk for each step", took < 10s)
   Console.print("{name}: {took.ms()} ms")
-}
-
-fn runaway_record() {
-  name = "a record that grows forever"
-  var f = Function("main"), machine = Machine()
-  (record, i, one) = (f.record(), f.int(0), f.int(1))
-  again = f.here()
-  f.set_field(record, f.to_string(i), i)
-  f.add(i, one, into: i)
-  f.jump(again)
-
-  seller = machine.add_seller(256_000_000)
-  machine.start(seller, Script.link(f))
-  outcome = run_soon(name, "no move of every later field", edit machine, seller)
-  verify(name, "a refusal", outcome is :over_quota(_, OverQuota { needed: 32, available: 13 }))
-  verify(name, "2,496,222 fields on the bill", machine.bill(seller) == 255_999_987)
-  machine.cancel(seller)
-  verify(name, "an empty bill", machine.bill(seller) == 0)
 }
 
 fn additions_to_a_published_record() {
