@@ -216,7 +216,7 @@ pub fn Machine.run(edit self, seller: Seller, max_steps: Size) -> Outcome fails 
   edit state = @sellers[seller.index]
   if not state.job.is_active() { fail :not_running }
 
-  is_first_slice = state.job.admit(edit state.parcel, edit @spare_runs)
+  is_first_slice = state.job.take_run(edit state.parcel, edit @spare_runs)
   returned = state.job.resume(edit @store, @published, max_steps) catch e {
     location = state.job.location()
     match e {

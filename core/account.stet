@@ -5,8 +5,8 @@
 
 import ./heap { Header, Heap, string_kind }
 import ./ledger { Ledger, LineId, Site }
+import ./prices { string_price }
 import ./store { Guest, Stake, Store, spares_others }
-import ./values { string_price }
 import ./word { Address, Value }
 
 pub type Account {

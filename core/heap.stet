@@ -20,7 +20,7 @@ part heap_items, heap_layout, heap_moves, heap_strings
 
 import ./packed { Packed }
 import ./pages { Pages, max_page_size }
-import ./values { cell_price, list_price, string_price }
+import ./prices { cell_price, list_price, string_price }
 import ./word { Address, Reach, Value }
 
 pub type Kind = distinct u8

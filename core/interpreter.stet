@@ -7,11 +7,11 @@ import ./fault { Fault }
 import ./ledger { OverQuota, Site }
 import ./operations { Change }
 import ./parcel { Parcel }
+import ./prices { frame_price }
 import ./program { Program, Reading }
 import ./sprint
 import ./stack { Stack }
 import ./store { Edition, Store, spares_others }
-import ./values { frame_price }
 import ./word { Value, false_value, nil, true_value }
 
 // A script at work. Its slots are the account's only roots. When it ends, another script can use
@@ -147,7 +147,7 @@ pub fn Run.end(edit self, edit store: Store, edit parcel: Parcel, returned: Valu
   if not @ties.is_empty() { @ties = Map() }
 }
 
-pub fn Run.is_compact(self) -> Bool { @account.ledger.peak <= max_kept_bytes }
+pub fn Run.is_small_enough_to_reuse(self) -> Bool { @account.ledger.peak <= max_kept_bytes }
 
 // Runs one instruction, and returns the script's result if that was its last.
 inline fn Run.step(

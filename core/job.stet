@@ -5,10 +5,10 @@ import ./code { Location }
 import ./interpreter { Run }
 import ./ledger { OverQuota, Summary }
 import ./parcel { Parcel }
+import ./prices { frame_price }
 import ./program { Program }
 import ./report { Peak }
 import ./store { Edition, Holds, Stake, Store, spares_others }
-import ./values { frame_price }
 import ./word { Value }
 
 const max_spare_runs = 8
@@ -19,18 +19,18 @@ pub type Job {
   quota: Size,
   program: Frozen<Program>? = none,
   summary: Summary = Summary(),
-  is_waiting: Bool = false,
+  needs_first_slice: Bool = false,
   run: Box<Run>? = none,
 }
   claim 0 <= @summary.peak
-  claim not @is_waiting or (@summary.peak <= @quota and @run is none)
-  claim @program is not none or (@summary.peak == 0 and not @is_waiting and @run is none)
+  claim not @needs_first_slice or (@summary.peak <= @quota and @run is none)
+  claim @program is not none or (@summary.peak == 0 and not @needs_first_slice and @run is none)
 
 pub fn Job.new(quota: Size) -> Job { Job { quota } }
 
-pub fn Job.is_active(self) -> Bool { @is_waiting or @run is not none }
+pub fn Job.is_active(self) -> Bool { @needs_first_slice or @run is not none }
 
-pub spec fn Job.has_had_a_slice(self) -> Bool { not @is_waiting }
+pub spec fn Job.has_had_a_slice(self) -> Bool { not @needs_first_slice }
 
 pub fn Job.quota(self) -> Size {
   if @run is some(run) { run.account.ledger.quota } else { @quota }
@@ -40,7 +40,7 @@ pub fn Job.bill(self) -> Int {
   claim 0 <= result <= @quota()
 
   if @run is some(run) { return run.account.ledger.bill }
-  if @is_waiting { @summary.peak } else { 0 }
+  if @needs_first_slice { @summary.peak } else { 0 }
 }
 
 pub spec fn Job.holds(self) -> Holds {
@@ -103,22 +103,22 @@ pub fn Job.start(edit self, script: Script, arguments_price: Int) fails OverQuot
   if bytes > @quota { fail OverQuota { needed: bytes, available: @quota } }
   @summary.restart(program.start_site(), bytes)
   @program = program
-  @is_waiting = true
+  @needs_first_slice = true
 }
 
-// Gives a script that's waiting a Run and its arguments, and returns whether it was waiting.
-pub fn Job.admit(edit self, edit parcel: Parcel, edit spare_runs: List<Box<Run>>) -> Bool {
+// Gives a script a Run and its arguments if this is its first slice, and returns whether it is.
+pub fn Job.take_run(edit self, edit parcel: Parcel, edit spare_runs: List<Box<Run>>) -> Bool {
   proved require every run in spare_runs { run.account.guest.holds_nothing() }
   claim every run in spare_runs { run.account.guest.holds_nothing() }
   claim identical(@holds(), (old self).holds())
   claim @quota() == (old self).quota() and @bill() == (old self).bill()
   claim @is_active() == (old self).is_active()
 
-  if not @is_waiting { return false }
+  if not @needs_first_slice { return false }
   var run = spare_runs.pop() else Box.of(Run())
   run.start(@quota, @script(), @summary.peak, edit parcel)
   @run = run
-  @is_waiting = false
+  @needs_first_slice = false
   true
 }
 
@@ -140,7 +140,7 @@ pub fn Job.resume(
   claim if fails and max_steps == 1 { identical(self, old self) and identical(store, old store) }
 
   program = @program else panic("an active job has a script")
-  edit run = @run else panic("an active job has been admitted")
+  edit run = @run else panic("a job takes a Run before its first slice")
   run.resume(edit store, published, program, max_steps)
 }
 
@@ -162,11 +162,11 @@ pub fn Job.end(
   claim spares_others((old self).stake(old store), @stake(store))
   claim not @is_active() and @bill() == 0 and @quota() == (old self).quota()
 
-  @is_waiting = false
+  @needs_first_slice = false
   var run = @run.take() else return
   @quota = run.account.ledger.quota
   run.account.ledger.summarize(edit @summary)
-  is_reusable = spare_runs.size < max_spare_runs and run.is_compact()
+  is_reusable = spare_runs.size < max_spare_runs and run.is_small_enough_to_reuse()
   run.end(edit store, edit parcel, returned)
   if is_reusable { spare_runs.push(run) }
 }

@@ -1,7 +1,8 @@
-// The numbers on one account's bill: what it holds, the most that it has held, and who's to blame.
-// Every charge goes through a Ledger, so this is the only place where a quota is enforced.
+// The numbers on one script's bill: what it holds, the most that it has held, and who's to blame.
+// Once a script has a Run, all its charges go through a Ledger, which enforces its quota. Until
+// then its Job does that. The marketplace has no quota and no Ledger, and its bill is in the Store.
 
-// What a charge is blamed on. For a seller, that's the position of an instruction in its script.
+// What a charge is blamed on, which is the position of an instruction in its script.
 pub type Site = u32
 
 // The position of a site's line in a ledger. A charge returns it, and a refund needs it.

@@ -15,8 +15,8 @@ import ./gauge { Span }
 import ./heap { Kind, list_kind, record_kind, string_kind }
 import ./ledger { LineId, OverQuota, Site }
 import ./packed { Packed }
+import ./prices { list_price, record_price, slot_price, string_price }
 import ./store { Store, spares_others }
-import ./values { list_price, record_price, slot_price, string_price }
 import ./word { Address, Value, nil }
 
 // What to store in the slot that was read, and the reference to release after that.

@@ -10,9 +10,9 @@ import ./code { Local }
 import ./heap { Header, Heap, list_kind, max_small_bytes, record_kind, string_kind }
 import ./ledger { LineId, Site }
 import ./operations
+import ./prices { frame_price, list_price, slot_price, string_price }
 import ./program { Program }
 import ./stack { Stack }
-import ./values { frame_price, list_price, slot_price, string_price }
 import ./word { Address, Value, false_value, nil, true_value }
 
 // If `dropped` isn't nil, the last instruction has run, but that reference has yet to be released.

@@ -2,7 +2,7 @@
 
 import ./code { Local }
 import ./ledger { Ledger, LineId, Site }
-import ./values { frame_price }
+import ./prices { frame_price }
 import ./word { Value, nil }
 
 // Every frame but the first has one of these. `site` is the call that made it.

@@ -16,8 +16,8 @@ import ./fault { Fault }
 import ./gauge { Gauge, Span }
 import ./heap { Cell, Contents, Heap, Tally, list_kind, record_kind }
 import ./ledger { Ledger, LineId, OverQuota, Site }
+import ./prices { field_price, list_price }
 import ./transfer { Data }
-import ./values { field_price, list_price }
 import ./word { Address, Value, nil }
 
 // A value that the marketplace holds under a name.

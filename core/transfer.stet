@@ -5,7 +5,7 @@ part transfer_prices
 import json
 import ./heap { Heap, Kind, list_kind, max_small_items, record_kind }
 import ./packed { Packed }
-import ./values { list_price, record_price, string_price }
+import ./prices { list_price, record_price, string_price }
 import ./word { Address, Reach, Value, false_value, nil, true_value }
 
 // A value as the host sees it: a plain tree, with no parts in common.

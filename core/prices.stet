@@ -1,7 +1,8 @@
 // What each thing costs.
 
-// The prices are in bytes. They cover the real sizes, but are fixed, so that a script gets the same
-// bill on every computer.
+// The prices are in bytes. They're fixed, so that a script gets the same bill on every computer,
+// and aren't the real sizes. Most values take less than their price, but a number that needs all 64
+// bits takes more than the slot that it's billed as.
 pub const cell_price = 64
 pub const slot_price = 16
 pub const field_price = 2 * slot_price
