@@ -76,7 +76,7 @@ pub type Machine {
   edition_count: Int = 0,
   sellers: List<SellerState> = [],
 
-  // Most scripts end in their first slice, so they take turns in the same room while it's cached.
+  // The Runs of scripts that have ended, for others to use (core/room.stet).
   spare_runs: List<Box<Run>> = [],
 }
   claim every run in @spare_runs { run.account.guest.holds_nothing() }
@@ -217,26 +217,32 @@ pub fn Machine.run(edit self, seller: Seller, max_steps: Size) -> Outcome fails 
   if not state.job.is_active() { fail :not_running }
 
   is_first_slice = state.job.take_run(edit state.parcel, edit @spare_runs)
-  returned = state.job.resume(edit @store, @published, max_steps) catch e {
-    location = state.job.location()
+  outcome = state.run_slice(edit @store, @published, edit @spare_runs, max_steps)
+  if is_first_slice and state.job.is_active() { state.job.shed_inherited_room() }
+  outcome
+}
+
+// Runs a script that has its Run, and ends it if it finishes or faults.
+inline fn SellerState.run_slice(
+  edit self,
+  edit store: Store,
+  published: Map<Text, Edition>,
+  edit spare_runs: List<Box<Run>>,
+  max_steps: Size,
+) -> Outcome {
+  returned = @job.resume(edit store, published, max_steps) catch e {
+    location = @job.location()
     match e {
-      OverQuota(refusal) => {
-        if is_first_slice { state.job.shed_inherited_room() }
-        return :over_quota(location, refusal)
-      }
+      OverQuota(refusal) => return :over_quota(location, refusal)
       Fault(mistake) => {
-        state.job.end(edit @store, edit state.parcel, edit @spare_runs)
+        @job.end(edit store, edit @parcel, edit spare_runs)
         return :faulted(location, mistake)
       }
     }
   }
 
-  if returned is none {
-    if is_first_slice { state.job.shed_inherited_room() }
-    return :paused
-  }
-
-  state.job.end(edit @store, edit state.parcel, edit @spare_runs, returned)
+  if returned is none { return :paused }
+  @job.end(edit store, edit @parcel, edit spare_runs, returned)
   :finished
 }
 

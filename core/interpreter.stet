@@ -9,13 +9,14 @@ import ./operations { Change }
 import ./parcel { Parcel }
 import ./prices { frame_price }
 import ./program { Program, Reading }
+import ./room { Room }
 import ./sprint
 import ./stack { Stack }
 import ./store { Edition, Store, spares_others }
 import ./word { Value, false_value, nil, true_value }
 
 // A script at work. Its slots are the account's only roots. When it ends, another script can use
-// the same Run.
+// the same Run. room.stet says when it gives up its spare room.
 pub type Run {
   pub readonly account: Account = Account(),
   stack: Stack = Stack(),
@@ -26,13 +27,7 @@ pub type Run {
 
   // The number of the edition that the script has read, by the name's position in `shared_names`.
   ties: Map<u32, Int> = Map(),
-
-  // The largest `footprint` of the earlier scripts whose room it still has.
-  inherited: Int = 0,
 }
-
-// A Run that has held more than this isn't kept for another script, since nobody pays for it.
-const max_kept_bytes = 256 << 10
 
 pub fn Run.new() -> Run { Run {} }
 
@@ -56,29 +51,28 @@ pub fn Run.start(edit self, quota: Size, program: Program, bill: Int, edit parce
   (@position, @site_count) = (0, site + 1)
 }
 
-// A script that has held over twice its new quota gives up the room that it used for that. This
-// copies all its values, but it won't happen again unless the script has filled that room again.
 pub fn Run.set_quota(edit self, quota: Size) fails OverQuota {
   @account.ledger.set_quota(quota)
-  if @account.ledger.former_bill > 2 * quota { @shrink_to_fit() }
+  if @account.ledger.room.is_too_large_for(quota) { @shrink_to_fit() }
 }
 
-// Call this when a script first has to wait. Any number may be waiting, so one mustn't keep room
-// that's out of proportion to its own needs.
 pub fn Run.shed_inherited_room(edit self) {
-  if @inherited > 2 * @footprint() { @shrink_to_fit() }
+  if @account.ledger.room.has_inherited_too_much(@footprint()) { @shrink_to_fit() }
 }
 
-// The room that a script has made its Run grow to is a small multiple of this.
-fn Run.footprint(self) -> Int { @account.ledger.peak + 4 * @site_count }
+fn Run.footprint(self) -> Int { room.footprint(@account.ledger.peak, @site_count) }
+
+inline fn Run.compact_heap(edit self) {
+  @account.heap.compact(edit @stack.slots[..@stack.top], edit @account.pending)
+}
 
 fn Run.shrink_to_fit(edit self) {
-  @account.heap.compact(edit @stack.slots[..@stack.top], edit @account.pending)
+  @compact_heap()
   @account.pending.shrink_to_fit()
   @account.guest.shrink_to_fit()
   @account.ledger.shrink_to_fit(@site_count)
   @stack.shrink_to_fit()
-  @inherited = 0
+  @account.ledger.room = Room()
 }
 
 // Runs until the script returns a value or the steps run out. That value is still in the first
@@ -108,20 +102,12 @@ pub fn Run.resume(
       steps_left -= 1
     }
 
-    if @is_sparse() {
-      @account.heap.compact(edit @stack.slots[..@stack.top], edit @account.pending)
+    if room.is_sparse(@account.heap.end(), @account.ledger.bill, @account.ledger.quota) {
+      @compact_heap()
     }
   }
 
   none
-}
-
-// A vacant cell only suits values of its class, so a script could otherwise fill its quota once for
-// each class. Cells in use take less than one and a half times their price, so compacting a sparse
-// heap frees a good part of it, which pays for the work.
-inline fn Run.is_sparse(self) -> Bool {
-  size = @account.heap.end()
-  size > @account.ledger.quota >> 1 and size >> 1 > @account.ledger.bill
 }
 
 // Refunds everything that the script holds, which has to be its whole bill, and lets go of it. Its
@@ -132,7 +118,7 @@ pub fn Run.end(edit self, edit store: Store, edit parcel: Parcel, returned: Valu
   claim @account.ledger.bill == 0
   claim if returned is none { identical(parcel, old parcel) } else { parcel.has_result() }
 
-  @inherited = max(@inherited, @footprint())
+  @account.ledger.room.pass_on(@footprint())
   frames_price = @stack.price()
   references_in_slots = @stack.clear()
   held = frames_price + @account.appraise(store, references_in_slots)
@@ -143,11 +129,9 @@ pub fn Run.end(edit self, edit store: Store, edit parcel: Parcel, returned: Valu
   }
 
   @account.guest.leave(edit store)
-  @account.heap.clear(max_kept_bytes)
+  @account.heap.clear(room.max_spare_run_bytes)
   if not @ties.is_empty() { @ties = Map() }
 }
-
-pub fn Run.is_small_enough_to_reuse(self) -> Bool { @account.ledger.peak <= max_kept_bytes }
 
 // Runs one instruction, and returns the script's result if that was its last.
 inline fn Run.step(

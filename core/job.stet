@@ -8,10 +8,9 @@ import ./parcel { Parcel }
 import ./prices { frame_price }
 import ./program { Program }
 import ./report { Peak }
+import ./room
 import ./store { Edition, Holds, Stake, Store, spares_others }
 import ./word { Value }
-
-const max_spare_runs = 8
 
 // A script is billed when it starts, but gets a Run only for its first slice. While it has none,
 // the job's own quota and summary are the ones that count.
@@ -166,7 +165,7 @@ pub fn Job.end(
   var run = @run.take() else return
   @quota = run.account.ledger.quota
   run.account.ledger.summarize(edit @summary)
-  is_reusable = spare_runs.size < max_spare_runs and run.is_small_enough_to_reuse()
+  is_reusable = room.is_worth_keeping(run.account.ledger.peak, spare_runs.size)
   run.end(edit store, edit parcel, returned)
   if is_reusable { spare_runs.push(run) }
 }

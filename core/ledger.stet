@@ -2,6 +2,8 @@
 // Once a script has a Run, all its charges go through a Ledger, which enforces its quota. Until
 // then its Job does that. The marketplace has no quota and no Ledger, and its bill is in the Store.
 
+import ./room { Room, max_idle_report_parts }
+
 // What a charge is blamed on, which is the position of an instruction in its script.
 pub type Site = u32
 
@@ -38,8 +40,8 @@ pub type Ledger {
   pub readonly peak: Int,
   pub readonly peak_site: Site,
 
-  // The highest bill that a refund has lowered, since the last `shrink_to_fit`.
-  pub readonly former_bill: Int = 0,
+  // It's kept here because only the ledger sees every refund.
+  pub room: Room = Room(),
 
   // A site gets a line when it's first charged, since a run skips most of a long script.
   lines: List<Line>,
@@ -65,7 +67,7 @@ pub fn Ledger.restart(edit self, quota: Size, site_count: Size) {
 
   @lines.clear()
   @line_of_site.grow_to(site_count, 0)
-  (@quota, @bill, @peak, @peak_site, @former_bill) = (quota, 0, 0, 0, 0)
+  (@quota, @bill, @peak, @peak_site) = (quota, 0, 0, 0)
 }
 
 // Refunds the whole bill. The caller has to say what it is, from what's really held.
@@ -76,10 +78,8 @@ pub fn Ledger.close(edit self, held: Int) {
   @restart(@quota, 0)
 }
 
-// Gives up the room that a script with more sites needed. Call it when the rest of the account's
-// spare room is given up.
+// Gives up the room that a script with more sites needed.
 pub fn Ledger.shrink_to_fit(edit self, site_count: Size) {
-  @former_bill = 0
   @lines.shrink_to_fit()
   @line_of_site.truncate(site_count)
   @line_of_site.shrink_to_fit()
@@ -125,7 +125,7 @@ pub inline fn Ledger.refund(edit self, line: LineId, bytes: Int) {
   claim @peak == old @peak and @quota == old @quota
 
   @lines[u32(line)].add(-bytes, @peak)
-  @former_bill = max(@former_bill, @bill)
+  @room.note_bill(@bill)
   @bill -= bytes
 }
 
@@ -230,14 +230,11 @@ pub fn Ledger.summarize(self, edit summary: Summary) {
 
 pub fn Summary.new() -> Summary { Summary {} }
 
-// Every seller has a summary, so one keeps no more room than a usual script's report needs.
-const max_kept_parts = 128
-
 // Makes it the summary of a ledger that has had just one charge.
 pub fn Summary.restart(edit self, site: Site, bytes: Int) {
   claim @peak == bytes
 
-  if @parts.size > max_kept_parts { @parts = [] } else { @parts.clear() }
+  if @parts.size > max_idle_report_parts { @parts = [] } else { @parts.clear() }
   @parts.push(Part { site, bytes })
   (@peak, @peak_site) = (bytes, site)
 }

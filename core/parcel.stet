@@ -3,13 +3,10 @@
 // that's freed all at once.
 
 import ./heap { Heap }
+import ./room { max_idle_parcel_bytes, max_idle_references }
 import ./store { Kept, Store, spares_marketplace, spares_sellers }
 import ./transfer { CopyError, Data }
 import ./word { Address, Value, nil }
-
-// An idle seller pays nothing, so it keeps no more room than a usual listing needs.
-const max_kept_bytes = 1024
-const max_kept_references = 16
 
 type Contents = nothing | arguments(Value) | result(Value)
 
@@ -104,6 +101,6 @@ fn Parcel.returned(self) -> Value {
 
 inline fn Parcel.clear(edit self) {
   (@contents, @price) = (:nothing, 0)
-  @heap.clear(max_kept_bytes)
-  if @shared.size > max_kept_references { @shared = [] } else { @shared.clear() }
+  @heap.clear(max_idle_parcel_bytes)
+  if @shared.size > max_idle_references { @shared = [] } else { @shared.clear() }
 }
