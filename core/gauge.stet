@@ -6,7 +6,7 @@ import ./word { Address, Value }
 // Some of a cell's items. A stride of 2 counts a record's fields, and picks their names.
 pub data Span { at: Address, start: Int, end: Int, stride: Int = 1 }
 
-inline fn Span.of_parts(heap: Heap, at: Address) -> Span {
+pub inline fn Span.of_parts(heap: Heap, at: Address) -> Span {
   Span { at, start: 0, end: heap.part_count(at) }
 }
 
@@ -31,24 +31,18 @@ pub fn Gauge.make_room(edit self, heap: Heap) {
   @unvisited.reserve(max_cells)
 }
 
-// The price of the cells that `root` reaches, without going into any that `is_paid_for`. It stops
-// as soon as that passes `limit`, so the work follows the limit, however large the value is.
-pub inline fn Gauge.price(
-  edit self,
-  heap: Heap,
-  root: Address,
-  limit: Int,
-  is_paid_for: fn(Address) -> Bool,
-) -> Int {
+// The price of all the cells that `root` reaches.
+pub fn Gauge.price(edit self, heap: Heap, root: Address) -> Int {
   claim identical(self, old self)
 
-  if is_paid_for(root) { return 0 }
-
-  // A value can't contain itself, so the root needs no flag.
-  @price_with_items(heap, heap.price(root), Span.of_parts(heap, root), limit, is_paid_for)
+  @price_with_items(heap, heap.price(root), Span.of_parts(heap, root), Int.max_value(), _ => false)
 }
 
-// The same, for a cell that costs `cell_price` and has those items. It needn't have been made yet.
+// The price of a cell that costs `cell_price` and has those items, and of the cells that they
+// reach, without going into any that `is_paid_for`. It stops as soon as that passes `limit`, so the
+// work follows the limit, however large the value is.
+//
+// A value can't contain itself, so the first cell needs no flag, and needn't have been made yet.
 pub inline fn Gauge.price_with_items(
   edit self,
   heap: Heap,

@@ -46,8 +46,12 @@ pub fn Guest.load(
   claim if fails refusal { ledger.is_refused_with(refusal) }
   claim ledger.peak >= old ledger.peak
 
+  if not value.is_cell() { return value }
+  at = value.address()
   is_sure_to_fit = whole_price is some(price) and ledger.fits(price)
-  if value.is_cell() and not is_sure_to_fit { @check_room(edit store, ledger, value.address()) }
+  if not is_sure_to_fit and not @reaches(store.heap, store.batches, at) {
+    @check_quota(edit store, ledger, store.heap.price(at), Span.of_parts(store.heap, at))
+  }
 
   @load_checked(edit store, edit ledger, own, site, value)
 }
@@ -178,26 +182,15 @@ inline fn Guest.count_down(edit self, edit store: Store, edit ledger: Ledger, at
   store.pending.push(at)
 }
 
-// Fails if the parts of a value that the guest doesn't reach won't fit in its quota.
-fn Guest.check_room(self, edit store: Store, ledger: Ledger, root: Address) fails OverQuota {
-  claim identical(store, old store)
-
-  shared = store.heap
-  batches = store.batches
-  ledger.check(
-    store.gauge.price(shared, root, ledger.available(), at => @reaches(shared, batches, at))
-  )
-}
-
-// Fails if a new list of those items won't fit, along with their parts that the guest doesn't
-// reach.
-pub fn Guest.check_room_for_list(self, edit store: Store, ledger: Ledger, items: Span)
+// Fails if a cell with that price and those items won't fit in the quota, along with their parts
+// that the guest doesn't reach. The cell needn't have been made yet.
+pub inline fn Guest.check_quota(self, edit store: Store, ledger: Ledger, price: Int, items: Span)
     fails OverQuota {
   claim identical(store, old store)
 
   shared = store.heap
   batches = store.batches
-  (price, limit) = (list_price(items.end - items.start), ledger.available())
+  limit = ledger.available()
   ledger.check(
     store.gauge.price_with_items(shared, price, items, limit, at => @reaches(shared, batches, at))
   )

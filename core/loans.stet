@@ -56,7 +56,7 @@ fn Store.free_unheld_parts(edit self, root: Address) {
 
 // Counts a reference to a cell as a loan, if it's a bundle's root and that's worth doing. The parts
 // that the guest doesn't reach have to fit in its quota.
-fn Guest.borrow(
+inline fn Guest.borrow(
   edit self,
   edit store: Store,
   edit ledger: Ledger,

@@ -15,9 +15,9 @@ import ./gauge { Span }
 import ./heap { Kind, list_kind, record_kind, string_kind }
 import ./ledger { LineId, OverQuota, Site }
 import ./packed { Packed }
-import ./prices { list_price, record_price, slot_price, string_price }
+import ./prices { field_price, list_price, record_price, slot_price, string_price }
 import ./store { Store, spares_others }
-import ./word { Address, Value, nil }
+import ./word { Address, Value, nil, own }
 
 // What to store in the slot that was read, and the reference to release after that.
 pub data Change { value: Value, dropped: Value }
@@ -297,7 +297,7 @@ pub inline fn set_field(
       Change { value: record, dropped }
     }
     :belongs(index) => {
-      pay_for_edit(edit account, site, record, list_price(size), 2 * slot_price)
+      pay_for_edit(edit account, site, record, list_price(size), field_price)
       at = account.heap.reserve_items(record.address(), 2)
       account.retain(name)
       account.retain(value)
@@ -375,8 +375,6 @@ fn is_cell_less(account: Account, store: Store, a: Value, b: Value) -> Bool fail
     int_of(account, store, a) < int_of(account, store, b)
   }
 }
-
-inline fn own(at: Address) -> Value { Value.of_cell(at, :own) }
 
 // Returns the note for the new cell.
 inline fn pay(edit account: Account, site: Site, bytes: Int) -> u32 {

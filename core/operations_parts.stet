@@ -56,7 +56,7 @@ pub fn load_slice(
   own_price = list_price(end - start)
   is_sure_to_fit = whole_price is some(price) and account.ledger.fits(own_price + price)
   if not is_sure_to_fit {
-    account.guest.check_room_for_list(edit store, account.ledger, span)
+    account.guest.check_quota(edit store, account.ledger, own_price, span)
   }
 
   at = new_items(edit account, site, list_kind, end - start)

@@ -10,5 +10,5 @@ const frame_header_price = 32
 
 pub fn string_price(size: Int) -> Int { cell_price + size }
 pub fn list_price(size: Int) -> Int { cell_price + slot_price * size }
-pub fn record_price(field_count: Int) -> Int { list_price(2 * field_count) }
+pub fn record_price(field_count: Int) -> Int { cell_price + field_price * field_count }
 pub fn frame_price(slot_count: Int) -> Int { frame_header_price + slot_price * slot_count }

@@ -10,10 +10,10 @@ import ./code { Local }
 import ./heap { Header, Heap, list_kind, max_small_bytes, record_kind, string_kind }
 import ./ledger { LineId, Site }
 import ./operations
-import ./prices { frame_price, list_price, slot_price, string_price }
+import ./prices { field_price, frame_price, list_price, slot_price, string_price }
 import ./program { Program }
 import ./stack { Stack }
-import ./word { Address, Value, false_value, nil, true_value }
+import ./word { Address, Value, false_value, nil, own, true_value }
 
 // If `dropped` isn't nil, the last instruction has run, but that reference has yet to be released.
 pub data Stop { position: Site, steps_left: Int, dropped: Value }
@@ -271,7 +271,6 @@ inline fn run_in_frame(
   Stop { position: u32(position), steps_left: limit - position, dropped: nil }
 }
 
-inline fn own(at: Address) -> Value { Value.of_cell(at, :own) }
 inline fn small(number: Int) -> Value { Value(2 * number + 1) }
 inline fn are_small(a: Value, b: Value) -> Bool { (Int(a) & Int(b) & 1) == 1 }
 
@@ -482,7 +481,7 @@ inline fn set_field(
 
   size = header.used() >> 3
   index = try account.heap.place_for(at, size, account.heap.prefix(name.address()), :own)
-  line = account.ledger.enlarge(line_of(header), site, list_price(size), 2 * slot_price) catch _ {
+  line = account.ledger.enlarge(line_of(header), site, list_price(size), field_price) catch _ {
     return none
   }
 

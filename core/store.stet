@@ -134,16 +134,12 @@ pub fn Store.move_in(edit self, edit from: Heap, root: Value, has_shared_parts: 
   if not value.is_cell() { return Kept { value, kind: :immediate } }
   if has_shared_parts {
     @admit(value, no_batch)
-    return Kept { value, kind: :measured_result(@measure(value.address())) }
+    return Kept { value, kind: :measured_result(@gauge.price(@heap, value.address())) }
   }
 
   bundle = @add_bundle(value.address())
   @admit(value, @add_batch(Scope { bundle }))
   Kept { value, kind: :bundled_result(bundle) }
-}
-
-fn Store.measure(edit self, root: Address) -> Int {
-  @gauge.price(@heap, root, Int.max_value(), _ => false)
 }
 
 inline fn Store.has_cell(self, at: Address) -> Bool { at % 8 == 0 and @starts.has(at / 8) }

@@ -42,6 +42,9 @@ pub inline fn Value.of_small(number: Int) -> Value? { Value((try number.checked_
 
 pub inline fn Value.of_cell(at: Address, reach: Reach) -> Value { Value((at << 4) | reach.tag) }
 
+// A reference to a cell that the script made.
+pub inline fn own(at: Address) -> Value { Value.of_cell(at, :own) }
+
 pub inline fn Value.is_small(self) -> Bool { (Int(self) & 1) == 1 }
 pub inline fn Value.small(self) -> Int { Int(self) >> 1 }
 
