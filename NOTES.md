@@ -16,8 +16,6 @@
 13. After `publish_part`, the name has the same contents as if I had edited my own copy and published that. One that fails changes nothing.
 
 ## Other rules
-- A quota can't be lowered below the current bill.
-- A refused `start` reports the whole price as `needed`.
 - A call hands over any kind of value, including a shared one, so a helper that drops it lowers the bill. If the slot is passed twice, both parameters get the value, and those are two references.
 - A change by `publish_part` makes new lists and records along its path, and shares the rest, including the fields' names. So whoever reaches both the old value and the new pays for both paths, and once for the rest. Nothing off the path changes, even if a published result has the same list or record elsewhere. A result or another name that shares the old value keeps it, as it does when a name is replaced or withdrawn.
 - If the bill reaches its peak twice, the first time is reported. A refused operation isn't counted.
